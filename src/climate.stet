@@ -1,0 +1,127 @@
+// Learns from past readings what the sea is like in each season, and how long a warm or a cold
+// spell lasts.
+import time { Date }
+import ./sea { Celsius }
+
+pub data Reading { date: Date, celsius: Celsius }
+
+// The usual temperature on one day of the year, and its standard deviation between years.
+pub data Season { normal: F64, spread: F64 }
+
+// An anomaly is how far the sea is from normal, in standard deviations.
+pub data Climate {
+  seasons: List<Season>,
+  // The correlation between one day's anomaly and the next day's.
+  persistence: F64 where 0.0 <= it <= 1.0,
+  latest_date: Date,
+  latest_anomaly: F64,
+} where seasons.size == days_in_year
+
+// The readings don't show how this day of the year varies.
+pub data TooFewReadings { month: time.Month, day: time.Day }
+
+const days_in_year = 365
+
+// Readings that are this close are joined by a line, which lets monthly ones do.
+const longest_gap = 31
+
+// Each day's normal and spread come from the days within this reach of it.
+const smoothing_reach = 7
+
+// Growth depends on spells that last for weeks, so persistence is measured over that long.
+const persistence_lag = 30
+
+// The readings may come in any order, and several on one date are averaged.
+pub fn Climate.of(readings: [Reading]) -> Climate {
+  days = daily_temperatures(readings)
+  seasons = seasons_of(days)
+  var anomalies = Map<Int, F64>()
+  for (date, celsius) in days {
+    season = seasons[season_of(date)]
+    anomalies[date.day_number()] = if season.spread > 0.0 {
+      (celsius - season.normal) / season.spread
+    } else {
+      0.0
+    }
+  }
+
+  (latest_date, _) = days.last() else panic("every season has a reading")
+  latest_anomaly = anomalies[latest_date.day_number()]
+  Climate { seasons, persistence: persistence_of(anomalies), latest_date, latest_anomaly }
+}
+
+pub fn Climate.season(self, date: Date) -> Season { @seasons[season_of(date)] }
+
+// A year with no leap day, whose days number the seasons.
+const common_year = 2001
+
+// A leap day shares the season of the day before it.
+fn season_of(date: Date) -> Size {
+  day = min(date.day, time.days_in_month(common_year, date.month))
+  Date { year: common_year, month: date.month, day }.day_of_year() - 1
+}
+
+// Returns a temperature for each day that has readings or lies in a short gap, in order.
+fn daily_temperatures(readings: [Reading]) -> List<(Date, F64)> {
+  in_order = readings.sorted_by(reading => reading.date)
+  var days = List<(Date, F64)>()
+  for group in in_order.chunks_by(reading => reading.date) {
+    date = group[0].date
+    celsius = group.sum(reading => F64(reading.celsius)) / F64(group.size)
+    if days.last() is some((earlier, before)) and time.days_between(earlier, date) <= longest_gap {
+      gap = time.days_between(earlier, date)
+      for step in 1..gap {
+        between = before + (celsius - before) * F64(step) / F64(gap)
+        days.push((Date.from_day_number(earlier.day_number() + step), between))
+      }
+    }
+
+    days.push((date, celsius))
+  }
+
+  days
+}
+
+fn seasons_of(days: [(Date, F64)]) -> List<Season> {
+  var samples = List.filled(days_in_year, List<F64>())
+  for (date, celsius) in days {
+    // A leap day would pass for a second year's reading of 28 February.
+    if (date.month, date.day) != (2, 29) { samples[season_of(date)].push(celsius) }
+  }
+
+  if samples.find_where(years => years.is_empty()) is some(season) { fail too_few(season) }
+  means = samples.map(years => years.sum() / F64(years.size))
+
+  List.filled_by(days_in_year, season => {
+    var total = 0.0, squares = 0.0, freedom = 0
+    for offset in -smoothing_reach..=smoothing_reach {
+      near = (season + offset).floor_mod(days_in_year)
+      total += means[near]
+      squares += samples[near].sum(celsius => (celsius - means[near]).powi(2))
+      freedom += samples[near].size - 1
+    }
+
+    // With one year to go by, every possible year would be the same, and no risk would show.
+    if freedom == 0 { fail too_few(season) }
+    Season { normal: total / F64(2 * smoothing_reach + 1), spread: (squares / F64(freedom)).sqrt() }
+  })
+}
+
+fn too_few(season: Size) -> TooFewReadings {
+  date = Date.from_day_number(Date { year: common_year, month: 1, day: 1 }.day_number() + season)
+  TooFewReadings { month: date.month, day: date.day }
+}
+
+fn persistence_of(anomalies: Map<Int, F64>) -> F64 {
+  var products = 0.0, squares = 0.0
+  for day, anomaly in anomalies {
+    later = anomalies.get(day + persistence_lag) else continue
+    products += anomaly * later
+    squares += (anomaly * anomaly + later * later) / 2.0
+  }
+
+  if products <= 0.0 { return 0.0 }
+
+  // The ratio can pass 1 only by rounding.
+  min(products / squares, 1.0).pow(1.0 / F64(persistence_lag))
+}

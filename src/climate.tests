@@ -1,0 +1,53 @@
+import math { tau }
+
+fn date(text: Str) -> Date { Date.read(text) else panic("that's a date") }
+
+fn wave(day: Date) -> F64 { 10.0 + 4.0 * (tau * F64(season_of(day)) / 365.0).sin() }
+
+// 2023 is a degree colder than the wave, and 2024 is a degree warmer.
+fn two_years(step: Int) -> List<Reading> {
+  date("2023-01-01")
+    .through(date("2024-12-31"))
+    .filter(day => (day.day_of_year() - 1) % step == 0 or (day.month, day.day) == (12, 31))
+    .map(day => Reading {
+      date: day,
+      celsius: wave(day) + if day.year == 2023 { -1.0 } else { 1.0 },
+    })
+}
+
+test "daily or weekly readings give the normal, the spread and the latest anomaly" {
+  climate = Climate.of(two_years(each(1, 7)))
+  day = date(each("2027-01-01", "2028-02-29", "2027-04-01", "2027-10-15"))
+  expect climate.season(day).normal.is_near(wave(day), 0.03)
+  expect climate.season(day).spread.is_near(2.0.sqrt(), 0.03)
+  expect climate.latest_anomaly.is_near(0.5.sqrt(), 0.03)
+  expect climate.persistence > 0.99
+}
+
+test "readings may come in any order, and one date's are averaged" {
+  readings = two_years(7)
+  shifted = readings.flat_map(reading => [
+    Reading { ..reading, celsius: reading.celsius - 2.0 },
+    Reading { ..reading, celsius: reading.celsius + 2.0 },
+  ])
+  day = date("2027-06-01")
+  expect Climate.of(shifted.reversed())
+    .season(day).spread
+    .is_near(Climate.of(readings).season(day).spread, 1e-9)
+}
+
+test "a sea that never changes has no spread" {
+  climate = Climate.of(two_years(7).map(reading => Reading { ..reading, celsius: 8.0 }))
+  expect climate.season(date("2027-06-01")) == Season { normal: 8.0, spread: 0.0 }
+  expect (climate.persistence, climate.latest_anomaly) == (0.0, 0.0)
+}
+
+test "no readings, one year of them or a missing season are refused" {
+  readings = two_years(1)
+  expect Climate.of([]) fails TooFewReadings { month: 1, day: 1 }
+  expect Climate.of(readings[365..]) fails TooFewReadings { month: 1, day: 1 }
+  expect Climate.of(readings.filter(reading => reading.date.month != 7)) fails TooFewReadings {
+    month: 7,
+    day: 1,
+  }
+}
