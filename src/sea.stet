@@ -1,4 +1,10 @@
-// Sea temperatures.
+// Sea temperatures, and the possible years that a climate allows.
+//
+// A possible year is the normal for each day, plus an anomaly that starts from the latest reading
+// and drifts at random. It depends only on the seed and its own number.
+import random
+import time { Date }
+import ./climate { Climate }
 
 // Sea water freezes at about -2 °C, and a reading above 40 is a sensor's fault or the wrong unit.
 pub type Celsius = F64 where -2.0 <= it <= 40.0
@@ -8,3 +14,76 @@ pub type Warmth = u32 where it <= max_warmth
 pub const max_warmth = 420
 
 pub fn celsius(warmth: Warmth) -> F64 { F64(Int(warmth) - 20) / 10.0 }
+
+// What all the possible years have in common. Each day's normal and spread are in Warmth's units.
+pub type Outlook {
+  seed: Int,
+  days: List<Day>,
+  first_anomaly: F64,
+  first_spread: F64,
+  persistence: F32,
+  drift: F32,
+}
+
+data Day { normal: F32, spread: F32, key: u32 }
+
+// One possible year, on some morning.
+pub data Year { key: u32, anomaly: F32 }
+
+pub fn Outlook.new(climate: Climate, dates: [Date], seed: Int) -> Outlook {
+  require dates.size > 0, climate.latest_date <= dates[0]
+
+  var keys = random.new(seed), days = List<Day>()
+  for date in dates {
+    season = climate.season(date)
+    days.push(Day {
+      normal: F32((season.normal + 2.0) * 10.0),
+      spread: F32(season.spread * 10.0),
+      key: u32.wrap(keys.next()),
+    })
+  }
+
+  // The older the latest reading is, the less it says about the first day.
+  remembered = climate.persistence.powi(time.days_between(climate.latest_date, dates[0]))
+  Outlook {
+    seed,
+    days,
+    first_anomaly: climate.latest_anomaly * remembered,
+    first_spread: (1.0 - remembered * remembered).sqrt(),
+    persistence: F32(climate.persistence),
+    drift: F32((1.0 - climate.persistence * climate.persistence).sqrt()),
+  }
+}
+
+// Returns the possible year with this number, on the first morning.
+pub fn Outlook.year(self, number: Size) -> Year {
+  var rng = random.stream(@seed, number + 1)
+  Year { key: u32.wrap(rng.next()), anomaly: F32(@first_anomaly + @first_spread * rng.normal()) }
+}
+
+// Returns the temperature of each day of one possible year.
+pub fn Outlook.temperatures(self, number: Size) -> List<Warmth> {
+  var year = @year(number), temperatures = List<Warmth>()
+  for day in @days {
+    temperatures.push(day.warmth(year.anomaly))
+    year.anomaly = @persistence * year.anomaly + @drift * noise(year.key ^ day.key)
+  }
+
+  temperatures
+}
+
+// An anomaly can't take the sea past freezing, so the clamp is meant.
+inline fn Day.warmth(self, anomaly: F32) -> Warmth {
+  Warmth((@normal + @spread * anomaly + 0.5).to_int_clamped(0, max_warmth))
+}
+
+// Returns a number with mean 0 and standard deviation 1, which is the sum of a hash's four bytes.
+// That's close enough to a normal one, and unlike a generator it needs only 32-bit lanes.
+inline fn noise(key: u32) -> F32 {
+  var hash = (key ^ (key >> 16)) *% 0x85eb_ca6b
+  hash = (hash ^ (hash >> 13)) *% 0xc2b2_ae35
+  hash ^= hash >> 16
+  pairs = (hash & 0x00ff_00ff) + ((hash >> 8) & 0x00ff_00ff)
+  sum = (pairs & 0xffff) + (pairs >> 16)
+  (F32(i32(sum)) - 510.0) * (1.0 / 147.8)
+}

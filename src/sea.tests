@@ -1,0 +1,48 @@
+import ./climate { Reading }
+import ./samples
+
+// Returns the mean and the standard deviation of one day's temperature over many years.
+fn statistics(outlook: Outlook, day: Size) -> (F64, F64) {
+  values = List.filled_by(2000, year => celsius(outlook.temperatures(year)[day]))
+  mean = values.sum() / 2000.0
+  (mean, (values.sum(value => (value - mean).powi(2)) / 2000.0).sqrt())
+}
+
+test "the years start at the latest reading, and fan out to the climate's normal and spread" {
+  warm = Climate { ..samples.fjord(1.5), latest_anomaly: 2.0 }
+  outlook = Outlook.new(warm, samples.dates(200), 1)
+  expect statistics(outlook, 0) == (13.0, 0.0)
+
+  (mean, spread) = statistics(outlook, 199)
+  expect mean.is_near(warm.seasons[199].normal, 0.1)
+  expect spread.is_near(1.5, 0.1)
+}
+
+test "an old reading says nothing about the first day" {
+  latest_date = Date { year: 2020, month: 1, day: 1 }
+  stale = Climate { ..samples.fjord(1.5), latest_date, latest_anomaly: 2.0 }
+  (mean, spread) = statistics(Outlook.new(stale, samples.dates(1), 1), 0)
+  expect mean.is_near(10.0, 0.1) and spread.is_near(1.5, 0.1)
+}
+
+test "the climate that's learned from a long simulated record is the one that made it" {
+  dates = samples.dates(60 * 365)
+  temperatures = samples.outlook(dates.size, 1.0).temperatures(0)
+  learned = Climate.of(List.filled_by(dates.size, day => {
+    Reading { date: dates[day], celsius: celsius(temperatures[day]) }
+  }))
+
+  expect learned.persistence.is_near(0.97, 0.005)
+  expect (learned.seasons.sum(season => season.spread) / 365.0).is_near(1.0, 0.1)
+}
+
+test "a year depends on its number and the seed, and not on how far the forecast goes" {
+  year = samples.outlook(60, 1.0).temperatures(3)
+  expect samples.outlook(90, 1.0).temperatures(3)[..60] == year
+  expect samples.outlook(60, 1.0).temperatures(4) != year
+  expect samples.outlook(60, 1.0, seed: 2).temperatures(3) != year
+}
+
+test "the sea never goes below freezing" {
+  expect samples.outlook(365, 30.0).temperatures(0).map(celsius).min() == -2.0
+}
