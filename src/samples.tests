@@ -1,6 +1,7 @@
 // Inputs that several modules' tests share.
 import math { tau }
 import time { Date }
+import ./appetite { Appetite, Row }
 import ./climate { Climate, Season }
 import ./sea { Outlook }
 
@@ -21,4 +22,18 @@ pub fn fjord(spread: F64) -> Climate {
 
 pub fn outlook(days: Size, spread: F64, seed: Int = 1) -> Outlook {
   Outlook.new(fjord(spread), dates(days), seed)
+}
+
+// Small fish and warm water have the largest appetite, and it falls again above 14 °C.
+pub fn appetite() -> Appetite {
+  Appetite.new(
+    [2.0, 8.0, 14.0, 20.0],
+    [
+      Row { grams: 100.0, conversion: 0.85, percents: [0.4, 1.5, 2.4, 1.2] },
+      Row { grams: 500.0, conversion: 0.95, percents: [0.3, 1.0, 1.6, 0.8] },
+      Row { grams: 1000.0, conversion: 1.05, percents: [0.2, 0.8, 1.2, 0.6] },
+      Row { grams: 3000.0, conversion: 1.2, percents: [0.1, 0.5, 0.8, 0.4] },
+      Row { grams: 6000.0, conversion: 1.3, percents: [0.0, 0.3, 0.5, 0.0] },
+    ],
+  )
 }
