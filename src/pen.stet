@@ -15,6 +15,8 @@ pub data Pen {
   grams: Grams,
   harvest_grams: Grams,
   harvest_fast_days: FastDays,
+  // The position of the silo that the pen is fed from at the start.
+  pellet: Size = 0,
   daily_loss: Share = 0,
   handlings: List<Handling> = [],
 }

@@ -3,6 +3,7 @@ import math { tau }
 import time { Date }
 import ./appetite { Appetite, Row }
 import ./climate { Climate, Season }
+import ./farm { Silo }
 import ./sea { Outlook }
 
 pub const start = Date { year: 2027, month: 1, day: 1 }
@@ -36,4 +37,12 @@ pub fn appetite() -> Appetite {
       Row { grams: 6000.0, conversion: 1.3, percents: [0.0, 0.3, 0.5, 0.0] },
     ],
   )
+}
+
+pub fn silos() -> List<Silo> {
+  [
+    Silo { pellet: 4.5, smallest_fish: 80.0, capacity: 60_000, stock: 20_000 },
+    Silo { pellet: 7.0, smallest_fish: 500.0, capacity: 100_000, stock: 20_000 },
+    Silo { pellet: 9.0, smallest_fish: 1500.0, capacity: 200_000, stock: 20_000 },
+  ]
 }
