@@ -51,7 +51,7 @@ pub fn Pen.mouths(self, days: Size) -> List<F32> {
 }
 
 // Returns the daily loss that compounds to `percent` in a month of 30 days.
-pub fn daily_loss(percent: F64) -> Share {
+pub fn daily_share_of(percent: F64) -> Share {
   require 0.0 <= percent <= 100.0
 
   share_of(100.0 * (1.0 - (1.0 - percent / 100.0).pow(1.0 / 30.0)))

@@ -29,6 +29,6 @@ test "two handlings on one day each take their loss" {
 
 test "a monthly loss is reached in 30 days" {
   percent = each(0, 1, 25, 100)
-  pen = Pen { ..pen_with([]), fish: 200_000, daily_loss: daily_loss(F64(percent)) }
+  pen = Pen { ..pen_with([]), fish: 200_000, daily_loss: daily_share_of(F64(percent)) }
   expect pen.tallies(30)[30].lost == percent * 2000
 }

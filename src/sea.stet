@@ -2,9 +2,11 @@
 //
 // A possible year is the normal for each day, plus an anomaly that starts from the latest reading
 // and drifts at random. It depends only on the seed and its own number.
+import arrays
 import random
 import time { Date }
 import ./climate { Climate }
+import ./lanes { width }
 
 // Sea water freezes at about -2 °C, and a reading above 40 is a sensor's fault or the wrong unit.
 pub type Celsius = F64 where -2.0 <= it <= 40.0
@@ -61,7 +63,7 @@ pub fn Outlook.year(self, number: Size) -> Year {
   Year { key: u32.wrap(rng.next()), anomaly: F32(@first_anomaly + @first_spread * rng.normal()) }
 }
 
-// Returns the temperature of each day of one possible year.
+// Returns the temperature of each day of one possible year. This is the plain version of `Years`.
 pub fn Outlook.temperatures(self, number: Size) -> List<Warmth> {
   var year = @year(number), temperatures = List<Warmth>()
   for day in @days {
@@ -70,6 +72,39 @@ pub fn Outlook.temperatures(self, number: Size) -> List<Warmth> {
   }
 
   temperatures
+}
+
+// A possible year for each SIMD lane, on the morning of `day`.
+pub type Years { keys: [u32; width], anomalies: [F32; width], day: Size = 0 }
+
+pub fn Outlook.years(self, numbers: [Size; width]) -> Years {
+  years = arrays.map(numbers, number => @year(number))
+  Years {
+    keys: arrays.map(years, year => year.key),
+    anomalies: arrays.map(years, year => year.anomaly),
+  }
+}
+
+// Returns each lane's temperatures for its next days.
+pub simd fn Years.next(edit self, outlook: Outlook, days: Size) -> List<[Warmth; width]> {
+  require @day + days <= outlook.days.size
+
+  keys = @keys
+  var anomalies = @anomalies, rows = List<[Warmth; width]>()
+  rows.reserve(days)
+  for day in outlook.days[@day..@day + days] {
+    var row = [Warmth(0); width]
+    for k in 0..width { row[k] = day.warmth(anomalies[k]) }
+    for k in 0..width {
+      anomalies[k] = outlook.persistence * anomalies[k] + outlook.drift * noise(keys[k] ^ day.key)
+    }
+
+    rows.push(row)
+  }
+
+  @anomalies = anomalies
+  @day += days
+  rows
 }
 
 // An anomaly can't take the sea past freezing, so the clamp is meant.

@@ -1,3 +1,4 @@
+import sim
 import ./climate { Reading }
 import ./samples
 
@@ -45,4 +46,15 @@ test "a year depends on its number and the seed, and not on how far the forecast
 
 test "the sea never goes below freezing" {
   expect samples.outlook(365, 30.0).temperatures(0).map(celsius).min() == -2.0
+}
+
+test "each lane has its own year's temperatures, however the days are cut" (seed: Int, cut: u8) {
+  outlook = samples.outlook(300, 2.0, seed)
+  numbers = arrays.map([0; width], _ => Size(Sim.below(100_000)))
+  var years = outlook.years(numbers)
+  early = years.next(outlook, cut)
+  rows = early + years.next(outlook, 300 - Int(cut))
+  for lane, number in numbers {
+    expect rows.map(row => row[lane]) == outlook.temperatures(number)
+  }
 }

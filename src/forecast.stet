@@ -1,0 +1,160 @@
+// Grows every pen through every possible year, and finds the pellets and the feed that they need.
+//
+// All the years advance together, a period at a time. So when the boat calls, each pen's lightest
+// weight in any year is already known, and one pass can both choose pellets and add up their feed.
+import parallel
+import ./farm { Farm, Kg, Period, Silo }
+import ./lanes { Lanes, width }
+import ./pen { Pen }
+import ./sea { Outlook, Years }
+import ./tally { Tally }
+
+pub data PelletChange { day: Size, pellet: Size, lightest: F32 }
+
+// How one pen ends one possible year. Its weight is the harvest's, if there was one.
+pub data Outcome { harvest_day: Size?, grams: F32, tally: Tally }
+
+pub type Forecast {
+  pub readonly years: Size,
+  // These have an item for each pen.
+  pub readonly changes: List<List<PelletChange>>,
+  tallies: List<List<Tally>>,
+  // For each period, silo and year. A silo that no pen is on has no list, to save memory.
+  demand: List<List<List<u32>?>>,
+  no_demand: List<u32>,
+  blocks: List<Block>,
+}
+
+// The pens would eat more from one silo between two calls than a `Kg` holds.
+pub data TooMuchFeed {}
+
+// The years that share a set of lanes, with `Lanes` for each pen and the period's kg for each silo.
+data Block { years: Years, pens: List<Lanes>, kg: List<[u32; width]> }
+
+// The periods have to follow each other from day 0, as `farm.periods` makes them.
+pub fn Forecast.of(farm: Farm, outlook: Outlook, periods: [Period], years: Size) -> Forecast {
+  require years > 0, periods.size > 0
+
+  days = periods[periods.size - 1].end_day
+  mouths = farm.pens.map(pen => pen.mouths(days))
+  tallies = farm.pens.map(pen => pen.tallies(days))
+  var blocks = parallel.filled_by(years.ceil_div(width), at => Block.new(farm, outlook, at, years))
+  var pellets = farm.pens.map(pen => pen.pellet)
+  var changes = List.filled(farm.pens.size, List<PelletChange>())
+  var demand = List<List<List<u32>?>>()
+  for period in periods {
+    choices = parallel.filled_by(farm.pens.size, at => {
+      choose_pellet(farm.silos, pellets[at], blocks, at, period)
+    })
+
+    for at, (pellet, lightest) in choices {
+      is_eating = lightest < farm.pens[at].harvest_grams and tallies[at][period.first_day].alive > 0
+      if is_eating and pellet != pellets[at] {
+        pellets[at] = pellet
+        changes[at].push(PelletChange { day: period.first_day, pellet, lightest })
+      }
+    }
+
+    blocks.parallel_each((_, edit block) => block.grow(farm, outlook, period, mouths, pellets))
+    demand.push(List.filled_by(farm.silos.size, silo => {
+      if pellets.has(silo) { some(kg_by_year(blocks, silo, years)) } else { none }
+    }))
+  }
+
+  Forecast { years, changes, tallies, demand, no_demand: List.filled(years, u32(0)), blocks }
+}
+
+// Spare lanes repeat the last year, so that they can't change a pen's lightest weight.
+fn Block.new(farm: Farm, outlook: Outlook, at: Size, years: Size) -> Block {
+  var numbers = [Size(0); width]
+  for lane in 0..width { numbers[lane] = min(at * width + lane, years - 1) }
+  Block {
+    years: outlook.years(numbers),
+    pens: farm.pens.map(pen => Lanes.new(pen.grams)),
+    kg: List.filled(farm.silos.size, [u32(0); width]),
+  }
+}
+
+// Returns the pellet that suits a pen in every year, and the pen's lightest weight.
+simd fn choose_pellet(
+  silos: [Silo],
+  current: Size,
+  blocks: [Block],
+  pen: Size,
+  period: Period,
+) -> (Size, F32) {
+  var lightest = F32.infinity()
+  for block in blocks {
+    in_block = block.pens[pen].lightest()
+    if in_block < lightest { lightest = in_block }
+  }
+
+  (farm.next_pellet(silos, current, lightest, period), lightest)
+}
+
+simd fn Block.grow(
+  edit self,
+  farm: Farm,
+  outlook: Outlook,
+  period: Period,
+  mouths: [List<F32>],
+  pellets: [Size],
+) {
+  sea = @years.next(outlook, period.end_day - period.first_day)
+  var eaten = List.filled(farm.silos.size, [F32(0); width])
+  for at, pen in farm.pens {
+    edit lanes = @pens[at]
+    lanes.eaten = [0.0; width]
+    lanes.grow(farm.appetite, pen.harvest_grams, mouths[at][period.first_day..period.end_day], sea)
+    edit total = eaten[pellets[at]]
+    for k in 0..width { total[k] += lanes.eaten[k] }
+  }
+
+  for silo, grams in eaten { @kg[silo] = whole_kg(grams) }
+}
+
+// Rounds up, so that rounding never hides an empty silo.
+inline fn whole_kg(grams: [F32; width]) -> [u32; width] {
+  var kg = [u32(0); width], too_much: u32 = 0
+  for k in 0..width {
+    too_much |= if grams[k] < 1e12 { 0 } else { 1 }
+  }
+
+  if too_much != 0 { fail TooMuchFeed {} }
+
+  for k in 0..width {
+    kg[k] = u32((grams[k] / 1000.0).ceil().to_int_clamped(0, 1_000_000_000))
+  }
+
+  kg
+}
+
+fn kg_by_year(blocks: [Block], silo: Size, years: Size) -> List<u32> {
+  var kg = List<u32>()
+  kg.reserve(blocks.size * width)
+  for block in blocks { kg.extend(block.kg[silo]) }
+  kg.truncate(years)
+  kg
+}
+
+// Returns the kg that the pens eat from a silo in a period, for each year.
+pub fn Forecast.eaten(self, period: Size, silo: Size) -> [u32] {
+  if @demand[period][silo] is some(kg) { kg } else { @no_demand }
+}
+
+// `pen` is the farm's pen at position `at`.
+pub fn Forecast.outcome(self, pen: Pen, at: Size, year: Size) -> Outcome {
+  require year < @years
+
+  fish = @blocks[year / width].pens[at].fish(year % width)
+  mornings = @tallies[at]
+  days = mornings.size - 1
+  day = Int(fish.growing_days) + pen.harvest_fast_days
+  if day >= days or mornings[day].alive == 0 {
+    return Outcome { harvest_day: none, grams: fish.grams, tally: mornings[days] }
+  }
+
+  var tally = mornings[day]
+  tally.harvest()
+  Outcome { harvest_day: day, grams: fish.grams, tally }
+}

@@ -1,0 +1,144 @@
+import sim
+import ./pen { Handling, daily_share_of, share_of }
+import ./samples
+import ./sea { Warmth }
+
+// A pen's whole year, lived a day at a time as README.md tells it, with the weight on each morning
+// and the grams eaten on each day.
+data Diary { outcome: Outcome, grams: List<F32>, eaten: List<F32> }
+
+fn live_through(farm: Farm, pen: Pen, temperatures: [Warmth]) -> Diary {
+  var tally = Tally.new(pen.fish), grams = F32(pen.grams), days_fasted = 0
+  var harvest_day: Size? = none, weights = List<F32>(), eaten = List<F32>()
+  for day, warmth in temperatures {
+    weights.push(grams)
+    var is_fed = tally.alive > 0
+    if is_fed and grams >= pen.harvest_grams {
+      is_fed = false
+      if days_fasted == pen.harvest_fast_days {
+        tally.harvest()
+        harvest_day = day
+      }
+
+      days_fasted += 1
+    }
+
+    for handling in pen.handlings {
+      if 0 <= handling.day - day <= handling.fast_days { is_fed = false }
+    }
+
+    meal = if is_fed { farm.appetite.meal(grams, warmth) } else { 0.0 }
+    eaten.push(meal * F32(tally.alive))
+    grams += meal * farm.appetite.bands[farm.appetite.band_of(grams)].gain
+    tally.lose(pen.daily_loss)
+    for handling in pen.handlings.filter(handling => handling.day == day) {
+      tally.lose(handling.loss)
+    }
+  }
+
+  Diary { outcome: Outcome { harvest_day, grams, tally }, grams: weights, eaten }
+}
+
+fn pellet_on(forecast: Forecast, pen: Pen, at: Size, day: Size) -> Size {
+  forecast.changes[at].last_where(change => change.day <= day)?.pellet else pen.pellet
+}
+
+fn expect_plain_runs(farm: Farm, periods: [Period], years: Size, seed: Int) {
+  outlook = samples.outlook(periods[periods.size - 1].end_day, 2.0, seed)
+  forecast = Forecast.of(farm, outlook, periods, years)
+  var lightest = List.filled(farm.pens.size, List.filled(periods.size, F32.infinity()))
+  for year in 0..years {
+    diaries = farm.pens.map(pen => live_through(farm, pen, outlook.temperatures(year)))
+    for at, pen in farm.pens {
+      expect forecast.outcome(pen, at, year) == diaries[at].outcome
+    }
+
+    for number, period in periods {
+      var grams = List.filled(farm.silos.size, F32(0))
+      for at, pen in farm.pens {
+        var eaten = F32(0)
+        for day in period.first_day..period.end_day {
+          eaten += diaries[at].eaten[day]
+          expect farm.silos[pellet_on(forecast, pen, at, day)].smallest_fish
+            <= diaries[at].grams[day]
+        }
+
+        grams[pellet_on(forecast, pen, at, period.first_day)] += eaten
+        lightest[at][number] = min(lightest[at][number], diaries[at].grams[period.first_day])
+      }
+
+      for silo, total in grams {
+        expect F32(forecast.eaten(number, silo)[year]) == (total / 1000.0).ceil()
+      }
+    }
+  }
+
+  // A pen that's still growing changes at the first call that every year allows.
+  for at, pen in farm.pens {
+    for number, period in periods {
+      if not (period.call is :open) or lightest[at][number] >= pen.harvest_grams { continue }
+      if pen.tallies(period.first_day)[period.first_day].alive == 0 { continue }
+      expect pellet_on(forecast, pen, at, period.first_day)
+        == farm.silos.find_last_where(silo => silo.smallest_fish <= lightest[at][number])
+    }
+  }
+}
+
+fn farm_of(pens: List<Pen>) -> Farm {
+  Farm { pens, silos: samples.silos(), appetite: samples.appetite() }
+}
+
+fn any_pen() -> Pen {
+  grams = F32(80 + Sim.below(1800))
+  Pen {
+    name: "any",
+    fish: [0, 1, 7, 180_000][Sim.below(4)],
+    grams,
+    harvest_grams: grams * (0.95 + F32(Sim.below(100)) / 100.0),
+    harvest_fast_days: Sim.below(9),
+    daily_loss: daily_share_of([0.0, 1.0, 90.0][Sim.below(3)]),
+    handlings: List.filled_by(Sim.below(4), _ => Handling {
+      day: Sim.below(100) - 10,
+      fast_days: Sim.below(6),
+      loss: share_of([0.0, 2.0, 30.0, 100.0][Sim.below(4)]),
+    }),
+  }
+}
+
+test "every year of a generated farm agrees with a plain run" (seed: Int) {
+  pens = List.filled_by(1 + Sim.below(3), _ => any_pen())
+  periods = farm.periods(1 + Sim.below(80), Sim.below(10), 1 + Sim.below(14))
+  expect_plain_runs(farm_of(pens), periods, [1, 5, 32, 33][Sim.below(4)], seed)
+}
+
+test "every year from smolt to harvest agrees with a plain run" {
+  smolt = Pen {
+    name: "smolt",
+    fish: 200_000,
+    grams: 100.0,
+    harvest_grams: 4000.0,
+    harvest_fast_days: 7,
+    daily_loss: daily_share_of(1.0),
+    handlings: [Handling { day: 200, fast_days: 4, loss: share_of(0.5) }],
+  }
+
+  grower = Pen { ..smolt, name: "grower", grams: 900.0, pellet: 1 }
+  expect_plain_runs(farm_of([smolt, grower]), farm.periods(560, 3, 7), 70, 1)
+}
+
+test "more feed than can be counted is refused" {
+  giants = Pen {
+    name: "giants",
+    fish: 1_000_000_000,
+    grams: 90_000.0,
+    harvest_grams: 100_000.0,
+    harvest_fast_days: 0,
+  }
+
+  expect Forecast.of(
+    farm_of([giants]),
+    samples.outlook(7, 1.0),
+    farm.periods(7, 0, 7),
+    1,
+  ) fails TooMuchFeed {}
+}
