@@ -3,6 +3,7 @@
 // All the years advance together, a period at a time. So when the boat calls, each pen's lightest
 // weight in any year is already known, and one pass can both choose pellets and add up their feed.
 import parallel
+import ./deliveries { Demand }
 import ./farm { Farm, Kg, Period, Silo }
 import ./lanes { Lanes, width }
 import ./pen { Pen }
@@ -15,13 +16,10 @@ pub data PelletChange { day: Size, pellet: Size, lightest: F32 }
 pub data Outcome { harvest_day: Size?, grams: F32, tally: Tally }
 
 pub type Forecast {
-  pub readonly years: Size,
+  pub readonly demand: Demand,
   // These have an item for each pen.
   pub readonly changes: List<List<PelletChange>>,
   tallies: List<List<Tally>>,
-  // For each period, silo and year. A silo that no pen is on has no list, to save memory.
-  demand: List<List<List<u32>?>>,
-  no_demand: List<u32>,
   blocks: List<Block>,
 }
 
@@ -41,7 +39,7 @@ pub fn Forecast.of(farm: Farm, outlook: Outlook, periods: [Period], years: Size)
   var blocks = parallel.filled_by(years.ceil_div(width), at => Block.new(farm, outlook, at, years))
   var pellets = farm.pens.map(pen => pen.pellet)
   var changes = List.filled(farm.pens.size, List<PelletChange>())
-  var demand = List<List<List<u32>?>>()
+  var demand = Demand.new(years)
   for period in periods {
     choices = parallel.filled_by(farm.pens.size, at => {
       choose_pellet(farm.silos, pellets[at], blocks, at, period)
@@ -56,12 +54,12 @@ pub fn Forecast.of(farm: Farm, outlook: Outlook, periods: [Period], years: Size)
     }
 
     blocks.parallel_each((_, edit block) => block.grow(farm, outlook, period, mouths, pellets))
-    demand.push(List.filled_by(farm.silos.size, silo => {
+    demand.add_period(List.filled_by(farm.silos.size, silo => {
       if pellets.has(silo) { some(kg_by_year(blocks, silo, years)) } else { none }
     }))
   }
 
-  Forecast { years, changes, tallies, demand, no_demand: List.filled(years, u32(0)), blocks }
+  Forecast { demand, changes, tallies, blocks }
 }
 
 // Spare lanes repeat the last year, so that they can't change a pen's lightest weight.
@@ -137,14 +135,9 @@ fn kg_by_year(blocks: [Block], silo: Size, years: Size) -> List<u32> {
   kg
 }
 
-// Returns the kg that the pens eat from a silo in a period, for each year.
-pub fn Forecast.eaten(self, period: Size, silo: Size) -> [u32] {
-  if @demand[period][silo] is some(kg) { kg } else { @no_demand }
-}
-
 // `pen` is the farm's pen at position `at`.
 pub fn Forecast.outcome(self, pen: Pen, at: Size, year: Size) -> Outcome {
-  require year < @years
+  require year < @demand.years
 
   fish = @blocks[year / width].pens[at].fish(year % width)
   mornings = @tallies[at]

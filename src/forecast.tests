@@ -68,7 +68,7 @@ fn expect_plain_runs(farm: Farm, periods: [Period], years: Size, seed: Int) {
       }
 
       for silo, total in grams {
-        expect F32(forecast.eaten(number, silo)[year]) == (total / 1000.0).ceil()
+        expect F32(forecast.demand.of(number, silo)[year]) == (total / 1000.0).ceil()
       }
     }
   }

@@ -1,0 +1,127 @@
+// Chooses the boat's loads. They're ordered before anyone knows the year, so one plan has to serve
+// them all.
+import ./farm { Kg, Period, Silo }
+import ./stock { Stock, Trouble, enough_for }
+
+// The kg that the pens eat in each period, from each silo, in each year.
+pub type Demand { pub readonly years: Size, kg: List<List<List<u32>?>> = [], zeros: List<u32> }
+
+pub fn Demand.new(years: Size) -> Demand { Demand { years, zeros: List.filled(years, u32(0)) } }
+
+// A silo that no pen is on can be none, which saves memory.
+pub fn Demand.add_period(edit self, take by_silo: List<List<u32>?>) { @kg.push(by_silo) }
+
+pub fn Demand.of(self, period: Size, silo: Size) -> [u32] {
+  if @kg[period][silo] is some(kg) { kg } else { @zeros }
+}
+
+pub data Plan {
+  // These have an item for each period and silo.
+  loads: List<List<Kg>>,
+  troubles: List<List<Trouble>>,
+  // Each silo at the end.
+  stocks: List<Stock>,
+}
+
+// Each load aims to keep its silo from running empty before the next call, in all but `spared`
+// years.
+pub fn plan(silos: [Silo], periods: [Period], demand: Demand, boat: Kg, spared: Size) -> Plan {
+  claim result.loads.size == periods.size
+  claim every load in result.loads { load.sum() <= boat }
+
+  reserves = reserves_for(silos, periods, demand, boat, spared)
+  var stocks = silos.map(silo => Stock.new(silo, demand.years))
+  var loads = List<List<Kg>>(), troubles = List<List<Trouble>>()
+  for at, period in periods {
+    load = match period.call {
+      :no_call => List.filled(silos.size, Kg(0))
+      :open => choose_load(stocks, demand, at, reserves[at], boat, spared)
+    }
+
+    var by_silo = List<Trouble>()
+    for silo, kg in load {
+      by_silo.push(stocks[silo].run_period(kg, demand.of(at, silo)))
+    }
+
+    loads.push(load)
+    troubles.push(by_silo)
+  }
+
+  Plan { loads, troubles, stocks }
+}
+
+// The feed for this period comes first, and reserves get the room that's left.
+fn choose_load(
+  stocks: [Stock],
+  demand: Demand,
+  period: Size,
+  reserves: [Kg],
+  boat: Kg,
+  spared: Size,
+) -> List<Kg> {
+  claim result.sum() <= boat
+
+  var needed = List<Kg>(), extra = List<Kg>()
+  for silo, stock in stocks {
+    eaten = demand.of(period, silo)
+    least = stock.load_needed(eaten, 0, spared)
+    most = if reserves[silo] == 0 {
+      least
+    } else {
+      stock.load_needed(eaten, reserves[silo], spared)
+    }
+
+    needed.push(least)
+    extra.push(most - least)
+  }
+
+  first = share_out(needed, boat)
+  second = share_out(extra, boat - first.sum())
+  List.filled_by(stocks.size, silo => Kg(first[silo] + second[silo]))
+}
+
+// Returns the kg that each silo should still hold at the end of each period, because later calls
+// can't carry all that a hungry year eats. It works back from the last period.
+fn reserves_for(
+  silos: [Silo],
+  periods: [Period],
+  demand: Demand,
+  boat: Kg,
+  spared: Size,
+) -> List<List<Kg>> {
+  hungry = List.filled_by(periods.size, period => {
+    List.filled_by(silos.size, silo => {
+      min(Int(enough_for(demand.of(period, silo), spared)), silos[silo].capacity)
+    })
+  })
+
+  var reserves = List.filled(periods.size, List.filled(silos.size, Kg(0)))
+  for period in reverse 1..periods.size {
+    wanted = List.filled_by(silos.size, silo => hungry[period][silo] + reserves[period][silo])
+    storable = List.filled_by(silos.size, silo => {
+      Kg(min(wanted[silo], silos[silo].capacity - hungry[period - 1][silo]))
+    })
+
+    reserves[period - 1] = share_out(storable, max(wanted.sum() - boat, 0))
+  }
+
+  reserves
+}
+
+// Gives everyone what they want if there's room, and otherwise the same share of it, in whole kg.
+fn share_out(wanted: [Kg], room: Size) -> List<Kg> {
+  claim result.size == wanted.size and result.sum() == min(wanted.sum(), room)
+  claim every i in 0..wanted.size { result[i] <= wanted[i] }
+
+  total = wanted.sum()
+  if total <= room { return copy wanted }
+
+  var shares = List<Kg>(), carried: i128 = 0
+  for kg in wanted {
+    due = i128(kg) * room + carried
+    shares.push(Kg(due / total))
+    carried = due % total
+  }
+
+  shares
+}

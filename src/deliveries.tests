@@ -1,0 +1,84 @@
+import sim
+
+fn silo(capacity: Kg, stock: Kg = 0) -> Silo {
+  Silo { pellet: 9.0, smallest_fish: 1500.0, capacity, stock }
+}
+
+fn demand_of(kg: [List<List<u32>>]) -> Demand {
+  var demand = Demand.new(kg[0][0].size)
+  for by_silo in kg { demand.add_period(by_silo.map(years => some(years))) }
+  demand
+}
+
+fn loads_for(silos: [Silo], kg: [List<List<u32>>], boat: Kg, spared: Size = 0) -> List<List<Kg>> {
+  plan(silos, farm.periods(kg.size, 0, 1), demand_of(kg), boat, spared).loads
+}
+
+test "a load counts what each year has left over" {
+  expect loads_for([silo(100, 5)], [[[10, 30]], [[40, 10]]], 100) == [[25], [20]]
+}
+
+test "the hungriest years can be spared" {
+  expect loads_for([silo(100)], [[[10, 90, 30]]], 100, spared: 1) == [[30]]
+}
+
+test "a boat that's too small is shared in proportion" {
+  expect loads_for([silo(100), silo(100)], [[[90], [30]]], 40) == [[30, 10]]
+}
+
+test "feed comes early for weeks that the boat can't keep up with" {
+  expect loads_for([silo(500)], [[[10]], [[10]], [[130]]], 60) == [[30], [60], [60]]
+}
+
+test "feed that comes early goes to a silo with room" {
+  expect loads_for([silo(20), silo(500)], [[[20], [0]], [[20], [70]]], 60) == [[20, 30], [20, 40]]
+}
+
+test "the risks are those of replaying the loads in each year" (boat: u8, spared: u8) {
+  years = 1 + Sim.below(40)
+  periods = farm.periods(1 + Sim.below(8), Sim.below(3), 1)
+  silos = List.filled_by(1 + Sim.below(3), _ => silo(50 + Sim.below(150), Sim.below(51)))
+  kg = periods.map(_ => silos.map(_ => List.filled_by(years, _ => u32(Sim.below(90)))))
+  result = plan(silos, periods, demand_of(kg), boat, spared % 4)
+  for at, period in periods {
+    expect result.loads[at].sum() <= if period.call is :no_call { 0 } else { Int(boat) }
+  }
+
+  for number, silo in silos {
+    var troubles = periods.map(_ => Trouble { empty_years: 0, full_years: 0 })
+    var short_kg = 0, sent_back_kg = 0
+    stock = result.stocks[number]
+    for year in 0..years {
+      var left: Int = silo.stock, has_run_empty = false
+      for at, load in result.loads {
+        left += load[number]
+        if left > silo.capacity {
+          troubles[at].full_years += 1
+          sent_back_kg += left - silo.capacity
+          left = silo.capacity
+        }
+
+        left -= kg[at][number][year]
+        if left < 0 {
+          troubles[at].empty_years += 1
+          has_run_empty = true
+          short_kg -= left
+          left = 0
+        }
+      }
+
+      expect (Int(stock.kg[year]), stock.has_run_empty[year]) == (left, has_run_empty)
+    }
+
+    expect result.troubles.map(by_silo => by_silo[number]) == troubles
+    expect (stock.short_kg, stock.sent_back_kg) == (short_kg, sent_back_kg)
+
+    // Only a full boat or a silo that's too small can put more years at risk than were spared.
+    for at, period in periods {
+      is_hopeless = kg[at][number].any(eaten => eaten > silo.capacity)
+      if period.call is :open and result.loads[at].sum() < boat and not is_hopeless {
+        expect troubles[at].empty_years <= spared % 4
+      }
+    }
+  }
+}
