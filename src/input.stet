@@ -1,0 +1,203 @@
+// Reads the planner's CSV files, and refuses what's out of range or doesn't fit together.
+import csv
+import time { Date }
+import ./appetite { Appetite, Conversion, Percent, Row }
+import ./climate { Climate, Reading }
+import ./farm { Farm, Kg, Millimetres, Silo }
+import ./pen { FastDays, Grams, Handling, Pen, daily_share_of, share_of }
+import ./sea { Celsius }
+
+// The text of each file in the farm's folder.
+pub data Files { pens: Text, silos: Text, appetite: Text, temperatures: Text, handling: Text? }
+
+pub data Invalid { message: Text }
+
+type Loss = F64 where 0.0 <= it <= 100.0
+type Name = Text where not it.is_empty(), "can't be blank"
+type Headcount = Int where 1 <= it <= 1_000_000_000
+
+data PenRow {
+  pen: Name,
+  fish: Headcount,
+  weight_g: Grams,
+  pellet_mm: Millimetres,
+  harvest_g: Grams,
+  harvest_fast_days: FastDays,
+  monthly_loss_pct: Loss,
+}
+
+data SiloRow { pellet_mm: Millimetres, smallest_fish_g: Grams, capacity_kg: Kg, stock_kg: Kg }
+data HandlingRow { pen: Name, date: Date, fast_days: FastDays, loss_pct: Loss }
+data TemperatureRow { date: Date, celsius: Celsius }
+
+PenRow is csv.Csv
+SiloRow is csv.Csv
+HandlingRow is csv.Csv
+TemperatureRow is csv.Csv
+
+pub fn read_farm(files: Files, start: Date) -> Farm {
+  silos = read_silos(files.silos)
+  var pens = read_pens(files.pens, silos)
+  if files.handling is some(text) { add_handlings(edit pens, text, start) }
+  Farm { pens, silos, appetite: read_appetite(files.appetite) }
+}
+
+// Readings after the start are left out, so that an old forecast can be made again.
+pub fn read_climate(files: Files, start: Date) -> Climate {
+  file = "temperatures.csv"
+  var readings = List<Reading>()
+  for (_, row) in rows_of<TemperatureRow>(file, files.temperatures) {
+    if row.date <= start {
+      readings.push(Reading { date: row.date, celsius: row.celsius })
+    }
+  }
+
+  Climate.of(readings) catch e {
+    date = "{e.day} {time.month_names[e.month - 1]}"
+    fail invalid(file, "needs two years of readings before the start, and lacks them around {date}")
+  }
+}
+
+fn read_silos(text: Str) -> List<Silo> {
+  file = "silos.csv"
+  var silos = List<Silo>()
+  for (line, row) in rows_of<SiloRow>(file, text).sorted_by(((_, row)) => row.pellet_mm) {
+    if row.pellet_mm <= 0 { fail invalid_line(file, line, "pellet_mm has to be above 0") }
+    if row.stock_kg > row.capacity_kg {
+      fail invalid_line(file, line, "stock_kg is above capacity_kg")
+    }
+
+    if silos.last() is some(smaller) {
+      if smaller.pellet == row.pellet_mm {
+        fail invalid_line(file, line, "{row.pellet_mm} mm has a silo already, so add the two up")
+      }
+
+      if smaller.smallest_fish >= row.smallest_fish_g {
+        fail invalid_line(
+          file,
+          line,
+          "{row.pellet_mm} mm needs larger fish than {smaller.pellet} mm",
+        )
+      }
+    }
+
+    silos.push(Silo {
+      pellet: row.pellet_mm,
+      smallest_fish: row.smallest_fish_g,
+      capacity: row.capacity_kg,
+      stock: row.stock_kg,
+    })
+  }
+
+  silos
+}
+
+fn read_pens(text: Str, silos: [Silo]) -> List<Pen> {
+  file = "pens.csv"
+  var pens = List<Pen>(), names = Set<Text>()
+  for (line, row) in rows_of<PenRow>(file, text) {
+    if names.has(row.pen) {
+      fail invalid_line(file, line, "pen {row.pen} is listed twice")
+    }
+
+    names.add(row.pen)
+    pellet = silo_for(silos, row.pellet_mm, file, line)
+    if row.weight_g < silos[pellet].smallest_fish {
+      message = "{row.pellet_mm} mm pellets are too large for fish of {row.weight_g} g"
+      fail invalid_line(file, line, message)
+    }
+
+    pens.push(Pen {
+      name: row.pen,
+      fish: row.fish,
+      grams: row.weight_g,
+      harvest_grams: row.harvest_g,
+      harvest_fast_days: row.harvest_fast_days,
+      pellet,
+      daily_loss: daily_share_of(row.monthly_loss_pct),
+    })
+  }
+
+  if pens.is_empty() { fail invalid(file, "has no pens") }
+  pens
+}
+
+fn silo_for(silos: [Silo], pellet: Millimetres, file: Str, line: Int) -> Size {
+  silos.find_where(silo => silo.pellet == pellet)
+    else fail invalid_line(file, line, "silos.csv has no silo for {pellet} mm")
+}
+
+fn add_handlings(edit pens: [Pen], text: Str, start: Date) {
+  file = "handling.csv"
+  for (line, row) in rows_of<HandlingRow>(file, text) {
+    at = pens.find_where(pen => pen.name == row.pen)
+      else fail invalid_line(file, line, "pens.csv has no pen {row.pen}")
+    day = time.days_between(start, row.date)
+    pens[at].handlings.push(Handling {
+      day,
+      fast_days: row.fast_days,
+      loss: share_of(row.loss_pct),
+    })
+  }
+}
+
+// The table's header has weight_g and fcr, and then a temperature for each further column.
+fn read_appetite(text: Str) -> Appetite {
+  file = "appetite.csv"
+  var temperatures = List<Celsius>(), rows = List<Row>()
+  {
+    var reader = csv.named_reader(text, csv.guess_separator(text))
+    if reader.names.first_items(2).map(name => name.trim()) != ["weight_g", "fcr"] {
+      fail invalid(file, "the first two columns have to be weight_g and fcr")
+    }
+
+    for name in reader.names[2..] {
+      temperatures.push(Celsius(number_in(name, -2.0, 40.0, file, reader.line)))
+    }
+
+    while reader.next() {
+      cells = reader.row
+      line = reader.line
+      rows.push(Row {
+        grams: F32(number_in(cells[0], 1.0, 100_000.0, file, line)),
+        conversion: number_in(cells[1], 0.1, 100.0, file, line),
+        percents: cells[2..].map(cell => Percent(number_in(cell, 0.0, 25.0, file, line))),
+      })
+    }
+  } catch csv.ParseError(e) {
+    fail invalid(file, "{e}")
+  }
+
+  Appetite.new(temperatures, rows) catch e { fail invalid(file, e.message) }
+}
+
+fn number_in(cell: Str, low: F64, high: F64, file: Str, line: Int) -> F64 {
+  if cell.trim().replace(",", ".").to_float() is some(number) and low <= number <= high {
+    return number
+  }
+
+  fail invalid_line(file, line, "expected a number from {low} to {high}, but found \"{cell}\"")
+}
+
+// Returns each row with its line number. A Norwegian spreadsheet saves its files with semicolons
+// and decimal commas, so those are read too.
+fn rows_of<T: csv.Csv + Owned>(file: Str, text: Str) -> List<(Int, T)> {
+  separator = csv.guess_separator(text)
+  decimal_mark: csv.DecimalMark? = if separator != ',' and text.has(',') { :comma } else { none }
+  options = csv.RecordOptions { trim_cells: true, decimal_mark }
+  var rows = List<(Int, T)>()
+  {
+    var reader = csv.named_reader(text, separator)
+    while reader.next() { rows.push((reader.line, reader.decode<T>(options))) }
+  } catch e {
+    fail invalid(file, "{e}")
+  }
+
+  rows
+}
+
+fn invalid(file: Str, message: Str) -> Invalid { Invalid { message: "{file}: {message}" } }
+
+fn invalid_line(file: Str, line: Int, message: Str) -> Invalid {
+  invalid(file, "line {line}: {message}")
+}

@@ -1,0 +1,112 @@
+import ./samples { start }
+
+const pens_header = "pen,fish,weight_g,pellet_mm,harvest_g,harvest_fast_days,monthly_loss_pct\n"
+const silos_header = "pellet_mm,smallest_fish_g,capacity_kg,stock_kg\n"
+const handling_header = "pen,date,fast_days,loss_pct\n"
+
+fn good() -> Files {
+  var temperatures = "date,celsius\n"
+  for month in 0..=24 {
+    temperatures.add("{2025 + month / 12}-{(month % 12 + 1).zero_pad(2)}-01,{8 + month / 12}\n")
+  }
+
+  Files {
+    pens: pens_header + "M1,1000,612.5,7,5000,6,0\n",
+    silos: silos_header + "7,500,900,10\n4.5,80,800,0\n",
+    appetite: "weight_g,fcr,4,12.5\n100,0.9,0.5,2\n",
+    temperatures,
+    handling: handling_header + "M1,2027-01-11,3,0.5\n",
+  }
+}
+
+fn refusal(files: Files) -> Text {
+  _ = read_farm(files, start) catch e { return e.message }
+  _ = read_climate(files, start) catch e { return e.message }
+  "accepted"
+}
+
+test "a farm is read, with its silos in order of size" {
+  read = read_farm(good(), start)
+  expect read.silos.map(silo => silo.stock) == [0, 10]
+  expect read.pens == [
+    Pen {
+      name: "M1",
+      fish: 1000,
+      grams: 612.5,
+      harvest_grams: 5000.0,
+      harvest_fast_days: 6,
+      pellet: 1,
+      handlings: [Handling { day: 10, fast_days: 3, loss: 5_000_000 }],
+    },
+  ]
+}
+
+test "a Norwegian spreadsheet's files give the same farm" {
+  files = good()
+  saved = [files.pens, files.silos, files.appetite].map(text => {
+    "\u{feff}" + text.replace(",", ";").replace(".", ",").replace("\n", "\r\n")
+  })
+
+  read = read_farm(Files { ..files, pens: saved[0], silos: saved[1], appetite: saved[2] }, start)
+  expected = read_farm(files, start)
+  expect (read.pens, read.silos) == (expected.pens, expected.silos)
+  expect read.appetite.cells == expected.appetite.cells
+}
+
+test "readings after the start are left out" {
+  files = good()
+  later = Files { ..files, temperatures: files.temperatures + "2027-01-02,30\n" }
+  expect read_climate(later, start) == read_climate(files, start)
+}
+
+test "mistakes in pens.csv" {
+  (rows, message) = each(
+    ("", "has no pens"),
+    ("M1,9,499,7,5000,6,1", "line 2: 7.0 mm pellets are too large for fish of 499 g"),
+    ("M1,9,600,9,5000,6,1", "line 2: silos.csv has no silo for 9.0 mm"),
+    ("M1,9,600,7,5000,6,1\nM1,9,600,7,5000,6,1", "line 3: pen M1 is listed twice"),
+    ("M1,9.5,600,7,5000,6,1", "fish: must be a whole number, on line 2"),
+    ("M1,9,NaN,7,5000,6,1", "weight_g: must be 1.0 to 100000.0, on line 2"),
+    ("M1,9,600,7,5000,6,101", "monthly_loss_pct: must be 0.0 to 100.0, on line 2"),
+    ("M1,9,600", "a row has a different number of cells than the header, on line 2"),
+  )
+  expect refusal(Files { ..good(), pens: pens_header + rows }) == "pens.csv: {message}"
+}
+
+test "mistakes in silos.csv" {
+  (rows, message) = each(
+    ("0,80,9,0", "line 2: pellet_mm has to be above 0"),
+    ("7,80,9,10", "line 2: stock_kg is above capacity_kg"),
+    ("7,80,9,0\n7,90,9,0", "line 3: 7.0 mm has a silo already, so add the two up"),
+    ("9,80,9,0\n7,90,9,0", "line 2: 9.0 mm needs larger fish than 7.0 mm"),
+  )
+  expect refusal(Files { ..good(), silos: silos_header + rows }) == "silos.csv: {message}"
+}
+
+test "mistakes in appetite.csv" {
+  (appetite, message) = each(
+    ("", "the first two columns have to be weight_g and fcr"),
+    ("weight_g,fcr,8\n", "the table needs at least one weight and one temperature"),
+    ("weight_g,fcr,50\n100,1,1", `line 1: expected a number from -2 to 40, but found "50"`),
+    ("weight_g,fcr,8\n100,1,", `line 2: expected a number from 0 to 25, but found ""`),
+  )
+  expect refusal(Files { ..good(), appetite }) == "appetite.csv: {message}"
+}
+
+test "a handling of an unknown pen, and too short a record of the sea" {
+  expect refusal(Files { ..good(), handling: handling_header + "M2,2027-01-11,3,0" })
+    == "handling.csv: line 2: pens.csv has no pen M2"
+  expect refusal(Files { ..good(), temperatures: "date,celsius\n2026-01-01,8" })
+    == "temperatures.csv: needs two years of readings before the start, and lacks them around 2 January"
+}
+
+test "a damaged file is read or refused, and never panics" (which: u8, at: u16, byte: u8?) {
+  files = good()
+  var texts = [files.pens, files.silos, files.appetite, files.temperatures]
+  var bytes = copy texts[which % 4].bytes
+  index = Int(at) % bytes.size
+  if byte is some(new) { bytes[index] = new } else { bytes.truncate(index) }
+  texts[which % 4] = bytes.utf8_lossy()
+  [pens, silos, appetite, temperatures] = texts
+  _ = refusal(Files { ..files, pens, silos, appetite, temperatures })
+}
