@@ -1,0 +1,167 @@
+// Writes the forecast and the plan as tables. `dates` has the date of each day of the forecast.
+import parallel
+import sorted
+import time { Date }
+import unicode { Align }
+import ./deliveries { Plan }
+import ./farm { Farm, Kg, Period, Silo }
+import ./forecast { Forecast, Outcome }
+import ./pen { Pen }
+
+pub fn pellet_changes(farm: Farm, forecast: Forecast, dates: [Date]) -> Text {
+  var rows = List<List<Text>>()
+  for at, pen in farm.pens {
+    var from = pen.pellet
+    for change in forecast.changes[at] {
+      date = dates[change.day]
+      sizes = "{size_of(farm.silos[from])} to {size_of(farm.silos[change.pellet])}"
+      rows.push(["{date}", week_of(date), pen.name, sizes, grams_text(change.lightest)])
+      from = change.pellet
+    }
+  }
+
+  if rows.is_empty() { return "PELLET CHANGES\nNone.\n" }
+  rows.sort_by(row => row[0][..])
+  section("PELLET CHANGES", ["Date", "Week", "Pen", "Change", "Lightest g"], 4, rows)
+}
+
+pub fn loads(
+  silos: [Silo],
+  periods: [Period],
+  plan: Plan,
+  boat: Kg,
+  years: Size,
+  dates: [Date],
+) -> Text {
+  var header: List<Text> = ["Date", "Week", "Boat"]
+  for silo in silos { header.append([size_of(silo), "empty"]) }
+  header.append(["Total", "No room"])
+
+  var rows = List<List<Text>>()
+  for at, period in periods {
+    date = dates[period.first_day]
+    total = plan.loads[at].sum()
+    status = match period.call {
+      :no_call => "no call"
+      :open => if total == 0 {
+        "not needed"
+      } else if total == boat {
+        "order, full"
+      } else {
+        "order"
+      }
+    }
+
+    var row: List<Text> = ["{date}", week_of(date), status], full_years = 0
+    for silo, trouble in plan.troubles[at] {
+      row.append([kg_text(plan.loads[at][silo]), percent(trouble.empty_years, years)])
+      full_years = max(full_years, trouble.full_years)
+    }
+
+    rows.push(row + [kg_text(total), percent(full_years, years)])
+  }
+
+  section(
+    "DELIVERIES in kg, and each silo's risk of running empty before the next call",
+    header,
+    3,
+    rows,
+  )
+}
+
+pub fn silo_risks(silos: [Silo], plan: Plan, years: Size) -> Text {
+  var rows = List<List<Text>>()
+  for at, stock in plan.stocks {
+    rows.push([
+      size_of(silos[at]),
+      kg_text(plan.loads.sum(load => load[at])),
+      percent(stock.has_run_empty.count(has => has), years),
+      kg_text(stock.short_kg.ceil_div(years)),
+      kg_text(stock.sent_back_kg.ceil_div(years)),
+      kg_text(stock.kg.sum(kg => Int(kg)).ceil_div(years)),
+    ])
+  }
+
+  var troubled = 0
+  for year in 0..years {
+    troubled += Int(plan.stocks.any(stock => stock.has_run_empty[year]))
+  }
+
+  summary = if troubled == 0 {
+    "No silo runs empty in any of the years."
+  } else {
+    "If no order is ever revised, some silo runs empty in {percent(troubled, years)} of the years."
+  }
+
+  header: List<Text> = ["Silo", "Ordered", "Ever empty", "Short", "Sent back", "Left over"]
+  section("SILOS over the whole forecast, in kg for the average year", header, 1, rows)
+    + "{summary}\n"
+}
+
+// One pen's outcomes in the years that are 10%, 50% and 90% of the way from fastest to slowest.
+data Prospects { early: Outcome, likely: Outcome, late: Outcome }
+
+pub fn harvests(pens: [Pen], forecast: Forecast, dates: [Date]) -> Text {
+  var weeks = List<List<Text>>(), counts = List<List<Text>>()
+  for at, prospects in parallel.filled_by(pens.size, at => prospects_of(pens[at], at, forecast)) {
+    Prospects { early, likely, late } = prospects
+    weeks.push([pens[at].name] + [early, likely, late].map(outcome => harvest_week(outcome, dates)))
+
+    tally = likely.tally
+    numbers = [tally.stocked, tally.alive, tally.lost, tally.harvested].map(n => n.with_commas())
+    counts.push([pens[at].name] + numbers + [grams_text(likely.grams)])
+  }
+
+  header: List<Text> = ["Pen", "Stocked", "Alive", "Lost", "Harvested", "Weight g"]
+  section("HARVEST WEEKS", ["Pen", "Early (10%)", "Likely", "Late (90%)"], 4, weeks)
+    + "\n"
+    + section("FISH at the end of each pen's likely year", header, 1, counts)
+}
+
+fn prospects_of(pen: Pen, at: Size, forecast: Forecast) -> Prospects {
+  years = forecast.demand.years
+  var ranks = List.filled_by(years, year => {
+    outcome = forecast.outcome(pen, at, year)
+    (outcome.harvest_day else Int.max_value(), -outcome.grams, year)
+  })
+
+  [early, likely, late] = [10, 50, 90].map(share => {
+    rank = (years * share).ceil_div(100) - 1
+    sorted.select_nth(edit ranks, rank, (a, b) => a < b)
+    forecast.outcome(pen, at, ranks[rank].2)
+  }) else panic("there are three shares")
+
+  Prospects { early, likely, late }
+}
+
+fn harvest_week(outcome: Outcome, dates: [Date]) -> Text {
+  if outcome.harvest_day is some(day) { return week_of(dates[day]) }
+  if outcome.tally.alive == 0 { "all lost" } else { "later" }
+}
+
+// The first `words` columns are aligned left, and the rest are numbers.
+fn section(title: Str, take header: List<Text>, words: Size, take rows: List<List<Text>>) -> Text {
+  alignments = List.filled_by(header.size, at => if at < words { Align.left } else { Align.right })
+  rows.insert(0, header)
+  "{title}\n{unicode.format_table(rows, alignments)}"
+}
+
+// Rounds up, so that a small risk never reads as none.
+fn percent(count: Int, years: Size) -> Text {
+  if count == 0 { return "-" }
+  tenths = (count * 1000).ceil_div(years)
+  "{tenths / 10}.{tenths % 10}%"
+}
+
+fn week_of(date: Date) -> Text {
+  (year, week) = date.iso_week()
+  "{year}-W{week.zero_pad(2)}"
+}
+
+fn size_of(silo: Silo) -> Text { "{silo.pellet.text().without_trailing_zeros()} mm" }
+
+fn kg_text(kg: Int) -> Text {
+  if kg == 0 { "-" } else { kg.with_commas() }
+}
+
+fn grams_text(grams: F32) -> Text { grams.floor().to_fixed(0).with_commas() }
