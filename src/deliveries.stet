@@ -26,6 +26,10 @@ pub data Plan {
 // Each load aims to keep its silo from running empty before the next call, in all but `spared`
 // years.
 pub fn plan(silos: [Silo], periods: [Period], demand: Demand, boat: Kg, spared: Size) -> Plan {
+  require every period in periods {
+    if period.call is :ordered(load) { load.size == silos.size and load.sum() <= boat }
+  }
+
   claim result.loads.size == periods.size
   claim every load in result.loads { load.sum() <= boat }
 
@@ -35,6 +39,7 @@ pub fn plan(silos: [Silo], periods: [Period], demand: Demand, boat: Kg, spared: 
   for at, period in periods {
     load = match period.call {
       :no_call => List.filled(silos.size, Kg(0))
+      :ordered(kg) => kg
       :open => choose_load(stocks, demand, at, reserves[at], boat, spared)
     }
 
@@ -81,7 +86,7 @@ fn choose_load(
 }
 
 // Returns the kg that each silo should still hold at the end of each period, because later calls
-// can't carry all that a hungry year eats. It works back from the last period.
+// won't bring all that a hungry year eats. It works back from the last period.
 fn reserves_for(
   silos: [Silo],
   periods: [Period],
@@ -98,11 +103,13 @@ fn reserves_for(
   var reserves = List.filled(periods.size, List.filled(silos.size, Kg(0)))
   for period in reverse 1..periods.size {
     wanted = List.filled_by(silos.size, silo => hungry[period][silo] + reserves[period][silo])
-    storable = List.filled_by(silos.size, silo => {
-      Kg(min(wanted[silo], silos[silo].capacity - hungry[period - 1][silo]))
-    })
-
-    reserves[period - 1] = share_out(storable, max(wanted.sum() - boat, 0))
+    room = List.filled_by(silos.size, silo => silos[silo].capacity - hungry[period - 1][silo])
+    reserves[period - 1] = if periods[period].call is :ordered(load) {
+      List.filled_by(silos.size, silo => Kg((wanted[silo] - load[silo]).clamp(0, room[silo])))
+    } else {
+      storable = List.filled_by(silos.size, silo => Kg(min(wanted[silo], room[silo])))
+      share_out(storable, max(wanted.sum() - boat, 0))
+    }
   }
 
   reserves

@@ -34,10 +34,23 @@ test "feed that comes early goes to a silo with room" {
   expect loads_for([silo(20), silo(500)], [[[20], [0]], [[20], [70]]], 60) == [[20, 30], [20, 40]]
 }
 
+test "an ordered load is kept, and the calls around it make up for it" {
+  var periods = farm.periods(3, 0, 1)
+  periods[1].call = :ordered([5, 50])
+  demand = demand_of(List.filled(3, [[20], [20]]))
+  expect plan([silo(100), silo(100)], periods, demand, 100, 0).loads == [[35, 20], [5, 50], [20, 0]]
+}
+
 test "the risks are those of replaying the loads in each year" (boat: u8, spared: u8) {
   years = 1 + Sim.below(40)
-  periods = farm.periods(1 + Sim.below(8), Sim.below(3), 1)
+  var periods = farm.periods(1 + Sim.below(8), Sim.below(3), 1)
   silos = List.filled_by(1 + Sim.below(3), _ => silo(50 + Sim.below(150), Sim.below(51)))
+  for edit period in periods {
+    if period.call is :open and Sim.below(4) == 0 {
+      period.call = :ordered(silos.map(_ => Kg(Sim.below(boat / 3 + 1))))
+    }
+  }
+
   kg = periods.map(_ => silos.map(_ => List.filled_by(years, _ => u32(Sim.below(90)))))
   result = plan(silos, periods, demand_of(kg), boat, spared % 4)
   for at, period in periods {

@@ -14,7 +14,8 @@ pub data Silo { pellet: Millimetres, smallest_fish: Grams, capacity: Kg, stock: 
 pub data Farm { pens: List<Pen>, silos: List<Silo>, appetite: Appetite }
   where pens.all(pen => pen.pellet < silos.size)
 
-pub type Call = no_call | open
+// The load of an open call is still to be chosen. An ordered one has its kg for each silo.
+pub type Call = no_call | open | ordered(List<Kg>)
 
 // The days from one call of the boat until the next. The boat comes before the first day's feeding.
 pub data Period { first_day: Size, end_day: Size, call: Call } where first_day < end_day
@@ -35,8 +36,14 @@ pub fn periods(days: Size, first_call: Size, interval: Size) -> List<Period> {
   periods
 }
 
-// Whether the boat can bring this period's pellets, so that a pen may change to them.
-pub fn Period.can_bring(self) -> Bool { @call is :open }
+// Whether this period's call can bring a pellet, so that a pen may change to it.
+pub fn Period.can_bring(self, pellet: Size) -> Bool {
+  match @call {
+    :no_call => false
+    :open => true
+    :ordered(load) => load.get(pellet) is some(kg) and kg > 0
+  }
+}
 
 // Returns the pellet that a pen gets in a period, given the least that its fish may weigh by then.
 pub fn next_pellet(silos: [Silo], current: Size, lightest: F32, period: Period) -> Size {
@@ -45,11 +52,11 @@ pub fn next_pellet(silos: [Silo], current: Size, lightest: F32, period: Period) 
 
   // No pen is held back from a larger pellet that it could have.
   claim every larger in result + 1..silos.size {
-    not (period.can_bring() and silos[larger].smallest_fish <= lightest)
+    not (period.can_bring(larger) and silos[larger].smallest_fish <= lightest)
   }
 
   for larger in reverse current + 1..silos.size {
-    if period.can_bring() and silos[larger].smallest_fish <= lightest { return larger }
+    if period.can_bring(larger) and silos[larger].smallest_fish <= lightest { return larger }
   }
 
   current

@@ -3,12 +3,19 @@ import csv
 import time { Date }
 import ./appetite { Appetite, Conversion, Percent, Row }
 import ./climate { Climate, Reading }
-import ./farm { Farm, Kg, Millimetres, Silo }
+import ./farm { Farm, Kg, Millimetres, Period, Silo }
 import ./pen { FastDays, Grams, Handling, Pen, daily_share_of, share_of }
 import ./sea { Celsius }
 
 // The text of each file in the farm's folder.
-pub data Files { pens: Text, silos: Text, appetite: Text, temperatures: Text, handling: Text? }
+pub data Files {
+  pens: Text,
+  silos: Text,
+  appetite: Text,
+  temperatures: Text,
+  handling: Text?,
+  ordered: Text? = none,
+}
 
 pub data Invalid { message: Text }
 
@@ -28,11 +35,13 @@ data PenRow {
 
 data SiloRow { pellet_mm: Millimetres, smallest_fish_g: Grams, capacity_kg: Kg, stock_kg: Kg }
 data HandlingRow { pen: Name, date: Date, fast_days: FastDays, loss_pct: Loss }
+data OrderRow { date: Date, pellet_mm: Millimetres, kg: Kg }
 data TemperatureRow { date: Date, celsius: Celsius }
 
 PenRow is csv.Csv
 SiloRow is csv.Csv
 HandlingRow is csv.Csv
+OrderRow is csv.Csv
 TemperatureRow is csv.Csv
 
 pub fn read_farm(files: Files, start: Date) -> Farm {
@@ -55,6 +64,26 @@ pub fn read_climate(files: Files, start: Date) -> Climate {
   Climate.of(readings) catch e {
     date = "{e.day} {time.month_names[e.month - 1]}"
     fail invalid(file, "needs two years of readings before the start, and lacks them around {date}")
+  }
+}
+
+// Fixes the loads of the calls that ordered.csv names. Rows outside the forecast are left out.
+pub fn add_orders(edit periods: [Period], text: Str, silos: [Silo], start: Date, boat: Kg) {
+  file = "ordered.csv"
+  for (line, row) in rows_of<OrderRow>(file, text) {
+    day = time.days_between(start, row.date)
+    edit period = periods.first_where(each => each.first_day <= day < each.end_day) else continue
+    if period.first_day != day or period.call is :no_call {
+      fail invalid_line(file, line, "the boat doesn't call on {row.date}")
+    }
+
+    var load = if period.call is :ordered(kg) { kg } else { List.filled(silos.size, Kg(0)) }
+    if load.sum() + row.kg > boat {
+      fail invalid_line(file, line, "the load on {row.date} is more than the boat's {boat} kg")
+    }
+
+    load[silo_for(silos, row.pellet_mm, file, line)] += row.kg
+    period.call = :ordered(load)
   }
 }
 

@@ -100,6 +100,31 @@ test "a handling of an unknown pen, and too short a record of the sea" {
     == "temperatures.csv: needs two years of readings before the start, and lacks them around 2 January"
 }
 
+fn calls_after(rows: Str) -> List<farm.Call> {
+  var periods = farm.periods(15, 1, 7)
+  add_orders(edit periods, "date,pellet_mm,kg\n{rows}", samples.silos(), start, 100)
+  periods.map(period => period.call)
+}
+
+test "a call's orders are added up, and those outside the forecast are left out" {
+  expect calls_after(
+    "2026-12-26,9,70\n2027-01-02,9,60\n2027-01-02,7,30\n2027-01-02,9,10\n2027-01-16,9,5"
+  ) == [:no_call, :ordered([0, 30, 70]), :open]
+}
+
+test "mistakes in ordered.csv" {
+  (rows, problem) = each(
+    ("2027-01-01,9,1", "line 2: the boat doesn't call on 2027-01-01"),
+    ("2027-01-03,9,1", "line 2: the boat doesn't call on 2027-01-03"),
+    ("2027-01-02,12,1", "line 2: silos.csv has no silo for 12.0 mm"),
+    (
+      "2027-01-02,9,60\n2027-01-02,7,41",
+      "line 3: the load on 2027-01-02 is more than the boat's 100 kg",
+    ),
+  )
+  expect calls_after(rows) fails Invalid { message } and message == "ordered.csv: {problem}"
+}
+
 test "a damaged file is read or refused, and never panics" (which: u8, at: u16, byte: u8?) {
   files = good()
   var texts = [files.pens, files.silos, files.appetite, files.temperatures]

@@ -50,6 +50,7 @@ fn read_files(folder: Path) -> Files {
     appetite: io.read_text("{folder}/appetite.csv"),
     temperatures: io.read_text("{folder}/temperatures.csv"),
     handling: read_if_there("{folder}/handling.csv"),
+    ordered: read_if_there("{folder}/ordered.csv"),
   }
 }
 
@@ -64,10 +65,14 @@ fn forecast_text(options: Options, files: Files) -> Text {
   first_call = Size.of(time.days_between(start, options.first_call else start))
     else fail Invalid { message: "--first-call is before --start" }
   dates = start.through(last)
-  periods = farm.periods(days, first_call, options.every)
 
   site = input.read_farm(files, start)
   climate = input.read_climate(files, start)
+  var periods = farm.periods(days, first_call, options.every)
+  if files.ordered is some(text) {
+    input.add_orders(edit periods, text, site.silos, start, boat)
+  }
+
   grown = Forecast.of(site, Outlook.new(climate, dates, options.seed), periods, years)
   spared = years * options.risk.units / 1000
   plan = deliveries.plan(site.silos, periods, grown.demand, boat, spared)

@@ -48,13 +48,13 @@ test "a forecast that's worked out by hand" with scenarios {
     2027-01-11  2027-W02  A    7 mm to 9 mm       1,072
 
     DELIVERIES in kg, and each silo's risk of running empty before the next call
-    Date        Week      Boat   7 mm  empty  9 mm  empty  Total  No room
-    2027-01-04  2027-W01  order   622      -     -      -    622        -
-    2027-01-11  2027-W02  order     -      -   774      -    774        -
-    2027-01-18  2027-W03  order     -      -   115      -    115        -
+    Date        Week      Boat  7 mm  empty  9 mm  empty  Total  No room
+    2027-01-04  2027-W01  new    622      -     -      -    622        -
+    2027-01-11  2027-W02  new      -      -   774      -    774        -
+    2027-01-18  2027-W03  new      -      -   115      -    115        -
 
     SILOS over the whole forecast, in kg for the average year
-    Silo  Ordered  Ever empty  Short  Sent back  Left over
+    Silo  Shipped  Ever empty  Short  Sent back  Left over
     7 mm      622           -      -          -          -
     9 mm      889           -      -          -          -
     No silo runs empty in any of the years.
@@ -76,8 +76,8 @@ test "a forecast that's worked out by hand" with scenarios {
 test "a small boat brings feed early, and what it can't bring shows as a risk" with scenarios {
   with_farm(() => {
     report = run_command("{three_weeks} --boat 650").stdout
-    expect line_of(report, "2027-01-04") == "2027-01-04 2027-W01 order, full 622 - 28 - 650 -"
-    expect line_of(report, "2027-01-11") == "2027-01-11 2027-W02 order, full - - 650 100.0% 650 -"
+    expect line_of(report, "2027-01-04") == "2027-01-04 2027-W01 new, full 622 - 28 - 650 -"
+    expect line_of(report, "2027-01-11") == "2027-01-11 2027-W02 new, full - - 650 100.0% 650 -"
     expect line_of(report, "9 mm") == "9 mm 793 100.0% 96 - -"
   })
 }
@@ -87,6 +87,16 @@ test "a silo can run empty before the boat's first call" with scenarios {
     report = run_command("{three_weeks} --boat 1000 --first-call 2027-01-06 --every 10").stdout
     expect line_of(report, "2027-01-04") == "2027-01-04 2027-W01 no call - 100.0% - - - -"
     expect report.contains("2027-01-16  2027-W02  A    7 mm to 9 mm")
+  })
+}
+
+test "a load that's on order stays, and the pen waits for its new pellet" with scenarios {
+  with_farm(() => {
+    write_file("farm/ordered.csv", "date,pellet_mm,kg\n2027-01-11,7,700\n")
+    report = run_command("{three_weeks} --boat 1000").stdout
+    expect line_of(report, "2027-01-04") == "2027-01-04 2027-W01 new 696 - - - 696 -"
+    expect line_of(report, "2027-01-11") == "2027-01-11 2027-W02 on order 700 - - - 700 -"
+    expect report.contains("2027-01-18  2027-W03  A    7 mm to 9 mm")
   })
 }
 

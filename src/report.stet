@@ -43,13 +43,8 @@ pub fn loads(
     total = plan.loads[at].sum()
     status = match period.call {
       :no_call => "no call"
-      :open => if total == 0 {
-        "not needed"
-      } else if total == boat {
-        "order, full"
-      } else {
-        "order"
-      }
+      :ordered(_) => "on order"
+      :open => if total == 0 { "not needed" } else if total == boat { "new, full" } else { "new" }
     }
 
     var row: List<Text> = ["{date}", week_of(date), status], full_years = 0
@@ -93,7 +88,7 @@ pub fn silo_risks(silos: [Silo], plan: Plan, years: Size) -> Text {
     "If no order is ever revised, some silo runs empty in {percent(troubled, years)} of the years."
   }
 
-  header: List<Text> = ["Silo", "Ordered", "Ever empty", "Short", "Sent back", "Left over"]
+  header: List<Text> = ["Silo", "Shipped", "Ever empty", "Short", "Sent back", "Left over"]
   section("SILOS over the whole forecast, in kg for the average year", header, 1, rows)
     + "{summary}\n"
 }

@@ -3,7 +3,7 @@
 set -eu
 example=$(dirname "$0")/../example
 
-for boat in 150000 90000 1; do
+for boat in 150000 90000 20000; do
   "$PROGRAM" "$example" --start 2027-01-08 --first-call 2027-01-11 --boat $boat > report
   tr -d , < report | awk -v boat=$boat '
     /^[A-Z][A-Z]+ / { section = $1 }
@@ -21,7 +21,8 @@ for boat in 150000 90000 1; do
 done
 
 # The same seed gives the same report, and another seed gives another.
-"$PROGRAM" "$example" --start 2027-01-08 --boat 150000 > first
-"$PROGRAM" "$example" --start 2027-01-08 --boat 150000 | cmp - first
-"$PROGRAM" "$example" --start 2027-01-08 --boat 150000 --seed 2 > second
+options='--start 2027-01-08 --first-call 2027-01-11 --boat 150000'
+"$PROGRAM" "$example" $options > first
+"$PROGRAM" "$example" $options | cmp - first
+"$PROGRAM" "$example" $options --seed 2 > second
 if cmp -s first second; then echo "the seed changed nothing"; exit 1; fi
