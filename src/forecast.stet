@@ -81,10 +81,17 @@ simd fn choose_pellet(
   pen: Size,
   period: Period,
 ) -> (Size, F32) {
-  var lightest = F32.infinity()
+  var by_lane = [F32.infinity(); width]
   for block in blocks {
-    in_block = block.pens[pen].lightest()
-    if in_block < lightest { lightest = in_block }
+    grams = block.pens[pen].grams
+    for k in 0..width {
+      by_lane[k] = if grams[k] < by_lane[k] { grams[k] } else { by_lane[k] }
+    }
+  }
+
+  var lightest = F32.infinity()
+  for grams in by_lane {
+    if grams < lightest { lightest = grams }
   }
 
   (farm.next_pellet(silos, current, lightest, period), lightest)

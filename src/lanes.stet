@@ -23,13 +23,21 @@ pub fn Lanes.fish(self, lane: Size) -> plain.Fish {
   plain.Fish { grams: @grams[lane], growing_days: @growing_days[lane], eaten: @eaten[lane] }
 }
 
-pub inline fn Lanes.lightest(self) -> F32 {
-  var lightest = @grams[0]
-  for k in 0..width {
-    lightest = if @grams[k] < lightest { @grams[k] } else { lightest }
+// Returns a band that every lane has reached. It's usually the first lane's, or the one below.
+inline fn lowest_band(appetite: Appetite, grams: [F32; width]) -> Size {
+  var at = appetite.band_of(grams[0])
+  while at > 0 {
+    from = appetite.bands[at].from
+    var any_below: u32 = 0
+    for k in 0..width {
+      any_below |= if grams[k] >= from { 0 } else { 1 }
+    }
+
+    if any_below == 0 { break }
+    at -= 1
   }
 
-  lightest
+  at
 }
 
 // `mouths` has the number of fish to feed on each day, and `sea` has that day's temperatures.
@@ -53,7 +61,7 @@ pub simd fn Lanes.grow(
   cells = appetite.cells
 
   // Fish never shrink, so no lane can be in a band below this one.
-  first = appetite.band_of(@lightest())
+  first = lowest_band(appetite, @grams)
   var grams = @grams, growing_days = @growing_days, eaten = @eaten
   for day, warmth in sea {
     for k in 0..width {
