@@ -124,7 +124,10 @@ fn share_out(wanted: [Kg], room: Size) -> List<Kg> {
   if total <= room { return copy wanted }
 
   var shares = List<Kg>(), carried: i128 = 0
-  for kg in wanted {
+  for at, kg in wanted {
+    invariant 0 <= carried < total and shares.sum() * total + carried == room * wanted[..at].sum()
+    invariant shares.size == at and every i in 0..at { shares[i] <= wanted[i] }
+
     due = i128(kg) * room + carried
     shares.push(Kg(due / total))
     carried = due % total

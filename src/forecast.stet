@@ -81,20 +81,42 @@ simd fn choose_pellet(
   pen: Size,
   period: Period,
 ) -> (Size, F32) {
+  claim result.0 < silos.size
+  claim every block in blocks {
+    every grams in block.pens[pen].grams { not (grams < silos[result.0].smallest_fish) }
+  }
+
   var by_lane = [F32.infinity(); width]
-  for block in blocks {
-    grams = block.pens[pen].grams
-    for k in 0..width {
-      by_lane[k] = if grams[k] < by_lane[k] { grams[k] } else { by_lane[k] }
+  for at, block in blocks {
+    invariant every k in 0..width { not by_lane[k].is_nan() }
+    invariant every done in 0..at {
+      every k in 0..width { not (blocks[done].pens[pen].grams[k] < by_lane[k]) }
     }
+
+    by_lane = lighter_of(by_lane, block.pens[pen].grams)
   }
 
   var lightest = F32.infinity()
-  for grams in by_lane {
+  for lane, grams in by_lane {
+    invariant not lightest.is_nan() and every k in 0..lane { lightest <= by_lane[k] }
+
     if grams < lightest { lightest = grams }
   }
 
   (farm.next_pellet(silos, current, lightest, period), lightest)
+}
+
+inline fn lighter_of(a: [F32; width], b: [F32; width]) -> [F32; width] {
+  claim every k in 0..width {
+    identical(result[k], if b[k] < a[k] { b[k] } else { a[k] })
+  }
+
+  var lighter = a
+  for k in 0..width {
+    lighter[k] = if b[k] < a[k] { b[k] } else { a[k] }
+  }
+
+  lighter
 }
 
 simd fn Block.grow(
