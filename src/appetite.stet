@@ -17,7 +17,7 @@ pub data Band {
   // 1 over the band's width, or 0 below the first row and above the last.
   per_gram: F32,
   // Grams gained for each gram eaten.
-  gain: F32 where it >= 0.0,
+  gain: F32 where 0.0 < it <= 10.0,
 }
 
 // A rate of 1 is this share of a fish's weight. That makes a table's hundredths of a percent exact,
@@ -31,7 +31,12 @@ pub type Appetite {
   // A cell for each band and Warmth. Its low half is the rate at the band's lightest weight, and
   // its high half is the rate at its heaviest, so that a lane needs only one lookup a day.
   pub readonly cells: List<u32>,
-} where bands.size > 0, cells.size == bands.size * cells_per_band
+}
+  where bands.size > 0,
+    cells.size == bands.size * cells_per_band,
+    every j in 0..bands.size {
+      every i in 0..j { bands[i].from <= bands[j].from }
+    }
 
 pub table TableError      | message: Str {
   empty                   | "the table needs at least one weight and one temperature"
@@ -90,6 +95,7 @@ fn rate_of(percent: F64) -> u32 {
 // Returns the position of the band that has this weight.
 pub fn Appetite.band_of(self, grams: F32) -> Size {
   claim result < @bands.size
+  claim every at in 1..@bands.size { (at <= result) == (grams >= @bands[at].from) }
 
   var band: Size = 0
   while band + 1 < @bands.size and grams >= @bands[band + 1].from { band += 1 }

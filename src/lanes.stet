@@ -23,8 +23,68 @@ pub fn Lanes.fish(self, lane: Size) -> plain.Fish {
   plain.Fish { grams: @grams[lane], growing_days: @growing_days[lane], eaten: @eaten[lane] }
 }
 
+// `mouths` has the number of fish to feed on each day, and `sea` has that day's temperatures.
+pub simd fn Lanes.grow(
+  edit self,
+  appetite: Appetite,
+  harvest_grams: F32,
+  mouths: [F32],
+  sea: [[Warmth; width]],
+) {
+  require sea.size == mouths.size
+  require every k in 0..width { Int(@growing_days[k]) + sea.size <= plain.max_days }
+
+  // Each lane ends where a plain run of its year does, to the last bit.
+  claim every lane in 0..width {
+    identical(
+      @fish(lane),
+      plain.after_days(
+        (old self).fish(lane),
+        appetite,
+        harvest_grams,
+        mouths,
+        year(sea, lane),
+        sea.size,
+      ),
+    )
+  }
+
+  simd.enable_gathers()
+
+  // Fish never shrink, so no lane will fall below this band.
+  first = lowest_band(appetite, @grams)
+  var lanes = self
+  for day, warmth in sea {
+    invariant has_reached(appetite, lanes.grams, first)
+    invariant every lane in 0..width {
+      identical(
+        lanes.fish(lane),
+        plain.after_days(@fish(lane), appetite, harvest_grams, mouths, year(sea, lane), day),
+      )
+    }
+
+    lanes = after_day(lanes, appetite, first, harvest_grams, mouths[day], warmth)
+  }
+
+  self = lanes
+}
+
+spec fn year(sea: [[Warmth; width]], lane: Int) -> [Warmth] {
+  require 0 <= lane < width
+
+  sea.map(day => day[lane])
+}
+
+spec fn has_reached(appetite: Appetite, grams: [F32; width], band: Int) -> Bool {
+  band == 0
+    or (0 < band < appetite.bands.size
+      and every k in 0..width { grams[k] >= appetite.bands[band].from })
+}
+
 // Returns a band that every lane has reached. It's usually the first lane's, or the one below.
 inline fn lowest_band(appetite: Appetite, grams: [F32; width]) -> Size {
+  claim has_reached(appetite, grams, result)
+
   var at = appetite.band_of(grams[0])
   while at > 0 {
     from = appetite.bands[at].from
@@ -40,71 +100,123 @@ inline fn lowest_band(appetite: Appetite, grams: [F32; width]) -> Size {
   at
 }
 
-// `mouths` has the number of fish to feed on each day, and `sea` has that day's temperatures.
-pub simd fn Lanes.grow(
-  edit self,
+inline fn after_day(
+  lanes: Lanes,
   appetite: Appetite,
+  first: Size,
   harvest_grams: F32,
-  mouths: [F32],
-  sea: [[Warmth; width]],
-) {
-  require sea.size == mouths.size
-  tested claim every lane in 0..width {
+  mouths: F32,
+  warmth: [Warmth; width],
+) -> Lanes {
+  proved require has_reached(appetite, lanes.grams, first)
+  proved require every k in 0..width { lanes.growing_days[k] < plain.max_days }
+  claim has_reached(appetite, result.grams, first)
+  claim every lane in 0..width {
     identical(
-      @fish(lane),
-      plain.grow((old self).fish(lane), appetite, harvest_grams, mouths, sea.map(day => day[lane])),
+      result.fish(lane),
+      plain.after_day(lanes.fish(lane), appetite, harvest_grams, mouths, warmth[lane]),
     )
   }
 
-  simd.enable_gathers()
-  bands = appetite.bands
-  cells = appetite.cells
+  var next = lanes
+  for k in 0..width {
+    next.growing_days[k] +%= if lanes.grams[k] < harvest_grams { 1 } else { 0 }
+  }
 
-  // Fish never shrink, so no lane can be in a band below this one.
-  first = lowest_band(appetite, @grams)
-  var grams = @grams, growing_days = @growing_days, eaten = @eaten
-  for day, warmth in sea {
-    for k in 0..width {
-      growing_days[k] +%= if grams[k] < harvest_grams { 1 } else { 0 }
+  if mouths == 0.0 { return next }
+
+  bands = bands_of(appetite, first, lanes.grams)
+  meals = meals_of(appetite, bands, lanes.grams, warmth)
+  for k in 0..width {
+    grams = lanes.grams[k]
+    is_growing = grams < harvest_grams
+    next.eaten[k] = if is_growing { lanes.eaten[k] + meals[k] * mouths } else { lanes.eaten[k] }
+    next.grams[k] = if is_growing { grams + meals[k] * bands.gain[k] } else { grams }
+  }
+
+  next
+}
+
+inline fn meals_of(
+  appetite: Appetite,
+  bands: Bands,
+  grams: [F32; width],
+  warmth: [Warmth; width],
+) -> [F32; width] {
+  proved require every k in 0..width { is_band(bands, k, appetite, appetite.band_of(grams[k])) }
+  claim every k in 0..width { identical(result[k], appetite.meal(grams[k], warmth[k])) }
+
+  var cells = [u32(0); width], meals = [F32(0); width]
+  for k in 0..width {
+    invariant every done in 0..k {
+      cells[done] == appetite.cells[appetite.band_of(grams[done]) * cells_per_band + warmth[done]]
     }
 
-    fish = mouths[day]
-    if fish == 0.0 { continue }
+    cells[k] = appetite.cells[Int(bands.row[k]) + warmth[k]]
+  }
 
-    // One pen's weights are close together, so this loop ends within a few bands.
-    var from = [bands[first].from; width], per_gram = [bands[first].per_gram; width]
-    var gain = [F32(bands[first].gain); width], row = [u32(first * cells_per_band); width]
-    for at in first + 1..bands.size {
-      band = bands[at]
-      var any_reached: u32 = 0
-      for k in 0..width {
-        any_reached |= if grams[k] >= band.from { 1 } else { 0 }
-      }
-
-      if any_reached == 0 { break }
-
-      band_row = u32(at * cells_per_band)
-      for k in 0..width {
-        has_reached = grams[k] >= band.from
-        from[k] = if has_reached { band.from } else { from[k] }
-        per_gram[k] = if has_reached { band.per_gram } else { per_gram[k] }
-        gain[k] = if has_reached { band.gain } else { gain[k] }
-        row[k] = if has_reached { band_row } else { row[k] }
-      }
+  for k in 0..width {
+    invariant every done in 0..k {
+      identical(meals[done], appetite.meal(grams[done], warmth[done]))
     }
 
-    var cell = [u32(0); width]
-    for k in 0..width { cell[k] = cells[Int(row[k] +% warmth[k])] }
+    low = F32(i32(cells[k] & 0xffff))
+    high = F32(i32(cells[k] >> 16))
+    share = (grams[k] - bands.from[k]) * bands.per_gram[k]
+    meal = grams[k] * rate_unit * (low + (high - low) * share)
+    meals[k] = if meal > 0.0 { meal } else { 0.0 }
+  }
+
+  meals
+}
+
+// The fields of each lane's `Band`, and where its cells start.
+data Bands { from: [F32; width], per_gram: [F32; width], gain: [F32; width], row: [u32; width] }
+
+spec fn is_band(bands: Bands, lane: Int, appetite: Appetite, at: Int) -> Bool {
+  require 0 <= lane < width, 0 <= at < appetite.bands.size
+
+  identical(bands.from[lane], appetite.bands[at].from)
+    and identical(bands.per_gram[lane], appetite.bands[at].per_gram)
+    and identical(bands.gain[lane], appetite.bands[at].gain)
+    and bands.row[lane] == at * cells_per_band
+}
+
+// One pen's weights are close together, so trying the bands from `first` up beats gathering them.
+inline fn bands_of(appetite: Appetite, first: Size, grams: [F32; width]) -> Bands {
+  proved require has_reached(appetite, grams, first)
+  claim every k in 0..width { is_band(result, k, appetite, appetite.band_of(grams[k])) }
+
+  lowest = appetite.bands[first]
+  var bands = Bands {
+    from: [lowest.from; width],
+    per_gram: [lowest.per_gram; width],
+    gain: [F32(lowest.gain); width],
+    row: [u32(first * cells_per_band); width],
+  }
+
+  for at in first + 1..appetite.bands.size {
+    invariant every k in 0..width {
+      is_band(bands, k, appetite, min(appetite.band_of(grams[k]), at - 1))
+    }
+
+    band = appetite.bands[at]
+    var any_reached: u32 = 0
     for k in 0..width {
-      low = F32(i32(cell[k] & 0xffff))
-      high = F32(i32(cell[k] >> 16))
-      wanted = grams[k] * rate_unit * (low + (high - low) * ((grams[k] - from[k]) * per_gram[k]))
-      meal = if wanted > 0.0 { wanted } else { 0.0 }
-      is_growing = grams[k] < harvest_grams
-      eaten[k] = if is_growing { eaten[k] + meal * fish } else { eaten[k] }
-      grams[k] = if is_growing { grams[k] + meal * gain[k] } else { grams[k] }
+      any_reached |= if grams[k] >= band.from { 1 } else { 0 }
+    }
+
+    if any_reached == 0 { break }
+
+    row = u32(at * cells_per_band)
+    for k in 0..width {
+      is_in = grams[k] >= band.from
+      bands.from[k] = if is_in { band.from } else { bands.from[k] }
+      bands.per_gram[k] = if is_in { band.per_gram } else { bands.per_gram[k] }
+      bands.gain[k] = if is_in { band.gain } else { bands.gain[k] }
+      bands.row[k] = if is_in { row } else { bands.row[k] }
     }
   }
 
-  self = Lanes { grams, growing_days, eaten }
+  bands
 }

@@ -3,6 +3,9 @@
 import ./appetite { Appetite }
 import ./sea { Warmth }
 
+// The most that `growing_days` can count.
+pub const max_days = 0xffff_ffff
+
 pub data Fish {
   grams: F32,
   // The mornings on which the fish were still below their harvest weight.
@@ -19,14 +22,38 @@ pub fn grow(
   mouths: [F32],
   sea: [Warmth],
 ) -> Fish {
-  require sea.size == mouths.size
+  require sea.size == mouths.size, start.growing_days + sea.size <= max_days
+  claim identical(result, after_days(start, appetite, harvest_grams, mouths, sea, sea.size))
+
+  // So a pellet that fits a pen's fish today will fit them tomorrow.
+  claim if start.grams >= 0.0 { result.grams >= start.grams }
 
   var fish = start
   for day, warmth in sea {
+    invariant identical(fish, after_days(start, appetite, harvest_grams, mouths, sea, day))
+
     fish = after_day(fish, appetite, harvest_grams, mouths[day], warmth)
   }
 
   fish
+}
+
+// What `grow` has after its first `days` days.
+pub spec fn after_days(
+  start: Fish,
+  appetite: Appetite,
+  harvest_grams: F32,
+  mouths: [F32],
+  sea: [Warmth],
+  days: Int,
+) -> Fish {
+  require 0 <= days <= sea.size, sea.size == mouths.size, start.growing_days + days <= max_days
+  claim result.growing_days <= start.growing_days + days
+  claim if start.grams >= 0.0 { result.grams >= start.grams }
+
+  if days == 0 { return start }
+  before = after_days(start, appetite, harvest_grams, mouths, sea, days - 1)
+  after_day(before, appetite, harvest_grams, mouths[days - 1], sea[days - 1])
 }
 
 pub fn after_day(
@@ -36,6 +63,16 @@ pub fn after_day(
   mouths: F32,
   warmth: Warmth,
 ) -> Fish {
+  require fish.growing_days < max_days
+  claim never panics
+  claim terminates
+  claim if fish.grams >= 0.0 { result.grams >= fish.grams }
+
+  // Fasting fish eat nothing, whether it's for a handling or for harvest.
+  claim if mouths == 0.0 or fish.grams >= harvest_grams {
+    identical(result.eaten, fish.eaten) and identical(result.grams, fish.grams)
+  }
+
   // Fish that have reached their harvest weight fast until they're harvested.
   if not (fish.grams < harvest_grams) { return fish }
 
