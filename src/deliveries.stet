@@ -32,6 +32,9 @@ pub fn plan(silos: [Silo], periods: [Period], demand: Demand, boat: Kg, spared: 
 
   claim result.loads.size == periods.size
   claim every load in result.loads { load.sum() <= boat }
+  claim every at, period in periods {
+    if period.call is :ordered(load) { result.loads[at] == load }
+  }
 
   reserves = reserves_for(silos, periods, demand, boat, spared)
   var stocks = silos.map(silo => Stock.new(silo, demand.years))

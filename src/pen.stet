@@ -46,6 +46,13 @@ pub fn Pen.tallies(self, days: Size) -> List<Tally> {
 
 // Returns the number of fish to feed on each day, if the pen doesn't reach its harvest weight.
 pub fn Pen.mouths(self, days: Size) -> List<F32> {
+  claim result.size == days
+  claim every handling in @handlings {
+    every day in 0..days {
+      if 0 <= handling.day - day <= handling.fast_days { result[day] == 0.0 }
+    }
+  }
+
   mornings = @tallies(days)
   List.filled_by(days, day => if @is_fasting(day) { 0.0 } else { F32(mornings[day].alive) })
 }

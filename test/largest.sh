@@ -1,0 +1,14 @@
+#!/bin/sh
+# Runs the most years, weeks and calls that the options allow, on a large site of 24 pens.
+set -eu
+example=$(dirname "$0")/../example
+
+mkdir farm
+cp "$example/appetite.csv" "$example/temperatures.csv" "$example/silos.csv" farm
+head -n 1 "$example/pens.csv" > farm/pens.csv
+for pen in $(seq 24); do
+  echo "M$pen,200000,$((150 + 40 * pen)),4.5,6000,7,1" >> farm/pens.csv
+done
+
+"$PROGRAM" farm --start 2027-01-08 --boat 100000 --years 100000 --weeks 156 --every 1 > report
+awk -v boat=100000 -v periods=1092 -v pens=24 -f "$(dirname "$0")/rules.awk" report
