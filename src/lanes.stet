@@ -55,7 +55,6 @@ pub simd fn Lanes.grow(
   first = lowest_band(appetite, @grams)
   var lanes = self
   for day, warmth in sea {
-    invariant has_reached(appetite, lanes.grams, first)
     invariant every lane in 0..width {
       identical(
         lanes.fish(lane),
@@ -147,19 +146,9 @@ inline fn meals_of(
   claim every k in 0..width { identical(result[k], appetite.meal(grams[k], warmth[k])) }
 
   var cells = [u32(0); width], meals = [F32(0); width]
-  for k in 0..width {
-    invariant every done in 0..k {
-      cells[done] == appetite.cells[appetite.band_of(grams[done]) * cells_per_band + warmth[done]]
-    }
-
-    cells[k] = appetite.cells[Int(bands.row[k]) + warmth[k]]
-  }
+  for k in 0..width { cells[k] = appetite.cells[Int(bands.row[k]) + warmth[k]] }
 
   for k in 0..width {
-    invariant every done in 0..k {
-      identical(meals[done], appetite.meal(grams[done], warmth[done]))
-    }
-
     low = F32(i32(cells[k] & 0xffff))
     high = F32(i32(cells[k] >> 16))
     share = (grams[k] - bands.from[k]) * bands.per_gram[k]

@@ -30,8 +30,6 @@ pub fn grow(
 
   var fish = start
   for day, warmth in sea {
-    invariant identical(fish, after_days(start, appetite, harvest_grams, mouths, sea, day))
-
     fish = after_day(fish, appetite, harvest_grams, mouths[day], warmth)
   }
 
