@@ -2,7 +2,6 @@
 //
 // A possible year is the normal for each day, plus an anomaly that starts from the latest reading
 // and drifts at random. It depends only on the seed and its own number.
-import arrays
 import random
 import time { Date }
 import ./climate { Climate }
@@ -78,11 +77,14 @@ pub fn Outlook.temperatures(self, number: Size) -> List<Warmth> {
 pub type Years { keys: [u32; width], anomalies: [F32; width], day: Size = 0 }
 
 pub fn Outlook.years(self, numbers: [Size; width]) -> Years {
-  years = arrays.map(numbers, number => @year(number))
-  Years {
-    keys: arrays.map(years, year => year.key),
-    anomalies: arrays.map(years, year => year.anomaly),
+  var keys = [u32(0); width], anomalies = [F32(0); width]
+  for lane, number in numbers {
+    year = @year(number)
+    keys[lane] = year.key
+    anomalies[lane] = year.anomaly
   }
+
+  Years { keys, anomalies }
 }
 
 // Returns each lane's temperatures for its next days.

@@ -50,7 +50,8 @@ test "the sea never goes below freezing" {
 
 test "each lane has its own year's temperatures, however the days are cut" (seed: Int, cut: u8) {
   outlook = samples.outlook(300, 2.0, seed)
-  numbers = arrays.map([0; width], _ => Size(Sim.below(100_000)))
+  var numbers = [Size(0); width]
+  for edit number in numbers { number = Sim.below(100_000) }
   var years = outlook.years(numbers)
   early = years.next(outlook, cut)
   rows = early + years.next(outlook, 300 - Int(cut))
