@@ -1,6 +1,10 @@
 // These tests run the real main on a simulated machine.
 import server/scenarios { CommandResult, run_command, write_file }
 
+const pens_header = "pen,fish,weight_g,pellet_mm,harvest_g,harvest_fast_days,monthly_loss_pct\n"
+const silos_header = "pellet_mm,smallest_fish_g,capacity_kg,stock_kg\n"
+const orders_header = "date,pellet_mm,kg\n"
+
 // A farm that can be worked out by hand: the sea is always 8 °C, and the fish eat 1% of their
 // weight a day and gain all of it.
 fn with_farm(scene: fn()) {
@@ -9,9 +13,8 @@ fn with_farm(scene: fn()) {
     temperatures.add("{2025 + month / 12}-{(month % 12 + 1).zero_pad(2)}-01,8\n")
   }
 
-  pens = "pen,fish,weight_g,pellet_mm,harvest_g,harvest_fast_days,monthly_loss_pct\n"
-    + "A,10000,1000,7,1150,3,0\n"
-  silos = "pellet_mm,smallest_fish_g,capacity_kg,stock_kg\n7,500,2000,100\n9,1050,2000,0\n"
+  pens = "{pens_header}A,10000,1000,7,1150,3,0\n"
+  silos = "{silos_header}7,500,2000,100\n9,1050,2000,0\n"
   scenarios.run(
     main,
     autostart: false,
@@ -128,5 +131,68 @@ test "mistakes print one line and no report" with scenarios {
   with_farm(() => {
     expect run_command(arguments)
       == CommandResult { exit_code: u8(exit_code), stderr: "feedcast: {message}\n" }
+  })
+}
+
+// Returns the cells of each of the report's lines, apart from those in the Boat column.
+fn without_boat_column(report: Str) -> List<List<Text>> {
+  boat_cells: List<Text> = ["on order", "not needed", "new", "new, full"]
+  report.lines().map(line => cells_of(line).filter(cell => not boat_cells.has(cell)))
+}
+
+fn cells_of(line: Str) -> List<Text> {
+  line.split_text("  ").map(cell => "{cell.trim()}").filter(cell => not cell.is_empty())
+}
+
+// A call in the report's DELIVERIES, with what it says of each silo.
+data PrintedCall { date: Text, parts: List<PrintedPart> }
+data PrintedPart { pellet_mm: Text, kg: Int, risk: F64 }
+
+fn calls_in(report: Str) -> List<PrintedCall> {
+  section = report.split_text("\n\n").first_where(text => text.starts_with("DELIVERIES"))
+    else panic("the report has no deliveries")
+  rows = section.lines()[1..].map(line => cells_of(line))
+  header = rows[0]
+  rows[1..].filter(row => row[2] != "no call").map(row => {
+    var parts = List<PrintedPart>()
+    for at, title in header {
+      pellet_mm = title.strip_suffix(" mm") else continue
+      kg = number_text(row[at]).to_int() else panic("a load is a number")
+      risk = number_text(row[at + 1]).to_float() else panic("a risk is a number")
+      parts.push(PrintedPart { pellet_mm, kg, risk })
+    }
+
+    PrintedCall { date: row[0], parts }
+  })
+}
+
+fn number_text(cell: Str) -> Text { cell.trim_suffix("%").replace(",", "").replace("-", "0") }
+
+// Returns an ordered.csv that has the report's first `count` calls, just as they're printed.
+fn orders_for(report: Str, count: Size) -> Text {
+  var orders = "{orders_header}"
+  for call in calls_in(report)[..count] {
+    for part in call.parts { orders.add("{call.date},{part.pellet_mm},{part.kg}\n") }
+  }
+
+  orders
+}
+
+const example = embed "../example/"
+
+test "ordering the example's first five loads doesn't hold M3 back" with scenarios {
+  command = "farm --start 2027-01-08 --first-call 2027-01-11 --boat 150000 --weeks 7"
+  with_farm(() => {
+    for (name, bytes) in example { write_file("farm/{name}", bytes) }
+    write_file(
+      "farm/silos.csv",
+      "{silos_header}4.5,150,40000,14000\n7,500,100000,31000\n9,1500,300000,200000\n",
+    )
+    write_file("farm/ordered.csv", orders_header)
+    printed = run_command(command).stdout
+    expect printed.contains("2027-02-01  2027-W05  M3   7 mm to 9 mm")
+
+    write_file("farm/ordered.csv", orders_for(printed, 5))
+    expect without_boat_column(run_command(command).stdout) == without_boat_column(printed)
   })
 }
