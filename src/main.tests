@@ -1,4 +1,5 @@
 // These tests run the real main on a simulated machine.
+import sim
 import server/scenarios { CommandResult, run_command, write_file }
 
 const pens_header = "pen,fish,weight_g,pellet_mm,harvest_g,harvest_fast_days,monthly_loss_pct\n"
@@ -180,19 +181,62 @@ fn orders_for(report: Str, count: Size) -> Text {
 
 const example = embed "../example/"
 
+fn write_example_without_orders() {
+  for (name, bytes) in example { write_file("farm/{name}", bytes) }
+  write_file("farm/ordered.csv", orders_header)
+}
+
 test "ordering the example's first five loads doesn't hold M3 back" with scenarios {
   command = "farm --start 2027-01-08 --first-call 2027-01-11 --boat 150000 --weeks 7"
   with_farm(() => {
-    for (name, bytes) in example { write_file("farm/{name}", bytes) }
+    write_example_without_orders()
     write_file(
       "farm/silos.csv",
       "{silos_header}4.5,150,40000,14000\n7,500,100000,31000\n9,1500,300000,200000\n",
     )
-    write_file("farm/ordered.csv", orders_header)
     printed = run_command(command).stdout
     expect printed.contains("2027-02-01  2027-W05  M3   7 mm to 9 mm")
 
     write_file("farm/ordered.csv", orders_for(printed, 5))
     expect without_boat_column(run_command(command).stdout) == without_boat_column(printed)
+  })
+}
+
+// Pens that are near or past a larger size, and silos that hold from none to plenty of it.
+fn write_any_farm() {
+  var pens = "{pens_header}", silos = "{silos_header}", handling = "pen,date,fast_days,loss_pct\n"
+  for pen in 0..1 + Sim.below(4) {
+    grams = sim.one_of([470, 1420]) + Sim.below(100)
+    pellet = sim.one_of(["4.5", "7", "9"][..1 + Int(grams >= 500) + Int(grams >= 1500)])
+    pens.add("P{pen},{1 + Sim.below(200_000)},{grams},{pellet},{sim.one_of([1560, 5000])},3,1\n")
+    if Sim.below(3) == 0 {
+      handling.add("P{pen},2027-01-{10 + Sim.below(20)},{Sim.below(15)},2\n")
+    }
+  }
+
+  for size in ["4.5,150", "7,500", "9,1500"] {
+    capacity = sim.one_of([30_000, 200_000])
+    silos.add("{size},{capacity},{sim.one_of([0, Sim.below(30_000), capacity])}\n")
+  }
+
+  write_example_without_orders()
+  write_file("farm/pens.csv", pens)
+  write_file("farm/silos.csv", silos)
+  write_file("farm/handling.csv", handling)
+}
+
+test "ordering the first calls as printed changes only the Boat column" (seed: u8) with scenarios {
+  risk = sim.one_of([0, 10, 50])
+  command = "farm --start 2027-01-08 --first-call 2027-01-{sim.one_of(["08", "11"])} --weeks 4 "
+    + "--every {5 + Sim.below(6)} --boat {sim.one_of([20_000, 150_000])} "
+    + "--years {sim.one_of([1, 10, 33])} --risk {risk} --seed {seed}"
+  with_farm(() => {
+    write_any_farm()
+    printed = run_command(command).stdout
+    for at, call in calls_in(printed) {
+      if call.parts.any(part => part.risk > F64(risk)) { break }
+      write_file("farm/ordered.csv", orders_for(printed, at + 1))
+      expect without_boat_column(run_command(command).stdout) == without_boat_column(printed)
+    }
   })
 }
