@@ -24,7 +24,10 @@ The files are CSV in UTF-8, with commas or with semicolons and decimal commas. D
 ## How it forecasts
 - **The sea.** Your readings give each day's normal, its spread between years, and how long a warm or cold spell lasts. Each possible year starts from the latest reading and drifts at random.
 - **The fish.** Each day they eat what the table gives for their weight and the sea, and gain that divided by the fcr. They aren't fed on the day of a handling, or for its `fast_days` before it. On reaching `harvest_g` they fast for `harvest_fast_days`, and are harvested the next morning.
-- **Pellets.** A pen moves up at the first call that can bring the new size, once its fish are large enough in every one of the years.
+- **Pellets.** A pen moves up at the first call that can bring the new size, once its fish are large enough in every one of the years. No pen moves before the first call. At a call that's on order, even a cancelled one, such a pen also moves up to a size that the load lacks, if that silo would last:
+  - It lasts if it feeds this pen, and those already on that size, until the next call or the forecast's end, within the accepted risk. Exactly enough will do. A later shortage shows as a risk.
+  - For this decision, the silo is followed from its starting stock with only the loads on order, as if the calls that aren't on order brought nothing.
+  - The largest size is settled first, and within a size the pens are taken as pens.csv lists them. Each pen that moves counts against the next. One that can't move may still get a size in between.
 - **Loads.** One plan serves all the years. Each load is the least that lasts until the next call at the accepted risk. If later calls can't carry enough, feed comes early. If a call can't carry what's needed now, the silos share the boat in proportion, and the report shows the higher risk.
 
 ## Reading the report

@@ -45,12 +45,13 @@ pub fn Period.can_bring(self, pellet: Size) -> Bool {
   }
 }
 
-// Returns the pellet that a pen gets in a period, given the least that its fish may weigh by then.
+// Returns the pellet that the boat can give a pen in a period, given the least that its fish may
+// weigh by then.
 pub fn next_pellet(silos: [Silo], current: Size, lightest: F32, period: Period) -> Size {
   require current < silos.size, silos[current].smallest_fish <= lightest
   claim current <= result < silos.size and silos[result].smallest_fish <= lightest
 
-  // No pen is held back from a larger pellet that it could have.
+  // No pen is held back from a larger pellet that the call can bring.
   claim every larger in result + 1..silos.size {
     not (period.can_bring(larger) and silos[larger].smallest_fish <= lightest)
   }
@@ -60,4 +61,33 @@ pub fn next_pellet(silos: [Silo], current: Size, lightest: F32, period: Period) 
   }
 
   current
+}
+
+// Moves pens up to pellets that are in stock. `lightest` has the least that each pen's fish may
+// weigh, or none if the pen has stopped eating. `lasts` says whether a silo would last, if the pens
+// had the pellets that it's given.
+pub fn move_up_from_stock(
+  edit pellets: [Size],
+  silos: [Silo],
+  lightest: [F32?],
+  lasts: fn(Size, [Size]) -> Bool,
+) {
+  require lightest.size == pellets.size
+  claim every pen, pellet in pellets {
+    pellet == (old pellets)[pen]
+      or ((old pellets)[pen] < pellet < silos.size
+        and lightest[pen] is some(grams)
+        and silos[pellet].smallest_fish <= grams)
+  }
+
+  // The largest size comes first, so that a pen which leaves a silo doesn't count against it.
+  for larger, silo in reverse silos {
+    for pen, weight in lightest {
+      current = pellets[pen]
+      if current < larger and weight is some(grams) and silo.smallest_fish <= grams {
+        pellets[pen] = larger
+        if not lasts(larger, pellets) { pellets[pen] = current }
+      }
+    }
+  }
 }

@@ -23,7 +23,7 @@ test "a pen moves up to the largest pellet that fits, but only when the boat cal
   expect next_pellet(silos, 0, 2500.0, before) == 0
 }
 
-test "a load that's already ordered has to have the new pellet" {
+test "a call that's on order can bring only the pellets in its load" {
   call = Period { first_day: 0, end_day: 7, call: :ordered([500, 500, 0]) }
   expect next_pellet(samples.silos(), 0, 2500.0, call) == 1
 }

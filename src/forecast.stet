@@ -4,10 +4,11 @@
 // weight in any year is already known, and one pass can both choose pellets and add up their feed.
 import parallel
 import ./deliveries { Demand }
-import ./farm { Farm, Kg, Period, Silo }
+import ./farm { Farm, Kg, Period, Silo, move_up_from_stock }
 import ./lanes { Lanes, width }
 import ./pen { Pen }
 import ./sea { Outlook, Years }
+import ./stock { Stock }
 import ./tally { Tally }
 
 pub data PelletChange { day: Size, pellet: Size, lightest: F32 }
@@ -29,8 +30,15 @@ pub data TooMuchFeed {}
 // The years that share a set of lanes, with `Lanes` for each pen and the period's kg for each silo.
 data Block { years: Years, pens: List<Lanes>, kg: List<[u32; width]> }
 
-// The periods have to follow each other from day 0, as `farm.periods` makes them.
-pub fn Forecast.of(farm: Farm, outlook: Outlook, periods: [Period], years: Size) -> Forecast {
+// The periods have to follow each other from day 0, as `farm.periods` makes them. `spared` is the
+// number of years in which a silo may run empty at the accepted risk.
+pub fn Forecast.of(
+  farm: Farm,
+  outlook: Outlook,
+  periods: [Period],
+  years: Size,
+  spared: Size,
+) -> Forecast {
   require years > 0, periods.size > 0
 
   days = periods[periods.size - 1].end_day
@@ -40,23 +48,55 @@ pub fn Forecast.of(farm: Farm, outlook: Outlook, periods: [Period], years: Size)
   var pellets = farm.pens.map(pen => pen.pellet)
   var changes = List.filled(farm.pens.size, List<PelletChange>())
   var demand = Demand.new(years)
-  for period in periods {
+
+  // The silos as they'd be with only the loads on order. They're needed up to the last of those.
+  var stocks = farm.silos.map(silo => Stock.new(silo, years))
+  last_order = periods.find_last_where(period => period.call is :ordered(_))
+  for number, period in periods {
     choices = parallel.filled_by(farm.pens.size, at => {
       choose_pellet(farm.silos, pellets[at], blocks, at, period)
     })
 
+    var weights = List<F32?>()
     for at, (pellet, lightest) in choices {
       is_eating = lightest < farm.pens[at].harvest_grams and tallies[at][period.first_day].alive > 0
-      if is_eating and pellet != pellets[at] {
-        pellets[at] = pellet
-        changes[at].push(PelletChange { day: period.first_day, pellet, lightest })
+      if is_eating { pellets[at] = pellet }
+      weights.push(if is_eating { some(lightest) } else { none })
+    }
+
+    if period.call is :ordered(_) {
+      // Fish eat the same whatever their pellet, so they can grow before it's settled.
+      blocks.parallel_each((_, edit block) => block.grow(farm, outlook, period, mouths))
+      move_up_from_stock(edit pellets, farm.silos, weights, (silo, proposed) => {
+        lasts(stocks[silo], silo, proposed, blocks, spared)
+      })
+
+      blocks.parallel_each((_, edit block) => block.add_up_feed(pellets))
+    } else {
+      // One pass over the blocks is faster than two.
+      blocks.parallel_each((_, edit block) => {
+        block.grow(farm, outlook, period, mouths)
+        block.add_up_feed(pellets)
+      })
+    }
+
+    for at, (_, lightest) in choices {
+      before = changes[at].last()?.pellet else farm.pens[at].pellet
+      if pellets[at] != before {
+        changes[at].push(PelletChange { day: period.first_day, pellet: pellets[at], lightest })
       }
     }
 
-    blocks.parallel_each((_, edit block) => block.grow(farm, outlook, period, mouths, pellets))
     demand.add_period(List.filled_by(farm.silos.size, silo => {
       if pellets.has(silo) { some(kg_by_year(blocks, silo, years)) } else { none }
     }))
+
+    if last_order is some(last) and number < last {
+      for silo, edit stock in stocks {
+        load = if period.call is :ordered(kg) { kg[silo] } else { 0 }
+        _ = stock.run_period(load, demand.of(number, silo))
+      }
+    }
   }
 
   Forecast { demand, changes, tallies, blocks }
@@ -119,28 +159,48 @@ inline fn lighter_of(a: [F32; width], b: [F32; width]) -> [F32; width] {
   lighter
 }
 
-simd fn Block.grow(
-  edit self,
-  farm: Farm,
-  outlook: Outlook,
-  period: Period,
-  mouths: [List<F32>],
-  pellets: [Size],
-) {
+simd fn Block.grow(edit self, farm: Farm, outlook: Outlook, period: Period, mouths: [List<F32>]) {
   sea = @years.next(outlook, period.end_day - period.first_day)
-  var eaten = List.filled(farm.silos.size, [F32(0); width])
   for at, pen in farm.pens {
     edit lanes = @pens[at]
     lanes.eaten = [0.0; width]
     lanes.grow(farm.appetite, pen.harvest_grams, mouths[at][period.first_day..period.end_day], sea)
-    edit total = eaten[pellets[at]]
-    for k in 0..width { total[k] += lanes.eaten[k] }
+  }
+}
+
+// Whether a silo that gets no load can feed its pens for the period, in all but `spared` years.
+simd fn lasts(stock: Stock, silo: Size, pellets: [Size], blocks: [Block], spared: Size) -> Bool {
+  var empty_years = 0
+  for at, block in blocks {
+    grams = block.eaten_from(silo, pellets)
+    for lane, kg in stock.kg[at * width..].first_items(width) {
+      empty_years += Int(F64(kg_of(grams[lane])) > F64(kg))
+    }
+
+    if empty_years > spared { return false }
   }
 
-  for silo, grams in eaten { @kg[silo] = whole_kg(grams) }
+  true
+}
+
+simd fn Block.add_up_feed(edit self, pellets: [Size]) {
+  for silo in 0..@kg.size { @kg[silo] = whole_kg(@eaten_from(silo, pellets)) }
+}
+
+// Returns the grams that the pens which have this silo's pellet ate in the period.
+inline fn Block.eaten_from(self, silo: Size, pellets: [Size]) -> [F32; width] {
+  var grams = [F32(0); width]
+  for at, lanes in @pens {
+    if pellets[at] != silo { continue }
+    for k in 0..width { grams[k] += lanes.eaten[k] }
+  }
+
+  grams
 }
 
 // Rounds up, so that rounding never hides an empty silo.
+inline fn kg_of(grams: F32) -> F32 { (grams / 1000.0).ceil() }
+
 inline fn whole_kg(grams: [F32; width]) -> [u32; width] {
   var kg = [u32(0); width], too_much: u32 = 0
   for k in 0..width {
@@ -150,7 +210,7 @@ inline fn whole_kg(grams: [F32; width]) -> [u32; width] {
   if too_much != 0 { fail TooMuchFeed {} }
 
   for k in 0..width {
-    kg[k] = u32((grams[k] / 1000.0).ceil().to_int_clamped(0, 1_000_000_000))
+    kg[k] = u32(kg_of(grams[k]).to_int_clamped(0, 1_000_000_000))
   }
 
   kg

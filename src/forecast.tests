@@ -45,7 +45,7 @@ fn pellet_on(forecast: Forecast, pen: Pen, at: Size, day: Size) -> Size {
 
 fn expect_plain_runs(farm: Farm, periods: [Period], years: Size, seed: Int) {
   outlook = samples.outlook(periods[periods.size - 1].end_day, 2.0, seed)
-  forecast = Forecast.of(farm, outlook, periods, years)
+  forecast = Forecast.of(farm, outlook, periods, years, 0)
   var lightest = List.filled(farm.pens.size, List.filled(periods.size, F32.infinity()))
   for year in 0..years {
     diaries = farm.pens.map(pen => live_through(farm, pen, outlook.temperatures(year)))
@@ -140,5 +140,6 @@ test "more feed than can be counted is refused" {
     samples.outlook(7, 1.0),
     farm.periods(7, 0, 7),
     1,
+    0,
   ) fails TooMuchFeed {}
 }

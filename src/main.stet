@@ -73,8 +73,8 @@ fn forecast_text(options: Options, files: Files) -> Text {
     input.add_orders(edit periods, text, site.silos, start, boat)
   }
 
-  grown = Forecast.of(site, Outlook.new(climate, dates, options.seed), periods, years)
   spared = years * options.risk.units / 1000
+  grown = Forecast.of(site, Outlook.new(climate, dates, options.seed), periods, years, spared)
   plan = deliveries.plan(site.silos, periods, grown.demand, boat, spared)
 
   handlings = site.pens.sum(pen => pen.handlings.count(handling => 0 <= handling.day < days))
