@@ -1,12 +1,7 @@
 # Notes
 
 ## Open questions
-SPEC.md is a brief, so these were decided without the owner.
-
-- **Whose silos are they?** The pens share a feed barge, which has one silo for each pellet size. Two silos of one size are entered as one.
-- **When is a pellet too large?** The planner gives each size the least mean weight that a pen must have. A pen changes size only when it has that weight in every simulated year, so the date is safe but late in a warm year. Any margin for a pen's runts belongs in that weight.
-- **Do fish stop growing when a silo runs empty?** No. The forecast assumes that the farm finds emergency feed, and reports how much.
-- **Do losses depend on the sea?** No. The brief names no such table, so each pen has one monthly rate, and each handling has its own loss.
+- **May ordering a printed load move a pen at a later call that was already on order?** Today it may, which is the one exception to rule 7. A move at a call on order counts only the loads on order, so filling a gap before that call adds stock that didn't count. A pen can then move up to feed that was meant for other pens, and a later shortage shows as a risk. The owner asked both for that way of counting and for rule 7, and here they can't both hold. Ordering the calls in date order avoids it.
 
 ## Rules that must always hold
 1. Every fish is accounted for: the fish stocked equal those alive, lost and harvested, in whole numbers.
@@ -15,8 +10,13 @@ SPEC.md is a brief, so these were decided without the owner.
 4. Each SIMD lane gives exactly what a plain run of the same year gives.
 5. Fish aren't fed while they fast for a handling or for harvest.
 6. The risk of an empty silo is never hidden: it's the share of simulated years in which the printed loads fall short.
+7. Ordering the first calls as printed, however many, changes only the Boat column, if their risks were within the accepted risk. See the open question for orders that leave a gap.
 
 ## Other rules
+- The pens share one silo for each pellet size. Two silos of one size are entered as one.
+- A pellet's least weight is for the pen's mean, so any margin for runts belongs in that weight.
+- Fish keep growing when a silo runs empty. The forecast assumes that the farm finds emergency feed.
+- Losses don't depend on the sea. Each pen has one monthly rate, and each handling has its own loss.
 - The fish stocked are those in the pen at the start. Earlier losses aren't counted.
 - The boat comes in the morning, before the day's feeding, and losses come after it. A month of losses is 30 days.
 - A pen never moves to a smaller pellet, and may skip a size. It makes no change once it has no fish, or has its harvest weight in every year.

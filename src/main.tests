@@ -240,3 +240,104 @@ test "ordering the first calls as printed changes only the Boat column" (seed: u
     }
   })
 }
+
+// Returns a forecast from 4 January for these rows of pens.csv, silos.csv and ordered.csv.
+fn report_for(pens: [Str], silos: [Str], orders: [Str], weeks: Int) -> Text {
+  write_file("farm/pens.csv", pens_header + pens.map(pen => "{pen},5000,7,0").join("\n"))
+  write_file("farm/silos.csv", silos_header + silos.join("\n"))
+  write_file("farm/ordered.csv", orders_header + orders.join("\n"))
+  run_command("farm --start 2027-01-04 --boat 100000 --years 3 --weeks {weeks}").stdout
+}
+
+fn changes_in(report: Str) -> List<Text> {
+  report.lines().filter(line => line.contains(" mm to ")).map(line => {
+    cells = cells_of(line)
+    "{cells[0]} {cells[2]} {cells[3]}"
+  })
+}
+
+fn loads_in(report: Str) -> List<List<Int>> {
+  calls_in(report).map(call => call.parts.map(part => part.kg))
+}
+
+const empty_7 = "7,500,100000,0"
+const no_risk = "No silo runs empty in any of the years."
+
+test "a pen moves up to feed in stock, whether or not the call is cancelled" with scenarios {
+  orders = each("", "2027-01-04,7,10460\n2027-01-11,7,0")
+  with_farm(() => {
+    report = report_for(["A,100000,1450,7"], [empty_7, "9,1500,100000,30000"], [orders], 3)
+    expect changes_in(report) == ["2027-01-11 A 7 mm to 9 mm"]
+    expect loads_in(report) == [[10_460, 0], [0, 0], [0, 0]]
+    expect report.contains(no_risk)
+  })
+}
+
+test "exactly enough in stock will do, and a kg less won't" with scenarios {
+  (stock, date, next_load) = each((11_542, "2027-01-04", 12_375), (11_541, "2027-01-11", 834))
+  with_farm(() => {
+    large = "9,1500,100000,{stock}"
+    report = report_for(["A,100000,1600,7"], [empty_7, large], ["2027-01-04,7,12000"], 2)
+    expect changes_in(report) == ["{date} A 7 mm to 9 mm"]
+    expect loads_in(report) == [[12_000, 0], [0, next_load]]
+    expect report.contains(no_risk)
+  })
+}
+
+test "the stock goes to the pens already on it, and then to the others as listed" with scenarios {
+  with_farm(() => {
+    pens = ["Z,100000,1600,7", "A,100000,1720,7", "M,100000,2100,9"]
+    report = report_for(pens, [empty_7, "9,1500,100000,30000"], ["2027-01-04,7,13000"], 2)
+    expect changes_in(report) == ["2027-01-04 Z 7 mm to 9 mm", "2027-01-11 A 7 mm to 9 mm"]
+    expect loads_in(report) == [[13_000, 0], [0, 38_609]]
+    expect report.contains(no_risk)
+  })
+}
+
+test "a pen that moves up leaves its old silo's stock to a smaller pen" with scenarios {
+  with_farm(() => {
+    silos = ["4.5,150,40000,0", "7,500,100000,5000", "9,1500,100000,12000"]
+    report = report_for(["A,100000,600,4.5", "B,100000,1600,7"], silos, ["2027-01-04,7,0"], 2)
+    expect changes_in(report) == ["2027-01-04 A 4.5 mm to 7 mm", "2027-01-04 B 7 mm to 9 mm"]
+    expect loads_in(report) == [[0, 0, 0], [0, 3970, 11_917]]
+    expect report.contains(no_risk)
+  })
+}
+
+test "an earlier load that's on order counts as stock" with scenarios {
+  with_farm(() => {
+    orders = ["2027-01-04,7,22000", "2027-01-04,9,12000", "2027-01-11,7,0"]
+    report = report_for(["A,100000,1450,7"], [empty_7, "9,1500,100000,0"], orders, 3)
+    expect changes_in(report) == ["2027-01-11 A 7 mm to 9 mm"]
+    expect loads_in(report) == [[22_000, 12_000], [0, 0], [0, 11_239]]
+    expect report.contains(no_risk)
+  })
+}
+
+test "what other pens have eaten by then doesn't count as stock" with scenarios {
+  with_farm(() => {
+    pens = ["A,100000,1450,7", "M,100000,2100,9"]
+    orders = ["2027-01-04,7,10460", "2027-01-11,7,12000"]
+    report = report_for(pens, [empty_7, "9,1500,100000,35000"], orders, 3)
+    expect changes_in(report) == ["2027-01-18 A 7 mm to 9 mm"]
+    expect loads_in(report) == [[10_460, 0], [12_000, 0], [0, 25_827]]
+    expect report.contains(no_risk)
+  })
+}
+
+// This is the open question in NOTES.md. The first call brings three weeks of 9 mm for M.
+test "a load before a later order counts as stock only once it's on order too" with scenarios {
+  with_farm(() => {
+    pens = ["A,100000,1450,7", "M,100000,2100,9"]
+    silos = [empty_7, "9,1500,100000,0"]
+    later = "2027-01-11,7,12000\n2027-01-18,7,13000"
+    printed = report_for(pens, silos, [later], 3)
+    expect changes_in(printed).is_empty() and printed.contains(no_risk)
+    expect loads_in(printed)[0] == [10_460, 48_804]
+
+    ordered = report_for(pens, silos, ["2027-01-04,7,10460", "2027-01-04,9,48804", later], 3)
+    expect changes_in(ordered) == ["2027-01-11 A 7 mm to 9 mm"]
+    expect line_of(ordered, "2027-01-18")
+      == "2027-01-18 2027-W03 on order 13,000 - - 100.0% 13,000 -"
+  })
+}
