@@ -111,6 +111,108 @@ test "every year of a generated farm agrees with a plain run" (seed: Int) {
   expect_plain_runs(farm_of(pens), periods, [1, 5, 32, 33][Sim.below(4)], seed)
 }
 
+// The kg that the pens on `silo` eat in a period, given each pen's diary for one year.
+fn kg_eaten(diaries: [Diary], pellets: [Size], silo: Size, period: Period) -> Int {
+  var grams = F32(0)
+  for at, diary in diaries {
+    var eaten = F32(0)
+    for day in period.first_day..period.end_day { eaten += diary.eaten[day] }
+    if pellets[at] == silo { grams += eaten }
+  }
+
+  (grams / 1000.0).ceil().to_int() else panic("the feed is finite")
+}
+
+// Each period's pellets, as README.md tells it. `years` has each year's diaries.
+fn plain_pellets(
+  farm: Farm,
+  periods: [Period],
+  years: [List<Diary>],
+  spared: Size,
+) -> List<List<Size>> {
+  var pellets = farm.pens.map(pen => pen.pellet), by_period = List<List<Size>>()
+  var held = farm.silos.map(silo => List.filled(years.size, Int(silo.stock)))
+  for period in periods {
+    day = period.first_day
+    for size, silo in reverse farm.silos {
+      load = if period.call is :ordered(kg) { kg[size] } else { 0 }
+      for edit kg in held[size] { kg = min(kg + load, silo.capacity) }
+      for at, pen in farm.pens {
+        is_large_enough = years.all(diaries => diaries[at].grams[day] >= silo.smallest_fish)
+        is_growing = years.any(diaries => diaries[at].grams[day] < pen.harvest_grams)
+        has_fish = pen.tallies(day)[day].alive > 0
+        if not (pellets[at] < size and is_large_enough and is_growing and has_fish) { continue }
+
+        moved: List<Size> =
+          List.filled_by(pellets.size, other => if other == at { size } else { pellets[other] })
+        var empty_years = 0
+        for year, diaries in years {
+          if kg_eaten(diaries, moved, size, period) > held[size][year] { empty_years += 1 }
+        }
+
+        may_move = match period.call {
+          :no_call => false
+          :open => true
+          :ordered(_) => load > 0 or empty_years <= spared
+        }
+
+        if may_move { pellets[at] = size }
+      }
+
+      for year, diaries in years {
+        held[size][year] = max(held[size][year] - kg_eaten(diaries, pellets, size, period), 0)
+      }
+    }
+
+    by_period.push(copy pellets)
+  }
+
+  by_period
+}
+
+test "with any calls on order, the pellets agree with a plain run" (seed: Int) {
+  var site = farm_of(List.filled_by(1 + Sim.below(4), _ => {
+    Pen { ..any_pen(), fish: sim.one_of([0, 100, 200, 400]) }
+  }))
+
+  // A pen eats some tens of kg between calls, so these silos often last in just some of the years.
+  for edit silo in site.silos {
+    capacity = Sim.below(100)
+    silo = Silo { ..silo, capacity, stock: Sim.below(capacity + 1) }
+  }
+
+  days = 1 + Sim.below(40)
+  var periods = farm.periods(days, Sim.below(4), 1 + Sim.below(10))
+  for edit period in periods {
+    if period.call is :open and Sim.below(5) > 0 {
+      period.call = :ordered(site.silos.map(_ => Kg(sim.one_of([0, 0, 0, Sim.below(200)]))))
+    }
+  }
+
+  outlook = samples.outlook(days, 4.0, seed)
+  years = List.filled_by(sim.one_of([1, 5, 33]), year => {
+    site.pens.map(pen => live_through(site, pen, outlook.temperatures(year)))
+  })
+
+  spared = Sim.below(years.size)
+  forecast = Forecast.of(site, outlook, periods, years.size, spared)
+  for number, pellets in plain_pellets(site, periods, years, spared) {
+    period = periods[number]
+    for at, pen in site.pens {
+      pellet = pellet_on(forecast, pen, at, period.first_day)
+      expect pellet == pellets[at]
+      expect years.all(
+        diaries => site.silos[pellet].smallest_fish <= diaries[at].grams[period.first_day]
+      )
+    }
+
+    for silo in 0..site.silos.size {
+      expect forecast.demand.of(number, silo).map(kg => Int(kg))
+        == years.map(diaries => kg_eaten(diaries, pellets, silo, period))
+    }
+  }
+}
+
 test "every year from smolt to harvest agrees with a plain run" {
   smolt = Pen {
     name: "smolt",

@@ -325,6 +325,23 @@ test "what other pens have eaten by then doesn't count as stock" with scenarios 
   })
 }
 
+test "feed that didn't fit in its silo doesn't count as stock" with scenarios {
+  with_farm(() => {
+    orders = ["2027-01-04,7,22000", "2027-01-04,9,12000", "2027-01-11,7,0"]
+    report = report_for(["A,100000,1450,7"], [empty_7, "9,1500,11000,0"], orders, 2)
+    expect changes_in(report).is_empty() and report.contains(no_risk)
+  })
+}
+
+test "a pen that can't move gets a size in between, from the load or the stock" with scenarios {
+  (stock, load) = each((0, 12_000), (12_000, 0))
+  with_farm(() => {
+    silos = ["4.5,150,40000,0", "7,500,100000,{stock}", "9,1500,100000,5000"]
+    report = report_for(["A,100000,1600,4.5"], silos, ["2027-01-04,7,{load}"], 1)
+    expect changes_in(report) == ["2027-01-04 A 4.5 mm to 7 mm"]
+  })
+}
+
 // This is the open question in NOTES.md. The first call brings three weeks of 9 mm for M.
 test "a load before a later order counts as stock only once it's on order too" with scenarios {
   with_farm(() => {
