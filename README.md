@@ -33,6 +33,8 @@ The files are CSV in UTF-8, with commas or with semicolons and decimal commas. D
 ## Reading the report
 Order the next few weeks, put them in ordered.csv, and run it again with new weights. The later loads assume that you never do, so they carry a surplus for a hungry year.
 
+If you order the first calls as printed, however many, and their risks were within the accepted risk, only the Boat column changes. Enter a call that's not needed as 0 kg, and leave no gap: if a later call is on order already, the loads that you add before it start to count as stock, and may let a pen move up there.
+
 | Column | Means |
 |-|-|
 | empty | The share of years in which that silo runs empty before the next call. Risks are rounded up, and `-` is none of the years. |
@@ -46,11 +48,11 @@ The risks cover only the sea's temperature, and not errors in your counts or tab
 Proved:
 - A pen's fish stocked always equal those alive, lost and harvested, in whole numbers.
 - No load in the plan is above the boat's capacity, and a load that's on order isn't changed.
-- The pellet that's picked for a pen at a call isn't too large for its mean weight in any lane, and a day's growth never makes fish lighter. That the pen's present pellet fits is checked on every call. Applying the pick to the pen is only tested.
+- The pellet that's picked for a pen from those that a call can bring isn't too large for its mean weight in any lane, and a day's growth never makes fish lighter. A move to feed that's in stock only goes up, to a pellet that suits the weight that it's given for the pen. That the pen's present pellet fits is checked on every call. Giving that move the pen's lightest weight, and applying the picks to the pen, are only tested.
 - Given the same temperatures and numbers of fish to feed, each SIMD lane ends with exactly the weight, the feed eaten and the days of growth of a plain run (src/plain.stet).
 - A handling's days of fasting have no fish to feed, and a day's growth gives no feed on such a day or at the harvest weight.
 
-Only tested: reading the files, the climate and its possible years, the appetite table's interpolation, harvest days, adding up each silo's feed, the sizes of the loads, the risks, and the printed report. Whole forecasts are compared with a day-by-day model, and the risks with a replay of the loads.
+Only tested: reading the files, the climate and its possible years, the appetite table's interpolation, harvest days, adding up each silo's feed, which pens a silo's stock lasts for, the sizes of the loads, the risks, and the printed report. Whole forecasts are compared with a day-by-day model, and the risks with a replay of the loads. Generated farms are run again with their printed loads on order.
 
 ## Speed
-src/lanes.stet grows 32 years at a time with AVX2 or AVX-512, on all cores. On four cores the example takes 10 ms, or 0.2 s with 100,000 years. The options' limits (100,000 years, 156 weeks and a daily boat) take 4 s and 600 MB for 24 pens.
+src/lanes.stet grows 32 years at a time with AVX2 or AVX-512, on all cores. On four cores the example takes 10 ms, or 0.2 s with 100,000 years. The options' limits (100,000 years, 156 weeks and a daily boat) take 4 s and 600 MB for 24 pens. With every call on order and a very high `--risk`, they take several times as long.
