@@ -55,4 +55,4 @@ Proved:
 Only tested: reading the files, the climate and its possible years, the appetite table's interpolation, harvest days, adding up each silo's feed, which pens a silo's stock lasts for, the sizes of the loads, the risks, and the printed report. Whole forecasts are compared with a day-by-day model, and the risks with a replay of the loads. Generated farms are run again with their printed loads on order.
 
 ## Speed
-src/lanes.stet grows 32 years at a time with AVX2 or AVX-512, on all cores. On four cores the example takes 10 ms, or 0.2 s with 100,000 years. The options' limits (100,000 years, 156 weeks and a daily boat) take 4 s and 600 MB for 24 pens. With every call on order and a very high `--risk`, they take several times as long.
+src/lanes.stet grows 32 years at a time with AVX2 or AVX-512, on all cores. On four cores the example takes 10 ms, or 0.2 s with 100,000 years. The options' limits (100,000 years, 156 weeks and a daily boat) take 4 s and 600 to 900 MB for 24 pens. With every call on order and a very high `--risk`, they take several times as long.
