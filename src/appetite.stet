@@ -31,6 +31,14 @@ pub type Appetite {
   // A cell for each band and Warmth. Its low half is the rate at the band's lightest weight, and
   // its high half is the rate at its heaviest, so that a lane needs only one lookup a day.
   pub readonly cells: List<u32>,
+  // The same cells as floats: the rate at the lightest weight, and how much it rises by the
+  // heaviest.
+  pub readonly lows: List<F32>,
+  pub readonly rises: List<F32>,
+  // For each band, a factor that no fish in it or above it grows by in one day.
+  pub readonly leaps: List<F32>,
+  // Whether some band's rate falls to nothing, so that rounding could make a meal negative.
+  pub readonly may_round_below_zero: Bool,
 }
   where bands.size > 0,
     cells.size == bands.size * cells_per_band,
@@ -75,7 +83,23 @@ pub fn Appetite.new(temperatures: [Celsius], rows: [Row]) -> Appetite {
     }
   }
 
-  Appetite { bands, cells }
+  may_round_below_zero = cells.any(cell => cell != 0 and cell >> 16 == 0)
+  lows = cells.map(cell => F32(cell & 0xffff))
+  rises = cells.map(cell => F32(cell >> 16) - F32(cell & 0xffff))
+  Appetite { bands, cells, lows, rises, leaps: leaps_of(bands, cells), may_round_below_zero }
+}
+
+// The margins are many times what rounding can add.
+fn leaps_of(bands: [Band], cells: [u32]) -> List<F32> {
+  var leaps = List.filled(bands.size, F32(0)), share = F32(0)
+  for at, band in reverse bands {
+    var rate: u32 = 0
+    for cell in cells.chunk(at, cells_per_band) { rate = max(rate, max(cell & 0xffff, cell >> 16)) }
+    share = max(share, F32(rate) * rate_unit * band.gain)
+    leaps[at] = 1.000_001 + 1.001 * share
+  }
+
+  leaps
 }
 
 fn percent_at(temperatures: [Celsius], percents: [Percent], celsius: F64) -> F64 {

@@ -1,19 +1,8 @@
 // Chooses the boat's loads. They're ordered before anyone knows the year, so one plan has to serve
 // them all.
+import ./demand { Demand }
 import ./farm { Kg, Period, Silo }
 import ./stock { Stock, Trouble, enough_for }
-
-// The kg that the pens eat in each period, from each silo, in each year.
-pub type Demand { pub readonly years: Size, kg: List<List<List<u32>?>> = [], zeros: List<u32> }
-
-pub fn Demand.new(years: Size) -> Demand { Demand { years, zeros: List.filled(years, u32(0)) } }
-
-// A silo that no pen is on can be none, which saves memory.
-pub fn Demand.add_period(edit self, take by_silo: List<List<u32>?>) { @kg.push(by_silo) }
-
-pub fn Demand.of(self, period: Size, silo: Size) -> [u32] {
-  if @kg[period][silo] is some(kg) { kg } else { @zeros }
-}
 
 pub data Plan {
   // These have an item for each period and silo.
@@ -25,7 +14,7 @@ pub data Plan {
 
 // Each load aims to keep its silo from running empty before the next call, in all but `spared`
 // years.
-pub fn plan(silos: [Silo], periods: [Period], demand: Demand, boat: Kg, spared: Size) -> Plan {
+pub fn plan(silos: [Silo], periods: [Period], demands: [Demand], boat: Kg, spared: Size) -> Plan {
   require every period in periods {
     if period.call is :ordered(load) { load.size == silos.size and load.sum() <= boat }
   }
@@ -36,19 +25,19 @@ pub fn plan(silos: [Silo], periods: [Period], demand: Demand, boat: Kg, spared: 
     if period.call is :ordered(load) { result.loads[at] == load }
   }
 
-  reserves = reserves_for(silos, periods, demand, boat, spared)
-  var stocks = silos.map(silo => Stock.new(silo, demand.years))
+  reserves = reserves_for(silos, periods, demands, boat, spared)
+  var stocks = silos.map(silo => Stock.new(silo, demands[0].years))
   var loads = List<List<Kg>>(), troubles = List<List<Trouble>>()
   for at, period in periods {
     load = match period.call {
       :no_call => List.filled(silos.size, Kg(0))
       :ordered(kg) => kg
-      :open => choose_load(stocks, demand, at, reserves[at], boat, spared)
+      :open => choose_load(stocks, demands[at], reserves[at], boat, spared)
     }
 
     var by_silo = List<Trouble>()
     for silo, kg in load {
-      by_silo.push(stocks[silo].run_period(kg, demand.of(at, silo)))
+      by_silo.push(stocks[silo].run_period(kg, demands[at].of(silo)))
     }
 
     loads.push(load)
@@ -62,7 +51,6 @@ pub fn plan(silos: [Silo], periods: [Period], demand: Demand, boat: Kg, spared: 
 fn choose_load(
   stocks: [Stock],
   demand: Demand,
-  period: Size,
   reserves: [Kg],
   boat: Kg,
   spared: Size,
@@ -71,7 +59,7 @@ fn choose_load(
 
   var needed = List<Kg>(), extra = List<Kg>()
   for silo, stock in stocks {
-    eaten = demand.of(period, silo)
+    eaten = demand.of(silo)
     least = stock.load_needed(eaten, 0, spared)
     most = if reserves[silo] == 0 {
       least
@@ -93,13 +81,13 @@ fn choose_load(
 fn reserves_for(
   silos: [Silo],
   periods: [Period],
-  demand: Demand,
+  demands: [Demand],
   boat: Kg,
   spared: Size,
 ) -> List<List<Kg>> {
   hungry = List.filled_by(periods.size, period => {
     List.filled_by(silos.size, silo => {
-      min(Int(enough_for(demand.of(period, silo), spared)), silos[silo].capacity)
+      min(Int(enough_for(demands[period].of(silo), spared)), silos[silo].capacity)
     })
   })
 

@@ -1,14 +1,11 @@
 import sim
+import ./samples
 
 fn silo(capacity: Kg, stock: Kg = 0) -> Silo {
   Silo { pellet: 9.0, smallest_fish: 1500.0, capacity, stock }
 }
 
-fn demand_of(kg: [List<List<u32>>]) -> Demand {
-  var demand = Demand.new(kg[0][0].size)
-  for by_silo in kg { demand.add_period(by_silo.map(years => some(years))) }
-  demand
-}
+fn demand_of(kg: [List<List<u32>>]) -> List<Demand> { kg.map(by_silo => samples.demand(by_silo)) }
 
 fn loads_for(silos: [Silo], kg: [List<List<u32>>], boat: Kg, spared: Size = 0) -> List<List<Kg>> {
   plan(silos, farm.periods(kg.size, 0, 1), demand_of(kg), boat, spared).loads

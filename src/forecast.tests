@@ -1,4 +1,6 @@
 import sim
+import ./demand { TooMuchFeed }
+import ./farm { Kg, Silo }
 import ./pen { Handling, daily_share_of, share_of }
 import ./samples
 import ./sea { Warmth }
@@ -68,7 +70,7 @@ fn expect_plain_runs(farm: Farm, periods: [Period], years: Size, seed: Int) {
       }
 
       for silo, total in grams {
-        expect F32(forecast.demand.of(number, silo)[year]) == (total / 1000.0).ceil()
+        expect F32(forecast.demands[number].of(silo)[year]) == (total / 1000.0).ceil()
       }
     }
   }
@@ -108,7 +110,7 @@ fn any_pen() -> Pen {
 test "every year of a generated farm agrees with a plain run" (seed: Int) {
   pens = List.filled_by(1 + Sim.below(3), _ => any_pen())
   periods = farm.periods(1 + Sim.below(80), Sim.below(10), 1 + Sim.below(14))
-  expect_plain_runs(farm_of(pens), periods, [1, 5, 32, 33][Sim.below(4)], seed)
+  expect_plain_runs(farm_of(pens), periods, sim.one_of([1, 5, 32, 33, width + 1]), seed)
 }
 
 // The kg that the pens on `silo` eat in a period, given each pen's diary for one year.
@@ -207,7 +209,7 @@ test "with any calls on order, the pellets agree with a plain run" (seed: Int) {
     }
 
     for silo in 0..site.silos.size {
-      expect forecast.demand.of(number, silo).map(kg => Int(kg))
+      expect forecast.demands[number].of(silo).map(kg => Int(kg))
         == years.map(diaries => kg_eaten(diaries, pellets, silo, period))
     }
   }
@@ -244,4 +246,10 @@ test "more feed than can be counted is refused" {
     1,
     0,
   ) fails TooMuchFeed {}
+}
+
+test "years in several parts agree with a plain run" {
+  pen = Pen { name: "A", fish: 1000, grams: 485.0, harvest_grams: 530.0, harvest_fast_days: 1 }
+  pens: List<Pen> = [Pen { ..pen, grams: 515.0 }, pen]
+  expect_plain_runs(farm_of(pens), farm.periods(12, 1, 5), years_per_part + 3, 1)
 }

@@ -114,7 +114,7 @@ pub fn harvests(pens: [Pen], forecast: Forecast, dates: [Date]) -> Text {
 }
 
 fn prospects_of(pen: Pen, at: Size, forecast: Forecast) -> Prospects {
-  years = forecast.demand.years
+  years = forecast.growth.years
   var ranks = List.filled_by(years, year => {
     outcome = forecast.outcome(pen, at, year)
     (outcome.harvest_day else Int.max_value(), -outcome.grams, year)

@@ -3,7 +3,9 @@ import math { tau }
 import time { Date }
 import ./appetite { Appetite, Row }
 import ./climate { Climate, Season }
+import ./demand { Demand, Part }
 import ./farm { Silo }
+import ./rows
 import ./sea { Outlook }
 
 pub const start = Date { year: 2027, month: 1, day: 1 }
@@ -45,4 +47,26 @@ pub fn silos() -> List<Silo> {
     Silo { pellet: 7.0, smallest_fish: 500.0, capacity: 100_000, stock: 20_000 },
     Silo { pellet: 9.0, smallest_fish: 1500.0, capacity: 200_000, stock: 20_000 },
   ]
+}
+
+// `kg` has each silo's feed in each year, in amounts that a float holds exactly as grams.
+pub fn demand(kg: [List<u32>]) -> Demand {
+  years = kg[0].size
+  eaters = List.filled_by(kg.size, silo => List.filled(1, Size(silo)))
+  var parts = List<Part>()
+  for first in 0..years by rows.width {
+    if first % rows.years_per_part == 0 { parts.push(Part.new(kg.size)) }
+    eaten = kg.map(by_year => {
+      var grams = rows.filled(F32(0))
+      for lane, amount in by_year[first..].first_items(rows.width) {
+        grams[lane / rows.lanes][lane % rows.lanes] = F32(amount) * 1000.0
+      }
+
+      grams
+    })
+
+    parts[parts.size - 1].add_batch(eaten, eaters)
+  }
+
+  Demand.new(years, parts)
 }

@@ -5,7 +5,7 @@
 import random
 import time { Date }
 import ./climate { Climate }
-import ./lanes { width }
+import ./rows { Row, lanes, vectors, width }
 
 // Sea water freezes at about -2 °C, and a reading above 40 is a sensor's fault or the wrong unit.
 pub type Celsius = F64 where -2.0 <= it <= 40.0
@@ -40,7 +40,7 @@ pub fn Outlook.new(climate: Climate, dates: [Date], seed: Int) -> Outlook {
     days.push(Day {
       normal: F32((season.normal + 2.0) * 10.0),
       spread: F32(season.spread * 10.0),
-      key: u32.wrap(keys.next()),
+      key: key_of(u32.wrap(keys.next())),
     })
   }
 
@@ -59,7 +59,10 @@ pub fn Outlook.new(climate: Climate, dates: [Date], seed: Int) -> Outlook {
 // Returns the possible year with this number, on the first morning.
 pub fn Outlook.year(self, number: Size) -> Year {
   var rng = random.stream(@seed, number + 1)
-  Year { key: u32.wrap(rng.next()), anomaly: F32(@first_anomaly + @first_spread * rng.normal()) }
+  Year {
+    key: key_of(u32.wrap(rng.next())),
+    anomaly: F32(@first_anomaly + @first_spread * rng.normal()),
+  }
 }
 
 // Returns the temperature of each day of one possible year. This is the plain version of `Years`.
@@ -73,40 +76,38 @@ pub fn Outlook.temperatures(self, number: Size) -> List<Warmth> {
   temperatures
 }
 
-// A possible year for each SIMD lane, on the morning of `day`.
-pub type Years { keys: [u32; width], anomalies: [F32; width], day: Size = 0 }
+// A possible year for each SIMD lane, on some morning.
+pub type Years { keys: Row<u32>, anomalies: Row<F32> }
 
 pub fn Outlook.years(self, numbers: [Size; width]) -> Years {
-  var keys = [u32(0); width], anomalies = [F32(0); width]
-  for lane, number in numbers {
+  var years = Years { keys: rows.filled(u32(0)), anomalies: rows.filled(F32(0)) }
+  for at, number in numbers {
     year = @year(number)
-    keys[lane] = year.key
-    anomalies[lane] = year.anomaly
+    years.keys[at / lanes][at % lanes] = year.key
+    years.anomalies[at / lanes][at % lanes] = year.anomaly
   }
 
-  Years { keys, anomalies }
+  years
 }
 
-// Returns each lane's temperatures for its next days.
-pub simd fn Years.next(edit self, outlook: Outlook, days: Size) -> List<[Warmth; width]> {
-  require @day + days <= outlook.days.size
-
-  keys = @keys
-  var anomalies = @anomalies, rows = List<[Warmth; width]>()
-  rows.reserve(days)
-  for day in outlook.days[@day..@day + days] {
-    var row = [Warmth(0); width]
-    for k in 0..width { row[k] = day.warmth(anomalies[k]) }
-    for k in 0..width {
-      anomalies[k] = outlook.persistence * anomalies[k] + outlook.drift * noise(keys[k] ^ day.key)
+// Returns each lane's temperature on the day, and moves on to the next morning.
+pub inline fn Years.next(edit self, outlook: Outlook, day_number: Size) -> Row<Warmth> {
+  day = copy outlook.days[day_number]
+  (persistence, drift) = (outlook.persistence, outlook.drift)
+  var row = rows.filled(Warmth(0))
+  for v in 0..vectors {
+    keys = copy @keys[v]
+    var anomalies = @anomalies[v], warmth = [Warmth(0); lanes]
+    for k in 0..lanes { warmth[k] = day.warmth(anomalies[k]) }
+    for k in 0..lanes {
+      anomalies[k] = persistence * anomalies[k] + drift * noise(keys[k] ^ day.key)
     }
 
-    rows.push(row)
+    @anomalies[v] = anomalies
+    row[v] = warmth
   }
 
-  @anomalies = anomalies
-  @day += days
-  rows
+  row
 }
 
 // An anomaly can't take the sea past freezing, so the clamp is meant.
@@ -117,10 +118,16 @@ inline fn Day.warmth(self, anomaly: F32) -> Warmth {
 // Returns a number with mean 0 and standard deviation 1, which is the sum of a hash's four bytes.
 // That's close enough to a normal one, and unlike a generator it needs only 32-bit lanes.
 inline fn noise(key: u32) -> F32 {
-  var hash = (key ^ (key >> 16)) *% 0x85eb_ca6b
+  var hash = key *% 0x85eb_ca6b
   hash = (hash ^ (hash >> 13)) *% 0xc2b2_ae35
   hash ^= hash >> 16
   pairs = (hash & 0x00ff_00ff) + ((hash >> 8) & 0x00ff_00ff)
-  sum = (pairs & 0xffff) + (pairs >> 16)
-  (F32(i32(sum)) - 510.0) * (1.0 / 147.8)
+
+  // The low bits of the float 2^23 count in ones, which saves converting the sum.
+  sum = F32.from_bits(((pairs & 0xffff) | 0x4b00_0000) + (pairs >> 16))
+  (sum - (8_388_608.0 + 510.0)) * (1.0 / 147.8)
 }
+
+// This is the hash's first step. It's the same to take it before two keys are joined by `^` as
+// after.
+fn key_of(bits: u32) -> u32 { bits ^ (bits >> 16) }

@@ -48,14 +48,27 @@ test "the sea never goes below freezing" {
   expect samples.outlook(365, 30.0).temperatures(0).map(celsius).min() == -2.0
 }
 
-test "each lane has its own year's temperatures, however the days are cut" (seed: Int, cut: u8) {
+test "each lane has its own year's temperatures" (seed: Int) {
   outlook = samples.outlook(300, 2.0, seed)
   var numbers = [Size(0); width]
   for edit number in numbers { number = Sim.below(100_000) }
-  var years = outlook.years(numbers)
-  early = years.next(outlook, cut)
-  rows = early + years.next(outlook, 300 - Int(cut))
-  for lane, number in numbers {
-    expect rows.map(row => row[lane]) == outlook.temperatures(number)
+  var years = outlook.years(numbers), days = List<Row<Warmth>>()
+  for day in 0..300 { days.push(years.next(outlook, day)) }
+  for at, number in numbers {
+    expect days.map(row => row[at / lanes][at % lanes]) == outlook.temperatures(number)
   }
+}
+
+fn plain_noise(key: u32) -> F32 {
+  var hash = (key ^ (key >> 16)) *% 0x85eb_ca6b
+  hash = (hash ^ (hash >> 13)) *% 0xc2b2_ae35
+  hash ^= hash >> 16
+  (F32(hash.le_bytes().sum(byte => Int(byte))) - 510.0) * (1.0 / 147.8)
+}
+
+test "noise is the sum of a hash's bytes, with the hash's first step in the keys" (
+  year: u32,
+  day: u32,
+) {
+  expect noise(key_of(year) ^ key_of(day)) == plain_noise(year ^ day)
 }

@@ -1,0 +1,168 @@
+// Grows every pen through every possible year, on all cores.
+import parallel
+import ./batch { Feeding, Range }
+import ./farm { Farm }
+import ./rates { Spell }
+import ./rows { Row, batches_per_part, lanes, width }
+import ./sea { Outlook, Years }
+
+pub type Growth {
+  pub readonly years: Size,
+  // The fish are as they are on this day's morning.
+  pub readonly day: Size = 0,
+  // Each pen's least weight in any year.
+  pub readonly lightest: List<F32>,
+  // The number of fish to feed, for each pen and day.
+  mouths: List<List<F32>>,
+  // An item for each batch.
+  seas: List<Years>,
+  // These have an item for each batch, and within that for each pen.
+  grams: List<Row<F32>>,
+  ranges: List<Range>,
+  growing_days: List<Row<u16>>,
+}
+
+pub fn Growth.new(farm: Farm, outlook: Outlook, years: Size, days: Size) -> Growth {
+  require years > 0, days <= u16.max_value()
+
+  pens = farm.pens.size
+  batches = years.ceil_div(width)
+  first_ranges = farm.pens.map(pen => Range.new(pen.grams, farm.appetite))
+  Growth {
+    years,
+    lightest: farm.pens.map(pen => F32(pen.grams)),
+    mouths: farm.pens.map(pen => pen.mouths(days)),
+    seas: parallel.filled_by(batches, at => outlook.years(year_numbers(at, years))),
+    grams: parallel.filled_by(batches * pens, at => rows.filled(F32(farm.pens[at % pens].grams))),
+    ranges: first_ranges.repeat(batches),
+    growing_days: List.filled(batches * pens, rows.filled(u16(0))),
+  }
+}
+
+// Spare lanes repeat the last year, so that they can't change a pen's lightest weight.
+fn year_numbers(batch: Size, years: Size) -> [Size; width] {
+  var numbers = [Size(0); width]
+  for lane in 0..width { numbers[lane] = min(batch * width + lane, years - 1) }
+  numbers
+}
+
+// What all the parts need to know about the days ahead. `order` has the pens that are still growing
+// in some year, from the lightest up.
+data Stretch { first_day: Size, end_day: Size, order: List<Size>, mouths: [List<F32>] }
+
+// Grows the fish until the morning of `end_day`, and returns a result for each part. That begins as
+// `start()`, and `add` is given each of the part's batches in turn, with the grams that each pen
+// ate.
+pub inline fn Growth.grow_until<T: Owned>(
+  edit self,
+  end_day: Size,
+  farm: Farm,
+  outlook: Outlook,
+  start: pure fn() -> T,
+  add: pure fn(edit T, [Row<F32>]),
+) -> List<T> {
+  pens = farm.pens.size
+  var order = List.filled_by(pens, pen => Size(pen))
+  order.retain(pen => @lightest[pen] < farm.pens[pen].harvest_grams)
+  order.sort_by(pen => @lightest[pen])
+  stretch = Stretch { first_day: @day, end_day, order, mouths: @mouths }
+
+  parts = @seas.size.ceil_div(batches_per_part)
+  size = batches_per_part * pens
+  var results = List<T?>.filled_by(parts, _ => none)
+  var lightest = List.filled(parts * pens, F32.infinity())
+  edit seas = @seas[..]
+  edit grams = @grams[..]
+  edit ranges = @ranges[..]
+  edit growing_days = @growing_days[..]
+  parallel.each_index(parts, part => {
+    var result = start()
+    grow_part(
+      edit seas.chunk_up_to(part, batches_per_part),
+      edit grams.chunk_up_to(part, size),
+      edit ranges.chunk_up_to(part, size),
+      edit growing_days.chunk_up_to(part, size),
+      edit lightest.chunk(part, pens),
+      farm,
+      outlook,
+      stretch,
+      eaten => add(edit result, eaten),
+    )
+    results[part] = result
+  })
+
+  for pen in stretch.order {
+    var least = F32.infinity()
+    for part in 0..parts { least = least.min_ignoring_nan(lightest[part * pens + pen]) }
+    @lightest[pen] = least
+  }
+
+  @day = end_day
+  var found = List<T>()
+  for result in take results { found.push(result else panic("every part has run")) }
+  found
+}
+
+simd fn grow_part(
+  edit seas: [Years],
+  edit grams: [Row<F32>],
+  edit ranges: [Range],
+  edit growing_days: [Row<u16>],
+  edit lightest: [F32],
+  farm: Farm,
+  outlook: Outlook,
+  stretch: Stretch,
+  add: fn([Row<F32>]),
+) {
+  pens = farm.pens.size
+  var spell = Spell.new(), eaten = List.filled(pens, rows.filled(F32(0)))
+  for number, edit years in seas {
+    for first_day in stretch.first_day..stretch.end_day by rates.max_days {
+      if stretch.order.is_empty() { break }
+
+      end_day = min(first_day + rates.max_days, stretch.end_day)
+      spell.clear()
+      for day in first_day..end_day { spell.add_day(years.next(outlook, day)) }
+      for pen in stretch.order {
+        at = number * pens + pen
+        if first_day == stretch.first_day { eaten[pen] = rows.filled(F32(0)) }
+        feeding = Feeding {
+          first_day: u16(first_day),
+          mouths: stretch.mouths[pen][first_day..end_day],
+          harvest_grams: farm.pens[pen].harvest_grams,
+        }
+
+        batch.grow(
+          edit grams[at],
+          edit ranges[at],
+          edit growing_days[at],
+          edit eaten[pen],
+          edit spell,
+          farm.appetite,
+          feeding,
+        )
+      }
+    }
+
+    add(eaten)
+  }
+
+  for pen in stretch.order {
+    var least = F32.infinity()
+    for number in 0..seas.size {
+      least = least.min_ignoring_nan(ranges[number * pens + pen].lightest)
+    }
+
+    lightest[pen] = least
+  }
+}
+
+// Returns a pen's weight in one year, and the mornings on which it was below its harvest weight.
+pub fn Growth.fish(self, pen: Size, harvest_grams: F32, year: Size) -> (F32, Size) {
+  require year < @years
+
+  at = year / width * @lightest.size + pen
+  (v, k) = (year % width / lanes, year % lanes)
+  grams = @grams[at][v][k]
+  (grams, if grams < harvest_grams { @day } else { Int(@growing_days[at][v][k]) })
+}
