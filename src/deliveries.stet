@@ -2,14 +2,15 @@
 // them all.
 import ./demand { Demand }
 import ./farm { Kg, Period, Silo }
-import ./stock { Stock, Trouble, enough_for }
+import ./quantile { enough_for_each }
+import ./stock { Aim, Stocks, Trouble }
 
 pub data Plan {
   // These have an item for each period and silo.
   loads: List<List<Kg>>,
   troubles: List<List<Trouble>>,
-  // Each silo at the end.
-  stocks: List<Stock>,
+  // The silos at the end.
+  stocks: Stocks,
 }
 
 // Each load aims to keep its silo from running empty before the next call, in all but `spared`
@@ -26,7 +27,7 @@ pub fn plan(silos: [Silo], periods: [Period], demands: [Demand], boat: Kg, spare
   }
 
   reserves = reserves_for(silos, periods, demands, boat, spared)
-  var stocks = silos.map(silo => Stock.new(silo, demands[0].years))
+  var stocks = Stocks.new(silos, demands[0].years)
   var loads = List<List<Kg>>(), troubles = List<List<Trouble>>()
   for at, period in periods {
     load = match period.call {
@@ -35,45 +36,32 @@ pub fn plan(silos: [Silo], periods: [Period], demands: [Demand], boat: Kg, spare
       :open => choose_load(stocks, demands[at], reserves[at], boat, spared)
     }
 
-    var by_silo = List<Trouble>()
-    for silo, kg in load {
-      by_silo.push(stocks[silo].run_period(kg, demands[at].of(silo)))
-    }
-
+    troubles.push(stocks.run_period(load, demands[at]))
     loads.push(load)
-    troubles.push(by_silo)
   }
 
   Plan { loads, troubles, stocks }
 }
 
 // The feed for this period comes first, and reserves get the room that's left.
-fn choose_load(
-  stocks: [Stock],
-  demand: Demand,
-  reserves: [Kg],
-  boat: Kg,
-  spared: Size,
-) -> List<Kg> {
+fn choose_load(stocks: Stocks, demand: Demand, reserves: [Kg], boat: Kg, spared: Size) -> List<Kg> {
   claim result.sum() <= boat
 
-  var needed = List<Kg>(), extra = List<Kg>()
-  for silo, stock in stocks {
-    eaten = demand.of(silo)
-    least = stock.load_needed(eaten, 0, spared)
-    most = if reserves[silo] == 0 {
-      least
-    } else {
-      stock.load_needed(eaten, reserves[silo], spared)
-    }
+  var aims = List<Aim>()
+  for silo, reserve in reserves {
+    if demand.most[silo] > 0 { aims.push(Aim { silo, reserve: 0 }) }
+    if reserve > 0 { aims.push(Aim { silo, reserve }) }
+  }
 
-    needed.push(least)
-    extra.push(most - least)
+  var needed = List.filled(reserves.size, Kg(0)), extra = List.filled(reserves.size, Kg(0))
+  for at, kg in stocks.loads_needed(demand, aims, spared) {
+    Aim { silo, reserve } = aims[at]
+    if reserve == 0 { needed[silo] = kg } else { extra[silo] = kg - needed[silo] }
   }
 
   first = share_out(needed, boat)
   second = share_out(extra, boat - first.sum())
-  List.filled_by(stocks.size, silo => Kg(first[silo] + second[silo]))
+  List.filled_by(reserves.size, silo => Kg(first[silo] + second[silo]))
 }
 
 // Returns the kg that each silo should still hold at the end of each period, because later calls
@@ -85,12 +73,7 @@ fn reserves_for(
   boat: Kg,
   spared: Size,
 ) -> List<List<Kg>> {
-  hungry = List.filled_by(periods.size, period => {
-    List.filled_by(silos.size, silo => {
-      min(Int(enough_for(demands[period].of(silo), spared)), silos[silo].capacity)
-    })
-  })
-
+  hungry = demands.map(demand => hungry_kg(silos, demand, spared))
   var reserves = List.filled(periods.size, List.filled(silos.size, Kg(0)))
   for period in reverse 1..periods.size {
     wanted = List.filled_by(silos.size, silo => hungry[period][silo] + reserves[period][silo])
@@ -104,6 +87,18 @@ fn reserves_for(
   }
 
   reserves
+}
+
+// Returns what each silo gives in a hungry year, up to its capacity.
+fn hungry_kg(silos: [Silo], demand: Demand, spared: Size) -> List<Kg> {
+  in_use = List.filled_by(silos.size, silo => Size(silo)).filter(silo => demand.most[silo] > 0)
+  amounts = enough_for_each(in_use.size, demand.years, spared, (at, part, edit kg) => {
+    kg.copy_from(demand.part(part, in_use[at]))
+  })
+
+  var hungry = List.filled(silos.size, Kg(0))
+  for at, silo in in_use { hungry[silo] = min(Int(amounts[at]), silos[silo].capacity) }
+  hungry
 }
 
 // Gives everyone what they want if there's room, and otherwise the same share of it, in whole kg.

@@ -57,7 +57,6 @@ test "the risks are those of replaying the loads in each year" (boat: u8, spared
   for number, silo in silos {
     var troubles = periods.map(_ => Trouble { empty_years: 0, full_years: 0 })
     var short_kg = 0, sent_back_kg = 0
-    stock = result.stocks[number]
     for year in 0..years {
       var left: Int = silo.stock, has_run_empty = false
       for at, load in result.loads {
@@ -77,11 +76,13 @@ test "the risks are those of replaying the loads in each year" (boat: u8, spared
         }
       }
 
-      expect (Int(stock.kg[year]), stock.has_run_empty[year]) == (left, has_run_empty)
+      expect (Int(result.stocks.kg(0, number)[year]), result.stocks.has_run_empty(number, year))
+        == (left, has_run_empty)
     }
 
     expect result.troubles.map(by_silo => by_silo[number]) == troubles
-    expect (stock.short_kg, stock.sent_back_kg) == (short_kg, sent_back_kg)
+    totals = result.stocks.totals(number)
+    expect (totals.short_kg, totals.sent_back_kg) == (short_kg, sent_back_kg)
 
     // Only a full boat or a silo that's too small can put more years at risk than were spared.
     for at, period in periods {

@@ -72,7 +72,7 @@ pub fn Demand.new(years: Size, take parts: List<Part>) -> Demand {
 
 // Returns a silo's kg in each of one part's years.
 pub fn Demand.part(self, at: Size, silo: Size) -> [u32] {
-  years = min(@years - at * years_per_part, years_per_part)
+  years = rows.years_in_part(at, @years)
   if @most[silo] == 0 { no_feed[..years] } else { @parts[at].columns[silo][..years] }
 }
 

@@ -4,12 +4,12 @@
 // weight in any year is already known, and one pass can both choose pellets and add up their feed.
 import parallel
 import ./demand { Demand, Part, whole_kg }
-import ./farm { Farm, Period, move_up_from_stock, next_pellet }
+import ./farm { Farm, Kg, Period, move_up_from_stock, next_pellet }
 import ./growth { Growth }
 import ./pen { Pen }
 import ./rows { Row, lanes, vectors, width, years_per_part }
 import ./sea { Outlook }
-import ./stock { Stock }
+import ./stock { Stocks }
 import ./tally { Tally }
 
 pub data PelletChange { day: Size, pellet: Size, lightest: F32 }
@@ -45,7 +45,7 @@ pub fn Forecast.of(
   var demands = List<Demand>()
 
   // The silos as they'd be with only the loads on order. They're needed up to the last of those.
-  var stocks = farm.silos.map(silo => Stock.new(silo, years))
+  var stocks = Stocks.new(farm.silos, years)
   last_order = periods.find_last_where(period => period.call is :ordered(_))
   for number, period in periods {
     // The least that each pen's fish may weigh, unless it has stopped eating.
@@ -79,7 +79,7 @@ pub fn Forecast.of(
       )
 
       move_up_from_stock(edit pellets, farm.silos, weights, (silo, proposed) => {
-        lasts(stocks[silo], eaters_of(silo, proposed, weights), eaten, farm.pens.size, spared)
+        lasts(stocks, silo, eaters_of(silo, proposed, weights), eaten, farm.pens.size, spared)
       })
 
       eaters = List.filled_by(silos, silo => eaters_of(silo, pellets, weights))
@@ -108,10 +108,8 @@ pub fn Forecast.of(
 
     demand = Demand.new(years, parts)
     if last_order is some(last) and number < last {
-      for silo, edit stock in stocks {
-        load = if period.call is :ordered(kg) { kg[silo] } else { 0 }
-        _ = stock.run_period(load, demand.of(silo))
-      }
+      load = if period.call is :ordered(kg) { kg } else { List.filled(silos, Kg(0)) }
+      _ = stocks.run_period(load, demand)
     }
 
     demands.push(demand)
@@ -132,23 +130,23 @@ fn eaters_of(silo: Size, pellets: [Size], weights: [F32?]) -> List<Size> {
 
 // Whether a silo that gets no load can feed its pens for the period, in all but `spared` years.
 simd fn lasts(
-  stock: Stock,
+  stocks: Stocks,
+  silo: Size,
   eaters: [Size],
   eaten: [List<Row<F32>>],
   pens: Size,
   spared: Size,
 ) -> Bool {
-  var empty_years = 0, first = 0
-  for kept in eaten {
-    for batch in kept.chunks(pens) {
-      kg = whole_kg(batch, eaters)
-      for lane, held in stock.kg[first..].first_items(width) {
+  var empty_years = 0
+  for part, kept in eaten {
+    for number in 0..kept.size / pens {
+      kg = whole_kg(kept.chunk(number, pens), eaters)
+      for lane, held in stocks.kg(part, silo)[number * width..].first_items(width) {
         empty_years += Int(kg[lane / lanes][lane % lanes] > held)
       }
-
-      if empty_years > spared { return false }
-      first += width
     }
+
+    if empty_years > spared { return false }
   }
 
   true

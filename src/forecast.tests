@@ -1,6 +1,6 @@
 import sim
 import ./demand { TooMuchFeed }
-import ./farm { Kg, Silo }
+import ./farm { Silo }
 import ./pen { Handling, daily_share_of, share_of }
 import ./samples
 import ./sea { Warmth }

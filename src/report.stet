@@ -66,22 +66,19 @@ pub fn loads(
 
 pub fn silo_risks(silos: [Silo], plan: Plan, years: Size) -> Text {
   var rows = List<List<Text>>()
-  for at, stock in plan.stocks {
+  for at, silo in silos {
+    totals = plan.stocks.totals(at)
     rows.push([
-      size_of(silos[at]),
+      size_of(silo),
       kg_text(plan.loads.sum(load => load[at])),
-      percent(stock.has_run_empty.count(has => has), years),
-      kg_text(stock.short_kg.ceil_div(years)),
-      kg_text(stock.sent_back_kg.ceil_div(years)),
-      kg_text(stock.kg.sum(kg => Int(kg)).ceil_div(years)),
+      percent(totals.empty_years, years),
+      kg_text(totals.short_kg.ceil_div(years)),
+      kg_text(totals.sent_back_kg.ceil_div(years)),
+      kg_text(totals.left_kg.ceil_div(years)),
     ])
   }
 
-  var troubled = 0
-  for year in 0..years {
-    troubled += Int(plan.stocks.any(stock => stock.has_run_empty[year]))
-  }
-
+  troubled = plan.stocks.troubled_years()
   summary = if troubled == 0 {
     "No silo runs empty in any of the years."
   } else {

@@ -31,3 +31,7 @@ pub inline fn fold<T: Plain>(row: Row<T>, join: fn(T, T) -> T) -> T {
   for k in 0..lanes { even[k] = join(odd[k], odd[k ^ 1]) }
   even[0]
 }
+
+pub fn years_in_part(part: Size, years: Size) -> Size {
+  min(years - part * years_per_part, years_per_part)
+}

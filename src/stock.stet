@@ -1,57 +1,113 @@
-// Follows the feed in one silo through every possible year. Lists have an item of kg for each year.
+// Follows the feed in every silo through every possible year.
+import parallel
+import cpu/simd512
+import ./demand { Demand }
 import ./farm { Kg, Silo }
+import ./quantile { enough_for_each }
+import ./rows { years_per_part }
 
-pub type Stock {
-  pub readonly capacity: Kg,
-  pub readonly kg: List<u32>,
-  pub readonly has_run_empty: List<Bool>,
-  // These are added up over all the years.
-  pub readonly short_kg: Int = 0,
-  pub readonly sent_back_kg: Int = 0,
-} where has_run_empty.size == kg.size
+// One silo in one part's years.
+type Stock { kg: List<u32>, has_run_empty: List<Bool>, short_kg: Int = 0, sent_back_kg: Int = 0 }
+  where has_run_empty.size == kg.size
 
-// The years in which, during one period, the silo ran empty or had no room for its whole load.
-pub data Trouble { empty_years: Int, full_years: Int }
-
-pub fn Stock.new(silo: Silo, years: Size) -> Stock {
-  Stock {
-    capacity: silo.capacity,
-    kg: List.filled(years, u32(silo.stock)),
-    has_run_empty: List.filled(years, false),
-  }
+pub type Stocks {
+  pub readonly years: Size,
+  capacities: List<Kg>,
+  // An item for each part, and within that for each silo.
+  stocks: List<Stock>,
 }
 
-// Returns the least load after which the silo can give `eaten` and keep `reserve`, or else is full,
-// in all but `spared` years.
-pub simd fn Stock.load_needed(self, eaten: [u32], reserve: Kg, spared: Size) -> Kg {
-  require eaten.size == @kg.size
+// The years in which, during one period, the silo ran empty or had no room for its whole load.
+pub data Trouble { empty_years: Int = 0, full_years: Int = 0 }
 
-  capacity = u32(@capacity)
-  most_eaten = capacity - min(u32(reserve), capacity)
-  var missing = List.filled(eaten.size, u32(0))
-  for year, kg in @kg {
-    wanted = capacity - (most_eaten - min(eaten[year], most_eaten))
+// A silo's whole forecast, added up over all the years.
+pub data Totals { empty_years: Int = 0, short_kg: Int = 0, sent_back_kg: Int = 0, left_kg: Int = 0 }
+
+// A silo, and the kg that it should still hold at the end of a period.
+pub data Aim { silo: Size, reserve: Kg }
+
+pub fn Stocks.new(silos: [Silo], years: Size) -> Stocks {
+  stocks = parallel.filled_by(years.ceil_div(years_per_part) * silos.size, at => {
+    size = rows.years_in_part(at / silos.size, years)
+    Stock {
+      kg: List.filled(size, u32(silos[at % silos.size].stock)),
+      has_run_empty: List.filled(size, false),
+    }
+  })
+
+  Stocks { years, capacities: silos.map(silo => silo.capacity), stocks }
+}
+
+// Returns the kg that a silo holds in each of one part's years.
+pub fn Stocks.kg(self, part: Size, silo: Size) -> [u32] {
+  @stocks[part * @capacities.size + silo].kg
+}
+
+pub fn Stocks.has_run_empty(self, silo: Size, year: Size) -> Bool {
+  @stocks[year / years_per_part * @capacities.size + silo].has_run_empty[year % years_per_part]
+}
+
+// Returns for each aim the least load after which its silo can meet the demand and keep the
+// reserve, or else is full, in all but `spared` years.
+pub fn Stocks.loads_needed(self, demand: Demand, aims: [Aim], spared: Size) -> List<Kg> {
+  enough_for_each(aims.size, @years, spared, (at, part, edit missing) => {
+    Aim { silo, reserve } = aims[at]
+    find_missing(edit missing, @kg(part, silo), demand.part(part, silo), @capacities[silo], reserve)
+  }).map(kg => Kg(kg))
+}
+
+simd fn find_missing(edit missing: [u32], held: [u32], eaten: [u32], capacity: Kg, reserve: Kg) {
+  require held.size == missing.size, eaten.size == missing.size
+
+  simd512.enable()
+  kept = u32(min(reserve, capacity))
+  most_eaten = u32(capacity) - kept
+  for year, kg in held {
+    wanted = min(eaten[year], most_eaten) + kept
     missing[year] = wanted - min(kg, wanted)
   }
-
-  Kg(enough_for(missing, spared))
 }
 
 // Takes in a load, and then feeds the fish until the next call. What doesn't fit goes back with the
-// boat, and what the silo lacks comes from elsewhere.
-pub simd fn Stock.run_period(edit self, load: Kg, eaten: [u32]) -> Trouble {
-  require eaten.size == @kg.size
+// boat, and what a silo lacks comes from elsewhere. Returns each silo's trouble.
+pub fn Stocks.run_period(edit self, load: [Kg], demand: Demand) -> List<Trouble> {
+  silos = @capacities.size
+  capacities = @capacities
+  parts = @years.ceil_div(years_per_part)
+  var troubles = List.filled(parts * silos, Trouble {})
+  edit stocks = @stocks[..]
+  parallel.each_index(parts, part => {
+    edit found = troubles.chunk(part, silos)
+    for silo, edit stock in stocks.chunk(part, silos) {
+      if load[silo] == 0 and demand.most[silo] == 0 { continue }
+      found[silo] = stock.run_period(capacities[silo], load[silo], demand.part(part, silo))
+    }
+  })
 
-  capacity = u32(@capacity)
+  List.filled_by(silos, silo => {
+    var total = Trouble {}
+    for part in 0..parts {
+      total.empty_years += troubles[part * silos + silo].empty_years
+      total.full_years += troubles[part * silos + silo].full_years
+    }
+
+    total
+  })
+}
+
+simd fn Stock.run_period(edit self, capacity: Kg, load: Kg, eaten: [u32]) -> Trouble {
+  require eaten.size == @kg.size, eaten.size <= years_per_part
+
+  simd512.enable()
   var empty_years = 0, full_years = 0, short_kg = 0, sent_back_kg = 0
   for year, wanted in eaten {
     offered = @kg[year] + u32(load)
-    filled = min(offered, capacity)
+    filled = min(offered, u32(capacity))
     fed = min(wanted, filled)
     @kg[year] = filled - fed
     @has_run_empty[year] = @has_run_empty[year] | (wanted > filled)
     empty_years += Int(wanted > filled)
-    full_years += Int(offered > capacity)
+    full_years += Int(offered > u32(capacity))
     short_kg += wanted - fed
     sent_back_kg += offered - filled
   }
@@ -61,20 +117,27 @@ pub simd fn Stock.run_period(edit self, load: Kg, eaten: [u32]) -> Trouble {
   Trouble { empty_years, full_years }
 }
 
-// Returns the least amount that at most `spared` of the amounts are above. Halving the range takes
-// about 17 passes, but they're all in vectors, which sorting or partitioning wouldn't be.
-pub simd fn enough_for(amounts: [u32], spared: Size) -> u32 {
-  claim amounts.count(amount => amount > result) <= spared
-  claim result == 0 or amounts.count(amount => amount > result - 1) > spared
-
-  var low: u32 = 0, high: u32 = 0
-  for amount in amounts { high = max(high, amount) }
-  while low < high {
-    middle = low + (high - low) / 2
-    var above = 0
-    for amount in amounts { above += Int(amount > middle) }
-    if above <= spared { high = middle } else { low = middle + 1 }
+pub fn Stocks.totals(self, silo: Size) -> Totals {
+  var totals = Totals {}
+  for at in silo..@stocks.size by @capacities.size {
+    stock = @stocks[at]
+    totals.empty_years += stock.has_run_empty.count(has => has)
+    totals.short_kg += stock.short_kg
+    totals.sent_back_kg += stock.sent_back_kg
+    totals.left_kg += stock.kg.sum(kg => Int(kg))
   }
 
-  high
+  totals
+}
+
+// Returns the number of years in which some silo has run empty.
+pub fn Stocks.troubled_years(self) -> Int {
+  var troubled = 0
+  for part in @stocks.chunks(@capacities.size) {
+    for year in 0..part[0].kg.size {
+      troubled += Int(part.any(stock => stock.has_run_empty[year]))
+    }
+  }
+
+  troubled
 }
