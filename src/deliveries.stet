@@ -13,34 +13,94 @@ pub data Plan {
   stocks: Stocks,
 }
 
+// Feed should have come early, for a period after the stretch that was being planned.
+pub data NeededEarlier {}
+
 // Each load aims to keep its silo from running empty before the next call, in all but `spared`
-// years.
-pub fn plan(silos: [Silo], periods: [Period], demands: [Demand], boat: Kg, spared: Size) -> Plan {
+// years. `next_demand` gives each period's demand in turn.
+//
+// A load depends on the later periods only through its reserves. So the periods are planned a
+// stretch at a time, and only that stretch's demand is kept. `is_break` says which periods end one.
+// The plan is the same whatever they are, unless it fails with `NeededEarlier`.
+pub fn plan<E>(
+  silos: [Silo],
+  periods: [Period],
+  years: Size,
+  boat: Kg,
+  spared: Size,
+  is_break: [Bool],
+  next_demand: fn() -> Demand fails E,
+) -> Plan {
+  require is_break.size == periods.size
   require every period in periods {
     if period.call is :ordered(load) { load.size == silos.size and load.sum() <= boat }
   }
 
-  claim result.loads.size == periods.size
-  claim every load in result.loads { load.sum() <= boat }
-  claim every at, period in periods {
-    if period.call is :ordered(load) { result.loads[at] == load }
+  claim if succeeds { result.loads.size == periods.size }
+  claim if succeeds {
+    every load in result.loads { load.sum() <= boat }
   }
 
-  reserves = reserves_for(silos, periods, demands, boat, spared)
-  var stocks = Stocks.new(silos, demands[0].years)
+  claim if succeeds {
+    every at, period in periods {
+      if period.call is :ordered(load) { result.loads[at] == load }
+    }
+  }
+
+  var stocks = Stocks.new(silos, years), has_chosen = false
   var loads = List<List<Kg>>(), troubles = List<List<Trouble>>()
+  var first: Size = 0, demands = List<Demand>(), reserves = List<List<Kg>>()
   for at, period in periods {
+    if at == first + demands.size {
+      first = at
+      demands.clear()
+      for ahead in first..periods.size {
+        demands.push(next_demand())
+        if is_break[ahead] { break }
+      }
+
+      reserves = reserves_for(silos, periods[first..first + demands.size], demands, boat, spared)
+      if has_chosen and needs_reserves(silos, period, demands[0], reserves[0], boat, spared) {
+        fail NeededEarlier {}
+      }
+    }
+
+    demand = demands[at - first]
     load = match period.call {
       :no_call => List.filled(silos.size, Kg(0))
       :ordered(kg) => kg
-      :open => choose_load(stocks, demands[at], reserves[at], boat, spared)
+      :open => choose_load(stocks, demand, reserves[at - first], boat, spared)
     }
 
-    troubles.push(stocks.run_period(load, demands[at]))
+    if period.call is :open { has_chosen = true }
+    troubles.push(stocks.run_period(load, demand))
     loads.push(load)
   }
 
   Plan { loads, troubles, stocks }
+}
+
+// Whether a period's call can't bring all that's wanted for the period and for its own reserves.
+fn needs_reserves(
+  silos: [Silo],
+  period: Period,
+  demand: Demand,
+  reserves: [Kg],
+  boat: Kg,
+  spared: Size,
+) -> Bool {
+  // Usually even the hungriest year fits, and that's known without a pass over the years.
+  not can_bring(period, demand.most, reserves, boat)
+    and not can_bring(period, hungry_kg(silos, demand, spared), reserves, boat)
+}
+
+fn can_bring(period: Period, eaten: [Kg], reserves: [Kg], boat: Kg) -> Bool {
+  :ordered(load) = period.call else return eaten.sum() + reserves.sum() <= boat
+  for silo, kg in load {
+    if eaten[silo] + reserves[silo] > kg { return false }
+  }
+
+  true
 }
 
 // The feed for this period comes first, and reserves get the room that's left.
@@ -73,8 +133,10 @@ fn reserves_for(
   boat: Kg,
   spared: Size,
 ) -> List<List<Kg>> {
-  hungry = demands.map(demand => hungry_kg(silos, demand, spared))
   var reserves = List.filled(periods.size, List.filled(silos.size, Kg(0)))
+  if periods.size == 1 { return reserves }
+
+  hungry = demands.map(demand => hungry_kg(silos, demand, spared))
   for period in reverse 1..periods.size {
     wanted = List.filled_by(silos.size, silo => hungry[period][silo] + reserves[period][silo])
     room = List.filled_by(silos.size, silo => silos[silo].capacity - hungry[period - 1][silo])

@@ -1,3 +1,4 @@
+import random
 import sim
 import ./samples
 
@@ -5,10 +6,34 @@ fn silo(capacity: Kg, stock: Kg = 0) -> Silo {
   Silo { pellet: 9.0, smallest_fish: 1500.0, capacity, stock }
 }
 
-fn demand_of(kg: [List<List<u32>>]) -> List<Demand> { kg.map(by_silo => samples.demand(by_silo)) }
+// `kg` has the feed for each period, silo and year.
+fn plan_with_breaks(
+  silos: [Silo],
+  periods: [Period],
+  kg: [List<List<u32>>],
+  boat: Kg,
+  spared: Size,
+  is_break: [Bool],
+) -> Plan {
+  var asked = 0
+  plan(silos, periods, kg[0][0].size, boat, spared, is_break, () => {
+    asked += 1
+    samples.demand(kg[asked - 1])
+  })
+}
+
+fn plan_for(
+  silos: [Silo],
+  periods: [Period],
+  kg: [List<List<u32>>],
+  boat: Kg,
+  spared: Size,
+) -> Plan {
+  plan_with_breaks(silos, periods, kg, boat, spared, periods.map(_ => false))
+}
 
 fn loads_for(silos: [Silo], kg: [List<List<u32>>], boat: Kg, spared: Size = 0) -> List<List<Kg>> {
-  plan(silos, farm.periods(kg.size, 0, 1), demand_of(kg), boat, spared).loads
+  plan_for(silos, farm.periods(kg.size, 0, 1), kg, boat, spared).loads
 }
 
 test "a load counts what each year has left over" {
@@ -34,8 +59,8 @@ test "feed that comes early goes to a silo with room" {
 test "an ordered load is kept, and the calls around it make up for it" {
   var periods = farm.periods(3, 0, 1)
   periods[1].call = :ordered([5, 50])
-  demand = demand_of(List.filled(3, [[20], [20]]))
-  expect plan([silo(100), silo(100)], periods, demand, 100, 0).loads == [[35, 20], [5, 50], [20, 0]]
+  kg: List<List<List<u32>>> = List.filled(3, [[20], [20]])
+  expect plan_for([silo(100), silo(100)], periods, kg, 100, 0).loads == [[35, 20], [5, 50], [20, 0]]
 }
 
 test "the risks are those of replaying the loads in each year" (boat: u8, spared: u8) {
@@ -49,7 +74,7 @@ test "the risks are those of replaying the loads in each year" (boat: u8, spared
   }
 
   kg = periods.map(_ => silos.map(_ => List.filled_by(years, _ => u32(Sim.below(90)))))
-  result = plan(silos, periods, demand_of(kg), boat, spared % 4)
+  result = plan_for(silos, periods, kg, boat, spared % 4)
   for at, period in periods {
     expect result.loads[at].sum() <= if period.call is :no_call { 0 } else { Int(boat) }
   }
@@ -92,4 +117,114 @@ test "the risks are those of replaying the loads in each year" (boat: u8, spared
       }
     }
   }
+}
+
+test "a break is refused if feed should have come before it" {
+  periods = farm.periods(3, 0, 1)
+  kg: List<List<List<u32>>> = [[[10]], [[10]], [[100]]]
+  expect plan_with_breaks([silo(500)], periods, kg, 60, 0, [true, false, false]).loads
+    == [[10], [50], [60]]
+  expect plan_with_breaks([silo(500)], periods, kg, 60, 0, [
+    false,
+    true,
+    false,
+  ]) fails NeededEarlier {}
+  expect plan_with_breaks([silo(500)], periods, kg, 54, 0, [
+    true,
+    false,
+    false,
+  ]) fails NeededEarlier {}
+}
+
+fn plain_enough(amounts: [Int], spared: Size) -> Int {
+  amounts.sorted().reversed().get(spared) else 0
+}
+
+// The loads as README.md tells it, from the whole forecast at once.
+fn plain_loads(
+  silos: [Silo],
+  periods: [Period],
+  kg: [List<List<u32>>],
+  boat: Kg,
+  spared: Size,
+) -> List<List<Kg>> {
+  sizes = List.filled_by(silos.size, size => size)
+  hungry = kg.map(by_silo => {
+    sizes.map(
+      size => min(
+        plain_enough(by_silo[size].map(eaten => Int(eaten)), spared),
+        silos[size].capacity,
+      )
+    )
+  })
+
+  var reserves = periods.map(_ => silos.map(_ => Kg(0)))
+  for at in reverse 1..periods.size {
+    wanted = sizes.map(size => hungry[at][size] + reserves[at][size])
+    room = sizes.map(size => silos[size].capacity - hungry[at - 1][size])
+    reserves[at - 1] = if periods[at].call is :ordered(load) {
+      sizes.map(size => Kg((wanted[size] - load[size]).clamp(0, room[size])))
+    } else {
+      share_out(sizes.map(size => Kg(min(wanted[size], room[size]))), max(wanted.sum() - boat, 0))
+    }
+  }
+
+  years = kg[0][0].size
+  var held = silos.map(silo => List.filled(years, Int(silo.stock))), loads = List<List<Kg>>()
+  for at, period in periods {
+    [least, most] = [0, 1].map(times => sizes.map(size => {
+      missing = List.filled_by(years, year => {
+        wanted = min(kg[at][size][year] + times * reserves[at][size], silos[size].capacity)
+        max(wanted - held[size][year], 0)
+      })
+
+      Kg(plain_enough(missing, spared))
+    })) else panic("there are two")
+
+    first = share_out(least, boat)
+    second = share_out(sizes.map(size => Kg(most[size] - least[size])), boat - first.sum())
+    load = match period.call {
+      :no_call => silos.map(_ => Kg(0))
+      :ordered(ordered) => ordered
+      :open => sizes.map(size => Kg(first[size] + second[size]))
+    }
+
+    for size, silo in silos {
+      for year, edit left in held[size] {
+        left = max(min(left + load[size], silo.capacity) - kg[at][size][year], 0)
+      }
+    }
+
+    loads.push(load)
+  }
+
+  loads
+}
+
+test "the loads agree with a plain plan, with any breaks that aren't refused" (boat: u8) {
+  years = sim.one_of([1, 7, 7, 7, 2100])
+  spared = sim.one_of([0, years / 100, Sim.below(years + 1)])
+  var periods = farm.periods(1 + Sim.below(6), Sim.below(2), 1)
+  silos = List.filled_by(1 + Sim.below(3), _ => silo(50 + Sim.below(150), Sim.below(51)))
+  for edit period in periods {
+    if period.call is :open and Sim.below(4) == 0 {
+      period.call = :ordered(silos.map(_ => Kg(Sim.below(boat / 3 + 1))))
+    }
+  }
+
+  kg = periods.map(_ => silos.map(_ => {
+    var rng = random.new(Sim.below(1000))
+    kinds = sim.one_of([1, 30, 90, 220])
+    List.filled_by(years, _ => u32(rng.below(kinds)))
+  }))
+
+  expected = plain_loads(silos, periods, kg, boat, spared)
+  expect plan_for(silos, periods, kg, boat, spared).loads == expected
+
+  is_break = periods.map(_ => Sim.below(2) == 0)
+  broken = plan_with_breaks(silos, periods, kg, boat, spared, is_break) catch NeededEarlier(_) {
+    return
+  }
+
+  expect broken.loads == expected
 }

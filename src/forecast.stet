@@ -18,104 +18,104 @@ pub data PelletChange { day: Size, pellet: Size, lightest: F32 }
 pub data Outcome { harvest_day: Size?, grams: F32, tally: Tally }
 
 pub type Forecast {
-  // An item for each period.
-  pub readonly demands: List<Demand>,
   // These have an item for each pen.
   pub readonly changes: List<List<PelletChange>>,
+  pellets: List<Size>,
   tallies: List<List<Tally>>,
   pub readonly growth: Growth,
+  // The silos as they'd be with only the loads on order. They're needed up to the last of those.
+  ordered_stocks: Stocks?,
+  last_order_day: Size,
 }
 
-// The periods have to follow each other from day 0, as `farm.periods` makes them. `spared` is the
-// number of years in which a silo may run empty at the accepted risk.
-pub fn Forecast.of(
-  farm: Farm,
-  outlook: Outlook,
-  periods: [Period],
-  years: Size,
-  spared: Size,
-) -> Forecast {
+// The periods have to follow each other from day 0, as `farm.periods` makes them.
+pub fn Forecast.new(farm: Farm, outlook: Outlook, periods: [Period], years: Size) -> Forecast {
   require years > 0, periods.size > 0
 
   days = periods[periods.size - 1].end_day
-  tallies = farm.pens.map(pen => pen.tallies(days))
-  var growth = Growth.new(farm, outlook, years, days)
-  var pellets = farm.pens.map(pen => pen.pellet)
-  var changes = List.filled(farm.pens.size, List<PelletChange>())
-  var demands = List<Demand>()
+  last_order = periods.last_where(period => period.call is :ordered(_))
+  Forecast {
+    changes: List.filled(farm.pens.size, List<PelletChange>()),
+    pellets: farm.pens.map(pen => pen.pellet),
+    tallies: farm.pens.map(pen => pen.tallies(days)),
+    growth: Growth.new(farm, outlook, years, days),
+    ordered_stocks: last_order.map(_ => Stocks.new(farm.silos, years)),
+    last_order_day: last_order?.first_day else 0,
+  }
+}
 
-  // The silos as they'd be with only the loads on order. They're needed up to the last of those.
-  var stocks = Stocks.new(farm.silos, years)
-  last_order = periods.find_last_where(period => period.call is :ordered(_))
-  for number, period in periods {
-    // The least that each pen's fish may weigh, unless it has stopped eating.
-    weights = List.filled_by(farm.pens.size, at => {
-      lightest = growth.lightest[at]
-      is_eating = lightest < farm.pens[at].harvest_grams and tallies[at][period.first_day].alive > 0
-      if is_eating { some(lightest) } else { none }
-    })
+// Settles the next period's pellets, grows the fish, and returns what they eat. `spared` is the
+// number of years in which a silo may run empty at the accepted risk.
+pub fn Forecast.run_period(
+  edit self,
+  farm: Farm,
+  outlook: Outlook,
+  period: Period,
+  spared: Size,
+) -> Demand {
+  require period.first_day == @growth.day
 
-    var may_move_up = false
-    for at, weight in weights {
-      lightest = weight else continue
-      pellets[at] = next_pellet(farm.silos, pellets[at], lightest, period)
-      if farm.silos[pellets[at] + 1..].any(silo => silo.smallest_fish <= lightest) {
-        may_move_up = true
-      }
+  // The least that each pen's fish may weigh, unless it has stopped eating.
+  weights = List.filled_by(farm.pens.size, at => {
+    lightest = @growth.lightest[at]
+    is_eating = lightest < farm.pens[at].harvest_grams and @tallies[at][period.first_day].alive > 0
+    if is_eating { some(lightest) } else { none }
+  })
+
+  var pellets = copy @pellets, may_move_up = false
+  for at, weight in weights {
+    lightest = weight else continue
+    pellets[at] = next_pellet(farm.silos, pellets[at], lightest, period)
+    if farm.silos[pellets[at] + 1..].any(silo => silo.smallest_fish <= lightest) {
+      may_move_up = true
     }
-
-    silos = farm.silos.size
-    parts = if may_move_up and period.call is :ordered(_) {
-      // Fish eat the same whatever their pellet, so they can grow before it's settled.
-      eaten = growth.grow_until(
-        period.end_day,
-        farm,
-        outlook,
-        () => List<Row<F32>>(),
-        (edit kept, batch) => {
-          if kept.is_empty() { kept.reserve(rows.batches_per_part * batch.size) }
-          kept.extend(batch)
-        },
-      )
-
-      move_up_from_stock(edit pellets, farm.silos, weights, (silo, proposed) => {
-        lasts(stocks, silo, eaters_of(silo, proposed, weights), eaten, farm.pens.size, spared)
-      })
-
-      eaters = List.filled_by(silos, silo => eaters_of(silo, pellets, weights))
-      parallel.map(eaten, kept => {
-        var part = Part.new(silos)
-        for batch in kept.chunks(farm.pens.size) { part.add_batch(batch, eaters) }
-        part
-      })
-    } else {
-      eaters = List.filled_by(silos, silo => eaters_of(silo, pellets, weights))
-      growth.grow_until(
-        period.end_day,
-        farm,
-        outlook,
-        () => Part.new(silos),
-        (edit part, batch) => { part.add_batch(batch, eaters) },
-      )
-    }
-
-    for at, weight in weights {
-      before = changes[at].last()?.pellet else farm.pens[at].pellet
-      if pellets[at] != before and weight is some(lightest) {
-        changes[at].push(PelletChange { day: period.first_day, pellet: pellets[at], lightest })
-      }
-    }
-
-    demand = Demand.new(years, parts)
-    if last_order is some(last) and number < last {
-      load = if period.call is :ordered(kg) { kg } else { List.filled(silos, Kg(0)) }
-      _ = stocks.run_period(load, demand)
-    }
-
-    demands.push(demand)
   }
 
-  Forecast { demands, changes, tallies, growth }
+  silos = farm.silos.size
+  parts = if may_move_up and period.call is :ordered(_) and @ordered_stocks is some(stocks) {
+    // Fish eat the same whatever their pellet, so they can grow before it's settled.
+    eaten = @growth.grow_until(period.end_day, farm, outlook, () => List<Row<F32>>(), keep_batch)
+    move_up_from_stock(edit pellets, farm.silos, weights, (silo, proposed) => {
+      lasts(stocks, silo, eaters_of(silo, proposed, weights), eaten, farm.pens.size, spared)
+    })
+
+    eaters = List.filled_by(silos, silo => eaters_of(silo, pellets, weights))
+    parallel.map(eaten, kept => {
+      var part = Part.new(silos)
+      for batch in kept.chunks(farm.pens.size) { part.add_batch(batch, eaters) }
+      part
+    })
+  } else {
+    eaters = List.filled_by(silos, silo => eaters_of(silo, pellets, weights))
+    @growth.grow_until(
+      period.end_day,
+      farm,
+      outlook,
+      () => Part.new(silos),
+      (edit part, batch) => part.add_batch(batch, eaters),
+    )
+  }
+
+  for at, pellet in pellets {
+    if pellet != @pellets[at] and weights[at] is some(lightest) {
+      @changes[at].push(PelletChange { day: period.first_day, pellet, lightest })
+    }
+  }
+
+  @pellets = pellets
+  demand = Demand.new(@growth.years, parts)
+  if period.first_day >= @last_order_day { @ordered_stocks = none }
+  if edit @ordered_stocks is some(stocks) {
+    load = if period.call is :ordered(kg) { kg } else { List.filled(silos, Kg(0)) }
+    _ = stocks.run_period(load, demand)
+  }
+
+  demand
+}
+
+fn keep_batch(edit kept: List<Row<F32>>, eaten: [Row<F32>]) {
+  if kept.is_empty() { kept.reserve(rows.batches_per_part * eaten.size) }
+  kept.extend(eaten)
 }
 
 // Returns the pens that eat from a silo.

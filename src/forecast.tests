@@ -47,7 +47,7 @@ fn pellet_on(forecast: Forecast, pen: Pen, at: Size, day: Size) -> Size {
 
 fn expect_plain_runs(farm: Farm, periods: [Period], years: Size, seed: Int) {
   outlook = samples.outlook(periods[periods.size - 1].end_day, 2.0, seed)
-  forecast = Forecast.of(farm, outlook, periods, years, 0)
+  (forecast, demands) = samples.whole_forecast(farm, outlook, periods, years, 0)
   var lightest = List.filled(farm.pens.size, List.filled(periods.size, F32.infinity()))
   for year in 0..years {
     diaries = farm.pens.map(pen => live_through(farm, pen, outlook.temperatures(year)))
@@ -70,7 +70,7 @@ fn expect_plain_runs(farm: Farm, periods: [Period], years: Size, seed: Int) {
       }
 
       for silo, total in grams {
-        expect F32(forecast.demands[number].of(silo)[year]) == (total / 1000.0).ceil()
+        expect F32(demands[number].of(silo)[year]) == (total / 1000.0).ceil()
       }
     }
   }
@@ -197,7 +197,7 @@ test "with any calls on order, the pellets agree with a plain run" (seed: Int) {
   })
 
   spared = Sim.below(years.size)
-  forecast = Forecast.of(site, outlook, periods, years.size, spared)
+  (forecast, demands) = samples.whole_forecast(site, outlook, periods, years.size, spared)
   for number, pellets in plain_pellets(site, periods, years, spared) {
     period = periods[number]
     for at, pen in site.pens {
@@ -209,7 +209,7 @@ test "with any calls on order, the pellets agree with a plain run" (seed: Int) {
     }
 
     for silo in 0..site.silos.size {
-      expect forecast.demands[number].of(silo).map(kg => Int(kg))
+      expect demands[number].of(silo).map(kg => Int(kg))
         == years.map(diaries => kg_eaten(diaries, pellets, silo, period))
     }
   }
@@ -239,7 +239,7 @@ test "more feed than can be counted is refused" {
     harvest_fast_days: 0,
   }
 
-  expect Forecast.of(
+  expect samples.whole_forecast(
     farm_of([giants]),
     samples.outlook(7, 1.0),
     farm.periods(7, 0, 7),

@@ -3,11 +3,10 @@ import cli
 import io
 import system
 import time { Date }
-import ./deliveries
 import ./demand { TooMuchFeed }
 import ./farm { Kg }
-import ./forecast { Forecast }
 import ./input { Files, Invalid }
+import ./planning
 import ./report
 import ./sea { Outlook }
 
@@ -75,8 +74,8 @@ fn forecast_text(options: Options, files: Files) -> Text {
   }
 
   spared = years * options.risk.units / 1000
-  grown = Forecast.of(site, Outlook.new(climate, dates, options.seed), periods, years, spared)
-  plan = deliveries.plan(site.silos, periods, grown.demands, boat, spared)
+  outlook = Outlook.new(climate, dates, options.seed)
+  (grown, plan) = planning.run(site, outlook, periods, years, boat, spared)
 
   handlings = site.pens.sum(pen => pen.handlings.count(handling => 0 <= handling.day < days))
   heading = "Feed forecast from {start} to {last}, over {years.with_noun("possible year", "possible years")}\n"

@@ -4,7 +4,8 @@ import time { Date }
 import ./appetite { Appetite, Row }
 import ./climate { Climate, Season }
 import ./demand { Demand, Part }
-import ./farm { Silo }
+import ./farm { Farm, Period, Silo }
+import ./forecast { Forecast }
 import ./rows
 import ./sea { Outlook }
 
@@ -69,4 +70,17 @@ pub fn demand(kg: [List<u32>]) -> Demand {
   }
 
   Demand.new(years, parts)
+}
+
+// Returns a whole forecast, and each period's demand.
+pub fn whole_forecast(
+  farm: Farm,
+  sea: Outlook,
+  periods: [Period],
+  years: Size,
+  spared: Size,
+) -> (Forecast, List<Demand>) {
+  var grown = Forecast.new(farm, sea, periods, years), demands = List<Demand>()
+  for period in periods { demands.push(grown.run_period(farm, sea, period, spared)) }
+  (grown, demands)
 }

@@ -1,0 +1,106 @@
+// Runs the forecast and plans its loads as it goes, so that little of the demand has to be kept.
+//
+// Demand is needed for longer only where feed has to come early. A trial with a few years guesses
+// where that is. A wrong guess costs time and memory, but `deliveries.plan` never lets it change a
+// load.
+import ./deliveries { NeededEarlier, Plan }
+import ./demand { Demand, TooMuchFeed }
+import ./farm { Farm, Kg, Period }
+import ./forecast { Forecast }
+import ./rows
+import ./sea { Outlook }
+
+const trial_years = rows.width
+
+// With up to this many years, all the demand is small enough to keep.
+const few_years = 4096
+
+// `spared` is the number of years in which a silo may run empty at the accepted risk.
+pub fn run(
+  farm: Farm,
+  outlook: Outlook,
+  periods: [Period],
+  years: Size,
+  boat: Kg,
+  spared: Size,
+) -> (Forecast, Plan) {
+  is_break = if years <= few_years {
+    periods.map(_ => false)
+  } else {
+    guess_breaks(farm, outlook, periods, years, boat, spared) catch TooMuchFeed(_) {
+      periods.map(_ => false)
+    }
+  }
+
+  run_with_guess(farm, outlook, periods, years, boat, spared, is_break)
+}
+
+fn run_with_guess(
+  farm: Farm,
+  outlook: Outlook,
+  periods: [Period],
+  years: Size,
+  boat: Kg,
+  spared: Size,
+  take is_break: List<Bool>,
+) -> (Forecast, Plan) {
+  loop {
+    var forecast = Forecast.new(farm, outlook, periods, years), next = 0
+    plan = deliveries.plan(farm.silos, periods, years, boat, spared, is_break, () => {
+      next += 1
+      forecast.run_period(farm, outlook, periods[next - 1], spared)
+    }) catch NeededEarlier(_) {
+      // A plan without breaks is never refused.
+      is_break.fill(false)
+      continue
+    }
+
+    return (forecast, plan)
+  }
+}
+
+// Returns for each period whether the later ones are likely to need nothing from it.
+fn guess_breaks(
+  farm: Farm,
+  outlook: Outlook,
+  periods: [Period],
+  years: Size,
+  boat: Kg,
+  spared: Size,
+) -> List<Bool> {
+  // A normal distribution has less than the accepted risk beyond this many standard deviations. It
+  // errs on the high side by about a half, which is the guess's margin.
+  deviations = (2.0 * (F64(years) / F64(min(spared + 1, years))).ln()).sqrt().max_ignoring_nan(1.0)
+  var trial = Forecast.new(farm, outlook, periods, trial_years), hungry = List<F64>()
+  for period in periods {
+    demand = trial.run_period(farm, outlook, period, spared * trial_years / years)
+    hungry.push(high_estimate(demand, deviations))
+  }
+
+  room = F64(farm.silos.sum(silo => Int(silo.capacity)))
+  first_open = periods.find_where(period => period.call is :open) else periods.size
+  var is_break = List.filled(periods.size, true), early = 0.0
+  for at in reverse first_open + 1..periods.size {
+    // An order may be for other silos than those that need it, so it isn't counted on.
+    brought = if periods[at].call is :open { F64(boat) } else { 0.0 }
+    early = (early + hungry[at] - brought).clamp(0.0, room + 1.0)
+    is_break[at - 1] = early == 0.0
+  }
+
+  is_break
+}
+
+// Returns the kg that the trial's silos give, if each gives `deviations` more than its mean.
+fn high_estimate(demand: Demand, deviations: F64) -> F64 {
+  var total = 0.0
+  for silo, most in demand.most {
+    if most == 0 { continue }
+
+    amounts = demand.part(0, silo)
+    mean = F64(amounts.sum(kg => Int(kg))) / F64(trial_years)
+    variance = amounts.sum(kg => (F64(kg) - mean).powi(2)) / F64(trial_years)
+    total += mean + deviations * variance.sqrt()
+  }
+
+  total
+}

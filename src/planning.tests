@@ -1,0 +1,57 @@
+import ./pen { Handling, Pen }
+import ./samples
+
+// The pen eats about 4,500 kg between calls, apart from a fast that fills the first four periods.
+fn site() -> Farm {
+  fast = Handling { day: 15, fast_days: 15, loss: 0 }
+  pen = Pen {
+    name: "A",
+    fish: 100_000,
+    grams: 1000.0,
+    harvest_grams: 5000.0,
+    harvest_fast_days: 0,
+    pellet: 1,
+    handlings: [fast],
+  }
+
+  var silos = samples.silos()
+  silos[1].stock = 0
+  Farm { pens: [pen], silos, appetite: samples.appetite() }
+}
+
+const periods_of_site = farm.periods(24, 0, 4)
+
+fn guess(periods: [Period], boat: Kg) -> List<Bool> {
+  guess_breaks(site(), samples.outlook(24, 1.0), periods, 100_000, boat, 1000)
+}
+
+test "demand is kept only from where feed may have to come early" {
+  expect guess(periods_of_site, 9000) == [true, true, true, true, true, true]
+  expect guess(periods_of_site, 2600) == [true, true, false, false, false, true]
+}
+
+test "demand is kept for an order only if an open call comes before it" {
+  var periods = periods_of_site
+  periods[4].call = :ordered([0, 0, 0])
+  expect guess(periods, 9000) == [true, true, true, false, true, true]
+
+  for at in 0..4 { periods[at].call = :ordered([0, 0, 0]) }
+  expect guess(periods, 9000) == [true, true, true, true, true, true]
+}
+
+test "a wrong guess gives the same plan" {
+  [wrong, whole] = [true, false].map(is_break => {
+    (_, plan) = run_with_guess(
+      site(),
+      samples.outlook(24, 1.0),
+      periods_of_site,
+      5,
+      2600,
+      0,
+      List.filled(6, is_break),
+    )
+    (plan.loads, plan.troubles)
+  }) else panic("there are two plans")
+
+  expect wrong == whole and whole.0[3][1] > 0
+}
