@@ -154,10 +154,21 @@ simd fn lasts(
 
 // `pen` is the farm's pen at position `at`.
 pub fn Forecast.outcome(self, pen: Pen, at: Size, year: Size) -> Outcome {
-  require year < @growth.years
-
   (grams, growing_days) = @growth.fish(at, pen.harvest_grams, year)
+  outcome_of(pen, @tallies[at], grams, growing_days)
+}
+
+// Returns the outcomes at these ranks among the years. The earliest harvest has rank 0, the years
+// without one come last, and within each of those the heaviest fish come first.
+pub fn Forecast.ranked_outcomes(self, pen: Pen, at: Size, ranks: [Size]) -> List<Outcome> {
   mornings = @tallies[at]
+  too_late = mornings.find_where(tally => tally.alive == 0) else mornings.size - 1
+  too_many_days = max(too_late - pen.harvest_fast_days, 0)
+  @growth.fish_at_ranks(at, pen.harvest_grams, too_many_days, ranks)
+    .map(((grams, growing_days)) => { outcome_of(pen, mornings, grams, growing_days) })
+}
+
+fn outcome_of(pen: Pen, mornings: [Tally], grams: F32, growing_days: Size) -> Outcome {
   days = mornings.size - 1
   day = growing_days + pen.harvest_fast_days
   if day >= days or mornings[day].alive == 0 {

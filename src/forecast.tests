@@ -253,3 +253,17 @@ test "years in several parts agree with a plain run" {
   pens: List<Pen> = [Pen { ..pen, grams: 515.0 }, pen]
   expect_plain_runs(farm_of(pens), farm.periods(12, 1, 5), years_per_part + 3, 1)
 }
+
+test "ranked outcomes are those that a sort would find" (seed: Int) {
+  var pen = any_pen()
+  pen.harvest_grams = pen.grams * (0.99 + F32(Sim.below(20)) / 100.0)
+  periods = farm.periods(1 + Sim.below(30), 0, 7)
+  outlook = samples.outlook(30, sim.one_of([0.0, 4.0, 4.0]), seed)
+  years = sim.one_of([1, 40, width + 9])
+  (forecast, _) = samples.whole_forecast(farm_of([pen]), outlook, periods, years, 0)
+  in_order = List
+    .filled_by(years, year => forecast.outcome(pen, 0, year))
+    .sorted_by(outcome => (outcome.harvest_day else Int.max_value(), -outcome.grams))
+  ranks: List<Size> = [0, Sim.below(years), Sim.below(years), years - 1]
+  expect forecast.ranked_outcomes(pen, 0, ranks) == ranks.map(rank => in_order[rank])
+}

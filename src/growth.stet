@@ -1,7 +1,9 @@
 // Grows every pen through every possible year, on all cores.
+import masks
 import parallel
 import ./batch { Feeding, Range }
 import ./farm { Farm }
+import ./quantile
 import ./rates { Spell }
 import ./rows { Row, batches_per_part, lanes, width }
 import ./sea { Outlook, Years }
@@ -165,4 +167,80 @@ pub fn Growth.fish(self, pen: Size, harvest_grams: F32, year: Size) -> (F32, Siz
   (v, k) = (year % width / lanes, year % lanes)
   grams = @grams[at][v][k]
   (grams, if grams < harvest_grams { @day } else { Int(@growing_days[at][v][k]) })
+}
+
+// Returns what `fish` would for the years at these ranks, from the fastest year at 0 to the
+// slowest. Years are ranked by their days of growth, counting at most `most_days`, and then
+// heaviest first.
+pub simd fn Growth.fish_at_ranks(
+  self,
+  pen: Size,
+  harvest_grams: F32,
+  most_days: Size,
+  ranks: [Size],
+) -> List<(F32, Size)> {
+  require most_days <= @day, ranks.all(rank => rank < @years)
+
+  var counts = List.filled(most_days + 1, Size(0))
+  for batch in 0..@seas.size {
+    days = @days_in(batch, pen, harvest_grams, most_days)
+    for count in days[..min(@years - batch * width, width)] { counts[count] += 1 }
+  }
+
+  // Each rank's days, and its rank among the years that have those.
+  places = ranks.map(rank => {
+    var days: Size = 0, left = rank
+    while left >= counts[days] {
+      left -= counts[days]
+      days += 1
+    }
+
+    (days, left)
+  })
+
+  // Positive floats are in the same order as their bits.
+  var weights = List.filled(most_days + 1, List<u32>())
+  var wanted = List<u16>()
+  for (days, _) in places { wanted.push_unique(u16(days)) }
+  for batch in 0..@seas.size {
+    days = @days_in(batch, pen, harvest_grams, most_days)
+    grams = @grams[batch * @lightest.size + pen]
+    for count in wanted {
+      for first in 0..width by 64 {
+        var found = masks.bitmask_x64(k => days[first + k] == count)
+        while found != 0 {
+          lane = first + masks.first_set_bit(found)
+          if batch * width + lane < @years {
+            weights[count].push(grams[lane / lanes][lane % lanes].bits())
+          }
+
+          found = masks.clear_first_set_bit(found)
+        }
+      }
+    }
+  }
+
+  places.map(((days, rank)) => (F32.from_bits(quantile.enough_for(weights[days], rank)), days))
+}
+
+inline fn Growth.days_in(
+  self,
+  batch: Size,
+  pen: Size,
+  harvest_grams: F32,
+  most_days: Size,
+) -> [u16; width] {
+  at = batch * @lightest.size + pen
+  grams = @grams[at]
+  growing_days = @growing_days[at]
+  most = u16(most_days)
+  var days = [u16(0); width]
+  for v in 0..rows.vectors {
+    for k in 0..lanes {
+      counted = min(growing_days[v][k], most)
+      days[v * lanes + k] = if grams[v][k] < harvest_grams { most } else { counted }
+    }
+  }
+
+  days
 }

@@ -1,6 +1,5 @@
 // Writes the forecast and the plan as tables. `dates` has the date of each day of the forecast.
 import parallel
-import sorted
 import time { Date }
 import unicode { Align }
 import ./deliveries { Plan }
@@ -111,18 +110,9 @@ pub fn harvests(pens: [Pen], forecast: Forecast, dates: [Date]) -> Text {
 }
 
 fn prospects_of(pen: Pen, at: Size, forecast: Forecast) -> Prospects {
-  years = forecast.growth.years
-  var ranks = List.filled_by(years, year => {
-    outcome = forecast.outcome(pen, at, year)
-    (outcome.harvest_day else Int.max_value(), -outcome.grams, year)
-  })
-
-  [early, likely, late] = [10, 50, 90].map(share => {
-    rank = (years * share).ceil_div(100) - 1
-    sorted.select_nth(edit ranks, rank, (a, b) => a < b)
-    forecast.outcome(pen, at, ranks[rank].2)
-  }) else panic("there are three shares")
-
+  ranks = [10, 50, 90].map(share => Size((forecast.growth.years * share).ceil_div(100) - 1))
+  [early, likely, late] =
+    forecast.ranked_outcomes(pen, at, ranks) else panic("there are three shares")
   Prospects { early, likely, late }
 }
 
