@@ -17,7 +17,7 @@ pub data Plan {
 pub data NeededEarlier {}
 
 // Each load aims to keep its silo from running empty before the next call, in all but `spared`
-// years. `next_demand` gives each period's demand in turn.
+// years. `next_demand` fills in each period's demand in turn.
 //
 // A load depends on the later periods only through its reserves. So the periods are planned a
 // stretch at a time, and only that stretch's demand is kept. `is_break` says which periods end one.
@@ -29,7 +29,7 @@ pub fn plan<E>(
   boat: Kg,
   spared: Size,
   is_break: [Bool],
-  next_demand: fn() -> Demand fails E,
+  next_demand: fn(edit Demand) fails E,
 ) -> Plan {
   require is_break.size == periods.size
   require every period in periods {
@@ -53,11 +53,10 @@ pub fn plan<E>(
   for at, period in periods {
     if at == first + demands.size {
       first = at
-      demands.clear()
-      for ahead in first..periods.size {
-        demands.push(next_demand())
-        if is_break[ahead] { break }
-      }
+      size = (is_break[first..].find(true) else periods.size - first - 1) + 1
+      demands.truncate(size)
+      demands.grow_to(size, Demand.new(years))
+      for edit demand in demands { next_demand(edit demand) }
 
       reserves = reserves_for(silos, periods[first..first + demands.size], demands, boat, spared)
       if has_chosen and needs_reserves(silos, period, demands[0], reserves[0], boat, spared) {

@@ -16,9 +16,9 @@ fn plan_with_breaks(
   is_break: [Bool],
 ) -> Plan {
   var asked = 0
-  plan(silos, periods, kg[0][0].size, boat, spared, is_break, () => {
+  plan(silos, periods, kg[0][0].size, boat, spared, is_break, (edit demand) => {
     asked += 1
-    samples.demand(kg[asked - 1])
+    demand = samples.demand(kg[asked - 1])
   })
 }
 
@@ -101,8 +101,7 @@ test "the risks are those of replaying the loads in each year" (boat: u8, spared
         }
       }
 
-      expect (Int(result.stocks.kg(0, number)[year]), result.stocks.has_run_empty(number, year))
-        == (left, has_run_empty)
+      expect result.stocks.in_year(number, year) == (left, has_run_empty)
     }
 
     expect result.troubles.map(by_silo => by_silo[number]) == troubles

@@ -1,7 +1,7 @@
 fn most_for(grams: F32) -> Kg {
-  var part = Part.new(1)
-  part.add_batch([rows.filled(grams)], [[0]])
-  Demand.new(1, [part]).most[0]
+  var demand = Demand.new(1)
+  demand.refill([[0]], (edit columns, _) => add_batch(edit columns, 0, [rows.filled(grams)], [[0]]))
+  demand.most[0]
 }
 
 test "feed is rounded up to a whole kg" {

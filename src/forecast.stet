@@ -3,11 +3,11 @@
 // All the years advance together, a period at a time. So when the boat calls, each pen's lightest
 // weight in any year is already known, and one pass can both choose pellets and add up their feed.
 import parallel
-import ./demand { Demand, Part, whole_kg }
+import ./demand { Demand, add_batch, whole_kg }
 import ./farm { Farm, Kg, Period, move_up_from_stock, next_pellet }
 import ./growth { Growth }
 import ./pen { Pen }
-import ./rows { Row, lanes, vectors, width, years_per_part }
+import ./rows { Row, batches_per_part, width }
 import ./sea { Outlook }
 import ./stock { Stocks }
 import ./tally { Tally }
@@ -23,9 +23,16 @@ pub type Forecast {
   pellets: List<Size>,
   tallies: List<List<Tally>>,
   pub readonly growth: Growth,
-  // The silos as they'd be with only the loads on order. They're needed up to the last of those.
-  ordered_stocks: Stocks?,
-  last_order_day: Size,
+  orders: Orders?,
+}
+
+// What it takes to move pens up to feed in stock, which is needed up to the last call on order.
+data Orders {
+  last_day: Size,
+  // The silos as they'd be with only the loads on order.
+  stocks: Stocks,
+  // The grams eaten in a period, for each batch and within that for each pen.
+  eaten: List<Row<F32>> = [],
 }
 
 // The periods have to follow each other from day 0, as `farm.periods` makes them.
@@ -39,20 +46,23 @@ pub fn Forecast.new(farm: Farm, outlook: Outlook, periods: [Period], years: Size
     pellets: farm.pens.map(pen => pen.pellet),
     tallies: farm.pens.map(pen => pen.tallies(days)),
     growth: Growth.new(farm, outlook, years, days),
-    ordered_stocks: last_order.map(_ => Stocks.new(farm.silos, years)),
-    last_order_day: last_order?.first_day else 0,
+    orders: last_order.map(period => Orders {
+      last_day: period.first_day,
+      stocks: Stocks.new(farm.silos, years),
+    }),
   }
 }
 
-// Settles the next period's pellets, grows the fish, and returns what they eat. `spared` is the
-// number of years in which a silo may run empty at the accepted risk.
+// Settles the next period's pellets, grows the fish, and replaces `demand` with what they eat.
+// `spared` is the number of years in which a silo may run empty at the accepted risk.
 pub fn Forecast.run_period(
   edit self,
   farm: Farm,
   outlook: Outlook,
   period: Period,
   spared: Size,
-) -> Demand {
+  edit demand: Demand,
+) {
   require period.first_day == @growth.day
 
   // The least that each pen's fish may weigh, unless it has stopped eating.
@@ -72,28 +82,50 @@ pub fn Forecast.run_period(
   }
 
   silos = farm.silos.size
-  parts = if may_move_up and period.call is :ordered(_) and @ordered_stocks is some(stocks) {
+  if may_move_up and period.call is :ordered(_) and edit @orders is some(orders) {
     // Fish eat the same whatever their pellet, so they can grow before it's settled.
-    eaten = @growth.grow_until(period.end_day, farm, outlook, () => List<Row<F32>>(), keep_batch)
-    move_up_from_stock(edit pellets, farm.silos, weights, (silo, proposed) => {
-      lasts(stocks, silo, eaters_of(silo, proposed, weights), eaten, farm.pens.size, spared)
-    })
+    pens = farm.pens.size
+    batches = @growth.years.ceil_div(width)
+    part_size = min(batches, batches_per_part) * pens
+    if orders.eaten.is_empty() {
+      orders.eaten = List.filled(rows.parts_in(@growth.years) * part_size, rows.filled(F32(0)))
+    }
 
-    eaters = List.filled_by(silos, silo => eaters_of(silo, pellets, weights))
-    parallel.map(eaten, kept => {
-      var part = Part.new(silos)
-      for batch in kept.chunks(farm.pens.size) { part.add_batch(batch, eaters) }
-      part
-    })
-  } else {
-    eaters = List.filled_by(silos, silo => eaters_of(silo, pellets, weights))
     @growth.grow_until(
       period.end_day,
       farm,
       outlook,
-      () => Part.new(silos),
-      (edit part, batch) => part.add_batch(batch, eaters),
+      edit orders.eaten,
+      part_size,
+      (edit kept, number, eaten) => { kept.chunk(number, pens).copy_from(eaten) },
     )
+
+    eaten = orders.eaten[..batches * pens]
+    move_up_from_stock(edit pellets, farm.silos, weights, (silo, proposed) => {
+      lasts(orders.stocks, silo, eaters_of(silo, proposed, weights), eaten, pens, spared)
+    })
+
+    eaters = List.filled_by(silos, silo => eaters_of(silo, pellets, weights))
+    demand.refill(eaters, (edit kg, size) => {
+      parallel.each_index(rows.parts_in(@growth.years), part => {
+        kept = eaten.chunk_up_to(part, part_size)
+        for number in 0..kept.size / pens {
+          add_batch(edit kg.chunk(part, size), number, kept.chunk(number, pens), eaters)
+        }
+      })
+    })
+  } else {
+    eaters = List.filled_by(silos, silo => eaters_of(silo, pellets, weights))
+    demand.refill(eaters, (edit kg, size) => {
+      @growth.grow_until(
+        period.end_day,
+        farm,
+        outlook,
+        edit kg,
+        size,
+        (edit columns, number, eaten) => { add_batch(edit columns, number, eaten, eaters) },
+      )
+    })
   }
 
   for at, pellet in pellets {
@@ -103,19 +135,12 @@ pub fn Forecast.run_period(
   }
 
   @pellets = pellets
-  demand = Demand.new(@growth.years, parts)
-  if period.first_day >= @last_order_day { @ordered_stocks = none }
-  if edit @ordered_stocks is some(stocks) {
+  if edit @orders is some(orders) and period.first_day < orders.last_day {
     load = if period.call is :ordered(kg) { kg } else { List.filled(silos, Kg(0)) }
-    _ = stocks.run_period(load, demand)
+    _ = orders.stocks.run_period(load, demand)
+  } else {
+    @orders = none
   }
-
-  demand
-}
-
-fn keep_batch(edit kept: List<Row<F32>>, eaten: [Row<F32>]) {
-  if kept.is_empty() { kept.reserve(rows.batches_per_part * eaten.size) }
-  kept.extend(eaten)
 }
 
 // Returns the pens that eat from a silo.
@@ -133,19 +158,14 @@ simd fn lasts(
   stocks: Stocks,
   silo: Size,
   eaters: [Size],
-  eaten: [List<Row<F32>>],
+  eaten: [Row<F32>],
   pens: Size,
   spared: Size,
 ) -> Bool {
   var empty_years = 0
-  for part, kept in eaten {
-    for number in 0..kept.size / pens {
-      kg = whole_kg(kept.chunk(number, pens), eaters)
-      for lane, held in stocks.kg(part, silo)[number * width..].first_items(width) {
-        empty_years += Int(kg[lane / lanes][lane % lanes] > held)
-      }
-    }
-
+  for batch in 0..eaten.size / pens {
+    kg = whole_kg(eaten.chunk(batch, pens), eaters)
+    empty_years += stocks.years_short_of(kg, batch, silo)
     if empty_years > spared { return false }
   }
 

@@ -2,6 +2,7 @@ import sim
 import ./demand { TooMuchFeed }
 import ./farm { Silo }
 import ./pen { Handling, daily_share_of, share_of }
+import ./rows { years_per_part }
 import ./samples
 import ./sea { Warmth }
 
@@ -70,7 +71,8 @@ fn expect_plain_runs(farm: Farm, periods: [Period], years: Size, seed: Int) {
       }
 
       for silo, total in grams {
-        expect F32(demands[number].of(silo)[year]) == (total / 1000.0).ceil()
+        expect F32(demands[number].part(year / years_per_part, silo)[year % years_per_part])
+          == (total / 1000.0).ceil()
       }
     }
   }
@@ -209,7 +211,7 @@ test "with any calls on order, the pellets agree with a plain run" (seed: Int) {
     }
 
     for silo in 0..site.silos.size {
-      expect demands[number].of(silo).map(kg => Int(kg))
+      expect samples.kg_by_year(demands[number], silo).map(kg => Int(kg))
         == years.map(diaries => kg_eaten(diaries, pellets, silo, period))
     }
   }

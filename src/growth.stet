@@ -52,17 +52,17 @@ fn year_numbers(batch: Size, years: Size) -> [Size; width] {
 // in some year, from the lightest up.
 data Stretch { first_day: Size, end_day: Size, order: List<Size>, mouths: [List<F32>] }
 
-// Grows the fish until the morning of `end_day`, and returns a result for each part. That begins as
-// `start()`, and `add` is given each of the part's batches in turn, with the grams that each pen
-// ate.
-pub inline fn Growth.grow_until<T: Owned>(
+// Grows the fish until the morning of `end_day`. Each part has `part_size` items of `output`, and
+// `add` is given those with each batch's number in the part and the grams that each pen ate.
+pub inline fn Growth.grow_until<T: Plain>(
   edit self,
   end_day: Size,
   farm: Farm,
   outlook: Outlook,
-  start: pure fn() -> T,
-  add: pure fn(edit T, [Row<F32>]),
-) -> List<T> {
+  edit output: [T],
+  part_size: Size,
+  add: pure fn(edit [T], Size, [Row<F32>]),
+) {
   pens = farm.pens.size
   var order = List.filled_by(pens, pen => Size(pen))
   order.retain(pen => @lightest[pen] < farm.pens[pen].harvest_grams)
@@ -71,14 +71,13 @@ pub inline fn Growth.grow_until<T: Owned>(
 
   parts = @seas.size.ceil_div(batches_per_part)
   size = batches_per_part * pens
-  var results = List<T?>.filled_by(parts, _ => none)
   var lightest = List.filled(parts * pens, F32.infinity())
   edit seas = @seas[..]
   edit grams = @grams[..]
   edit ranges = @ranges[..]
   edit growing_days = @growing_days[..]
   parallel.each_index(parts, part => {
-    var result = start()
+    edit own = output.chunk(part, part_size)
     grow_part(
       edit seas.chunk_up_to(part, batches_per_part),
       edit grams.chunk_up_to(part, size),
@@ -88,9 +87,8 @@ pub inline fn Growth.grow_until<T: Owned>(
       farm,
       outlook,
       stretch,
-      eaten => add(edit result, eaten),
+      (number, eaten) => add(edit own, number, eaten),
     )
-    results[part] = result
   })
 
   for pen in stretch.order {
@@ -100,9 +98,6 @@ pub inline fn Growth.grow_until<T: Owned>(
   }
 
   @day = end_day
-  var found = List<T>()
-  for result in take results { found.push(result else panic("every part has run")) }
-  found
 }
 
 simd fn grow_part(
@@ -114,7 +109,7 @@ simd fn grow_part(
   farm: Farm,
   outlook: Outlook,
   stretch: Stretch,
-  add: fn([Row<F32>]),
+  add: fn(Size, [Row<F32>]),
 ) {
   pens = farm.pens.size
   var spell = Spell.new(), eaten = List.filled(pens, rows.filled(F32(0)))
@@ -146,7 +141,7 @@ simd fn grow_part(
       }
     }
 
-    add(eaten)
+    add(number, eaten)
   }
 
   for pen in stretch.order {

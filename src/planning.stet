@@ -46,9 +46,9 @@ fn run_with_guess(
 ) -> (Forecast, Plan) {
   loop {
     var forecast = Forecast.new(farm, outlook, periods, years), next = 0
-    plan = deliveries.plan(farm.silos, periods, years, boat, spared, is_break, () => {
+    plan = deliveries.plan(farm.silos, periods, years, boat, spared, is_break, (edit demand) => {
       next += 1
-      forecast.run_period(farm, outlook, periods[next - 1], spared)
+      forecast.run_period(farm, outlook, periods[next - 1], spared, edit demand)
     }) catch NeededEarlier(_) {
       // A plan without breaks is never refused.
       is_break.fill(false)
@@ -72,8 +72,9 @@ fn guess_breaks(
   // errs on the high side by about a half, which is the guess's margin.
   deviations = (2.0 * (F64(years) / F64(min(spared + 1, years))).ln()).sqrt().max_ignoring_nan(1.0)
   var trial = Forecast.new(farm, outlook, periods, trial_years), hungry = List<F64>()
+  var demand = Demand.new(trial_years)
   for period in periods {
-    demand = trial.run_period(farm, outlook, period, spared * trial_years / years)
+    trial.run_period(farm, outlook, period, spared * trial_years / years, edit demand)
     hungry.push(high_estimate(demand, deviations))
   }
 

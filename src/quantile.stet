@@ -32,7 +32,7 @@ pub inline fn enough_for_each(
     sieve_for(first_amounts(question, sampled_parts * years_per_part, amounts_of), years, spared)
   })
 
-  parts = years.ceil_div(years_per_part)
+  parts = rows.parts_in(years)
   sifted = parallel.filled_by(if questions > 0 { min(parts, shares) } else { 0 }, share => {
     var own = copy sieves, amounts = [u32(0); years_per_part]
     for part in parts * share / min(parts, shares)..parts * (share + 1) / min(parts, shares) {
@@ -64,7 +64,7 @@ inline fn first_amounts(
   amounts_of: fn(Size, Size, edit [u32]),
 ) -> List<u32> {
   var amounts = List.filled(years, u32(0))
-  for part in 0..years.ceil_div(years_per_part) {
+  for part in 0..rows.parts_in(years) {
     amounts_of(question, part, edit amounts.chunk_up_to(part, years_per_part))
   }
 

@@ -35,3 +35,5 @@ pub inline fn fold<T: Plain>(row: Row<T>, join: fn(T, T) -> T) -> T {
 pub fn years_in_part(part: Size, years: Size) -> Size {
   min(years - part * years_per_part, years_per_part)
 }
+
+pub fn parts_in(years: Size) -> Size { years.ceil_div(years_per_part) }

@@ -3,7 +3,7 @@ import math { tau }
 import time { Date }
 import ./appetite { Appetite, Row }
 import ./climate { Climate, Season }
-import ./demand { Demand, Part }
+import ./demand { Demand, add_batch }
 import ./farm { Farm, Period, Silo }
 import ./forecast { Forecast }
 import ./rows
@@ -54,22 +54,28 @@ pub fn silos() -> List<Silo> {
 pub fn demand(kg: [List<u32>]) -> Demand {
   years = kg[0].size
   eaters = List.filled_by(kg.size, silo => List.filled(1, Size(silo)))
-  var parts = List<Part>()
-  for first in 0..years by rows.width {
-    if first % rows.years_per_part == 0 { parts.push(Part.new(kg.size)) }
-    eaten = kg.map(by_year => {
-      var grams = rows.filled(F32(0))
-      for lane, amount in by_year[first..].first_items(rows.width) {
-        grams[lane / rows.lanes][lane % rows.lanes] = F32(amount) * 1000.0
-      }
+  var made = Demand.new(years)
+  made.refill(eaters, (edit columns, part_size) => {
+    for batch in 0..years.ceil_div(rows.width) {
+      eaten = kg.map(by_year => {
+        var grams = rows.filled(F32(0))
+        for lane, amount in by_year.chunk_up_to(batch, rows.width) {
+          grams[lane / rows.lanes][lane % rows.lanes] = F32(amount) * 1000.0
+        }
 
-      grams
-    })
+        grams
+      })
 
-    parts[parts.size - 1].add_batch(eaten, eaters)
-  }
+      edit part = columns.chunk(batch / rows.batches_per_part, part_size)
+      add_batch(edit part, batch % rows.batches_per_part, eaten, eaters)
+    }
+  })
 
-  Demand.new(years, parts)
+  made
+}
+
+pub fn kg_by_year(of: Demand, silo: Size) -> List<u32> {
+  List.filled_by(rows.parts_in(of.years), part => copy of.part(part, silo)).flatten()
 }
 
 // Returns a whole forecast, and each period's demand.
@@ -80,7 +86,13 @@ pub fn whole_forecast(
   years: Size,
   spared: Size,
 ) -> (Forecast, List<Demand>) {
-  var grown = Forecast.new(farm, sea, periods, years), demands = List<Demand>()
-  for period in periods { demands.push(grown.run_period(farm, sea, period, spared)) }
+  var grown = Forecast.new(farm, sea, periods, years)
+  var demands = List<Demand>()
+  var latest = Demand.new(years)
+  for period in periods {
+    grown.run_period(farm, sea, period, spared, edit latest)
+    demands.push(copy latest)
+  }
+
   (grown, demands)
 }

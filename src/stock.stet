@@ -4,18 +4,22 @@ import cpu/simd512
 import ./demand { Demand }
 import ./farm { Kg, Silo }
 import ./quantile { enough_for_each }
-import ./rows { years_per_part }
-
-// One silo in one part's years.
-type Stock { kg: List<u32>, has_run_empty: List<Bool>, short_kg: Int = 0, sent_back_kg: Int = 0 }
-  where has_run_empty.size == kg.size
+import ./rows { Row, batches_per_part, lanes, vectors, width, years_per_part }
 
 pub type Stocks {
   pub readonly years: Size,
   capacities: List<Kg>,
-  // An item for each part, and within that for each silo.
-  stocks: List<Stock>,
+  // A column for each part, and within that for each silo, with the kg in each of the part's lanes.
+  // A `Kg` leaves the top bit free, so that says whether the silo has run empty.
+  cells: List<u32>,
+  // For each silo, added up over all the years.
+  short_kg: List<Int>,
+  sent_back_kg: List<Int>,
 }
+
+const has_run_empty: u32 = 1 << 31
+
+inline fn kg_in(cell: u32) -> u32 { cell & ~has_run_empty }
 
 // The years in which, during one period, the silo ran empty or had no room for its whole load.
 pub data Trouble { empty_years: Int = 0, full_years: Int = 0 }
@@ -26,25 +30,50 @@ pub data Totals { empty_years: Int = 0, short_kg: Int = 0, sent_back_kg: Int = 0
 // A silo, and the kg that it should still hold at the end of a period.
 pub data Aim { silo: Size, reserve: Kg }
 
+fn column_size(years: Size) -> Size { min(years.round_up(width), years_per_part) }
+
 pub fn Stocks.new(silos: [Silo], years: Size) -> Stocks {
-  stocks = parallel.filled_by(years.ceil_div(years_per_part) * silos.size, at => {
-    size = rows.years_in_part(at / silos.size, years)
-    Stock {
-      kg: List.filled(size, u32(silos[at % silos.size].stock)),
-      has_run_empty: List.filled(size, false),
-    }
+  size = column_size(years)
+  var cells = List.filled(rows.parts_in(years) * silos.size * size, u32(0))
+  cells.parallel_chunks(silos.size * size, (_, edit part) => {
+    for at, silo in silos { part.chunk(at, size).fill(u32(silo.stock)) }
   })
 
-  Stocks { years, capacities: silos.map(silo => silo.capacity), stocks }
+  zeros = List.filled(silos.size, 0)
+  Stocks {
+    years,
+    capacities: silos.map(silo => silo.capacity),
+    cells,
+    short_kg: zeros,
+    sent_back_kg: zeros,
+  }
 }
 
-// Returns the kg that a silo holds in each of one part's years.
-pub fn Stocks.kg(self, part: Size, silo: Size) -> [u32] {
-  @stocks[part * @capacities.size + silo].kg
+fn Stocks.column(self, part: Size, silo: Size) -> [u32] {
+  @cells.chunk(part * @capacities.size + silo, column_size(@years))[..rows.years_in_part(
+    part, @years,
+  )]
 }
 
-pub fn Stocks.has_run_empty(self, silo: Size, year: Size) -> Bool {
-  @stocks[year / years_per_part * @capacities.size + silo].has_run_empty[year % years_per_part]
+// Returns the kg that a silo holds in one year, and whether it has run empty.
+pub fn Stocks.in_year(self, silo: Size, year: Size) -> (Int, Bool) {
+  cell = @column(year / years_per_part, silo)[year % years_per_part]
+  (kg_in(cell), cell >= has_run_empty)
+}
+
+// Returns the number of a batch's years in which a silo holds less than `kg`.
+pub inline fn Stocks.years_short_of(self, kg: Row<u32>, batch: Size, silo: Size) -> Int {
+  var wanted = [u32(0); width], years: u32 = 0
+  for v in 0..vectors {
+    for k in 0..lanes { wanted[v * lanes + k] = kg[v][k] }
+  }
+
+  column = @column(batch / batches_per_part, silo)
+  for lane, cell in column.chunk_up_to(batch % batches_per_part, width) {
+    years += u32(wanted[lane] > kg_in(cell))
+  }
+
+  years
 }
 
 // Returns for each aim the least load after which its silo can meet the demand and keep the
@@ -52,7 +81,13 @@ pub fn Stocks.has_run_empty(self, silo: Size, year: Size) -> Bool {
 pub fn Stocks.loads_needed(self, demand: Demand, aims: [Aim], spared: Size) -> List<Kg> {
   enough_for_each(aims.size, @years, spared, (at, part, edit missing) => {
     Aim { silo, reserve } = aims[at]
-    find_missing(edit missing, @kg(part, silo), demand.part(part, silo), @capacities[silo], reserve)
+    find_missing(
+      edit missing,
+      @column(part, silo),
+      demand.part(part, silo),
+      @capacities[silo],
+      reserve,
+    )
   }).map(kg => Kg(kg))
 }
 
@@ -62,81 +97,103 @@ simd fn find_missing(edit missing: [u32], held: [u32], eaten: [u32], capacity: K
   simd512.enable()
   kept = u32(min(reserve, capacity))
   most_eaten = u32(capacity) - kept
-  for year, kg in held {
+  for year, cell in held {
     wanted = min(eaten[year], most_eaten) + kept
-    missing[year] = wanted - min(kg, wanted)
+    missing[year] = wanted - min(kg_in(cell), wanted)
   }
 }
 
 // Takes in a load, and then feeds the fish until the next call. What doesn't fit goes back with the
 // boat, and what a silo lacks comes from elsewhere. Returns each silo's trouble.
 pub fn Stocks.run_period(edit self, load: [Kg], demand: Demand) -> List<Trouble> {
-  silos = @capacities.size
+  (silos, years) = (@capacities.size, @years)
   capacities = @capacities
-  parts = @years.ceil_div(years_per_part)
-  var troubles = List.filled(parts * silos, Trouble {})
-  edit stocks = @stocks[..]
+  (parts, size) = (rows.parts_in(years), column_size(years))
+  var outcomes = List.filled(parts * silos, Outcome {})
+  edit cells = @cells[..]
   parallel.each_index(parts, part => {
-    edit found = troubles.chunk(part, silos)
-    for silo, edit stock in stocks.chunk(part, silos) {
+    edit columns = cells.chunk(part, silos * size)
+    for silo, edit outcome in outcomes.chunk(part, silos) {
       if load[silo] == 0 and demand.most[silo] == 0 { continue }
-      found[silo] = stock.run_period(capacities[silo], load[silo], demand.part(part, silo))
+
+      eaten = demand.part(part, silo)
+      outcome = run_column(
+        edit columns.chunk(silo, size)[..eaten.size],
+        eaten,
+        capacities[silo],
+        load[silo],
+      )
     }
   })
 
-  List.filled_by(silos, silo => {
-    var total = Trouble {}
-    for part in 0..parts {
-      total.empty_years += troubles[part * silos + silo].empty_years
-      total.full_years += troubles[part * silos + silo].full_years
+  var troubles = List.filled(silos, Trouble {})
+  for part in outcomes.chunks(silos) {
+    for silo, outcome in part {
+      troubles[silo].empty_years += outcome.empty_years
+      troubles[silo].full_years += outcome.full_years
+      @short_kg[silo] += outcome.short_kg
+      @sent_back_kg[silo] += outcome.sent_back_kg
     }
-
-    total
-  })
-}
-
-simd fn Stock.run_period(edit self, capacity: Kg, load: Kg, eaten: [u32]) -> Trouble {
-  require eaten.size == @kg.size, eaten.size <= years_per_part
-
-  simd512.enable()
-  var empty_years = 0, full_years = 0, short_kg = 0, sent_back_kg = 0
-  for year, wanted in eaten {
-    offered = @kg[year] + u32(load)
-    filled = min(offered, u32(capacity))
-    fed = min(wanted, filled)
-    @kg[year] = filled - fed
-    @has_run_empty[year] = @has_run_empty[year] | (wanted > filled)
-    empty_years += Int(wanted > filled)
-    full_years += Int(offered > u32(capacity))
-    short_kg += wanted - fed
-    sent_back_kg += offered - filled
   }
 
-  @short_kg += short_kg
-  @sent_back_kg += sent_back_kg
-  Trouble { empty_years, full_years }
+  troubles
 }
 
-pub fn Stocks.totals(self, silo: Size) -> Totals {
-  var totals = Totals {}
-  for at in silo..@stocks.size by @capacities.size {
-    stock = @stocks[at]
-    totals.empty_years += stock.has_run_empty.count(has => has)
-    totals.short_kg += stock.short_kg
-    totals.sent_back_kg += stock.sent_back_kg
-    totals.left_kg += stock.kg.sum(kg => Int(kg))
+// One period in one column.
+data Outcome { empty_years: u32 = 0, full_years: u32 = 0, short_kg: Int = 0, sent_back_kg: Int = 0 }
+
+simd fn run_column(edit cells: [u32], eaten: [u32], capacity: Kg, load: Kg) -> Outcome {
+  require eaten.size == cells.size, eaten.size <= years_per_part
+
+  simd512.enable()
+
+  // The kg are added up in halves of 16 bits, so that every sum fits in a lane of 32.
+  var empty_years: u32 = 0, full_years: u32 = 0
+  var short_low: u32 = 0, short_high: u32 = 0, back_low: u32 = 0, back_high: u32 = 0
+  for year, wanted in eaten {
+    offered = kg_in(cells[year]) + u32(load)
+    filled = min(offered, u32(capacity))
+    fed = min(wanted, filled)
+    (short, back) = (wanted - fed, offered - filled)
+    mark = if short > 0 { has_run_empty } else { cells[year] & has_run_empty }
+    cells[year] = (filled - fed) | mark
+    empty_years += min(short, 1)
+    full_years += min(back, 1)
+    short_low += short & 0xffff
+    short_high += short >> 16
+    back_low += back & 0xffff
+    back_high += back >> 16
+  }
+
+  Outcome {
+    empty_years,
+    full_years,
+    short_kg: (Int(short_high) << 16) + short_low,
+    sent_back_kg: (Int(back_high) << 16) + back_low,
+  }
+}
+
+pub simd fn Stocks.totals(self, silo: Size) -> Totals {
+  var totals = Totals { short_kg: @short_kg[silo], sent_back_kg: @sent_back_kg[silo] }
+  for part in 0..rows.parts_in(@years) {
+    column = @column(part, silo)
+    totals.empty_years += column.count(cell => cell >= has_run_empty)
+    totals.left_kg += column.sum(cell => Int(kg_in(cell)))
   }
 
   totals
 }
 
 // Returns the number of years in which some silo has run empty.
-pub fn Stocks.troubled_years(self) -> Int {
+pub simd fn Stocks.troubled_years(self) -> Int {
   var troubled = 0
-  for part in @stocks.chunks(@capacities.size) {
-    for year in 0..part[0].kg.size {
-      troubled += Int(part.any(stock => stock.has_run_empty[year]))
+  for part in 0..rows.parts_in(@years) {
+    var marks = List.filled(rows.years_in_part(part, @years), u32(0))
+    for silo in 0..@capacities.size {
+      for year, cell in @column(part, silo) { marks[year] |= cell }
     }
+
+    troubled += marks.count(cell => cell >= has_run_empty)
   }
 
   troubled

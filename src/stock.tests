@@ -23,8 +23,19 @@ test "eating the last pellet isn't running empty, and what doesn't fit is sent b
     == [Trouble { empty_years: 1, full_years: 0 }]
   expect stocks.run_period([30], samples.demand([[100, 31, 5]]))
     == [Trouble { empty_years: 1, full_years: 1 }]
-  expect stocks.kg(0, 0) == [0, 0, 25]
-  expect [0, 1, 2].map(year => stocks.has_run_empty(0, year)) == [false, true, true]
+  expect [0, 1, 2].map(year => stocks.in_year(0, year)) == [(0, false), (0, true), (25, true)]
   expect stocks.totals(0) == Totals { empty_years: 2, short_kg: 11, sent_back_kg: 10, left_kg: 25 }
   expect stocks.troubled_years() == 2
+}
+
+test "large amounts add up over several parts" {
+  years = years_per_part + 5
+  silo = Silo { pellet: 9.0, smallest_fish: 1500.0, capacity: 0, stock: 0 }
+  var stocks = Stocks.new([silo], years)
+  demand = samples.demand([List.filled(years, u32(1 << 29))])
+  expect stocks.run_period([1_000_000_000], demand)
+    == [Trouble { empty_years: years, full_years: years }]
+  expect stocks.totals(0)
+    == Totals { empty_years: years, short_kg: years << 29, sent_back_kg: years * 1_000_000_000 }
+  expect stocks.troubled_years() == years
 }
