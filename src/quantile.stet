@@ -10,8 +10,16 @@ const sampled_parts = 2
 // Larger shares of the work leave fewer lists to be joined.
 const shares = 16
 
-// The amounts above `low` and up to `high`, with a count of those that are higher still.
-data Sieve { low: u32, high: u32, kept: List<u32> = [], above: Int = 0 }
+// The amounts from `low` to `high`, with a count of those that are higher still. Where many are at
+// either end, they're only counted too. Zeros are left out.
+data Sieve {
+  low: u32,
+  high: u32,
+  kept: List<u32> = [],
+  at_low: Int = 0,
+  at_high: Int = 0,
+  above: Int = 0,
+}
 
 // Gives `enough_for` the years' amounts, for each of several questions. `amounts_of` is passed a
 // question and a part of the years, and fills in that part's amounts.
@@ -49,11 +57,7 @@ pub inline fn enough_for_each(
 
   List.filled_by(questions, question => {
     var sieve = copy sieves[question]
-    for share in sifted {
-      sieve.kept.extend(share[question].kept)
-      sieve.above += share[question].above
-    }
-
+    for share in sifted { sieve.add(share[question]) }
     sieve.answer(spared) else enough_for(first_amounts(question, years, amounts_of), spared)
   })
 }
@@ -77,17 +81,25 @@ fn sieve_for(sample: [u32], years: Size, spared: Size) -> Sieve {
   margin = 3 * min(expected, sample.size - expected).isqrt() + 6
   low = enough_for(sample, expected + margin)
   high = if expected >= margin { enough_for(sample, expected - margin) } else { u32.max_value() }
-  Sieve { low: low - min(low, 1), high }
+  Sieve { low, high }
 }
 
 simd fn Sieve.sift(edit self, amounts: [u32; years_per_part]) {
   simd512.enable()
-  (low, high) = (@low, @high)
+  (low, high) = (max(@low, 1), @high)
   var above = 0
   for first in 0..years_per_part by 64 {
     higher = masks.bitmask_x64(k => amounts[first + k] > high)
-    var between = masks.bitmask_x64(k => amounts[first + k] > low) & ~higher
+    var between = masks.bitmask_x64(k => amounts[first + k] >= low) & ~higher
     above += higher.count_ones()
+    if between.count_ones() > 8 {
+      at_high = between & masks.bitmask_x64(k => amounts[first + k] == high)
+      at_low = between & ~at_high & masks.bitmask_x64(k => amounts[first + k] == @low)
+      @at_high += at_high.count_ones()
+      @at_low += at_low.count_ones()
+      between &= ~(at_high | at_low)
+    }
+
     while between != 0 {
       @kept.push(amounts[first + masks.first_set_bit(between)])
       between = masks.clear_first_set_bit(between)
@@ -97,10 +109,21 @@ simd fn Sieve.sift(edit self, amounts: [u32; years_per_part]) {
   @above += above
 }
 
+fn Sieve.add(edit self, other: Sieve) {
+  @kept.extend(other.kept)
+  @at_low += other.at_low
+  @at_high += other.at_high
+  @above += other.above
+}
+
 // Returns none if the answer is outside the sieve.
 fn Sieve.answer(self, spared: Size) -> u32? {
-  if @above > spared or (@low > 0 and @above + @kept.size <= spared) { return none }
-  enough_for(@kept, spared - @above)
+  if spared < @above { return none }
+
+  rank = spared - @above - @at_high
+  if rank < 0 { return @high }
+  if rank < @kept.size { return enough_for(@kept, rank) }
+  if rank < @kept.size + @at_low or @low == 0 { @low } else { none }
 }
 
 // Returns the least amount that at most `spared` of the amounts are above. Halving the range takes

@@ -40,3 +40,12 @@ test "a misleading sample doesn't change the answers" {
   rising = List.filled_by(years, year => u32(year))
   expect_sorted_answers([rising, rising.reversed()], each(0, 184, 9000, years - 1))
 }
+
+test "a sieve answers for the ranks between its ends, and counts their ties" {
+  var amounts = [u32(0); years_per_part], sieve = Sieve { low: 5, high: 7 }
+  for year in 0..100 { amounts[year] = u32(4 + year % 5) }
+  sieve.sift(amounts)
+  expect sieve.kept == List.filled(20, u32(6))
+  expect [19, 20, 39, 40, 59, 60, 79, 80].map(spared => sieve.answer(spared))
+    == [none, 7, 7, 6, 6, 5, 5, none]
+}
