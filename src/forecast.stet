@@ -2,12 +2,11 @@
 //
 // All the years advance together, a period at a time. So when the boat calls, each pen's lightest
 // weight in any year is already known, and one pass can both choose pellets and add up their feed.
-import parallel
 import ./demand { Demand, add_batch, whole_kg }
-import ./farm { Farm, Kg, Period, move_up_from_stock, next_pellet }
-import ./growth { Growth }
+import ./farm { Farm, Kg, Period, Silo, move_up_from_stock, next_pellet }
+import ./growth { Ahead, Growth }
 import ./pen { Pen }
-import ./rows { Row, batches_per_part, width }
+import ./rows { width }
 import ./sea { Outlook }
 import ./stock { Stocks }
 import ./tally { Tally }
@@ -21,18 +20,13 @@ pub type Forecast {
   // These have an item for each pen.
   pub readonly changes: List<List<PelletChange>>,
   pellets: List<Size>,
-  tallies: List<List<Tally>>,
+  // The first morning on which the pen has no fish left, or else the morning after the forecast.
+  end_days: List<Size>,
   pub readonly growth: Growth,
-  orders: Orders?,
-}
-
-// What it takes to move pens up to feed in stock, which is needed up to the last call on order.
-data Orders {
-  last_day: Size,
-  // The silos as they'd be with only the loads on order.
-  stocks: Stocks,
-  // The grams eaten in a period, for each batch and within that for each pen.
-  eaten: List<Row<F32>> = [],
+  // The silos as they'd be with only the loads on order. They're needed up to the last of those.
+  ordered_stocks: Stocks?,
+  last_order_day: Size,
+  ahead: Ahead = Ahead.new(),
 }
 
 // The periods have to follow each other from day 0, as `farm.periods` makes them.
@@ -44,12 +38,12 @@ pub fn Forecast.new(farm: Farm, outlook: Outlook, periods: [Period], years: Size
   Forecast {
     changes: List.filled(farm.pens.size, List<PelletChange>()),
     pellets: farm.pens.map(pen => pen.pellet),
-    tallies: farm.pens.map(pen => pen.tallies(days)),
+    end_days: farm.pens.map(
+      pen => pen.tallies(days).find_where(tally => tally.alive == 0) else days
+    ),
     growth: Growth.new(farm, outlook, years, days),
-    orders: last_order.map(period => Orders {
-      last_day: period.first_day,
-      stocks: Stocks.new(farm.silos, years),
-    }),
+    ordered_stocks: last_order.map(_ => Stocks.new(farm.silos, years)),
+    last_order_day: last_order?.first_day else 0,
   }
 }
 
@@ -68,65 +62,43 @@ pub fn Forecast.run_period(
   // The least that each pen's fish may weigh, unless it has stopped eating.
   weights = List.filled_by(farm.pens.size, at => {
     lightest = @growth.lightest[at]
-    is_eating = lightest < farm.pens[at].harvest_grams and @tallies[at][period.first_day].alive > 0
+    is_eating = lightest < farm.pens[at].harvest_grams and period.first_day < @end_days[at]
     if is_eating { some(lightest) } else { none }
   })
 
-  var pellets = copy @pellets, may_move_up = false
+  var pellets = copy @pellets
   for at, weight in weights {
-    lightest = weight else continue
-    pellets[at] = next_pellet(farm.silos, pellets[at], lightest, period)
-    if farm.silos[pellets[at] + 1..].any(silo => silo.smallest_fish <= lightest) {
-      may_move_up = true
+    if weight is some(lightest) {
+      pellets[at] = next_pellet(farm.silos, pellets[at], lightest, period)
     }
   }
 
-  silos = farm.silos.size
-  if may_move_up and period.call is :ordered(_) and edit @orders is some(orders) {
-    // Fish eat the same whatever their pellet, so they can grow before it's settled.
-    pens = farm.pens.size
-    batches = @growth.years.ceil_div(width)
-    part_size = min(batches, batches_per_part) * pens
-    if orders.eaten.is_empty() {
-      orders.eaten = List.filled(rows.parts_in(@growth.years) * part_size, rows.filled(F32(0)))
-    }
+  // Fish eat the same whatever their pellet, so they can grow before it's settled.
+  contested = if period.call is :ordered(_) {
+    contested_pens(farm.silos, pellets, weights)
+  } else {
+    []
+  }
 
+  @growth.grow_ahead(edit @ahead, contested, period.end_day, farm, outlook)
+  if not contested.is_empty() and @ordered_stocks is some(stocks) {
+    move_up_from_stock(edit pellets, farm.silos, weights, (silo, proposed) => {
+      lasts(stocks, silo, @ahead, proposed, spared)
+    })
+  }
+
+  eaters = List.filled_by(farm.silos.size, silo => eaters_of(silo, pellets, weights))
+  demand.refill(eaters, (edit kg, size) => {
     @growth.grow_until(
       period.end_day,
+      @ahead,
       farm,
       outlook,
-      edit orders.eaten,
-      part_size,
-      (edit kept, number, eaten) => { kept.chunk(number, pens).copy_from(eaten) },
+      edit kg,
+      size,
+      (edit columns, number, eaten) => add_batch(edit columns, number, eaten, eaters),
     )
-
-    eaten = orders.eaten[..batches * pens]
-    move_up_from_stock(edit pellets, farm.silos, weights, (silo, proposed) => {
-      lasts(orders.stocks, silo, eaters_of(silo, proposed, weights), eaten, pens, spared)
-    })
-
-    eaters = List.filled_by(silos, silo => eaters_of(silo, pellets, weights))
-    demand.refill(eaters, (edit kg, size) => {
-      parallel.each_index(rows.parts_in(@growth.years), part => {
-        kept = eaten.chunk_up_to(part, part_size)
-        for number in 0..kept.size / pens {
-          add_batch(edit kg.chunk(part, size), number, kept.chunk(number, pens), eaters)
-        }
-      })
-    })
-  } else {
-    eaters = List.filled_by(silos, silo => eaters_of(silo, pellets, weights))
-    demand.refill(eaters, (edit kg, size) => {
-      @growth.grow_until(
-        period.end_day,
-        farm,
-        outlook,
-        edit kg,
-        size,
-        (edit columns, number, eaten) => { add_batch(edit columns, number, eaten, eaters) },
-      )
-    })
-  }
+  })
 
   for at, pellet in pellets {
     if pellet != @pellets[at] and weights[at] is some(lightest) {
@@ -135,12 +107,28 @@ pub fn Forecast.run_period(
   }
 
   @pellets = pellets
-  if edit @orders is some(orders) and period.first_day < orders.last_day {
-    load = if period.call is :ordered(kg) { kg } else { List.filled(silos, Kg(0)) }
-    _ = orders.stocks.run_period(load, demand)
-  } else {
-    @orders = none
+  if period.first_day >= @last_order_day { (@ordered_stocks, @ahead) = (none, Ahead.new()) }
+  if edit @ordered_stocks is some(stocks) {
+    load = if period.call is :ordered(kg) { kg } else { List.filled(farm.silos.size, Kg(0)) }
+    _ = stocks.run_period(load, demand)
   }
+}
+
+// Returns the pens that are large enough to move up, and those on a size that one could move to.
+fn contested_pens(silos: [Silo], pellets: [Size], weights: [F32?]) -> List<Size> {
+  var is_wanted = List.filled(silos.size, false), may_move = List.filled(pellets.size, false)
+  for at, weight in weights {
+    lightest = weight else continue
+    for larger in pellets[at] + 1..silos.size {
+      if silos[larger].smallest_fish <= lightest {
+        (is_wanted[larger], may_move[at]) = (true, true)
+      }
+    }
+  }
+
+  List.filled_by(pellets.size, at => Size(at)).filter(at => {
+    may_move[at] or (is_wanted[pellets[at]] and weights[at] is not none)
+  })
 }
 
 // Returns the pens that eat from a silo.
@@ -154,17 +142,12 @@ fn eaters_of(silo: Size, pellets: [Size], weights: [F32?]) -> List<Size> {
 }
 
 // Whether a silo that gets no load can feed its pens for the period, in all but `spared` years.
-simd fn lasts(
-  stocks: Stocks,
-  silo: Size,
-  eaters: [Size],
-  eaten: [Row<F32>],
-  pens: Size,
-  spared: Size,
-) -> Bool {
+simd fn lasts(stocks: Stocks, silo: Size, ahead: Ahead, pellets: [Size], spared: Size) -> Bool {
+  eaters =
+    List.filled_by(ahead.pens.size, at => Size(at)).filter(at => pellets[ahead.pens[at]] == silo)
   var empty_years = 0
-  for batch in 0..eaten.size / pens {
-    kg = whole_kg(eaten.chunk(batch, pens), eaters)
+  for batch in 0..stocks.years.ceil_div(width) {
+    kg = whole_kg(ahead.eaten_in(batch), eaters)
     empty_years += stocks.years_short_of(kg, batch, silo)
     if empty_years > spared { return false }
   }
@@ -175,15 +158,14 @@ simd fn lasts(
 // `pen` is the farm's pen at position `at`.
 pub fn Forecast.outcome(self, pen: Pen, at: Size, year: Size) -> Outcome {
   (grams, growing_days) = @growth.fish(at, pen.harvest_grams, year)
-  outcome_of(pen, @tallies[at], grams, growing_days)
+  outcome_of(pen, pen.tallies(@growth.day), grams, growing_days)
 }
 
 // Returns the outcomes at these ranks among the years. The earliest harvest has rank 0, the years
 // without one come last, and within each of those the heaviest fish come first.
 pub fn Forecast.ranked_outcomes(self, pen: Pen, at: Size, ranks: [Size]) -> List<Outcome> {
-  mornings = @tallies[at]
-  too_late = mornings.find_where(tally => tally.alive == 0) else mornings.size - 1
-  too_many_days = max(too_late - pen.harvest_fast_days, 0)
+  mornings = pen.tallies(@growth.day)
+  too_many_days = max(@end_days[at] - pen.harvest_fast_days, 0)
   @growth.fish_at_ranks(at, pen.harvest_grams, too_many_days, ranks)
     .map(((grams, growing_days)) => { outcome_of(pen, mornings, grams, growing_days) })
 }

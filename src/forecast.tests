@@ -1,6 +1,5 @@
 import sim
 import ./demand { TooMuchFeed }
-import ./farm { Silo }
 import ./pen { Handling, daily_share_of, share_of }
 import ./rows { years_per_part }
 import ./samples
@@ -194,7 +193,7 @@ test "with any calls on order, the pellets agree with a plain run" (seed: Int) {
   }
 
   outlook = samples.outlook(days, 4.0, seed)
-  years = List.filled_by(sim.one_of([1, 5, 33]), year => {
+  years = List.filled_by(sim.one_of([1, 5, 33, width + 1]), year => {
     site.pens.map(pen => live_through(site, pen, outlook.temperatures(year)))
   })
 

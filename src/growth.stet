@@ -48,27 +48,85 @@ fn year_numbers(batch: Size, years: Size) -> [Size; width] {
   numbers
 }
 
-// What all the parts need to know about the days ahead. `order` has the pens that are still growing
-// in some year, from the lightest up.
-data Stretch { first_day: Size, end_day: Size, order: List<Size>, mouths: [List<F32>] }
+// Some pens that have been grown ahead of the others, and the grams that they ate. `eaten` has a
+// row for each batch, and within that for each of these pens.
+pub type Ahead { pub readonly pens: List<Size> = [], eaten: List<Row<F32>> = [] }
 
-// Grows the fish until the morning of `end_day`. Each part has `part_size` items of `output`, and
-// `add` is given those with each batch's number in the part and the grams that each pen ate.
+pub fn Ahead.new() -> Ahead { Ahead {} }
+
+pub inline fn Ahead.eaten_in(self, batch: Size) -> [Row<F32>] { @eaten.chunk(batch, @pens.size) }
+
+// Grows just these pens until the morning of `end_day`. The next `grow_until` has to be given the
+// same day and `ahead`, whose memory is reused.
+pub fn Growth.grow_ahead(
+  edit self,
+  edit ahead: Ahead,
+  pens: [Size],
+  end_day: Size,
+  farm: Farm,
+  outlook: Outlook,
+) {
+  ahead.pens = copy pens
+  if pens.is_empty() { return }
+
+  part_size = min(@seas.size, batches_per_part) * pens.size
+  size = rows.parts_in(@years) * part_size
+  if ahead.eaten.size < size {
+    ahead.eaten = parallel.filled_by(size, _ => rows.filled(F32(0)))
+  }
+
+  stretch = Stretch { first_day: @day, end_day, order: @in_order(pens, farm), moves_sea: false }
+  @grow(stretch, farm, outlook, edit ahead.eaten, part_size, (edit kept, batch, edit eaten) => {
+    for at, edit row in kept.chunk(batch % batches_per_part, pens.size) { row = eaten[pens[at]] }
+  })
+}
+
+// Grows the other pens until the morning of `end_day`. Each part has `part_size` items of `output`,
+// and `add` is given those with each batch's number in the part and the grams that each pen ate,
+// unless no pen is left to eat.
 pub inline fn Growth.grow_until<T: Plain>(
   edit self,
   end_day: Size,
+  ahead: Ahead,
   farm: Farm,
   outlook: Outlook,
   edit output: [T],
   part_size: Size,
   add: pure fn(edit [T], Size, [Row<F32>]),
 ) {
-  pens = farm.pens.size
-  var order = List.filled_by(pens, pen => Size(pen))
-  order.retain(pen => @lightest[pen] < farm.pens[pen].harvest_grams)
-  order.sort_by(pen => @lightest[pen])
-  stretch = Stretch { first_day: @day, end_day, order, mouths: @mouths }
+  others = List.filled_by(farm.pens.size, pen => Size(pen)).filter(pen => not ahead.pens.has(pen))
+  stretch = Stretch { first_day: @day, end_day, order: @in_order(others, farm), moves_sea: true }
+  @day = end_day
 
+  // Once every fish has its harvest weight, nothing is eaten, and the sea no longer matters.
+  if stretch.order.is_empty() and ahead.pens.is_empty() { return }
+
+  @grow(stretch, farm, outlook, edit output, part_size, (edit own, batch, edit eaten) => {
+    for at, row in ahead.eaten_in(batch) { eaten[ahead.pens[at]] = row }
+    add(edit own, batch % batches_per_part, eaten)
+  })
+}
+
+// The days ahead, and the pens to grow through them. Unless it `moves_sea`, the sea stays on the
+// first morning, for other pens.
+data Stretch { first_day: Size, end_day: Size, order: List<Size>, moves_sea: Bool }
+
+// Returns those of the pens that are still growing in some year, from the lightest up.
+fn Growth.in_order(self, pens: [Size], farm: Farm) -> List<Size> {
+  pens.filter(pen => @lightest[pen] < farm.pens[pen].harvest_grams).sorted_by(pen => @lightest[pen])
+}
+
+inline fn Growth.grow<T: Plain>(
+  edit self,
+  stretch: Stretch,
+  farm: Farm,
+  outlook: Outlook,
+  edit output: [T],
+  part_size: Size,
+  add: pure fn(edit [T], Size, edit [Row<F32>]),
+) {
+  pens = farm.pens.size
+  mouths = @mouths
   parts = @seas.size.ceil_div(batches_per_part)
   size = batches_per_part * pens
   var lightest = List.filled(parts * pens, F32.infinity())
@@ -86,8 +144,9 @@ pub inline fn Growth.grow_until<T: Plain>(
       edit lightest.chunk(part, pens),
       farm,
       outlook,
+      mouths,
       stretch,
-      (number, eaten) => add(edit own, number, eaten),
+      (number, edit eaten) => add(edit own, part * batches_per_part + number, edit eaten),
     )
   })
 
@@ -96,8 +155,6 @@ pub inline fn Growth.grow_until<T: Plain>(
     for part in 0..parts { least = least.min_ignoring_nan(lightest[part * pens + pen]) }
     @lightest[pen] = least
   }
-
-  @day = end_day
 }
 
 simd fn grow_part(
@@ -108,24 +165,24 @@ simd fn grow_part(
   edit lightest: [F32],
   farm: Farm,
   outlook: Outlook,
+  mouths: [List<F32>],
   stretch: Stretch,
-  add: fn(Size, [Row<F32>]),
+  add: fn(Size, edit [Row<F32>]),
 ) {
   pens = farm.pens.size
   var spell = Spell.new(), eaten = List.filled(pens, rows.filled(F32(0)))
   for number, edit years in seas {
+    var sea = years
     for first_day in stretch.first_day..stretch.end_day by rates.max_days {
-      if stretch.order.is_empty() { break }
-
       end_day = min(first_day + rates.max_days, stretch.end_day)
       spell.clear()
-      for day in first_day..end_day { spell.add_day(years.next(outlook, day)) }
+      for day in first_day..end_day { spell.add_day(sea.next(outlook, day)) }
       for pen in stretch.order {
         at = number * pens + pen
         if first_day == stretch.first_day { eaten[pen] = rows.filled(F32(0)) }
         feeding = Feeding {
           first_day: u16(first_day),
-          mouths: stretch.mouths[pen][first_day..end_day],
+          mouths: mouths[pen][first_day..end_day],
           harvest_grams: farm.pens[pen].harvest_grams,
         }
 
@@ -141,7 +198,8 @@ simd fn grow_part(
       }
     }
 
-    add(number, eaten)
+    if stretch.moves_sea { years = sea }
+    add(number, edit eaten)
   }
 
   for pen in stretch.order {
