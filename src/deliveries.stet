@@ -17,7 +17,7 @@ pub data Plan {
 pub data NeededEarlier {}
 
 // Each load aims to keep its silo from running empty before the next call, in all but `spared`
-// years. `next_demand` fills in each period's demand in turn.
+// years. `next_demand` is given each period's number in turn, and fills in its demand.
 //
 // A load depends on the later periods only through its reserves. So the periods are planned a
 // stretch at a time, and only that stretch's demand is kept. `is_break` says which periods end one.
@@ -29,7 +29,7 @@ pub fn plan<E>(
   boat: Kg,
   spared: Size,
   is_break: [Bool],
-  next_demand: fn(edit Demand) fails E,
+  next_demand: fn(Size, edit Demand) fails E,
 ) -> Plan {
   require is_break.size == periods.size
   require every period in periods {
@@ -56,9 +56,15 @@ pub fn plan<E>(
       size = (is_break[first..].find(true) else periods.size - first - 1) + 1
       demands.truncate(size)
       demands.grow_to(size, Demand.new(years))
-      for edit demand in demands { next_demand(edit demand) }
+      var hungry = List<List<Kg>>()
+      for ahead, edit demand in demands {
+        next_demand(first + ahead, edit demand)
 
-      reserves = reserves_for(silos, periods[first..first + demands.size], demands, boat, spared)
+        // This is quickest while the demand is still in the cache.
+        if size > 1 { hungry.push(hungry_kg(silos, demand, spared)) }
+      }
+
+      reserves = reserves_for(silos, periods[first..first + size], hungry, boat)
       if has_chosen and needs_reserves(silos, period, demands[0], reserves[0], boat, spared) {
         fail NeededEarlier {}
       }
@@ -124,18 +130,10 @@ fn choose_load(stocks: Stocks, demand: Demand, reserves: [Kg], boat: Kg, spared:
 }
 
 // Returns the kg that each silo should still hold at the end of each period, because later calls
-// won't bring all that a hungry year eats. It works back from the last period.
-fn reserves_for(
-  silos: [Silo],
-  periods: [Period],
-  demands: [Demand],
-  boat: Kg,
-  spared: Size,
-) -> List<List<Kg>> {
+// won't bring all that a hungry year eats. It works back from the last period, and needs
+// no `hungry` if there's only one.
+fn reserves_for(silos: [Silo], periods: [Period], hungry: [List<Kg>], boat: Kg) -> List<List<Kg>> {
   var reserves = List.filled(periods.size, List.filled(silos.size, Kg(0)))
-  if periods.size == 1 { return reserves }
-
-  hungry = demands.map(demand => hungry_kg(silos, demand, spared))
   for period in reverse 1..periods.size {
     wanted = List.filled_by(silos.size, silo => hungry[period][silo] + reserves[period][silo])
     room = List.filled_by(silos.size, silo => silos[silo].capacity - hungry[period - 1][silo])

@@ -15,10 +15,8 @@ fn plan_with_breaks(
   spared: Size,
   is_break: [Bool],
 ) -> Plan {
-  var asked = 0
-  plan(silos, periods, kg[0][0].size, boat, spared, is_break, (edit demand) => {
-    asked += 1
-    demand = samples.demand(kg[asked - 1])
+  plan(silos, periods, kg[0][0].size, boat, spared, is_break, (at, edit demand) => {
+    demand = samples.demand(kg[at])
   })
 }
 

@@ -3,6 +3,7 @@
 // Demand is needed for longer only where feed has to come early. A trial with a few years guesses
 // where that is. A wrong guess costs time and memory, but `deliveries.plan` never lets it change a
 // load.
+import parallel
 import ./deliveries { NeededEarlier, Plan }
 import ./demand { Demand, TooMuchFeed }
 import ./farm { Farm, Kg, Period }
@@ -24,39 +25,73 @@ pub fn run(
   boat: Kg,
   spared: Size,
 ) -> (Forecast, Plan) {
-  is_break = if years <= few_years {
-    periods.map(_ => false)
+  (forecast, is_break) = if years <= few_years {
+    (Forecast.new(farm, outlook, periods, years), no_breaks(periods))
   } else {
-    guess_breaks(farm, outlook, periods, years, boat, spared) catch TooMuchFeed(_) {
-      periods.map(_ => false)
-    }
+    parallel.both_complete(
+      () => Forecast.new(farm, outlook, periods, years),
+      () => {
+        guess_breaks(farm, outlook, periods, years, boat, spared) catch TooMuchFeed(_) {
+          no_breaks(periods)
+        }
+      },
+    )
   }
 
-  run_with_guess(farm, outlook, periods, years, boat, spared, is_break)
+  run_with_guess(forecast, farm, outlook, periods, boat, spared, is_break)
 }
 
+fn no_breaks(periods: [Period]) -> List<Bool> { List.filled(periods.size, false) }
+
+// The forecast has to be a new one.
 fn run_with_guess(
+  take forecast: Forecast,
   farm: Farm,
   outlook: Outlook,
   periods: [Period],
-  years: Size,
   boat: Kg,
   spared: Size,
-  take is_break: List<Bool>,
+  is_break: [Bool],
 ) -> (Forecast, Plan) {
-  loop {
-    var forecast = Forecast.new(farm, outlook, periods, years), next = 0
-    plan = deliveries.plan(farm.silos, periods, years, boat, spared, is_break, (edit demand) => {
-      next += 1
-      forecast.run_period(farm, outlook, periods[next - 1], spared, edit demand)
-    }) catch NeededEarlier(_) {
-      // A plan without breaks is never refused.
-      is_break.fill(false)
-      continue
+  years = forecast.growth.years
+  run_with_breaks(forecast, farm, outlook, periods, boat, spared, is_break) catch NeededEarlier(_) {
+    again = Forecast.new(farm, outlook, periods, years)
+    run_with_breaks(
+      again,
+      farm,
+      outlook,
+      periods,
+      boat,
+      spared,
+      no_breaks(periods),
+    ) catch NeededEarlier(_) {
+      panic("a plan without breaks is never refused")
     }
-
-    return (forecast, plan)
   }
+}
+
+fn run_with_breaks(
+  take forecast: Forecast,
+  farm: Farm,
+  outlook: Outlook,
+  periods: [Period],
+  boat: Kg,
+  spared: Size,
+  is_break: [Bool],
+) -> (Forecast, Plan) {
+  plan = deliveries.plan(
+    farm.silos,
+    periods,
+    forecast.growth.years,
+    boat,
+    spared,
+    is_break,
+    (at, edit demand) => {
+      forecast.run_period(farm, outlook, periods[at], spared, edit demand)
+    },
+  )
+
+  (forecast, plan)
 }
 
 // Returns for each period whether the later ones are likely to need nothing from it.

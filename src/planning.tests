@@ -41,15 +41,10 @@ test "demand is kept for an order only if an open call comes before it" {
 
 test "a wrong guess gives the same plan" {
   [wrong, whole] = [true, false].map(is_break => {
-    (_, plan) = run_with_guess(
-      site(),
-      samples.outlook(24, 1.0),
-      periods_of_site,
-      5,
-      2600,
-      0,
-      List.filled(6, is_break),
-    )
+    outlook = samples.outlook(24, 1.0)
+    forecast = Forecast.new(site(), outlook, periods_of_site, 5)
+    (_, plan) =
+      run_with_guess(forecast, site(), outlook, periods_of_site, 2600, 0, List.filled(6, is_break))
     (plan.loads, plan.troubles)
   }) else panic("there are two plans")
 
