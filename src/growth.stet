@@ -5,7 +5,7 @@ import ./batch { Feeding, Range }
 import ./farm { Farm }
 import ./quantile
 import ./rates { Spell }
-import ./rows { Row, batches_per_part, lanes, width }
+import ./rows { Row, batches_per_part, lanes, vectors, width, years_per_part }
 import ./sea { Outlook, Years }
 
 pub type Growth {
@@ -16,6 +16,11 @@ pub type Growth {
   pub readonly lightest: List<F32>,
   // The number of fish to feed, for each pen and day.
   mouths: List<List<F32>>,
+  parts: List<Part>,
+}
+
+// Each part has lists of its own, so that the core which uses them is the one to set them up.
+data Part {
   // An item for each batch.
   seas: List<Years>,
   // These have an item for each batch, and within that for each pen.
@@ -27,17 +32,24 @@ pub type Growth {
 pub fn Growth.new(farm: Farm, outlook: Outlook, years: Size, days: Size) -> Growth {
   require years > 0, days <= u16.max_value()
 
-  pens = farm.pens.size
-  batches = years.ceil_div(width)
-  first_ranges = farm.pens.map(pen => Range.new(pen.grams, farm.appetite))
   Growth {
     years,
     lightest: farm.pens.map(pen => F32(pen.grams)),
     mouths: farm.pens.map(pen => pen.mouths(days)),
-    seas: parallel.filled_by(batches, at => outlook.years(year_numbers(at, years))),
-    grams: parallel.filled_by(batches * pens, at => rows.filled(F32(farm.pens[at % pens].grams))),
-    ranges: first_ranges.repeat(batches),
-    growing_days: List.filled(batches * pens, rows.filled(u16(0))),
+    parts: parallel.filled_by(rows.parts_in(years), part => Part.new(farm, outlook, part, years)),
+  }
+}
+
+fn Part.new(farm: Farm, outlook: Outlook, part: Size, years: Size) -> Part {
+  batches = rows.years_in_part(part, years).ceil_div(width)
+  Part {
+    seas: List.filled_by(
+      batches,
+      at => outlook.years(year_numbers(part * batches_per_part + at, years)),
+    ),
+    grams: farm.pens.map(pen => rows.filled(F32(pen.grams))).repeat(batches),
+    ranges: farm.pens.map(pen => Range.new(pen.grams, farm.appetite)).repeat(batches),
+    growing_days: List.filled(batches * farm.pens.size, rows.filled(u16(0))),
   }
 }
 
@@ -69,11 +81,9 @@ pub fn Growth.grow_ahead(
   ahead.pens = copy pens
   if pens.is_empty() { return }
 
-  part_size = min(@seas.size, batches_per_part) * pens.size
+  part_size = @parts[0].seas.size * pens.size
   size = rows.parts_in(@years) * part_size
-  if ahead.eaten.size < size {
-    ahead.eaten = parallel.filled_by(size, _ => rows.filled(F32(0)))
-  }
+  if ahead.eaten.size < size { ahead.eaten = List.filled(size, [[F32(0); lanes]; vectors]) }
 
   stretch = Stretch { first_day: @day, end_day, order: @in_order(pens, farm), moves_sea: false }
   @grow(stretch, farm, outlook, edit ahead.eaten, part_size, (edit kept, batch, edit eaten) => {
@@ -127,20 +137,12 @@ inline fn Growth.grow<T: Plain>(
 ) {
   pens = farm.pens.size
   mouths = @mouths
-  parts = @seas.size.ceil_div(batches_per_part)
-  size = batches_per_part * pens
-  var lightest = List.filled(parts * pens, F32.infinity())
-  edit seas = @seas[..]
-  edit grams = @grams[..]
-  edit ranges = @ranges[..]
-  edit growing_days = @growing_days[..]
-  parallel.each_index(parts, part => {
+  edit parts = @parts[..]
+  count = parts.size
+  var lightest = List.filled(count * pens, F32.infinity())
+  parallel.each_index(count, part => {
     edit own = output.chunk(part, part_size)
-    grow_part(
-      edit seas.chunk_up_to(part, batches_per_part),
-      edit grams.chunk_up_to(part, size),
-      edit ranges.chunk_up_to(part, size),
-      edit growing_days.chunk_up_to(part, size),
+    parts[part].grow(
       edit lightest.chunk(part, pens),
       farm,
       outlook,
@@ -152,16 +154,13 @@ inline fn Growth.grow<T: Plain>(
 
   for pen in stretch.order {
     var least = F32.infinity()
-    for part in 0..parts { least = least.min_ignoring_nan(lightest[part * pens + pen]) }
+    for part in 0..count { least = least.min_ignoring_nan(lightest[part * pens + pen]) }
     @lightest[pen] = least
   }
 }
 
-simd fn grow_part(
-  edit seas: [Years],
-  edit grams: [Row<F32>],
-  edit ranges: [Range],
-  edit growing_days: [Row<u16>],
+simd fn Part.grow(
+  edit self,
   edit lightest: [F32],
   farm: Farm,
   outlook: Outlook,
@@ -171,7 +170,7 @@ simd fn grow_part(
 ) {
   pens = farm.pens.size
   var spell = Spell.new(), eaten = List.filled(pens, rows.filled(F32(0)))
-  for number, edit years in seas {
+  for number, edit years in @seas {
     var sea = years
     for first_day in stretch.first_day..stretch.end_day by rates.max_days {
       end_day = min(first_day + rates.max_days, stretch.end_day)
@@ -187,9 +186,9 @@ simd fn grow_part(
         }
 
         batch.grow(
-          edit grams[at],
-          edit ranges[at],
-          edit growing_days[at],
+          edit @grams[at],
+          edit @ranges[at],
+          edit @growing_days[at],
           edit eaten[pen],
           edit spell,
           farm.appetite,
@@ -204,8 +203,8 @@ simd fn grow_part(
 
   for pen in stretch.order {
     var least = F32.infinity()
-    for number in 0..seas.size {
-      least = least.min_ignoring_nan(ranges[number * pens + pen].lightest)
+    for number in 0..@seas.size {
+      least = least.min_ignoring_nan(@ranges[number * pens + pen].lightest)
     }
 
     lightest[pen] = least
@@ -216,10 +215,11 @@ simd fn grow_part(
 pub fn Growth.fish(self, pen: Size, harvest_grams: F32, year: Size) -> (F32, Size) {
   require year < @years
 
-  at = year / width * @lightest.size + pen
+  part = @parts[year / years_per_part]
+  at = year % years_per_part / width * @lightest.size + pen
   (v, k) = (year % width / lanes, year % lanes)
-  grams = @grams[at][v][k]
-  (grams, if grams < harvest_grams { @day } else { Int(@growing_days[at][v][k]) })
+  grams = part.grams[at][v][k]
+  (grams, if grams < harvest_grams { @day } else { Int(part.growing_days[at][v][k]) })
 }
 
 // Returns what `fish` would for the years at these ranks, from the fastest year at 0 to the
@@ -235,7 +235,7 @@ pub simd fn Growth.fish_at_ranks(
   require most_days <= @day, ranks.all(rank => rank < @years)
 
   var counts = List.filled(most_days + 1, Size(0))
-  for batch in 0..@seas.size {
+  for batch in 0..@years.ceil_div(width) {
     days = @days_in(batch, pen, harvest_grams, most_days)
     for count in days[..min(@years - batch * width, width)] { counts[count] += 1 }
   }
@@ -255,9 +255,9 @@ pub simd fn Growth.fish_at_ranks(
   var weights = List.filled(most_days + 1, List<u32>())
   var wanted = List<u16>()
   for (days, _) in places { wanted.push_unique(u16(days)) }
-  for batch in 0..@seas.size {
+  for batch in 0..@years.ceil_div(width) {
     days = @days_in(batch, pen, harvest_grams, most_days)
-    grams = @grams[batch * @lightest.size + pen]
+    grams = @parts[batch / batches_per_part].grams[batch % batches_per_part * @lightest.size + pen]
     for count in wanted {
       for first in 0..width by 64 {
         var found = masks.bitmask_x64(k => days[first + k] == count)
@@ -283,12 +283,13 @@ inline fn Growth.days_in(
   harvest_grams: F32,
   most_days: Size,
 ) -> [u16; width] {
-  at = batch * @lightest.size + pen
-  grams = @grams[at]
-  growing_days = @growing_days[at]
+  part = @parts[batch / batches_per_part]
+  at = batch % batches_per_part * @lightest.size + pen
+  grams = part.grams[at]
+  growing_days = part.growing_days[at]
   most = u16(most_days)
   var days = [u16(0); width]
-  for v in 0..rows.vectors {
+  for v in 0..vectors {
     for k in 0..lanes {
       counted = min(growing_days[v][k], most)
       days[v * lanes + k] = if grams[v][k] < harvest_grams { most } else { counted }
