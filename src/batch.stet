@@ -17,6 +17,9 @@ pub fn Range.new(grams: F32, appetite: Appetite) -> Range {
   Range { lightest: grams, heaviest: grams, band: u32(appetite.band_of(grams)) }
 }
 
+// Whether some lanes are about to reach this weight. This is only a guess.
+pub inline fn Range.is_near(self, grams: F32) -> Bool { @lightest < grams <= @heaviest * 1.03 }
+
 // A pen's part in a spell. `mouths` has the number of fish to feed on each day.
 pub data Feeding { first_day: u16, mouths: [F32], harvest_grams: F32 }
 

@@ -169,15 +169,20 @@ simd fn Part.grow(
   add: fn(Size, edit [Row<F32>]),
 ) {
   pens = farm.pens.size
+  first_seas = if stretch.moves_sea { none } else { some(copy @seas) }
   var spell = Spell.new(), eaten = List.filled(pens, rows.filled(F32(0)))
-  for number, edit years in @seas {
-    var sea = years
+  for number in 0..@seas.size {
     for first_day in stretch.first_day..stretch.end_day by rates.max_days {
       end_day = min(first_day + rates.max_days, stretch.end_day)
       spell.clear()
-      for day in first_day..end_day { spell.add_day(sea.next(outlook, day)) }
-      for pen in stretch.order {
+      for day in first_day..end_day { spell.add_day(@seas[number].next(outlook, day)) }
+      for place, pen in stretch.order {
         at = number * pens + pen
+
+        // The years don't all fit in the core's cache, so each row is fetched while the last grows.
+        @grams.prefetch(number * pens + (stretch.order.get(place + 1) else pens + stretch.order[0]))
+        if @ranges[at].is_near(farm.pens[pen].harvest_grams) { @growing_days.prefetch(at + pens) }
+
         if first_day == stretch.first_day { eaten[pen] = rows.filled(F32(0)) }
         feeding = Feeding {
           first_day: u16(first_day),
@@ -197,10 +202,10 @@ simd fn Part.grow(
       }
     }
 
-    if stretch.moves_sea { years = sea }
     add(number, edit eaten)
   }
 
+  if first_seas is some(seas) { @seas = seas }
   for pen in stretch.order {
     var least = F32.infinity()
     for number in 0..@seas.size {
