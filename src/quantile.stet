@@ -8,7 +8,7 @@ import ./rows { years_per_part }
 const sampled_parts = 2
 
 // Larger shares of the work leave fewer lists to be joined.
-const shares = 16
+const shares = 32
 
 // The amounts from `low` to `high`, with a count of those that are higher still. Where many are at
 // either end, they're only counted too. Zeros are left out.
@@ -41,8 +41,10 @@ pub inline fn enough_for_each(
   })
 
   parts = rows.parts_in(years)
-  sifted = parallel.filled_by(if questions > 0 { min(parts, shares) } else { 0 }, share => {
-    var own = copy sieves, amounts = [u32(0); years_per_part]
+  var sifted = List.filled(if questions > 0 { min(parts, shares) } else { 0 }, List<Sieve>())
+  sifted.parallel_each((share, edit own) => {
+    own = copy sieves
+    var amounts = [u32(0); years_per_part]
     for part in parts * share / min(parts, shares)..parts * (share + 1) / min(parts, shares) {
       size = rows.years_in_part(part, years)
       for question, edit sieve in own {
@@ -51,8 +53,6 @@ pub inline fn enough_for_each(
         sieve.sift(amounts)
       }
     }
-
-    own
   })
 
   List.filled_by(questions, question => {
