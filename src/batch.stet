@@ -41,7 +41,7 @@ pub inline fn grow(
   band = Int(range.band)
   leap = appetite.leaps[band]
   var last_morning = range.heaviest
-  for _ in 1..spell.days { last_morning *= leap }
+  for _ in 1..rates.max_days { last_morning *= leap }
 
   has_one_band = is_out_of_reach(appetite, band + 1, last_morning, feeding.harvest_grams)
   may_stop = last_morning * leap >= feeding.harvest_grams or appetite.may_round_below_zero

@@ -183,7 +183,7 @@ simd fn Part.grow(
         @grams.prefetch(number * pens + (stretch.order.get(place + 1) else pens + stretch.order[0]))
         if @ranges[at].is_near(farm.pens[pen].harvest_grams) { @growing_days.prefetch(at + pens) }
 
-        if first_day == stretch.first_day { eaten[pen] = rows.filled(F32(0)) }
+        if first_day == stretch.first_day { rows.clear(edit eaten[pen]) }
         feeding = Feeding {
           first_day: u16(first_day),
           mouths: mouths[pen][first_day..end_day],
@@ -262,7 +262,10 @@ pub simd fn Growth.fish_at_ranks(
   for (days, _) in places { wanted.push_unique(u16(days)) }
   for batch in 0..@years.ceil_div(width) {
     days = @days_in(batch, pen, harvest_grams, most_days)
-    grams = @parts[batch / batches_per_part].grams[batch % batches_per_part * @lightest.size + pen]
+    part = @parts[batch / batches_per_part]
+    at = batch % batches_per_part * @lightest.size + pen
+    part.grams.prefetch(at + @lightest.size)
+    grams = part.grams[at]
     for count in wanted {
       for first in 0..width by 64 {
         var found = masks.bitmask_x64(k => days[first + k] == count)
@@ -290,14 +293,20 @@ inline fn Growth.days_in(
 ) -> [u16; width] {
   part = @parts[batch / batches_per_part]
   at = batch % batches_per_part * @lightest.size + pen
-  grams = part.grams[at]
+  part.growing_days.prefetch(at + @lightest.size)
   growing_days = part.growing_days[at]
   most = u16(most_days)
   var days = [u16(0); width]
   for v in 0..vectors {
+    for k in 0..lanes { days[v * lanes + k] = min(growing_days[v][k], most) }
+  }
+
+  if part.ranges[at].lightest >= harvest_grams { return days }
+
+  grams = part.grams[at]
+  for v in 0..vectors {
     for k in 0..lanes {
-      counted = min(growing_days[v][k], most)
-      days[v * lanes + k] = if grams[v][k] < harvest_grams { most } else { counted }
+      days[v * lanes + k] = if grams[v][k] < harvest_grams { most } else { days[v * lanes + k] }
     }
   }
 

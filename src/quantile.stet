@@ -1,6 +1,5 @@
 // Finds the amount that's enough for all but a few of the years.
 import masks
-import parallel
 import cpu/simd512
 import ./rows { years_per_part }
 

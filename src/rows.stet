@@ -16,6 +16,13 @@ pub type Row<T> = [[T; lanes]; vectors]
 
 pub inline fn filled<T: Plain>(item: T) -> Row<T> { [[item; lanes]; vectors] }
 
+// This is quicker than storing `filled(0.0)`, which is built first and then copied.
+pub inline fn clear(edit row: Row<F32>) {
+  for v in 0..vectors {
+    for k in 0..lanes { row[v][k] = 0.0 }
+  }
+}
+
 // Joins a row's items by halves, which keeps the work in vectors.
 pub inline fn fold<T: Plain>(row: Row<T>, join: fn(T, T) -> T) -> T {
   var even = row[0], odd = row[1]
