@@ -1,6 +1,6 @@
 // Chooses the boat's loads. They're ordered before anyone knows the year, so one plan has to serve
 // them all.
-import ./demand { Demand }
+import ./demand { Demand, Packed }
 import ./farm { Kg, Period, Silo }
 import ./quantile { enough_for_each }
 import ./stock { Aim, Stocks, Trouble }
@@ -49,32 +49,19 @@ pub fn plan<E>(
 
   var stocks = Stocks.new(silos, years), has_chosen = false
   var loads = List<List<Kg>>(), troubles = List<List<Trouble>>()
-  var first: Size = 0, demands = List<Demand>(), reserves = List<List<Kg>>()
+  var demand = Demand.new(years), stretch = Stretch { first: 0, reserves: [] }
   for at, period in periods {
-    if at == first + demands.size {
-      first = at
-      size = (is_break[first..].find(true) else periods.size - first - 1) + 1
-      demands.truncate(size)
-      demands.grow_to(size, Demand.new(years))
-      var hungry = List<List<Kg>>()
-      for ahead, edit demand in demands {
-        next_demand(first + ahead, edit demand)
-
-        // This is quickest while the demand is still in the cache.
-        if size > 1 { hungry.push(hungry_kg(silos, demand, spared)) }
-      }
-
-      reserves = reserves_for(silos, periods[first..first + size], hungry, boat)
-      if has_chosen and needs_reserves(silos, period, demands[0], reserves[0], boat, spared) {
-        fail NeededEarlier {}
-      }
+    if at == stretch.first + stretch.reserves.size {
+      end = if is_break[at..].find(true) is some(ahead) { at + ahead + 1 } else { periods.size }
+      stretch =
+        start_stretch(silos, periods, at, end, boat, spared, has_chosen, edit demand, next_demand)
     }
 
-    demand = demands[at - first]
+    if stretch.demands.pop_front() is some(packed) { demand.unpack(packed) }
     load = match period.call {
       :no_call => List.filled(silos.size, Kg(0))
       :ordered(kg) => kg
-      :open => choose_load(stocks, demand, reserves[at - first], boat, spared)
+      :open => choose_load(stocks, demand, stretch.reserves[at - stretch.first], boat, spared)
     }
 
     if period.call is :open { has_chosen = true }
@@ -85,20 +72,50 @@ pub fn plan<E>(
   Plan { loads, troubles, stocks }
 }
 
-// Whether a period's call can't bring all that's wanted for the period and for its own reserves.
-fn needs_reserves(
+// Some periods in a row, from `first` on. `demands` has those that haven't been planned yet.
+data Stretch { first: Size, reserves: List<List<Kg>>, demands: Deque<Packed> = Deque() }
+
+// Finds the stretch's demand. If it has just one period, that's left in `demand`, and not packed.
+// With `has_chosen`, it fails if the loads before the stretch should have left it a reserve.
+fn start_stretch<E>(
   silos: [Silo],
-  period: Period,
-  demand: Demand,
-  reserves: [Kg],
+  periods: [Period],
+  first: Size,
+  end: Size,
   boat: Kg,
   spared: Size,
-) -> Bool {
-  // Usually even the hungriest year fits, and that's known without a pass over the years.
-  not can_bring(period, demand.most, reserves, boat)
-    and not can_bring(period, hungry_kg(silos, demand, spared), reserves, boat)
+  has_chosen: Bool,
+  edit demand: Demand,
+  next_demand: fn(Size, edit Demand) fails E,
+) -> Stretch {
+  var hungry = List<List<Kg>>(), demands = Deque<Packed>()
+  if end == first + 1 {
+    next_demand(first, edit demand)
+
+    // Usually the call can bring even the hungriest year's feed, which saves a pass over the years.
+    no_reserves = List.filled(silos.size, Kg(0))
+    if not has_chosen or can_bring(periods[first], demand.most, no_reserves, boat) {
+      return Stretch { first, reserves: [no_reserves] }
+    }
+
+    hungry.push(hungry_kg(silos, demand, spared))
+  } else {
+    for at in first..end {
+      next_demand(at, edit demand)
+      hungry.push(hungry_kg(silos, demand, spared))
+      demands.push_back(demand.pack())
+    }
+  }
+
+  reserves = reserves_for(silos, periods[first..end], hungry, boat)
+  if has_chosen and not can_bring(periods[first], hungry[0], reserves[0], boat) {
+    fail NeededEarlier {}
+  }
+
+  Stretch { first, reserves, demands }
 }
 
+// Whether a period's call can bring all that's wanted for the period and for its own reserves.
 fn can_bring(period: Period, eaten: [Kg], reserves: [Kg], boat: Kg) -> Bool {
   :ordered(load) = period.call else return eaten.sum() + reserves.sum() <= boat
   for silo, kg in load {
@@ -130,8 +147,7 @@ fn choose_load(stocks: Stocks, demand: Demand, reserves: [Kg], boat: Kg, spared:
 }
 
 // Returns the kg that each silo should still hold at the end of each period, because later calls
-// won't bring all that a hungry year eats. It works back from the last period, and needs
-// no `hungry` if there's only one.
+// won't bring all that a hungry year eats. It works back from the last period.
 fn reserves_for(silos: [Silo], periods: [Period], hungry: [List<Kg>], boat: Kg) -> List<List<Kg>> {
   var reserves = List.filled(periods.size, List.filled(silos.size, Kg(0)))
   for period in reverse 1..periods.size {

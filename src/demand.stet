@@ -1,4 +1,6 @@
 // The feed that the pens eat between two calls of the boat, from each silo, in each year.
+import parallel
+import cpu/simd512
 import ./farm { Kg }
 import ./rows { Row, lanes, vectors, width, years_per_part }
 
@@ -36,7 +38,7 @@ pub inline fn Demand.refill(edit self, eaters: [List<Size>], fill: fn(edit [u32]
   column_size = @column_size()
   part_size = @in_use.size * column_size
   size = rows.parts_in(@years) * part_size
-  if @kg.size < size { @kg = List.filled(size, u32(0)) }
+  @make_room(size)
   fill(edit @kg[..size], part_size)
 
   @most = List.filled(eaters.size, Kg(0))
@@ -45,6 +47,10 @@ pub inline fn Demand.refill(edit self, eaters: [List<Size>], fill: fn(edit [u32]
     if most >= too_many_kg { fail TooMuchFeed {} }
     @most[silo] = Kg(most)
   }
+}
+
+fn Demand.make_room(edit self, size: Size) {
+  if @kg.size < size { @kg = List.filled(size, u32(0)) }
 }
 
 simd fn most_in(kg: [u32], first: Size, step: Size) -> u32 {
@@ -111,4 +117,47 @@ pub fn Demand.part(self, part: Size, silo: Size) -> [u32] {
   years = rows.years_in_part(part, @years)
   at = @in_use.find(silo) else return no_feed[..years]
   @kg.chunk(part * @in_use.size + at, @column_size())[..years]
+}
+
+// A demand that's kept for later, usually in half the memory. It has a column for each of `kg`'s.
+pub type Packed { most: List<Kg>, in_use: List<Size>, columns: List<PackedColumn> }
+
+// The halves of each lane's kg above the least. `high` is empty if it would be all zeros.
+data PackedColumn { least: u32, low: List<u16>, high: List<u16> }
+
+pub fn Demand.pack(self) -> Packed {
+  columns = parallel.filled_by(rows.parts_in(@years) * @in_use.size, at => {
+    pack_column(@part(at / @in_use.size, @in_use[at % @in_use.size]))
+  })
+
+  Packed { most: @most, in_use: @in_use, columns }
+}
+
+simd fn pack_column(kg: [u32]) -> PackedColumn {
+  simd512.enable()
+  var least = u32.max_value(), most: u32 = 0
+  for amount in kg { (least, most) = (min(least, amount), max(most, amount)) }
+
+  low = kg.map(amount => u16((amount - least) & 0xffff))
+  high = if most - least > 0xffff { kg.map(amount => u16((amount - least) >> 16)) } else { [] }
+  PackedColumn { least, low, high }
+}
+
+// Replaces the demand with one that was packed from as many years.
+pub fn Demand.unpack(edit self, take packed: Packed) {
+  Packed { most, in_use, columns } = take packed
+  (@most, @in_use) = (most, in_use)
+  size = @column_size()
+  @make_room(columns.size * size)
+  @kg[..columns.size * size].parallel_chunks(size, (start, edit kg) => {
+    unpack_column(columns[start / size], edit kg)
+  })
+}
+
+simd fn unpack_column(column: PackedColumn, edit kg: [u32]) {
+  require kg.size >= column.low.size, kg.size >= column.high.size
+
+  simd512.enable()
+  for year, low in column.low { kg[year] = column.least + u32(low) }
+  for year, high in column.high { kg[year] += u32(high) << 16 }
 }
