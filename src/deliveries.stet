@@ -2,6 +2,7 @@
 // them all.
 import ./demand { Demand, Packed }
 import ./farm { Kg, Period, Silo }
+import ./lists
 import ./quantile { enough_for_each }
 import ./stock { Aim, Stocks, Trouble }
 
@@ -166,7 +167,7 @@ fn reserves_for(silos: [Silo], periods: [Period], hungry: [List<Kg>], boat: Kg) 
 
 // Returns what each silo gives in a hungry year, up to its capacity.
 fn hungry_kg(silos: [Silo], demand: Demand, spared: Size) -> List<Kg> {
-  in_use = List.filled_by(silos.size, silo => Size(silo)).filter(silo => demand.most[silo] > 0)
+  in_use = lists.positions_where(silos.size, silo => demand.most[silo] > 0)
   amounts = enough_for_each(in_use.size, demand.years, spared, (at, part, edit kg) => {
     kg.copy_from(demand.part(part, in_use[at]))
   })

@@ -1,7 +1,7 @@
 // The feed that the pens eat between two calls of the boat, from each silo, in each year.
-import parallel
 import cpu/simd512
 import ./farm { Kg }
+import ./lists
 import ./rows { Row, lanes, vectors, width, years_per_part }
 
 // The pens would eat more from one silo between two calls than a `Kg` holds.
@@ -15,79 +15,63 @@ pub type Demand {
   pub readonly most: List<Kg> = [],
   // The silos that some pen eats from.
   in_use: List<Size> = [],
-  // A column for each part, and within that for each silo in use. It has the kg for each of the
-  // part's lanes, and then a vector with the most in each lane.
-  kg: List<u32> = [],
+  parts: List<Part>,
 }
+
+// One part's years, with a column for each silo in use.
+pub type Part { years: Size, columns: List<Column> = [] }
+
+// Spare lanes fill the last batch.
+data Column { kg: List<u32>, most: u32 = 0 }
 
 const no_feed = [u32(0); years_per_part]
 
-pub fn Demand.new(years: Size) -> Demand { Demand { years } }
+pub fn Demand.new(years: Size) -> Demand {
+  parts =
+    List.filled_by(rows.parts_in(years), part => Part { years: rows.years_in_part(part, years) })
+  Demand { years, parts }
+}
 
-fn Demand.column_size(self) -> Size { min(@years.round_up(width), years_per_part) + lanes }
-
-// Replaces the demand, and reuses its memory. `eaters` has each silo's pens. `fill` is given room
-// for each part's columns, with the size of one part's, and has to call `add_batch` for every
-// batch.
-pub inline fn Demand.refill(edit self, eaters: [List<Size>], fill: fn(edit [u32], Size)) {
-  @in_use.clear()
-  for silo, pens in eaters {
-    if not pens.is_empty() { @in_use.push(silo) }
-  }
-
-  column_size = @column_size()
-  part_size = @in_use.size * column_size
-  size = rows.parts_in(@years) * part_size
-  @make_room(size)
-  fill(edit @kg[..size], part_size)
+// Replaces the demand, and reuses its memory. `eaters` has each silo's pens, and unless there are
+// none, `fill` has to call `add_batch` for every batch of every part.
+pub inline fn Demand.refill(edit self, eaters: [List<Size>], fill: fn(edit [Part])) {
+  @in_use = lists.positions_where(eaters.size, silo => not eaters[silo].is_empty())
+  fill(edit @parts)
 
   @most = List.filled(eaters.size, Kg(0))
-  for at, silo in @in_use {
-    most = most_in(@kg[..size], (at + 1) * column_size - lanes, part_size)
-    if most >= too_many_kg { fail TooMuchFeed {} }
-    @most[silo] = Kg(most)
+  for part in @parts {
+    for at, silo in @in_use {
+      most = part.columns[at].most
+      if most >= too_many_kg { fail TooMuchFeed {} }
+      @most[silo] = max(@most[silo], Int(most))
+    }
   }
 }
 
-fn Demand.make_room(edit self, size: Size) {
-  if @kg.size < size { @kg = List.filled(size, u32(0)) }
-}
-
-simd fn most_in(kg: [u32], first: Size, step: Size) -> u32 {
-  var most = [u32(0); lanes]
-  for at in first..kg.size by step {
-    part = kg[at..at + lanes]
-    for k in 0..lanes { most[k] = max(most[k], part[k]) }
+fn Part.make_columns(edit self, count: Size) {
+  @columns.truncate(count)
+  while @columns.size < count {
+    @columns.push(Column { kg: List.filled(@years.round_up(width), u32(0)) })
   }
-
-  most.max() else 0
 }
 
-// Fills in one batch of a part's columns. `eaten` has each pen's grams.
-pub simd fn add_batch(edit columns: [u32], number: Size, eaten: [Row<F32>], eaters: [List<Size>]) {
-  in_use = eaters.count(pens => not pens.is_empty())
+// Fills in the part's batches, from number 0 on. `eaten` has each pen's grams.
+pub simd fn Part.add_batch(edit self, number: Size, eaten: [Row<F32>], eaters: [List<Size>]) {
+  if number == 0 { @make_columns(eaters.count(pens => not pens.is_empty())) }
+
   var at = 0
   for pens in eaters {
     if pens.is_empty() { continue }
 
     kg = whole_kg(eaten, pens)
-    edit column = columns.chunk(at, columns.size / in_use)
-    edit batch = column.chunk(number, width)
+    edit column = @columns[at]
+    edit batch = column.kg.chunk(number, width)
     for v in 0..vectors {
       for k in 0..lanes { batch[v * lanes + k] = kg[v][k] }
     }
 
-    edit last = column[column.size - lanes..]
-    var most = [u32(0); lanes]
-    if number > 0 {
-      for k in 0..lanes { most[k] = last[k] }
-    }
-
-    for v in 0..vectors {
-      for k in 0..lanes { most[k] = max(most[k], kg[v][k]) }
-    }
-
-    for k in 0..lanes { last[k] = most[k] }
+    most = rows.fold(kg, (a, b) => max(a, b))
+    column.most = if number == 0 { most } else { max(column.most, most) }
     at += 1
   }
 }
@@ -114,50 +98,50 @@ pub inline fn whole_kg(eaten: [Row<F32>], pens: [Size]) -> Row<u32> {
 
 // Returns a silo's kg in each of one part's years.
 pub fn Demand.part(self, part: Size, silo: Size) -> [u32] {
-  years = rows.years_in_part(part, @years)
-  at = @in_use.find(silo) else return no_feed[..years]
-  @kg.chunk(part * @in_use.size + at, @column_size())[..years]
+  own = @parts[part]
+  at = @in_use.find(silo) else return no_feed[..own.years]
+  own.columns[at].kg[..own.years]
 }
 
-// A demand that's kept for later, usually in half the memory. It has a column for each of `kg`'s.
-pub type Packed { most: List<Kg>, in_use: List<Size>, columns: List<PackedColumn> }
+// A demand that's kept for later, usually in half the memory.
+pub type Packed { most: List<Kg>, in_use: List<Size>, parts: List<List<PackedColumn>> }
 
 // The halves of each lane's kg above the least. `high` is empty if it would be all zeros.
-data PackedColumn { least: u32, low: List<u16>, high: List<u16> }
+data PackedColumn { least: u32, most: u32, low: List<u16>, high: List<u16> }
 
 pub fn Demand.pack(self) -> Packed {
-  columns = parallel.filled_by(rows.parts_in(@years) * @in_use.size, at => {
-    pack_column(@part(at / @in_use.size, @in_use[at % @in_use.size]))
+  var parts = List.filled(@parts.size, List<PackedColumn>())
+  parts.parallel_each((at, edit columns) => {
+    columns = @parts[at].columns[..@in_use.size].map(column => column.pack())
   })
 
-  Packed { most: @most, in_use: @in_use, columns }
+  Packed { most: @most, in_use: @in_use, parts }
 }
 
-simd fn pack_column(kg: [u32]) -> PackedColumn {
+simd fn Column.pack(self) -> PackedColumn {
   simd512.enable()
-  var least = u32.max_value(), most: u32 = 0
-  for amount in kg { (least, most) = (min(least, amount), max(most, amount)) }
+  var least = @most
+  for kg in @kg { least = min(least, kg) }
 
-  low = kg.map(amount => u16((amount - least) & 0xffff))
-  high = if most - least > 0xffff { kg.map(amount => u16((amount - least) >> 16)) } else { [] }
-  PackedColumn { least, low, high }
+  low = @kg.map(kg => u16((kg - least) & 0xffff))
+  high = if @most - least > 0xffff { @kg.map(kg => u16((kg - least) >> 16)) } else { [] }
+  PackedColumn { least, most: @most, low, high }
 }
 
 // Replaces the demand with one that was packed from as many years.
-pub fn Demand.unpack(edit self, take packed: Packed) {
-  Packed { most, in_use, columns } = take packed
-  (@most, @in_use) = (most, in_use)
-  size = @column_size()
-  @make_room(columns.size * size)
-  @kg[..columns.size * size].parallel_chunks(size, (start, edit kg) => {
-    unpack_column(columns[start / size], edit kg)
+pub fn Demand.unpack(edit self, packed: Packed) {
+  (@most, @in_use) = (packed.most, packed.in_use)
+  @parts.parallel_each((at, edit part) => {
+    part.make_columns(packed.in_use.size)
+    for place, column in packed.parts[at] { part.columns[place].unpack(column) }
   })
 }
 
-simd fn unpack_column(column: PackedColumn, edit kg: [u32]) {
-  require kg.size >= column.low.size, kg.size >= column.high.size
+simd fn Column.unpack(edit self, packed: PackedColumn) {
+  require @kg.size == packed.low.size, @kg.size >= packed.high.size
 
   simd512.enable()
-  for year, low in column.low { kg[year] = column.least + u32(low) }
-  for year, high in column.high { kg[year] += u32(high) << 16 }
+  @most = packed.most
+  for year, low in packed.low { @kg[year] = packed.least + u32(low) }
+  for year, high in packed.high { @kg[year] += u32(high) << 16 }
 }

@@ -3,7 +3,7 @@ import ./samples
 
 fn most_for(grams: F32) -> Kg {
   var demand = Demand.new(1)
-  demand.refill([[0]], (edit columns, _) => add_batch(edit columns, 0, [rows.filled(grams)], [[0]]))
+  demand.refill([[0]], (edit parts) => parts[0].add_batch(0, [rows.filled(grams)], [[0]]))
   demand.most[0]
 }
 

@@ -2,8 +2,9 @@
 //
 // All the years advance together, a period at a time. So when the boat calls, each pen's lightest
 // weight in any year is already known, and one pass can both choose pellets and add up their feed.
-import ./demand { Demand, add_batch, whole_kg }
+import ./demand { Demand, whole_kg }
 import ./farm { Farm, Kg, Period, Silo, move_up_from_stock, next_pellet }
+import ./lists
 import ./growth { Ahead, Growth }
 import ./pen { Pen }
 import ./rows { width }
@@ -88,15 +89,14 @@ pub fn Forecast.run_period(
   }
 
   eaters = List.filled_by(farm.silos.size, silo => eaters_of(silo, pellets, weights))
-  demand.refill(eaters, (edit kg, size) => {
+  demand.refill(eaters, (edit parts) => {
     @growth.grow_until(
       period.end_day,
       @ahead,
       farm,
       outlook,
-      edit kg,
-      size,
-      (edit columns, number, eaten) => add_batch(edit columns, number, eaten, eaters),
+      edit parts,
+      (edit part, number, eaten) => part.add_batch(number, eaten, eaters),
     )
   })
 
@@ -126,25 +126,19 @@ fn contested_pens(silos: [Silo], pellets: [Size], weights: [F32?]) -> List<Size>
     }
   }
 
-  List.filled_by(pellets.size, at => Size(at)).filter(at => {
+  lists.positions_where(pellets.size, at => {
     may_move[at] or (is_wanted[pellets[at]] and weights[at] is not none)
   })
 }
 
 // Returns the pens that eat from a silo.
 fn eaters_of(silo: Size, pellets: [Size], weights: [F32?]) -> List<Size> {
-  var pens = List<Size>()
-  for at, pellet in pellets {
-    if pellet == silo and weights[at] is not none { pens.push(at) }
-  }
-
-  pens
+  lists.positions_where(pellets.size, at => pellets[at] == silo and weights[at] is not none)
 }
 
 // Whether a silo that gets no load can feed its pens for the period, in all but `spared` years.
 simd fn lasts(stocks: Stocks, silo: Size, ahead: Ahead, pellets: [Size], spared: Size) -> Bool {
-  eaters =
-    List.filled_by(ahead.pens.size, at => Size(at)).filter(at => pellets[ahead.pens[at]] == silo)
+  eaters = lists.positions_where(ahead.pens.size, at => pellets[ahead.pens[at]] == silo)
   var empty_years = 0
   for batch in 0..stocks.years.ceil_div(width) {
     kg = whole_kg(ahead.eaten_in(batch), eaters)

@@ -3,6 +3,7 @@ import masks
 import parallel
 import ./batch { Feeding, Range }
 import ./farm { Farm }
+import ./lists
 import ./quantile
 import ./rates { Spell }
 import ./rows { Row, batches_per_part, lanes, vectors, width, years_per_part }
@@ -60,13 +61,15 @@ fn year_numbers(batch: Size, years: Size) -> [Size; width] {
   numbers
 }
 
-// Some pens that have been grown ahead of the others, and the grams that they ate. `eaten` has a
+// Some pens that have been grown ahead of the others, and the grams that they ate. Each part has a
 // row for each batch, and within that for each of these pens.
-pub type Ahead { pub readonly pens: List<Size> = [], eaten: List<Row<F32>> = [] }
+pub type Ahead { pub readonly pens: List<Size> = [], parts: List<List<Row<F32>>> = [] }
 
 pub fn Ahead.new() -> Ahead { Ahead {} }
 
-pub inline fn Ahead.eaten_in(self, batch: Size) -> [Row<F32>] { @eaten.chunk(batch, @pens.size) }
+pub inline fn Ahead.eaten_in(self, batch: Size) -> [Row<F32>] {
+  @parts[batch / batches_per_part].chunk(batch % batches_per_part, @pens.size)
+}
 
 // Grows just these pens until the morning of `end_day`. The next `grow_until` has to be given the
 // same day and `ahead`, whose memory is reused.
@@ -81,38 +84,38 @@ pub fn Growth.grow_ahead(
   ahead.pens = copy pens
   if pens.is_empty() { return }
 
-  part_size = @parts[0].seas.size * pens.size
-  size = rows.parts_in(@years) * part_size
-  if ahead.eaten.size < size { ahead.eaten = List.filled(size, [[F32(0); lanes]; vectors]) }
-
+  ahead.parts.grow_to(@parts.size, [])
   stretch = Stretch { first_day: @day, end_day, order: @in_order(pens, farm), moves_sea: false }
-  @grow(stretch, farm, outlook, edit ahead.eaten, part_size, (edit kept, batch, edit eaten) => {
-    for at, edit row in kept.chunk(batch % batches_per_part, pens.size) { row = eaten[pens[at]] }
+  @grow(stretch, farm, outlook, edit ahead.parts, (edit kept, batch, edit eaten) => {
+    if batch % batches_per_part == 0 {
+      kept.clear()
+      kept.reserve(batches_per_part * pens.size)
+    }
+
+    for pen in pens { kept.push(eaten[pen]) }
   })
 }
 
-// Grows the other pens until the morning of `end_day`. Each part has `part_size` items of `output`,
-// and `add` is given those with each batch's number in the part and the grams that each pen ate,
-// unless no pen is left to eat.
-pub inline fn Growth.grow_until<T: Plain>(
+// Grows the other pens until the morning of `end_day`. `add` is given each part's output, with each
+// batch's number in the part and the grams that each pen ate, unless no pen is left to eat.
+pub inline fn Growth.grow_until<T: Any>(
   edit self,
   end_day: Size,
   ahead: Ahead,
   farm: Farm,
   outlook: Outlook,
-  edit output: [T],
-  part_size: Size,
-  add: pure fn(edit [T], Size, [Row<F32>]),
+  edit outputs: [T],
+  add: pure fn(edit T, Size, [Row<F32>]),
 ) {
-  others = List.filled_by(farm.pens.size, pen => Size(pen)).filter(pen => not ahead.pens.has(pen))
+  others = lists.positions_where(farm.pens.size, pen => not ahead.pens.has(pen))
   stretch = Stretch { first_day: @day, end_day, order: @in_order(others, farm), moves_sea: true }
   @day = end_day
 
   // Once every fish has its harvest weight, nothing is eaten, and the sea no longer matters.
   if stretch.order.is_empty() and ahead.pens.is_empty() { return }
 
-  @grow(stretch, farm, outlook, edit output, part_size, (edit own, batch, edit eaten) => {
-    for at, row in ahead.eaten_in(batch) { eaten[ahead.pens[at]] = row }
+  @grow(stretch, farm, outlook, edit outputs, (edit own, batch, edit eaten) => {
+    for at, pen in ahead.pens { eaten[pen] = ahead.eaten_in(batch)[at] }
     add(edit own, batch % batches_per_part, eaten)
   })
 }
@@ -126,14 +129,13 @@ fn Growth.in_order(self, pens: [Size], farm: Farm) -> List<Size> {
   pens.filter(pen => @lightest[pen] < farm.pens[pen].harvest_grams).sorted_by(pen => @lightest[pen])
 }
 
-inline fn Growth.grow<T: Plain>(
+inline fn Growth.grow<T: Any>(
   edit self,
   stretch: Stretch,
   farm: Farm,
   outlook: Outlook,
-  edit output: [T],
-  part_size: Size,
-  add: pure fn(edit [T], Size, edit [Row<F32>]),
+  edit outputs: [T],
+  add: pure fn(edit T, Size, edit [Row<F32>]),
 ) {
   pens = farm.pens.size
   mouths = @mouths
@@ -141,7 +143,7 @@ inline fn Growth.grow<T: Plain>(
   count = parts.size
   var lightest = List.filled(count * pens, F32.infinity())
   parallel.each_index(count, part => {
-    edit own = output.chunk(part, part_size)
+    edit own = outputs[part]
     parts[part].grow(
       edit lightest.chunk(part, pens),
       farm,

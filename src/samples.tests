@@ -3,7 +3,7 @@ import math { tau }
 import time { Date }
 import ./appetite { Appetite, Row }
 import ./climate { Climate, Season }
-import ./demand { Demand, add_batch }
+import ./demand { Demand }
 import ./farm { Farm, Period, Silo }
 import ./forecast { Forecast }
 import ./rows
@@ -55,7 +55,7 @@ pub fn demand(kg: [List<u32>]) -> Demand {
   years = kg[0].size
   eaters = List.filled_by(kg.size, silo => List.filled(1, Size(silo)))
   var made = Demand.new(years)
-  made.refill(eaters, (edit columns, part_size) => {
+  made.refill(eaters, (edit parts) => {
     for batch in 0..years.ceil_div(rows.width) {
       eaten = kg.map(by_year => {
         var grams = rows.filled(F32(0))
@@ -66,8 +66,7 @@ pub fn demand(kg: [List<u32>]) -> Demand {
         grams
       })
 
-      edit part = columns.chunk(batch / rows.batches_per_part, part_size)
-      add_batch(edit part, batch % rows.batches_per_part, eaten, eaters)
+      parts[batch / rows.batches_per_part].add_batch(batch % rows.batches_per_part, eaten, eaters)
     }
   })
 

@@ -9,9 +9,9 @@ import ./rows { Row, batches_per_part, lanes, vectors, width, years_per_part }
 pub type Stocks {
   pub readonly years: Size,
   capacities: List<Kg>,
-  // A column for each part, and within that for each silo, with the kg in each of the part's lanes.
+  // A column for each part, and within that for each silo, with the kg in each of the part's years.
   // A `Kg` leaves the top bit free, so that says whether the silo has run empty.
-  cells: List<u32>,
+  columns: List<List<u32>>,
   // For each silo, added up over all the years.
   short_kg: List<Int>,
   sent_back_kg: List<Int>,
@@ -30,30 +30,24 @@ pub data Totals { empty_years: Int = 0, short_kg: Int = 0, sent_back_kg: Int = 0
 // A silo, and the kg that it should still hold at the end of a period.
 pub data Aim { silo: Size, reserve: Kg }
 
-fn column_size(years: Size) -> Size { min(years.round_up(width), years_per_part) }
-
 pub fn Stocks.new(silos: [Silo], years: Size) -> Stocks {
-  size = column_size(years)
-  var cells = List.filled(rows.parts_in(years) * silos.size * size, u32(0))
-  cells.parallel_chunks(silos.size * size, (_, edit part) => {
-    for at, silo in silos { part.chunk(at, size).fill(u32(silo.stock)) }
+  var columns = List.filled(rows.parts_in(years) * silos.size, List<u32>())
+  columns.parallel_each((at, edit column) => {
+    column =
+      List.filled(rows.years_in_part(at / silos.size, years), u32(silos[at % silos.size].stock))
   })
 
   zeros = List.filled(silos.size, 0)
   Stocks {
     years,
     capacities: silos.map(silo => silo.capacity),
-    cells,
+    columns,
     short_kg: zeros,
     sent_back_kg: zeros,
   }
 }
 
-fn Stocks.column(self, part: Size, silo: Size) -> [u32] {
-  @cells.chunk(part * @capacities.size + silo, column_size(@years))[..rows.years_in_part(
-    part, @years,
-  )]
-}
+fn Stocks.column(self, part: Size, silo: Size) -> [u32] { @columns[part * @capacities.size + silo] }
 
 // Returns the kg that a silo holds in one year, and whether it has run empty.
 pub fn Stocks.in_year(self, silo: Size, year: Size) -> (Int, Bool) {
@@ -106,23 +100,17 @@ simd fn find_missing(edit missing: [u32], held: [u32], eaten: [u32], capacity: K
 // Takes in a load, and then feeds the fish until the next call. What doesn't fit goes back with the
 // boat, and what a silo lacks comes from elsewhere. Returns each silo's trouble.
 pub fn Stocks.run_period(edit self, load: [Kg], demand: Demand) -> List<Trouble> {
-  (silos, years) = (@capacities.size, @years)
+  silos = @capacities.size
   capacities = @capacities
-  (parts, size) = (rows.parts_in(years), column_size(years))
+  parts = rows.parts_in(@years)
   var outcomes = List.filled(parts * silos, Outcome {})
-  edit cells = @cells[..]
+  edit columns = @columns[..]
   parallel.each_index(parts, part => {
-    edit columns = cells.chunk(part, silos * size)
+    edit own = columns.chunk(part, silos)
     for silo, edit outcome in outcomes.chunk(part, silos) {
       if load[silo] == 0 and demand.most[silo] == 0 { continue }
 
-      eaten = demand.part(part, silo)
-      outcome = run_column(
-        edit columns.chunk(silo, size)[..eaten.size],
-        eaten,
-        capacities[silo],
-        load[silo],
-      )
+      outcome = run_column(edit own[silo], demand.part(part, silo), capacities[silo], load[silo])
     }
   })
 
