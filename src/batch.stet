@@ -17,18 +17,35 @@ pub fn Range.new(grams: F32, appetite: Appetite) -> Range {
   Range { lightest: grams, heaviest: grams, band: u32(appetite.band_of(grams)) }
 }
 
-// Whether some lanes are about to reach this weight. This is only a guess.
-pub inline fn Range.is_near(self, grams: F32) -> Bool { @lightest < grams <= @heaviest * 1.03 }
+// The mornings on which a pen's fish were still below their harvest weight, for each batch of a
+// part. It's only right for a lane that has that weight, and takes no memory until some lane nears
+// it.
+pub type GrowingDays { batches: List<Row<u16>> = [] }
+
+pub fn GrowingDays.new() -> GrowingDays { GrowingDays {} }
+
+pub inline fn GrowingDays.of(self, number: Size) -> Row<u16> {
+  @batches.get(number) else rows.filled(u16(0))
+}
+
+inline fn GrowingDays.make_ready(edit self, number: Size) {
+  if @batches.is_empty() {
+    @batches = List.filled(rows.batches_per_part, rows.filled(u16(0)))
+  }
+
+  @batches.prefetch(number + 1)
+}
 
 // A pen's part in a spell. `mouths` has the number of fish to feed on each day.
 pub data Feeding { first_day: u16, mouths: [F32], harvest_grams: F32 }
 
-// Grows the fish through a spell, and adds the pen's feed to `eaten`. A lane's `growing_days` are
-// only right once it has its harvest weight, since until then they're simply all the days.
+// Grows the fish through a spell, and adds the pen's feed to `eaten`. `number` is the batch's in
+// its part.
 pub inline fn grow(
   edit grams: Row<F32>,
   edit range: Range,
-  edit growing_days: Row<u16>,
+  edit growing_days: GrowingDays,
+  number: Size,
   edit eaten: Row<F32>,
   edit spell: Spell,
   appetite: Appetite,
@@ -49,58 +66,39 @@ pub inline fn grow(
     spell.look_up(appetite, band)
     if not has_one_band { spell.look_up(appetite, band + 1) }
 
-    // Each of these becomes a loop that does only what its case needs.
-    match (has_one_band, may_stop) {
-      (true, false) => grow_in(
+    if may_stop { growing_days.make_ready(number) }
+    as_constant(may_stop, stops => as_constant(not has_one_band, has_two_bands => {
+      grow_in(
         edit grams,
         edit growing_days,
+        number,
         edit eaten,
         spell,
         appetite,
         feeding,
         band,
-        false,
-        false,
+        has_two_bands,
+        stops,
       )
-      (false, false) => grow_in(
-        edit grams,
-        edit growing_days,
-        edit eaten,
-        spell,
-        appetite,
-        feeding,
-        band,
-        true,
-        false,
-      )
-      (true, true) => grow_in(
-        edit grams,
-        edit growing_days,
-        edit eaten,
-        spell,
-        appetite,
-        feeding,
-        band,
-        false,
-        true,
-      )
-      (false, true) => grow_in(
-        edit grams,
-        edit growing_days,
-        edit eaten,
-        spell,
-        appetite,
-        feeding,
-        band,
-        true,
-        true,
-      )
-    }
+    }))
   } else {
-    grow_in_any_bands(edit grams, edit growing_days, edit eaten, spell, appetite, feeding)
+    growing_days.make_ready(number)
+    grow_in_any_bands(
+      edit grams,
+      edit growing_days.batches[number],
+      edit eaten,
+      spell,
+      appetite,
+      feeding,
+    )
   }
 
   range = range_of(grams, band, appetite)
+}
+
+// Makes a copy of `run` for each case, which does only what that case needs.
+inline fn as_constant(is_so: Bool, run: fn(Bool)) {
+  if is_so { run(true) } else { run(false) }
 }
 
 // Whether no fish will eat in this band, given the most that any weighs on the last morning.
@@ -132,7 +130,8 @@ inline fn range_of(grams: Row<F32>, first_band: Size, appetite: Appetite) -> Ran
 // `may_stop`, none may reach its harvest weight, and no meal may round to below zero.
 inline fn grow_in(
   edit grams: Row<F32>,
-  edit growing_days: Row<u16>,
+  edit growing_days: GrowingDays,
+  number: Size,
   edit eaten: Row<F32>,
   spell: Spell,
   appetite: Appetite,
@@ -146,10 +145,11 @@ inline fn grow_in(
   harvest_grams = feeding.harvest_grams
   for day, mouths in feeding.mouths {
     if may_stop {
+      edit counts = growing_days.batches[number]
       days = feeding.first_day + u16(day) + 1
       for v in 0..vectors {
         for k in 0..lanes {
-          growing_days[v][k] = pick(grams[v][k] < harvest_grams, days, growing_days[v][k])
+          counts[v][k] = pick(grams[v][k] < harvest_grams, days, counts[v][k])
         }
       }
     }

@@ -12,13 +12,13 @@ fn expect_plain_results(
 ) {
   mouths = seas.map(_ => F32(if Sim.below(5) == 0 { 0 } else { Sim.below(200_000) }))
   var grams = start, range = range_of(start, 0, appetite), spell = Spell.new(), day = 0
-  var growing_days = rows.filled(u16(0)), eaten = rows.filled(F32(0))
+  var growing_days = GrowingDays.new(), eaten = rows.filled(F32(0))
   while day < seas.size {
     end = min(day + 1 + Sim.below(rates.max_days), seas.size)
     spell.clear()
     for warmth in seas[day..end] { spell.add_day(warmth) }
     feeding = Feeding { first_day: u16(day), mouths: mouths[day..end], harvest_grams }
-    grow(edit grams, edit range, edit growing_days, edit eaten, edit spell, appetite, feeding)
+    grow(edit grams, edit range, edit growing_days, 2, edit eaten, edit spell, appetite, feeding)
     day = end
   }
 
@@ -28,7 +28,7 @@ fn expect_plain_results(
       year = seas.map(row => row[v][k])
       fish = plain.grow(plain.Fish { grams: start[v][k] }, appetite, harvest_grams, mouths, year)
       expect (grams[v][k], eaten[v][k]) == (fish.grams, fish.eaten)
-      if fish.grams >= harvest_grams { expect growing_days[v][k] == fish.growing_days }
+      if fish.grams >= harvest_grams { expect growing_days.of(2)[v][k] == fish.growing_days }
       weights.push(fish.grams)
     }
   }

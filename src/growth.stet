@@ -1,7 +1,7 @@
 // Grows every pen through every possible year, on all cores.
 import masks
 import parallel
-import ./batch { Feeding, Range }
+import ./batch { Feeding, GrowingDays, Range }
 import ./farm { Farm }
 import ./lists
 import ./quantile
@@ -27,7 +27,8 @@ data Part {
   // These have an item for each batch, and within that for each pen.
   grams: List<Row<F32>>,
   ranges: List<Range>,
-  growing_days: List<Row<u16>>,
+  // An item for each pen.
+  growing_days: List<GrowingDays>,
 }
 
 pub fn Growth.new(farm: Farm, outlook: Outlook, years: Size, days: Size) -> Growth {
@@ -50,7 +51,7 @@ fn Part.new(farm: Farm, outlook: Outlook, part: Size, years: Size) -> Part {
     ),
     grams: farm.pens.map(pen => rows.filled(F32(pen.grams))).repeat(batches),
     ranges: farm.pens.map(pen => Range.new(pen.grams, farm.appetite)).repeat(batches),
-    growing_days: List.filled(batches * farm.pens.size, rows.filled(u16(0))),
+    growing_days: List.filled(farm.pens.size, GrowingDays.new()),
   }
 }
 
@@ -183,7 +184,6 @@ simd fn Part.grow(
 
         // The years don't all fit in the core's cache, so each row is fetched while the last grows.
         @grams.prefetch(number * pens + (stretch.order.get(place + 1) else pens + stretch.order[0]))
-        if @ranges[at].is_near(farm.pens[pen].harvest_grams) { @growing_days.prefetch(at + pens) }
 
         if first_day == stretch.first_day { rows.clear(edit eaten[pen]) }
         feeding = Feeding {
@@ -195,7 +195,8 @@ simd fn Part.grow(
         batch.grow(
           edit @grams[at],
           edit @ranges[at],
-          edit @growing_days[at],
+          edit @growing_days[pen],
+          number,
           edit eaten[pen],
           edit spell,
           farm.appetite,
@@ -226,7 +227,14 @@ pub fn Growth.fish(self, pen: Size, harvest_grams: F32, year: Size) -> (F32, Siz
   at = year % years_per_part / width * @lightest.size + pen
   (v, k) = (year % width / lanes, year % lanes)
   grams = part.grams[at][v][k]
-  (grams, if grams < harvest_grams { @day } else { Int(part.growing_days[at][v][k]) })
+  (
+    grams,
+    if grams < harvest_grams {
+      @day
+    } else {
+      Int(part.growing_days[pen].of(year % years_per_part / width)[v][k])
+    },
+  )
 }
 
 // Returns what `fish` would for the years at these ranks, from the fastest year at 0 to the
@@ -295,8 +303,7 @@ inline fn Growth.days_in(
 ) -> [u16; width] {
   part = @parts[batch / batches_per_part]
   at = batch % batches_per_part * @lightest.size + pen
-  part.growing_days.prefetch(at + @lightest.size)
-  growing_days = part.growing_days[at]
+  growing_days = part.growing_days[pen].of(batch % batches_per_part)
   most = u16(most_days)
   var days = [u16(0); width]
   for v in 0..vectors {

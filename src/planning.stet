@@ -103,9 +103,7 @@ fn guess_breaks(
   boat: Kg,
   spared: Size,
 ) -> List<Bool> {
-  // A normal distribution has less than the accepted risk beyond this many standard deviations. It
-  // errs on the high side by about a half, which is the guess's margin.
-  deviations = (2.0 * (F64(years) / F64(min(spared + 1, years))).ln()).sqrt().max_ignoring_nan(1.0)
+  deviations = deviations_for(F64(min(spared + 1, years)) / F64(years))
   var trial = Forecast.new(farm, outlook, periods, trial_years), hungry = List<F64>()
   var demand = Demand.new(trial_years)
   for period in periods {
@@ -126,6 +124,10 @@ fn guess_breaks(
   is_break
 }
 
+// A normal distribution has less than this share beyond so many standard deviations. It errs on the
+// high side by about a half, which is the guess's margin.
+fn deviations_for(share: F64) -> F64 { (-2.0 * share.ln()).sqrt().max_ignoring_nan(1.0) }
+
 // Returns the kg that the trial's silos give, if each gives `deviations` more than its mean.
 fn high_estimate(demand: Demand, deviations: F64) -> F64 {
   var total = 0.0
@@ -135,7 +137,12 @@ fn high_estimate(demand: Demand, deviations: F64) -> F64 {
     amounts = demand.part(0, silo)
     mean = F64(amounts.sum(kg => Int(kg))) / F64(trial_years)
     variance = amounts.sum(kg => (F64(kg) - mean).powi(2)) / F64(trial_years)
-    total += mean + deviations * variance.sqrt()
+
+    // Appetite has a peak, so near that the hungriest years are closer than a normal one's would
+    // be.
+    beyond_most = deviations - deviations_for(1.0 / F64(trial_years)) + 0.75
+    spread = variance.sqrt()
+    total += (mean + deviations * spread).min_ignoring_nan(F64(most) + beyond_most * spread)
   }
 
   total
