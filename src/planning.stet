@@ -12,6 +12,7 @@ import ./rows
 import ./sea { Outlook }
 
 const trial_years = rows.width
+const trial_deviations = deviations_for(1.0 / F64(trial_years))
 
 // With up to this many years, all the demand is small enough to keep.
 const few_years = 4096
@@ -103,7 +104,10 @@ fn guess_breaks(
   boat: Kg,
   spared: Size,
 ) -> List<Bool> {
-  deviations = deviations_for(F64(min(spared + 1, years)) / F64(years))
+  // Late years make a long tail near harvest, so what's rarer than the trial can show counts
+  // double.
+  normal = deviations_for(F64(min(spared + 1, years)) / F64(years))
+  deviations = normal + (normal - trial_deviations).max_ignoring_nan(0.0)
   var trial = Forecast.new(farm, outlook, periods, trial_years), hungry = List<F64>()
   var demand = Demand.new(trial_years)
   for period in periods {
@@ -140,7 +144,7 @@ fn high_estimate(demand: Demand, deviations: F64) -> F64 {
 
     // Appetite has a peak, so near that the hungriest years are closer than a normal one's would
     // be.
-    beyond_most = deviations - deviations_for(1.0 / F64(trial_years)) + 0.75
+    beyond_most = deviations - trial_deviations + 0.75
     spread = variance.sqrt()
     total += (mean + deviations * spread).min_ignoring_nan(F64(most) + beyond_most * spread)
   }
