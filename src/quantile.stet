@@ -79,7 +79,14 @@ fn sieve_for(sample: [u32], years: Size, spared: Size) -> Sieve {
   expected = min(spared, years) * sample.size / years
   margin = 3 * min(expected, sample.size - expected).isqrt() + 6
   low = enough_for(sample, expected + margin)
-  high = if expected >= margin { enough_for(sample, expected - margin) } else { u32.max_value() }
+
+  // Near the top, a second search would cost more than keeping the few amounts above it.
+  high = if expected >= 2 * margin {
+    enough_for(sample, expected - margin)
+  } else {
+    u32.max_value()
+  }
+
   Sieve { low, high }
 }
 
