@@ -3,7 +3,6 @@
 // A pen's weights are close together, so for a few days they nearly always stay within one or two
 // bands of the appetite table. Those cases have loops of their own, and src/lanes.stet has the
 // rest.
-import hint
 import ./appetite { Appetite, rate_unit }
 import ./lanes as any_bands { Lanes }
 import ./rates { Spell }
@@ -56,6 +55,8 @@ pub inline fn grow(
   if range.lightest >= feeding.harvest_grams { return }
 
   band = Int(range.band)
+
+  // No fish can weigh more than `last_morning` when it has its last meal of the spell.
   leap = appetite.leaps[band]
   var last_morning = range.heaviest
   for _ in 1..rates.max_days { last_morning *= leap }
@@ -194,7 +195,6 @@ simd fn grow_in_any_bands(
   appetite: Appetite,
   feeding: Feeding,
 ) {
-  hint.no_inline()
   var sea = [[Warmth(0); any_bands.width]; rates.max_days]
   for first in 0..vectors by 2 {
     for day in 0..spell.days {

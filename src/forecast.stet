@@ -4,8 +4,8 @@
 // weight in any year is already known, and one pass can both choose pellets and add up their feed.
 import ./demand { Demand, whole_kg }
 import ./farm { Farm, Kg, Period, Silo, move_up_from_stock, next_pellet }
-import ./lists
 import ./growth { Ahead, Growth }
+import ./lists
 import ./pen { Pen }
 import ./rows { width }
 import ./sea { Outlook }
@@ -161,7 +161,7 @@ pub fn Forecast.ranked_outcomes(self, pen: Pen, at: Size, ranks: [Size]) -> List
   mornings = pen.tallies(@growth.day)
   too_many_days = max(@end_days[at] - pen.harvest_fast_days, 0)
   @growth.fish_at_ranks(at, pen.harvest_grams, too_many_days, ranks)
-    .map(((grams, growing_days)) => { outcome_of(pen, mornings, grams, growing_days) })
+    .map(((grams, growing_days)) => outcome_of(pen, mornings, grams, growing_days))
 }
 
 fn outcome_of(pen: Pen, mornings: [Tally], grams: F32, growing_days: Size) -> Outcome {

@@ -224,17 +224,13 @@ pub fn Growth.fish(self, pen: Size, harvest_grams: F32, year: Size) -> (F32, Siz
   require year < @years
 
   part = @parts[year / years_per_part]
-  at = year % years_per_part / width * @lightest.size + pen
-  (v, k) = (year % width / lanes, year % lanes)
-  grams = part.grams[at][v][k]
-  (
-    grams,
-    if grams < harvest_grams {
-      @day
-    } else {
-      Int(part.growing_days[pen].of(year % years_per_part / width)[v][k])
-    },
-  )
+  (number, v, k) = (year % years_per_part / width, year % width / lanes, year % lanes)
+  grams = part.grams[number * @lightest.size + pen][v][k]
+  if grams < harvest_grams {
+    (grams, @day)
+  } else {
+    (grams, part.growing_days[pen].of(number)[v][k])
+  }
 }
 
 // Returns what `fish` would for the years at these ranks, from the fastest year at 0 to the

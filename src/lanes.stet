@@ -1,4 +1,5 @@
-// Grows one pen through 32 possible years at once, with a year in each SIMD lane.
+// Grows one pen through 32 possible years at once, with a year in each SIMD lane, however far
+// apart their weights are. src/batch.stet is faster where they're close.
 import cpu/simd
 import ./appetite { Appetite, cells_per_band, rate_unit }
 import ./plain

@@ -104,8 +104,7 @@ fn guess_breaks(
   boat: Kg,
   spared: Size,
 ) -> List<Bool> {
-  // Late years make a long tail near harvest, so what's rarer than the trial can show counts
-  // double.
+  // Late years make a long tail near harvest, so a risk too rare for the trial gets more margin.
   normal = deviations_for(F64(min(spared + 1, years)) / F64(years))
   deviations = normal + (normal - trial_deviations).max_ignoring_nan(0.0)
   var trial = Forecast.new(farm, outlook, periods, trial_years), hungry = List<F64>()
@@ -142,8 +141,7 @@ fn high_estimate(demand: Demand, deviations: F64) -> F64 {
     mean = F64(amounts.sum(kg => Int(kg))) / F64(trial_years)
     variance = amounts.sum(kg => (F64(kg) - mean).powi(2)) / F64(trial_years)
 
-    // Appetite has a peak, so near that the hungriest years are closer than a normal one's would
-    // be.
+    // Near appetite's peak the upper tail is short, which the trial's hungriest year shows.
     beyond_most = deviations - trial_deviations + 0.75
     spread = variance.sqrt()
     total += (mean + deviations * spread).min_ignoring_nan(F64(most) + beyond_most * spread)

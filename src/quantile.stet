@@ -6,7 +6,7 @@ import ./rows { years_per_part }
 // The years are drawn independently, so the first ones are a fair sample.
 const sampled_parts = 2
 
-// Larger shares of the work leave fewer lists to be joined.
+// Fewer shares of the work would leave fewer lists to be joined, but keep the cores less even.
 const shares = 32
 
 // The amounts from `low` to `high`, with a count of those that are higher still. Where many are at

@@ -1,6 +1,5 @@
 // Looks up the appetite table for a batch of years. All the pens have the same sea, so those whose
 // fish are in the same band can share one lookup.
-import hint
 import cpu/simd
 import ./appetite { Appetite, cells_per_band }
 import ./rows { Row, lanes, vectors }
@@ -45,6 +44,8 @@ pub inline fn Spell.add_day(edit self, warmth: Row<Warmth>) {
   coldest: u32 = rows.fold(warmth, (a, b) => min(a, b))
   first = min(coldest, cells_per_band - widest_window)
   @windows[@days] = Window { first, last_step: rows.fold(warmth, (a, b) => max(a, b)) - first }
+
+  // No lane is colder than `first`, so this never wraps.
   for v in 0..vectors {
     for k in 0..lanes { @steps[@days][v][k] = warmth[v][k] -% first }
   }
@@ -70,7 +71,6 @@ pub inline fn Spell.rates_of(self, band: Size, day: Size) -> read Rates {
 }
 
 simd fn Spell.fill_slot(edit self, appetite: Appetite, band: Size) {
-  hint.no_inline()
   lows = appetite.lows.chunk(band, cells_per_band)
   rises = appetite.rises.chunk(band, cells_per_band)
   for day in 0..@days {
@@ -120,7 +120,6 @@ inline fn cell_of<more>(near: [F32; 32], far: [F32; more], step: u32) -> F32 {
 }
 
 simd fn gather(edit rates: Rates, cells: [u32], steps: Row<u32>) {
-  hint.no_inline()
   simd.enable_gathers()
   for v in 0..vectors {
     var found = [u32(0); lanes]
