@@ -48,11 +48,22 @@ The risks cover only the sea's temperature, and not errors in your counts or tab
 Proved:
 - A pen's fish stocked always equal those alive, lost and harvested, in whole numbers.
 - No load in the plan is above the boat's capacity, and a load that's on order isn't changed.
-- The pellet that's picked for a pen from those that a call can bring isn't too large for its mean weight in any lane, and a day's growth never makes fish lighter. A move to feed that's in stock only goes up, to a pellet that suits the weight that it's given for the pen. That the pen's present pellet fits is checked on every call. Giving that move the pen's lightest weight, and applying the picks to the pen, are only tested.
-- Given the same temperatures and numbers of fish to feed, each SIMD lane ends with exactly the weight, the feed eaten and the days of growth of a plain run (src/plain.stet).
-- A handling's days of fasting have no fish to feed, and a day's growth gives no feed on such a day or at the harvest weight.
+- The pellet that's picked for a pen, from those that a call can bring or from feed that's in stock, suits the weight that's given for the pen, and is never a smaller one. That the pen's present pellet fits that weight is checked at every call while the pen eats. That the weight is the pen's lightest in any year, and applying the picks to the pen, are only tested.
+- In a plain run (src/plain.stet), a day's growth never makes fish lighter, and gives no feed at the harvest weight or on a day with no fish to feed. A handling's days of fasting have no fish to feed.
+- Given the same temperatures and numbers of fish to feed, each lane of the general SIMD loop (src/lanes.stet) ends with exactly the weight, the feed eaten and the days of growth of a plain run. That loop only runs where a pen's weights may span more than two rows of the appetite table. The faster loops that do most of the work (src/batch.stet) are only tested, lane by lane against the plain run.
 
-Only tested: reading the files, the climate and its possible years, the appetite table's interpolation, harvest days, adding up each silo's feed, which pens a silo's stock lasts for, the sizes of the loads, the risks, and the printed report. Whole forecasts are compared with a day-by-day model, and the risks with a replay of the loads. Generated farms are run again with their printed loads on order.
+Only tested: reading the files, the climate and its possible years, the appetite table's interpolation, harvest days, adding up each silo's feed, which pens a silo's stock lasts for, the sizes of the loads, the risks, and the printed report. Whole forecasts are compared with a day-by-day model, the loads with a plain plan, and the risks with a replay of the loads. Generated farms are run again with their printed loads on order.
 
 ## Speed
-src/lanes.stet grows 32 years at a time with AVX2 or AVX-512, on all cores. On four cores the example takes 10 ms, or 0.2 s with 100,000 years. The options' limits (100,000 years, 156 weeks and a daily boat) take 4 s and 600 to 900 MB for 24 pens. With every call on order and a very high `--risk`, they take several times as long.
+The years are grown 128 at a time with AVX2 or AVX-512, on all cores, and the loads are planned as the fish grow. These times are for four cores with AVX-512. With only AVX2, large runs take about twice as long.
+
+| Run | Time | Memory |
+|-|-|-|
+| The example | 8 ms | 4 MB |
+| The example with 100,000 years | 55 ms | 12 MB |
+| 16 pens for 78 weeks, with a boat every four days and 100,000 years (test/site.sh) | 0.15 s | 24 MB |
+| 24 pens at the options' limits: 156 weeks, a daily boat and 100,000 years | 0.4 s | 80 MB |
+
+Every year's feed is kept only for the calls where feed may have to come early, because the boat can't keep up or a later call is on order. If that's all of them, the options' limits take 200 MB or more. A trial of 128 years guesses which calls those are. If it's wrong, the forecast is made again with every call kept, which takes up to twice as long and gives the same report.
+
+An appetite table with a row for every 50 g takes about five times as long as the example's. So does a very high `--risk` with every call on order.
