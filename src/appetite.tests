@@ -45,3 +45,9 @@ test "a table that's empty or out of order is refused" {
   expect Appetite.new([8.0, 8.0], [row]) fails :temperatures_not_rising
   expect Appetite.new([4.0, 8.0], [row, row]) fails :weights_not_rising
 }
+
+test "rows may be as close together as floats can be" {
+  rows =
+    [F32(1), F32(1).nextafter(2.0)].map(grams => Row { grams, conversion: 1.0, percents: [2.0] })
+  expect percent_eaten(Appetite.new([8.0], rows), 1.0, 80).is_near(2.0, 0.0005)
+}
