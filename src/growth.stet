@@ -177,8 +177,7 @@ simd fn Part.grow(
   for number in 0..@seas.size {
     for first_day in stretch.first_day..stretch.end_day by rates.max_days {
       end_day = min(first_day + rates.max_days, stretch.end_day)
-      spell.clear()
-      for day in first_day..end_day { spell.add_day(@seas[number].next(outlook, day)) }
+      start_spell(edit spell, edit @seas[number], outlook, first_day, end_day)
       for place, pen in stretch.order {
         at = number * pens + pen
 
@@ -216,6 +215,24 @@ simd fn Part.grow(
     }
 
     lightest[pen] = least
+  }
+}
+
+// Replaces the spell with these days, and moves the sea on past them.
+inline fn start_spell(
+  edit spell: Spell,
+  edit sea: Years,
+  outlook: Outlook,
+  first_day: Size,
+  end_day: Size,
+) {
+  claim spell.has_no_rates()
+
+  spell.clear()
+  for day in first_day..end_day {
+    invariant spell.has_no_rates()
+
+    spell.add_day(sea.next(outlook, day))
   }
 }
 

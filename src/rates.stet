@@ -1,7 +1,7 @@
 // Looks up the appetite table for a batch of years. All the pens have the same sea, so those whose
 // fish are in the same band can share one lookup.
 import cpu/simd
-import ./appetite { Appetite, cells_per_band }
+import ./appetite { Appetite, cells_per_band, low_of, rise_of }
 import ./rows { Row, lanes, vectors }
 import ./sea { Warmth }
 
@@ -24,6 +24,7 @@ pub type Spell {
   windows: [Window; max_days] = [Window { first: 0, last_step: 0 }; max_days],
   bands: [Size?; slots] = [none; slots],
 }
+  claim every day in 0..@days { fits(@steps[day], @windows[day]) }
 
 // The cells of a band that one day's temperatures fall in.
 data Window { first: u32, last_step: u32 }
@@ -31,9 +32,71 @@ data Window { first: u32, last_step: u32 }
 // A window of up to this many cells fits in registers, where a lookup is much faster than a gather.
 const widest_window = 64
 
+spec fn fits(steps: Row<u32>, window: Window) -> Bool {
+  window.first + widest_window <= cells_per_band
+    and window.first + window.last_step < cells_per_band
+    and are_below(steps, window.last_step + 1)
+}
+
+spec fn are_below(steps: Row<u32>, end: Int) -> Bool {
+  every v in 0..vectors {
+    every k in 0..lanes { steps[v][k] < end }
+  }
+}
+
+// One lane's temperature on one of the days.
+pub spec fn Spell.warmth_in(self, day: Int, v: Int, k: Int) -> Warmth {
+  require 0 <= day < @days, 0 <= v < vectors, 0 <= k < lanes
+
+  Warmth(@steps[day][v][k] + @windows[day].first)
+}
+
+pub spec fn Spell.has_looked_up(self, band: Int) -> Bool {
+  band >= 0 and @bands[band % slots] == band
+}
+
+pub spec fn Spell.has_no_rates(self) -> Bool { @bands[0] is none and @bands[1] is none }
+
+// Whether the rates that have been looked up are those of this table.
+pub spec fn Spell.is_for(self, appetite: Appetite) -> Bool {
+  every slot in 0..slots {
+    if @bands[slot] is some(band) {
+      every day in 0..@days {
+        are_rates(
+          @rates[slot][day],
+          appetite.cells,
+          band * cells_per_band + @windows[day].first,
+          @steps[day],
+        )
+      }
+    }
+  }
+}
+
+// Whether each lane has the rates of the cell that's its step above `first`.
+spec fn are_rates(rates: Rates, cells: [u32], first: Int, steps: Row<u32>) -> Bool {
+  every v in 0..vectors {
+    every k in 0..lanes { rates.has_cell(v, k, cells, first + steps[v][k]) }
+  }
+}
+
+pub spec fn Rates.has_cell(self, v: Int, k: Int, cells: [u32], at: Int) -> Bool {
+  require 0 <= v < vectors, 0 <= k < lanes
+
+  0 <= at < cells.size
+    and identical(@low[v][k], low_of(cells[at]))
+    and identical(@rise[v][k], rise_of(cells[at]))
+}
+
+pub spec fn have_same_sea(a: Spell, b: Spell) -> Bool {
+  a.days == b.days and identical(a.steps, b.steps) and identical(a.windows, b.windows)
+}
+
 pub fn Spell.new() -> Spell { Spell {} }
 
 pub inline fn Spell.clear(edit self) {
+  claim @days == 0 and @has_no_rates()
+
   @days = 0
   @bands = [none; slots]
 }
@@ -41,74 +104,162 @@ pub inline fn Spell.clear(edit self) {
 pub inline fn Spell.add_day(edit self, warmth: Row<Warmth>) {
   require @days < max_days
 
+  // Rates that were looked up earlier would lack this day.
+  proved require @has_no_rates()
+  claim @has_no_rates() and @days == old @days + 1
+  claim every day in 0..@days {
+    every v in 0..vectors {
+      every k in 0..lanes {
+        @warmth_in(day, v, k)
+          == if day == old @days { warmth[v][k] } else { (old self).warmth_in(day, v, k) }
+      }
+    }
+  }
+
   coldest: u32 = rows.fold(warmth, (a, b) => min(a, b))
   first = min(coldest, cells_per_band - widest_window)
   @windows[@days] = Window { first, last_step: rows.fold(warmth, (a, b) => max(a, b)) - first }
+  set_steps(edit @steps[@days], warmth, first)
+  @days += 1
+}
+
+inline fn set_steps(edit steps: Row<u32>, warmth: Row<Warmth>, first: u32) {
+  claim every v in 0..vectors {
+    every k in 0..lanes { steps[v][k] == warmth[v][k] -% first }
+  }
 
   // No lane is colder than `first`, so this never wraps.
   for v in 0..vectors {
-    for k in 0..lanes { @steps[@days][v][k] = warmth[v][k] -% first }
+    for k in 0..lanes { steps[v][k] = warmth[v][k] -% first }
   }
-
-  @days += 1
 }
 
 // Returns the temperatures of one of the row's vectors.
 pub inline fn Spell.warmth(self, day: Size, v: Size) -> [Warmth; lanes] {
+  proved require day < @days and v < vectors
+  claim every k in 0..lanes { result[k] == @warmth_in(day, v, k) }
+
   var warmth = [Warmth(0); lanes]
   for k in 0..lanes { warmth[k] = Warmth(@steps[day][v][k] + @windows[day].first) }
   warmth
 }
 
-// Call this after the last `add_day`. It keeps the rates of the band on either side.
+// It keeps the rates of the band on either side.
 pub inline fn Spell.look_up(edit self, appetite: Appetite, band: Size) {
-  if @bands[band % slots] != band { @fill_slot(appetite, band) }
+  proved require @is_for(appetite)
+  claim @is_for(appetite) and @has_looked_up(band) and have_same_sea(self, old self)
+  claim if (old self).has_looked_up(band - 1) { @has_looked_up(band - 1) }
+
+  if @bands[band % slots] != band {
+    fill_slot(edit @rates[band % slots], appetite, band, @windows[..@days], @steps)
+    @bands[band % slots] = band
+  }
 }
 
-// The band has to have been looked up.
 pub inline fn Spell.rates_of(self, band: Size, day: Size) -> read Rates {
+  proved require @has_looked_up(band)
+  claim identical(result, @rates_in(band, day))
+
   @rates[band % slots][day]
 }
 
-simd fn Spell.fill_slot(edit self, appetite: Appetite, band: Size) {
-  lows = appetite.lows.chunk(band, cells_per_band)
-  rises = appetite.rises.chunk(band, cells_per_band)
-  for day in 0..@days {
-    Window { first, last_step } = @windows[day]
-    edit rates = @rates[band % slots][day]
-    if last_step < 32 {
-      shuffle<0>(edit rates, lows[first..], rises[first..], @steps[day])
-    } else if last_step < 48 {
-      shuffle<16>(edit rates, lows[first..], rises[first..], @steps[day])
-    } else if last_step < widest_window {
-      shuffle<32>(edit rates, lows[first..], rises[first..], @steps[day])
-    } else {
-      gather(edit rates, appetite.cells.chunk(band, cells_per_band)[first..], @steps[day])
-    }
-  }
+pub spec fn Spell.rates_in(self, band: Size, day: Size) -> Rates {
+  require day < max_days
 
-  @bands[band % slots] = band
+  @rates[band % slots][day]
 }
 
-// Every step has to be below 32 + `more`.
-inline fn shuffle<more>(edit rates: Rates, lows: [F32], rises: [F32], steps: Row<u32>) {
-  require lows.size >= widest_window, rises.size >= widest_window
+// A slot holds the band that's asked for.
+pub proof fn rates_are_the_bands(spell: Spell, appetite: Appetite, band: Size, day: Size) {
+  require spell.is_for(appetite), spell.has_looked_up(band), day < spell.days
+  claim every v in 0..vectors {
+    every k in 0..lanes {
+      spell.rates_in(band, day)
+        .has_cell(v, k, appetite.cells, band * cells_per_band + spell.warmth_in(day, v, k))
+    }
+  }
+}
 
-  (near_lows, far_lows) = (cells_at<32>(lows, 0), cells_at<more>(lows, 32))
-  (near_rises, far_rises) = (cells_at<32>(rises, 0), cells_at<more>(rises, 32))
+simd fn fill_slot(
+  edit slot: [Rates; max_days],
+  appetite: Appetite,
+  band: Size,
+  windows: [Window],
+  steps: [Row<u32>; max_days],
+) {
+  require windows.size <= max_days
+  proved require every day, window in windows { fits(steps[day], window) }
+  claim every day, window in windows {
+    are_rates(slot[day], appetite.cells, band * cells_per_band + window.first, steps[day])
+  }
+
+  for day, window in windows {
+    invariant every done in 0..day {
+      are_rates(
+        slot[done],
+        appetite.cells,
+        band * cells_per_band + windows[done].first,
+        steps[done],
+      )
+    }
+
+    first = band * cells_per_band + window.first
+    if window.last_step < 32 {
+      shuffle<0>(edit slot[day], appetite, first, steps[day])
+    } else if window.last_step < 48 {
+      shuffle<16>(edit slot[day], appetite, first, steps[day])
+    } else if window.last_step < widest_window {
+      shuffle<32>(edit slot[day], appetite, first, steps[day])
+    } else {
+      gather(edit slot[day], appetite.cells, first, steps[day])
+    }
+  }
+}
+
+inline fn shuffle<more>(edit rates: Rates, appetite: Appetite, first: Size, steps: Row<u32>) {
+  proved require are_below(steps, 32 + more)
+  claim are_rates(rates, appetite.cells, first, steps)
+
+  (lows, rises) = (appetite.lows[..], appetite.rises[..])
+  (near_lows, far_lows) = (cells_at<32>(lows, first), cells_at<more>(lows, first + 32))
+  (near_rises, far_rises) = (cells_at<32>(rises, first), cells_at<more>(rises, first + 32))
+  prove every step in 0..32 + more {
+    first + step < appetite.cells.size
+      and identical(cell_of(near_lows, far_lows, u32(step)), low_of(appetite.cells[first + step]))
+      and identical(
+        cell_of(near_rises, far_rises, u32(step)),
+        rise_of(appetite.cells[first + step]),
+      )
+  }
+
   for v in 0..vectors {
+    invariant every done in 0..v {
+      every k in 0..lanes {
+        rates.has_cell(done, k, appetite.cells, first + steps[done][k])
+      }
+    }
+
     at = copy steps[v]
-    for k in 0..lanes { rates.low[v][k] = cell_of(near_lows, far_lows, at[k]) }
-    for k in 0..lanes { rates.rise[v][k] = cell_of(near_rises, far_rises, at[k]) }
+    rates.low[v] = cells_of(near_lows, far_lows, at)
+    rates.rise[v] = cells_of(near_rises, far_rises, at)
   }
 }
 
 inline fn cells_at<n>(cells: [F32], first: Size) -> [F32; n] {
   require first + n <= cells.size
+  claim every k in 0..n { identical(result[k], cells[first + k]) }
 
   var part = [F32(0); n]
   for k in 0..n { part[k] = cells[first + k] }
   part
+}
+
+inline fn cells_of<more>(near: [F32; 32], far: [F32; more], steps: [u32; lanes]) -> [F32; lanes] {
+  claim every k in 0..lanes { identical(result[k], cell_of(near, far, steps[k])) }
+
+  var cells = [F32(0); lanes]
+  for k in 0..lanes { cells[k] = cell_of(near, far, steps[k]) }
+  cells
 }
 
 inline fn cell_of<more>(near: [F32; 32], far: [F32; more], step: u32) -> F32 {
@@ -119,14 +270,21 @@ inline fn cell_of<more>(near: [F32; 32], far: [F32; more], step: u32) -> F32 {
   if step >= 32 { warm } else { cold }
 }
 
-simd fn gather(edit rates: Rates, cells: [u32], steps: Row<u32>) {
+simd fn gather(edit rates: Rates, cells: [u32], first: Size, steps: Row<u32>) {
+  claim are_rates(rates, cells, first, steps)
+
   simd.enable_gathers()
+  window = cells[first..]
   for v in 0..vectors {
-    var found = [u32(0); lanes]
-    for k in 0..lanes { found[k] = cells[Int(steps[v][k])] }
-    for k in 0..lanes { rates.low[v][k] = F32(i32(found[k] & 0xffff)) }
-    for k in 0..lanes {
-      rates.rise[v][k] = F32(i32(found[k] >> 16)) - rates.low[v][k]
+    invariant every done in 0..v {
+      every k in 0..lanes { rates.has_cell(done, k, cells, first + steps[done][k]) }
     }
+
+    var found = [u32(0); lanes], low = [F32(0); lanes], rise = [F32(0); lanes]
+    for k in 0..lanes { found[k] = window[Int(steps[v][k])] }
+    for k in 0..lanes { low[k] = low_of(found[k]) }
+    for k in 0..lanes { rise[k] = rise_of(found[k]) }
+    rates.low[v] = low
+    rates.rise[v] = rise
   }
 }

@@ -23,20 +23,61 @@ pub inline fn clear(edit row: Row<F32>) {
   }
 }
 
-// Joins a row's items by halves, which keeps the work in vectors.
-pub inline fn fold<T: Plain>(row: Row<T>, join: fn(T, T) -> T) -> T {
-  var even = row[0], odd = row[1]
-  for v in 1..vectors / 2 {
-    for k in 0..lanes { even[k] = join(even[k], row[2 * v][k]) }
-    for k in 0..lanes { odd[k] = join(odd[k], row[2 * v + 1][k]) }
+// Picks one of a row's items, given a `pick` that returns the lesser or the greater of two. It goes
+// by halves, which keeps the work in vectors.
+pub inline fn fold<T: Plain + Equal>(row: Row<T>, pick: fn(T, T) -> T) -> T {
+  spec has_no_nan = every v in 0..vectors {
+    every k in 0..lanes { row[v][k] == row[v][k] }
   }
 
-  for k in 0..lanes { even[k] = join(even[k], odd[k]) }
-  for k in 0..lanes { odd[k] = join(even[k], even[k ^ 8]) }
-  for k in 0..lanes { even[k] = join(odd[k], odd[k ^ 4]) }
-  for k in 0..lanes { odd[k] = join(even[k], even[k ^ 2]) }
-  for k in 0..lanes { even[k] = join(odd[k], odd[k ^ 1]) }
-  even[0]
+  // No item would be picked over the result.
+  claim if has_no_nan {
+    every v in 0..vectors {
+      every k in 0..lanes { pick(result, row[v][k]) == result }
+    }
+  }
+
+  var even = row[0], odd = row[1]
+  for v in 1..vectors / 2 {
+    invariant if has_no_nan {
+      every done in 0..2 * v {
+        every k in 0..lanes {
+          if done % 2 == 0 {
+            pick(even[k], row[done][k]) == even[k]
+          } else {
+            pick(odd[k], row[done][k]) == odd[k]
+          }
+        }
+      }
+    }
+
+    for k in 0..lanes { even[k] = pick(even[k], row[2 * v][k]) }
+    for k in 0..lanes { odd[k] = pick(odd[k], row[2 * v + 1][k]) }
+  }
+
+  for k in 0..lanes { even[k] = pick(even[k], odd[k]) }
+  fold_vector(even, pick)
+}
+
+inline fn fold_vector<T: Plain + Equal>(vector: [T; lanes], pick: fn(T, T) -> T) -> T {
+  claim if every k in 0..lanes { vector[k] == vector[k] } {
+    every k in 0..lanes { pick(result, vector[k]) == result }
+  }
+
+  halved(halved(halved(halved(vector, 8, pick), 4, pick), 2, pick), 1, pick)[0]
+}
+
+inline fn halved<T: Plain + Equal>(
+  vector: [T; lanes],
+  gap: Size,
+  pick: fn(T, T) -> T,
+) -> [T; lanes] {
+  require gap < lanes
+  claim every k in 0..lanes { identical(result[k], pick(vector[k], vector[k ^ gap])) }
+
+  var picked = vector
+  for k in 0..lanes { picked[k] = pick(vector[k], vector[k ^ gap]) }
+  picked
 }
 
 pub fn years_in_part(part: Size, years: Size) -> Size {
