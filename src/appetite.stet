@@ -297,3 +297,13 @@ pub proof fn meal_is_bounded(appetite: Appetite, first: Size, grams: F32, warmth
     growth_is_within_leap(grams, rate, most, band.gain, appetite.leaps[first])
   }
 }
+
+pub proof fn bands_rise(appetite: Appetite, lighter: F32, heavier: F32) {
+  require lighter <= heavier
+  claim appetite.band_of(lighter) <= appetite.band_of(heavier)
+}
+
+pub proof fn leaps_are_in_range(appetite: Appetite, band: Size) {
+  require band < appetite.bands.size
+  claim band < appetite.leaps.size and 1.0 <= appetite.leaps[band] <= 4.0
+}

@@ -3,14 +3,28 @@
 // A pen's weights are close together, so for a few days they nearly always stay within one or two
 // bands of the appetite table. Those cases have loops of their own, and src/lanes.stet has the
 // rest.
-import ./appetite { Appetite, rate_unit }
+import ./appetite as tables { Appetite, Band, cells_per_band, rate_unit }
 import ./lanes as any_bands { Lanes }
-import ./rates { Spell }
+import ./pen { Grams }
+import ./plain { Fish }
+import ./rates { Rates, Spell }
 import ./rows { Row, lanes, vectors }
 import ./sea { Warmth }
 
+part proofs/batch
+
 // What's known of a row of weights without reading it. `band` is the lightest one's.
 pub data Range { lightest: F32, heaviest: F32, band: u32 }
+
+pub spec fn Range.has(self, grams: F32, appetite: Appetite) -> Bool {
+  1.0 <= grams and @lightest <= grams <= @heaviest and @band <= appetite.band_of(grams)
+}
+
+pub spec fn Range.has_all(self, grams: Row<F32>, appetite: Appetite) -> Bool {
+  every v in 0..vectors {
+    every k in 0..lanes { @has(grams[v][k], appetite) }
+  }
+}
 
 pub fn Range.new(grams: F32, appetite: Appetite) -> Range {
   Range { lightest: grams, heaviest: grams, band: u32(appetite.band_of(grams)) }
@@ -28,6 +42,8 @@ pub inline fn GrowingDays.of(self, number: Size) -> Row<u16> {
 }
 
 inline fn GrowingDays.make_ready(edit self, number: Size) {
+  claim every other: Size { @of(other) == (old self).of(other) }
+
   if @batches.is_empty() {
     @batches = List.filled(rows.batches_per_part, rows.filled(u16(0)))
   }
@@ -36,7 +52,67 @@ inline fn GrowingDays.make_ready(edit self, number: Size) {
 }
 
 // A pen's part in a spell. `mouths` has the number of fish to feed on each day.
-pub data Feeding { first_day: u16, mouths: [F32], harvest_grams: F32 }
+pub data Feeding { first_day: u16, mouths: [F32], harvest_grams: Grams }
+
+// What's stored of a pen's fish in a batch of years, on the morning of `day`.
+pub spec data Batch { grams: Row<F32>, growing_days: Row<u16>, eaten: Row<F32>, day: u16 }
+
+// The fish that one lane stands for.
+pub spec fn Batch.fish(self, harvest_grams: F32, v: Int, k: Int) -> Fish {
+  require 0 <= v < vectors, 0 <= k < lanes
+
+  Fish {
+    grams: @grams[v][k],
+    growing_days: if @grams[v][k] < harvest_grams { @day } else { @growing_days[v][k] },
+    eaten: @eaten[v][k],
+  }
+}
+
+// A plain run of one lane's year, through the first `days` of a spell.
+pub spec fn plain_run(
+  start: Batch,
+  spell: Spell,
+  appetite: Appetite,
+  feeding: Feeding,
+  v: Int,
+  k: Int,
+  days: Int,
+) -> Fish {
+  require 0 <= v < vectors,
+    0 <= k < lanes,
+    0 <= days <= spell.days,
+    feeding.mouths.size == spell.days
+
+  fish = start.fish(feeding.harvest_grams, v, k)
+  plain.after_days(fish, appetite, feeding.harvest_grams, feeding.mouths, spell.year(v, k), days)
+}
+
+// Whether every lane is where a plain run is after the first `days` of a spell, to the last bit.
+pub spec fn follows_plain(
+  now: Batch,
+  start: Batch,
+  spell: Spell,
+  appetite: Appetite,
+  feeding: Feeding,
+  days: Int,
+) -> Bool {
+  require 0 <= days <= spell.days, feeding.mouths.size == spell.days
+
+  every v in 0..vectors {
+    every k in 0..lanes {
+      identical(
+        now.fish(feeding.harvest_grams, v, k),
+        plain_run(start, spell, appetite, feeding, v, k, days),
+      )
+    }
+  }
+}
+
+pub spec fn are_amounts(eaten: Row<F32>) -> Bool {
+  every v in 0..vectors {
+    every k in 0..lanes { plain.is_amount(eaten[v][k]) }
+  }
+}
 
 // Grows the fish through a spell, and adds the pen's feed to `eaten`. `number` is the batch's in
 // its part.
@@ -51,15 +127,49 @@ pub inline fn grow(
   feeding: Feeding,
 ) {
   require feeding.mouths.size == spell.days
+  proved require feeding.first_day + spell.days <= u16.max_value()
+  proved require range.has_all(grams, appetite) and are_amounts(eaten)
+  proved require spell.is_for(appetite) and plain.are_counts(feeding.mouths)
+  spec start = Batch {
+    grams: old grams,
+    growing_days: (old growing_days).of(number),
+    eaten: old eaten,
+    day: feeding.first_day,
+  }
 
-  if range.lightest >= feeding.harvest_grams { return }
+  spec end_day = u16(feeding.first_day + feeding.mouths.size)
+
+  // Each lane ends where a plain run of its year does.
+  claim follows_plain(
+    Batch { grams, growing_days: growing_days.of(number), eaten, day: end_day },
+    start,
+    old spell,
+    appetite,
+    feeding,
+    feeding.mouths.size,
+  )
+
+  claim range.has_all(grams, appetite)
+  claim spell.is_for(appetite) and rates.have_same_sea(spell, old spell)
+  claim every other: Size {
+    other == number or growing_days.of(other) == (old growing_days).of(other)
+  }
+
+  if range.lightest >= feeding.harvest_grams {
+    proof grown_batch_stays(start, range, spell, appetite, feeding, end_day)
+    return
+  }
 
   band = Int(range.band)
 
   // No fish can weigh more than `last_morning` when it has its last meal of the spell.
   leap = appetite.leaps[band]
   var last_morning = range.heaviest
-  for _ in 1..rates.max_days { last_morning *= leap }
+  for days in 0..rates.max_days - 1 {
+    invariant identical(last_morning, reach(range.heaviest, leap, days))
+
+    last_morning *= leap
+  }
 
   has_one_band = is_out_of_reach(appetite, band + 1, last_morning, feeding.harvest_grams)
   may_stop = last_morning * leap >= feeding.harvest_grams or appetite.may_round_below_zero
@@ -68,19 +178,15 @@ pub inline fn grow(
     if not has_one_band { spell.look_up(appetite, band + 1) }
 
     if may_stop { growing_days.make_ready(number) }
+    proof choice_suits(start, range, spell, appetite, feeding, Loop {
+      band,
+      has_two_bands: not has_one_band,
+      may_stop,
+    })
+
     as_constant(may_stop, stops => as_constant(not has_one_band, has_two_bands => {
-      grow_in(
-        edit grams,
-        edit growing_days,
-        number,
-        edit eaten,
-        spell,
-        appetite,
-        feeding,
-        band,
-        has_two_bands,
-        stops,
-      )
+      choice = Loop { band, has_two_bands, may_stop: stops }
+      grow_in(edit grams, edit growing_days, number, edit eaten, spell, appetite, feeding, choice)
     }))
   } else {
     growing_days.make_ready(number)
@@ -94,6 +200,9 @@ pub inline fn grow(
     )
   }
 
+  spec end = Batch { grams, growing_days: growing_days.of(number), eaten, day: end_day }
+  proof lookups_change_no_run(end, start, spell, old spell, appetite, feeding)
+  proof no_lane_falls_back(end, start, range, spell, appetite, feeding)
   range = range_of(grams, band, appetite)
 }
 
@@ -114,12 +223,22 @@ inline fn is_out_of_reach(
     or harvest_grams <= appetite.bands[band].from
 }
 
-// Every lane has to have reached `first_band`.
+spec fn have_reached(grams: Row<F32>, band: Int, appetite: Appetite) -> Bool {
+  every v in 0..vectors {
+    every k in 0..lanes { 1.0 <= grams[v][k] and band <= appetite.band_of(grams[v][k]) }
+  }
+}
+
 inline fn range_of(grams: Row<F32>, first_band: Size, appetite: Appetite) -> Range {
+  proved require have_reached(grams, first_band, appetite)
+  claim result.has_all(grams, appetite)
+
   lightest = rows.fold(grams, (a, b) => pick(a < b, a, b))
   heaviest = rows.fold(grams, (a, b) => pick(a > b, a, b))
   var band = first_band
   while band + 1 < appetite.bands.size {
+    invariant have_reached(grams, band, appetite)
+
     if lightest < appetite.bands[band + 1].from { break }
     band += 1
   }
@@ -129,6 +248,8 @@ inline fn range_of(grams: Row<F32>, first_band: Size, appetite: Appetite) -> Ran
 
 // The fish have to stay in `band`, or with `has_two_bands` in that and the next. Without
 // `may_stop`, none may reach its harvest weight, and no meal may round to below zero.
+data Loop { band: Size, has_two_bands: Bool, may_stop: Bool }
+
 inline fn grow_in(
   edit grams: Row<F32>,
   edit growing_days: GrowingDays,
@@ -137,48 +258,206 @@ inline fn grow_in(
   spell: Spell,
   appetite: Appetite,
   feeding: Feeding,
-  band: Size,
-  has_two_bands: Bool,
-  may_stop: Bool,
+  choice: Loop,
 ) {
-  next_band = band + Int(has_two_bands)
-  (lower, upper) = (copy appetite.bands[band], copy appetite.bands[next_band])
-  harvest_grams = feeding.harvest_grams
+  proved require feeding.mouths.size == spell.days
+    and feeding.first_day + spell.days <= u16.max_value()
+  proved require spell.is_for(appetite) and plain.are_counts(feeding.mouths)
+  proved require spell.has_looked_up(choice.band)
+    and spell.has_looked_up(choice.band + Int(choice.has_two_bands))
+  spec start = Batch {
+    grams: old grams,
+    growing_days: (old growing_days).of(number),
+    eaten: old eaten,
+    day: feeding.first_day,
+  }
+
+  proved require suits_batch(start, spell, appetite, feeding, choice)
+  claim follows_plain(
+    Batch {
+      grams,
+      growing_days: growing_days.of(number),
+      eaten,
+      day: u16(feeding.first_day + spell.days),
+    },
+    start,
+    spell,
+    appetite,
+    feeding,
+    spell.days,
+  )
+
+  claim every other: Size {
+    other == number or growing_days.of(other) == (old growing_days).of(other)
+  }
+
+  next_band = choice.band + Int(choice.has_two_bands)
+  (lower, upper) = (copy appetite.bands[choice.band], copy appetite.bands[next_band])
   for day, mouths in feeding.mouths {
-    if may_stop {
-      edit counts = growing_days.batches[number]
-      days = feeding.first_day + u16(day) + 1
-      for v in 0..vectors {
-        for k in 0..lanes {
-          counts[v][k] = pick(grams[v][k] < harvest_grams, days, counts[v][k])
-        }
+    invariant follows_plain(
+      Batch {
+        grams,
+        growing_days: growing_days.of(number),
+        eaten,
+        day: u16(feeding.first_day + day),
+      },
+      start,
+      spell,
+      appetite,
+      feeding,
+      day,
+    )
+
+    invariant every other: Size {
+      other == number or growing_days.of(other) == (old growing_days).of(other)
+    }
+
+    spec morning = Batch {
+      grams,
+      growing_days: growing_days.of(number),
+      eaten,
+      day: u16(feeding.first_day + day),
+    }
+
+    if choice.may_stop {
+      count_day(
+        edit growing_days.batches[number],
+        grams,
+        feeding.harvest_grams,
+        feeding.first_day + u16(day) + 1,
+      )
+    }
+
+    if mouths != 0.0 {
+      meal = Meal { lower, upper, mouths, harvest_grams: feeding.harvest_grams, choice }
+      feed(
+        edit grams,
+        edit eaten,
+        meal,
+        spell.rates_of(choice.band, day),
+        spell.rates_of(next_band, day),
+      )
+    }
+
+    spec next = Batch {
+      grams,
+      growing_days: growing_days.of(number),
+      eaten,
+      day: u16(feeding.first_day + day + 1),
+    }
+
+    proof day_follows_plain(next, morning, start, spell, appetite, feeding, choice, day)
+  }
+}
+
+spec fn is_counted(
+  counts: Row<u16>,
+  before: Row<u16>,
+  grams: Row<F32>,
+  harvest_grams: F32,
+  days: u16,
+) -> Bool {
+  every v in 0..vectors {
+    every k in 0..lanes {
+      counts[v][k] == if grams[v][k] < harvest_grams { days } else { before[v][k] }
+    }
+  }
+}
+
+inline fn count_day(edit counts: Row<u16>, grams: Row<F32>, harvest_grams: F32, days: u16) {
+  claim is_counted(counts, old counts, grams, harvest_grams, days)
+
+  for v in 0..vectors {
+    for k in 0..lanes {
+      counts[v][k] = pick(grams[v][k] < harvest_grams, days, counts[v][k])
+    }
+  }
+}
+
+// What the lanes have in common on a day when they're fed.
+data Meal { lower: Band, upper: Band, mouths: F32, harvest_grams: F32, choice: Loop }
+
+// Returns one lane's weight and feed after the meal.
+inline fn Meal.feed_lane(
+  self,
+  weight: F32,
+  eaten: F32,
+  lower_rates: Rates,
+  upper_rates: Rates,
+  v: Size,
+  k: Size,
+) -> (F32, F32) {
+  require v < vectors, k < lanes
+
+  is_upper = @choice.has_two_bands & (weight >= @upper.from)
+  from = pick(is_upper, @upper.from, @lower.from)
+  per_gram = pick(is_upper, @upper.per_gram, @lower.per_gram)
+  gain = pick<F32>(is_upper, @upper.gain, @lower.gain)
+  low = pick(is_upper, upper_rates.low[v][k], lower_rates.low[v][k])
+  rise = pick(is_upper, upper_rates.rise[v][k], lower_rates.rise[v][k])
+  rate = low + rise * ((weight - from) * per_gram)
+  eats = (not @choice.may_stop) | ((weight < @harvest_grams) & (rate > 0.0))
+  meal = pick(eats, weight * rate_unit * rate, 0.0)
+  (weight + meal * gain, eaten + meal * @mouths)
+}
+
+spec fn is_fed(
+  grams: Row<F32>,
+  eaten: Row<F32>,
+  old_grams: Row<F32>,
+  old_eaten: Row<F32>,
+  meal: Meal,
+  lower_rates: Rates,
+  upper_rates: Rates,
+) -> Bool {
+  every v in 0..vectors {
+    every k in 0..lanes {
+      identical(
+        (grams[v][k], eaten[v][k]),
+        meal.feed_lane(old_grams[v][k], old_eaten[v][k], lower_rates, upper_rates, v, k),
+      )
+    }
+  }
+}
+
+inline fn feed(
+  edit grams: Row<F32>,
+  edit eaten: Row<F32>,
+  meal: Meal,
+  lower_rates: Rates,
+  upper_rates: Rates,
+) {
+  claim is_fed(grams, eaten, old grams, old eaten, meal, lower_rates, upper_rates)
+
+  for v in 0..vectors {
+    invariant every done in 0..v {
+      every k in 0..lanes {
+        identical(
+          (grams[done][k], eaten[done][k]),
+          meal.feed_lane(
+            (old grams)[done][k],
+            (old eaten)[done][k],
+            lower_rates,
+            upper_rates,
+            done,
+            k,
+          ),
+        )
       }
     }
 
-    if mouths == 0.0 { continue }
-
-    lower_rates = spell.rates_of(band, day)
-    upper_rates = spell.rates_of(next_band, day)
-    for v in 0..vectors {
-      var weights = grams[v], feed = eaten[v]
-      for k in 0..lanes {
-        weight = weights[k]
-        is_upper = has_two_bands & (weight >= upper.from)
-        from = pick(is_upper, upper.from, lower.from)
-        per_gram = pick(is_upper, upper.per_gram, lower.per_gram)
-        gain = pick<F32>(is_upper, upper.gain, lower.gain)
-        low = pick(is_upper, upper_rates.low[v][k], lower_rates.low[v][k])
-        rise = pick(is_upper, upper_rates.rise[v][k], lower_rates.rise[v][k])
-        rate = low + rise * ((weight - from) * per_gram)
-        is_fed = (not may_stop) | ((weight < harvest_grams) & (rate > 0.0))
-        meal = pick(is_fed, weight * rate_unit * rate, 0.0)
-        feed[k] += meal * mouths
-        weights[k] = weight + meal * gain
-      }
-
-      grams[v] = weights
-      eaten[v] = feed
+    invariant every left in v..vectors {
+      identical(grams[left], (old grams)[left]) and identical(eaten[left], (old eaten)[left])
     }
+
+    var weights = grams[v], totals = eaten[v]
+    for k in 0..lanes {
+      (weights[k], totals[k]) =
+        meal.feed_lane(weights[k], totals[k], lower_rates, upper_rates, v, k)
+    }
+
+    grams[v] = weights
+    eaten[v] = totals
   }
 }
 
@@ -195,31 +474,145 @@ simd fn grow_in_any_bands(
   appetite: Appetite,
   feeding: Feeding,
 ) {
-  var sea = [[Warmth(0); any_bands.width]; rates.max_days]
-  for first in 0..vectors by 2 {
-    for day in 0..spell.days {
-      sea[day] = joined(spell.warmth(day, first), spell.warmth(day, first + 1))
-    }
+  proved require feeding.mouths.size == spell.days
+    and feeding.first_day + spell.days <= u16.max_value()
+  spec start = Batch {
+    grams: old grams,
+    growing_days: old growing_days,
+    eaten: old eaten,
+    day: feeding.first_day,
+  }
 
-    var both = Lanes {
-      grams: joined(grams[first], grams[first + 1]),
-      eaten: joined(eaten[first], eaten[first + 1]),
-    }
+  spec end_day = u16(feeding.first_day + spell.days)
+  claim follows_plain(
+    Batch { grams, growing_days, eaten, day: end_day },
+    start,
+    spell,
+    appetite,
+    feeding,
+    spell.days,
+  )
 
-    both.grow(appetite, feeding.harvest_grams, feeding.mouths, sea[..spell.days])
-    for half in 0..2 {
-      (v, at) = (first + half, half * lanes)
-      for k in 0..lanes { grams[v][k] = both.grams[at + k] }
-      for k in 0..lanes { eaten[v][k] = both.eaten[at + k] }
-      for k in 0..lanes {
-        days = both.growing_days[at + k]
-        growing_days[v][k] = pick(days > 0, u16(u32(feeding.first_day) + days), growing_days[v][k])
+  for pair in 0..vectors / 2 {
+    invariant every v in 0..2 * pair {
+      every k in 0..lanes {
+        identical(
+          Batch { grams, growing_days, eaten, day: end_day }.fish(feeding.harvest_grams, v, k),
+          plain_run(start, spell, appetite, feeding, v, k, spell.days),
+        )
       }
     }
+
+    invariant every v in 2 * pair..vectors {
+      identical(grams[v], start.grams[v])
+        and identical(eaten[v], start.eaten[v])
+        and growing_days[v] == start.growing_days[v]
+    }
+
+    first = 2 * pair
+    var both = lanes_of(grams, growing_days, eaten, feeding, first)
+    sea = sea_of(spell, first)
+    spec before = both
+    both.grow(appetite, feeding.harvest_grams, feeding.mouths, sea[..spell.days])
+    prove every lane in 0..any_bands.width {
+      identical(
+        both.fish(lane),
+        plain_run(start, spell, appetite, feeding, first + lane / lanes, lane % lanes, spell.days),
+      ) and (not (both.grams[lane] < feeding.harvest_grams) or both.growing_days[lane] == end_day)
+    } by {
+      spec year = spell.year(first + lane / lanes, lane % lanes)
+      prove any_bands.year(sea[..spell.days], lane) == year
+      prove identical(
+        before.fish(lane),
+        start.fish(feeding.harvest_grams, first + lane / lanes, lane % lanes),
+      )
+      plain.counts_every_morning(
+        before.fish(lane),
+        appetite,
+        feeding.harvest_grams,
+        feeding.mouths,
+        year,
+        spell.days,
+      )
+    }
+
+    store(edit grams[first], edit growing_days[first], edit eaten[first], both, 0)
+    store(edit grams[first + 1], edit growing_days[first + 1], edit eaten[first + 1], both, lanes)
   }
 }
 
+// Returns the fish of two vectors, from `first` on.
+inline fn lanes_of(
+  grams: Row<F32>,
+  growing_days: Row<u16>,
+  eaten: Row<F32>,
+  feeding: Feeding,
+  first: Size,
+) -> Lanes {
+  require first + 1 < vectors
+  spec stored = Batch { grams, growing_days, eaten, day: feeding.first_day }
+  claim every lane in 0..any_bands.width {
+    identical(
+      result.fish(lane),
+      stored.fish(feeding.harvest_grams, first + lane / lanes, lane % lanes),
+    )
+  }
+
+  var both = Lanes {
+    grams: joined(grams[first], grams[first + 1]),
+    eaten: joined(eaten[first], eaten[first + 1]),
+  }
+
+  counts = joined(growing_days[first], growing_days[first + 1])
+  for k in 0..any_bands.width {
+    both.growing_days[k] = pick(both.grams[k] < feeding.harvest_grams, feeding.first_day, counts[k])
+  }
+
+  both
+}
+
+inline fn sea_of(spell: Spell, first: Size) -> [[Warmth; any_bands.width]; rates.max_days] {
+  require first + 1 < vectors
+  claim every day in 0..spell.days {
+    every lane in 0..any_bands.width {
+      result[day][lane] == spell.warmth_in(day, first + lane / lanes, lane % lanes)
+    }
+  }
+
+  var sea = [[Warmth(0); any_bands.width]; rates.max_days]
+  for day in 0..spell.days {
+    sea[day] = joined(spell.warmth(day, first), spell.warmth(day, first + 1))
+  }
+
+  sea
+}
+
+// Copies a vector's worth of fish, from lane `at` on.
+inline fn store(
+  edit grams: [F32; lanes],
+  edit growing_days: [u16; lanes],
+  edit eaten: [F32; lanes],
+  both: Lanes,
+  at: Size,
+) {
+  require at <= lanes
+  claim every k in 0..lanes {
+    identical(
+      Fish { grams: grams[k], growing_days: growing_days[k], eaten: eaten[k] },
+      both.fish(at + k),
+    )
+  }
+
+  for k in 0..lanes { grams[k] = both.grams[at + k] }
+  for k in 0..lanes { eaten[k] = both.eaten[at + k] }
+  for k in 0..lanes { growing_days[k] = u16(both.growing_days[at + k]) }
+}
+
 inline fn joined<T: Plain>(first: [T; lanes], second: [T; lanes]) -> [T; any_bands.width] {
+  claim every k in 0..any_bands.width {
+    identical(result[k], if k < lanes { first[k] } else { second[k - lanes] })
+  }
+
   var both = [first[0]; any_bands.width]
   for k in 0..lanes { both[k] = first[k] }
   for k in 0..lanes { both[lanes + k] = second[k] }

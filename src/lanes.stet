@@ -69,7 +69,7 @@ pub simd fn Lanes.grow(
   self = lanes
 }
 
-spec fn year(sea: [[Warmth; width]], lane: Int) -> [Warmth] {
+pub spec fn year(sea: [[Warmth; width]], lane: Int) -> [Warmth] {
   require 0 <= lane < width
 
   sea.map(day => day[lane])

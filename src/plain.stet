@@ -81,3 +81,69 @@ pub fn after_day(
   gain = appetite.bands[appetite.band_of(fish.grams)].gain
   Fish { grams: fish.grams + meal * gain, growing_days, eaten: fish.eaten + meal * mouths }
 }
+
+// The most fish that a pen can have.
+pub const most_mouths: F32 = 1e9
+
+pub spec fn are_counts(mouths: [F32]) -> Bool {
+  every count in mouths { 0.0 <= count <= most_mouths }
+}
+
+// It isn't negative, -0 or NaN, so adding an empty meal leaves it as it is.
+pub spec fn is_amount(grams: F32) -> Bool { grams > 0.0 or identical(grams, 0.0) }
+
+pub spec fn Fish.is_sound(self) -> Bool { @grams >= 1.0 and is_amount(@eaten) }
+
+pub proof fn stays_sound(
+  start: Fish,
+  appetite: Appetite,
+  harvest_grams: F32,
+  mouths: [F32],
+  sea: [Warmth],
+  days: Int,
+) {
+  require 0 <= days <= sea.size, sea.size == mouths.size, start.growing_days + days <= max_days
+  require start.is_sound(), are_counts(mouths)
+  claim after_days(start, appetite, harvest_grams, mouths, sea, days).is_sound()
+
+  if days > 0 {
+    stays_sound(start, appetite, harvest_grams, mouths, sea, days - 1)
+  }
+}
+
+// Fish that have their harvest weight are never fed again.
+pub proof fn grown_fish_fast(
+  start: Fish,
+  appetite: Appetite,
+  harvest_grams: F32,
+  mouths: [F32],
+  sea: [Warmth],
+  days: Int,
+) {
+  require 0 <= days <= sea.size, sea.size == mouths.size, start.growing_days + days <= max_days
+  require start.grams >= harvest_grams
+  claim identical(after_days(start, appetite, harvest_grams, mouths, sea, days), start)
+
+  if days > 0 {
+    grown_fish_fast(start, appetite, harvest_grams, mouths, sea, days - 1)
+  }
+}
+
+// Every morning is a day of growth until the fish have their harvest weight.
+pub proof fn counts_every_morning(
+  start: Fish,
+  appetite: Appetite,
+  harvest_grams: F32,
+  mouths: [F32],
+  sea: [Warmth],
+  days: Int,
+) {
+  require 0 <= days <= sea.size, sea.size == mouths.size, start.growing_days + days <= max_days
+
+  spec end = after_days(start, appetite, harvest_grams, mouths, sea, days)
+  claim if end.grams < harvest_grams { end.growing_days == start.growing_days + days }
+
+  if days > 0 {
+    counts_every_morning(start, appetite, harvest_grams, mouths, sea, days - 1)
+  }
+}

@@ -51,6 +51,13 @@ pub spec fn Spell.warmth_in(self, day: Int, v: Int, k: Int) -> Warmth {
   Warmth(@steps[day][v][k] + @windows[day].first)
 }
 
+pub spec fn Spell.year(self, v: Int, k: Int) -> [Warmth] {
+  require 0 <= v < vectors, 0 <= k < lanes
+  claim result.size == @days and every day in 0..@days { result[day] == @warmth_in(day, v, k) }
+
+  range_list(0, @days).map(day => @warmth_in(day, v, k))
+}
+
 pub spec fn Spell.has_looked_up(self, band: Int) -> Bool {
   band >= 0 and @bands[band % slots] == band
 }
