@@ -58,6 +58,9 @@ pub fn Outlook.new(climate: Climate, dates: [Date], seed: Int) -> Outlook {
 
 // Returns the possible year with this number, on the first morning.
 pub fn Outlook.year(self, number: Size) -> Year {
+  claim never panics
+  claim terminates
+
   var rng = random.stream(@seed, number + 1)
   Year {
     key: key_of(u32.wrap(rng.next())),
@@ -65,10 +68,31 @@ pub fn Outlook.year(self, number: Size) -> Year {
   }
 }
 
+// What a year that starts as `first` has become by the morning of `day`.
+pub spec fn Outlook.year_on(self, first: Year, day: Int) -> Year {
+  if day <= 0 { return first }
+  year = @year_on(first, day - 1)
+  today = @days.get(day - 1) else return year
+  Year { ..year, anomaly: @persistence * year.anomaly + @drift * noise(year.key ^ today.key) }
+}
+
+// That year's temperature on a day. It's 0 beyond the outlook, where the code would panic.
+pub spec fn Outlook.warmth_on(self, first: Year, day: Int) -> Warmth {
+  opaque
+
+  if @days.get(day) is some(today) { today.warmth(@year_on(first, day).anomaly) } else { 0 }
+}
+
 // Returns the temperature of each day of one possible year. This is the plain version of `Years`.
 pub fn Outlook.temperatures(self, number: Size) -> List<Warmth> {
+  claim every day, warmth in result { warmth == @warmth_on(@year(number), day) }
+
   var year = @year(number), temperatures = List<Warmth>()
-  for day in @days {
+  spec first = year
+  for at, day in @days {
+    invariant identical(year, @year_on(first, at)) and temperatures.size == at
+    invariant every done, warmth in temperatures { warmth == @warmth_on(first, done) }
+
     temperatures.push(day.warmth(year.anomaly))
     year.anomaly = @persistence * year.anomaly + @drift * noise(year.key ^ day.key)
   }
@@ -79,9 +103,23 @@ pub fn Outlook.temperatures(self, number: Size) -> List<Warmth> {
 // A possible year for each SIMD lane, on some morning.
 pub type Years { keys: Row<u32>, anomalies: Row<F32> }
 
+pub spec fn Years.lane(self, v: Int, k: Int) -> Year {
+  require 0 <= v < vectors, 0 <= k < lanes
+
+  Year { key: @keys[v][k], anomaly: @anomalies[v][k] }
+}
+
 pub fn Outlook.years(self, numbers: [Size; width]) -> Years {
+  claim every at, number in numbers {
+    identical(result.lane(at / lanes, at % lanes), @year(number))
+  }
+
   var years = Years { keys: rows.filled(u32(0)), anomalies: rows.filled(F32(0)) }
   for at, number in numbers {
+    invariant every done in 0..at {
+      identical(years.lane(done / lanes, done % lanes), @year(numbers[done]))
+    }
+
     year = @year(number)
     years.keys[at / lanes][at % lanes] = year.key
     years.anomalies[at / lanes][at % lanes] = year.anomaly
@@ -92,10 +130,33 @@ pub fn Outlook.years(self, numbers: [Size; width]) -> Years {
 
 // Returns each lane's temperature on the day, and moves on to the next morning.
 pub inline fn Years.next(edit self, outlook: Outlook, day_number: Size) -> Row<Warmth> {
+  // Each lane has the temperatures of its plain year.
+  claim every v in 0..vectors {
+    every k in 0..lanes {
+      every first: Year {
+        if identical((old self).lane(v, k), outlook.year_on(first, day_number)) {
+          identical(@lane(v, k), outlook.year_on(first, day_number + 1))
+            and result[v][k] == outlook.warmth_on(first, day_number)
+        }
+      }
+    }
+  }
+
   day = copy outlook.days[day_number]
   (persistence, drift) = (outlook.persistence, outlook.drift)
   var row = rows.filled(Warmth(0))
   for v in 0..vectors {
+    invariant every left in v..vectors { identical(@anomalies[left], (old @anomalies)[left]) }
+    invariant every done in 0..v {
+      every k in 0..lanes {
+        row[done][k] == day.warmth((old @anomalies)[done][k])
+          and identical(
+            @anomalies[done][k],
+            persistence * (old @anomalies)[done][k] + drift * noise(@keys[done][k] ^ day.key),
+          )
+      }
+    }
+
     keys = copy @keys[v]
     var anomalies = @anomalies[v], warmth = [Warmth(0); lanes]
     for k in 0..lanes { warmth[k] = day.warmth(anomalies[k]) }
