@@ -9,6 +9,7 @@ import ./lists
 import ./pen { Pen }
 import ./rows { width }
 import ./sea { Outlook }
+import ./setting { Setting }
 import ./stock { Stocks }
 import ./tally { Tally }
 
@@ -42,7 +43,7 @@ pub fn Forecast.new(farm: Farm, outlook: Outlook, periods: [Period], years: Size
     end_days: farm.pens.map(
       pen => pen.tallies(days).find_where(tally => tally.alive == 0) else days
     ),
-    growth: Growth.new(farm, outlook, years, days),
+    growth: Growth.new(Setting.new(farm, outlook, years, days)),
     ordered_stocks: last_order.map(_ => Stocks.new(farm.silos, years)),
     last_order_day: last_order?.first_day else 0,
   }
@@ -50,51 +51,41 @@ pub fn Forecast.new(farm: Farm, outlook: Outlook, periods: [Period], years: Size
 
 // Settles the next period's pellets, grows the fish, and replaces `demand` with what they eat.
 // `spared` is the number of years in which a silo may run empty at the accepted risk.
-pub fn Forecast.run_period(
-  edit self,
-  farm: Farm,
-  outlook: Outlook,
-  period: Period,
-  spared: Size,
-  edit demand: Demand,
-) {
+pub fn Forecast.run_period(edit self, period: Period, spared: Size, edit demand: Demand) {
   require period.first_day == @growth.day
 
+  silos = copy @growth.setting.farm.silos
+
   // The least that each pen's fish may weigh, unless it has stopped eating.
-  weights = List.filled_by(farm.pens.size, at => {
+  weights = List.filled_by(@pellets.size, at => {
     lightest = @growth.lightest[at]
-    is_eating = lightest < farm.pens[at].harvest_grams and period.first_day < @end_days[at]
+    is_eating =
+      lightest < @growth.setting.farm.pens[at].harvest_grams and period.first_day < @end_days[at]
     if is_eating { some(lightest) } else { none }
   })
 
   var pellets = copy @pellets
   for at, weight in weights {
     if weight is some(lightest) {
-      pellets[at] = next_pellet(farm.silos, pellets[at], lightest, period)
+      pellets[at] = next_pellet(silos, pellets[at], lightest, period)
     }
   }
 
   // Fish eat the same whatever their pellet, so they can grow before it's settled.
-  contested = if period.call is :ordered(_) {
-    contested_pens(farm.silos, pellets, weights)
-  } else {
-    []
-  }
+  contested = if period.call is :ordered(_) { contested_pens(silos, pellets, weights) } else { [] }
 
-  @growth.grow_ahead(edit @ahead, contested, period.end_day, farm, outlook)
+  @growth.grow_ahead(edit @ahead, contested, period.end_day)
   if not contested.is_empty() and @ordered_stocks is some(stocks) {
-    move_up_from_stock(edit pellets, farm.silos, weights, (silo, proposed) => {
+    move_up_from_stock(edit pellets, silos, weights, (silo, proposed) => {
       lasts(stocks, silo, @ahead, proposed, spared)
     })
   }
 
-  eaters = List.filled_by(farm.silos.size, silo => eaters_of(silo, pellets, weights))
+  eaters = List.filled_by(silos.size, silo => eaters_of(silo, pellets, weights))
   demand.refill(eaters, (edit parts) => {
     @growth.grow_until(
       period.end_day,
       @ahead,
-      farm,
-      outlook,
       edit parts,
       (edit part, number, eaten) => part.add_batch(number, eaten, eaters),
     )
@@ -109,7 +100,7 @@ pub fn Forecast.run_period(
   @pellets = pellets
   if period.first_day >= @last_order_day { (@ordered_stocks, @ahead) = (none, Ahead.new()) }
   if edit @ordered_stocks is some(stocks) {
-    load = if period.call is :ordered(kg) { kg } else { List.filled(farm.silos.size, Kg(0)) }
+    load = if period.call is :ordered(kg) { kg } else { List.filled(silos.size, Kg(0)) }
     _ = stocks.run_period(load, demand)
   }
 }

@@ -2,21 +2,19 @@
 import masks
 import parallel
 import ./batch { Feeding, GrowingDays, Range }
-import ./farm { Farm }
 import ./lists
 import ./quantile
 import ./rates { Spell }
 import ./rows { Row, batches_per_part, lanes, vectors, width, years_per_part }
 import ./sea { Outlook, Years }
+import ./setting { Setting }
 
 pub type Growth {
-  pub readonly years: Size,
+  pub readonly setting: Setting,
   // The fish are as they are on this day's morning.
   pub readonly day: Size = 0,
   // Each pen's least weight in any year.
   pub readonly lightest: List<F32>,
-  // The number of fish to feed, for each pen and day.
-  mouths: List<List<F32>>,
   parts: List<Part>,
 }
 
@@ -31,18 +29,14 @@ data Part {
   growing_days: List<GrowingDays>,
 }
 
-pub fn Growth.new(farm: Farm, outlook: Outlook, years: Size, days: Size) -> Growth {
-  require years > 0, days <= u16.max_value()
-
-  Growth {
-    years,
-    lightest: farm.pens.map(pen => F32(pen.grams)),
-    mouths: farm.pens.map(pen => pen.mouths(days)),
-    parts: parallel.filled_by(rows.parts_in(years), part => Part.new(farm, outlook, part, years)),
-  }
+pub fn Growth.new(take setting: Setting) -> Growth {
+  lightest = setting.farm.pens.map(pen => F32(pen.grams))
+  parts = parallel.filled_by(rows.parts_in(setting.years), part => Part.new(setting, part))
+  Growth { setting, lightest, parts }
 }
 
-fn Part.new(farm: Farm, outlook: Outlook, part: Size, years: Size) -> Part {
+fn Part.new(setting: Setting, part: Size) -> Part {
+  Setting { farm, outlook, years, .. } = setting
   batches = rows.years_in_part(part, years).ceil_div(width)
   Part {
     seas: List.filled_by(
@@ -74,20 +68,13 @@ pub inline fn Ahead.eaten_in(self, batch: Size) -> [Row<F32>] {
 
 // Grows just these pens until the morning of `end_day`. The next `grow_until` has to be given the
 // same day and `ahead`, whose memory is reused.
-pub fn Growth.grow_ahead(
-  edit self,
-  edit ahead: Ahead,
-  pens: [Size],
-  end_day: Size,
-  farm: Farm,
-  outlook: Outlook,
-) {
+pub fn Growth.grow_ahead(edit self, edit ahead: Ahead, pens: [Size], end_day: Size) {
   ahead.pens = copy pens
   if pens.is_empty() { return }
 
   ahead.parts.grow_to(@parts.size, [])
-  stretch = Stretch { first_day: @day, end_day, order: @in_order(pens, farm), moves_sea: false }
-  @grow(stretch, farm, outlook, edit ahead.parts, (edit kept, batch, edit eaten) => {
+  stretch = Stretch { first_day: @day, end_day, order: @in_order(pens), moves_sea: false }
+  @grow(stretch, edit ahead.parts, (edit kept, batch, edit eaten) => {
     if batch % batches_per_part == 0 {
       kept.clear()
       kept.reserve(batches_per_part * pens.size)
@@ -103,19 +90,17 @@ pub inline fn Growth.grow_until<T: Any>(
   edit self,
   end_day: Size,
   ahead: Ahead,
-  farm: Farm,
-  outlook: Outlook,
   edit outputs: [T],
   add: pure fn(edit T, Size, [Row<F32>]),
 ) {
-  others = lists.positions_where(farm.pens.size, pen => not ahead.pens.has(pen))
-  stretch = Stretch { first_day: @day, end_day, order: @in_order(others, farm), moves_sea: true }
+  others = lists.positions_where(@lightest.size, pen => not ahead.pens.has(pen))
+  stretch = Stretch { first_day: @day, end_day, order: @in_order(others), moves_sea: true }
   @day = end_day
 
   // Once every fish has its harvest weight, nothing is eaten, and the sea no longer matters.
   if stretch.order.is_empty() and ahead.pens.is_empty() { return }
 
-  @grow(stretch, farm, outlook, edit outputs, (edit own, batch, edit eaten) => {
+  @grow(stretch, edit outputs, (edit own, batch, edit eaten) => {
     for at, pen in ahead.pens { eaten[pen] = ahead.eaten_in(batch)[at] }
     add(edit own, batch % batches_per_part, eaten)
   })
@@ -126,20 +111,20 @@ pub inline fn Growth.grow_until<T: Any>(
 data Stretch { first_day: Size, end_day: Size, order: List<Size>, moves_sea: Bool }
 
 // Returns those of the pens that are still growing in some year, from the lightest up.
-fn Growth.in_order(self, pens: [Size], farm: Farm) -> List<Size> {
-  pens.filter(pen => @lightest[pen] < farm.pens[pen].harvest_grams).sorted_by(pen => @lightest[pen])
+fn Growth.in_order(self, pens: [Size]) -> List<Size> {
+  pens
+    .filter(pen => @lightest[pen] < @setting.farm.pens[pen].harvest_grams)
+    .sorted_by(pen => @lightest[pen])
 }
 
 inline fn Growth.grow<T: Any>(
   edit self,
   stretch: Stretch,
-  farm: Farm,
-  outlook: Outlook,
   edit outputs: [T],
   add: pure fn(edit T, Size, edit [Row<F32>]),
 ) {
-  pens = farm.pens.size
-  mouths = @mouths
+  setting = @setting
+  pens = setting.farm.pens.size
   edit parts = @parts[..]
   count = parts.size
   var lightest = List.filled(count * pens, F32.infinity())
@@ -147,9 +132,7 @@ inline fn Growth.grow<T: Any>(
     edit own = outputs[part]
     parts[part].grow(
       edit lightest.chunk(part, pens),
-      farm,
-      outlook,
-      mouths,
+      setting,
       stretch,
       (number, edit eaten) => add(edit own, part * batches_per_part + number, edit eaten),
     )
@@ -165,12 +148,11 @@ inline fn Growth.grow<T: Any>(
 simd fn Part.grow(
   edit self,
   edit lightest: [F32],
-  farm: Farm,
-  outlook: Outlook,
-  mouths: [List<F32>],
+  setting: Setting,
   stretch: Stretch,
   add: fn(Size, edit [Row<F32>]),
 ) {
+  Setting { farm, outlook, mouths, .. } = setting
   pens = farm.pens.size
   first_seas = if stretch.moves_sea { none } else { some(copy @seas) }
   var spell = Spell.new(), eaten = List.filled(pens, rows.filled(F32(0)))
@@ -238,7 +220,7 @@ inline fn start_spell(
 
 // Returns a pen's weight in one year, and the mornings on which it was below its harvest weight.
 pub fn Growth.fish(self, pen: Size, harvest_grams: F32, year: Size) -> (F32, Size) {
-  require year < @years
+  require year < @setting.years
 
   part = @parts[year / years_per_part]
   (number, v, k) = (year % years_per_part / width, year % width / lanes, year % lanes)
@@ -260,12 +242,12 @@ pub simd fn Growth.fish_at_ranks(
   most_days: Size,
   ranks: [Size],
 ) -> List<(F32, Size)> {
-  require most_days <= @day, ranks.all(rank => rank < @years)
+  require most_days <= @day, ranks.all(rank => rank < @setting.years)
 
   var counts = List.filled(most_days + 1, Size(0))
-  for batch in 0..@years.ceil_div(width) {
+  for batch in 0..@setting.years.ceil_div(width) {
     days = @days_in(batch, pen, harvest_grams, most_days)
-    for count in days[..min(@years - batch * width, width)] { counts[count] += 1 }
+    for count in days[..min(@setting.years - batch * width, width)] { counts[count] += 1 }
   }
 
   // Each rank's days, and its rank among the years that have those.
@@ -283,7 +265,7 @@ pub simd fn Growth.fish_at_ranks(
   var weights = List.filled(most_days + 1, List<u32>())
   var wanted = List<u16>()
   for (days, _) in places { wanted.push_unique(u16(days)) }
-  for batch in 0..@years.ceil_div(width) {
+  for batch in 0..@setting.years.ceil_div(width) {
     days = @days_in(batch, pen, harvest_grams, most_days)
     part = @parts[batch / batches_per_part]
     at = batch % batches_per_part * @lightest.size + pen
@@ -294,7 +276,7 @@ pub simd fn Growth.fish_at_ranks(
         var found = masks.bitmask_x64(k => days[first + k] == count)
         while found != 0 {
           lane = first + masks.first_set_bit(found)
-          if batch * width + lane < @years {
+          if batch * width + lane < @setting.years {
             weights[count].push(grams[lane / lanes][lane % lanes].bits())
           }
 

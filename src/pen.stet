@@ -1,4 +1,5 @@
 // A pen, and what happens to it whatever the sea does. Days are counted from the forecast's start.
+import ./plain
 import ./tally { Count, Share, Tally }
 
 // The mean weight of a pen's fish.
@@ -46,7 +47,7 @@ pub fn Pen.tallies(self, days: Size) -> List<Tally> {
 
 // Returns the number of fish to feed on each day, if the pen doesn't reach its harvest weight.
 pub fn Pen.mouths(self, days: Size) -> List<F32> {
-  claim result.size == days
+  claim result.size == days and plain.are_counts(result)
   claim every handling in @handlings {
     every day in 0..days {
       if 0 <= handling.day - day <= handling.fast_days { result[day] == 0.0 }

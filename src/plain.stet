@@ -94,6 +94,17 @@ pub spec fn is_amount(grams: F32) -> Bool { grams > 0.0 or identical(grams, 0.0)
 
 pub spec fn Fish.is_sound(self) -> Bool { @grams >= 1.0 and is_amount(@eaten) }
 
+pub proof fn day_keeps_sound(
+  fish: Fish,
+  appetite: Appetite,
+  harvest_grams: F32,
+  mouths: F32,
+  warmth: Warmth,
+) {
+  require fish.growing_days < max_days, fish.is_sound(), 0.0 <= mouths <= most_mouths
+  claim after_day(fish, appetite, harvest_grams, mouths, warmth).is_sound()
+}
+
 pub proof fn stays_sound(
   start: Fish,
   appetite: Appetite,
@@ -108,6 +119,8 @@ pub proof fn stays_sound(
 
   if days > 0 {
     stays_sound(start, appetite, harvest_grams, mouths, sea, days - 1)
+    spec before = after_days(start, appetite, harvest_grams, mouths, sea, days - 1)
+    day_keeps_sound(before, appetite, harvest_grams, mouths[days - 1], sea[days - 1])
   }
 }
 

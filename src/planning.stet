@@ -54,18 +54,10 @@ fn run_with_guess(
   spared: Size,
   is_break: [Bool],
 ) -> (Forecast, Plan) {
-  years = forecast.growth.years
-  run_with_breaks(forecast, farm, outlook, periods, boat, spared, is_break) catch NeededEarlier(_) {
+  years = forecast.growth.setting.years
+  run_with_breaks(forecast, farm, periods, boat, spared, is_break) catch NeededEarlier(_) {
     again = Forecast.new(farm, outlook, periods, years)
-    run_with_breaks(
-      again,
-      farm,
-      outlook,
-      periods,
-      boat,
-      spared,
-      no_breaks(periods),
-    ) catch NeededEarlier(_) {
+    run_with_breaks(again, farm, periods, boat, spared, no_breaks(periods)) catch NeededEarlier(_) {
       panic("a plan without breaks is never refused")
     }
   }
@@ -74,7 +66,6 @@ fn run_with_guess(
 fn run_with_breaks(
   take forecast: Forecast,
   farm: Farm,
-  outlook: Outlook,
   periods: [Period],
   boat: Kg,
   spared: Size,
@@ -83,13 +74,11 @@ fn run_with_breaks(
   plan = deliveries.plan(
     farm.silos,
     periods,
-    forecast.growth.years,
+    forecast.growth.setting.years,
     boat,
     spared,
     is_break,
-    (at, edit demand) => {
-      forecast.run_period(farm, outlook, periods[at], spared, edit demand)
-    },
+    (at, edit demand) => { forecast.run_period(periods[at], spared, edit demand) },
   )
 
   (forecast, plan)
@@ -110,7 +99,7 @@ fn guess_breaks(
   var trial = Forecast.new(farm, outlook, periods, trial_years), hungry = List<F64>()
   var demand = Demand.new(trial_years)
   for period in periods {
-    trial.run_period(farm, outlook, period, spared * trial_years / years, edit demand)
+    trial.run_period(period, spared * trial_years / years, edit demand)
     hungry.push(high_estimate(demand, deviations))
   }
 

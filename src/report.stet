@@ -110,7 +110,7 @@ pub fn harvests(pens: [Pen], forecast: Forecast, dates: [Date]) -> Text {
 }
 
 fn prospects_of(pen: Pen, at: Size, forecast: Forecast) -> Prospects {
-  ranks = [10, 50, 90].map(share => Size((forecast.growth.years * share).ceil_div(100) - 1))
+  ranks = [10, 50, 90].map(share => Size((forecast.growth.setting.years * share).ceil_div(100) - 1))
   [early, likely, late] =
     forecast.ranked_outcomes(pen, at, ranks) else panic("there are three shares")
   Prospects { early, likely, late }

@@ -89,7 +89,7 @@ pub fn whole_forecast(
   var demands = List<Demand>()
   var latest = Demand.new(years)
   for period in periods {
-    grown.run_period(farm, sea, period, spared, edit latest)
+    grown.run_period(period, spared, edit latest)
     demands.push(copy latest)
   }
 

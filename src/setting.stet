@@ -1,0 +1,189 @@
+// What a forecast starts from, and what a plain run makes of each pen in each possible year. The
+// claims of the faster code are all stated in these terms.
+import ./farm { Farm }
+import ./plain { Fish }
+import ./sea { Outlook, Warmth }
+
+pub type Setting {
+  pub readonly farm: Farm,
+  pub readonly outlook: Outlook,
+  pub readonly years: Size where it > 0,
+  pub readonly days: Size where it <= u16.max_value(),
+  // The number of fish to feed, for each pen and day.
+  pub readonly mouths: List<List<F32>>,
+}
+  claim @mouths.size == @farm.pens.size
+  claim every by_day in @mouths { by_day.size == @days and plain.are_counts(by_day) }
+  claim are_fasts_kept(@farm, @mouths)
+
+spec fn are_fasts_kept(farm: Farm, mouths: [List<F32>]) -> Bool {
+  opaque
+
+  mouths.size == farm.pens.size and every at, pen in farm.pens {
+    every handling in pen.handlings {
+      every day, count in mouths[at] {
+        if 0 <= handling.day - day <= handling.fast_days { count == 0.0 }
+      }
+    }
+  }
+}
+
+pub fn Setting.new(farm: Farm, outlook: Outlook, years: Size, days: Size) -> Setting {
+  require years > 0, days <= u16.max_value()
+  claim identical(result.farm, farm) and identical(result.outlook, outlook)
+  claim result.years == years and result.days == days
+
+  Setting { farm, outlook, years, days, mouths: farm.pens.map(pen => pen.mouths(days)) }
+}
+
+pub spec fn Setting.has(self, pen: Int, day: Int) -> Bool {
+  0 <= pen < @farm.pens.size and 0 <= day <= @days
+}
+
+pub spec fn Setting.sea(self, year: Size) -> [Warmth] {
+  opaque
+
+  claim result.size == @days
+  claim every day in 0..@days { result[day] == @outlook.warmth_on(@outlook.year(year), day) }
+
+  first = @outlook.year(year)
+  range_list(0, @days).map(day => @outlook.warmth_on(first, day))
+}
+
+// A pen's fish on the morning of `day`, in a plain run of one year.
+pub spec fn Setting.fish(self, pen: Int, year: Size, day: Int) -> Fish {
+  require @has(pen, day)
+
+  own = @farm.pens[pen]
+  start = Fish { grams: own.grams }
+  plain.after_days(start, @farm.appetite, own.harvest_grams, @mouths[pen], @sea(year), day)
+}
+
+// The same fish, counting only what they've eaten since the morning of `first`.
+pub spec fn Setting.fish_since(self, pen: Int, year: Size, first: Int, day: Int) -> Fish {
+  require @has(pen, day), 0 <= first <= day
+  claim identical(result.grams, @fish(pen, year, day).grams)
+  claim result.growing_days == @fish(pen, year, day).growing_days
+
+  if day == first { return Fish { ..@fish(pen, year, day), eaten: 0.0 } }
+  plain.after_day(
+    @fish_since(pen, year, first, day - 1),
+    @farm.appetite,
+    @farm.pens[pen].harvest_grams,
+    @mouths[pen][day - 1],
+    @sea(year)[day - 1],
+  )
+}
+
+pub proof fn fish_never_shrink(setting: Setting, pen: Int, year: Size, day: Int, later: Int) {
+  require setting.has(pen, later), 0 <= day <= later
+  claim setting.farm.pens[pen].grams <= setting.fish(pen, year, day).grams
+  claim setting.fish(pen, year, day).grams <= setting.fish(pen, year, later).grams
+
+  if day < later { fish_never_shrink(setting, pen, year, day, later - 1) }
+}
+
+// Fish eat nothing on a day of a handling's fast, or once they have their harvest weight.
+pub proof fn fasting_fish_eat_nothing(
+  setting: Setting,
+  pen: Int,
+  year: Size,
+  first: Int,
+  day: Int,
+) {
+  require setting.has(pen, day + 1), 0 <= first <= day
+
+  spec own = setting.farm.pens[pen]
+
+  require setting.fish(pen, year, day).grams >= own.harvest_grams
+    or any handling in own.handlings { 0 <= handling.day - day <= handling.fast_days }
+
+  claim identical(
+    setting.fish_since(pen, year, first, day + 1).eaten,
+    setting.fish_since(pen, year, first, day).eaten,
+  )
+}
+
+// The days of growth end on the first morning that the fish have their harvest weight.
+pub proof fn growth_ends_at_harvest_weight(
+  setting: Setting,
+  pen: Int,
+  year: Size,
+  day: Int,
+  later: Int,
+) {
+  require setting.has(pen, later), 0 <= day <= later
+
+  spec harvest_grams = setting.farm.pens[pen].harvest_grams
+  spec fish = setting.fish(pen, year, day)
+  spec last = setting.fish(pen, year, later)
+  claim if fish.grams >= harvest_grams { identical(last, fish) and last.growing_days <= day }
+  claim if fish.grams < harvest_grams { last.growing_days >= min(day + 1, later) }
+
+  spec start = Fish { grams: setting.farm.pens[pen].grams }
+  plain.counts_every_morning(
+    start,
+    setting.farm.appetite,
+    harvest_grams,
+    setting.mouths[pen],
+    setting.sea(year),
+    day,
+  )
+  if day < later {
+    growth_ends_at_harvest_weight(setting, pen, year, day, later - 1)
+  }
+}
+
+pub proof fn feed_is_an_amount(setting: Setting, pen: Int, year: Size, first: Int, day: Int) {
+  require setting.has(pen, day), 0 <= first <= day
+  claim setting.fish_since(pen, year, first, day).is_sound()
+
+  if first < day {
+    feed_is_an_amount(setting, pen, year, first, day - 1)
+    spec before = setting.fish_since(pen, year, first, day - 1)
+    plain.day_keeps_sound(
+      before,
+      setting.farm.appetite,
+      setting.farm.pens[pen].harvest_grams,
+      setting.mouths[pen][day - 1],
+      setting.sea(year)[day - 1],
+    )
+  }
+}
+
+// A year may be run a few days at a time. `mouths` and `sea` have the days from `day` on.
+pub proof fn run_goes_on(
+  setting: Setting,
+  pen: Int,
+  year: Size,
+  first: Int,
+  day: Int,
+  mouths: [F32],
+  sea: [Warmth],
+  days: Int,
+) {
+  require setting.has(pen, day + sea.size),
+    0 <= first <= day,
+    0 <= days <= sea.size,
+    mouths.size == sea.size
+  require every at in 0..sea.size {
+    identical(mouths[at], setting.mouths[pen][day + at]) and sea[at] == setting.sea(year)[day + at]
+  }
+
+  spec start = setting.fish_since(pen, year, first, day)
+  claim identical(
+    plain.after_days(
+      start,
+      setting.farm.appetite,
+      setting.farm.pens[pen].harvest_grams,
+      mouths,
+      sea,
+      days,
+    ),
+    setting.fish_since(pen, year, first, day + days),
+  )
+
+  if days > 0 {
+    run_goes_on(setting, pen, year, first, day, mouths, sea, days - 1)
+  }
+}
