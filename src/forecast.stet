@@ -30,6 +30,8 @@ pub type Forecast {
   last_order_day: Size,
   ahead: Ahead = Ahead.new(),
 }
+  claim @growth.is_plain()
+  claim @pellets.size == @growth.lightest.size
 
 // The periods have to follow each other from day 0, as `farm.periods` makes them.
 pub fn Forecast.new(farm: Farm, outlook: Outlook, periods: [Period], years: Size) -> Forecast {
@@ -52,15 +54,14 @@ pub fn Forecast.new(farm: Farm, outlook: Outlook, periods: [Period], years: Size
 // Settles the next period's pellets, grows the fish, and replaces `demand` with what they eat.
 // `spared` is the number of years in which a silo may run empty at the accepted risk.
 pub fn Forecast.run_period(edit self, period: Period, spared: Size, edit demand: Demand) {
-  require period.first_day == @growth.day
+  require period.first_day == @growth.day, period.end_day <= @growth.setting.days
 
   silos = copy @growth.setting.farm.silos
 
   // The least that each pen's fish may weigh, unless it has stopped eating.
   weights = List.filled_by(@pellets.size, at => {
     lightest = @growth.lightest[at]
-    is_eating =
-      lightest < @growth.setting.farm.pens[at].harvest_grams and period.first_day < @end_days[at]
+    is_eating = @growth.is_growing(at) and period.first_day < @end_days[at]
     if is_eating { some(lightest) } else { none }
   })
 
@@ -107,6 +108,10 @@ pub fn Forecast.run_period(edit self, period: Period, spared: Size, edit demand:
 
 // Returns the pens that are large enough to move up, and those on a size that one could move to.
 fn contested_pens(silos: [Silo], pellets: [Size], weights: [F32?]) -> List<Size> {
+  require weights.size == pellets.size
+  claim growth.are_distinct(result)
+    and every at in result { at < weights.size and weights[at] is not none }
+
   var is_wanted = List.filled(silos.size, false), may_move = List.filled(pellets.size, false)
   for at, weight in weights {
     lightest = weight else continue
@@ -118,7 +123,7 @@ fn contested_pens(silos: [Silo], pellets: [Size], weights: [F32?]) -> List<Size>
   }
 
   lists.positions_where(pellets.size, at => {
-    may_move[at] or (is_wanted[pellets[at]] and weights[at] is not none)
+    weights[at] is not none and (may_move[at] or is_wanted[pellets[at]])
   })
 }
 

@@ -1,13 +1,16 @@
 // Grows every pen through every possible year, on all cores.
 import masks
 import parallel
-import ./batch { Feeding, GrowingDays, Range }
+import ./batch as batches { Batch, Feeding, GrowingDays, Range }
 import ./lists
+import ./plain { Fish }
 import ./quantile
 import ./rates { Spell }
 import ./rows { Row, batches_per_part, lanes, vectors, width, years_per_part }
-import ./sea { Outlook, Years }
-import ./setting { Setting }
+import ./sea { Years }
+import ./setting as settings { Setting }
+
+part proofs/growth
 
 pub type Growth {
   pub readonly setting: Setting,
@@ -17,40 +20,132 @@ pub type Growth {
   pub readonly lightest: List<F32>,
   parts: List<Part>,
 }
+  claim @lightest.size == @setting.farm.pens.size and @day <= @setting.days
+  claim @parts.size * years_per_part >= @setting.years
+  claim every at, part in @parts {
+    part.first_batch == at * batches_per_part
+      and part.pens == @lightest.size
+      and part.seas.size * width >= min(@setting.years - at * years_per_part, years_per_part)
+  }
 
 // Each part has lists of its own, so that the core which uses them is the one to set them up.
-data Part {
+type Part {
+  first_batch: u32,
+  pens: Size,
   // An item for each batch.
   seas: List<Years>,
   // These have an item for each batch, and within that for each pen.
   grams: List<Row<F32>>,
   ranges: List<Range>,
-  // An item for each pen.
+  // These have an item for each pen.
   growing_days: List<GrowingDays>,
+  lightest: List<F32>,
+}
+  claim 0 < @seas.size <= batches_per_part
+    and @grams.size == @seas.size * @pens
+    and @ranges.size == @grams.size
+  claim @growing_days.size == @pens and @lightest.size == @pens
+
+// Whether every pen, in every year, has the weight and the days of growth of a plain run.
+pub spec fn Growth.is_plain(self) -> Bool {
+  (every pen in 0..@lightest.size { @has_pen(pen, @day) })
+    and (@has_sea(@day) or every pen in 0..@lightest.size { not @is_growing(pen) })
+}
+
+// The same, where some pens are on the morning of `end_day` already.
+pub spec fn Growth.is_plain_with(self, ahead: [Size], end_day: Int) -> Bool {
+  if ahead.is_empty() { return @is_plain() }
+  @has_sea(@day) and every pen in 0..@lightest.size {
+    @has_pen(pen, if ahead.has(pen) { end_day } else { @day })
+  }
+}
+
+// Whether a pen is still below its harvest weight in some year.
+pub fn Growth.is_growing(self, pen: Size) -> Bool {
+  require pen < @lightest.size
+
+  @lightest[pen] < @setting.farm.pens[pen].harvest_grams
+}
+
+pub proof fn lightest_is_least(growth: Growth, pen: Int) {
+  require growth.is_plain(), 0 <= pen < growth.lightest.size
+  claim every year in 0..growth.setting.years {
+    growth.lightest[pen] <= growth.setting.fish(pen, year, growth.day).grams
+  } by {
+    year_is_stored(growth, pen, year)
+  }
 }
 
 pub fn Growth.new(take setting: Setting) -> Growth {
+  claim result.is_plain() and result.day == 0 and identical(result.setting, old setting)
+
   lightest = setting.farm.pens.map(pen => F32(pen.grams))
   parts = parallel.filled_by(rows.parts_in(setting.years), part => Part.new(setting, part))
   Growth { setting, lightest, parts }
 }
 
 fn Part.new(setting: Setting, part: Size) -> Part {
-  Setting { farm, outlook, years, .. } = setting
-  batches = rows.years_in_part(part, years).ceil_div(width)
-  Part {
-    seas: List.filled_by(
-      batches,
-      at => outlook.years(year_numbers(part * batches_per_part + at, years)),
-    ),
-    grams: farm.pens.map(pen => rows.filled(F32(pen.grams))).repeat(batches),
-    ranges: farm.pens.map(pen => Range.new(pen.grams, farm.appetite)).repeat(batches),
-    growing_days: List.filled(farm.pens.size, GrowingDays.new()),
+  require part * years_per_part < setting.years
+  claim result.first_batch == part * batches_per_part and result.pens == setting.farm.pens.size
+  claim result.seas.size * width >= min(setting.years - part * years_per_part, years_per_part)
+  claim result.has_sea(setting, 0)
+  claim every pen in 0..result.pens {
+    result.has_pen(setting, pen, 0) and result.lightest[pen] == setting.farm.pens[pen].grams
   }
+
+  pens = setting.farm.pens
+  first_batch = u32(part * batches_per_part)
+  count = rows.years_in_part(part, setting.years).ceil_div(width)
+  made = Part {
+    first_batch,
+    pens: pens.size,
+    seas: List.filled_by(count, number => first_sea(setting, first_batch + number)),
+    grams: List.filled_by(count * pens.size, at => rows.filled(F32(pens[at % pens.size].grams))),
+    ranges: List.filled_by(
+      count * pens.size,
+      at => Range.new(pens[at % pens.size].grams, setting.farm.appetite),
+    ),
+    growing_days: List.filled(pens.size, GrowingDays.new()),
+    lightest: pens.map(pen => F32(pen.grams)),
+  }
+
+  prove every pen in 0..pens.size {
+    every number in 0..count {
+      made.has_row(setting, number, pen, 0)
+        and made.stored(number, pen).range.lightest == pens[pen].grams
+    }
+  } by {
+    prove (number * pens.size + pen) % pens.size == pen
+    prove identical(made.stored(number, pen).grams, rows.filled(F32(pens[pen].grams)))
+    prove identical(
+      made.stored(number, pen).range,
+      Range.new(pens[pen].grams, setting.farm.appetite),
+    )
+  }
+
+  made
+}
+
+fn first_sea(setting: Setting, batch: Size) -> Years {
+  claim is_sea_on(result, setting, batch, 0)
+
+  numbers = year_numbers(batch, setting.years)
+  sea = setting.outlook.years(numbers)
+  prove every v in 0..vectors {
+    every k in 0..lanes {
+      identical(sea.lane(v, k), setting.outlook.year(year_in(setting, batch, v, k)))
+    }
+  } by {
+    prove numbers[v * lanes + k] == year_in(setting, batch, v, k)
+  }
+
+  sea
 }
 
 // Spare lanes repeat the last year, so that they can't change a pen's lightest weight.
 fn year_numbers(batch: Size, years: Size) -> [Size; width] {
+  claim every lane in 0..width { result[lane] == min(batch * width + lane, years - 1) }
+
   var numbers = [Size(0); width]
   for lane in 0..width { numbers[lane] = min(batch * width + lane, years - 1) }
   numbers
@@ -69,11 +164,17 @@ pub inline fn Ahead.eaten_in(self, batch: Size) -> [Row<F32>] {
 // Grows just these pens until the morning of `end_day`. The next `grow_until` has to be given the
 // same day and `ahead`, whose memory is reused.
 pub fn Growth.grow_ahead(edit self, edit ahead: Ahead, pens: [Size], end_day: Size) {
+  proved require @is_plain() and @day < end_day <= @setting.days and are_distinct(pens)
+  proved require every pen in pens { pen < @lightest.size and @is_growing(pen) }
+  claim ahead.pens == pens and @is_plain_with(pens, end_day)
+  claim @day == old @day and identical(@setting, old @setting)
+
   ahead.pens = copy pens
   if pens.is_empty() { return }
 
   ahead.parts.grow_to(@parts.size, [])
   stretch = Stretch { first_day: @day, end_day, order: @in_order(pens), moves_sea: false }
+  prove @is_growing(pens[0])
   @grow(stretch, edit ahead.parts, (edit kept, batch, edit eaten) => {
     if batch % batches_per_part == 0 {
       kept.clear()
@@ -93,17 +194,34 @@ pub inline fn Growth.grow_until<T: Any>(
   edit outputs: [T],
   add: pure fn(edit T, Size, [Row<F32>]),
 ) {
+  proved require @is_plain_with(ahead.pens, end_day) and @day < end_day <= @setting.days
+  claim @is_plain() and @day == end_day and identical(@setting, old @setting)
+
   others = lists.positions_where(@lightest.size, pen => not ahead.pens.has(pen))
   stretch = Stretch { first_day: @day, end_day, order: @in_order(others), moves_sea: true }
-  @day = end_day
+  prove every pen in 0..@lightest.size {
+    if stretch.order.has(pen) { @has_pen(pen, @day) } else { @has_pen(pen, end_day) }
+  } by {
+    if not ahead.pens.has(pen) and not @is_growing(pen) {
+      grown_pen_stays(self, pen, @day, end_day)
+    }
+  }
+
+  prove stretch.order.is_empty() or @is_growing(stretch.order[0])
 
   // Once every fish has its harvest weight, nothing is eaten, and the sea no longer matters.
-  if stretch.order.is_empty() and ahead.pens.is_empty() { return }
+  if not (stretch.order.is_empty() and ahead.pens.is_empty()) {
+    @grow(stretch, edit outputs, (edit own, batch, edit eaten) => {
+      for at, pen in ahead.pens { eaten[pen] = ahead.eaten_in(batch)[at] }
+      add(edit own, batch % batches_per_part, eaten)
+    })
+  }
 
-  @grow(stretch, edit outputs, (edit own, batch, edit eaten) => {
-    for at, pen in ahead.pens { eaten[pen] = ahead.eaten_in(batch)[at] }
-    add(edit own, batch % batches_per_part, eaten)
-  })
+  spec grown = self
+  @day = end_day
+  prove every pen in 0..@lightest.size { @has_pen(pen, end_day) } by {
+    prove grown.has_pen(pen, end_day)
+  }
 }
 
 // The days ahead, and the pens to grow through them. Unless it `moves_sea`, the sea stays on the
@@ -112,9 +230,11 @@ data Stretch { first_day: Size, end_day: Size, order: List<Size>, moves_sea: Boo
 
 // Returns those of the pens that are still growing in some year, from the lightest up.
 fn Growth.in_order(self, pens: [Size]) -> List<Size> {
-  pens
-    .filter(pen => @lightest[pen] < @setting.farm.pens[pen].harvest_grams)
-    .sorted_by(pen => @lightest[pen])
+  proved require are_distinct(pens) and every pen in pens { pen < @lightest.size }
+  claim are_distinct(result) and every pen in result { pen < @lightest.size }
+  claim every pen in 0..@lightest.size { result.has(pen) == (pens.has(pen) and @is_growing(pen)) }
+
+  pens.filter(pen => @is_growing(pen)).sorted_by(pen => @lightest[pen])
 }
 
 inline fn Growth.grow<T: Any>(
@@ -123,105 +243,363 @@ inline fn Growth.grow<T: Any>(
   edit outputs: [T],
   add: pure fn(edit T, Size, edit [Row<F32>]),
 ) {
-  setting = @setting
-  pens = setting.farm.pens.size
-  edit parts = @parts[..]
-  count = parts.size
-  var lightest = List.filled(count * pens, F32.infinity())
-  parallel.each_index(count, part => {
-    edit own = outputs[part]
-    parts[part].grow(
-      edit lightest.chunk(part, pens),
-      setting,
-      stretch,
-      (number, edit eaten) => add(edit own, part * batches_per_part + number, edit eaten),
-    )
-  })
+  proved require stretch.fits(@setting) and @has_sea(stretch.first_day)
+  proved require every pen in stretch.order { @has_pen(pen, stretch.first_day) }
+  claim @day == old @day and identical(@setting, old @setting) and @has_sea(stretch.sea_day())
+  claim every pen in stretch.order { @has_pen(pen, stretch.end_day) }
+  claim every pen in 0..@lightest.size {
+    every day in 0..=@setting.days {
+      if not stretch.order.has(pen) and (old self).has_pen(pen, day) { @has_pen(pen, day) }
+    }
+  }
 
-  for pen in stretch.order {
-    var least = F32.infinity()
-    for part in 0..count { least = least.min_ignoring_nan(lightest[part * pens + pen]) }
-    @lightest[pen] = least
+  grow_parts(edit @parts, @setting, stretch, edit outputs, add)
+  for place, pen in stretch.order {
+    invariant every done in 0..place {
+      is_at_most_all(@lightest[stretch.order[done]], @parts, stretch.order[done])
+    }
+
+    invariant every other in 0..@lightest.size {
+      stretch.order.has(other) or identical(@lightest[other], (old @lightest)[other])
+    }
+
+    @lightest[pen] = lightest_in(@parts, pen)
+  }
+
+  prove every pen in stretch.order {
+    every part in @parts {
+      part.has_pen(@setting, pen, stretch.end_day) and @lightest[pen] <= part.lightest[pen]
+    }
+  } by {
+    prove part.has_pen(@setting, pen, stretch.end_day)
+    prove is_at_most_all(@lightest[pen], @parts, pen)
   }
 }
 
-simd fn Part.grow(
-  edit self,
-  edit lightest: [F32],
+inline fn grow_parts<T: Any>(
+  edit parts: [Part],
   setting: Setting,
   stretch: Stretch,
-  add: fn(Size, edit [Row<F32>]),
+  edit outputs: [T],
+  add: pure fn(edit T, Size, edit [Row<F32>]),
 ) {
-  Setting { farm, outlook, mouths, .. } = setting
-  pens = farm.pens.size
+  proved require stretch.fits(setting)
+    and every part in parts { part.is_ready_for(stretch, setting) }
+  claim every at, part in parts {
+    part.is_like((old parts)[at]) and part.has_grown((old parts)[at], stretch, setting)
+  }
+
+  parallel.each_index(parts.size, at => {
+    invariant every left in at..parts.size { identical(parts[left], (old parts)[left]) }
+    invariant every done in 0..at {
+      parts[done].is_like((old parts)[done])
+        and parts[done].has_grown((old parts)[done], stretch, setting)
+    }
+
+    edit own = outputs[at]
+    parts[at].grow(setting, stretch, (batch, edit eaten) => add(edit own, batch, edit eaten))
+  })
+}
+
+spec fn is_at_most_all(grams: F32, parts: [Part], pen: Int) -> Bool {
+  every part in parts {
+    0 <= pen < part.pens and not (part.lightest[pen] < grams) and grams == grams
+  }
+}
+
+fn lightest_in(parts: [Part], pen: Size) -> F32 {
+  claim is_at_most_all(result, parts, pen)
+
+  var least = F32.infinity()
+  for part in parts {
+    if part.lightest[pen] < least { least = part.lightest[pen] }
+  }
+
+  least
+}
+
+simd fn Part.grow(edit self, setting: Setting, stretch: Stretch, add: fn(Size, edit [Row<F32>])) {
+  proved require stretch.fits(setting) and @is_ready_for(stretch, setting)
+  claim @is_like(old self) and @has_grown(old self, stretch, setting)
+
   first_seas = if stretch.moves_sea { none } else { some(copy @seas) }
-  var spell = Spell.new(), eaten = List.filled(pens, rows.filled(F32(0)))
+  var spell = Spell.new(), eaten = List.filled(@pens, rows.filled(F32(0)))
   for number in 0..@seas.size {
-    for first_day in stretch.first_day..stretch.end_day by rates.max_days {
-      end_day = min(first_day + rates.max_days, stretch.end_day)
-      start_spell(edit spell, edit @seas[number], outlook, first_day, end_day)
-      for place, pen in stretch.order {
-        at = number * pens + pen
+    invariant @is_like(old self) and eaten.size == @pens and identical(@lightest, old @lightest)
+    invariant every other in 0..@seas.size {
+      is_sea_on(
+        @seas[other],
+        setting,
+        @first_batch + other,
+        if other < number { stretch.end_day } else { stretch.first_day },
+      )
+    }
 
-        // The years don't all fit in the core's cache, so each row is fetched while the last grows.
-        @grams.prefetch(number * pens + (stretch.order.get(place + 1) else pens + stretch.order[0]))
-
-        if first_day == stretch.first_day { rows.clear(edit eaten[pen]) }
-        feeding = Feeding {
-          first_day: u16(first_day),
-          mouths: mouths[pen][first_day..end_day],
-          harvest_grams: farm.pens[pen].harvest_grams,
+    invariant every other in 0..@seas.size {
+      every pen in 0..@pens {
+        if other < number and stretch.order.has(pen) {
+          @has_row(setting, other, pen, stretch.end_day)
+        } else {
+          identical(@stored(other, pen), (old self).stored(other, pen))
         }
-
-        batch.grow(
-          edit @grams[at],
-          edit @ranges[at],
-          edit @growing_days[pen],
-          number,
-          edit eaten[pen],
-          edit spell,
-          farm.appetite,
-          feeding,
-        )
       }
     }
 
-    add(number, edit eaten)
+    @grow_batch(number, edit eaten, edit spell, setting, stretch)
+    add(@first_batch + number, edit eaten)
   }
 
+  spec grown = self
   if first_seas is some(seas) { @seas = seas }
-  for pen in stretch.order {
-    var least = F32.infinity()
-    for number in 0..@seas.size {
-      least = least.min_ignoring_nan(@ranges[number * pens + pen].lightest)
+  spec ranged = self
+  for place, pen in stretch.order {
+    invariant @lightest.size == @pens
+    invariant every other in 0..@pens {
+      if stretch.order[..place].has(other) {
+        ranged.is_at_least(other, @lightest[other])
+      } else {
+        identical(@lightest[other], (old @lightest)[other])
+      }
     }
 
-    lightest[pen] = least
+    @lightest[pen] = @lightest_of(pen)
+  }
+
+  prove every number in 0..@seas.size {
+    every pen in 0..@pens { identical(@stored(number, pen), grown.stored(number, pen)) }
+  }
+
+  prove every pen in stretch.order {
+    every number in 0..@seas.size { @lightest[pen] <= @stored(number, pen).range.lightest }
+  } by {
+    prove @has_row(setting, number, pen, stretch.end_day)
+    prove @stored(number, pen).range.has(@stored(number, pen).grams[0][0], setting.farm.appetite)
+    prove ranged.is_at_least(pen, @lightest[pen])
   }
 }
 
-// Replaces the spell with these days, and moves the sea on past them.
+// Grows a batch through the stretch. `eaten` gets the feed of each pen that's grown.
+inline fn Part.grow_batch(
+  edit self,
+  number: Size,
+  edit eaten: [Row<F32>],
+  edit spell: Spell,
+  setting: Setting,
+  stretch: Stretch,
+) {
+  spec batch = old @first_batch + number
+  proved require number < @seas.size and eaten.size == @pens and stretch.fits(setting)
+  proved require is_sea_on(@seas[number], setting, batch, stretch.first_day)
+  proved require every pen in stretch.order { @has_row(setting, number, pen, stretch.first_day) }
+  claim @changes_only(old self, number, stretch.order)
+  claim is_sea_on(@seas[number], setting, batch, stretch.end_day)
+  claim every other in 0..@seas.size {
+    other == number or identical(@seas[other], (old @seas)[other])
+  }
+
+  // Each lane has grown and eaten just as a plain run of its year does.
+  claim every pen in stretch.order {
+    @has_row(setting, number, pen, stretch.end_day)
+      and is_plain_feed(eaten[pen], setting, batch, pen, stretch.first_day, stretch.end_day)
+  }
+
+  var day = stretch.first_day
+  while day < stretch.end_day {
+    invariant stretch.first_day <= day <= stretch.end_day
+      and @changes_only(old self, number, stretch.order)
+    invariant is_sea_on(@seas[number], setting, batch, day)
+    invariant every other in 0..@seas.size {
+      other == number or identical(@seas[other], (old @seas)[other])
+    }
+
+    invariant every pen in stretch.order {
+      @has_fed(eaten[pen], setting, number, pen, stretch.first_day, day)
+    }
+
+    end_day = min(day + rates.max_days, stretch.end_day)
+    spec earlier = self
+    start_spell(edit spell, edit @seas[number], setting, @first_batch + number, day, end_day)
+    prove every other in 0..@seas.size {
+      every pen in 0..@pens { identical(@stored(other, pen), earlier.stored(other, pen)) }
+    }
+
+    @grow_spell(number, edit eaten, edit spell, setting, stretch, day)
+    day = end_day
+  }
+}
+
+// Replaces the spell with these days of a batch's sea, and moves the sea on past them.
 inline fn start_spell(
   edit spell: Spell,
   edit sea: Years,
-  outlook: Outlook,
+  setting: Setting,
+  batch: Size,
   first_day: Size,
   end_day: Size,
 ) {
-  claim spell.has_no_rates()
+  proved require first_day <= end_day and is_sea_on(sea, setting, batch, first_day)
+  claim spell.has_no_rates() and spell.days == end_day - first_day
+  claim is_spell_from(spell, setting, batch, first_day) and is_sea_on(sea, setting, batch, end_day)
 
   spell.clear()
   for day in first_day..end_day {
-    invariant spell.has_no_rates()
+    invariant spell.has_no_rates() and spell.days == day - first_day
+    invariant is_spell_from(spell, setting, batch, first_day)
+      and is_sea_on(sea, setting, batch, day)
 
-    spell.add_day(sea.next(outlook, day))
+    warmth = sea.next(setting.outlook, day)
+    prove every v in 0..vectors {
+      every k in 0..lanes {
+        warmth[v][k]
+          == setting.outlook.warmth_on(setting.outlook.year(year_in(setting, batch, v, k)), day)
+      }
+    }
+
+    spell.add_day(warmth)
   }
+}
+
+// Grows the stretch's pens through the spell that starts on `day`.
+inline fn Part.grow_spell(
+  edit self,
+  number: Size,
+  edit eaten: [Row<F32>],
+  edit spell: Spell,
+  setting: Setting,
+  stretch: Stretch,
+  day: Size,
+) {
+  spec end_day = day + old spell.days
+  proved require number < @seas.size and eaten.size == @pens and stretch.fits(setting)
+  proved require stretch.first_day <= day < end_day <= setting.days
+  proved require spell.has_no_rates() and is_spell_from(spell, setting, @first_batch + number, day)
+  proved require every pen in stretch.order {
+    @has_fed(eaten[pen], setting, number, pen, stretch.first_day, day)
+  }
+
+  claim @changes_only(old self, number, stretch.order) and identical(@seas, old @seas)
+  claim every pen in stretch.order {
+    @has_fed(eaten[pen], setting, number, pen, stretch.first_day, end_day)
+  }
+
+  order = stretch.order
+  for place, pen in order {
+    invariant @changes_only(old self, number, order) and identical(@seas, old @seas)
+    invariant spell.is_for(setting.farm.appetite) and spell.days == old spell.days
+    invariant is_spell_from(spell, setting, @first_batch + number, day)
+    invariant every at, other in order {
+      @has_fed(
+        eaten[other],
+        setting,
+        number,
+        other,
+        stretch.first_day,
+        if at < place { end_day } else { day },
+      )
+    }
+
+    // The years don't all fit in the core's cache, so each row is fetched while the last grows.
+    @grams.prefetch(number * @pens + (order.get(place + 1) else @pens + order[0]))
+    @grow_row(number, pen, edit eaten[pen], edit spell, setting, stretch.first_day, day)
+  }
+}
+
+// Grows one pen through the spell that starts on `day`. `eaten` counts from `first_day`.
+inline fn Part.grow_row(
+  edit self,
+  number: Size,
+  pen: Size,
+  edit eaten: Row<F32>,
+  edit spell: Spell,
+  setting: Setting,
+  first_day: Size,
+  day: Size,
+) {
+  spec batch = old @first_batch + number
+  spec end_day = day + old spell.days
+  proved require first_day <= day < end_day and setting.has(pen, end_day)
+  proved require spell.is_for(setting.farm.appetite) and is_spell_from(spell, setting, batch, day)
+  proved require @has_fed(eaten, setting, number, pen, first_day, day)
+  claim @has_fed(eaten, setting, number, pen, first_day, end_day)
+  claim spell.is_for(setting.farm.appetite) and spell.days == old spell.days
+  claim is_spell_from(spell, setting, batch, day)
+  claim @is_like(old self) and identical(@seas, old @seas) and identical(@lightest, old @lightest)
+  claim every other_number in 0..@seas.size {
+    every other in 0..@pens {
+      (other_number == number and other == pen)
+        or identical(@stored(other_number, other), (old self).stored(other_number, other))
+    }
+  } by {
+    if other_number != number or other != pen {
+      rows_are_apart(number, pen, other_number, other, @pens)
+    }
+  }
+
+  if day == first_day {
+    rows.clear(edit eaten)
+    proof no_feed_yet(eaten, setting, batch, pen, day)
+  }
+
+  feeding = Feeding {
+    first_day: u16(day),
+    mouths: setting.mouths[pen][day..day + spell.days],
+    harvest_grams: setting.farm.pens[pen].harvest_grams,
+  }
+
+  spec before = @stored(number, pen)
+  spec eaten_before = eaten
+  proof plain_feed_is_amounts(eaten, setting, batch, pen, first_day, day)
+  at = number * @pens + pen
+  batches.grow(
+    edit @grams[at],
+    edit @ranges[at],
+    edit @growing_days[pen],
+    number,
+    edit eaten,
+    edit spell,
+    setting.farm.appetite,
+    feeding,
+  )
+
+  proof spell_keeps_row_plain(
+    before,
+    @stored(number, pen),
+    eaten_before,
+    eaten,
+    old spell,
+    feeding,
+    setting,
+    batch,
+    pen,
+    first_day,
+  )
+}
+
+inline fn Part.lightest_of(self, pen: Size) -> F32 {
+  require pen < @pens
+  claim @is_at_least(pen, result)
+
+  var least = F32.infinity()
+  for number in 0..@seas.size {
+    invariant least == least
+      and every done in 0..number { not (@ranges[done * @pens + pen].lightest < least) }
+
+    lightest = @ranges[number * @pens + pen].lightest
+    if lightest < least { least = lightest }
+  }
+
+  least
 }
 
 // Returns a pen's weight in one year, and the mornings on which it was below its harvest weight.
 pub fn Growth.fish(self, pen: Size, harvest_grams: F32, year: Size) -> (F32, Size) {
-  require year < @setting.years
+  require pen < @lightest.size, year < @setting.years
+  spec plain_fish = @setting.fish(pen, year, @day)
+  claim if @is_plain() and harvest_grams == @setting.farm.pens[pen].harvest_grams {
+    identical(result.0, plain_fish.grams) and result.1 == plain_fish.growing_days
+  }
 
+  proof if @is_plain() { year_is_stored(self, pen, year) }
   part = @parts[year / years_per_part]
   (number, v, k) = (year % years_per_part / width, year % width / lanes, year % lanes)
   grams = part.grams[number * @lightest.size + pen][v][k]

@@ -16,8 +16,16 @@ pub type Row<T> = [[T; lanes]; vectors]
 
 pub inline fn filled<T: Plain>(item: T) -> Row<T> { [[item; lanes]; vectors] }
 
+pub spec fn is_clear(row: Row<F32>) -> Bool {
+  every v in 0..vectors {
+    every k in 0..lanes { identical(row[v][k], 0.0) }
+  }
+}
+
 // This is quicker than storing `filled(0.0)`, which is built first and then copied.
 pub inline fn clear(edit row: Row<F32>) {
+  claim is_clear(row)
+
   for v in 0..vectors {
     for k in 0..lanes { row[v][k] = 0.0 }
   }
