@@ -12,7 +12,7 @@ pub data Silo { pellet: Millimetres, smallest_fish: Grams, capacity: Kg, stock: 
 
 // The silos are in order of pellet size.
 pub data Farm { pens: List<Pen>, silos: List<Silo>, appetite: Appetite }
-  where pens.all(pen => pen.pellet < silos.size)
+  where pens.all(pen => pen.pellet < silos.size and silos[pen.pellet].smallest_fish <= pen.grams)
 
 // The load of an open call is still to be chosen. An ordered one has its kg for each silo.
 pub type Call = no_call | open | ordered(List<Kg>)

@@ -9,7 +9,7 @@ import ./lists
 import ./pen { Pen }
 import ./rows { width }
 import ./sea { Outlook }
-import ./setting { Setting }
+import ./setting as settings { Setting }
 import ./stock { Stocks }
 import ./tally { Tally }
 
@@ -31,11 +31,65 @@ pub type Forecast {
   ahead: Ahead = Ahead.new(),
 }
   claim @growth.is_plain()
-  claim @pellets.size == @growth.lightest.size
+  claim @pellets.size == @growth.lightest.size and @changes.size == @pellets.size
+  claim every pen, changes in @changes {
+    lead_to(@pellets[pen], changes, @growth.setting, pen, @growth.day)
+  }
+
+// Whether a pen's changes before `day` all suit its fish, go up in size, and end with `pellet`.
+spec fn lead_to(
+  pellet: Size,
+  changes: [PelletChange],
+  setting: Setting,
+  pen: Int,
+  day: Int,
+) -> Bool {
+  setting.has(pen, day)
+    and pellet == pellet_after(changes, setting.farm.pens[pen])
+    and every at, change in changes {
+      change.day < day
+        and (at == 0 or changes[at - 1].day < change.day)
+        and (if at == 0 { setting.farm.pens[pen].pellet } else { changes[at - 1].pellet })
+          < change.pellet
+        and change.suits(setting, pen)
+    }
+}
+
+spec fn pellet_after(changes: [PelletChange], pen: Pen) -> Size {
+  if changes.is_empty() { pen.pellet } else { changes[changes.size - 1].pellet }
+}
+
+spec fn PelletChange.suits(self, setting: Setting, pen: Int) -> Bool {
+  @pellet < setting.farm.silos.size
+    and setting.farm.silos[@pellet].smallest_fish <= @lightest
+    and setting.weighs_at_least(pen, @day, @lightest)
+}
+
+// No pen is given a pellet that's too large for its fish, on any day of any year.
+pub proof fn no_pellet_is_too_large(forecast: Forecast, pen: Size, year: Size, day: Size) {
+  spec setting = forecast.growth.setting
+
+  require setting.has(pen, day), year < setting.years
+
+  spec silos = setting.farm.silos
+  spec grams = setting.fish(pen, year, day).grams
+  claim silos[setting.farm.pens[pen].pellet].smallest_fish <= grams
+  claim every change in forecast.changes[pen] {
+    if change.day <= day { silos[change.pellet].smallest_fish <= grams }
+  } by {
+    prove change.suits(setting, pen)
+    settings.fish_never_shrink(setting, pen, year, change.day, day)
+  }
+
+  settings.fish_never_shrink(setting, pen, year, day, day)
+}
 
 // The periods have to follow each other from day 0, as `farm.periods` makes them.
 pub fn Forecast.new(farm: Farm, outlook: Outlook, periods: [Period], years: Size) -> Forecast {
   require years > 0, periods.size > 0
+  claim identical(result.growth.setting.farm, farm)
+    and identical(result.growth.setting.outlook, outlook)
+  claim result.growth.setting.years == years
 
   days = periods[periods.size - 1].end_day
   last_order = periods.last_where(period => period.call is :ordered(_))
@@ -55,22 +109,23 @@ pub fn Forecast.new(farm: Farm, outlook: Outlook, periods: [Period], years: Size
 // `spared` is the number of years in which a silo may run empty at the accepted risk.
 pub fn Forecast.run_period(edit self, period: Period, spared: Size, edit demand: Demand) {
   require period.first_day == @growth.day, period.end_day <= @growth.setting.days
+  claim identical(@growth.setting, old @growth.setting) and @growth.day == period.end_day
 
-  silos = copy @growth.setting.farm.silos
-
-  // The least that each pen's fish may weigh, unless it has stopped eating.
-  weights = List.filled_by(@pellets.size, at => {
-    lightest = @growth.lightest[at]
-    is_eating = @growth.is_growing(at) and period.first_day < @end_days[at]
-    if is_eating { some(lightest) } else { none }
-  })
-
-  var pellets = copy @pellets
-  for at, weight in weights {
-    if weight is some(lightest) {
-      pellets[at] = next_pellet(silos, pellets[at], lightest, period)
+  // A pen that's eating moves at least to the largest pellet that the call can bring it.
+  claim if succeeds {
+    every pen, pellet in @pellets {
+      every larger in pellet + 1..@growth.setting.farm.silos.size {
+        not (period.can_bring(larger)
+          and (old self).eating_weight(pen) is some(lightest)
+          and @growth.setting.farm.silos[larger].smallest_fish <= lightest)
+      }
     }
   }
+
+  silos = copy @growth.setting.farm.silos
+  weights = List.filled_by(@pellets.size, at => @eating_weight(at))
+  var pellets = pellets_from_boat(silos, @pellets, weights, period)
+  spec from_boat = pellets
 
   // Fish eat the same whatever their pellet, so they can grow before it's settled.
   contested = if period.call is :ordered(_) { contested_pens(silos, pellets, weights) } else { [] }
@@ -92,17 +147,94 @@ pub fn Forecast.run_period(edit self, period: Period, spared: Size, edit demand:
     )
   })
 
-  for at, pellet in pellets {
-    if pellet != @pellets[at] and weights[at] is some(lightest) {
-      @changes[at].push(PelletChange { day: period.first_day, pellet, lightest })
-    }
+  prove every at, pellet in pellets {
+    from_boat[at] <= pellet and may_move(silos, @pellets[at], pellet, weights[at])
   }
 
+  note_changes(edit @changes, @pellets, pellets, weights, period, @growth.setting)
   @pellets = pellets
   if period.first_day >= @last_order_day { (@ordered_stocks, @ahead) = (none, Ahead.new()) }
   if edit @ordered_stocks is some(stocks) {
     load = if period.call is :ordered(kg) { kg } else { List.filled(silos.size, Kg(0)) }
     _ = stocks.run_period(load, demand)
+  }
+}
+
+// The least that a pen's fish may weigh, unless it has stopped eating.
+fn Forecast.eating_weight(self, pen: Size) -> F32? {
+  require pen < @pellets.size
+  claim if result is some(lightest) {
+    @growth.is_growing(pen) and @growth.setting.weighs_at_least(pen, @growth.day, lightest)
+  }
+
+  proof growth.lightest_is_least(@growth, pen)
+  if @growth.is_growing(pen) and @growth.day < @end_days[pen] {
+    @growth.lightest[pen]
+  } else {
+    none
+  }
+}
+
+spec fn may_move(silos: [Silo], from: Size, to: Size, weight: F32?) -> Bool {
+  to == from
+    or (from < to < silos.size and weight is some(grams) and silos[to].smallest_fish <= grams)
+}
+
+// Returns each pen's pellet, from those that the period's call can bring.
+fn pellets_from_boat(
+  silos: [Silo],
+  pellets: [Size],
+  weights: [F32?],
+  period: Period,
+) -> List<Size> {
+  require weights.size == pellets.size
+  claim result.size == pellets.size
+  claim every at, pellet in result {
+    may_move(silos, pellets[at], pellet, weights[at]) and every larger in pellet + 1..silos.size {
+      not (period.can_bring(larger)
+        and weights[at] is some(grams)
+        and silos[larger].smallest_fish <= grams)
+    }
+  }
+
+  List.filled_by(pellets.size, at => {
+    if weights[at] is some(lightest) {
+      next_pellet(silos, pellets[at], lightest, period)
+    } else {
+      pellets[at]
+    }
+  })
+}
+
+// Adds a change for each pen whose pellet in this period isn't the one that it had.
+fn note_changes(
+  edit changes: [List<PelletChange>],
+  had: [Size],
+  pellets: [Size],
+  weights: [F32?],
+  period: Period,
+  setting: Setting,
+) {
+  require had.size == changes.size, pellets.size == changes.size, weights.size == changes.size
+  proved require period.end_day <= setting.days
+  proved require every pen, own in changes {
+    lead_to(had[pen], own, setting, pen, period.first_day)
+      and may_move(setting.farm.silos, had[pen], pellets[pen], weights[pen])
+      and if weights[pen] is some(grams) { setting.weighs_at_least(pen, period.first_day, grams) }
+  }
+
+  claim every pen, own in changes { lead_to(pellets[pen], own, setting, pen, period.end_day) }
+
+  for pen, pellet in pellets {
+    invariant every done in 0..pen {
+      lead_to(pellets[done], changes[done], setting, done, period.end_day)
+    }
+
+    invariant every left in pen..changes.size { identical(changes[left], (old changes)[left]) }
+
+    if pellet != had[pen] and weights[pen] is some(lightest) {
+      changes[pen].push(PelletChange { day: period.first_day, pellet, lightest })
+    }
   }
 }
 
@@ -112,18 +244,18 @@ fn contested_pens(silos: [Silo], pellets: [Size], weights: [F32?]) -> List<Size>
   claim growth.are_distinct(result)
     and every at in result { at < weights.size and weights[at] is not none }
 
-  var is_wanted = List.filled(silos.size, false), may_move = List.filled(pellets.size, false)
+  var is_wanted = List.filled(silos.size, false), can_move = List.filled(pellets.size, false)
   for at, weight in weights {
     lightest = weight else continue
     for larger in pellets[at] + 1..silos.size {
       if silos[larger].smallest_fish <= lightest {
-        (is_wanted[larger], may_move[at]) = (true, true)
+        (is_wanted[larger], can_move[at]) = (true, true)
       }
     }
   }
 
   lists.positions_where(pellets.size, at => {
-    weights[at] is not none and (may_move[at] or is_wanted[pellets[at]])
+    weights[at] is not none and (can_move[at] or is_wanted[pellets[at]])
   })
 }
 

@@ -69,7 +69,9 @@ pub fn Growth.is_growing(self, pen: Size) -> Bool {
 
 pub proof fn lightest_is_least(growth: Growth, pen: Int) {
   require growth.is_plain(), 0 <= pen < growth.lightest.size
-  claim every year in 0..growth.setting.years {
+  claim growth.setting.weighs_at_least(pen, growth.day, growth.lightest[pen])
+
+  prove every year in 0..growth.setting.years {
     growth.lightest[pen] <= growth.setting.fish(pen, year, growth.day).grams
   } by {
     year_is_stored(growth, pen, year)

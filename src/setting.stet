@@ -75,6 +75,13 @@ pub spec fn Setting.fish_since(self, pen: Int, year: Size, first: Int, day: Int)
   )
 }
 
+// Whether a pen's fish weigh at least this much on the morning of `day`, in every year.
+pub spec fn Setting.weighs_at_least(self, pen: Int, day: Int, grams: F32) -> Bool {
+  opaque
+
+  @has(pen, day) and every year in 0..@years { grams <= @fish(pen, year, day).grams }
+}
+
 pub proof fn fish_never_shrink(setting: Setting, pen: Int, year: Size, day: Int, later: Int) {
   require setting.has(pen, later), 0 <= day <= later
   claim setting.farm.pens[pen].grams <= setting.fish(pen, year, day).grams
