@@ -14,6 +14,20 @@ pub data Plan {
   stocks: Stocks,
 }
 
+// Whether every load is within the boat's capacity, those on order are as they were ordered, and
+// nothing comes without a call.
+pub spec fn Plan.fits(self, periods: [Period], boat: Kg) -> Bool {
+  @loads.size == periods.size and every at, load in @loads { is_allowed(load, periods[at], boat) }
+}
+
+spec fn is_allowed(load: [Kg], period: Period, boat: Kg) -> Bool {
+  load.sum() <= boat and match period.call {
+    :no_call => load.sum() == 0
+    :ordered(kg) => load == kg
+    :open => true
+  }
+}
+
 // Feed should have come early, for a period after the stretch that was being planned.
 pub data NeededEarlier {}
 
@@ -37,21 +51,20 @@ pub fn plan<E>(
     if period.call is :ordered(load) { load.size == silos.size and load.sum() <= boat }
   }
 
-  claim if succeeds { result.loads.size == periods.size }
-  claim if succeeds {
-    every load in result.loads { load.sum() <= boat }
-  }
+  claim if succeeds { result.fits(periods, boat) }
 
-  claim if succeeds {
-    every at, period in periods {
-      if period.call is :ordered(load) { result.loads[at] == load }
-    }
-  }
+  // A plan without breaks is never refused.
+  claim if not is_break.has(true) { never fails NeededEarlier }
 
   var stocks = Stocks.new(silos, years), has_chosen = false
   var loads = List<List<Kg>>(), troubles = List<List<Trouble>>()
   var demand = Demand.new(years), stretch = Stretch { first: 0, reserves: [] }
   for at, period in periods {
+    invariant loads.size == at
+      and every done, load in loads { is_allowed(load, periods[done], boat) }
+    invariant at > 0 or (not has_chosen and stretch.first + stretch.reserves.size == 0)
+    invariant at == 0 or is_break.has(true) or stretch.first + stretch.reserves.size == periods.size
+
     if at == stretch.first + stretch.reserves.size {
       end = if is_break[at..].find(true) is some(ahead) { at + ahead + 1 } else { periods.size }
       stretch =
@@ -89,6 +102,13 @@ fn start_stretch<E>(
   edit demand: Demand,
   next_demand: fn(Size, edit Demand) fails E,
 ) -> Stretch {
+  require first < end <= periods.size
+  claim if succeeds {
+    result.first == first and result.reserves.size == end - first
+  }
+
+  claim if not has_chosen { never fails NeededEarlier }
+
   var hungry = List<List<Kg>>(), demands = Deque<Packed>()
   if end == first + 1 {
     next_demand(first, edit demand)

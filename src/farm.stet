@@ -20,9 +20,16 @@ pub type Call = no_call | open | ordered(List<Kg>)
 // The days from one call of the boat until the next. The boat comes before the first day's feeding.
 pub data Period { first_day: Size, end_day: Size, call: Call } where first_day < end_day
 
+pub spec fn orders_fit(periods: [Period], silos: Int, boat: Kg) -> Bool {
+  every period in periods {
+    if period.call is :ordered(load) { load.size == silos and load.sum() <= boat }
+  }
+}
+
 // Cuts the forecast's days at each call. The days before the first call are a period too.
 pub fn periods(days: Size, first_call: Size, interval: Size) -> List<Period> {
   require days > 0, interval > 0
+  claim every period in result { period.call is not :ordered(_) }
 
   var periods = List<Period>()
   if first_call > 0 {

@@ -84,12 +84,15 @@ pub proof fn no_pellet_is_too_large(forecast: Forecast, pen: Size, year: Size, d
   settings.fish_never_shrink(setting, pen, year, day, day)
 }
 
+pub spec fn Forecast.is_for(self, farm: Farm, outlook: Outlook, years: Size) -> Bool {
+  setting = @growth.setting
+  identical(setting.farm, farm) and identical(setting.outlook, outlook) and setting.years == years
+}
+
 // The periods have to follow each other from day 0, as `farm.periods` makes them.
 pub fn Forecast.new(farm: Farm, outlook: Outlook, periods: [Period], years: Size) -> Forecast {
   require years > 0, periods.size > 0
-  claim identical(result.growth.setting.farm, farm)
-    and identical(result.growth.setting.outlook, outlook)
-  claim result.growth.setting.years == years
+  claim result.is_for(farm, outlook, years)
 
   days = periods[periods.size - 1].end_day
   last_order = periods.last_where(period => period.call is :ordered(_))

@@ -69,6 +69,11 @@ pub fn read_climate(files: Files, start: Date) -> Climate {
 
 // Fixes the loads of the calls that ordered.csv names. Rows outside the forecast are left out.
 pub fn add_orders(edit periods: [Period], text: Str, silos: [Silo], start: Date, boat: Kg) {
+  // An order that the boat can't carry never reaches the plan.
+  claim if farm.orders_fit(old periods, silos.size, boat) {
+    farm.orders_fit(periods, silos.size, boat)
+  }
+
   file = "ordered.csv"
   for (line, row) in rows_of<OrderRow>(file, text) {
     day = time.days_between(start, row.date)

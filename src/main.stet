@@ -59,6 +59,12 @@ fn read_if_there(path: Path) -> Text? {
 }
 
 fn forecast_text(options: Options, files: Files) -> Text {
+  // The loads that are printed are within the capacity that was given.
+  claim before report.loads(_, periods, plan, _, _, _) { plan.fits(periods, options.boat) }
+
+  // The pellet changes that are printed were made for the farm whose sizes they're printed with.
+  claim before report.pellet_changes(site, grown, _) { identical(grown.growth.setting.farm, site) }
+
   Options { start, boat, years, .. } = options
   days = options.weeks * 7
   last = start.plus_days(days - 1) else fail Invalid { message: "--start is too late" }

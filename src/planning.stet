@@ -25,7 +25,10 @@ pub fn run(
   years: Size,
   boat: Kg,
   spared: Size,
-) -> (Forecast, Plan) {
+) -> (Forecast, Plan) fails TooMuchFeed {
+  claim if succeeds { result.1.fits(periods, boat) }
+  claim if succeeds { result.0.is_for(farm, outlook, years) }
+
   (forecast, is_break) = if years <= few_years {
     (Forecast.new(farm, outlook, periods, years), no_breaks(periods))
   } else {
@@ -54,13 +57,26 @@ fn run_with_guess(
   spared: Size,
   is_break: [Bool],
 ) -> (Forecast, Plan) {
+  proved require forecast.is_for(farm, outlook, forecast.growth.setting.years)
+  claim if succeeds { result.1.fits(periods, boat) }
+  claim if succeeds {
+    result.0.is_for(farm, outlook, old forecast.growth.setting.years)
+  }
+
   years = forecast.growth.setting.years
   run_with_breaks(forecast, farm, periods, boat, spared, is_break) catch NeededEarlier(_) {
     again = Forecast.new(farm, outlook, periods, years)
     run_with_breaks(again, farm, periods, boat, spared, no_breaks(periods)) catch NeededEarlier(_) {
-      panic("a plan without breaks is never refused")
+      never_refused()
     }
   }
+}
+
+// No call can get here, since a plan without breaks is never refused.
+fn never_refused() -> never {
+  proved require false
+
+  panic("a plan without breaks is never refused")
 }
 
 fn run_with_breaks(
@@ -71,6 +87,13 @@ fn run_with_breaks(
   spared: Size,
   is_break: [Bool],
 ) -> (Forecast, Plan) {
+  claim if succeeds { result.1.fits(periods, boat) }
+  claim if succeeds {
+    identical(result.0.growth.setting, old forecast.growth.setting)
+  }
+
+  claim if not is_break.has(true) { never fails NeededEarlier }
+
   plan = deliveries.plan(
     farm.silos,
     periods,
