@@ -1,4 +1,5 @@
 // The feed that the pens eat between two calls of the boat, from each silo, in each year.
+import parallel
 import cpu/simd512
 import ./farm { Kg }
 import ./lists
@@ -16,15 +17,29 @@ pub type Demand {
   // The silos that some pen eats from.
   in_use: List<Size> = [],
   parts: List<Part>,
-}
+} where parts.size * years_per_part >= years
 
 // One part's years, with a column for each silo in use.
-pub type Part { years: Size, columns: List<Column> = [] }
+pub type Part { years: Size where it <= years_per_part, columns: List<Column> = [] }
 
 // Spare lanes fill the last batch.
 data Column { kg: List<u32>, most: u32 = 0 }
 
 const no_feed = [u32(0); years_per_part]
+
+// The kg that a silo gives in one year.
+pub spec fn Demand.kg(self, silo: Size, year: Int) -> u32 {
+  at = @in_use.find(silo) else return 0
+  part = @parts.get(year / years_per_part) else return 0
+  column = part.columns.get(at) else return 0
+  column.kg.get(year % years_per_part) else 0
+}
+
+pub fn Demand.uses(self, silo: Size) -> Bool {
+  claim result or every year: Size { @kg(silo, year) == 0 }
+
+  @in_use.has(silo)
+}
 
 pub fn Demand.new(years: Size) -> Demand {
   parts =
@@ -49,6 +64,8 @@ pub inline fn Demand.refill(edit self, eaters: [List<Size>], fill: fn(edit [Part
 }
 
 fn Part.make_columns(edit self, count: Size) {
+  claim @columns.size == count
+
   @columns.truncate(count)
   while @columns.size < count {
     @columns.push(Column { kg: List.filled(@years.round_up(width), u32(0)) })
@@ -98,6 +115,8 @@ pub inline fn whole_kg(eaten: [Row<F32>], pens: [Size]) -> Row<u32> {
 
 // Returns a silo's kg in each of one part's years.
 pub fn Demand.part(self, part: Size, silo: Size) -> [u32] {
+  claim every at, kg in result { kg == @kg(silo, part * years_per_part + at) }
+
   own = @parts[part]
   at = @in_use.find(silo) else return no_feed[..own.years]
   own.columns[at].kg[..own.years]
@@ -105,40 +124,87 @@ pub fn Demand.part(self, part: Size, silo: Size) -> [u32] {
 
 // A demand that's kept for later, usually in half the memory.
 pub type Packed { most: List<Kg>, in_use: List<Size>, parts: List<List<PackedColumn>> }
+  claim every columns in @parts { columns.size == @in_use.size }
 
 // The halves of each lane's kg above the least. `high` is empty if it would be all zeros.
 data PackedColumn { least: u32, most: u32, low: List<u16>, high: List<u16> }
 
-pub fn Demand.pack(self) -> Packed {
-  var parts = List.filled(@parts.size, List<PackedColumn>())
-  parts.parallel_each((at, edit columns) => {
-    columns = @parts[at].columns[..@in_use.size].map(column => column.pack())
-  })
+pub spec fn Packed.kg(self, silo: Size, year: Int) -> Int {
+  at = @in_use.find(silo) else return 0
+  columns = @parts.get(year / years_per_part) else return 0
+  column = columns.get(at) else return 0
+  column.kg(year % years_per_part)
+}
 
+spec fn PackedColumn.kg(self, year: Int) -> Int {
+  low = @low.get(year) else return 0
+  @least + low + (@high.get(year) else 0) * 0x1_0000
+}
+
+spec fn PackedColumn.holds(self, column: Column) -> Bool {
+  @low.size == column.kg.size and every year, kg in column.kg { @kg(year) == kg }
+}
+
+spec fn are_packed(packed: [PackedColumn], part: Part) -> Bool {
+  packed.size <= part.columns.size and every at, column in packed { column.holds(part.columns[at]) }
+}
+
+pub fn Demand.pack(self) -> Packed {
+  claim every silo: Size {
+    every year: Size { result.kg(silo, year) == @kg(silo, year) }
+  }
+
+  parts = parallel.map(@parts, part => part.pack(@in_use.size))
   Packed { most: @most, in_use: @in_use, parts }
 }
 
+fn Part.pack(self, count: Size) -> List<PackedColumn> {
+  claim result.size == count and are_packed(result, self)
+
+  @columns[..count].map(column => column.pack())
+}
+
 simd fn Column.pack(self) -> PackedColumn {
+  claim result.holds(self)
+
   simd512.enable()
-  var least = @most
-  for kg in @kg { least = min(least, kg) }
+  var least = u32.max_value(), most: u32 = 0
+  for year, kg in @kg {
+    invariant every done in 0..year { least <= @kg[done] <= most }
+
+    (least, most) = (min(least, kg), max(most, kg))
+  }
 
   low = @kg.map(kg => u16((kg - least) & 0xffff))
-  high = if @most - least > 0xffff { @kg.map(kg => u16((kg - least) >> 16)) } else { [] }
-  PackedColumn { least, most: @most, low, high }
+  high = if Int(most) - least > 0xffff { @kg.map(kg => u16((kg - least) >> 16)) } else { [] }
+  PackedColumn { least, most, low, high }
 }
 
 // Replaces the demand with one that was packed from as many years.
 pub fn Demand.unpack(edit self, packed: Packed) {
+  require packed.parts.size == @parts.size
+  claim every silo: Size {
+    every year: Size { @kg(silo, year) == packed.kg(silo, year) }
+  }
+
   (@most, @in_use) = (packed.most, packed.in_use)
   @parts.parallel_each((at, edit part) => {
-    part.make_columns(packed.in_use.size)
-    for place, column in packed.parts[at] { part.columns[place].unpack(column) }
+    invariant every done in 0..at { are_packed(packed.parts[done], @parts[done]) }
+
+    part.unpack(packed.parts[at])
   })
+}
+
+fn Part.unpack(edit self, packed: [PackedColumn]) {
+  claim are_packed(packed, self)
+
+  @make_columns(packed.size)
+  for at, column in packed { @columns[at].unpack(column) }
 }
 
 simd fn Column.unpack(edit self, packed: PackedColumn) {
   require @kg.size == packed.low.size, @kg.size >= packed.high.size
+  claim packed.holds(self)
 
   simd512.enable()
   @most = packed.most
