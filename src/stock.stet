@@ -4,17 +4,34 @@ import cpu/simd512
 import ./demand { Demand }
 import ./farm { Kg, Silo }
 import ./quantile { enough_for_each }
+import ./replay { Replay, Step, Turn }
 import ./rows { Row, batches_per_part, lanes, vectors, width, years_per_part }
+
+part proofs/stock
 
 pub type Stocks {
   pub readonly years: Size,
-  capacities: List<Kg>,
+  pub readonly silos: List<Silo>,
   // A column for each part, and within that for each silo, with the kg in each of the part's years.
   // A `Kg` leaves the top bit free, so that says whether the silo has run empty.
   columns: List<List<u32>>,
   // For each silo, added up over all the years.
   short_kg: List<Int>,
   sent_back_kg: List<Int>,
+  // The periods so far.
+  pub readonly steps: ProofOnly<List<Step>> = proof_only([]),
+}
+  claim are_columns(@columns, @silos, @steps, @years)
+  claim @short_kg.size == @silos.size and @sent_back_kg.size == @silos.size
+  claim every silo in 0..@silos.size {
+    @short_kg[silo] == replay_of(@silos, silo, @steps).short_kg(@years)
+      and @sent_back_kg[silo] == replay_of(@silos, silo, @steps).sent_back_kg(@years)
+  }
+
+pub spec fn Stocks.replay(self, silo: Size) -> Replay {
+  require silo < @silos.size
+
+  replay_of(@silos, silo, @steps)
 }
 
 const has_run_empty: u32 = 1 << 31
@@ -24,6 +41,20 @@ inline fn kg_in(cell: u32) -> u32 { cell & ~has_run_empty }
 // The years in which, during one period, the silo ran empty or had no room for its whole load.
 pub data Trouble { empty_years: Int = 0, full_years: Int = 0 }
 
+// Whether these are each silo's troubles in the last of the steps.
+pub spec fn are_troubles(troubles: [Trouble], silos: [Silo], steps: [Step], years: Size) -> Bool {
+  opaque
+
+  troubles.size == silos.size and not steps.is_empty() and every silo, trouble in troubles {
+    trouble.is_of(replay_of(silos, silo, steps).turns(years))
+  }
+}
+
+spec fn Trouble.is_of(self, turns: [Turn]) -> Bool {
+  @empty_years == turns.count(turn => turn.short() > 0)
+    and @full_years == turns.count(turn => turn.sent_back() > 0)
+}
+
 // A silo's whole forecast, added up over all the years.
 pub data Totals { empty_years: Int = 0, short_kg: Int = 0, sent_back_kg: Int = 0, left_kg: Int = 0 }
 
@@ -31,26 +62,39 @@ pub data Totals { empty_years: Int = 0, short_kg: Int = 0, sent_back_kg: Int = 0
 pub data Aim { silo: Size, reserve: Kg }
 
 pub fn Stocks.new(silos: [Silo], years: Size) -> Stocks {
-  var columns = List.filled(rows.parts_in(years) * silos.size, List<u32>())
-  columns.parallel_each((at, edit column) => {
-    column =
-      List.filled(rows.years_in_part(at / silos.size, years), u32(silos[at % silos.size].stock))
+  claim identical(result.silos, silos) and result.years == years and result.steps.is_empty()
+
+  columns = parallel.filled_by(rows.parts_in(years) * silos.size, at => {
+    List.filled(rows.years_in_part(at / silos.size, years), u32(silos[at % silos.size].stock))
   })
 
-  zeros = List.filled(silos.size, 0)
-  Stocks {
-    years,
-    capacities: silos.map(silo => silo.capacity),
-    columns,
-    short_kg: zeros,
-    sent_back_kg: zeros,
+  prove every part in 0..parts_of(years) {
+    every silo in 0..silos.size {
+      part * silos.size + silo < columns.size
+        and is_column(columns[part * silos.size + silo], replay_of(silos, silo, []), part, years)
+    }
+  } by {
+    prove (part * silos.size + silo) / silos.size == part
+      and (part * silos.size + silo) % silos.size == silo
   }
+
+  zeros = List.filled(silos.size, 0)
+  Stocks { years, silos, columns, short_kg: zeros, sent_back_kg: zeros }
 }
 
-fn Stocks.column(self, part: Size, silo: Size) -> [u32] { @columns[part * @capacities.size + silo] }
+fn Stocks.column(self, part: Size, silo: Size) -> [u32] {
+  require part < rows.parts_in(@years), silo < @silos.size
+  claim is_column(result, @replay(silo), part, @years)
+
+  proof column_is_stored(self, part, silo)
+  @columns[part * @silos.size + silo]
+}
 
 // Returns the kg that a silo holds in one year, and whether it has run empty.
 pub fn Stocks.in_year(self, silo: Size, year: Size) -> (Int, Bool) {
+  require silo < @silos.size
+  claim result.0 == @replay(silo).held(year) and result.1 == @replay(silo).has_run_empty(year)
+
   cell = @column(year / years_per_part, silo)[year % years_per_part]
   (kg_in(cell), cell >= has_run_empty)
 }
@@ -79,7 +123,7 @@ pub fn Stocks.loads_needed(self, demand: Demand, aims: [Aim], spared: Size) -> L
       edit missing,
       @column(part, silo),
       demand.part(part, silo),
-      @capacities[silo],
+      @silos[silo].capacity,
       reserve,
     )
   }).map(kg => Kg(kg))
@@ -100,38 +144,180 @@ simd fn find_missing(edit missing: [u32], held: [u32], eaten: [u32], capacity: K
 // Takes in a load, and then feeds the fish until the next call. What doesn't fit goes back with the
 // boat, and what a silo lacks comes from elsewhere. Returns each silo's trouble.
 pub fn Stocks.run_period(edit self, load: [Kg], demand: Demand) -> List<Trouble> {
-  silos = @capacities.size
-  capacities = @capacities
-  parts = rows.parts_in(@years)
-  var outcomes = List.filled(parts * silos, Outcome {})
-  edit columns = @columns[..]
-  parallel.each_index(parts, part => {
-    edit own = columns.chunk(part, silos)
-    for silo, edit outcome in outcomes.chunk(part, silos) {
-      if load[silo] == 0 and demand.most[silo] == 0 { continue }
+  require load.size == @silos.size
+  claim identical(@steps, old @steps + [Step { load, demand }])
+  claim identical(@silos, old @silos) and @years == old @years
 
-      outcome = run_column(edit own[silo], demand.part(part, silo), capacities[silo], load[silo])
-    }
-  })
+  // A silo's trouble is the number of years in which a replay of its loads falls short.
+  claim are_troubles(result, @silos, @steps, @years)
 
-  var troubles = List.filled(silos, Trouble {})
-  for part in outcomes.chunks(silos) {
-    for silo, outcome in part {
-      troubles[silo].empty_years += outcome.empty_years
-      troubles[silo].full_years += outcome.full_years
-      @short_kg[silo] += outcome.short_kg
-      @sent_back_kg[silo] += outcome.sent_back_kg
+  spec steps = @steps + [Step { load, demand }]
+  outcomes = run_parts(edit @columns, @silos, @years, load, demand, @steps)
+  var troubles = List<Trouble>()
+  for silo in 0..@silos.size {
+    invariant troubles.size == silo
+      and @short_kg.size == @silos.size
+      and @sent_back_kg.size == @silos.size
+    invariant every done in 0..silo {
+      troubles[done].is_of(replay_of(@silos, done, steps).turns(@years))
+        and @short_kg[done] == replay_of(@silos, done, steps).short_kg(@years)
+        and @sent_back_kg[done] == replay_of(@silos, done, steps).sent_back_kg(@years)
     }
+
+    invariant every left in silo..@silos.size {
+      @short_kg[left] == (old @short_kg)[left] and @sent_back_kg[left] == (old @sent_back_kg)[left]
+    }
+
+    total =
+      sum_of_parts(outcomes, silo, @silos.size, @years, proof_only(replay_of(@silos, silo, steps)))
+    prove identical(replay_of(@silos, silo, steps).earlier(), replay_of(@silos, silo, @steps))
+    troubles.push(Trouble { empty_years: total.empty_years, full_years: total.full_years })
+    @short_kg[silo] += total.short_kg
+    @sent_back_kg[silo] += total.sent_back_kg
   }
 
+  @steps = proof_only(steps)
   troubles
 }
 
-// One period in one column.
+// Returns an outcome for each column. `earlier` has the periods before this one.
+fn run_parts(
+  edit columns: [List<u32>],
+  silos: [Silo],
+  years: Size,
+  load: [Kg],
+  demand: Demand,
+  earlier: ProofOnly<List<Step>>,
+) -> List<Outcome> {
+  require load.size == silos.size
+  proved require are_columns(columns, silos, earlier, years)
+  spec steps = earlier + [Step { load, demand }]
+  claim are_columns(columns, silos, steps, years) and result.size == columns.size
+  claim every part in 0..parts_of(years) {
+    every silo in 0..silos.size {
+      part * silos.size + silo < result.size
+        and result[part * silos.size + silo].is_of_part(replay_of(silos, silo, steps), part, years)
+    }
+  }
+
+  count = silos.size
+  var outcomes = List.filled(columns.size, Outcome {})
+  parallel.each_index(rows.parts_in(years), part => {
+    invariant every at in part * count..columns.size { columns[at] == (old columns)[at] }
+    invariant every done in 0..part {
+      every silo in 0..count {
+        done * count + silo < part * count
+          and is_column(columns[done * count + silo], replay_of(silos, silo, steps), done, years)
+          and outcomes[done * count + silo].is_of_part(replay_of(silos, silo, steps), done, years)
+      }
+    }
+
+    run_part(
+      edit columns.chunk(part, count),
+      edit outcomes.chunk(part, count),
+      part,
+      silos,
+      years,
+      load,
+      demand,
+      earlier,
+    )
+  })
+
+  outcomes
+}
+
+fn run_part(
+  edit columns: [List<u32>],
+  edit outcomes: [Outcome],
+  part: Size,
+  silos: [Silo],
+  years: Size,
+  load: [Kg],
+  demand: Demand,
+  earlier: ProofOnly<List<Step>>,
+) {
+  require columns.size == silos.size, outcomes.size == silos.size, load.size == silos.size
+  proved require part < parts_of(years)
+  proved require every silo, column in columns {
+    is_column(column, replay_of(silos, silo, earlier), part, years)
+  }
+
+  spec steps = earlier + [Step { load, demand }]
+  claim every silo, column in columns {
+    is_column(column, replay_of(silos, silo, steps), part, years)
+      and outcomes[silo].is_of_part(replay_of(silos, silo, steps), part, years)
+  }
+
+  for silo in 0..silos.size {
+    invariant every left in silo..silos.size { columns[left] == (old columns)[left] }
+    invariant every done in 0..silo {
+      is_column(columns[done], replay_of(silos, done, steps), part, years)
+        and outcomes[done].is_of_part(replay_of(silos, done, steps), part, years)
+    }
+
+    spec replay = replay_of(silos, silo, steps)
+    spec before = columns[silo]
+    prove identical(replay.earlier(), replay_of(silos, silo, earlier))
+    if load[silo] == 0 and not demand.uses(silo) {
+      outcomes[silo] = Outcome {}
+      proof idle_column_stays(before, replay, part, years)
+    } else {
+      eaten = demand.part(part, silo)
+      outcomes[silo] = run_column(edit columns[silo], eaten, silos[silo].capacity, load[silo])
+      proof column_takes_step(
+        before,
+        columns[silo],
+        eaten,
+        load[silo],
+        outcomes[silo],
+        replay,
+        part,
+        years,
+      )
+    }
+  }
+}
+
+// Adds up one silo's outcomes, which are `silos` apart.
+fn sum_of_parts(
+  outcomes: [Outcome],
+  silo: Size,
+  silos: Size,
+  years: Size,
+  replay: ProofOnly<Replay>,
+) -> Outcome {
+  proved require not replay.steps.is_empty()
+  proved require every part in 0..parts_of(years) {
+    part * silos + silo < outcomes.size
+      and outcomes[part * silos + silo].is_of_part(replay, part, years)
+  }
+
+  claim result.is_of(replay.turns(years))
+
+  var total = Outcome {}
+  for part in 0..rows.parts_in(years) {
+    invariant total.is_of(replay.turns(years)[..years_before(part, years)])
+
+    outcome = outcomes[part * silos + silo]
+    prove outcome.is_of_part(replay, part, years)
+    total.empty_years += outcome.empty_years
+    total.full_years += outcome.full_years
+    total.short_kg += outcome.short_kg
+    total.sent_back_kg += outcome.sent_back_kg
+  }
+
+  total
+}
+
+// One period in one silo, for some of the years.
 data Outcome { empty_years: u32 = 0, full_years: u32 = 0, short_kg: Int = 0, sent_back_kg: Int = 0 }
 
 simd fn run_column(edit cells: [u32], eaten: [u32], capacity: Kg, load: Kg) -> Outcome {
   require eaten.size == cells.size, eaten.size <= years_per_part
+  spec turns = turns_of(old cells, eaten, capacity, load)
+  claim every year, cell in cells { follows(cell, (old cells)[year], turns[year]) }
+  claim result.is_of(turns)
 
   simd512.enable()
 
@@ -139,10 +325,18 @@ simd fn run_column(edit cells: [u32], eaten: [u32], capacity: Kg, load: Kg) -> O
   var empty_years: u32 = 0, full_years: u32 = 0
   var short_low: u32 = 0, short_high: u32 = 0, back_low: u32 = 0, back_high: u32 = 0
   for year, wanted in eaten {
+    invariant every done in 0..year { follows(cells[done], (old cells)[done], turns[done]) }
+    invariant every left in year..cells.size { cells[left] == (old cells)[left] }
+    invariant empty_years == turns[..year].count(turn => turn.short() > 0)
+    invariant full_years == turns[..year].count(turn => turn.sent_back() > 0)
+    invariant short_high * 0x1_0000 + short_low == turns[..year].sum(turn => turn.short())
+    invariant back_high * 0x1_0000 + back_low == turns[..year].sum(turn => turn.sent_back())
+
     offered = kg_in(cells[year]) + u32(load)
     filled = min(offered, u32(capacity))
     fed = min(wanted, filled)
     (short, back) = (wanted - fed, offered - filled)
+    prove short == turns[year].short() and back == turns[year].sent_back()
     mark = if short > 0 { has_run_empty } else { cells[year] & has_run_empty }
     cells[year] = (filled - fed) | mark
     empty_years += min(short, 1)
@@ -162,9 +356,22 @@ simd fn run_column(edit cells: [u32], eaten: [u32], capacity: Kg, load: Kg) -> O
 }
 
 pub simd fn Stocks.totals(self, silo: Size) -> Totals {
+  require silo < @silos.size
+  spec replay = @replay(silo)
+  claim result.empty_years == range_list(0, @years).count(year => replay.has_run_empty(year))
+  claim result.left_kg == range_list(0, @years).sum(year => replay.held(year))
+  claim result.short_kg == replay.short_kg(@years)
+    and result.sent_back_kg == replay.sent_back_kg(@years)
+
   var totals = Totals { short_kg: @short_kg[silo], sent_back_kg: @sent_back_kg[silo] }
   for part in 0..rows.parts_in(@years) {
+    invariant totals.empty_years
+      == range_list(0, years_before(part, @years)).count(year => replay.has_run_empty(year))
+    invariant totals.left_kg
+      == range_list(0, years_before(part, @years)).sum(year => replay.held(year))
+
     column = @column(part, silo)
+    proof cells_add_up(column, replay, part * years_per_part)
     totals.empty_years += column.count(cell => cell >= has_run_empty)
     totals.left_kg += column.sum(cell => Int(kg_in(cell)))
   }
@@ -172,17 +379,52 @@ pub simd fn Stocks.totals(self, silo: Size) -> Totals {
   totals
 }
 
+pub spec fn Stocks.is_troubled(self, year: Int, silos: Int) -> Bool {
+  require silos <= @silos.size
+
+  any silo in 0..silos { @replay(silo).has_run_empty(year) }
+}
+
 // Returns the number of years in which some silo has run empty.
 pub simd fn Stocks.troubled_years(self) -> Int {
+  claim result == range_list(0, @years).count(year => @is_troubled(year, @silos.size))
+
   var troubled = 0
   for part in 0..rows.parts_in(@years) {
-    var marks = List.filled(rows.years_in_part(part, @years), u32(0))
-    for silo in 0..@capacities.size {
-      for year, cell in @column(part, silo) { marks[year] |= cell }
-    }
+    invariant troubled
+      == range_list(0, years_before(part, @years)).count(year => @is_troubled(year, @silos.size))
 
+    marks = @marks_in(part)
+    proof marks_add_up(marks, self, part * years_per_part)
     troubled += marks.count(cell => cell >= has_run_empty)
   }
 
   troubled
+}
+
+// Returns a cell for each of a part's years, which has run empty if any silo has.
+inline fn Stocks.marks_in(self, part: Size) -> List<u32> {
+  require part < rows.parts_in(@years)
+  spec first = part * years_per_part
+  claim result.size == years_before(part + 1, @years) - first
+  claim every at, mark in result {
+    (mark >= has_run_empty) == @is_troubled(first + at, @silos.size)
+  }
+
+  var marks = List.filled(rows.years_in_part(part, @years), u32(0))
+  for silo in 0..@silos.size {
+    invariant every at, mark in marks { (mark >= has_run_empty) == @is_troubled(first + at, silo) }
+
+    column = @column(part, silo)
+    spec before = marks
+    for year, cell in column {
+      invariant every at, mark in marks {
+        mark == if at < year { max(before[at], column[at]) } else { before[at] }
+      }
+
+      marks[year] = max(marks[year], cell)
+    }
+  }
+
+  marks
 }
