@@ -12,6 +12,8 @@ pub data Plan {
   troubles: List<List<Trouble>>,
   // The silos at the end.
   stocks: Stocks,
+  // Each period's demand, as the plan was given it.
+  given: ProofOnly<List<Demand>>,
 }
 
 // Whether every load is within the boat's capacity, those on order are as they were ordered, and
@@ -25,6 +27,39 @@ spec fn is_allowed(load: [Kg], period: Period, boat: Kg) -> Bool {
     :no_call => load.sum() == 0
     :ordered(kg) => load == kg
     :open => true
+  }
+}
+
+// Whether the troubles and the stocks are what comes of delivering these loads, in every year,
+// while the fish eat the demand that was given.
+pub spec fn Plan.is_replayed(self, silos: [Silo], years: Size) -> Bool {
+  identical(@stocks.silos, silos)
+    and @stocks.years == years
+    and @given.size == @loads.size
+    and are_replayed(@loads, @troubles, @stocks, @given)
+}
+
+spec fn are_replayed(
+  loads: [List<Kg>],
+  troubles: [List<Trouble>],
+  stocks: Stocks,
+  given: [Demand],
+) -> Bool {
+  stocks.steps.size == loads.size
+    and troubles.size == loads.size
+    and loads.size <= given.size
+    and every at, step in stocks.steps {
+      step.load == loads[at]
+        and is_same(step.demand, given[at])
+        and stock.are_troubles(troubles[at], stocks.silos, stocks.steps[..at + 1], stocks.years)
+    }
+}
+
+spec fn is_same(demand: Demand, other: Demand) -> Bool {
+  opaque
+
+  every silo: Size {
+    every year: Size { demand.kg(silo, year) == other.kg(silo, year) }
   }
 }
 
@@ -51,7 +86,9 @@ pub fn plan<E>(
     if period.call is :ordered(load) { load.size == silos.size and load.sum() <= boat }
   }
 
-  claim if succeeds { result.fits(periods, boat) }
+  claim if succeeds {
+    result.fits(periods, boat) and result.is_replayed(silos, years)
+  }
 
   // A plan without breaks is never refused.
   claim if not is_break.has(true) { never fails NeededEarlier }
@@ -59,19 +96,36 @@ pub fn plan<E>(
   var stocks = Stocks.new(silos, years), has_chosen = false
   var loads = List<List<Kg>>(), troubles = List<List<Trouble>>()
   var demand = Demand.new(years), stretch = Stretch { first: 0, reserves: [] }
+  var given: ProofOnly<List<Demand>> = proof_only([])
   for at, period in periods {
     invariant loads.size == at
       and every done, load in loads { is_allowed(load, periods[done], boat) }
+    invariant identical(stocks.silos, silos) and stocks.years == years
+    invariant are_replayed(loads, troubles, stocks, given)
+    invariant given.size == stretch.first + stretch.reserves.size
+      and at <= given.size <= periods.size
+    invariant are_kept(stretch.demands.items(), given, at)
     invariant at > 0 or (not has_chosen and stretch.first + stretch.reserves.size == 0)
     invariant at == 0 or is_break.has(true) or stretch.first + stretch.reserves.size == periods.size
 
     if at == stretch.first + stretch.reserves.size {
       end = if is_break[at..].find(true) is some(ahead) { at + ahead + 1 } else { periods.size }
-      stretch =
-        start_stretch(silos, periods, at, end, boat, spared, has_chosen, edit demand, next_demand)
+      stretch = start_stretch(
+        silos,
+        periods,
+        at,
+        end,
+        boat,
+        spared,
+        has_chosen,
+        edit demand,
+        edit given,
+        next_demand,
+      )
     }
 
     if stretch.demands.pop_front() is some(packed) { demand.unpack(packed) }
+    prove is_same(demand, given[at])
     load = match period.call {
       :no_call => List.filled(silos.size, Kg(0))
       :ordered(kg) => kg
@@ -79,15 +133,37 @@ pub fn plan<E>(
     }
 
     if period.call is :open { has_chosen = true }
+    spec earlier = stocks.steps
     troubles.push(stocks.run_period(load, demand))
+    prove every done in 0..at { identical(stocks.steps[..done + 1], earlier[..done + 1]) }
     loads.push(load)
   }
 
-  Plan { loads, troubles, stocks }
+  Plan { loads, troubles, stocks, given }
 }
 
 // Some periods in a row, from `first` on. `demands` has those that haven't been planned yet.
 data Stretch { first: Size, reserves: List<List<Kg>>, demands: Deque<Packed> = Deque() }
+
+// Whether these are the demands that were given, from period `first` on.
+spec fn are_kept(kept: [Packed], given: [Demand], first: Int) -> Bool {
+  first >= 0
+    and first + kept.size == given.size
+    and every at, packed in kept { packed.holds(given[first + at]) }
+}
+
+// Asks for a period's demand, and notes it for the proofs. The periods are asked for once, in turn.
+inline fn ask_for<E>(
+  at: Size,
+  edit demand: Demand,
+  edit given: ProofOnly<List<Demand>>,
+  next_demand: fn(Size, edit Demand) fails E,
+) {
+  proved require at == given.size
+
+  next_demand(at, edit demand)
+  given = proof_only(given + [demand])
+}
 
 // Finds the stretch's demand. If it has just one period, that's left in `demand`, and not packed.
 // With `has_chosen`, it fails if the loads before the stretch should have left it a reserve.
@@ -100,18 +176,29 @@ fn start_stretch<E>(
   spared: Size,
   has_chosen: Bool,
   edit demand: Demand,
+  edit given: ProofOnly<List<Demand>>,
   next_demand: fn(Size, edit Demand) fails E,
 ) -> Stretch {
   require first < end <= periods.size
+  proved require given.size == first
   claim if succeeds {
     result.first == first and result.reserves.size == end - first
+  }
+
+  claim if succeeds { given.size == end and identical(given[..first], old given) }
+  claim if succeeds {
+    if end == first + 1 {
+      result.demands.is_empty() and identical(demand, given[first])
+    } else {
+      are_kept(result.demands.items(), given, first)
+    }
   }
 
   claim if not has_chosen { never fails NeededEarlier }
 
   var hungry = List<List<Kg>>(), demands = Deque<Packed>()
   if end == first + 1 {
-    next_demand(first, edit demand)
+    ask_for(first, edit demand, edit given, next_demand)
 
     // Usually the call can bring even the hungriest year's feed, which saves a pass over the years.
     no_reserves = List.filled(silos.size, Kg(0))
@@ -122,7 +209,10 @@ fn start_stretch<E>(
     hungry.push(hungry_kg(silos, demand, spared))
   } else {
     for at in first..end {
-      next_demand(at, edit demand)
+      invariant given.size == at and identical(given[..first], old given)
+      invariant are_kept(demands.items(), given, first)
+
+      ask_for(at, edit demand, edit given, next_demand)
       hungry.push(hungry_kg(silos, demand, spared))
       demands.push_back(demand.pack())
     }

@@ -136,6 +136,14 @@ pub spec fn Packed.kg(self, silo: Size, year: Int) -> Int {
   column.kg(year % years_per_part)
 }
 
+pub spec fn Packed.holds(self, demand: Demand) -> Bool {
+  opaque
+
+  every silo: Size {
+    every year: Size { @kg(silo, year) == demand.kg(silo, year) }
+  }
+}
+
 spec fn PackedColumn.kg(self, year: Int) -> Int {
   low = @low.get(year) else return 0
   @least + low + (@high.get(year) else 0) * 0x1_0000
@@ -150,9 +158,7 @@ spec fn are_packed(packed: [PackedColumn], part: Part) -> Bool {
 }
 
 pub fn Demand.pack(self) -> Packed {
-  claim every silo: Size {
-    every year: Size { result.kg(silo, year) == @kg(silo, year) }
-  }
+  claim result.holds(self)
 
   parts = parallel.map(@parts, part => part.pack(@in_use.size))
   Packed { most: @most, in_use: @in_use, parts }
@@ -183,9 +189,7 @@ simd fn Column.pack(self) -> PackedColumn {
 // Replaces the demand with one that was packed from as many years.
 pub fn Demand.unpack(edit self, packed: Packed) {
   require packed.parts.size == @parts.size
-  claim every silo: Size {
-    every year: Size { @kg(silo, year) == packed.kg(silo, year) }
-  }
+  claim packed.holds(self)
 
   (@most, @in_use) = (packed.most, packed.in_use)
   @parts.parallel_each((at, edit part) => {

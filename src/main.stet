@@ -62,6 +62,10 @@ fn forecast_text(options: Options, files: Files) -> Text {
   // The loads that are printed are within the capacity that was given.
   claim before report.loads(_, periods, plan, _, _, _) { plan.fits(periods, options.boat) }
 
+  // The risks that are printed are those of replaying the loads, out of all the years.
+  claim before report.loads(silos, _, plan, _, years, _) { plan.is_replayed(silos, years) }
+  claim before report.silo_risks(silos, plan, years) { plan.is_replayed(silos, years) }
+
   // The pellet changes that are printed were made for the farm whose sizes they're printed with.
   claim before report.pellet_changes(site, grown, _) { identical(grown.growth.setting.farm, site) }
 

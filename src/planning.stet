@@ -27,6 +27,7 @@ pub fn run(
   spared: Size,
 ) -> (Forecast, Plan) fails TooMuchFeed {
   claim if succeeds { result.1.fits(periods, boat) }
+  claim if succeeds { result.1.is_replayed(farm.silos, years) }
   claim if succeeds { result.0.is_for(farm, outlook, years) }
 
   (forecast, is_break) = if years <= few_years {
@@ -60,6 +61,10 @@ fn run_with_guess(
   proved require forecast.is_for(farm, outlook, forecast.growth.setting.years)
   claim if succeeds { result.1.fits(periods, boat) }
   claim if succeeds {
+    result.1.is_replayed(farm.silos, old forecast.growth.setting.years)
+  }
+
+  claim if succeeds {
     result.0.is_for(farm, outlook, old forecast.growth.setting.years)
   }
 
@@ -88,6 +93,10 @@ fn run_with_breaks(
   is_break: [Bool],
 ) -> (Forecast, Plan) {
   claim if succeeds { result.1.fits(periods, boat) }
+  claim if succeeds {
+    result.1.is_replayed(farm.silos, old forecast.growth.setting.years)
+  }
+
   claim if succeeds {
     identical(result.0.growth.setting, old forecast.growth.setting)
   }

@@ -128,11 +128,18 @@ fn section(title: Str, take header: List<Text>, words: Size, take rows: List<Lis
   "{title}\n{unicode.format_table(rows, alignments)}"
 }
 
-// Rounds up, so that a small risk never reads as none.
 fn percent(count: Int, years: Size) -> Text {
   if count == 0 { return "-" }
-  tenths = (count * 1000).ceil_div(years)
+  tenths = thousandths(count, years)
   "{tenths / 10}.{tenths % 10}%"
+}
+
+// Rounds up, so that a risk never reads as less than it is.
+fn thousandths(count: Int, years: Size) -> Int {
+  require count >= 0, years > 0
+  claim (result - 1) * years < count * 1000 <= result * years
+
+  (count * 1000).ceil_div(years)
 }
 
 fn week_of(date: Date) -> Text {
