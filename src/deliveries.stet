@@ -3,7 +3,7 @@
 import ./demand { Demand, Packed }
 import ./farm { Kg, Period, Silo }
 import ./lists
-import ./quantile { enough_for_each }
+import ./quantile { Questions, enough_for_each }
 import ./stock { Aim, Stocks, Trouble }
 
 pub data Plan {
@@ -278,13 +278,24 @@ fn reserves_for(silos: [Silo], periods: [Period], hungry: [List<Kg>], boat: Kg) 
 // Returns what each silo gives in a hungry year, up to its capacity.
 fn hungry_kg(silos: [Silo], demand: Demand, spared: Size) -> List<Kg> {
   in_use = lists.positions_where(silos.size, silo => demand.most[silo] > 0)
-  amounts = enough_for_each(in_use.size, demand.years, spared, (at, part, edit kg) => {
-    kg.copy_from(demand.part(part, in_use[at]))
-  })
-
+  amounts = enough_for_each(Eaten { demand, silos: in_use }, in_use.size, demand.years, spared)
   var hungry = List.filled(silos.size, Kg(0))
   for at, silo in in_use { hungry[silo] = min(Int(amounts[at]), silos[silo].capacity) }
   hungry
+}
+
+// What some of the silos give.
+data Eaten { demand: read Demand, silos: [Size] }
+
+Eaten is Questions {
+  spec fn amount(self, question: Size, year: Int) -> u32 {
+    silo = @silos.get(question) else return 0
+    @demand.kg(silo, year)
+  }
+
+  fn fill(self, question: Size, part: Size, edit kg: [u32]) {
+    kg.copy_from(@demand.part(part, @silos[question]))
+  }
 }
 
 // Gives everyone what they want if there's room, and otherwise the same share of it, in whole kg.

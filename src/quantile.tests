@@ -8,16 +8,20 @@ test "enough is the amount that a sort would find" (amounts: List<u32>, spared: 
   expect enough_for(amounts, spared) == sorted_answer(amounts, spared)
 }
 
-fn expect_sorted_answers(questions: [List<u32>], spared: Size) {
-  answers = enough_for_each(
-    questions.size,
-    questions[0].size,
-    spared,
-    (question, part, edit amounts) => {
-      amounts.copy_from(questions[question].chunk_up_to(part, years_per_part))
-    },
-  )
+data Listed { questions: [List<u32>] }
 
+Listed is Questions {
+  spec fn amount(self, question: Size, year: Int) -> u32 {
+    @questions.get(question)?.get(year) else 0
+  }
+
+  fn fill(self, question: Size, part: Size, edit amounts: [u32]) {
+    amounts.copy_from(@questions[question].chunk_up_to(part, years_per_part))
+  }
+}
+
+fn expect_sorted_answers(questions: [List<u32>], spared: Size) {
+  answers = enough_for_each(Listed { questions }, questions.size, questions[0].size, spared)
   expect answers == questions.map(amounts => sorted_answer(amounts, spared))
 }
 

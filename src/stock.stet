@@ -3,7 +3,7 @@ import parallel
 import cpu/simd512
 import ./demand { Demand }
 import ./farm { Kg, Silo }
-import ./quantile { enough_for_each }
+import ./quantile { Questions, enough_for_each }
 import ./replay { Replay, Step, Turn }
 import ./rows { Row, batches_per_part, lanes, vectors, width, years_per_part }
 
@@ -117,20 +117,58 @@ pub inline fn Stocks.years_short_of(self, kg: Row<u32>, batch: Size, silo: Size)
 // Returns for each aim the least load after which its silo can meet the demand and keep the
 // reserve, or else is full, in all but `spared` years.
 pub fn Stocks.loads_needed(self, demand: Demand, aims: [Aim], spared: Size) -> List<Kg> {
-  enough_for_each(aims.size, @years, spared, (at, part, edit missing) => {
-    Aim { silo, reserve } = aims[at]
+  claim result.size == aims.size
+  claim every at, kg in result {
+    quantile.is_enough(
+      kg,
+      range_list(0, @years).map(year => @missing(demand, aims[at], year)),
+      spared,
+    )
+  }
+
+  needs = Needs { stocks: self, demand, aims }
+  prove every at, aim in aims {
+    quantile.amounts_of(needs, at, @years)
+      == range_list(0, @years).map(year => @missing(demand, aim, year))
+  }
+
+  enough_for_each(needs, aims.size, @years, spared).map(kg => Kg(kg))
+}
+
+// The kg that a silo lacks in one year, to meet the demand and keep the reserve or else be full.
+pub spec fn Stocks.missing(self, demand: Demand, aim: Aim, year: Int) -> u32 {
+  silo = @silos.get(aim.silo) else return 0
+  wanted = min(demand.kg(aim.silo, year) + aim.reserve, silo.capacity)
+  u32(max(wanted - @replay(aim.silo).held(year), 0))
+}
+
+// What's missing for each aim.
+data Needs { stocks: read Stocks, demand: read Demand, aims: [Aim] }
+
+Needs is Questions {
+  spec fn amount(self, question: Size, year: Int) -> u32 {
+    aim = @aims.get(question) else return 0
+    @stocks.missing(@demand, aim, year)
+  }
+
+  fn fill(self, question: Size, part: Size, edit missing: [u32]) {
+    Aim { silo, reserve } = @aims[question]
+    held = @stocks.column(part, silo)
     find_missing(
       edit missing,
-      @column(part, silo),
-      demand.part(part, silo),
-      @silos[silo].capacity,
+      held,
+      @demand.part(part, silo),
+      @stocks.silos[silo].capacity,
       reserve,
     )
-  }).map(kg => Kg(kg))
+  }
 }
 
 simd fn find_missing(edit missing: [u32], held: [u32], eaten: [u32], capacity: Kg, reserve: Kg) {
   require held.size == missing.size, eaten.size == missing.size
+  claim every year, kg in missing {
+    kg == max(min(eaten[year] + reserve, capacity) - kg_in(held[year]), 0)
+  }
 
   simd512.enable()
   kept = u32(min(reserve, capacity))
