@@ -7,6 +7,7 @@ import ./farm { Farm, Kg, Period, Silo, move_up_from_stock, next_pellet }
 import ./growth { Ahead, Growth }
 import ./lists
 import ./pen { Pen }
+import ./ranks as ranking
 import ./rows { width }
 import ./sea { Outlook }
 import ./setting as settings { Setting }
@@ -32,6 +33,7 @@ pub type Forecast {
 }
   claim @growth.is_plain()
   claim @pellets.size == @growth.lightest.size and @changes.size == @pellets.size
+  claim @end_days.size == @pellets.size
   claim every pen, changes in @changes {
     lead_to(@pellets[pen], changes, @growth.setting, pen, @growth.day)
   }
@@ -280,26 +282,82 @@ simd fn lasts(stocks: Stocks, silo: Size, ahead: Ahead, pellets: [Size], spared:
   true
 }
 
-// `pen` is the farm's pen at position `at`.
-pub fn Forecast.outcome(self, pen: Pen, at: Size, year: Size) -> Outcome {
-  (grams, growing_days) = @growth.fish(at, pen.harvest_grams, year)
-  outcome_of(pen, pen.tallies(@growth.day), grams, growing_days)
+// The morning on which a plain run of one year harvests a pen. That follows its days of growth and
+// its fast. If the pen's end day comes first there's no harvest, and this is that day.
+pub spec fn Forecast.plain_harvest_day(self, at: Size, year: Size) -> Int {
+  require at < @pellets.size
+
+  setting = @growth.setting
+  growing_days = setting.fish(at, year, @growth.day).growing_days
+  min(growing_days + setting.farm.pens[at].harvest_fast_days, @end_days[at])
+}
+
+// Returns how the pen at a position ends one year. The forecast has to have run to its end.
+pub fn Forecast.outcome(self, at: Size, year: Size) -> Outcome {
+  require at < @pellets.size, year < @growth.setting.years
+  claim (result.harvest_day else @end_days[at]) == @plain_harvest_day(at, year)
+
+  pen = @growth.setting.farm.pens[at]
+  (grams, growing_days) = @growth.fish(at, year)
+  outcome_of(pen, pen.tallies(@growth.day), @end_days[at], grams, growing_days)
 }
 
 // Returns the outcomes at these ranks among the years. The earliest harvest has rank 0, the years
 // without one come last, and within each of those the heaviest fish come first.
-pub fn Forecast.ranked_outcomes(self, pen: Pen, at: Size, ranks: [Size]) -> List<Outcome> {
+pub fn Forecast.ranked_outcomes(self, at: Size, ranks: [Size]) -> List<Outcome> {
+  require at < @pellets.size
+  spec days = range_list(0, @growth.setting.years).map(year => @plain_harvest_day(at, year))
+  claim result.size == ranks.size
+  claim every place, outcome in result {
+    ranking.is_at_rank(outcome.harvest_day else @end_days[at], days, ranks[place])
+      and outcome.tally.stocked == @growth.setting.farm.pens[at].fish
+  }
+
+  pen = @growth.setting.farm.pens[at]
   mornings = pen.tallies(@growth.day)
   too_many_days = max(@end_days[at] - pen.harvest_fast_days, 0)
-  @growth.fish_at_ranks(at, pen.harvest_grams, too_many_days, ranks)
-    .map(((grams, growing_days)) => outcome_of(pen, mornings, grams, growing_days))
+  found = @growth.fish_at_ranks(at, too_many_days, ranks)
+  prove every place, fish in found {
+    ranking.is_at_rank(min(fish.1 + pen.harvest_fast_days, @end_days[at]), days, ranks[place])
+  } by {
+    ranking.shifting_keeps_ranks(
+      fish.1,
+      @growth.plain_days(at, too_many_days),
+      days,
+      pen.harvest_fast_days,
+      @end_days[at],
+    )
+  }
+
+  found.map(
+    ((grams, growing_days)) => outcome_of(pen, mornings, @end_days[at], grams, growing_days)
+  )
 }
 
-fn outcome_of(pen: Pen, mornings: [Tally], grams: F32, growing_days: Size) -> Outcome {
-  days = mornings.size - 1
+fn outcome_of(
+  pen: Pen,
+  mornings: [Tally],
+  end_day: Size,
+  grams: F32,
+  growing_days: Size,
+) -> Outcome {
+  proved require every morning in mornings {
+    morning.stocked == pen.fish and morning.harvested == 0
+  }
+
+  claim (result.harvest_day else end_day) == min(growing_days + pen.harvest_fast_days, end_day)
+  claim result.tally.stocked == pen.fish
+
+  // A harvest takes every fish that's left, and none is harvested without one.
+  claim if result.harvest_day is some(day) {
+    day < end_day and result.tally.alive == 0
+  } else {
+    result.tally.harvested == 0
+  }
+
   day = growing_days + pen.harvest_fast_days
-  if day >= days or mornings[day].alive == 0 {
-    return Outcome { harvest_day: none, grams, tally: mornings[days] }
+  if day >= end_day {
+    return Outcome { harvest_day: none, grams, tally: mornings[mornings.size - 1] }
   }
 
   var tally = mornings[day]

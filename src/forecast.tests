@@ -51,9 +51,7 @@ fn expect_plain_runs(farm: Farm, periods: [Period], years: Size, seed: Int) {
   var lightest = List.filled(farm.pens.size, List.filled(periods.size, F32.infinity()))
   for year in 0..years {
     diaries = farm.pens.map(pen => live_through(farm, pen, outlook.temperatures(year)))
-    for at, pen in farm.pens {
-      expect forecast.outcome(pen, at, year) == diaries[at].outcome
-    }
+    for at, pen in farm.pens { expect forecast.outcome(at, year) == diaries[at].outcome }
 
     for number, period in periods {
       var grams = List.filled(farm.silos.size, F32(0))
@@ -263,8 +261,8 @@ test "ranked outcomes are those that a sort would find" (seed: Int) {
   years = sim.one_of([1, 40, width + 9])
   (forecast, _) = samples.whole_forecast(farm_of([pen]), outlook, periods, years, 0)
   in_order = List
-    .filled_by(years, year => forecast.outcome(pen, 0, year))
+    .filled_by(years, year => forecast.outcome(0, year))
     .sorted_by(outcome => (outcome.harvest_day else Int.max_value(), -outcome.grams))
   ranks: List<Size> = [0, Sim.below(years), Sim.below(years), years - 1]
-  expect forecast.ranked_outcomes(pen, 0, ranks) == ranks.map(rank => in_order[rank])
+  expect forecast.ranked_outcomes(0, ranks) == ranks.map(rank => in_order[rank])
 }

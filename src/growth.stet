@@ -5,6 +5,7 @@ import ./batch as batches { Batch, Feeding, GrowingDays, Range }
 import ./lists
 import ./plain { Fish }
 import ./quantile
+import ./ranks as ranking
 import ./rates { Spell }
 import ./rows { Row, batches_per_part, lanes, vectors, width, years_per_part }
 import ./sea { Years }
@@ -594,59 +595,89 @@ inline fn Part.lightest_of(self, pen: Size) -> F32 {
 }
 
 // Returns a pen's weight in one year, and the mornings on which it was below its harvest weight.
-pub fn Growth.fish(self, pen: Size, harvest_grams: F32, year: Size) -> (F32, Size) {
+pub fn Growth.fish(self, pen: Size, year: Size) -> (F32, Size) {
   require pen < @lightest.size, year < @setting.years
+  proved require @is_plain()
   spec plain_fish = @setting.fish(pen, year, @day)
-  claim if @is_plain() and harvest_grams == @setting.farm.pens[pen].harvest_grams {
-    identical(result.0, plain_fish.grams) and result.1 == plain_fish.growing_days
-  }
+  claim identical(result.0, plain_fish.grams) and result.1 == plain_fish.growing_days
 
-  proof if @is_plain() { year_is_stored(self, pen, year) }
+  proof year_is_stored(self, pen, year)
   part = @parts[year / years_per_part]
   (number, v, k) = (year % years_per_part / width, year % width / lanes, year % lanes)
   grams = part.grams[number * @lightest.size + pen][v][k]
-  if grams < harvest_grams {
+  if grams < @setting.farm.pens[pen].harvest_grams {
     (grams, @day)
   } else {
     (grams, part.growing_days[pen].of(number)[v][k])
   }
 }
 
+// Each year's days of growth in a plain run, counting at most `most_days`.
+pub spec fn Growth.plain_days(self, pen: Size, most_days: Size) -> [Int] {
+  opaque
+
+  require pen < @lightest.size
+  claim result.size == @setting.years
+  claim every year, days in result {
+    days == min(@setting.fish(pen, year, @day).growing_days, most_days)
+  }
+
+  range_list(0, @setting.years)
+    .map(year => Int(min(@setting.fish(pen, year, @day).growing_days, most_days)))
+}
+
 // Returns what `fish` would for the years at these ranks, from the fastest year at 0 to the
 // slowest. Years are ranked by their days of growth, counting at most `most_days`, and then
 // heaviest first.
-pub simd fn Growth.fish_at_ranks(
-  self,
-  pen: Size,
-  harvest_grams: F32,
-  most_days: Size,
-  ranks: [Size],
-) -> List<(F32, Size)> {
-  require most_days <= @day, ranks.all(rank => rank < @setting.years)
+pub fn Growth.fish_at_ranks(self, pen: Size, most_days: Size, ranks: [Size]) -> List<(F32, Size)> {
+  require pen < @lightest.size, most_days <= @day, ranks.all(rank => rank < @setting.years)
+  proved require @is_plain()
+  spec days = @plain_days(pen, most_days)
+  claim result.size == ranks.size
+  claim every at, fish in result { ranking.is_at_rank(fish.1, days, ranks[at]) }
+
+  counts = @count_days(pen, most_days)
+  var places = List<(Size, Size)>()
+  for rank in ranks { places.push(ranking.find(counts, rank, proof_only(days))) }
+  weights = @weights_by_days(pen, most_days, places)
+  places.map(((count, rank)) => (F32.from_bits(quantile.enough_for(weights[count], rank)), count))
+}
+
+// Returns the number of years that have each number of days of growth.
+simd fn Growth.count_days(self, pen: Size, most_days: Size) -> List<Size> {
+  require pen < @lightest.size, most_days <= @day
+  proved require @is_plain()
+  spec all = @plain_days(pen, most_days)
+  claim ranking.are_counts_of(result, all)
 
   var counts = List.filled(most_days + 1, Size(0))
   for batch in 0..@setting.years.ceil_div(width) {
-    days = @days_in(batch, pen, harvest_grams, most_days)
-    for count in days[..min(@setting.years - batch * width, width)] { counts[count] += 1 }
+    invariant ranking.are_counts_of(counts, all[..min(batch * width, all.size)])
+
+    days = @days_in(batch, pen, most_days)
+    for lane in 0..min(@setting.years - batch * width, width) {
+      invariant ranking.are_counts_of(counts, all[..batch * width + lane])
+
+      counts[days[lane]] += 1
+    }
   }
 
-  // Each rank's days, and its rank among the years that have those.
-  places = ranks.map(rank => {
-    var days: Size = 0, left = rank
-    while left >= counts[days] {
-      left -= counts[days]
-      days += 1
-    }
+  counts
+}
 
-    (days, left)
-  })
-
+// Returns the weights of the years that have each number of days, for just the days in `places`.
+simd fn Growth.weights_by_days(
+  self,
+  pen: Size,
+  most_days: Size,
+  places: [(Size, Size)],
+) -> List<List<u32>> {
   // Positive floats are in the same order as their bits.
   var weights = List.filled(most_days + 1, List<u32>())
   var wanted = List<u16>()
   for (days, _) in places { wanted.push_unique(u16(days)) }
   for batch in 0..@setting.years.ceil_div(width) {
-    days = @days_in(batch, pen, harvest_grams, most_days)
+    days = @days_in(batch, pen, most_days)
     part = @parts[batch / batches_per_part]
     at = batch % batches_per_part * @lightest.size + pen
     part.grams.prefetch(at + @lightest.size)
@@ -666,29 +697,50 @@ pub simd fn Growth.fish_at_ranks(
     }
   }
 
-  places.map(((days, rank)) => (F32.from_bits(quantile.enough_for(weights[days], rank)), days))
+  weights
 }
 
-inline fn Growth.days_in(
-  self,
-  batch: Size,
-  pen: Size,
-  harvest_grams: F32,
-  most_days: Size,
-) -> [u16; width] {
+inline fn Growth.days_in(self, batch: Size, pen: Size, most_days: Size) -> [u16; width] {
+  require pen < @lightest.size, most_days <= @day
+  claim every lane in 0..min(@setting.years - batch * width, width) {
+    if @is_plain() {
+      result[lane] == @plain_days(pen, most_days)[batch * width + lane]
+    }
+  } by {
+    year_is_stored(self, pen, batch * width + lane)
+    prove (batch * width + lane) / years_per_part == batch / batches_per_part
+    prove (batch * width + lane) % years_per_part / width == batch % batches_per_part
+    prove (batch * width + lane) % width == lane and (batch * width + lane) % lanes == lane % lanes
+  }
+
+  harvest_grams = @setting.farm.pens[pen].harvest_grams
   part = @parts[batch / batches_per_part]
   at = batch % batches_per_part * @lightest.size + pen
   growing_days = part.growing_days[pen].of(batch % batches_per_part)
   most = u16(most_days)
   var days = [u16(0); width]
   for v in 0..vectors {
+    invariant every lane in 0..v * lanes {
+      days[lane] == min(growing_days[lane / lanes][lane % lanes], most)
+    }
+
     for k in 0..lanes { days[v * lanes + k] = min(growing_days[v][k], most) }
   }
 
   if part.ranges[at].lightest >= harvest_grams { return days }
 
   grams = part.grams[at]
+  spec counted = days
   for v in 0..vectors {
+    invariant every lane in 0..width {
+      days[lane]
+        == if lane < v * lanes and grams[lane / lanes][lane % lanes] < harvest_grams {
+          most
+        } else {
+          counted[lane]
+        }
+    }
+
     for k in 0..lanes {
       days[v * lanes + k] = if grams[v][k] < harvest_grams { most } else { days[v * lanes + k] }
     }

@@ -94,7 +94,7 @@ data Prospects { early: Outcome, likely: Outcome, late: Outcome }
 
 pub fn harvests(pens: [Pen], forecast: Forecast, dates: [Date]) -> Text {
   var weeks = List<List<Text>>(), counts = List<List<Text>>()
-  for at, prospects in parallel.filled_by(pens.size, at => prospects_of(pens[at], at, forecast)) {
+  for at, prospects in parallel.filled_by(pens.size, at => prospects_of(at, forecast)) {
     Prospects { early, likely, late } = prospects
     weeks.push([pens[at].name] + [early, likely, late].map(outcome => harvest_week(outcome, dates)))
 
@@ -109,10 +109,9 @@ pub fn harvests(pens: [Pen], forecast: Forecast, dates: [Date]) -> Text {
     + section("FISH at the end of each pen's likely year", header, 1, counts)
 }
 
-fn prospects_of(pen: Pen, at: Size, forecast: Forecast) -> Prospects {
+fn prospects_of(at: Size, forecast: Forecast) -> Prospects {
   ranks = [10, 50, 90].map(share => Size((forecast.growth.setting.years * share).ceil_div(100) - 1))
-  [early, likely, late] =
-    forecast.ranked_outcomes(pen, at, ranks) else panic("there are three shares")
+  [early, likely, late] = forecast.ranked_outcomes(at, ranks) else panic("there are three shares")
   Prospects { early, likely, late }
 }
 

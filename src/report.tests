@@ -15,8 +15,8 @@ test "early, likely and late are the years that a sort would find" {
   site = Farm { pens: [pen], silos: samples.silos(), appetite: samples.appetite() }
   (grown, _) =
     samples.whole_forecast(site, samples.outlook(130, 2.0), farm.periods(130, 0, 7), 100, 0)
-  days = List.filled_by(100, year => grown.outcome(pen, 0, year).harvest_day else 999).sorted()
-  Prospects { early, likely, late } = prospects_of(pen, 0, grown)
+  days = List.filled_by(100, year => grown.outcome(0, year).harvest_day else 999).sorted()
+  Prospects { early, likely, late } = prospects_of(0, grown)
   expect [early, likely, late].map(outcome => outcome.harvest_day else 999)
     == [days[9], days[49], days[89]]
   expect days[9] < days[49] < days[89]
