@@ -241,6 +241,70 @@ test "ordering the first calls as printed changes only the Boat column" (seed: u
   })
 }
 
+// Returns rows of ordered.csv for one call, which may be cancelled, too small or the wrong sizes.
+fn any_order(date: Str, boat: Int) -> Text {
+  ["4.5", "7", "9"]
+    .map(size => "{date},{size},{sim.one_of([0, 0, Sim.below(boat / 3), boat / 3])}\n")
+    .join("")
+}
+
+// Returns the date of the first pellet change that only one of the reports has.
+fn first_other_change(report: Str, other: Str) -> Text? {
+  (changes, others) = (changes_in(report), changes_in(other))
+  unmatched = changes.filter(change => not others.has(change))
+    + others.filter(change => not changes.has(change))
+  unmatched.map(change => "{change.first_bytes(10)}").min()
+}
+
+// Starts a drawn farm with drawn orders for the calls that `is_ordered` picks, and then orders the
+// others as printed, one more at a time, for as long as their risks are accepted.
+fn expect_steady_reports(seed: u8, is_ordered: fn(Size) -> Bool) {
+  (risk, boat) = (sim.one_of([0, 10, 50]), sim.one_of([20_000, 150_000]))
+  command = "farm --start 2027-01-08 --first-call 2027-01-{sim.one_of(["08", "11"])} --weeks 4 "
+    + "--every {4 + Sim.below(4)} --boat {boat} --years {sim.one_of([1, 10, 33])} "
+    + "--risk {risk} --seed {seed}"
+  write_any_farm()
+  var orders = "{orders_header}", ordered_dates = List<Text>()
+  for at, call in calls_in(run_command(command).stdout) {
+    if is_ordered(at) {
+      orders.add(any_order(call.date, boat))
+      ordered_dates.push(call.date)
+    }
+  }
+
+  write_file("farm/ordered.csv", orders)
+  printed = run_command(command).stdout
+  for call in calls_in(printed) {
+    if ordered_dates.has(call.date) { continue }
+    if call.parts.any(part => part.risk > F64(risk)) { return }
+
+    for part in call.parts { orders.add("{call.date},{part.pellet_mm},{part.kg}\n") }
+    write_file("farm/ordered.csv", orders)
+    report = run_command(command).stdout
+
+    // The one exception, in NOTES.md: a pen may move at a later call that was on order already.
+    if first_other_change(report, printed) is some(date) {
+      expect date > call.date and ordered_dates.has(date)
+      return
+    }
+
+    expect without_boat_column(report) == without_boat_column(printed)
+  }
+}
+
+test "after any first orders, ordering the next calls changes only the Boat column" (seed: u8)
+    with scenarios {
+  set_time_limit(120s)
+  count = 1 + Sim.below(3)
+  with_farm(() => expect_steady_reports(seed, at => at < count))
+}
+
+test "filling the gaps between orders changes nothing until a pen moves at one of those" (seed: u8)
+    with scenarios {
+  set_time_limit(120s)
+  with_farm(() => expect_steady_reports(seed, _ => Sim.below(5) < 2))
+}
+
 // Returns a forecast from 4 January for these rows of pens.csv, silos.csv and ordered.csv.
 fn report_for(pens: [Str], silos: [Str], orders: [Str], weeks: Int) -> Text {
   write_file("farm/pens.csv", pens_header + pens.map(pen => "{pen},5000,7,0").join("\n"))
