@@ -171,6 +171,30 @@ fn plain_pellets(
   by_period
 }
 
+fn expect_plain_pellets(site: Farm, periods: [Period], count: Size, spared: Size, seed: Int) {
+  outlook = samples.outlook(periods[periods.size - 1].end_day, 4.0, seed)
+  years = List.filled_by(count, year => {
+    site.pens.map(pen => live_through(site, pen, outlook.temperatures(year)))
+  })
+
+  (forecast, demands) = samples.whole_forecast(site, outlook, periods, years.size, spared)
+  for number, pellets in plain_pellets(site, periods, years, spared) {
+    period = periods[number]
+    for at, pen in site.pens {
+      pellet = pellet_on(forecast, pen, at, period.first_day)
+      expect pellet == pellets[at]
+      expect years.all(
+        diaries => site.silos[pellet].smallest_fish <= diaries[at].grams[period.first_day]
+      )
+    }
+
+    for silo in 0..site.silos.size {
+      expect samples.kg_by_year(demands[number], silo).map(kg => Int(kg))
+        == years.map(diaries => kg_eaten(diaries, pellets, silo, period))
+    }
+  }
+}
+
 test "with any calls on order, the pellets agree with a plain run" (seed: Int) {
   var site = farm_of(List.filled_by(1 + Sim.below(4), _ => {
     Pen { ..any_pen(), fish: sim.one_of([0, 100, 200, 400]) }
@@ -190,28 +214,18 @@ test "with any calls on order, the pellets agree with a plain run" (seed: Int) {
     }
   }
 
-  outlook = samples.outlook(days, 4.0, seed)
-  years = List.filled_by(sim.one_of([1, 5, 33, width + 1]), year => {
-    site.pens.map(pen => live_through(site, pen, outlook.temperatures(year)))
-  })
+  years = sim.one_of([1, 5, 33, width + 1])
+  expect_plain_pellets(site, periods, years, Sim.below(years), seed)
+}
 
-  spared = Sim.below(years.size)
-  (forecast, demands) = samples.whole_forecast(site, outlook, periods, years.size, spared)
-  for number, pellets in plain_pellets(site, periods, years, spared) {
-    period = periods[number]
-    for at, pen in site.pens {
-      pellet = pellet_on(forecast, pen, at, period.first_day)
-      expect pellet == pellets[at]
-      expect years.all(
-        diaries => site.silos[pellet].smallest_fish <= diaries[at].grams[period.first_day]
-      )
-    }
-
-    for silo in 0..site.silos.size {
-      expect samples.kg_by_year(demands[number], silo).map(kg => Int(kg))
-        == years.map(diaries => kg_eaten(diaries, pellets, silo, period))
-    }
-  }
+// The heavier pen eats more than 57 kg in 355 of the years. It eats more than 56 kg in 453, but
+// only 352 of those are in the first part.
+test "a move to feed in stock counts the years of several parts" {
+  pen = Pen { name: "A", fish: 1000, grams: 700.0, harvest_grams: 5000.0, harvest_fast_days: 1 }
+  var site = farm_of([Pen { ..pen, grams: 300.0 }, pen])
+  site.silos[1].stock = each(56, 57)
+  periods: List<Period> = [Period { first_day: 0, end_day: 7, call: :ordered([0, 0, 0]) }]
+  expect_plain_pellets(site, periods, years_per_part + 300, 400, 1)
 }
 
 test "every year from smolt to harvest agrees with a plain run" {

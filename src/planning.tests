@@ -50,3 +50,21 @@ test "a wrong guess gives the same plan" {
 
   expect wrong == whole and whole.0[3][1] > 0
 }
+
+test "with enough years for a trial, the risks are those of feeding the forecast from the loads" {
+  (years, boat) = (few_years + 5, each(9000, 2600))
+  outlook = samples.outlook(24, 3.0)
+  (_, plan) = run(site(), outlook, periods_of_site, years, boat, 400)
+  (_, demands) = samples.whole_forecast(site(), outlook, periods_of_site, years, 400)
+  var left = List.filled(years, 0), empty_years = List<Int>()
+  for at, demand in demands {
+    for year, kg in samples.kg_by_year(demand, 1) {
+      left[year] = max(left[year], 0) + plan.loads[at][1] - kg
+    }
+
+    empty_years.push(left.count(kg => kg < 0))
+  }
+
+  expect plan.troubles.map(by_silo => by_silo[1].empty_years) == empty_years
+  expect empty_years.max() is some(most) and 0 < most <= 400
+}
