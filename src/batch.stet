@@ -201,7 +201,6 @@ pub inline fn grow(
   }
 
   spec end = Batch { grams, growing_days: growing_days.of(number), eaten, day: end_day }
-  proof lookups_change_no_run(end, start, spell, old spell, appetite, feeding)
   proof no_lane_falls_back(end, start, range, spell, appetite, feeding)
   range = range_of(grams, band, appetite)
 }
@@ -237,8 +236,6 @@ inline fn range_of(grams: Row<F32>, first_band: Size, appetite: Appetite) -> Ran
   heaviest = rows.fold(grams, (a, b) => pick(a > b, a, b))
   var band = first_band
   while band + 1 < appetite.bands.size {
-    invariant have_reached(grams, band, appetite)
-
     if lightest < appetite.bands[band + 1].from { break }
     band += 1
   }
@@ -294,6 +291,7 @@ inline fn grow_in(
   next_band = choice.band + Int(choice.has_two_bands)
   (lower, upper) = (copy appetite.bands[choice.band], copy appetite.bands[next_band])
   for day, mouths in feeding.mouths {
+    // Each pass is one day of the plain run, in every lane.
     invariant follows_plain(
       Batch {
         grams,
@@ -307,10 +305,6 @@ inline fn grow_in(
       feeding,
       day,
     )
-
-    invariant every other: Size {
-      other == number or growing_days.of(other) == (old growing_days).of(other)
-    }
 
     spec morning = Batch {
       grams,
@@ -446,10 +440,6 @@ inline fn feed(
       }
     }
 
-    invariant every left in v..vectors {
-      identical(grams[left], (old grams)[left]) and identical(eaten[left], (old eaten)[left])
-    }
-
     var weights = grams[v], totals = eaten[v]
     for k in 0..lanes {
       (weights[k], totals[k]) =
@@ -494,15 +484,6 @@ simd fn grow_in_any_bands(
   )
 
   for pair in 0..vectors / 2 {
-    invariant every v in 0..2 * pair {
-      every k in 0..lanes {
-        identical(
-          Batch { grams, growing_days, eaten, day: end_day }.fish(feeding.harvest_grams, v, k),
-          plain_run(start, spell, appetite, feeding, v, k, spell.days),
-        )
-      }
-    }
-
     invariant every v in 2 * pair..vectors {
       identical(grams[v], start.grams[v])
         and identical(eaten[v], start.eaten[v])

@@ -100,7 +100,6 @@ pub fn plan<E>(
   for at, period in periods {
     invariant loads.size == at
       and every done, load in loads { is_allowed(load, periods[done], boat) }
-    invariant identical(stocks.silos, silos) and stocks.years == years
     invariant are_replayed(loads, troubles, stocks, given)
     invariant given.size == stretch.first + stretch.reserves.size
       and at <= given.size <= periods.size
@@ -133,9 +132,7 @@ pub fn plan<E>(
     }
 
     if period.call is :open { has_chosen = true }
-    spec earlier = stocks.steps
     troubles.push(stocks.run_period(load, demand))
-    prove every done in 0..at { identical(stocks.steps[..done + 1], earlier[..done + 1]) }
     loads.push(load)
   }
 
@@ -210,7 +207,6 @@ fn start_stretch<E>(
   } else {
     for at in first..end {
       invariant given.size == at and identical(given[..first], old given)
-      invariant are_kept(demands.items(), given, first)
 
       ask_for(at, edit demand, edit given, next_demand)
       hungry.push(hungry_kg(silos, demand, spared))

@@ -192,11 +192,7 @@ pub fn Demand.unpack(edit self, packed: Packed) {
   claim packed.holds(self)
 
   (@most, @in_use) = (packed.most, packed.in_use)
-  @parts.parallel_each((at, edit part) => {
-    invariant every done in 0..at { are_packed(packed.parts[done], @parts[done]) }
-
-    part.unpack(packed.parts[at])
-  })
+  @parts.parallel_each((at, edit part) => part.unpack(packed.parts[at]))
 }
 
 fn Part.unpack(edit self, packed: [PackedColumn]) {

@@ -79,11 +79,8 @@ pub proof fn no_pellet_is_too_large(forecast: Forecast, pen: Size, year: Size, d
   claim every change in forecast.changes[pen] {
     if change.day <= day { silos[change.pellet].smallest_fish <= grams }
   } by {
-    prove change.suits(setting, pen)
     settings.fish_never_shrink(setting, pen, year, change.day, day)
   }
-
-  settings.fish_never_shrink(setting, pen, year, day, day)
 }
 
 pub spec fn Forecast.is_for(self, farm: Farm, outlook: Outlook, years: Size) -> Bool {
@@ -130,7 +127,6 @@ pub fn Forecast.run_period(edit self, period: Period, spared: Size, edit demand:
   silos = copy @growth.setting.farm.silos
   weights = List.filled_by(@pellets.size, at => @eating_weight(at))
   var pellets = pellets_from_boat(silos, @pellets, weights, period)
-  spec from_boat = pellets
 
   // Fish eat the same whatever their pellet, so they can grow before it's settled.
   contested = if period.call is :ordered(_) { contested_pens(silos, pellets, weights) } else { [] }
@@ -151,10 +147,6 @@ pub fn Forecast.run_period(edit self, period: Period, spared: Size, edit demand:
       (edit part, number, eaten) => part.add_batch(number, eaten, eaters),
     )
   })
-
-  prove every at, pellet in pellets {
-    from_boat[at] <= pellet and may_move(silos, @pellets[at], pellet, weights[at])
-  }
 
   note_changes(edit @changes, @pellets, pellets, weights, period, @growth.setting)
   @pellets = pellets
@@ -231,12 +223,6 @@ fn note_changes(
   claim every pen, own in changes { lead_to(pellets[pen], own, setting, pen, period.end_day) }
 
   for pen, pellet in pellets {
-    invariant every done in 0..pen {
-      lead_to(pellets[done], changes[done], setting, done, period.end_day)
-    }
-
-    invariant every left in pen..changes.size { identical(changes[left], (old changes)[left]) }
-
     if pellet != had[pen] and weights[pen] is some(lightest) {
       changes[pen].push(PelletChange { day: period.first_day, pellet, lightest })
     }

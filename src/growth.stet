@@ -177,7 +177,6 @@ pub fn Growth.grow_ahead(edit self, edit ahead: Ahead, pens: [Size], end_day: Si
 
   ahead.parts.grow_to(@parts.size, [])
   stretch = Stretch { first_day: @day, end_day, order: @in_order(pens), moves_sea: false }
-  prove @is_growing(pens[0])
   @grow(stretch, edit ahead.parts, (edit kept, batch, edit eaten) => {
     if batch % batches_per_part == 0 {
       kept.clear()
@@ -220,11 +219,8 @@ pub inline fn Growth.grow_until<T: Any>(
     })
   }
 
-  spec grown = self
   @day = end_day
-  prove every pen in 0..@lightest.size { @has_pen(pen, end_day) } by {
-    prove grown.has_pen(pen, end_day)
-  }
+  prove every pen in 0..@lightest.size { @has_pen(pen, end_day) }
 }
 
 // The days ahead, and the pens to grow through them. Unless it `moves_sea`, the sea stays on the
@@ -293,7 +289,6 @@ inline fn grow_parts<T: Any>(
   }
 
   parallel.each_index(parts.size, at => {
-    invariant every left in at..parts.size { identical(parts[left], (old parts)[left]) }
     invariant every done in 0..at {
       parts[done].is_like((old parts)[done])
         and parts[done].has_grown((old parts)[done], stretch, setting)
@@ -302,12 +297,6 @@ inline fn grow_parts<T: Any>(
     edit own = outputs[at]
     parts[at].grow(setting, stretch, (batch, edit eaten) => add(edit own, batch, edit eaten))
   })
-}
-
-spec fn is_at_most_all(grams: F32, parts: [Part], pen: Int) -> Bool {
-  every part in parts {
-    0 <= pen < part.pens and not (part.lightest[pen] < grams) and grams == grams
-  }
 }
 
 fn lightest_in(parts: [Part], pen: Size) -> F32 {
@@ -328,7 +317,6 @@ simd fn Part.grow(edit self, setting: Setting, stretch: Stretch, add: fn(Size, e
   first_seas = if stretch.moves_sea { none } else { some(copy @seas) }
   var spell = Spell.new(), eaten = List.filled(@pens, rows.filled(F32(0)))
   for number in 0..@seas.size {
-    invariant @is_like(old self) and eaten.size == @pens and identical(@lightest, old @lightest)
     invariant every other in 0..@seas.size {
       is_sea_on(
         @seas[other],
@@ -356,7 +344,6 @@ simd fn Part.grow(edit self, setting: Setting, stretch: Stretch, add: fn(Size, e
   if first_seas is some(seas) { @seas = seas }
   spec ranged = self
   for place, pen in stretch.order {
-    invariant @lightest.size == @pens
     invariant every other in 0..@pens {
       if stretch.order[..place].has(other) {
         ranged.is_at_least(other, @lightest[other])
@@ -408,24 +395,13 @@ inline fn Part.grow_batch(
 
   var day = stretch.first_day
   while day < stretch.end_day {
-    invariant stretch.first_day <= day <= stretch.end_day
-      and @changes_only(old self, number, stretch.order)
-    invariant is_sea_on(@seas[number], setting, batch, day)
-    invariant every other in 0..@seas.size {
-      other == number or identical(@seas[other], (old @seas)[other])
-    }
-
+    // Each spell takes up where the plain runs are on its first morning.
     invariant every pen in stretch.order {
       @has_fed(eaten[pen], setting, number, pen, stretch.first_day, day)
     }
 
     end_day = min(day + rates.max_days, stretch.end_day)
-    spec earlier = self
     start_spell(edit spell, edit @seas[number], setting, @first_batch + number, day, end_day)
-    prove every other in 0..@seas.size {
-      every pen in 0..@pens { identical(@stored(other, pen), earlier.stored(other, pen)) }
-    }
-
     @grow_spell(number, edit eaten, edit spell, setting, stretch, day)
     day = end_day
   }
@@ -451,13 +427,6 @@ inline fn start_spell(
       and is_sea_on(sea, setting, batch, day)
 
     warmth = sea.next(setting.outlook, day)
-    prove every v in 0..vectors {
-      every k in 0..lanes {
-        warmth[v][k]
-          == setting.outlook.warmth_on(setting.outlook.year(year_in(setting, batch, v, k)), day)
-      }
-    }
-
     spell.add_day(warmth)
   }
 }
@@ -487,9 +456,6 @@ inline fn Part.grow_spell(
 
   order = stretch.order
   for place, pen in order {
-    invariant @changes_only(old self, number, order) and identical(@seas, old @seas)
-    invariant spell.is_for(setting.farm.appetite) and spell.days == old spell.days
-    invariant is_spell_from(spell, setting, @first_batch + number, day)
     invariant every at, other in order {
       @has_fed(
         eaten[other],
@@ -538,10 +504,7 @@ inline fn Part.grow_row(
     }
   }
 
-  if day == first_day {
-    rows.clear(edit eaten)
-    proof no_feed_yet(eaten, setting, batch, pen, day)
-  }
+  if day == first_day { rows.clear(edit eaten) }
 
   feeding = Feeding {
     first_day: u16(day),
@@ -652,8 +615,6 @@ simd fn Growth.count_days(self, pen: Size, most_days: Size) -> List<Size> {
 
   var counts = List.filled(most_days + 1, Size(0))
   for batch in 0..@setting.years.ceil_div(width) {
-    invariant ranking.are_counts_of(counts, all[..min(batch * width, all.size)])
-
     days = @days_in(batch, pen, most_days)
     for lane in 0..min(@setting.years - batch * width, width) {
       invariant ranking.are_counts_of(counts, all[..batch * width + lane])

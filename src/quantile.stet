@@ -79,11 +79,6 @@ pub inline fn enough_for_each<Q: Questions>(
     parallel.filled_by(share_count(years), share => sift_share(questions, sieves, share, years))
   var answers = List<u32>()
   for question, empty in sieves {
-    invariant answers.size == question
-    invariant every done, answer in answers {
-      is_enough(answer, amounts_of(questions, done, years), spared)
-    }
-
     spec amounts = amounts_of(questions, question, years)
     sieve = joined(empty, sifted, question, years, proof_only(amounts))
     answers.push(answer_from(sieve, questions, question, years, spared))
@@ -105,9 +100,6 @@ inline fn answer_from<Q: Questions>(
 
   answer =
     sieve.answer(spared) else return enough_for(first_amounts(questions, question, years), spared)
-  prove answer == 0
-    or sieve.count_above(u32(answer - 1))
-      == count_above(amounts_of(questions, question, years), u32(answer - 1))
   answer
 }
 
@@ -150,19 +142,11 @@ inline fn sift_share<Q: Questions>(
   }
 
   (first, end) = (first_part(share, years), first_part(share + 1, years))
-  prove first <= end <= rows.parts_in(years)
   spec from = year_at(first, years)
   var own = copy sieves, amounts = [u32(0); years_per_part]
   for part in first..end {
-    invariant own.size == sieves.size
-    invariant every question, sieve in own {
-      sieve.has_ends_of(sieves[question])
-        and sieve.stands_for(amounts_of(questions, question, years)[from..year_at(part, years)])
-    }
-
     size = rows.years_in_part(part, years)
     for question in 0..own.size {
-      invariant own.size == sieves.size
       invariant every other, sieve in own {
         sieve.has_ends_of(sieves[other])
           and sieve.stands_for(
@@ -175,7 +159,6 @@ inline fn sift_share<Q: Questions>(
       spec before = own[question]
       questions.fill(question, part, edit amounts[..size])
       amounts[size..].fill(0)
-      prove amounts[..size] == all[middle..middle + size]
       own[question].sift(amounts)
       proof part_is_sifted(before, own[question], amounts, all, from, middle, middle + size)
     }
@@ -206,9 +189,6 @@ fn joined(
 
   var sieve = copy empty
   for share, own in sifted {
-    invariant sieve.has_ends_of(empty)
-      and sieve.stands_for(amounts[..year_at(first_part(share, years), years)])
-
     spec before = sieve
     sieve.add(own[question])
     proof shares_join(
@@ -268,7 +248,6 @@ simd fn Sieve.sift(edit self, amounts: [u32; years_per_part]) {
 
   simd512.enable()
   for block in 0..years_per_part / 64 {
-    invariant @has_ends_of(old self)
     invariant every amount: u32 {
       if @covers(amount) {
         @count_above(amount)
@@ -277,13 +256,6 @@ simd fn Sieve.sift(edit self, amounts: [u32; years_per_part]) {
     }
 
     @sift_block(amounts[block * 64..block * 64 + 64])
-    prove every amount: u32 {
-      count_above(amounts[..block * 64 + 64], amount)
-        == count_above(amounts[..block * 64], amount)
-          + count_above(amounts[block * 64..block * 64 + 64], amount)
-    } by {
-      counts_join(amounts, 0, block * 64, block * 64 + 64, amount)
-    }
   }
 }
 
@@ -328,8 +300,6 @@ inline fn keep(edit kept: List<u32>, block: [u32], mask: u64) {
   claim every amount: u32 {
     count_above(kept, amount)
       == count_above(old kept, amount) + marked_above(mask, block, amount, 64)
-  } by {
-    no_marks(block, amount, 64)
   }
 
   claim every amount in kept {
@@ -339,9 +309,6 @@ inline fn keep(edit kept: List<u32>, block: [u32], mask: u64) {
   var left = mask
   while left != 0 {
     invariant every k in 0..64 { not has_bit(left, k) or has_bit(mask, k) }
-    invariant every amount in kept {
-      (old kept).has(amount) or any k in 0..64 { has_bit(mask, k) and block[k] == amount }
-    }
 
     invariant every amount: u32 {
       count_above(kept, amount) + marked_above(left, block, amount, 64)
@@ -386,11 +353,9 @@ fn Sieve.answer(self, spared: Size) -> u32? {
   if spared < @above { return none }
 
   rank = spared - @above - @at_high
-  prove count_above(@kept, @high) == 0 and count_above(@kept, @low - 1) == @kept.size
   if rank < 0 { return @high }
   if rank < @kept.size {
     answer = enough_for(@kept, rank)
-    proof answer_is_kept(self, answer, rank)
     return answer
   }
 

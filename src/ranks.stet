@@ -20,21 +20,11 @@ pub fn find(counts: [Size], rank: Size, numbers: ProofOnly<List<Int>>) -> (Size,
   while left >= counts[number] {
     invariant rank - left == numbers.count(each => each < number)
 
-    proof count_one_more(numbers, number)
     left -= counts[number]
     number += 1
   }
 
-  proof count_one_more(numbers, number)
   (number, left)
-}
-
-proof fn count_one_more(numbers: [Int], number: Int) {
-  spec up_to = numbers.count(each => each < number) + numbers.count(each => each == number)
-  claim numbers.count(each => each < number + 1) == up_to
-  claim numbers.count(each => each <= number) == up_to
-
-  if not numbers.is_empty() { count_one_more(numbers[..numbers.size - 1], number) }
 }
 
 // Adding to every number, up to a limit, keeps them in order.

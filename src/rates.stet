@@ -201,15 +201,6 @@ simd fn fill_slot(
   }
 
   for day, window in windows {
-    invariant every done in 0..day {
-      are_rates(
-        slot[done],
-        appetite.cells,
-        band * cells_per_band + windows[done].first,
-        steps[done],
-      )
-    }
-
     first = band * cells_per_band + window.first
     if window.last_step < 32 {
       shuffle<0>(edit slot[day], appetite, first, steps[day])
@@ -230,22 +221,8 @@ inline fn shuffle<more>(edit rates: Rates, appetite: Appetite, first: Size, step
   (lows, rises) = (appetite.lows[..], appetite.rises[..])
   (near_lows, far_lows) = (cells_at<32>(lows, first), cells_at<more>(lows, first + 32))
   (near_rises, far_rises) = (cells_at<32>(rises, first), cells_at<more>(rises, first + 32))
-  prove every step in 0..32 + more {
-    first + step < appetite.cells.size
-      and identical(cell_of(near_lows, far_lows, u32(step)), low_of(appetite.cells[first + step]))
-      and identical(
-        cell_of(near_rises, far_rises, u32(step)),
-        rise_of(appetite.cells[first + step]),
-      )
-  }
 
   for v in 0..vectors {
-    invariant every done in 0..v {
-      every k in 0..lanes {
-        rates.has_cell(done, k, appetite.cells, first + steps[done][k])
-      }
-    }
-
     at = copy steps[v]
     rates.low[v] = cells_of(near_lows, far_lows, at)
     rates.rise[v] = cells_of(near_rises, far_rises, at)

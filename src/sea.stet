@@ -91,7 +91,6 @@ pub fn Outlook.temperatures(self, number: Size) -> List<Warmth> {
   spec first = year
   for at, day in @days {
     invariant identical(year, @year_on(first, at)) and temperatures.size == at
-    invariant every done, warmth in temperatures { warmth == @warmth_on(first, done) }
 
     temperatures.push(day.warmth(year.anomaly))
     year.anomaly = @persistence * year.anomaly + @drift * noise(year.key ^ day.key)
@@ -116,10 +115,6 @@ pub fn Outlook.years(self, numbers: [Size; width]) -> Years {
 
   var years = Years { keys: rows.filled(u32(0)), anomalies: rows.filled(F32(0)) }
   for at, number in numbers {
-    invariant every done in 0..at {
-      identical(years.lane(done / lanes, done % lanes), @year(numbers[done]))
-    }
-
     year = @year(number)
     years.keys[at / lanes][at % lanes] = year.key
     years.anomalies[at / lanes][at % lanes] = year.anomaly
@@ -146,7 +141,6 @@ pub inline fn Years.next(edit self, outlook: Outlook, day_number: Size) -> Row<W
   (persistence, drift) = (outlook.persistence, outlook.drift)
   var row = rows.filled(Warmth(0))
   for v in 0..vectors {
-    invariant every left in v..vectors { identical(@anomalies[left], (old @anomalies)[left]) }
     invariant every done in 0..v {
       every k in 0..lanes {
         row[done][k] == day.warmth((old @anomalies)[done][k])

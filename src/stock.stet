@@ -68,16 +68,6 @@ pub fn Stocks.new(silos: [Silo], years: Size) -> Stocks {
     List.filled(rows.years_in_part(at / silos.size, years), u32(silos[at % silos.size].stock))
   })
 
-  prove every part in 0..parts_of(years) {
-    every silo in 0..silos.size {
-      part * silos.size + silo < columns.size
-        and is_column(columns[part * silos.size + silo], replay_of(silos, silo, []), part, years)
-    }
-  } by {
-    prove (part * silos.size + silo) / silos.size == part
-      and (part * silos.size + silo) % silos.size == silo
-  }
-
   zeros = List.filled(silos.size, 0)
   Stocks { years, silos, columns, short_kg: zeros, sent_back_kg: zeros }
 }
@@ -86,7 +76,6 @@ fn Stocks.column(self, part: Size, silo: Size) -> [u32] {
   require part < rows.parts_in(@years), silo < @silos.size
   claim is_column(result, @replay(silo), part, @years)
 
-  proof column_is_stored(self, part, silo)
   @columns[part * @silos.size + silo]
 }
 
@@ -127,10 +116,6 @@ pub fn Stocks.loads_needed(self, demand: Demand, aims: [Aim], spared: Size) -> L
   }
 
   needs = Needs { stocks: self, demand, aims }
-  prove every at, aim in aims {
-    quantile.amounts_of(needs, at, @years)
-      == range_list(0, @years).map(year => @missing(demand, aim, year))
-  }
 
   enough_for_each(needs, aims.size, @years, spared).map(kg => Kg(kg))
 }
@@ -200,10 +185,6 @@ pub fn Stocks.run_period(edit self, load: [Kg], demand: Demand) -> List<Trouble>
       troubles[done].is_of(replay_of(@silos, done, steps).turns(@years))
         and @short_kg[done] == replay_of(@silos, done, steps).short_kg(@years)
         and @sent_back_kg[done] == replay_of(@silos, done, steps).sent_back_kg(@years)
-    }
-
-    invariant every left in silo..@silos.size {
-      @short_kg[left] == (old @short_kg)[left] and @sent_back_kg[left] == (old @sent_back_kg)[left]
     }
 
     total =
@@ -289,14 +270,9 @@ fn run_part(
 
   for silo in 0..silos.size {
     invariant every left in silo..silos.size { columns[left] == (old columns)[left] }
-    invariant every done in 0..silo {
-      is_column(columns[done], replay_of(silos, done, steps), part, years)
-        and outcomes[done].is_of_part(replay_of(silos, done, steps), part, years)
-    }
 
     spec replay = replay_of(silos, silo, steps)
     spec before = columns[silo]
-    prove identical(replay.earlier(), replay_of(silos, silo, earlier))
     if load[silo] == 0 and not demand.uses(silo) {
       outcomes[silo] = Outcome {}
       proof idle_column_stays(before, replay, part, years)
@@ -364,11 +340,11 @@ simd fn run_column(edit cells: [u32], eaten: [u32], capacity: Kg, load: Kg) -> O
   var short_low: u32 = 0, short_high: u32 = 0, back_low: u32 = 0, back_high: u32 = 0
   for year, wanted in eaten {
     invariant every done in 0..year { follows(cells[done], (old cells)[done], turns[done]) }
-    invariant every left in year..cells.size { cells[left] == (old cells)[left] }
-    invariant empty_years == turns[..year].count(turn => turn.short() > 0)
-    invariant full_years == turns[..year].count(turn => turn.sent_back() > 0)
+
+    // The halves add up to the whole amounts.
     invariant short_high * 0x1_0000 + short_low == turns[..year].sum(turn => turn.short())
     invariant back_high * 0x1_0000 + back_low == turns[..year].sum(turn => turn.sent_back())
+    invariant empty_years == turns[..year].count(turn => turn.short() > 0)
 
     offered = kg_in(cells[year]) + u32(load)
     filled = min(offered, u32(capacity))
@@ -451,17 +427,8 @@ inline fn Stocks.marks_in(self, part: Size) -> List<u32> {
 
   var marks = List.filled(rows.years_in_part(part, @years), u32(0))
   for silo in 0..@silos.size {
-    invariant every at, mark in marks { (mark >= has_run_empty) == @is_troubled(first + at, silo) }
-
     column = @column(part, silo)
-    spec before = marks
-    for year, cell in column {
-      invariant every at, mark in marks {
-        mark == if at < year { max(before[at], column[at]) } else { before[at] }
-      }
-
-      marks[year] = max(marks[year], cell)
-    }
+    for year, cell in column { marks[year] = max(marks[year], cell) }
   }
 
   marks

@@ -26,9 +26,6 @@ proof fn rate_is_in_range(low: F32, high: F32, share: F32, most: F32) {
 proof fn leap_rises_with_rate(less: u32, more: u32, gain: F32) {
   require less <= more <= 0xffff, 0.0 < gain <= 10.0
   claim leap_for(F32(less) * rate_unit * gain) <= leap_for(F32(more) * rate_unit * gain)
-
-  prove F32(less) <= F32(more)
-  prove F32(less) * rate_unit * gain <= F32(more) * rate_unit * gain
 }
 
 proof fn growth_is_within_leap(grams: F32, rate: F32, most: F32, gain: F32, leap: F32) {
@@ -36,8 +33,6 @@ proof fn growth_is_within_leap(grams: F32, rate: F32, most: F32, gain: F32, leap
   require 0.0 <= most <= 65_535.0, 0.0 <= rate <= most * 1.000_01 + 0.000_001
   require leap_for(most * rate_unit * gain) <= leap <= 4.0
   claim grams + grams * rate_unit * rate * gain <= grams * leap
-
-  prove grams + grams * rate_unit * rate * gain <= grams * leap_for(most * rate_unit * gain)
 }
 
 proof fn meal_has_sign_of_rate(grams: F32, rate: F32) {

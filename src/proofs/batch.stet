@@ -61,7 +61,6 @@ proof fn run_stays_in_reach(
     run_stays_in_reach(start, appetite, harvest_grams, mouths, sea, days - 1, range)
     spec before = plain.after_days(start, appetite, harvest_grams, mouths, sea, days - 1)
     spec most = reach(range.heaviest, appetite.leaps[range.band], days - 1)
-    tables.bands_rise(appetite, start.grams, before.grams)
     day_stays_in_reach(
       before,
       appetite,
@@ -241,8 +240,6 @@ proof fn choice_suits(
 
   claim suits_batch(start, spell, appetite, feeding, choice)
 
-  prove range.has(start.grams[0][0], appetite)
-  tables.leaps_are_in_range(appetite, range.band)
   prove every v in 0..vectors {
     every k in 0..lanes { suits_lane(start, spell, appetite, feeding, choice, v, k) }
   } by {
@@ -302,9 +299,7 @@ proof fn lane_is_fed_plainly(
 
   spec gain = appetite.bands[own].gain
   if fish.grams < feeding.harvest_grams {
-    prove own == appetite.band_of(fish.grams)
     rates.rates_are_the_bands(spell, appetite, own, day)
-    prove spell.rates_in(own, day).has_cell(v, k, appetite.cells, own * cells_per_band + warmth)
     tables.meal_is_bounded(appetite, own, fish.grams, warmth)
     spec rate = appetite.rate(fish.grams, warmth)
     spec meal: F32 = if not choice.may_stop or rate > 0.0 {
@@ -314,8 +309,6 @@ proof fn lane_is_fed_plainly(
     }
 
     meal_is_plain(fish, appetite, feeding.harvest_grams, feeding.mouths[day], warmth, meal, gain)
-  } else {
-    meal_is_plain(fish, appetite, feeding.harvest_grams, feeding.mouths[day], warmth, 0.0, gain)
   }
 }
 
@@ -372,10 +365,6 @@ proof fn day_follows_plain(
       feeding.mouths[day],
       spell.warmth_in(day, v, k),
     )
-    prove identical(fish, plain_run(start, spell, appetite, feeding, v, k, day))
-    prove suits_lane(start, spell, appetite, feeding, choice, v, k)
-    prove suits(fish, appetite, feeding.harvest_grams, choice)
-    prove identical(after, plain_run(start, spell, appetite, feeding, v, k, day + 1))
     if feeding.mouths[day] != 0.0 {
       lane_is_fed_plainly(fish, spell, appetite, feeding, choice, day, v, k)
     }
@@ -416,23 +405,6 @@ proof fn grown_batch_stays(
   }
 }
 
-proof fn lookups_change_no_run(
-  end: Batch,
-  start: Batch,
-  spell: Spell,
-  earlier: Spell,
-  appetite: Appetite,
-  feeding: Feeding,
-) {
-  require feeding.mouths.size == spell.days, rates.have_same_sea(spell, earlier)
-  require follows_plain(end, start, spell, appetite, feeding, spell.days)
-  claim follows_plain(end, start, earlier, appetite, feeding, spell.days)
-
-  prove every v in 0..vectors {
-    every k in 0..lanes { spell.year(v, k) == earlier.year(v, k) }
-  }
-}
-
 proof fn no_lane_falls_back(
   end: Batch,
   start: Batch,
@@ -450,10 +422,6 @@ proof fn no_lane_falls_back(
       1.0 <= end.grams[v][k] and range.band <= appetite.band_of(end.grams[v][k])
     }
   } by {
-    prove identical(
-      end.fish(feeding.harvest_grams, v, k),
-      plain_run(start, spell, appetite, feeding, v, k, spell.days),
-    )
     tables.bands_rise(appetite, start.grams[v][k], end.grams[v][k])
   }
 }

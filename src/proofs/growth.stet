@@ -136,6 +136,12 @@ spec fn Part.is_at_least(self, pen: Int, grams: F32) -> Bool {
     and every number in 0..@seas.size { not (@ranges[number * @pens + pen].lightest < grams) }
 }
 
+spec fn is_at_most_all(grams: F32, parts: [Part], pen: Int) -> Bool {
+  every part in parts {
+    0 <= pen < part.pens and not (part.lightest[pen] < grams) and grams == grams
+  }
+}
+
 spec fn Part.has_pen(self, setting: Setting, pen: Int, day: Int) -> Bool {
   0 <= pen < @pens and every number in 0..@seas.size {
     @has_row(setting, number, pen, day) and @lightest[pen] <= @stored(number, pen).range.lightest
@@ -212,11 +218,6 @@ proof fn rows_are_apart(number: Int, pen: Int, other_number: Int, other_pen: Int
   claim number * pens + pen != other_number * pens + other_pen
 }
 
-proof fn no_feed_yet(eaten: Row<F32>, setting: Setting, batch: Size, pen: Int, day: Int) {
-  require setting.has(pen, day), rows.is_clear(eaten)
-  claim is_plain_feed(eaten, setting, batch, pen, day, day)
-}
-
 proof fn plain_feed_is_amounts(
   eaten: Row<F32>,
   setting: Setting,
@@ -285,13 +286,6 @@ proof fn spell_keeps_row_plain(
     }
   } by {
     spec year = year_in(setting, batch, v, k)
-    prove before.has_fish(setting.fish(pen, year, day), feeding.harvest_grams, day, v, k)
-    prove identical(eaten_before[v][k], setting.fish_since(pen, year, first, day).eaten)
-    prove identical(
-      start.fish(feeding.harvest_grams, v, k),
-      setting.fish_since(pen, year, first, day),
-    )
-    prove every at in 0..spell.days { spell.year(v, k)[at] == setting.sea(year)[day + at] }
     settings.run_goes_on(
       setting,
       pen,
@@ -301,23 +295,6 @@ proof fn spell_keeps_row_plain(
       feeding.mouths,
       spell.year(v, k),
       spell.days,
-    )
-  }
-
-  prove every v in 0..vectors {
-    every k in 0..lanes {
-      after.has_fish(
-        setting.fish(pen, year_in(setting, batch, v, k), end_day),
-        feeding.harvest_grams,
-        end_day,
-        v,
-        k,
-      )
-    }
-  } by {
-    prove identical(
-      end.fish(feeding.harvest_grams, v, k),
-      setting.fish_since(pen, year_in(setting, batch, v, k), first, end_day),
     )
   }
 }
@@ -349,14 +326,6 @@ proof fn grown_row_stays(
       )
     }
   } by {
-    prove stored.range.has(stored.grams[v][k], setting.farm.appetite)
-    prove stored.has_fish(
-      setting.fish(pen, year_in(setting, batch, v, k), day),
-      harvest_grams,
-      day,
-      v,
-      k,
-    )
     settings.growth_ends_at_harvest_weight(setting, pen, year_in(setting, batch, v, k), day, later)
   }
 }
@@ -370,7 +339,6 @@ proof fn grown_pen_stays(growth: Growth, pen: Int, day: Int, later: Int) {
   prove every part in growth.parts {
     every number in 0..part.seas.size { part.has_row(growth.setting, number, pen, later) }
   } by {
-    prove part.has_pen(growth.setting, pen, day)
     grown_row_stays(
       part.stored(number, pen),
       growth.setting,
@@ -395,10 +363,8 @@ proof fn year_is_stored(growth: Growth, pen: Int, year: Size) {
       .has_fish(fish, harvest_grams, growth.day, year % width / lanes, year % lanes)
     and growth.lightest[pen] <= part.stored(number, pen).range.lightest <= fish.grams
 
-  prove growth.has_pen(pen, growth.day)
   prove part.has_pen(growth.setting, pen, growth.day) and growth.lightest[pen] <= part.lightest[pen]
   prove number < part.seas.size
-  prove part.has_row(growth.setting, number, pen, growth.day)
   prove year_in(growth.setting, part.first_batch + number, year % width / lanes, year % lanes)
     == year
 }

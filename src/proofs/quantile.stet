@@ -20,21 +20,6 @@ spec fn Sieve.stands_for(self, amounts: [u32]) -> Bool {
   }
 }
 
-proof fn counts_join(all: [u32], from: Int, middle: Int, to: Int, amount: Int) {
-  require 0 <= from <= middle <= to <= all.size
-  claim count_above(all[from..to], amount)
-    == count_above(all[from..middle], amount) + count_above(all[middle..to], amount)
-}
-
-proof fn zeros_are_not_counted(padded: [u32], amounts: [u32], amount: u32) {
-  require amounts.size <= padded.size, padded[..amounts.size] == amounts
-  require every at in amounts.size..padded.size { padded[at] == 0 }
-  claim count_above(padded, amount) == count_above(amounts, amount)
-
-  counts_join(padded, 0, amounts.size, padded.size, amount)
-  prove count_above(padded[amounts.size..], amount) == 0
-}
-
 spec fn ones(mask: u64, bits: Int) -> Int {
   if bits <= 0 { 0 } else { ones(mask, bits - 1) + Int(has_bit(mask, bits - 1)) }
 }
@@ -48,13 +33,6 @@ spec fn marked_above(mask: u64, block: [u32], amount: Int, bits: Int) -> Int {
   if bits <= 0 { return 0 }
   marked_above(mask, block, amount, bits - 1)
     + Int(has_bit(mask, bits - 1) and block[bits - 1] > amount)
-}
-
-proof fn no_marks(block: [u32], amount: Int, bits: Int) {
-  require bits <= block.size
-  claim marked_above(0, block, amount, bits) == 0
-
-  if bits > 0 { no_marks(block, amount, bits - 1) }
 }
 
 proof fn one_mark_less(mask: u64, rest: u64, bit: Int, block: [u32], amount: Int, bits: Int) {
@@ -89,14 +67,6 @@ proof fn marks_add_up(marks: Marks, block: [u32], low: u32, high: u32, amount: I
   if bits > 0 { marks_add_up(marks, block, low, high, amount, bits - 1) }
 }
 
-proof fn answer_is_kept(sieve: Sieve, answer: u32, rank: Size) {
-  require rank < sieve.kept.size, is_enough(answer, sieve.kept, rank)
-  claim sieve.low <= answer <= sieve.high
-
-  if answer < sieve.low { prove count_above(sieve.kept, answer) == sieve.kept.size }
-  if answer > sieve.high { prove count_above(sieve.kept, answer - 1) == 0 }
-}
-
 proof fn marks_add_up_in_block(marks: Marks, block: [u32], low: u32, high: u32, amount: Int) {
   require marks.sort(block, low, high)
   claim if max(low - 1, 0) <= amount <= high {
@@ -108,8 +78,6 @@ proof fn marks_add_up_in_block(marks: Marks, block: [u32], low: u32, high: u32, 
   }
 
   ones_are_counted(marks.above)
-  ones_are_counted(marks.at_high)
-  ones_are_counted(marks.at_low)
   if max(low - 1, 0) <= amount <= high { marks_add_up(marks, block, low, high, amount, 64) }
 }
 
@@ -137,9 +105,6 @@ proof fn part_is_sifted(
   prove every amount: u32 {
     count_above(all[from..to], amount)
       == count_above(all[from..middle], amount) + count_above(padded, amount)
-  } by {
-    counts_join(all, from, middle, to, amount)
-    zeros_are_not_counted(padded, all[middle..to], amount)
   }
 }
 
@@ -151,11 +116,4 @@ proof fn shares_join(first: Sieve, second: Sieve, both: Sieve, all: [u32], middl
   }
 
   claim both.stands_for(all[..to])
-
-  prove every amount: u32 {
-    count_above(all[..to], amount)
-      == count_above(all[..middle], amount) + count_above(all[middle..to], amount)
-  } by {
-    counts_join(all, 0, middle, to, amount)
-  }
 }

@@ -68,17 +68,6 @@ spec fn Outcome.is_of_part(self, replay: Replay, part: Size, years: Size) -> Boo
 
 spec fn years_before(part: Int, years: Size) -> Int { min(part * years_per_part, years) }
 
-proof fn column_is_stored(stocks: Stocks, part: Size, silo: Size) {
-  require part < parts_of(stocks.years), silo < stocks.silos.size
-  claim part * stocks.silos.size + silo < stocks.columns.size
-    and is_column(
-      stocks.columns[part * stocks.silos.size + silo],
-      stocks.replay(silo),
-      part,
-      stocks.years,
-    )
-}
-
 proof fn column_takes_step(
   before: [u32],
   after: [u32],
@@ -107,7 +96,6 @@ proof fn column_takes_step(
   claim is_column(after, replay, part, years) and outcome.is_of_part(replay, part, years)
 
   prove every at in 0..turns.size { turns[at] == replay.turn(first + at) }
-  prove turns == replay.turns(years)[first..years_before(part + 1, years)]
 }
 
 proof fn idle_column_stays(cells: [u32], replay: Replay, part: Size, years: Size) {
