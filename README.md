@@ -45,14 +45,26 @@ If you order the first calls as printed, however many, and their risks were with
 The risks cover only the sea's temperature, and not errors in your counts or tables, or a late boat. They're counted on the years that the plan was made for, so with few `--years` they come out too low.
 
 ## What's proved, and what's tested
-Proved:
-- A pen's fish stocked always equal those alive, lost and harvested, in whole numbers.
-- No load in the plan is above the boat's capacity, and a load that's on order isn't changed.
-- The pellet that's picked for a pen, from those that a call can bring or from feed that's in stock, suits the weight that's given for the pen, and is never a smaller one. That the pen's present pellet fits that weight is checked at every call while the pen eats. That the weight is the pen's lightest in any year, and applying the picks to the pen, are only tested.
-- In a plain run (src/plain.stet), a day's growth never makes fish lighter, and gives no feed at the harvest weight or on a day with no fish to feed. A handling's days of fasting have no fish to feed.
-- Given the same temperatures and numbers of fish to feed, each lane of the general SIMD loop (src/lanes.stet) ends with exactly the weight, the feed eaten and the days of growth of a plain run. That loop only runs where a pen's weights may span more than two rows of the appetite table. The faster loops that do most of the work (src/batch.stet) are only tested, lane by lane against the plain run.
+Proved, for every run that ends in a report:
+- **The fish.** A pen's fish stocked always equal those alive, lost and harvested, in whole numbers.
+- **The boat.** In the plan that's printed, no load is above `--boat`, a load that's on order isn't changed, and nothing comes without a call. If a forecast has to be made again after a wrong guess (see Speed), the second plan is never refused.
+- **Pellets.** No pen's pellet is too large for its fish, on any day of any of the years, and no pen moves to a smaller one. The weight that's printed with a change is at most the pen's in every year. That it's exactly the lightest, and that a pen moves as soon as it may, are only tested.
+- **The lanes.** In every year, each pen has exactly the weight, the days of growth and the feed between two calls that a plain run (src/plain.stet) gives it, in that year's plain temperatures. That covers the fast loops, their shared lookups and the general loop. A lane and a plain run use the same appetite table, the same formula for the sea and the same numbers of fish to feed, and those are only tested.
+- **Fasts.** A pen eats nothing on the day of a handling, on its days of fasting, or once it has its harvest weight.
+- **Harvest days.** The early, likely and late days are the ones at their ranks among the plain runs, where a harvest follows the first morning at the harvest weight by the days of fasting. Choosing the three ranks, finding the day on which a pen has no fish left, and the weight that's printed are only tested.
+- **Risks.** Given the kg that each silo gives in each period and year, the years that are counted as empty or as having no room are exactly those in a plain replay of the plan's loads (src/replay.stet). So are the silos' totals, and the years in which any silo runs empty. A share of the years is rounded up. Adding up the pens' feed into each silo's kg is only tested.
+- **What a silo needs.** It's the least load that meets the demand and the reserve, or else fills the silo, in all but the accepted number of years. Choosing the reserves, and making a call's load from those needs, are only tested.
 
-Only tested: reading the files, the climate and its possible years, the appetite table's interpolation, harvest days, adding up each silo's feed, which pens a silo's stock lasts for, the sizes of the loads, the risks, and the printed report. Whole forecasts are compared with a day-by-day model, the loads with a plain plan, and the risks with a replay of the loads. Generated farms are run again with their printed loads on order.
+The proofs don't rule out a panic. These are checked as the program runs, though bad input is refused before it gets to them: each pen's first pellet fits it, each order fits the boat, and the periods follow each other.
+
+Also only tested:
+- Reading the files, the climate, and writing the numbers into the report.
+- Which pens a silo's stock lasts for, and that a guess never changes a load.
+- That ordering calls as printed changes only the Boat column. Generated farms are run again with their printed loads on order, starting with no orders, with any first orders, and with orders that leave gaps.
+
+Whole forecasts are compared with a day-by-day model, the loads with a plain plan, and the risks with a replay of the loads. The scripts in test/ run the built program, with the processor's real vector instructions.
+
+The claims are beside the code, src/setting.stet has the plain runs that they refer to, and src/proofs/ has the lemmas.
 
 ## Speed
 The years are grown 128 at a time with AVX2 or AVX-512, on all cores, and the loads are planned as the fish grow. These times are for four cores with AVX-512. With only AVX2, large runs take about twice as long.
