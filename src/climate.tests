@@ -51,3 +51,14 @@ test "no readings, one year of them or a missing season are refused" {
     day: 1,
   }
 }
+
+// Each warm or cold spell lasts 45 days, so a month later the sea has more often turned than not.
+test "spells of six weeks aren't taken for no spells at all" {
+  readings = two_years(7).map(reading => {
+    anomaly = (tau * F64(season_of(reading.date)) / 90.0).sin()
+    celsius = wave(reading.date) + if reading.date.year == 2023 { -anomaly } else { anomaly }
+    Reading { ..reading, celsius }
+  })
+
+  expect Climate.of(readings).persistence > 0.9
+}
