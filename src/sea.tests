@@ -37,6 +37,22 @@ test "the climate that's learned from a long simulated record is the one that ma
   expect (learned.seasons.sum(season => season.spread) / 365.0).is_near(1.0, 0.1)
 }
 
+// A few years can't give the length exactly, but they do give its order.
+test "a short record shows about how long its sea's spells last" (seed: Int) {
+  set_time_limit(120s)
+  spell_days = F64(10 + Sim.below(31))
+  dates = samples.dates((4 + Sim.below(3)) * 365)
+  real = Climate { ..samples.fjord(1.0), persistence: 1.0 - 1.0 / spell_days }
+  temperatures = Outlook.new(real, dates, seed).temperatures(0)
+  var readings = List<Reading>()
+  for day in 0..dates.size by sim.one_of([1, 7]) {
+    readings.push(Reading { date: dates[day], celsius: celsius(temperatures[day]) })
+  }
+
+  learned_days = 1.0 / (1.0 - Climate.of(readings).persistence)
+  expect spell_days / 5.0 < learned_days < spell_days * 5.0
+}
+
 test "a year depends on its number and the seed, and not on how far the forecast goes" {
   year = samples.outlook(60, 1.0).temperatures(3)
   expect samples.outlook(90, 1.0).temperatures(3)[..60] == year
