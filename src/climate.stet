@@ -28,8 +28,12 @@ const longest_gap = 31
 // Each day's normal and spread come from the days within this reach of it.
 const smoothing_reach = 7
 
-// Growth depends on spells that last for weeks, so persistence is measured over that long.
-const persistence_lag = 30
+// Growth depends on spells that last for weeks, so persistence is measured over as many of these
+// days as the readings allow.
+const longest_lag = 30
+
+// A few years of readings can't tell a weaker correlation from chance.
+const clear_correlation = 0.25
 
 // The readings may come in any order, and several on one date are averaged.
 pub fn Climate.of(readings: [Reading]) -> Climate {
@@ -113,9 +117,19 @@ fn too_few(season: Size) -> TooFewReadings {
 }
 
 fn persistence_of(anomalies: Map<Int, F64>) -> F64 {
+  for lag in reverse 1..=longest_lag {
+    correlation = correlation_at(lag, anomalies)
+    if correlation >= clear_correlation { return correlation.pow(1.0 / F64(lag)) }
+  }
+
+  0.0
+}
+
+// Returns the correlation between anomalies that are `lag` days apart, or 0 if it's negative.
+fn correlation_at(lag: Int, anomalies: Map<Int, F64>) -> F64 {
   var products = 0.0, squares = 0.0
   for day, anomaly in anomalies {
-    later = anomalies.get(day + persistence_lag) else continue
+    later = anomalies.get(day + lag) else continue
     products += anomaly * later
     squares += (anomaly * anomaly + later * later) / 2.0
   }
@@ -123,5 +137,5 @@ fn persistence_of(anomalies: Map<Int, F64>) -> F64 {
   if products <= 0.0 { return 0.0 }
 
   // The ratio can pass 1 only by rounding.
-  min(products / squares, 1.0).pow(1.0 / F64(persistence_lag))
+  min(products / squares, 1.0)
 }
