@@ -62,3 +62,14 @@ test "spells of six weeks aren't taken for no spells at all" {
 
   expect Climate.of(readings).persistence > 0.9
 }
+
+// The mean of three equal floats may be a rounding error away from them, which isn't a spread.
+test "a sea that's the same every year isn't far from normal" {
+  normals = [6.3, 5.2, 5.1, 6.1, 8.3, 11.2, 13.9, 14.7, 13.6, 11.4, 9.3, 7.6]
+  readings = List.filled_by(37, month => {
+    first = Date.of(2024 + month / 12, 1 + month % 12, 1) else panic("that's a date")
+    Reading { date: first, celsius: normals[month % 12] }
+  })
+
+  expect Climate.of(readings).latest_anomaly.abs() <= 1.0
+}
