@@ -53,6 +53,31 @@ test "a short record shows about how long its sea's spells last" (seed: Int) {
   expect spell_days / 5.0 < learned_days < spell_days * 5.0
 }
 
+// The years differ only from February to November, if at all, as if the rest had been copied.
+test "a latest reading that's like the other years' foretells no odd year" (seed: Int) {
+  years = 2 + Sim.below(4)
+  usual = List.filled_by(12, _ => 6.0 + F64(Sim.below(90)) / 10.0)
+  nudges = [0.0, 0.001, 0.1, 1.0]
+  january_nudge = sim.one_of(nudges[..2])
+  other_nudge = sim.one_of(nudges)
+  readings = List.filled_by(years * 12 + 1, number => {
+    (year, month) = (number / 12, number % 12)
+    nudge = if 0 < month < 11 { other_nudge } else { january_nudge }
+    date = samples.start.plus_months(number - years * 12) else panic("that's a recent date")
+    Reading { date, celsius: usual[month] + nudge * F64(year % 2) }
+  })
+
+  learned = Climate.of(readings)
+  dates = samples.dates(90)
+  outlook = Outlook.new(learned, dates, seed)
+  possible = List.filled_by(50, year => outlook.temperatures(year))
+  for day, date in dates {
+    season = learned.season(date)
+    mean = possible.sum(year => celsius(year[day])) / 50.0
+    expect mean.is_near(season.normal, 3.0 * season.spread + 0.1)
+  }
+}
+
 test "a year depends on its number and the seed, and not on how far the forecast goes" {
   year = samples.outlook(60, 1.0).temperatures(3)
   expect samples.outlook(90, 1.0).temperatures(3)[..60] == year
