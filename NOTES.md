@@ -25,6 +25,7 @@
 - Orders outside the forecast, handlings before it and readings after its start are left out. A handling after its end still has its fast.
 - Appetite is interpolated between the table's rows and columns, and beyond them the edge holds. A row's fcr holds up to the next row.
 - Several readings on one date are averaged, and gaps of up to 31 days are filled by a line. The sea stays between -2 and 40 °C, in steps of a tenth.
+- Where the years' readings agree almost exactly, so do the possible years, and they start near the normal rather than at the latest reading. A record that repeats one year shows no risk from the sea.
 - How long a spell lasts is measured between readings 30 days apart. If those aren't clearly alike (a correlation of 0.25), it's measured over the most days for which they are.
 - Feed is rounded up to a whole kg for each silo between two calls. The last load only lasts to the forecast's end.
 - Feed that doesn't fit in its silo goes back with the boat, and isn't put in another. Feed that's left when the last pen moves up a size stays in its silo.

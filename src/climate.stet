@@ -28,6 +28,9 @@ const longest_gap = 31
 // Each day's normal and spread come from the days within this reach of it.
 const smoothing_reach = 7
 
+// The forecast's temperatures come in these steps.
+const resolution = 0.1
+
 // Growth depends on spells that last for weeks, so persistence is measured over as many of these
 // days as the readings allow.
 const longest_lag = 30
@@ -38,15 +41,13 @@ const clear_correlation = 0.25
 // The readings may come in any order, and several on one date are averaged.
 pub fn Climate.of(readings: [Reading]) -> Climate {
   days = daily_temperatures(readings)
-  seasons = seasons_of(days)
+  samples = samples_of(days)
+  means = samples.map(years => years.sum() / F64(years.size))
+  seasons = seasons_of(samples, means)
   var anomalies = Map<Int, F64>()
   for (date, celsius) in days {
-    season = seasons[season_of(date)]
-    anomalies[date.day_number()] = if season.spread > 0.0 {
-      (celsius - season.normal) / season.spread
-    } else {
-      0.0
-    }
+    at = season_of(date)
+    anomalies[date.day_number()] = anomaly_of(celsius, seasons[at], means[at])
   }
 
   (latest_date, _) = days.last() else panic("every season has a reading")
@@ -86,7 +87,8 @@ fn daily_temperatures(readings: [Reading]) -> List<(Date, F64)> {
   days
 }
 
-fn seasons_of(days: [(Date, F64)]) -> List<Season> {
+// Returns each day of the year's temperatures, with one for each year that has it.
+fn samples_of(days: [(Date, F64)]) -> List<List<F64>> {
   var samples = List.filled(days_in_year, List<F64>())
   for (date, celsius) in days {
     // A leap day would pass for a second year's reading of 28 February.
@@ -94,8 +96,10 @@ fn seasons_of(days: [(Date, F64)]) -> List<Season> {
   }
 
   if samples.find_where(years => years.is_empty()) is some(season) { fail too_few(season) }
-  means = samples.map(years => years.sum() / F64(years.size))
+  samples
+}
 
+fn seasons_of(samples: [List<F64>], means: [F64]) -> List<Season> {
   List.filled_by(days_in_year, season => {
     var total = 0.0, squares = 0.0, freedom = 0
     for offset in -smoothing_reach..=smoothing_reach {
@@ -109,6 +113,12 @@ fn seasons_of(days: [(Date, F64)]) -> List<Season> {
     if freedom == 0 { fail too_few(season) }
     Season { normal: total / F64(2 * smoothing_reach + 1), spread: (squares / F64(freedom)).sqrt() }
   })
+}
+
+// Smoothing moves a day's normal away from its mean in every year alike. So where the years agree
+// more closely than that, dividing by their spread would make an ordinary day look extreme.
+fn anomaly_of(celsius: F64, season: Season, mean: F64) -> F64 {
+  (celsius - season.normal) / max(season.spread, max((mean - season.normal).abs(), resolution))
 }
 
 fn too_few(season: Size) -> TooFewReadings {
