@@ -125,6 +125,13 @@ test "mistakes in ordered.csv" {
   expect calls_after(rows) fails Invalid { message } and message == "ordered.csv: {problem}"
 }
 
+test "an order with no header above it isn't dropped" {
+  var periods = farm.periods(15, 1, 7)
+  expect add_orders(edit periods, "2027-01-02,9,60\n", samples.silos(), start, 100) fails Invalid {
+    message: "ordered.csv: the first line has to name the columns, and lacks date",
+  }
+}
+
 test "a damaged file is read or refused, and never panics" (which: u8, at: u16, byte: u8?) {
   files = good()
   var texts = [files.pens, files.silos, files.appetite, files.temperatures]
