@@ -132,6 +132,29 @@ test "an order with no header above it isn't dropped" {
   }
 }
 
+// Tries the row up to twice, with and without its header.
+fn expect_no_lost_rows<T: csv.Csv + Owned>(header: Str, row: Str) {
+  has_header = each(true, false)
+  count = each(0..3)
+  text = "{header}\n".repeat(Int(has_header)) + "{row}\n".repeat(count)
+  rows = rows_of<T>("any.csv", text.replace(",", each(",", ";", ", "))) catch Invalid(_) {
+    expect not has_header and count > 0
+    return
+  }
+
+  expect rows.size == count
+}
+
+test "in any file, each row is read or else the file is refused" {
+  match each(0..5) {
+    0 => expect_no_lost_rows<PenRow>(pens_header.trim(), "M1,1000,612,7,5000,6,0")
+    1 => expect_no_lost_rows<SiloRow>(silos_header.trim(), "7,500,900,10")
+    2 => expect_no_lost_rows<HandlingRow>(handling_header.trim(), "M1,2027-01-11,3,1")
+    3 => expect_no_lost_rows<OrderRow>("date,pellet_mm,kg", "2027-01-02,9,60")
+    else => expect_no_lost_rows<TemperatureRow>("date,celsius", "2026-01-01,8")
+  }
+}
+
 test "a damaged file is read or refused, and never panics" (which: u8, at: u16, byte: u8?) {
   files = good()
   var texts = [files.pens, files.silos, files.appetite, files.temperatures]
