@@ -10,7 +10,7 @@ Grows every pen of a salmon farm through thousands of possible sea temperature y
 It exits with 1 for a mistake in a file or dates that don't fit together, with 2 for a wrong option or a file that can't be read, and with 3 if output was lost.
 
 ## The farm's folder
-The files are CSV in UTF-8, with commas or with semicolons and decimal commas. Dates are written as 2027-01-08. example/ has one of each, with made-up numbers.
+The files are CSV in UTF-8, with commas or with semicolons and decimal commas, and each one's first line names its columns. Dates are written as 2027-01-08. example/ has one of each, with made-up numbers.
 
 | File | Columns | A row is |
 |-|-|-|

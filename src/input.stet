@@ -220,14 +220,25 @@ fn rows_of<T: csv.Csv + Owned>(file: Str, text: Str) -> List<(Int, T)> {
   decimal_mark: csv.DecimalMark? = if separator != ',' and text.has(',') { :comma } else { none }
   options = csv.RecordOptions { trim_cells: true, decimal_mark }
   var rows = List<(Int, T)>()
+  var reader = csv.named_reader(text, separator) catch e { fail invalid(file, "{e}") }
+  check_header<T>(file, reader.names)
   {
-    var reader = csv.named_reader(text, separator)
     while reader.next() { rows.push((reader.line, reader.decode<T>(options))) }
   } catch e {
     fail invalid(file, "{e}")
   }
 
   rows
+}
+
+// A file's only row would otherwise pass for its header. An empty file needs none.
+fn check_header<T: csv.Csv>(file: Str, names: [Text]) {
+  if names.all(name => name.is_blank()) { return }
+  for column in csv.column_names<T>() {
+    if not names.any(name => name.trim() == column) {
+      fail invalid(file, "the first line has to name the columns, and lacks {column}")
+    }
+  }
 }
 
 fn invalid(file: Str, message: Str) -> Invalid { Invalid { message: "{file}: {message}" } }
