@@ -93,6 +93,15 @@ test "mistakes in appetite.csv" {
   expect refusal(Files { ..good(), appetite }) == "appetite.csv: {message}"
 }
 
+test "an appetite row's weight with its thousands marked isn't read as a few grams" {
+  appetite = each(
+    "weight_g,fcr,8\n\"1,000\",1,1\n\"5,000\",1.3,0.3",
+    "weight_g;fcr;8\n1.000;1;1\n5.000;1,3;0,3",
+    "weight_g;fcr;8\n1.000;1;1\n5.000;1;2",
+  )
+  expect refusal(Files { ..good(), appetite }).starts_with("appetite.csv: weight_g: ")
+}
+
 test "a handling of an unknown pen, and too short a record of the sea" {
   expect refusal(Files { ..good(), handling: handling_header + "M2,2027-01-11,3,0" })
     == "handling.csv: line 2: pens.csv has no pen M2"
