@@ -38,11 +38,15 @@ data HandlingRow { pen: Name, date: Date, fast_days: FastDays, loss_pct: Loss }
 data OrderRow { date: Date, pellet_mm: Millimetres, kg: Kg }
 data TemperatureRow { date: Date, celsius: Celsius }
 
+// The one cell in a row of appetite.csv that's large enough to have its thousands marked.
+data RowWeight { weight_g: Grams }
+
 PenRow is csv.Csv
 SiloRow is csv.Csv
 HandlingRow is csv.Csv
 OrderRow is csv.Csv
 TemperatureRow is csv.Csv
+RowWeight is csv.Csv
 
 pub fn read_farm(files: Files, start: Date) -> Farm {
   silos = read_silos(files.silos)
@@ -178,9 +182,10 @@ fn add_handlings(edit pens: [Pen], text: Str, start: Date) {
 // The table's header has weight_g and fcr, and then a temperature for each further column.
 fn read_appetite(text: Str) -> Appetite {
   file = "appetite.csv"
+  (separator, options) = format_of(text)
   var temperatures = List<Celsius>(), rows = List<Row>()
   {
-    var reader = csv.named_reader(text, csv.guess_separator(text))
+    var reader = csv.named_reader(text, separator)
     if reader.names.first_items(2).map(name => name.trim()) != ["weight_g", "fcr"] {
       fail invalid(file, "the first two columns have to be weight_g and fcr")
     }
@@ -192,8 +197,9 @@ fn read_appetite(text: Str) -> Appetite {
     while reader.next() {
       cells = reader.row
       line = reader.line
+      weight = reader.decode<RowWeight>(options) catch e { fail invalid(file, "{e}") }
       rows.push(Row {
-        grams: F32(number_in(cells[0], 1.0, 100_000.0, file, line)),
+        grams: weight.weight_g,
         conversion: number_in(cells[1], 0.1, 100.0, file, line),
         percents: cells[2..].map(cell => Percent(number_in(cell, 0.0, 25.0, file, line))),
       })
@@ -213,12 +219,17 @@ fn number_in(cell: Str, low: F64, high: F64, file: Str, line: Int) -> F64 {
   fail invalid_line(file, line, "expected a number from {low} to {high}, but found \"{cell}\"")
 }
 
-// Returns each row with its line number. A Norwegian spreadsheet saves its files with semicolons
-// and decimal commas, so those are read too.
-fn rows_of<T: csv.Csv + Owned>(file: Str, text: Str) -> List<(Int, T)> {
+// A Norwegian spreadsheet saves its files with semicolons and decimal commas, so those are read
+// too.
+fn format_of(text: Str) -> (csv.Separator, csv.RecordOptions) {
   separator = csv.guess_separator(text)
   decimal_mark: csv.DecimalMark? = if separator != ',' and text.has(',') { :comma } else { none }
-  options = csv.RecordOptions { trim_cells: true, decimal_mark }
+  (separator, csv.RecordOptions { trim_cells: true, decimal_mark })
+}
+
+// Returns each row with its line number.
+fn rows_of<T: csv.Csv + Owned>(file: Str, text: Str) -> List<(Int, T)> {
+  (separator, options) = format_of(text)
   var rows = List<(Int, T)>()
   var reader = csv.named_reader(text, separator) catch e { fail invalid(file, "{e}") }
   check_header<T>(file, reader.names)
