@@ -42,6 +42,14 @@ test "the hungriest years can be spared" {
   expect loads_for([silo(100)], [[[10, 90, 30]]], 100, spared: 1) == [[30]]
 }
 
+// The first year starts the second period with 50 kg, but eats more than the silo holds.
+test "a year that no load can save is one of those that are spared" {
+  planned =
+    plan_for([silo(100)], farm.periods(2, 0, 1), [[[0, 50, 60]], [[120, 80, 60]]], 100, spared: 1)
+  expect planned.loads == [[50], [80]]
+  expect planned.troubles[1][0].empty_years == 1
+}
+
 test "a boat that's too small is shared in proportion" {
   expect loads_for([silo(100), silo(100)], [[[90], [30]]], 40) == [[30, 10]]
 }
