@@ -116,7 +116,7 @@ test "the risks are those of replaying the loads in each year" (boat: u8, spared
 
     // Only a full boat or a silo that's too small can put more years at risk than were spared.
     for at, period in periods {
-      is_hopeless = kg[at][number].any(eaten => eaten > silo.capacity)
+      is_hopeless = kg[at][number].count(eaten => eaten > silo.capacity) > spared % 4
       if period.call is :open and result.loads[at].sum() < boat and not is_hopeless {
         expect troubles[at].empty_years <= spared % 4
       }

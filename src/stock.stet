@@ -115,9 +115,32 @@ pub fn Stocks.loads_needed(self, demand: Demand, aims: [Aim], spared: Size) -> L
     )
   }
 
+  // If a full silo would last in all but the spared years, then so does this load.
+  claim every at, kg in result {
+    if @hopeless_years(demand, aims[at].silo) <= spared {
+      range_list(0, @years).count(year => @runs_empty(demand, aims[at].silo, kg, year)) <= spared
+    }
+  }
+
   needs = Needs { stocks: self, demand, aims }
 
   enough_for_each(needs, aims.size, @years, spared).map(kg => Kg(kg))
+}
+
+// The number of years that eat more in one period than a silo can hold.
+pub spec fn Stocks.hopeless_years(self, demand: Demand, silo: Size) -> Int {
+  range_list(0, @years).count(year => @is_hopeless(demand, silo, year))
+}
+
+spec fn Stocks.is_hopeless(self, demand: Demand, silo: Size, year: Int) -> Bool {
+  silo < @silos.size and demand.kg(silo, year) > @silos[silo].capacity
+}
+
+// Whether a silo would run empty in one year's next period, after this load.
+pub spec fn Stocks.runs_empty(self, demand: Demand, silo: Size, load: Int, year: Int) -> Bool {
+  own = @silos.get(silo) else return false
+  held = @replay(silo).held(year)
+  Turn { held, capacity: own.capacity, load, eaten: demand.kg(silo, year) }.short() > 0
 }
 
 // The kg that a silo lacks in one year, to meet the demand and keep the reserve or else be full.
