@@ -28,4 +28,5 @@
 - Where the years' readings agree almost exactly, so do the possible years, and they start near the normal rather than at the latest reading. A record that repeats one year shows no risk from the sea.
 - How long a spell lasts is measured between readings 30 days apart. If those aren't clearly alike (a correlation of 0.25), it's measured over the most days for which they are.
 - Feed is rounded up to a whole kg for each silo between two calls. The last load only lasts to the forecast's end.
+- If even a full silo can't meet the accepted risk, the load lasts or fills the silo in all but the accepted number of years.
 - Feed that doesn't fit in its silo goes back with the boat, and isn't put in another. Feed that's left when the last pen moves up a size stays in its silo.

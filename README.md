@@ -53,7 +53,7 @@ Proved, for every run that ends in a report:
 - **Fasts.** A pen eats nothing on the day of a handling, on its days of fasting, or once it has its harvest weight.
 - **Harvest days.** The early, likely and late days are the ones at their ranks among the plain runs, where a harvest follows the first morning at the harvest weight by the days of fasting. Choosing the three ranks, finding the day on which a pen has no fish left, and the weight that's printed are only tested.
 - **Risks.** Given the kg that each silo gives in each period and year, the years that are counted as empty or as having no room are exactly those in a plain replay of the plan's loads (src/replay.stet). So are the silos' totals, and the years in which any silo runs empty. A share of the years is rounded up. Adding up the pens' feed into each silo's kg is only tested.
-- **What a silo needs.** It's the least load that meets the demand and the reserve, or else fills the silo, in all but the accepted number of years. Choosing the reserves, and making a call's load from those needs, are only tested.
+- **What a silo needs.** It's the least load that feeds the fish, and keeps what's wanted early for later calls if there's room, in all but the accepted number of years. If a full silo would meet the accepted risk, that load does too. How much is wanted early, and sharing the boat among those needs, are only tested.
 
 The proofs don't rule out a panic. These are checked as the program runs, though bad input is refused before it gets to them: each pen's first pellet fits it, each order fits the boat, and the periods follow each other.
 

@@ -178,12 +178,22 @@ fn plain_loads(
   var held = silos.map(silo => List.filled(years, Int(silo.stock))), loads = List<List<Kg>>()
   for at, period in periods {
     [least, most] = [0, 1].map(times => sizes.map(size => {
-      missing = List.filled_by(years, year => {
-        wanted = min(kg[at][size][year] + times * reserves[at][size], silos[size].capacity)
-        max(wanted - held[size][year], 0)
-      })
+      var missing = List<Int>(), savable = List<Int>()
+      for year, eaten in kg[at][size] {
+        wanted = min(eaten + times * reserves[at][size], silos[size].capacity)
+        lacking = max(wanted - held[size][year], 0)
+        missing.push(lacking)
+        if eaten <= silos[size].capacity { savable.push(lacking) }
+      }
 
-      Kg(plain_enough(missing, spared))
+      // The years that no load can save are spared first, unless there are too many.
+      Kg(
+        if Size.of(spared - (years - savable.size)) is some(still_spared) {
+          plain_enough(savable, still_spared)
+        } else {
+          plain_enough(missing, spared)
+        }
+      )
     })) else panic("there are two")
 
     first = share_out(least, boat)

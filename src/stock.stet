@@ -103,14 +103,20 @@ pub inline fn Stocks.years_short_of(self, kg: Row<u32>, batch: Size, silo: Size)
   years
 }
 
-// Returns for each aim the least load after which its silo can meet the demand and keep the
-// reserve, or else is full, in all but `spared` years.
+// More than any `Kg`.
+const beyond_any_load: u32 = 1 << 30
+
+// Returns for each aim the least load after which its silo meets the demand, and keeps the reserve
+// or else is full, in all but `spared` years. A year that eats more than the silo holds is
+// hopeless, and has to be one of those. But if there are too many to spare, a full silo does for
+// them.
 pub fn Stocks.loads_needed(self, demand: Demand, aims: [Aim], spared: Size) -> List<Kg> {
   claim result.size == aims.size
   claim every at, kg in result {
+    spares_hopeless = @hopeless_years(demand, aims[at].silo) <= spared
     quantile.is_enough(
       kg,
-      range_list(0, @years).map(year => @missing(demand, aims[at], year)),
+      range_list(0, @years).map(year => @missing(demand, aims[at], spares_hopeless, year)),
       spared,
     )
   }
@@ -122,9 +128,24 @@ pub fn Stocks.loads_needed(self, demand: Demand, aims: [Aim], spared: Size) -> L
     }
   }
 
-  needs = Needs { stocks: self, demand, aims }
+  needs = Needs { stocks: self, demand, aims, spares_hopeless: true }
+  lasting = enough_for_each(needs, aims.size, @years, spared)
+  prove every at, kg in lasting {
+    (kg < beyond_any_load) == (@hopeless_years(demand, aims[at].silo) <= spared)
+      and if kg < beyond_any_load {
+        range_list(0, @years).count(year => @runs_empty(demand, aims[at].silo, kg, year)) <= spared
+      }
+  } by {
+    amounts_show_empty_years(self, demand, aims[at], quantile.amounts_of(needs, at, @years), kg)
+  }
 
-  enough_for_each(needs, aims.size, @years, spared).map(kg => Kg(kg))
+  if lasting.all(kg => kg < beyond_any_load) { return lasting.map(kg => Kg(kg)) }
+
+  filling = enough_for_each(Needs { ..needs, spares_hopeless: false }, aims.size, @years, spared)
+  List.filled_by(
+    aims.size,
+    at => Kg(if lasting[at] < beyond_any_load { lasting[at] } else { filling[at] }),
+  )
 }
 
 // The number of years that eat more in one period than a silo can hold.
@@ -144,19 +165,26 @@ pub spec fn Stocks.runs_empty(self, demand: Demand, silo: Size, load: Int, year:
 }
 
 // The kg that a silo lacks in one year, to meet the demand and keep the reserve or else be full.
-pub spec fn Stocks.missing(self, demand: Demand, aim: Aim, year: Int) -> u32 {
+pub spec fn Stocks.missing(
+  self,
+  demand: Demand,
+  aim: Aim,
+  spares_hopeless: Bool,
+  year: Int,
+) -> u32 {
   silo = @silos.get(aim.silo) else return 0
+  if spares_hopeless and @is_hopeless(demand, aim.silo, year) { return beyond_any_load }
   wanted = min(demand.kg(aim.silo, year) + aim.reserve, silo.capacity)
   u32(max(wanted - @replay(aim.silo).held(year), 0))
 }
 
 // What's missing for each aim.
-data Needs { stocks: read Stocks, demand: read Demand, aims: [Aim] }
+data Needs { stocks: read Stocks, demand: read Demand, aims: [Aim], spares_hopeless: Bool }
 
 Needs is Questions {
   spec fn amount(self, question: Size, year: Int) -> u32 {
     aim = @aims.get(question) else return 0
-    @stocks.missing(@demand, aim, year)
+    @stocks.missing(@demand, aim, @spares_hopeless, year)
   }
 
   fn fill(self, question: Size, part: Size, edit missing: [u32]) {
@@ -168,22 +196,36 @@ Needs is Questions {
       @demand.part(part, silo),
       @stocks.silos[silo].capacity,
       reserve,
+      @spares_hopeless,
     )
   }
 }
 
-simd fn find_missing(edit missing: [u32], held: [u32], eaten: [u32], capacity: Kg, reserve: Kg) {
+simd fn find_missing(
+  edit missing: [u32],
+  held: [u32],
+  eaten: [u32],
+  capacity: Kg,
+  reserve: Kg,
+  spares_hopeless: Bool,
+) {
   require held.size == missing.size, eaten.size == missing.size
   claim every year, kg in missing {
-    kg == max(min(eaten[year] + reserve, capacity) - kg_in(held[year]), 0)
+    if spares_hopeless and eaten[year] > capacity {
+      kg == beyond_any_load
+    } else {
+      kg == max(min(eaten[year] + reserve, capacity) - kg_in(held[year]), 0)
+    }
   }
 
   simd512.enable()
   kept = u32(min(reserve, capacity))
   most_eaten = u32(capacity) - kept
+  hopeless_above = if spares_hopeless { u32(capacity) } else { u32.max_value() }
   for year, cell in held {
     wanted = min(eaten[year], most_eaten) + kept
-    missing[year] = wanted - min(kg_in(cell), wanted)
+    lacking = wanted - min(kg_in(cell), wanted)
+    missing[year] = if eaten[year] > hopeless_above { beyond_any_load } else { lacking }
   }
 }
 

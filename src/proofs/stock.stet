@@ -138,3 +138,29 @@ proof fn marks_add_up(marks: [u32], stocks: Stocks, first: Size) {
 
   if not marks.is_empty() { marks_add_up(marks[..marks.size - 1], stocks, first) }
 }
+
+// The hopeless years are those that lack the most, and a year that lacks no more than the load
+// doesn't run empty.
+proof fn amounts_show_empty_years(
+  stocks: Stocks,
+  demand: Demand,
+  aim: Aim,
+  amounts: [u32],
+  load: Int,
+) {
+  require load >= 0, every year, kg in amounts { kg == stocks.missing(demand, aim, true, year) }
+
+  spec years = range_list(0, amounts.size)
+  spec hopeless = years.count(year => stocks.is_hopeless(demand, aim.silo, year))
+  claim if load < beyond_any_load {
+    hopeless <= amounts.count(kg => kg > load)
+      and years.count(year => stocks.runs_empty(demand, aim.silo, load, year))
+        <= amounts.count(kg => kg > load)
+  } else {
+    amounts.count(kg => kg > load - 1) <= hopeless
+  }
+
+  if not amounts.is_empty() {
+    amounts_show_empty_years(stocks, demand, aim, amounts[..amounts.size - 1], load)
+  }
+}
