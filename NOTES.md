@@ -2,6 +2,10 @@
 
 ## Open questions
 - **May ordering a printed load move a pen at a later call that was already on order?** Today it may, which is the one exception to rule 7. A move at a call on order counts only the loads on order, so filling a gap before that call adds stock that didn't count. A pen can then move up to feed that was meant for other pens, and a later shortage shows as a risk. The owner asked both for that way of counting and for rule 7, and here they can't both hold. Ordering the calls in date order avoids it.
+- **Should the last load last until the next call?** Today it lasts to the forecast's end, though its column says "before the next call". On the example with no orders and `--first-call 2027-01-14`, the load on 28 January is 7,383 kg with `--weeks 3` and 52,303 kg with `--weeks 4`, both at 1.0%. The other way is to run every forecast on to a call.
+- **Should feed that comes early take account of what the silos hold?** Today it goes by what the pens eat and the boat carries, and is shared in proportion. So a full boat may come for a size that could have waited, because of another size that's in stock anyway. Rarely, a silo runs short where another sharing would have avoided it, and the risk shows that. The other way is to plan from the stocks, which would change many loads where the boat is tight.
+- **Should a short or repeated record of the sea, or few `--years`, bring a warning?** Today they don't. With two years of readings, loads printed at 1.0% can run empty in over 10% of the real sea's years. A record that repeats one year shows next to no risk.
+- **Should a row that's given twice be refused?** Today it counts twice in ordered.csv and handling.csv, since a load may come in parts. Pasting the same rows again doubles an order or a loss.
 
 ## Rules that must always hold
 1. Every fish is accounted for: the fish stocked equal those alive, lost and harvested, in whole numbers.
@@ -25,8 +29,8 @@
 - Orders outside the forecast, handlings before it and readings after its start are left out. A handling after its end still has its fast.
 - Appetite is interpolated between the table's rows and columns, and beyond them the edge holds. A row's fcr holds up to the next row.
 - Several readings on one date are averaged, and gaps of up to 31 days are filled by a line. The sea stays between -2 and 40 °C, in steps of a tenth.
-- Where the years' readings agree almost exactly, so do the possible years, and they start near the normal rather than at the latest reading. A record that repeats one year shows no risk from the sea.
+- Where the years' readings agree almost exactly, so do the possible years, and they start near the normal rather than at the latest reading.
 - How long a spell lasts is measured between readings 30 days apart. If those aren't clearly alike (a correlation of 0.25), it's measured over the most days for which they are.
-- Feed is rounded up to a whole kg for each silo between two calls. The last load only lasts to the forecast's end.
+- Feed is rounded up to a whole kg for each silo between two calls.
 - If even a full silo can't meet the accepted risk, the load lasts or fills the silo in all but the accepted number of years.
 - Feed that doesn't fit in its silo goes back with the boat, and isn't put in another. Feed that's left when the last pen moves up a size stays in its silo.

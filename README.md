@@ -28,10 +28,10 @@ The files are CSV in UTF-8, with commas or with semicolons and decimal commas, a
   - It lasts if it feeds this pen, and those already on that size, until the next call or the forecast's end, within the accepted risk. Exactly enough will do. A later shortage shows as a risk.
   - For this decision, the silo is followed from its starting stock with only the loads on order, as if the calls that aren't on order brought nothing.
   - The largest size is settled first, and within a size the pens are taken as pens.csv lists them. Each pen that moves counts against the next. One that can't move may still get a size in between.
-- **Loads.** One plan serves all the years. Each load is the least that lasts until the next call at the accepted risk. If later calls can't carry enough, feed comes early. If a call can't carry what's needed now, the silos share the boat in proportion, and the report shows the higher risk.
+- **Loads.** One plan serves all the years. Each load is the least that lasts until the next call at the accepted risk. If the pens may eat more than later calls carry, feed comes early. That's shared among the silos in proportion, whatever they hold, so more may come early than was needed, and now and then too little. If a call can't carry what's needed now, the silos share the boat in proportion, and the report shows the higher risk.
 
 ## Reading the report
-Order the next few weeks, put them in ordered.csv, and run it again with new weights. The later loads assume that you never do, so they carry a surplus for a hungry year.
+Order the next few weeks, put them in ordered.csv, and run it again with new weights. The later loads assume that you never do, so they carry a surplus for a hungry year. The last row's load and risk reach only to the forecast's end, which may be days before the next call, so don't order from it.
 
 If you order the first calls as printed, however many, and their risks were within the accepted risk, only the Boat column changes. Enter a call that's not needed as 0 kg, and leave no gap: if a later call is on order already, the loads that you add before it start to count as stock, and may let a pen move up there.
 
@@ -42,24 +42,24 @@ If you order the first calls as printed, however many, and their risks were with
 | Short, Sent back | The feed that has to be found elsewhere, and the feed that didn't fit |
 | Early, Likely, Late | The harvest week that 10%, 50% and 90% of the years meet. `later` is after the forecast's end. |
 
-The risks cover only the sea's temperature, and not errors in your counts or tables, or a late boat. They're counted on the years that the plan was made for, so with few `--years` they come out too low.
+The risks cover only the sea's temperature, and not errors in your counts or tables, or a late boat. They're counted on the years that the plan was made for, so with few `--years` they come out too low. They also take your readings to show how the sea behaves, and two or three years of readings can make them several times too low.
 
 ## What's proved, and what's tested
 Proved, for every run that ends in a report:
 - **The fish.** A pen's fish stocked always equal those alive, lost and harvested, in whole numbers.
-- **The boat.** In the plan that's printed, no load is above `--boat`, a load that's on order isn't changed, and nothing comes without a call. If a forecast has to be made again after a wrong guess (see Speed), the second plan is never refused.
+- **The boat.** In the plan that's printed, no load is above `--boat`, a load that's on order isn't changed, and nothing comes without a call.
 - **Pellets.** No pen's pellet is too large for its fish, on any day of any of the years, and no pen moves to a smaller one. The weight that's printed with a change is at most the pen's in every year. That it's exactly the lightest, and that a pen moves as soon as it may, are only tested.
-- **The lanes.** In every year, each pen has exactly the weight, the days of growth and the feed between two calls that a plain run (src/plain.stet) gives it, in that year's plain temperatures. That covers the fast loops, their shared lookups and the general loop. A lane and a plain run use the same appetite table, the same formula for the sea and the same numbers of fish to feed, and those are only tested.
+- **The lanes.** In every year, each pen has exactly the weight, the days of growth and the feed between two calls that a plain run (src/plain.stet) gives it, in that year's plain temperatures. A lane and a plain run use the same appetite table, the same formula for the sea and the same numbers of fish to feed, and those are only tested.
 - **Fasts.** A pen eats nothing on the day of a handling, on its days of fasting, or once it has its harvest weight.
 - **Harvest days.** The early, likely and late days are the ones at their ranks among the plain runs, where a harvest follows the first morning at the harvest weight by the days of fasting. Choosing the three ranks, finding the day on which a pen has no fish left, and the weight that's printed are only tested.
-- **Risks.** Given the kg that each silo gives in each period and year, the years that are counted as empty or as having no room are exactly those in a plain replay of the plan's loads (src/replay.stet). So are the silos' totals, and the years in which any silo runs empty. A share of the years is rounded up. Adding up the pens' feed into each silo's kg is only tested.
+- **Risks.** Given the kg that each silo gives in each period and year, the years that are counted as empty or as having no room are exactly those in a plain replay of the plan's loads (src/replay.stet). So are the silos' totals, and the years in which any silo runs empty. A share of the years is rounded up. Getting from each pen's feed to the kg of the silo that it's on is only tested.
 - **What a silo needs.** It's the least load that feeds the fish, and keeps what's wanted early for later calls if there's room, in all but the accepted number of years. If a full silo would meet the accepted risk, that load does too. How much is wanted early, and sharing the boat among those needs, are only tested.
 
 The proofs don't rule out a panic. These are checked as the program runs, though bad input is refused before it gets to them: each pen's first pellet fits it, each order fits the boat, and the periods follow each other.
 
 Also only tested:
 - Reading the files, the climate, and writing the numbers into the report.
-- Which pens a silo's stock lasts for, and that a guess never changes a load.
+- Which pens a silo's stock lasts for, and that the guess under Speed never changes a load.
 - That ordering calls as printed changes only the Boat column. Generated farms are run again with their printed loads on order, starting with no orders, with any first orders, and with orders that leave gaps.
 
 Whole forecasts are compared with a day-by-day model, the loads with a plain plan, and the risks with a replay of the loads. The scripts in test/ run the built program, with the processor's real vector instructions.
