@@ -202,6 +202,16 @@ test "ordering the example's first five loads doesn't hold M3 back" with scenari
   })
 }
 
+test "the example's last load lasts until the next call" with scenarios {
+  command = "farm --start 2027-01-08 --first-call 2027-01-14 --boat 150000 --weeks 3"
+  with_farm(() => {
+    write_example_without_orders()
+    report = run_command(command).stdout
+    expect loads_in(report)[2].sum() == 52_303
+    expect report.starts_with("Feed forecast from 2027-01-08 to 2027-02-03,")
+  })
+}
+
 // Pens that are near or past a larger size, and silos that hold from none to plenty of it.
 fn write_any_farm() {
   var pens = "{pens_header}", silos = "{silos_header}", handling = "pen,date,fast_days,loss_pct\n"
