@@ -26,10 +26,20 @@ pub spec fn orders_fit(periods: [Period], silos: Int, boat: Kg) -> Bool {
   }
 }
 
+// Whether the periods follow each other from day 0, and each has all the days until the next call.
+pub spec fn last_until_calls(periods: [Period], first_call: Int, interval: Int) -> Bool {
+  every at, period in periods {
+    period.first_day == (if at == 0 { 0 } else { periods[at - 1].end_day })
+      and period.end_day
+        == if period.first_day < first_call { first_call } else { period.first_day + interval }
+  }
+}
+
 // Cuts the forecast's days at each call. The days before the first call are a period too.
 pub fn periods(days: Size, first_call: Size, interval: Size) -> List<Period> {
   require days > 0, interval > 0
   claim every period in result { period.call is not :ordered(_) }
+  claim last_until_calls(result, first_call, interval)
 
   var periods = List<Period>()
   if first_call > 0 {

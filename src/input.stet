@@ -78,6 +78,11 @@ pub fn add_orders(edit periods: [Period], text: Str, silos: [Silo], start: Date,
     farm.orders_fit(periods, silos.size, boat)
   }
 
+  // An order doesn't move a call.
+  claim every at, period in periods {
+    period.first_day == (old periods)[at].first_day and period.end_day == (old periods)[at].end_day
+  }
+
   file = "ordered.csv"
   for (line, row) in rows_of<OrderRow>(file, text) {
     day = time.days_between(start, row.date)

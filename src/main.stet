@@ -43,6 +43,8 @@ type Years = Int where 1 <= it <= 100_000
 type Percent = Decimal(1)
 type Risk = Percent where 0 <= it <= 100
 
+fn Options.first_call_day(self) -> Int { time.days_between(@start, @first_call else @start) }
+
 fn read_files(folder: Path) -> Files {
   Files {
     pens: io.read_text("{folder}/pens.csv"),
@@ -62,6 +64,11 @@ fn forecast_text(options: Options, files: Files) -> Text {
   // The loads that are printed are within the capacity that was given.
   claim before report.loads(_, periods, plan, _, _, _) { plan.fits(periods, options.boat) }
 
+  // Every load and risk that's printed is for all the days until the boat's next call.
+  claim before report.loads(_, periods, _, _, _, _) {
+    farm.last_until_calls(periods, options.first_call_day(), options.every)
+  }
+
   // The risks that are printed are those of replaying the loads, out of all the years.
   claim before report.loads(silos, _, plan, _, years, _) { plan.is_replayed(silos, years) }
   claim before report.silo_risks(silos, plan, years) { plan.is_replayed(silos, years) }
@@ -72,7 +79,7 @@ fn forecast_text(options: Options, files: Files) -> Text {
   Options { start, boat, years, .. } = options
   days = options.weeks * 7
   last = start.plus_days(days - 1) else fail Invalid { message: "--start is too late" }
-  first_call = Size.of(time.days_between(start, options.first_call else start))
+  first_call = Size.of(options.first_call_day())
     else fail Invalid { message: "--first-call is before --start" }
   dates = start.through(last)
 

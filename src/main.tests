@@ -149,10 +149,15 @@ fn cells_of(line: Str) -> List<Text> {
 data PrintedCall { date: Text, parts: List<PrintedPart> }
 data PrintedPart { pellet_mm: Text, kg: Int, risk: F64 }
 
-fn calls_in(report: Str) -> List<PrintedCall> {
+// Returns the cells of the report's DELIVERIES, with their header.
+fn delivery_rows(report: Str) -> List<List<Text>> {
   section = report.split_text("\n\n").first_where(text => text.starts_with("DELIVERIES"))
     else panic("the report has no deliveries")
-  rows = section.lines()[1..].map(line => cells_of(line))
+  section.lines()[1..].map(line => cells_of(line))
+}
+
+fn calls_in(report: Str) -> List<PrintedCall> {
+  rows = delivery_rows(report)
   header = rows[0]
   rows[1..].filter(row => row[2] != "no call").map(row => {
     var parts = List<PrintedPart>()
@@ -233,6 +238,21 @@ fn write_any_farm() {
   write_file("farm/pens.csv", pens)
   write_file("farm/silos.csv", silos)
   write_file("farm/handling.csv", handling)
+}
+
+// The boat is so large that no feed comes early, which would depend on how far the forecast goes.
+test "no load or risk changes when the forecast looks past the next call" (seed: u8)
+    with scenarios {
+  (weeks, every_days) = (1 + Sim.below(3), 1 + Sim.below(14))
+  command =
+    "farm --start 2027-01-01 --first-call 2027-01-{(1 + Sim.below(weeks * 7 + 1)).zero_pad(2)} "
+      + "--every {every_days} --boat 10000000 --years 10 --risk 10 --seed {seed}"
+  with_farm(() => {
+    write_any_farm()
+    rows = delivery_rows(run_command("{command} --weeks {weeks}").stdout)
+    further = delivery_rows(run_command("{command} --weeks {weeks + 4}").stdout)
+    expect rows == further[..rows.size]
+  })
 }
 
 test "ordering the first calls as printed changes only the Boat column" (seed: u8) with scenarios {
