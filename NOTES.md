@@ -2,7 +2,6 @@
 
 ## Open questions
 - **May ordering a printed load move a pen at a later call that was already on order?** Today it may, which is the one exception to rule 7. A move at a call on order counts only the loads on order, so filling a gap before that call adds stock that didn't count. A pen can then move up to feed that was meant for other pens, and a later shortage shows as a risk. The owner asked both for that way of counting and for rule 7, and here they can't both hold. Ordering the calls in date order avoids it.
-- **Should the last load last until the next call?** Today it lasts to the forecast's end, though its column says "before the next call". On the example with no orders and `--first-call 2027-01-14`, the load on 28 January is 7,383 kg with `--weeks 3` and 52,303 kg with `--weeks 4`, both at 1.0%. The other way is to run every forecast on to a call.
 - **Should feed that comes early take account of what the silos hold?** Today it goes by what the pens eat and the boat carries, and is shared in proportion. So a full boat may come for a size that could have waited, because of another size that's in stock anyway. Rarely, a silo runs short where another sharing would have avoided it, and the risk shows that. The other way is to plan from the stocks, which would change many loads where the boat is tight.
 - **Should a short or repeated record of the sea, or few `--years`, bring a warning?** Today they don't. With two years of readings, loads printed at 1.0% can run empty in over 10% of the real sea's years. A record that repeats one year shows next to no risk.
 - **Should a row that's given twice be refused?** Today it counts twice in ordered.csv and handling.csv, since a load may come in parts. Pasting the same rows again doubles an order or a loss.
@@ -15,6 +14,7 @@
 5. Fish aren't fed while they fast for a handling or for harvest.
 6. The risk of an empty silo is never hidden: it's the share of simulated years in which the printed loads fall short.
 7. Ordering the first calls as printed, however many, changes only the Boat column, if their risks were within the accepted risk. See the open question for orders that leave a gap.
+8. Every printed load and risk, the last included, covers all the days until the boat's next call.
 
 ## Other rules
 - The pens share one silo for each pellet size. Two silos of one size are entered as one.

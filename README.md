@@ -7,6 +7,8 @@ Grows every pen of a salmon farm through thousands of possible sea temperature y
 
 `--start` is the morning that your counts, weights and stocks are from, and `--boat` is the boat's capacity in kg. By default the boat calls weekly, the forecast covers 52 weeks and 2,000 possible years, and each load accepts a 1% risk of an empty silo. `--help` has the options that change those. The same input and `--seed` always give the same report.
 
+If the weeks end between two calls, the forecast runs on to the day before the next one, and the heading gives that day. The added days count like any others, but an order for that next call is outside the forecast. A `--first-call` that's more than a day after the weeks' last day is refused.
+
 It exits with 1 for a mistake in a file or dates that don't fit together, with 2 for a wrong option or a file that can't be read, and with 3 if output was lost.
 
 ## The farm's folder
@@ -25,13 +27,13 @@ The files are CSV in UTF-8, with commas or with semicolons and decimal commas, a
 - **The sea.** Your readings give each day's normal, its spread between years, and how long a warm or cold spell lasts. Each possible year starts from the latest reading and drifts at random.
 - **The fish.** Each day they eat what the table gives for their weight and the sea, and gain that divided by the fcr. They aren't fed on the day of a handling, or for its `fast_days` before it. On reaching `harvest_g` they fast for `harvest_fast_days`, and are harvested the next morning.
 - **Pellets.** A pen moves up at the first call that can bring the new size, once its fish are large enough in every one of the years. No pen moves before the first call. At a call that's on order, even a cancelled one, such a pen also moves up to a size that the load lacks, if that silo would last:
-  - It lasts if it feeds this pen, and those already on that size, until the next call or the forecast's end, within the accepted risk. Exactly enough will do. A later shortage shows as a risk.
+  - It lasts if it feeds this pen, and those already on that size, until the next call, within the accepted risk. Exactly enough will do. A later shortage shows as a risk.
   - For this decision, the silo is followed from its starting stock with only the loads on order, as if the calls that aren't on order brought nothing.
   - The largest size is settled first, and within a size the pens are taken as pens.csv lists them. Each pen that moves counts against the next. One that can't move may still get a size in between.
 - **Loads.** One plan serves all the years. Each load is the least that lasts until the next call at the accepted risk. If the pens may eat more than later calls carry, feed comes early. That's shared among the silos in proportion, whatever they hold, so more may come early than was needed, and now and then too little. If a call can't carry what's needed now, the silos share the boat in proportion, and the report shows the higher risk.
 
 ## Reading the report
-Order the next few weeks, put them in ordered.csv, and run it again with new weights. The later loads assume that you never do, so they carry a surplus for a hungry year. The last row's load and risk reach only to the forecast's end, which may be days before the next call, so don't order from it.
+Order the next few weeks, put them in ordered.csv, and run it again with new weights. The later loads assume that you never do, so they carry a surplus for a hungry year.
 
 If you order the first calls as printed, however many, and their risks were within the accepted risk, only the Boat column changes. Enter a call that's not needed as 0 kg, and leave no gap: if a later call is on order already, the loads that you add before it start to count as stock, and may let a pen move up there.
 
@@ -48,6 +50,7 @@ The risks cover only the sea's temperature, and not errors in your counts or tab
 Proved, for every run that ends in a report:
 - **The fish.** A pen's fish stocked always equal those alive, lost and harvested, in whole numbers.
 - **The boat.** In the plan that's printed, no load is above `--boat`, a load that's on order isn't changed, and nothing comes without a call.
+- **The days.** The rows of the deliveries follow each other from the start, and each one, the last included, stands for all the days until the boat's next call.
 - **Pellets.** No pen's pellet is too large for its fish, on any day of any of the years, and no pen moves to a smaller one. The weight that's printed with a change is at most the pen's in every year. That it's exactly the lightest, and that a pen moves as soon as it may, are only tested.
 - **The lanes.** In every year, each pen has exactly the weight, the days of growth and the feed between two calls that a plain run (src/plain.stet) gives it, in that year's plain temperatures. A lane and a plain run use the same appetite table, the same formula for the sea and the same numbers of fish to feed, and those are only tested.
 - **Fasts.** A pen eats nothing on the day of a handling, on its days of fasting, or once it has its harvest weight.

@@ -35,19 +35,21 @@ pub spec fn last_until_calls(periods: [Period], first_call: Int, interval: Int) 
   }
 }
 
-// Cuts the forecast's days at each call. The days before the first call are a period too.
+// Returns the periods that begin within `days`, so the last may run on past them. The days before
+// the first call are a period too.
 pub fn periods(days: Size, first_call: Size, interval: Size) -> List<Period> {
   require days > 0, interval > 0
   claim every period in result { period.call is not :ordered(_) }
   claim last_until_calls(result, first_call, interval)
+  claim result.last() is some(last) and last.first_day < days <= last.end_day
 
   var periods = List<Period>()
   if first_call > 0 {
-    periods.push(Period { first_day: 0, end_day: min(first_call, days), call: :no_call })
+    periods.push(Period { first_day: 0, end_day: first_call, call: :no_call })
   }
 
   for first_day in first_call..days by interval {
-    periods.push(Period { first_day, end_day: min(first_day + interval, days), call: :open })
+    periods.push(Period { first_day, end_day: first_day + interval, call: :open })
   }
 
   periods

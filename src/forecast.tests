@@ -271,7 +271,7 @@ test "ranked outcomes are those that a sort would find" (seed: Int) {
   var pen = any_pen()
   pen.harvest_grams = pen.grams * (0.99 + F32(Sim.below(20)) / 100.0)
   periods = farm.periods(1 + Sim.below(30), 0, 7)
-  outlook = samples.outlook(30, sim.one_of([0.0, 4.0, 4.0]), seed)
+  outlook = samples.outlook(35, sim.one_of([0.0, 4.0, 4.0]), seed)
   years = sim.one_of([1, 40, width + 9])
   (forecast, _) = samples.whole_forecast(farm_of([pen]), outlook, periods, years, 0)
   in_order = List

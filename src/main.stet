@@ -18,7 +18,7 @@ data Options {
   boat: Kg,             // the most that the boat carries
   first_call: Date?,    // the boat's first call, which is otherwise the start
   every: Interval = 7,  // days between calls
-  weeks: Weeks = 52,    // how far to look ahead
+  weeks: Weeks = 52,    // how far to look ahead, and then on until the next call
   years: Years = 2000,  // how many possible years to try
   risk: Risk = 1,       // the accepted risk that a silo runs empty before the next call
   seed: Int = 1,        // picks the possible years
@@ -77,15 +77,20 @@ fn forecast_text(options: Options, files: Files) -> Text {
   claim before report.pellet_changes(site, grown, _) { identical(grown.growth.setting.farm, site) }
 
   Options { start, boat, years, .. } = options
-  days = options.weeks * 7
-  last = start.plus_days(days - 1) else fail Invalid { message: "--start is too late" }
+  least_days = options.weeks * 7
   first_call = Size.of(options.first_call_day())
     else fail Invalid { message: "--first-call is before --start" }
+  if first_call > least_days {
+    fail Invalid { message: "--first-call is more than a day after the last of the --weeks" }
+  }
+
+  var periods = farm.periods(least_days, first_call, options.every)
+  days = periods[periods.size - 1].end_day
+  last = start.plus_days(days - 1) else fail Invalid { message: "--start is too late" }
   dates = start.through(last)
 
   site = input.read_farm(files, start)
   climate = input.read_climate(files, start)
-  var periods = farm.periods(days, first_call, options.every)
   if files.ordered is some(text) {
     input.add_orders(edit periods, text, site.silos, start, boat)
   }

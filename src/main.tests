@@ -128,6 +128,12 @@ test "mistakes print one line and no report" with scenarios {
     ("--start 2027-01-04 --boat 9 x", 2, `"x/pens.csv": no such file or folder`),
     ("--start 9999-12-01 --boat 9 farm", 1, "--start is too late"),
     ("{three_weeks} --boat 9 --first-call 2027-01-03", 1, "--first-call is before --start"),
+    (
+      "{three_weeks} --boat 9 --first-call 2027-01-26",
+      1,
+      "--first-call is more than a day after the last of the --weeks",
+    ),
+    ("--start 9999-12-20 --weeks 1 --every 13 --boat 9 farm", 1, "--start is too late"),
   )
   with_farm(() => {
     expect run_command(arguments)
@@ -214,6 +220,57 @@ test "the example's last load lasts until the next call" with scenarios {
     report = run_command(command).stdout
     expect loads_in(report)[2].sum() == 52_303
     expect report.starts_with("Feed forecast from 2027-01-08 to 2027-02-03,")
+  })
+}
+
+// Returns a forecast from 4 January for one pen that has three days' feed in stock.
+fn run_one_pen(options: Str) -> CommandResult {
+  write_file("farm/pens.csv", "{pens_header}A,100050,1000,7,5000,7,0\n")
+  write_file("farm/silos.csv", "{silos_header}7,500,60000,3500\n")
+  run_command("farm --start 2027-01-04 --boat 100000 {options}")
+}
+
+test "the forecast ends the day before a call, and is lengthened only to get there" with scenarios {
+  (options, last, last_row) = each(
+    ("--weeks 1", "2027-01-10", "2027-01-04"),
+    ("--weeks 1 --first-call 2027-01-07", "2027-01-13", "2027-01-07"),
+    ("--weeks 1 --first-call 2027-01-10", "2027-01-16", "2027-01-10"),
+    ("--weeks 1 --first-call 2027-01-11", "2027-01-10", "2027-01-04"),
+    ("--weeks 2 --first-call 2027-01-08 --every 5", "2027-01-17", "2027-01-13"),
+    ("--weeks 156 --first-call 2029-12-30 --every 365", "2030-12-29", "2029-12-30"),
+  )
+  with_farm(() => {
+    report = run_one_pen("--years 3 {options}").stdout
+    expect report.starts_with("Feed forecast from 2027-01-04 to {last},")
+    expect delivery_rows(report).last() is some(row) and row[0] == last_row
+  })
+}
+
+test "the added days count for the load, the totals and the fish" with scenarios {
+  with_farm(() => {
+    report = run_one_pen("--weeks 1 --first-call 2027-01-07").stdout
+    expect line_of(report, "2027-01-07") == "2027-01-07 2027-W01 new 6,968 - 6,968 -"
+    expect line_of(report, "7 mm") == "7 mm 6,968 - - - -"
+    expect line_of(report, "A 100,050") == "A 100,050 100,050 0 0 1,104"
+  })
+}
+
+test "a handling in the added days counts, and an order for the next call doesn't" with scenarios {
+  with_farm(() => {
+    write_file("farm/handling.csv", "pen,date,fast_days,loss_pct\nA,2027-01-20,2,0\n")
+    write_file("farm/ordered.csv", "{orders_header}2027-01-25,7,9000\n")
+    report = run_one_pen("--weeks 2 --first-call 2027-01-05 --every 10").stdout
+    expect report.contains("to 2027-01-24, over 2,000 possible years\n1 pen, 1 handling,")
+    expect loads_in(report) == [[8074], [8052]]
+    expect line_of(report, "A 100,050") == "A 100,050 100,050 0 0 1,196"
+  })
+}
+
+test "a harvest in the added days has its week" with scenarios {
+  with_farm(() => {
+    report = run_command("farm --start 2027-01-04 --weeks 2 --every 10 --boat 2000").stdout
+    expect line_of(report, "A 2027") == "A 2027-W03 2027-W03 2027-W03"
+    expect line_of(report, "A 10,000") == "A 10,000 0 0 10,000 1,160"
   })
 }
 

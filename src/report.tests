@@ -14,7 +14,7 @@ test "early, likely and late are the years that a sort would find" {
   pen = Pen { name: "A", fish: 100, grams: 1000.0, harvest_grams: 1900.0, harvest_fast_days: 3 }
   site = Farm { pens: [pen], silos: samples.silos(), appetite: samples.appetite() }
   (grown, _) =
-    samples.whole_forecast(site, samples.outlook(130, 2.0), farm.periods(130, 0, 7), 100, 0)
+    samples.whole_forecast(site, samples.outlook(133, 2.0), farm.periods(130, 0, 7), 100, 0)
   days = List.filled_by(100, year => grown.outcome(0, year).harvest_day else 999).sorted()
   Prospects { early, likely, late } = prospects_of(0, grown)
   expect [early, likely, late].map(outcome => outcome.harvest_day else 999)

@@ -13,6 +13,12 @@ done
 "$PROGRAM" farm --start 2027-01-08 --boat 100000 --years 100000 --weeks 156 --every 1 > report
 awk -v boat=100000 -v periods=1092 -v pens=24 -f "$(dirname "$0")/rules.awk" report
 
+# A call on the weeks' last day, with a year until the next, makes the longest forecast.
+"$PROGRAM" farm --start 2027-01-08 --boat 100000 --years 100000 --weeks 156 --every 365 \
+  --first-call 2030-01-03 > longest
+grep -q '^Feed forecast from 2027-01-08 to 2031-01-02,' longest
+awk -v boat=100000 -v periods=2 -v pens=24 -f "$(dirname "$0")/rules.awk" longest
+
 # With every call cancelled, each pen that's large enough asks daily whether the stock would last.
 echo date,pellet_mm,kg > farm/ordered.csv
 awk '/^20/ { print $1 ",9,0" }' report >> farm/ordered.csv
