@@ -223,6 +223,23 @@ test "the example's last load lasts until the next call" with scenarios {
   })
 }
 
+test "the example's rows pasted again are refused, and hide no shortage" with scenarios {
+  (file, problem) =
+    each(("ordered.csv", "line 5: repeats line 2"), ("handling.csv", "line 8: repeats line 2"))
+  with_farm(() => {
+    for (name, bytes) in example {
+      lines = bytes.utf8_lossy().lines().map(line => "{line}\n")
+      write_file(
+        "farm/{name}",
+        lines.join("") + if name == file { lines[1..].join("") } else { "" },
+      )
+    }
+
+    expect run_command("farm --start 2027-01-08 --first-call 2027-01-11 --boat 150000 --weeks 3")
+      == CommandResult { exit_code: 1, stderr: "feedcast: {file}: {problem}\n" }
+  })
+}
+
 // Returns a forecast from 4 January for one pen that has three days' feed in stock.
 fn run_one_pen(options: Str) -> CommandResult {
   write_file("farm/pens.csv", "{pens_header}A,100050,1000,7,5000,7,0\n")
