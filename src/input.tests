@@ -1,3 +1,4 @@
+import sim
 import ./samples { start }
 
 const pens_header = "pen,fish,weight_g,pellet_mm,harvest_g,harvest_fast_days,monthly_loss_pct\n"
@@ -132,6 +133,64 @@ test "mistakes in ordered.csv" {
     ),
   )
   expect calls_after(rows) fails Invalid { message } and message == "ordered.csv: {problem}"
+}
+
+// Some rows as they're written, and which of its column's values each cell has.
+data Drawn { text: Text = "", picks: List<List<Size>> = [] }
+
+// A column is written as "7=7.0|9", which has two values, and two ways to write the first.
+fn any_rows(columns: [Str]) -> Drawn {
+  var drawn = Drawn {}
+  for _ in 0..Sim.below(9) {
+    var cells = List<Text>(), picks = List<Size>()
+    for column in columns {
+      values = column.split('|').list()
+      pick = Sim.below(values.size)
+      picks.push(pick)
+      cells.push(sim.one_of(values[pick].split('=').list()))
+    }
+
+    drawn.text.add("{cells.join(",")}\n")
+    drawn.picks.push(picks)
+  }
+
+  drawn
+}
+
+fn Drawn.first_repeat(self) -> Text? {
+  for later, row in @picks {
+    if @picks[..later].find(row) is some(earlier) {
+      return "line {later + 2}: repeats line {earlier + 2}"
+    }
+  }
+
+  none
+}
+
+test "each order counts once, or else the first repeat is named" (_seed: Int) {
+  rows = any_rows(["2027-01-02= 2027-01-02|2026-12-26|2027-01-16", "7=7.0|9", `0|30=30.0="30"`])
+  if rows.first_repeat() is some(problem) {
+    expect calls_after(rows.text) fails Invalid { message } and message == "ordered.csv: {problem}"
+  } else {
+    kg = if calls_after(rows.text)[1] is :ordered(load) { load.sum() } else { 0 }
+    expect kg == 30 * rows.picks.count(row => row[0] == 0 and row[2] == 1)
+  }
+}
+
+test "each handling counts once, or else the first repeat is named" (_seed: Int) {
+  rows =
+    any_rows(["M1= M1 |m1", "2027-01-11|2026-01-11", "3=3.0|0", "0=0.0=-0|0.5=0.50|0.50000000001"])
+  files = Files {
+    ..good(),
+    pens: good().pens + "m1,1000,600,7,5000,6,0\n",
+    handling: handling_header + rows.text,
+  }
+
+  if rows.first_repeat() is some(problem) {
+    expect refusal(files) == "handling.csv: {problem}"
+  } else {
+    expect read_farm(files, start).pens.sum(pen => pen.handlings.size) == rows.picks.size
+  }
 }
 
 test "an order with no header above it isn't dropped" {
