@@ -23,6 +23,8 @@ The files are CSV in UTF-8, with commas or with semicolons and decimal commas, a
 | handling.csv, if any | pen, date, fast_days, loss_pct | a delousing, a grading or the like |
 | ordered.csv, if any | date, pellet_mm, kg | part of a load that's on order, and can't be changed |
 
+Rows in ordered.csv and handling.csv add up. But one whose values all equal an earlier row's is refused, whatever its date, so enter two equal parts of a load as one.
+
 ## How it forecasts
 - **The sea.** Your readings give each day's normal, its spread between years, and how long a warm or cold spell lasts. Each possible year starts from the latest reading and drifts at random.
 - **The fish.** Each day they eat what the table gives for their weight and the sea, and gain that divided by the fcr. They aren't fed on the day of a handling, or for its `fast_days` before it. On reaching `harvest_g` they fast for `harvest_fast_days`, and are harvested the next morning.
@@ -50,6 +52,7 @@ The risks cover only the sea's temperature, and not errors in your counts or tab
 Proved, for every run that ends in a report:
 - **The fish.** A pen's fish stocked always equal those alive, lost and harvested, in whole numbers.
 - **The boat.** In the plan that's printed, no load is above `--boat`, a load that's on order isn't changed, and nothing comes without a call.
+- **Repeated rows.** No two of the rows that are read from ordered.csv, or from handling.csv, have the same values. That each then counts once, and that only a repeat is refused as one, are only tested.
 - **The days.** The rows of the deliveries follow each other from the start, and each one, the last included, stands for all the days until the boat's next call.
 - **Pellets.** No pen's pellet is too large for its fish, on any day of any of the years, and no pen moves to a smaller one. The weight that's printed with a change is at most the pen's in every year. That it's exactly the lightest, and that a pen moves as soon as it may, are only tested.
 - **The lanes.** In every year, each pen has exactly the weight, the days of growth and the feed between two calls that a plain run (src/plain.stet) gives it, in that year's plain temperatures. A lane and a plain run use the same appetite table, the same formula for the sea and the same numbers of fish to feed, and those are only tested.

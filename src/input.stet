@@ -48,6 +48,13 @@ OrderRow is csv.Csv
 TemperatureRow is csv.Csv
 RowWeight is csv.Csv
 
+fn OrderRow.key(self) -> OrderRow { self }
+
+// A float can't be a key, and the bits of 0 and -0 differ.
+fn HandlingRow.key(self) -> (Text, Date, Int, u64) {
+  (@pen, @date, @fast_days, @loss_pct.abs().bits())
+}
+
 pub fn read_farm(files: Files, start: Date) -> Farm {
   silos = read_silos(files.silos)
   var pens = read_pens(files.pens, silos)
@@ -84,7 +91,7 @@ pub fn add_orders(edit periods: [Period], text: Str, silos: [Silo], start: Date,
   }
 
   file = "ordered.csv"
-  for (line, row) in rows_of<OrderRow>(file, text) {
+  for (line, row) in distinct_rows_of(file, text, OrderRow.key) {
     day = time.days_between(start, row.date)
     edit period = periods.first_where(each => each.first_day <= day < each.end_day) else continue
     if period.first_day != day or period.call is :no_call {
@@ -172,7 +179,7 @@ fn silo_for(silos: [Silo], pellet: Millimetres, file: Str, line: Int) -> Size {
 
 fn add_handlings(edit pens: [Pen], text: Str, start: Date) {
   file = "handling.csv"
-  for (line, row) in rows_of<HandlingRow>(file, text) {
+  for (line, row) in distinct_rows_of(file, text, HandlingRow.key) {
     at = pens.find_where(pen => pen.name == row.pen)
       else fail invalid_line(file, line, "pens.csv has no pen {row.pen}")
     day = time.days_between(start, row.date)
@@ -242,6 +249,29 @@ fn rows_of<T: csv.Csv + Owned>(file: Str, text: Str) -> List<(Int, T)> {
     while reader.next() { rows.push((reader.line, reader.decode<T>(options))) }
   } catch e {
     fail invalid(file, "{e}")
+  }
+
+  rows
+}
+
+// Reads a file whose rows add up, where one that's pasted twice mustn't count twice.
+fn distinct_rows_of<T: csv.Csv + Owned + Equal, K: Key + Copy + Owned>(
+  file: Str,
+  text: Str,
+  key_of: fn(T) -> K,
+) -> List<(Int, T)> {
+  claim if succeeds {
+    every later in 0..result.size {
+      every earlier in 0..later { result[earlier].1 != result[later].1 }
+    }
+  }
+
+  rows = rows_of<T>(file, text)
+  var lines = Map<K, Int>()
+  for (line, row) in rows {
+    key = key_of(row)
+    if lines.get(key) is some(earlier) { fail invalid_line(file, line, "repeats line {earlier}") }
+    lines[key] = line
   }
 
   rows

@@ -60,6 +60,12 @@ test "readings after the start are left out" {
   expect read_climate(later, start) == read_climate(files, start)
 }
 
+test "a sea reading may be repeated" {
+  files = good()
+  repeated = Files { ..files, temperatures: files.temperatures + "2025-01-01,8\n" }
+  expect read_climate(repeated, start) == read_climate(files, start)
+}
+
 test "mistakes in pens.csv" {
   (rows, message) = each(
     ("", "has no pens"),
@@ -131,6 +137,7 @@ test "mistakes in ordered.csv" {
       "2027-01-02,9,60\n2027-01-02,7,41",
       "line 3: the load on 2027-01-02 is more than the boat's 100 kg",
     ),
+    ("2027-01-02,9,60\n2027-01-02,9.0,60", "line 3: repeats line 2"),
   )
   expect calls_after(rows) fails Invalid { message } and message == "ordered.csv: {problem}"
 }
