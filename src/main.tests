@@ -291,6 +291,24 @@ test "a harvest in the added days has its week" with scenarios {
   })
 }
 
+test "a spreadsheet's blank rows are skipped, and count as lines" with scenarios {
+  with_farm(() => {
+    write_file("farm/appetite.csv", "weight_g,fcr,10\n100,1,1\n,,\n")
+    write_file(
+      "farm/ordered.csv",
+      "date;pellet_mm;kg\n2027-01-04;7;3000\n;;\n2027-01-04;7;2000\n;;\n",
+    )
+    result = run_one_pen("--weeks 2")
+    expect result.stderr == ""
+    expect loads_in(result.stdout) == [[5000], [6456]]
+
+    rows = "2027-01-04,7,3000\n2027-01-11,7,3000\n,,\n2027-01-04,7.0,3000\n"
+    write_file("farm/ordered.csv", orders_header + rows)
+    expect run_one_pen("--weeks 2")
+      == CommandResult { exit_code: 1, stderr: "feedcast: ordered.csv: line 5: repeats line 2\n" }
+  })
+}
+
 // Pens that are near or past a larger size, and silos that hold from none to plenty of it.
 fn write_any_farm() {
   var pens = "{pens_header}", silos = "{silos_header}", handling = "pen,date,fast_days,loss_pct\n"
