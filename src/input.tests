@@ -230,6 +230,64 @@ test "in any file, each row is read or else the file is refused" {
   }
 }
 
+// The text of each of the six files.
+fn good_texts() -> List<Text> {
+  Files { pens, silos, appetite, temperatures, handling, .. } = good()
+  [pens, silos, appetite, temperatures, handling else "", "date,pellet_mm,kg\n2027-01-02,4.5,60\n"]
+}
+
+// Returns all that's read from the six files, or else why they're refused.
+fn reading_of(texts: [Text]) -> Text {
+  [pens, silos, appetite, temperatures, handling, ordered] = texts else panic("there are six files")
+  files = Files { pens, silos, appetite, temperatures, handling }
+  var periods = farm.periods(15, 1, 7)
+  {
+    site = read_farm(files, start)
+    add_orders(edit periods, ordered, site.silos, start, 100)
+    "read {(site.pens, site.silos, site.appetite.cells, read_climate(files, start), periods)}"
+  } catch e {
+    e.message
+  }
+}
+
+test "in any file, a blank row is the same as an empty line" (_seed: Int) {
+  var with_rows = good_texts(), with_lines = good_texts()
+  which = Sim.below(6)
+  (separator, mark, ending) = sim.one_of([(",", ".", "\n"), (";", ",", "\r\n")])
+  rows = good_texts()[which].lines().map(line => line.replace(",", separator).replace(".", mark))
+
+  // A mistake at the end shows how the lines were counted.
+  has_mistake = Sim.below(2) == 0
+  (with_rows[which], with_lines[which]) = ("", "")
+  for row in rows + if has_mistake { [rows[0]] } else { [] } {
+    with_rows[which].add(row + ending)
+    with_lines[which].add(row + ending)
+    for _ in 0..sim.one_of([0, 1, 3, 25]) {
+      width = sim.one_of([rows[0].count(separator) + 1, 1, 2, 9])
+      cell = sim.one_of(["", "", " ", "\t", "\u{a0}", `""`, "\"\n\""])
+      blank = List.filled(width, "{cell}").join(separator) + ending
+      with_rows[which].add(blank)
+      with_lines[which].add(ending.repeat(blank.count("\n")))
+    }
+  }
+
+  expect reading_of(with_rows) == reading_of(with_lines)
+  expect reading_of(with_rows).starts_with("read ") == not has_mistake
+}
+
+test "in any file, a partly blank row is refused" {
+  var texts = good_texts()
+  which = each(0..6)
+  cells = texts[which].lines()[1].split(',').list().map(cell => "{cell}")
+  at = each(0..cells.size)
+  is_only_cell = each(true, false)
+  row = List.filled_by(cells.size, n => if (n == at) == is_only_cell { copy cells[n] } else { "" })
+  line = texts[which].lines().size + 1
+  texts[which].add(row.join(","))
+  message = reading_of(texts)
+  expect message.contains(".csv: ") and message.contains("line {line}")
+}
+
 test "a damaged file is read or refused, and never panics" (which: u8, at: u16, byte: u8?) {
   files = good()
   var texts = [files.pens, files.silos, files.appetite, files.temperatures]
