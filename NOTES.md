@@ -28,6 +28,7 @@
 - A pen whose present pellet is too large for it is refused, and so is an order that's above the boat's capacity or not on a day that the boat calls.
 - Any row in ordered.csv fixes that call's whole load, so a row of 0 kg cancels a call.
 - Orders outside the forecast, handlings before it and readings after its start are left out. A handling after its end still has its fast.
+- A blank row may have any number of cells, and spaces in them. It's split by its file's separator, so `;;` is refused in a file with commas.
 - Appetite is interpolated between the table's rows and columns, and beyond them the edge holds. A row's fcr holds up to the next row.
 - Several readings on one date are averaged, and gaps of up to 31 days are filled by a line. The sea stays between -2 and 40 °C, in steps of a tenth.
 - Where the years' readings agree almost exactly, so do the possible years, and they start near the normal rather than at the latest reading.

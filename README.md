@@ -12,7 +12,7 @@ If the weeks end between two calls, the forecast runs on to the day before the n
 It exits with 1 for a mistake in a file or dates that don't fit together, with 2 for a wrong option or a file that can't be read, and with 3 if output was lost.
 
 ## The farm's folder
-The files are CSV in UTF-8, with commas or with semicolons and decimal commas, and each one's first line names its columns. Dates are written as 2027-01-08. example/ has one of each, with made-up numbers.
+The files are CSV in UTF-8, with commas or with semicolons and decimal commas, and each one's first line names its columns. A row under that whose cells are all blank is skipped. Dates are written as 2027-01-08. example/ has one of each, with made-up numbers.
 
 | File | Columns | A row is |
 |-|-|-|

@@ -195,9 +195,10 @@ fn add_handlings(edit pens: [Pen], text: Str, start: Date) {
 fn read_appetite(text: Str) -> Appetite {
   file = "appetite.csv"
   (separator, options) = format_of(text)
+  body = without_blank_rows(text, separator)
   var temperatures = List<Celsius>(), rows = List<Row>()
   {
-    var reader = csv.named_reader(text, separator)
+    var reader = csv.named_reader(body, separator)
     if reader.names.first_items(2).map(name => name.trim()) != ["weight_g", "fcr"] {
       fail invalid(file, "the first two columns have to be weight_g and fcr")
     }
@@ -231,19 +232,42 @@ fn number_in(cell: Str, low: F64, high: F64, file: Str, line: Int) -> F64 {
   fail invalid_line(file, line, "expected a number from {low} to {high}, but found \"{cell}\"")
 }
 
+const blank_row_bytes = ascii_set(",; \t")
+
 // A Norwegian spreadsheet saves its files with semicolons and decimal commas, so those are read
 // too.
 fn format_of(text: Str) -> (csv.Separator, csv.RecordOptions) {
-  separator = csv.guess_separator(text)
+  // A tab in a blank row mustn't pass for the separator.
+  filled_lines = text.lines().filter(line => not line.trim_chars(blank_row_bytes).is_empty())
+  separator = csv.guess_separator(filled_lines.join("\n"))
   decimal_mark: csv.DecimalMark? = if separator != ',' and text.has(',') { :comma } else { none }
   (separator, csv.RecordOptions { trim_cells: true, decimal_mark })
+}
+
+// Turns each blank row under the header into empty lines, which a reader skips but counts. Left as
+// it is, one with too few or too many cells would be refused before we saw it.
+fn without_blank_rows(text: Str, separator: csv.Separator) -> Text {
+  var lines = text.split('\n').list(), reader = csv.reader(text, separator)
+  {
+    _ = reader.next()
+    while reader.next() {
+      if not reader.row.all(cell => cell.is_blank()) { continue }
+      line_breaks = reader.row.sum(cell => cell.count("\n"))
+      for line in reader.line..=reader.line + line_breaks { lines[line - 1] = "" }
+    }
+  } catch csv.ParseError(_) {
+    // The file's own reader reports this, after any mistake in an earlier row.
+  }
+
+  lines.join("\n")
 }
 
 // Returns each row with its line number.
 fn rows_of<T: csv.Csv + Owned>(file: Str, text: Str) -> List<(Int, T)> {
   (separator, options) = format_of(text)
+  body = without_blank_rows(text, separator)
   var rows = List<(Int, T)>()
-  var reader = csv.named_reader(text, separator) catch e { fail invalid(file, "{e}") }
+  var reader = csv.named_reader(body, separator) catch e { fail invalid(file, "{e}") }
   check_header<T>(file, reader.names)
   {
     while reader.next() { rows.push((reader.line, reader.decode<T>(options))) }
