@@ -21,6 +21,6 @@ awk -v boat=100000 -v periods=2 -v pens=24 -f "$(dirname "$0")/rules.awk" longes
 
 # With every call cancelled, each pen that's large enough asks daily whether the stock would last.
 echo date,pellet_mm,kg > farm/ordered.csv
-awk '/^20/ { print $1 ",9,0" }' report >> farm/ordered.csv
+awk '/^20/ { print $1 ",9,0" }' report | sort -u >> farm/ordered.csv
 "$PROGRAM" farm --start 2027-01-08 --boat 100000 --years 100000 --weeks 156 --every 1 > report
 awk -v boat=0 -v periods=1092 -v pens=24 -f "$(dirname "$0")/rules.awk" report
