@@ -3,7 +3,6 @@
 ## Open questions
 - **May ordering a printed load move a pen at a later call that was already on order?** Today it may, which is the one exception to rule 7. A move at a call on order counts only the loads on order, so filling a gap before that call adds stock that didn't count. A pen can then move up to feed that was meant for other pens, and a later shortage shows as a risk. The owner asked both for that way of counting and for rule 7, and here they can't both hold. Ordering the calls in date order avoids it.
 - **Should feed that comes early take account of what the silos hold?** Today it goes by what the pens eat and the boat carries, and is shared in proportion. So a full boat may come for a size that could have waited, because of another size that's in stock anyway. Rarely, a silo runs short where another sharing would have avoided it, and the risk shows that. The other way is to plan from the stocks, which would change many loads where the boat is tight.
-- **Should a short or repeated record of the sea, or few `--years`, bring a warning?** Today they don't. With two years of readings, loads printed at 1.0% can run empty in over 10% of the real sea's years. A record that repeats one year shows next to no risk.
 - **Should a column of your own tell two equal rows apart?** Today it doesn't. In ordered.csv and handling.csv only the columns that README.md lists are compared, so two rows that differ just in a note or a row number are refused. The other way would let a pasted row count twice wherever a spreadsheet numbers its rows.
 
 ## Rules that must always hold

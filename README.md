@@ -46,7 +46,7 @@ If you order the first calls as printed, however many, and their risks were with
 | Short, Sent back | The feed that has to be found elsewhere, and the feed that didn't fit |
 | Early, Likely, Late | The harvest week that 10%, 50% and 90% of the years meet. `later` is after the forecast's end. |
 
-The risks cover only the sea's temperature, and not errors in your counts or tables, or a late boat. They're counted on the years that the plan was made for, so with few `--years` they come out too low. They also take your readings to show how the sea behaves, and two or three years of readings can make them several times too low.
+The risks cover only the sea's temperature, and not errors in your counts or tables, or a late boat. They're counted on the years that the plan was made for, so with few `--years` they come out too low. They also take your readings to show how the sea behaves, and a short record can make them several times too low. So there's a warning under the heading for fewer than 10 years of readings, and one for `--years` below 500. Neither changes a figure or the exit code. The years of readings are the days up to and including the start that have a reading or lie in a gap that's filled, divided by 365 and rounded. A record that copies one year hides risk without a warning, since the copies count as years.
 
 ## What's proved, and what's tested
 Proved, for every run that ends in a report:
@@ -64,7 +64,7 @@ Proved, for every run that ends in a report:
 The proofs don't rule out a panic. These are checked as the program runs, though bad input is refused before it gets to them: each pen's first pellet fits it, each order fits the boat, and the periods follow each other.
 
 Also only tested:
-- Reading the files, the climate, and writing the numbers into the report.
+- Reading the files, the climate, the warnings, and writing the numbers into the report.
 - Which pens a silo's stock lasts for, and that the guess under Speed never changes a load.
 - That ordering calls as printed changes only the Boat column. Generated farms are run again with their printed loads on order, starting with no orders, with any first orders, and with orders that leave gaps.
 

@@ -15,6 +15,8 @@ pub data Climate {
   persistence: F64 where 0.0 <= it <= 1.0,
   latest_date: Date,
   latest_anomaly: F64,
+  // The days that have a reading or lie in a gap that's filled, to the nearest year.
+  years_of_readings: Size,
 } where seasons.size == days_in_year
 
 // The readings don't show how this day of the year varies.
@@ -52,7 +54,14 @@ pub fn Climate.of(readings: [Reading]) -> Climate {
 
   (latest_date, _) = days.last() else panic("every season has a reading")
   latest_anomaly = anomalies[latest_date.day_number()]
-  Climate { seasons, persistence: persistence_of(anomalies), latest_date, latest_anomaly }
+  years_of_readings = (days.size + days_in_year / 2) / days_in_year
+  Climate {
+    seasons,
+    persistence: persistence_of(anomalies),
+    latest_date,
+    latest_anomaly,
+    years_of_readings,
+  }
 }
 
 pub fn Climate.season(self, date: Date) -> Season { @seasons[season_of(date)] }

@@ -36,6 +36,31 @@ test "readings may come in any order, and one date's are averaged" {
     .is_near(Climate.of(readings).season(day).spread, 1e-9)
 }
 
+// Readings on the days that are these numbers of days after 1 January 2010.
+fn readings_on(days: [Int]) -> List<Reading> {
+  first = date("2010-01-01").day_number()
+  days.map(day => Reading { date: Date.from_day_number(first + day), celsius: 8.0 })
+}
+
+// 3,467 days are just under nine and a half years, and 3,468 are just over.
+test "the days that have readings are counted once each, to the nearest year" {
+  (count, years) = each((730, 2), (3467, 9), (3468, 10))
+  readings = readings_on(List.filled_by(count, day => Int(day)))
+  expect Climate.of(readings.repeat(each(1, 2))).years_of_readings == years
+}
+
+test "one year, and a lone reading from another in each fortnight, count as one year" {
+  days = List.filled_by(365, day => Int(day)) + List.filled_by(28, n => 379 * (n + 1))
+  expect Climate.of(readings_on(days)).years_of_readings == 1
+}
+
+// Without the gap, the record is 30 days short of rounding up.
+test "a gap counts toward the years of readings only if it's filled" {
+  (gap, years) = each((31, 10), (32, 9), (4000, 9))
+  days = List.filled_by(3438, day => if day < 1000 { Int(day) } else { day + gap - 1 })
+  expect Climate.of(readings_on(days)).years_of_readings == years
+}
+
 test "a sea that never changes has no spread" {
   climate = Climate.of(two_years(7).map(reading => Reading { ..reading, celsius: 8.0 }))
   expect climate.season(date("2027-06-01")) == Season { normal: 8.0, spread: 0.0 }

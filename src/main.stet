@@ -103,6 +103,7 @@ fn forecast_text(options: Options, files: Files) -> Text {
   heading = "Feed forecast from {start} to {last}, over {years.with_noun("possible year", "possible years")}\n"
     + "{site.pens.size.with_noun("pen", "pens")}, {handlings.with_noun("handling", "handlings")}, "
     + "a boat of {boat.with_commas()} kg, and sea readings up to {climate.latest_date}\n"
+    + report.warnings(climate.years_of_readings, years)
   [
     heading,
     report.pellet_changes(site, grown, dates),

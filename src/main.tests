@@ -46,6 +46,8 @@ test "a forecast that's worked out by hand" with scenarios {
   expected = """
     Feed forecast from 2027-01-04 to 2027-01-24, over 3 possible years
     1 pen, 0 handlings, a boat of 1,000 kg, and sea readings up to 2027-01-01
+    Warning: only 2 years of sea readings, so the real risks may be several times higher.
+    Warning: only 3 possible years, so the real risks may be several times higher.
 
     PELLET CHANGES
     Date        Week      Pen  Change        Lightest g
@@ -306,6 +308,34 @@ test "a spreadsheet's blank rows are skipped, and count as lines" with scenarios
     write_file("farm/ordered.csv", orders_header + rows)
     expect run_one_pen("--weeks 2")
       == CommandResult { exit_code: 1, stderr: "feedcast: ordered.csv: line 5: repeats line 2\n" }
+  })
+}
+
+// Writes a reading for the first of each month in these years.
+fn write_monthly_readings(years: [Int]) {
+  var text = "date,celsius\n"
+  for year in years {
+    for month in 1..=12 { text.add("{year}-{month.zero_pad(2)}-01,10\n") }
+  }
+
+  write_file("farm/temperatures.csv", text)
+}
+
+test "warnings go by the readings up to the start, and change no figure" with scenarios {
+  recent = List.filled_by(12, n => 2019 + n)
+  with_farm(() => {
+    write_monthly_readings([2017, 2018] + recent)
+    quiet = run_one_pen("--weeks 1 --years 500").stdout
+    expect loads_in(quiet) == [[3718]] and not quiet.contains("Warning")
+
+    write_monthly_readings([2010] + recent)
+    warnings = """
+      Warning: only 9 years of sea readings, so the real risks may be several times higher.
+      Warning: only 499 possible years, so the real risks may be several times higher.
+      """
+    stdout =
+      quiet.replace("500 possible", "499 possible").replace("\n\nPELLET", "\n{warnings}\n\nPELLET")
+    expect run_one_pen("--weeks 1 --years 499") == CommandResult { stdout }
   })
 }
 

@@ -7,6 +7,28 @@ import ./farm { Farm, Kg, Period, Silo }
 import ./forecast { Forecast, Outcome }
 import ./pen { Pen }
 
+// With fewer than these, risks have come out several times too low on records of a known sea.
+const enough_years_of_readings = 10
+const enough_possible_years = 500
+
+// Returns a line for each thing that the risks have too little of to rest on.
+pub fn warnings(years_of_readings: Size, possible_years: Size) -> Text {
+  var text = ""
+  if years_of_readings < enough_years_of_readings {
+    text.add(warning("{years_of_readings.with_noun("year")} of sea readings"))
+  }
+
+  if possible_years < enough_possible_years {
+    text.add(warning(possible_years.with_noun("possible year")))
+  }
+
+  text
+}
+
+fn warning(amount: Str) -> Text {
+  "Warning: only {amount}, so the real risks may be several times higher.\n"
+}
+
 pub fn pellet_changes(farm: Farm, forecast: Forecast, dates: [Date]) -> Text {
   var rows = List<List<Text>>()
   for at, pen in farm.pens {

@@ -5,6 +5,15 @@ test "a risk is rounded up" {
     == ["-", "0.1%", "2.0%", "100.0%"]
 }
 
+test "a warning is for fewer than 10 years of readings, or 500 possible years" {
+  rest = ", so the real risks may be several times higher.\n"
+  expect warnings(10, 500) == ""
+  expect warnings(9, 500) == "Warning: only 9 years of sea readings{rest}"
+  expect warnings(10, 499) == "Warning: only 499 possible years{rest}"
+  expect warnings(1, 1)
+    == "Warning: only 1 year of sea readings{rest}Warning: only 1 possible year{rest}"
+}
+
 test "weeks are numbered as in Norway" {
   expect week_of(Date { year: 2027, month: 1, day: 3 }) == "2026-W53"
   expect week_of(Date { year: 2027, month: 1, day: 4 }) == "2027-W01"

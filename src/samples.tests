@@ -21,7 +21,13 @@ pub fn fjord(spread: F64) -> Climate {
     Season { normal: 10.0 - 5.0 * (tau * F64(day) / 365.0).sin(), spread }
   })
 
-  Climate { seasons, persistence: 0.97, latest_date: start, latest_anomaly: 0.0 }
+  Climate {
+    seasons,
+    persistence: 0.97,
+    latest_date: start,
+    latest_anomaly: 0.0,
+    years_of_readings: 30,
+  }
 }
 
 pub fn outlook(days: Size, spread: F64, seed: Int = 1) -> Outlook {

@@ -14,12 +14,12 @@ check() {
   if [ "$(cksum < report)" != "$expected" ]; then echo "another report for $*"; exit 1; fi
 }
 
-check '3681965524 21940' --boat 300000 --seed 1
-check '323420013 21940' --boat 300000 --seed 2
-check '3550932264 21940' --boat 300000 --seed 3
-check '506812124 21940' --boat 300000 --seed 4
-check '3323797461 21940' --boat 300000 --seed 5
+check '3858211558 22026' --boat 300000 --seed 1
+check '768018527 22026' --boat 300000 --seed 2
+check '3978762778 22026' --boat 300000 --seed 3
+check '548708846 22026' --boat 300000 --seed 4
+check '4171032807 22026' --boat 300000 --seed 5
 
 # With a smaller boat feed has to come early, and with the smallest it never catches up.
-check '1081657957 21940' --boat 250000
-check '576685685 21965' --boat 100000 --risk 50
+check '4156005654 22026' --boat 250000
+check '2609915836 22051' --boat 100000 --risk 50
