@@ -1,8 +1,6 @@
 # Notes
 
 ## Open questions
-- **May ordering a printed load move a pen at a later call that was already on order?** Today it may, which is the one exception to rule 7. A move at a call on order counts only the loads on order, so filling a gap before that call adds stock that didn't count. A pen can then move up to feed that was meant for other pens, and a later shortage shows as a risk. The owner asked both for that way of counting and for rule 7, and here they can't both hold. Ordering the calls in date order avoids it.
-- **Should feed that comes early take account of what the silos hold?** Today it goes by what the pens eat and the boat carries, and is shared in proportion. So a full boat may come for a size that could have waited, because of another size that's in stock anyway. Rarely, a silo runs short where another sharing would have avoided it, and the risk shows that. The other way is to plan from the stocks, which would change many loads where the boat is tight.
 - **Should a column of your own tell two equal rows apart?** Today it doesn't. In ordered.csv and handling.csv only the columns that README.md lists are compared, so two rows that differ just in a note or a row number are refused. The other way would let a pasted row count twice wherever a spreadsheet numbers its rows.
 
 ## Rules that must always hold
@@ -12,7 +10,7 @@
 4. Each SIMD lane gives exactly what a plain run of the same year gives.
 5. Fish aren't fed while they fast for a handling or for harvest.
 6. The risk of an empty silo is never hidden: it's the share of simulated years in which the printed loads fall short.
-7. Ordering the first calls as printed, however many, changes only the Boat column, if their risks were within the accepted risk. See the open question for orders that leave a gap.
+7. Ordering the first calls as printed, however many, changes only the Boat column, if their risks were within the accepted risk. This covers calls that are ordered in date order.
 8. Every printed load and risk, the last included, covers all the days until the boat's next call.
 9. An order or a handling that's given twice is never counted twice.
 

@@ -32,12 +32,12 @@ Rows in ordered.csv and handling.csv add up. But one whose values all equal an e
   - It lasts if it feeds this pen, and those already on that size, until the next call, within the accepted risk. Exactly enough will do. A later shortage shows as a risk.
   - For this decision, the silo is followed from its starting stock with only the loads on order, as if the calls that aren't on order brought nothing.
   - The largest size is settled first, and within a size the pens are taken as pens.csv lists them. Each pen that moves counts against the next. One that can't move may still get a size in between.
-- **Loads.** One plan serves all the years. Each load is the least that lasts until the next call at the accepted risk. If the pens may eat more than later calls carry, feed comes early. That's shared among the silos in proportion, whatever they hold, so more may come early than was needed, and now and then too little. If a call can't carry what's needed now, the silos share the boat in proportion, and the report shows the higher risk.
+- **Loads.** One plan serves all the years. Each load is the least that lasts until the next call at the accepted risk. If the pens may eat more than later calls carry, feed comes early. That's shared among the silos in proportion, whatever they hold, so more may come early than was needed, and now and then too little. No feed comes early for calls beyond the forecast, so look well past the calls that you order. If a call can't carry what's needed now, the silos share the boat in proportion, and the report shows the higher risk.
 
 ## Reading the report
 Order the next few weeks, put them in ordered.csv, and run it again with new weights. The later loads assume that you never do, so they carry a surplus for a hungry year.
 
-If you order the first calls as printed, however many, and their risks were within the accepted risk, only the Boat column changes. Enter a call that's not needed as 0 kg, and leave no gap: if a later call is on order already, the loads that you add before it start to count as stock, and may let a pen move up there.
+If you order the first calls as printed, however many, and their risks were within the accepted risk, only the Boat column changes. Enter a call that's not needed as 0 kg, and leave no gap: if a later call is on order already, the loads that you add before it start to count as stock, and may let a pen move up there, to feed that was meant for other pens.
 
 | Column | Means |
 |-|-|

@@ -434,7 +434,8 @@ fn expect_steady_reports(seed: u8, is_ordered: fn(Size) -> Bool) {
     write_file("farm/ordered.csv", orders)
     report = run_command(command).stdout
 
-    // The one exception, in NOTES.md: a pen may move at a later call that was on order already.
+    // README.md's limit for orders out of date order: a pen may move at a later call that was on
+    // order already.
     if first_other_change(report, printed) is some(date) {
       expect date > call.date and ordered_dates.has(date)
       return
@@ -558,7 +559,7 @@ test "a pen that can't move gets a size in between, from the load or the stock" 
   })
 }
 
-// This is the open question in NOTES.md. The first call brings three weeks of 9 mm for M.
+// These calls aren't ordered in date order. The first call brings three weeks of 9 mm for M.
 test "a load before a later order counts as stock only once it's on order too" with scenarios {
   with_farm(() => {
     pens = ["A,100000,1450,7", "M,100000,2100,9"]
