@@ -52,8 +52,8 @@ The risks cover only the sea's temperature, and not errors in your counts or tab
 Proved, for every run that ends in a report:
 - **The fish.** A pen's fish stocked always equal those alive, lost and harvested, in whole numbers.
 - **The boat.** In the plan that's printed, no load is above `--boat`, a load that's on order isn't changed, and nothing comes without a call.
-- **Repeated rows.** No two of the rows that are read from ordered.csv, or from handling.csv, have the same values. That each then counts once, and that only a repeat is refused as one, are only tested.
-- **The days.** The rows of the deliveries follow each other from the start, and each one, the last included, stands for all the days until the boat's next call.
+- **Repeated rows.** The check on ordered.csv and handling.csv never lets through two rows with the same values. That each row goes through it and then counts once, and that it refuses only repeats, are only tested.
+- **The days.** The rows of the deliveries follow each other from the start, and each one, the last included, stands for all the days until the boat's next call. That its load and risks are for the feed of just those days is only tested.
 - **Pellets.** No pen's pellet is too large for its fish, on any day of any of the years, and no pen moves to a smaller one. The weight that's printed with a change is at most the pen's in every year. That it's exactly the lightest, and that a pen moves as soon as it may, are only tested.
 - **The lanes.** In every year, each pen has exactly the weight, the days of growth and the feed between two calls that a plain run (src/plain.stet) gives it, in that year's plain temperatures. A lane and a plain run use the same appetite table, the same formula for the sea and the same numbers of fish to feed, and those are only tested.
 - **Fasts.** A pen eats nothing on the day of a handling, on its days of fasting, or once it has its harvest weight.
