@@ -1,27 +1,32 @@
 # Notes
 
 ## Open questions
-- **Should a column of your own tell two equal rows apart?** Today it doesn't. In ordered.csv and handling.csv only the columns that README.md lists are compared, so two rows that differ just in a note or a row number are refused. The other way would let a pasted row count twice wherever a spreadsheet numbers its rows.
+- **What should HARVEST WEEKS show for a pen that's partly harvested by a booking, and then loses the rest?** Today it shows `all lost`, since its last fish are never harvested. BOOKED HARVESTS and FISH still have the booked fish. The other way is the week of that booking, which would hide the loss.
 
 ## Rules that must always hold
-1. Every fish is accounted for: the fish stocked equal those alive, lost and harvested, in whole numbers.
+1. Every fish is accounted for: on every morning, the fish that have arrived equal those alive, lost and harvested, in whole numbers.
 2. The boat is never asked to carry more than it can.
 3. No pen is given pellets that are too large for its fish, in any simulated year.
 4. Each SIMD lane gives exactly what a plain run of the same year gives.
-5. Fish aren't fed while they fast for a handling or for harvest.
+5. Fish aren't fed before they arrive, after they're harvested, or while they fast for a handling, a booking or harvest.
 6. The risk of an empty silo is never hidden: it's the share of simulated years in which the printed loads fall short.
 7. Ordering the first calls as printed, however many, changes only the Boat column, if their risks were within the accepted risk. This covers calls that are ordered in date order.
 8. Every printed load and risk, the last included, covers all the days until the boat's next call.
 9. An order or a handling that's given twice is never counted twice.
+10. In every possible year, a booking takes exactly the fish booked, or all that are left, on its date.
+11. A farm without arrivals or bookings gets the same report as it did before those were added, as fast.
 
 ## Other rules
 - The pens share one silo for each pellet size. Two silos of one size are entered as one.
 - A pellet's least weight is for the pen's mean, so any margin for runts belongs in that weight.
 - Fish keep growing when a silo runs empty. The forecast assumes that the farm finds emergency feed.
 - Losses don't depend on the sea. Each pen has one monthly rate, and each handling has its own loss.
-- The fish stocked are those in the pen at the start. Earlier losses aren't counted.
+- The fish stocked are those in the pen at the start, or on the morning that they arrive. Earlier losses aren't counted.
 - The boat comes in the morning, before the day's feeding, and losses come after it. A month of losses is 30 days.
-- A pen never moves to a smaller pellet, and may skip a size. It makes no change once it has no fish, or has its harvest weight in every year.
+- A pen never moves to a smaller pellet, and may skip a size. It makes no change before it arrives, once it has no fish or is fasting for `all`, or once it's past its bookings and has its harvest weight in every year. It may change on the morning that it arrives, and during the fast for a number of fish, even if that number will empty it.
+- A pen that arrives between two calls counts against its silo's stock at the first of them, when another pen asks to move up to that silo.
+- A booking comes before that day's handling and losses. One that finds no fish still has its row, and `all` is written in small letters.
+- A column of your own doesn't tell two equal rows apart.
 - A pen whose present pellet is too large for it is refused, and so is an order that's above the boat's capacity or not on a day that the boat calls.
 - Any row in ordered.csv fixes that call's whole load, so a row of 0 kg cancels a call.
 - Orders outside the forecast, handlings before it and readings after its start are left out. A handling after its end still has its fast.
