@@ -1,5 +1,6 @@
 // How much a fish eats and gains in a day, by its weight and the sea's temperature.
 import ./pen { Grams }
+import ./plain { no_harvest_weight }
 import ./sea { Celsius, Warmth }
 
 part proofs/appetite
@@ -261,7 +262,7 @@ pub spec fn Appetite.rate(self, grams: F32, warmth: Warmth) -> F32 {
 
 // What the fast loops take for granted about a fish that has reached band `first`.
 pub proof fn meal_is_bounded(appetite: Appetite, first: Size, grams: F32, warmth: Warmth) {
-  require 1.0 <= grams <= 100_000.0, first <= appetite.band_of(grams)
+  require 1.0 <= grams <= no_harvest_weight, first <= appetite.band_of(grams)
 
   spec at = appetite.band_of(grams)
   spec rate = appetite.rate(grams, warmth)

@@ -5,8 +5,7 @@
 // rest.
 import ./appetite as tables { Appetite, Band, cells_per_band, rate_unit }
 import ./lanes as any_bands { Lanes }
-import ./pen { Grams }
-import ./plain { Fish }
+import ./plain { Fish, HarvestWeight }
 import ./rates { Rates, Spell }
 import ./rows { Row, lanes, vectors }
 import ./sea { Warmth }
@@ -51,8 +50,23 @@ inline fn GrowingDays.make_ready(edit self, number: Size) {
   @batches.prefetch(number + 1)
 }
 
+// Brings the count up to `day` in the lanes that are below a harvest weight, before that's lowered.
+pub simd fn GrowingDays.catch_up(
+  edit self,
+  number: Size,
+  grams: Row<F32>,
+  harvest_grams: F32,
+  day: u16,
+) {
+  claim is_counted(@of(number), (old self).of(number), grams, harvest_grams, day)
+  claim every other: Size { other == number or @of(other) == (old self).of(other) }
+
+  @make_ready(number)
+  count_day(edit @batches[number], grams, harvest_grams, day)
+}
+
 // A pen's part in a spell. `mouths` has the number of fish to feed on each day.
-pub data Feeding { first_day: u16, mouths: [F32], harvest_grams: Grams }
+pub data Feeding { first_day: u16, mouths: [F32], harvest_grams: HarvestWeight }
 
 // What's stored of a pen's fish in a batch of years, on the morning of `day`.
 pub spec data Batch { grams: Row<F32>, growing_days: Row<u16>, eaten: Row<F32>, day: u16 }
@@ -344,7 +358,7 @@ inline fn grow_in(
   }
 }
 
-spec fn is_counted(
+pub spec fn is_counted(
   counts: Row<u16>,
   before: Row<u16>,
   grams: Row<F32>,

@@ -83,7 +83,7 @@ pub fn next_pellet(silos: [Silo], current: Size, lightest: F32, period: Period) 
 }
 
 // Moves pens up to pellets that are in stock. `lightest` has the least that each pen's fish may
-// weigh, or none if the pen has stopped eating. `lasts` says whether a silo would last, if the pens
+// weigh, or none if the pen may not change. `lasts` says whether a silo would last, if the pens
 // had the pellets that it's given.
 pub fn move_up_from_stock(
   edit pellets: [Size],

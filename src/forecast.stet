@@ -98,9 +98,7 @@ pub fn Forecast.new(farm: Farm, outlook: Outlook, periods: [Period], years: Size
   Forecast {
     changes: List.filled(farm.pens.size, List<PelletChange>()),
     pellets: farm.pens.map(pen => pen.pellet),
-    end_days: farm.pens.map(
-      pen => pen.tallies(days).find_where(tally => tally.alive == 0) else days
-    ),
+    end_days: farm.pens.map(pen => pen.end_day(days)),
     growth: Growth.new(Setting.new(farm, outlook, years, days)),
     ordered_stocks: last_order.map(_ => Stocks.new(farm.silos, years)),
     last_order_day: last_order?.first_day else 0,
@@ -113,23 +111,28 @@ pub fn Forecast.run_period(edit self, period: Period, spared: Size, edit demand:
   require period.first_day == @growth.day, period.end_day <= @growth.setting.days
   claim identical(@growth.setting, old @growth.setting) and @growth.day == period.end_day
 
-  // A pen that's eating moves at least to the largest pellet that the call can bring it.
+  // A pen that may change moves at least to the largest pellet that the call can bring it.
   claim if succeeds {
     every pen, pellet in @pellets {
       every larger in pellet + 1..@growth.setting.farm.silos.size {
         not (period.can_bring(larger)
-          and (old self).eating_weight(pen) is some(lightest)
+          and (old self).changing_weight(pen) is some(lightest)
           and @growth.setting.farm.silos[larger].smallest_fish <= lightest)
       }
     }
   }
 
   silos = copy @growth.setting.farm.silos
-  weights = List.filled_by(@pellets.size, at => @eating_weight(at))
+  weights = List.filled_by(@pellets.size, at => @changing_weight(at))
+  eats = List.filled_by(@pellets.size, at => @eats_before(at, period.end_day))
   var pellets = pellets_from_boat(silos, @pellets, weights, period)
 
   // Fish eat the same whatever their pellet, so they can grow before it's settled.
-  contested = if period.call is :ordered(_) { contested_pens(silos, pellets, weights) } else { [] }
+  contested = if period.call is :ordered(_) {
+    contested_pens(silos, pellets, weights, eats)
+  } else {
+    []
+  }
 
   @growth.grow_ahead(edit @ahead, contested, period.end_day)
   if not contested.is_empty() and @ordered_stocks is some(stocks) {
@@ -138,7 +141,7 @@ pub fn Forecast.run_period(edit self, period: Period, spared: Size, edit demand:
     })
   }
 
-  eaters = List.filled_by(silos.size, silo => eaters_of(silo, pellets, weights))
+  eaters = List.filled_by(silos.size, silo => eaters_of(silo, pellets, eats))
   demand.refill(eaters, (edit parts) => {
     @growth.grow_until(
       period.end_day,
@@ -157,19 +160,24 @@ pub fn Forecast.run_period(edit self, period: Period, spared: Size, edit demand:
   }
 }
 
-// The least that a pen's fish may weigh, unless it has stopped eating.
-fn Forecast.eating_weight(self, pen: Size) -> F32? {
+// Whether a pen may eat on some day from this one until the morning of `end_day`.
+fn Forecast.eats_before(self, pen: Size, end_day: Size) -> Bool {
+  require pen < @pellets.size
+
+  @growth.is_growing(pen)
+    and @growth.setting.farm.pens[pen].arrival < end_day
+    and @growth.day < @end_days[pen]
+}
+
+// The least that a pen's fish may weigh, if it may change its pellet this morning.
+fn Forecast.changing_weight(self, pen: Size) -> F32? {
   require pen < @pellets.size
   claim if result is some(lightest) {
     @growth.is_growing(pen) and @growth.setting.weighs_at_least(pen, @growth.day, lightest)
   }
 
   proof growth.lightest_is_least(@growth, pen)
-  if @growth.is_growing(pen) and @growth.day < @end_days[pen] {
-    @growth.lightest[pen]
-  } else {
-    none
-  }
+  if @eats_before(pen, @growth.day + 1) { @growth.lightest[pen] } else { none }
 }
 
 spec fn may_move(silos: [Silo], from: Size, to: Size, weight: F32?) -> Bool {
@@ -229,11 +237,11 @@ fn note_changes(
   }
 }
 
-// Returns the pens that are large enough to move up, and those on a size that one could move to.
-fn contested_pens(silos: [Silo], pellets: [Size], weights: [F32?]) -> List<Size> {
-  require weights.size == pellets.size
-  claim growth.are_distinct(result)
-    and every at in result { at < weights.size and weights[at] is not none }
+// Returns the pens that are large enough to move up, and those that eat a size that one could move
+// to.
+fn contested_pens(silos: [Silo], pellets: [Size], weights: [F32?], eats: [Bool]) -> List<Size> {
+  require weights.size == pellets.size, eats.size == pellets.size
+  claim growth.are_distinct(result) and every at in result { at < eats.size and eats[at] }
 
   var is_wanted = List.filled(silos.size, false), can_move = List.filled(pellets.size, false)
   for at, weight in weights {
@@ -245,14 +253,12 @@ fn contested_pens(silos: [Silo], pellets: [Size], weights: [F32?]) -> List<Size>
     }
   }
 
-  lists.positions_where(pellets.size, at => {
-    weights[at] is not none and (can_move[at] or is_wanted[pellets[at]])
-  })
+  lists.positions_where(pellets.size, at => eats[at] and (can_move[at] or is_wanted[pellets[at]]))
 }
 
 // Returns the pens that eat from a silo.
-fn eaters_of(silo: Size, pellets: [Size], weights: [F32?]) -> List<Size> {
-  lists.positions_where(pellets.size, at => pellets[at] == silo and weights[at] is not none)
+fn eaters_of(silo: Size, pellets: [Size], eats: [Bool]) -> List<Size> {
+  lists.positions_where(pellets.size, at => pellets[at] == silo and eats[at])
 }
 
 // Whether a silo that gets no load can feed its pens for the period, in all but `spared` years.
@@ -268,14 +274,15 @@ simd fn lasts(stocks: Stocks, silo: Size, ahead: Ahead, pellets: [Size], spared:
   true
 }
 
-// The morning on which a plain run of one year harvests a pen. That follows its days of growth and
-// its fast. If the pen's end day comes first there's no harvest, and this is that day.
+// The morning on which a plain run of one year harvests a pen. That follows its days of growth, its
+// hold and its fast. If the pen's end day comes first there's no harvest, and this is that day.
 pub spec fn Forecast.plain_harvest_day(self, at: Size, year: Size) -> Int {
   require at < @pellets.size
 
   setting = @growth.setting
   growing_days = setting.fish(at, year, @growth.day).growing_days
-  min(growing_days + setting.farm.pens[at].harvest_fast_days, @end_days[at])
+  pen = setting.farm.pens[at]
+  min(max(growing_days, pen.held_until()) + pen.harvest_fast_days, @end_days[at])
 }
 
 // Returns how the pen at a position ends one year. The forecast has to have run to its end.
@@ -296,7 +303,7 @@ pub fn Forecast.ranked_outcomes(self, at: Size, ranks: [Size]) -> List<Outcome> 
   claim result.size == ranks.size
   claim every place, outcome in result {
     ranking.is_at_rank(outcome.harvest_day else @end_days[at], days, ranks[place])
-      and outcome.tally.stocked == @growth.setting.farm.pens[at].fish
+      and outcome.tally.stocked == @growth.setting.farm.pens[at].stocked_by(@growth.day - 1)
   }
 
   pen = @growth.setting.farm.pens[at]
@@ -304,12 +311,17 @@ pub fn Forecast.ranked_outcomes(self, at: Size, ranks: [Size]) -> List<Outcome> 
   too_many_days = max(@end_days[at] - pen.harvest_fast_days, 0)
   found = @growth.fish_at_ranks(at, too_many_days, ranks)
   prove every place, fish in found {
-    ranking.is_at_rank(min(fish.1 + pen.harvest_fast_days, @end_days[at]), days, ranks[place])
+    ranking.is_at_rank(
+      min(max(fish.1, pen.held_until()) + pen.harvest_fast_days, @end_days[at]),
+      days,
+      ranks[place],
+    )
   } by {
     ranking.shifting_keeps_ranks(
       fish.1,
       @growth.plain_days(at, too_many_days),
       days,
+      pen.held_until(),
       pen.harvest_fast_days,
       @end_days[at],
     )
@@ -327,12 +339,13 @@ fn outcome_of(
   grams: F32,
   growing_days: Size,
 ) -> Outcome {
-  proved require every morning in mornings {
-    morning.stocked == pen.fish and morning.harvested == 0
+  proved require every day, morning in mornings {
+    morning.stocked == pen.stocked_by(min(day, mornings.size - 2)) and morning.harvested == 0
   }
 
-  claim (result.harvest_day else end_day) == min(growing_days + pen.harvest_fast_days, end_day)
-  claim result.tally.stocked == pen.fish
+  claim (result.harvest_day else end_day)
+    == min(max(growing_days, pen.held_until()) + pen.harvest_fast_days, end_day)
+  claim result.tally.stocked == pen.stocked_by(mornings.size - 2)
 
   // A harvest takes every fish that's left, and none is harvested without one.
   claim if result.harvest_day is some(day) {
@@ -341,7 +354,7 @@ fn outcome_of(
     result.tally.harvested == 0
   }
 
-  day = growing_days + pen.harvest_fast_days
+  day = max(growing_days, pen.held_until()) + pen.harvest_fast_days
   if day >= end_day {
     return Outcome { harvest_day: none, grams, tally: mornings[mornings.size - 1] }
   }

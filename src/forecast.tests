@@ -5,14 +5,16 @@ import ./rows { years_per_part }
 import ./samples
 import ./sea { Warmth }
 
-// A pen's whole year, lived a day at a time as README.md tells it, with the weight on each morning
-// and the grams eaten on each day.
-data Diary { outcome: Outcome, grams: List<F32>, eaten: List<F32> }
+// A pen's whole year, lived a day at a time as README.md tells it, with the weight on each morning,
+// whether it might change its pellet then, and the grams eaten on each day.
+data Diary { outcome: Outcome, grams: List<F32>, may_change: List<Bool>, eaten: List<F32> }
 
 fn live_through(farm: Farm, pen: Pen, temperatures: [Warmth]) -> Diary {
-  var tally = Tally.new(pen.fish), grams = F32(pen.grams), days_fasted = 0
+  var tally = Tally.new(0), grams = F32(pen.grams), days_fasted = 0
   var harvest_day: Size? = none, weights = List<F32>(), eaten = List<F32>()
+  var may_change = List<Bool>()
   for day, warmth in temperatures {
+    if day == pen.arrival { tally = Tally.new(pen.fish) }
     weights.push(grams)
     var is_fed = tally.alive > 0
     if is_fed and grams >= pen.harvest_grams {
@@ -25,6 +27,7 @@ fn live_through(farm: Farm, pen: Pen, temperatures: [Warmth]) -> Diary {
       days_fasted += 1
     }
 
+    may_change.push(is_fed)
     for handling in pen.handlings {
       if 0 <= handling.day - day <= handling.fast_days { is_fed = false }
     }
@@ -38,7 +41,7 @@ fn live_through(farm: Farm, pen: Pen, temperatures: [Warmth]) -> Diary {
     }
   }
 
-  Diary { outcome: Outcome { harvest_day, grams, tally }, grams: weights, eaten }
+  Diary { outcome: Outcome { harvest_day, grams, tally }, grams: weights, may_change, eaten }
 }
 
 fn pellet_on(forecast: Forecast, pen: Pen, at: Size, day: Size) -> Size {
@@ -49,6 +52,7 @@ fn expect_plain_runs(farm: Farm, periods: [Period], years: Size, seed: Int) {
   outlook = samples.outlook(periods[periods.size - 1].end_day, 2.0, seed)
   (forecast, demands) = samples.whole_forecast(farm, outlook, periods, years, 0)
   var lightest = List.filled(farm.pens.size, List.filled(periods.size, F32.infinity()))
+  var may_change = List.filled(farm.pens.size, List.filled(periods.size, false))
   for year in 0..years {
     diaries = farm.pens.map(pen => live_through(farm, pen, outlook.temperatures(year)))
     for at, pen in farm.pens { expect forecast.outcome(at, year) == diaries[at].outcome }
@@ -65,6 +69,7 @@ fn expect_plain_runs(farm: Farm, periods: [Period], years: Size, seed: Int) {
 
         grams[pellet_on(forecast, pen, at, period.first_day)] += eaten
         lightest[at][number] = min(lightest[at][number], diaries[at].grams[period.first_day])
+        if diaries[at].may_change[period.first_day] { may_change[at][number] = true }
       }
 
       for silo, total in grams {
@@ -74,11 +79,14 @@ fn expect_plain_runs(farm: Farm, periods: [Period], years: Size, seed: Int) {
     }
   }
 
-  // A pen that's still growing changes at the first call that every year allows.
+  // A pen that's still growing changes at the first call that every year allows, and no other does.
   for at, pen in farm.pens {
     for number, period in periods {
-      if not (period.call is :open) or lightest[at][number] >= pen.harvest_grams { continue }
-      if pen.tallies(period.first_day)[period.first_day].alive == 0 { continue }
+      if not (period.call is :open and may_change[at][number]) {
+        expect not forecast.changes[at].any(change => change.day == period.first_day)
+        continue
+      }
+
       expect pellet_on(forecast, pen, at, period.first_day)
         == farm.silos.find_last_where(silo => silo.smallest_fish <= lightest[at][number])
     }
@@ -103,6 +111,7 @@ fn any_pen() -> Pen {
       fast_days: Sim.below(6),
       loss: share_of([0.0, 2.0, 30.0, 100.0][Sim.below(4)]),
     }),
+    arrival: sim.one_of([0, 0, Sim.below(12), Sim.below(90)]),
   }
 }
 
@@ -140,9 +149,8 @@ fn plain_pellets(
       for edit kg in held[size] { kg = min(kg + load, silo.capacity) }
       for at, pen in farm.pens {
         is_large_enough = years.all(diaries => diaries[at].grams[day] >= silo.smallest_fish)
-        is_growing = years.any(diaries => diaries[at].grams[day] < pen.harvest_grams)
-        has_fish = pen.tallies(day)[day].alive > 0
-        if not (pellets[at] < size and is_large_enough and is_growing and has_fish) { continue }
+        may_change = years.any(diaries => diaries[at].may_change[day])
+        if not (pellets[at] < size and is_large_enough and may_change) { continue }
 
         moved: List<Size> =
           List.filled_by(pellets.size, other => if other == at { size } else { pellets[other] })
@@ -279,4 +287,13 @@ test "ranked outcomes are those that a sort would find" (seed: Int) {
     .sorted_by(outcome => (outcome.harvest_day else Int.max_value(), -outcome.grams))
   ranks: List<Size> = [0, Sim.below(years), Sim.below(years), years - 1]
   expect forecast.ranked_outcomes(0, ranks) == ranks.map(rank => in_order[rank])
+}
+
+test "fish that arrive at their harvest weight begin their fast that morning" {
+  pen = Pen { name: "A", fish: 9, grams: 600.0, harvest_grams: 500.0, harvest_fast_days: 2 }
+  arrival = each(0..13)
+  site = farm_of([Pen { ..pen, arrival }])
+  (forecast, _) =
+    samples.whole_forecast(site, samples.outlook(14, 1.0), farm.periods(14, 0, 7), 1, 0)
+  expect forecast.outcome(0, 0).harvest_day == if arrival < 12 { some(arrival + 2) } else { none }
 }

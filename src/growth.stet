@@ -61,11 +61,11 @@ pub spec fn Growth.is_plain_with(self, ahead: [Size], end_day: Int) -> Bool {
   }
 }
 
-// Whether a pen is still below its harvest weight in some year.
+// Whether a pen is still held, or below its harvest weight in some year.
 pub fn Growth.is_growing(self, pen: Size) -> Bool {
   require pen < @lightest.size
 
-  @lightest[pen] < @setting.farm.pens[pen].harvest_grams
+  @lightest[pen] < @setting.harvest_grams(pen, @day)
 }
 
 pub proof fn lightest_is_least(growth: Growth, pen: Int) {
@@ -400,7 +400,8 @@ inline fn Part.grow_batch(
       @has_fed(eaten[pen], setting, number, pen, stretch.first_day, day)
     }
 
-    end_day = min(day + rates.max_days, stretch.end_day)
+    // A pen's harvest weight is the same all through a spell.
+    end_day = min(min(day + rates.max_days, stretch.end_day), setting.next_release[day])
     start_spell(edit spell, edit @seas[number], setting, @first_batch + number, day, end_day)
     @grow_spell(number, edit eaten, edit spell, setting, stretch, day)
     day = end_day
@@ -444,6 +445,7 @@ inline fn Part.grow_spell(
   spec end_day = day + old spell.days
   proved require number < @seas.size and eaten.size == @pens and stretch.fits(setting)
   proved require stretch.first_day <= day < end_day <= setting.days
+  proved require settings.spans_no_release(setting.held_until, day, end_day)
   proved require spell.has_no_rates() and is_spell_from(spell, setting, @first_batch + number, day)
   proved require every pen in stretch.order {
     @has_fed(eaten[pen], setting, number, pen, stretch.first_day, day)
@@ -487,6 +489,7 @@ inline fn Part.grow_row(
   spec batch = old @first_batch + number
   spec end_day = day + old spell.days
   proved require first_day <= day < end_day and setting.has(pen, end_day)
+  proved require not (day < setting.held_until[pen] < end_day)
   proved require spell.is_for(setting.farm.appetite) and is_spell_from(spell, setting, batch, day)
   proved require @has_fed(eaten, setting, number, pen, first_day, day)
   claim @has_fed(eaten, setting, number, pen, first_day, end_day)
@@ -509,7 +512,7 @@ inline fn Part.grow_row(
   feeding = Feeding {
     first_day: u16(day),
     mouths: setting.mouths[pen][day..day + spell.days],
-    harvest_grams: setting.farm.pens[pen].harvest_grams,
+    harvest_grams: setting.harvest_grams(pen, day),
   }
 
   spec before = @stored(number, pen)
@@ -527,8 +530,14 @@ inline fn Part.grow_row(
     feeding,
   )
 
+  spec grown = @stored(number, pen)
+  if day + spell.days == setting.held_until[pen] {
+    @growing_days[pen].catch_up(number, @grams[at], feeding.harvest_grams, u16(day + spell.days))
+  }
+
   proof spell_keeps_row_plain(
     before,
+    grown.growing_days,
     @stored(number, pen),
     eaten_before,
     eaten,
@@ -568,7 +577,7 @@ pub fn Growth.fish(self, pen: Size, year: Size) -> (F32, Size) {
   part = @parts[year / years_per_part]
   (number, v, k) = (year % years_per_part / width, year % width / lanes, year % lanes)
   grams = part.grams[number * @lightest.size + pen][v][k]
-  if grams < @setting.farm.pens[pen].harvest_grams {
+  if grams < @setting.harvest_grams(pen, @day) {
     (grams, @day)
   } else {
     (grams, part.growing_days[pen].of(number)[v][k])
@@ -674,7 +683,7 @@ inline fn Growth.days_in(self, batch: Size, pen: Size, most_days: Size) -> [u16;
     prove (batch * width + lane) % width == lane and (batch * width + lane) % lanes == lane % lanes
   }
 
-  harvest_grams = @setting.farm.pens[pen].harvest_grams
+  harvest_grams = @setting.harvest_grams(pen, @day)
   part = @parts[batch / batches_per_part]
   at = batch % batches_per_part * @lightest.size + pen
   growing_days = part.growing_days[pen].of(batch % batches_per_part)

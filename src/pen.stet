@@ -20,29 +20,54 @@ pub data Pen {
   pellet: Size = 0,
   daily_loss: Share = 0,
   handlings: List<Handling> = [],
+  // The morning on which the pen gets its fish.
+  arrival: Size = 0,
 }
+
+// The first morning on which the pen's harvest weight applies.
+pub fn Pen.held_until(self) -> Size { @arrival }
 
 // The fish go without feed on the day of a handling, and for its days of fasting before that.
 pub fn Pen.is_fasting(self, day: Int) -> Bool {
   @handlings.any(handling => handling.day - handling.fast_days <= day <= handling.day)
 }
 
-// Returns the tally on each morning up to and including day `days`, if the pen isn't harvested.
+// Returns the tally at feeding time on each of the days, and then at the end of the last, if the
+// pen doesn't reach its harvest weight.
 pub fn Pen.tallies(self, days: Size) -> List<Tally> {
   claim result.size == days + 1
-  claim every morning in result { morning.stocked == @fish and morning.harvested == 0 }
+  claim every day, morning in result {
+    morning.stocked == @stocked_by(min(day, days - 1)) and morning.harvested == 0
+  }
 
-  var today = Tally.new(@fish), mornings: List<Tally> = [today]
+  var today = Tally.new(0), mornings = List<Tally>()
   for day in 0..days {
+    if day == @arrival { today = Tally.new(@fish) }
+    mornings.push(today)
+
     today.lose(@daily_loss)
     for handling in @handlings {
       if handling.day == day { today.lose(handling.loss) }
     }
-
-    mornings.push(today)
   }
 
+  mornings.push(today)
   mornings
+}
+
+// The fish that have arrived by a day's feeding.
+pub spec fn Pen.stocked_by(self, day: Int) -> Int {
+  if day >= @arrival { @fish } else { 0 }
+}
+
+// Returns the first morning on which the pen has no fish left, or else the morning after the days.
+pub fn Pen.end_day(self, days: Size) -> Size {
+  mornings = @tallies(days)
+  for day in @arrival..days {
+    if mornings[day].alive == 0 { return day }
+  }
+
+  days
 }
 
 // Returns the number of fish to feed on each day, if the pen doesn't reach its harvest weight.

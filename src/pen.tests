@@ -32,3 +32,9 @@ test "a monthly loss is reached in 30 days" {
   pen = Pen { ..pen_with([]), fish: 200_000, daily_loss: daily_share_of(F64(percent)) }
   expect pen.tallies(30)[30].lost == percent * 2000
 }
+
+test "a pen is neither fed nor loses fish until it arrives" {
+  pen = Pen { ..pen_with([]), arrival: 2, daily_loss: share_of(10.0) }
+  expect pen.mouths(4) == [0.0, 0.0, 1000.0, 900.0]
+  expect pen.tallies(2)[2].stocked == 0
+}

@@ -6,6 +6,13 @@ import ./sea { Warmth }
 // The most that `growing_days` can count.
 pub const max_days = 0xffff_ffff
 
+// Stands for the harvest weight while that doesn't apply. A forecast is refused for too much feed
+// long before a fish gets here. It's finite so that a day's growth can't overflow.
+pub const no_harvest_weight: F32 = 1e30
+
+// The weight at which fish stop eating.
+pub type HarvestWeight = F32 where 1.0 <= it <= no_harvest_weight
+
 pub data Fish {
   grams: F32,
   // The mornings on which the fish were still below their harvest weight.

@@ -27,18 +27,19 @@ pub fn find(counts: [Size], rank: Size, numbers: ProofOnly<List<Int>>) -> (Size,
   (number, left)
 }
 
-// Adding to every number, up to a limit, keeps them in order.
+// Raising every number to `least`, and then adding to it up to a limit, keeps them in order.
 pub proof fn shifting_keeps_ranks(
   number: Int,
   numbers: [Int],
   shifted: [Int],
+  least: Int,
   shift: Int,
   limit: Int,
 ) {
   require shifted.size == numbers.size,
-    every at, each in shifted { each == min(numbers[at] + shift, limit) }
+    every at, each in shifted { each == min(max(numbers[at], least) + shift, limit) }
 
-  spec moved = min(number + shift, limit)
+  spec moved = min(max(number, least) + shift, limit)
   claim shifted.count(each => each < moved) <= numbers.count(each => each < number)
   claim shifted.count(each => each <= moved) >= numbers.count(each => each <= number)
 
@@ -47,6 +48,7 @@ pub proof fn shifting_keeps_ranks(
       number,
       numbers[..numbers.size - 1],
       shifted[..numbers.size - 1],
+      least,
       shift,
       limit,
     )

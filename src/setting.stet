@@ -1,7 +1,7 @@
 // What a forecast starts from, and what a plain run makes of each pen in each possible year. The
 // claims of the faster code are all stated in these terms.
 import ./farm { Farm }
-import ./plain { Fish }
+import ./plain { Fish, HarvestWeight }
 import ./sea { Outlook, Warmth }
 
 pub type Setting {
@@ -11,7 +11,15 @@ pub type Setting {
   pub readonly days: Size where it <= u16.max_value(),
   // The number of fish to feed, for each pen and day.
   pub readonly mouths: List<List<F32>>,
+  // The first morning on which each pen's harvest weight applies.
+  pub readonly held_until: List<Size>,
+  // For each day, the next morning on which some pen's hold ends, or else the one after the
+  // forecast.
+  pub readonly next_release: List<Size>,
 }
+  claim @held_until.size == @farm.pens.size and @next_release.size == @days
+  claim every at, pen in @farm.pens { @held_until[at] == pen.held_until() }
+  claim every day, next in @next_release { day < next and spans_no_release(@held_until, day, next) }
   claim @mouths.size == @farm.pens.size
   claim every by_day in @mouths { by_day.size == @days and plain.are_counts(by_day) }
   claim are_fasts_kept(@farm, @mouths)
@@ -28,12 +36,38 @@ spec fn are_fasts_kept(farm: Farm, mouths: [List<F32>]) -> Bool {
   }
 }
 
+pub spec fn spans_no_release(held_until: [Size], first_day: Int, end_day: Int) -> Bool {
+  every release in held_until { not (first_day < release < end_day) }
+}
+
 pub fn Setting.new(farm: Farm, outlook: Outlook, years: Size, days: Size) -> Setting {
   require years > 0, days <= u16.max_value()
   claim identical(result.farm, farm) and identical(result.outlook, outlook)
   claim result.years == years and result.days == days
 
-  Setting { farm, outlook, years, days, mouths: farm.pens.map(pen => pen.mouths(days)) }
+  mouths = farm.pens.map(pen => pen.mouths(days))
+  held_until = farm.pens.map(pen => pen.held_until())
+  next_release = List.filled_by(days, day => release_after(day, held_until, days))
+  Setting { farm, outlook, years, days, mouths, held_until, next_release }
+}
+
+fn release_after(day: Size, held_until: [Size], days: Size) -> Size {
+  require day < days
+  claim day < result and spans_no_release(held_until, day, result)
+
+  var next = days
+  for release in held_until {
+    if day < release < next { next = release }
+  }
+
+  next
+}
+
+// The weight at which a pen's fish stop eating on a day.
+pub inline fn Setting.harvest_grams(self, pen: Size, day: Size) -> HarvestWeight {
+  require pen < @farm.pens.size
+
+  if day < @held_until[pen] { plain.no_harvest_weight } else { @farm.pens[pen].harvest_grams }
 }
 
 pub spec fn Setting.has(self, pen: Int, day: Int) -> Bool {
@@ -53,10 +87,16 @@ pub spec fn Setting.sea(self, year: Size) -> [Warmth] {
 // A pen's fish on the morning of `day`, in a plain run of one year.
 pub spec fn Setting.fish(self, pen: Int, year: Size, day: Int) -> Fish {
   require @has(pen, day)
+  claim result.growing_days <= day and result.grams >= @farm.pens[pen].grams
 
-  own = @farm.pens[pen]
-  start = Fish { grams: own.grams }
-  plain.after_days(start, @farm.appetite, own.harvest_grams, @mouths[pen], @sea(year), day)
+  if day == 0 { return Fish { grams: @farm.pens[pen].grams } }
+  plain.after_day(
+    @fish(pen, year, day - 1),
+    @farm.appetite,
+    @harvest_grams(pen, day - 1),
+    @mouths[pen][day - 1],
+    @sea(year)[day - 1],
+  )
 }
 
 // The same fish, counting only what they've eaten since the morning of `first`.
@@ -69,7 +109,7 @@ pub spec fn Setting.fish_since(self, pen: Int, year: Size, first: Int, day: Int)
   plain.after_day(
     @fish_since(pen, year, first, day - 1),
     @farm.appetite,
-    @farm.pens[pen].harvest_grams,
+    @harvest_grams(pen, day - 1),
     @mouths[pen][day - 1],
     @sea(year)[day - 1],
   )
@@ -102,7 +142,7 @@ pub proof fn fasting_fish_eat_nothing(
 
   spec own = setting.farm.pens[pen]
 
-  require setting.fish(pen, year, day).grams >= own.harvest_grams
+  require setting.fish(pen, year, day).grams >= setting.harvest_grams(pen, day)
     or any handling in own.handlings { 0 <= handling.day - day <= handling.fast_days }
 
   claim identical(
@@ -121,24 +161,25 @@ pub proof fn growth_ends_at_harvest_weight(
 ) {
   require setting.has(pen, later), 0 <= day <= later
 
-  spec harvest_grams = setting.farm.pens[pen].harvest_grams
+  spec harvest_grams = setting.harvest_grams(pen, day)
   spec fish = setting.fish(pen, year, day)
   spec last = setting.fish(pen, year, later)
   claim if fish.grams >= harvest_grams { identical(last, fish) and last.growing_days <= day }
   claim if fish.grams < harvest_grams { last.growing_days >= min(day + 1, later) }
 
-  spec start = Fish { grams: setting.farm.pens[pen].grams }
-  plain.counts_every_morning(
-    start,
-    setting.farm.appetite,
-    harvest_grams,
-    setting.mouths[pen],
-    setting.sea(year),
-    day,
-  )
+  counts_every_morning(setting, pen, year, day)
   if day < later {
     growth_ends_at_harvest_weight(setting, pen, year, day, later - 1)
   }
+}
+
+proof fn counts_every_morning(setting: Setting, pen: Int, year: Size, day: Int) {
+  require setting.has(pen, day)
+
+  spec fish = setting.fish(pen, year, day)
+  claim if fish.grams < setting.harvest_grams(pen, day) { fish.growing_days == day }
+
+  if day > 0 { counts_every_morning(setting, pen, year, day - 1) }
 }
 
 pub proof fn feed_is_an_amount(setting: Setting, pen: Int, year: Size, first: Int, day: Int) {
@@ -151,7 +192,7 @@ pub proof fn feed_is_an_amount(setting: Setting, pen: Int, year: Size, first: In
     plain.day_keeps_sound(
       before,
       setting.farm.appetite,
-      setting.farm.pens[pen].harvest_grams,
+      setting.harvest_grams(pen, day - 1),
       setting.mouths[pen][day - 1],
       setting.sea(year)[day - 1],
     )
@@ -172,7 +213,8 @@ pub proof fn run_goes_on(
   require setting.has(pen, day + sea.size),
     0 <= first <= day,
     0 <= days <= sea.size,
-    mouths.size == sea.size
+    mouths.size == sea.size,
+    not (day < setting.held_until[pen] < day + sea.size)
   require every at in 0..sea.size {
     identical(mouths[at], setting.mouths[pen][day + at]) and sea[at] == setting.sea(year)[day + at]
   }
@@ -182,7 +224,7 @@ pub proof fn run_goes_on(
     plain.after_days(
       start,
       setting.farm.appetite,
-      setting.farm.pens[pen].harvest_grams,
+      setting.harvest_grams(pen, day),
       mouths,
       sea,
       days,

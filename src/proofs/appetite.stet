@@ -29,14 +29,14 @@ proof fn leap_rises_with_rate(less: u32, more: u32, gain: F32) {
 }
 
 proof fn growth_is_within_leap(grams: F32, rate: F32, most: F32, gain: F32, leap: F32) {
-  require 1.0 <= grams <= 100_000.0, 0.0 < gain <= 10.0
+  require 1.0 <= grams <= no_harvest_weight, 0.0 < gain <= 10.0
   require 0.0 <= most <= 65_535.0, 0.0 <= rate <= most * 1.000_01 + 0.000_001
   require leap_for(most * rate_unit * gain) <= leap <= 4.0
   claim grams + grams * rate_unit * rate * gain <= grams * leap
 }
 
 proof fn meal_has_sign_of_rate(grams: F32, rate: F32) {
-  require 1.0 <= grams <= 100_000.0, -100_000.0 <= rate <= 100_000.0
+  require 1.0 <= grams <= no_harvest_weight, -100_000.0 <= rate <= 100_000.0
   claim if rate >= 0.0 { grams * rate_unit * rate >= 0.0 }
   claim if rate <= 0.0 { grams * rate_unit * rate <= 0.0 }
 }

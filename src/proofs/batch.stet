@@ -24,7 +24,7 @@ proof fn scaling_keeps_weights_in_order(less: F32, more: F32, leap: F32) {
 proof fn day_stays_in_reach(
   fish: Fish,
   appetite: Appetite,
-  harvest_grams: Grams,
+  harvest_grams: HarvestWeight,
   mouths: F32,
   warmth: Warmth,
   band: Size,
@@ -43,7 +43,7 @@ proof fn day_stays_in_reach(
 proof fn run_stays_in_reach(
   start: Fish,
   appetite: Appetite,
-  harvest_grams: Grams,
+  harvest_grams: HarvestWeight,
   mouths: [F32],
   sea: [Warmth],
   days: Int,
@@ -165,7 +165,7 @@ proof fn choice_suits_lane(
 proof fn meal_is_plain(
   fish: Fish,
   appetite: Appetite,
-  harvest_grams: Grams,
+  harvest_grams: HarvestWeight,
   mouths: F32,
   warmth: Warmth,
   meal: F32,

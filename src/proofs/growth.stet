@@ -42,7 +42,7 @@ spec fn Stored.is_plain(self, setting: Setting, batch: Size, pen: Int, day: Int)
       every k in 0..lanes {
         @has_fish(
           setting.fish(pen, year_in(setting, batch, v, k), day),
-          setting.farm.pens[pen].harvest_grams,
+          setting.harvest_grams(pen, day),
           day,
           v,
           k,
@@ -236,8 +236,10 @@ proof fn plain_feed_is_amounts(
   }
 }
 
+// `counted` has the days of growth as the spell left them, before any catching up.
 proof fn spell_keeps_row_plain(
   before: Stored,
+  counted: Row<u16>,
   after: Stored,
   eaten_before: Row<F32>,
   eaten: Row<F32>,
@@ -252,7 +254,20 @@ proof fn spell_keeps_row_plain(
   spec end_day = day + spell.days
 
   require setting.has(pen, end_day), 0 <= first <= day, is_spell_from(spell, setting, batch, day)
-  require identical(feeding.harvest_grams, setting.farm.pens[pen].harvest_grams)
+  require identical(feeding.harvest_grams, setting.harvest_grams(pen, day))
+  require not (day < setting.held_until[pen] < end_day)
+  require if end_day == setting.held_until[pen] {
+    batches.is_counted(
+      after.growing_days,
+      counted,
+      after.grams,
+      feeding.harvest_grams,
+      u16(end_day),
+    )
+  } else {
+    after.growing_days == counted
+  }
+
   require identical(feeding.mouths, setting.mouths[pen][day..end_day])
   require before.is_plain(setting, batch, pen, day),
     is_plain_feed(eaten_before, setting, batch, pen, first, day)
@@ -264,12 +279,7 @@ proof fn spell_keeps_row_plain(
     day,
   }
 
-  spec end = Batch {
-    grams: after.grams,
-    growing_days: after.growing_days,
-    eaten,
-    day: u16(end_day),
-  }
+  spec end = Batch { grams: after.grams, growing_days: counted, eaten, day: u16(end_day) }
 
   require batches.follows_plain(end, start, spell, setting.farm.appetite, feeding, spell.days)
   require after.range.has_all(after.grams, setting.farm.appetite)
@@ -309,9 +319,7 @@ proof fn grown_row_stays(
 ) {
   require setting.has(pen, later), 0 <= day <= later, stored.is_plain(setting, batch, pen, day)
 
-  spec harvest_grams = setting.farm.pens[pen].harvest_grams
-
-  require stored.range.lightest >= harvest_grams
+  require stored.range.lightest >= setting.harvest_grams(pen, day)
 
   claim stored.is_plain(setting, batch, pen, later)
 
@@ -319,7 +327,7 @@ proof fn grown_row_stays(
     every k in 0..lanes {
       stored.has_fish(
         setting.fish(pen, year_in(setting, batch, v, k), later),
-        harvest_grams,
+        setting.harvest_grams(pen, later),
         later,
         v,
         k,
@@ -357,7 +365,7 @@ proof fn year_is_stored(growth: Growth, pen: Int, year: Size) {
   spec part = growth.parts[year / years_per_part]
   spec number = year % years_per_part / width
   spec fish = growth.setting.fish(pen, year, growth.day)
-  spec harvest_grams = growth.setting.farm.pens[pen].harvest_grams
+  spec harvest_grams = growth.setting.harvest_grams(pen, growth.day)
   claim number < part.seas.size
     and part.stored(number, pen)
       .has_fish(fish, harvest_grams, growth.day, year % width / lanes, year % lanes)
