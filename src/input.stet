@@ -31,7 +31,10 @@ data PenRow {
   harvest_g: Grams,
   harvest_fast_days: FastDays,
   monthly_loss_pct: Loss,
+  arrives: Date?,
 }
+
+const optional_columns: List<Str> = ["arrives"]
 
 data SiloRow { pellet_mm: Millimetres, smallest_fish_g: Grams, capacity_kg: Kg, stock_kg: Kg }
 data HandlingRow { pen: Name, date: Date, fast_days: FastDays, loss_pct: Loss }
@@ -57,7 +60,7 @@ fn HandlingRow.key(self) -> (Text, Date, Int, u64) {
 
 pub fn read_farm(files: Files, start: Date) -> Farm {
   silos = read_silos(files.silos)
-  var pens = read_pens(files.pens, silos)
+  var pens = read_pens(files.pens, silos, start)
   if files.handling is some(text) { add_handlings(edit pens, text, start) }
   Farm { pens, silos, appetite: read_appetite(files.appetite) }
 }
@@ -142,7 +145,7 @@ fn read_silos(text: Str) -> List<Silo> {
   silos
 }
 
-fn read_pens(text: Str, silos: [Silo]) -> List<Pen> {
+fn read_pens(text: Str, silos: [Silo], start: Date) -> List<Pen> {
   file = "pens.csv"
   var pens = List<Pen>(), names = Set<Text>()
   for (line, row) in rows_of<PenRow>(file, text) {
@@ -165,6 +168,7 @@ fn read_pens(text: Str, silos: [Silo]) -> List<Pen> {
       harvest_fast_days: row.harvest_fast_days,
       pellet,
       daily_loss: daily_share_of(row.monthly_loss_pct),
+      arrival: max(time.days_between(start, row.arrives else start), 0),
     })
   }
 
@@ -177,12 +181,22 @@ fn silo_for(silos: [Silo], pellet: Millimetres, file: Str, line: Int) -> Size {
     else fail invalid_line(file, line, "silos.csv has no silo for {pellet} mm")
 }
 
+// Finds the pen that a row names. From the start on, it has to have arrived by the row's day.
+fn pen_for(pens: [Pen], name: Str, day: Int, file: Str, line: Int) -> Size {
+  at = pens.find_where(pen => pen.name == name)
+    else fail invalid_line(file, line, "pens.csv has no pen {name}")
+  if 0 <= day < pens[at].arrival {
+    fail invalid_line(file, line, "pen {name} hasn't arrived by that date")
+  }
+
+  at
+}
+
 fn add_handlings(edit pens: [Pen], text: Str, start: Date) {
   file = "handling.csv"
   for (line, row) in distinct_rows_of(file, text, HandlingRow.key) {
-    at = pens.find_where(pen => pen.name == row.pen)
-      else fail invalid_line(file, line, "pens.csv has no pen {row.pen}")
     day = time.days_between(start, row.date)
+    at = pen_for(pens, row.pen, day, file, line)
     pens[at].handlings.push(Handling {
       day,
       fast_days: row.fast_days,
@@ -241,7 +255,7 @@ fn format_of(text: Str) -> (csv.Separator, csv.RecordOptions) {
   filled_lines = text.lines().filter(line => not line.trim_chars(blank_row_bytes).is_empty())
   separator = csv.guess_separator(filled_lines.join("\n"))
   decimal_mark: csv.DecimalMark? = if separator != ',' and text.has(',') { :comma } else { none }
-  (separator, csv.RecordOptions { trim_cells: true, decimal_mark })
+  (separator, csv.RecordOptions { allow_missing: optional_columns, trim_cells: true, decimal_mark })
 }
 
 // Turns each blank row under the header into empty lines, which a reader skips but counts. Left as
@@ -305,7 +319,7 @@ fn distinct_rows_of<T: csv.Csv + Owned + Equal, K: Key + Copy + Owned>(
 fn check_header<T: csv.Csv>(file: Str, names: [Text]) {
   if names.all(name => name.is_blank()) { return }
   for column in csv.column_names<T>() {
-    if not names.any(name => name.trim() == column) {
+    if not (optional_columns.has(column) or names.any(name => name.trim() == column)) {
       fail invalid(file, "the first line has to name the columns, and lacks {column}")
     }
   }

@@ -80,6 +80,33 @@ test "mistakes in pens.csv" {
   expect refusal(Files { ..good(), pens: pens_header + rows }) == "pens.csv: {message}"
 }
 
+fn with_arrival(date: Str) -> Files {
+  Files { ..good(), pens: "{pens_header.trim()},arrives\nM1,1000,612.5,7,5000,6,0,{date}\n" }
+}
+
+test "fish are there already unless they arrive after the start" {
+  (date, day) = each(("", 0), (" ", 0), ("2026-05-01", 0), ("2027-01-01", 0), ("2027-01-11", 10))
+  expect read_farm(with_arrival(date), start).pens
+    == [Pen { ..read_farm(good(), start).pens[0], arrival: day }]
+}
+
+test "an arrival has to be a date" {
+  message = refusal(with_arrival(each("May", "2026-02-30", "0")))
+  expect message.starts_with("pens.csv: arrives: ") and message.ends_with("on line 2")
+}
+
+test "a handling is refused from the start until its pen arrives" {
+  early = "handling.csv: line 2: pen M1 hasn't arrived by that date"
+  (date, message) = each(
+    ("2026-12-31", "accepted"),
+    ("2027-01-01", early),
+    ("2027-01-10", early),
+    ("2027-01-11", "accepted"),
+  )
+  handling = "{handling_header}M1,{date},3,0"
+  expect refusal(Files { ..with_arrival("2027-01-11"), handling }) == message
+}
+
 test "mistakes in silos.csv" {
   (rows, message) = each(
     ("0,80,9,0", "line 2: pellet_mm has to be above 0"),

@@ -575,3 +575,75 @@ test "a load before a later order counts as stock only once it's on order too" w
       == "2027-01-18 2027-W03 on order 13,000 - - 100.0% 13,000 -"
   })
 }
+
+const arrivals_header = "{pens_header.trim()},arrives\n"
+const small_and_7 = "{silos_header}4.5,100,60000,0\n7,500,60000,3500\n"
+
+// Returns a forecast from 4 January, without its heading.
+fn sections_for(weeks: Int) -> Text {
+  result = run_command("farm --start 2027-01-04 --boat 100000 --weeks {weeks}")
+  expect result.exit_code == 0 and result.stderr == ""
+  result.stdout.cut_text("\n\n").1 else panic("a blank line follows the heading")
+}
+
+test "pens are fed from the morning that they arrive" with scenarios {
+  pens = """
+    A,100050,1000,7,5000,7,0,
+    B,20000,800,7,5000,7,0,2026-09-01
+    C,150000,120,4.5,5000,7,3,2027-01-14
+    D,10000,600,4.5,5000,7,0,2027-01-13
+    E,90000,110,4.5,5000,7,3,2027-01-25
+    """
+  expected = """
+    PELLET CHANGES
+    Date        Week      Pen  Change          Lightest g
+    2027-01-18  2027-W03  D    4.5 mm to 7 mm         630
+
+    DELIVERIES in kg, and each silo's risk of running empty before the next call
+    Date        Week      Boat  4.5 mm  empty    7 mm  empty   Total  No room
+    2027-01-04  2027-W01  new        -      -   4,872      -   4,872        -
+    2027-01-11  2027-W02  new    1,036      -   8,976      -  10,012        -
+    2027-01-18  2027-W03  new    1,342      -  10,078      -  11,420        -
+
+    SILOS over the whole forecast, in kg for the average year
+    Silo    Shipped  Ever empty  Short  Sent back  Left over
+    4.5 mm    2,378           -      -          -          -
+    7 mm     23,926           -      -          -          -
+    No silo runs empty in any of the years.
+
+    HARVEST WEEKS
+    Pen  Early (10%)  Likely  Late (90%)
+    A    later        later   later
+    B    later        later   later
+    C    later        later   later
+    D    later        later   later
+    E    later        later   later
+
+    FISH at the end of each pen's likely year
+    Pen  Stocked    Alive   Lost  Harvested  Weight g
+    A    100,050  100,050      0          0     1,232
+    B     20,000   20,000      0          0       985
+    C    150,000  148,334  1,666          0       133
+    D     10,000   10,000      0          0       676
+    E          0        0      0          0       110
+
+    """
+  with_farm(() => {
+    write_file("farm/pens.csv", arrivals_header + pens)
+    write_file("farm/silos.csv", small_and_7)
+    expect sections_for(3) == expected
+  })
+}
+
+// A eats 11,542 kg in the week, and B 1,600 kg on its last day.
+test "a pen that arrives before the next call counts against its silo's stock" with scenarios {
+  (stock, changes) = each((13_142, 1), (13_141, 0))
+  with_farm(() => {
+    pens = "A,100000,1600,7,5000,7,0,\nB,99999,1600,9,5000,7,0,2027-01-10"
+    write_file("farm/pens.csv", arrivals_header + pens)
+    write_file("farm/silos.csv", "{silos_header}{empty_7}\n9,1500,100000,{stock}")
+    write_file("farm/ordered.csv", "{orders_header}2027-01-04,7,12000")
+    report = sections_for(1)
+    expect changes_in(report).size == changes and report.contains(no_risk)
+  })
+}

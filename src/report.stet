@@ -139,7 +139,7 @@ fn prospects_of(at: Size, forecast: Forecast) -> Prospects {
 
 fn harvest_week(outcome: Outcome, dates: [Date]) -> Text {
   if outcome.harvest_day is some(day) { return week_of(dates[day]) }
-  if outcome.tally.alive == 0 { "all lost" } else { "later" }
+  if outcome.tally.alive == 0 and outcome.tally.stocked > 0 { "all lost" } else { "later" }
 }
 
 // The first `words` columns are aligned left, and the rest are numbers.
