@@ -6,7 +6,7 @@ import ./demand { Demand, whole_kg }
 import ./farm { Farm, Kg, Period, Silo, move_up_from_stock, next_pellet }
 import ./growth { Ahead, Growth }
 import ./lists
-import ./pen { Pen }
+import ./pen { Pen, harvested_on }
 import ./ranks as ranking
 import ./rows { width }
 import ./sea { Outlook }
@@ -16,7 +16,8 @@ import ./tally { Tally }
 
 pub data PelletChange { day: Size, pellet: Size, lightest: F32 }
 
-// How one pen ends one possible year. Its weight is the harvest's, if there was one.
+// How one pen ends one possible year. The day and the weight are those of the harvest that took its
+// last fish, if there was one.
 pub data Outcome { harvest_day: Size?, grams: F32, tally: Tally }
 
 pub type Forecast {
@@ -177,7 +178,8 @@ fn Forecast.changing_weight(self, pen: Size) -> F32? {
   }
 
   proof growth.lightest_is_least(@growth, pen)
-  if @eats_before(pen, @growth.day + 1) { @growth.lightest[pen] } else { none }
+  is_leaving = @growth.setting.farm.pens[pen].has_begun_last_fast(@growth.day)
+  if @eats_before(pen, @growth.day + 1) and not is_leaving { @growth.lightest[pen] } else { none }
 }
 
 spec fn may_move(silos: [Silo], from: Size, to: Size, weight: F32?) -> Bool {
@@ -275,7 +277,7 @@ simd fn lasts(stocks: Stocks, silo: Size, ahead: Ahead, pellets: [Size], spared:
 }
 
 // The morning on which a plain run of one year harvests a pen. That follows its days of growth, its
-// hold and its fast. If the pen's end day comes first there's no harvest, and this is that day.
+// hold and its fast. If bookings or losses empty the pen first, this is its end day.
 pub spec fn Forecast.plain_harvest_day(self, at: Size, year: Size) -> Int {
   require at < @pellets.size
 
@@ -340,23 +342,25 @@ fn outcome_of(
   growing_days: Size,
 ) -> Outcome {
   proved require every day, morning in mornings {
-    morning.stocked == pen.stocked_by(min(day, mornings.size - 2)) and morning.harvested == 0
+    morning.stocked == pen.stocked_by(min(day, mornings.size - 2))
   }
 
   claim (result.harvest_day else end_day)
     == min(max(growing_days, pen.held_until()) + pen.harvest_fast_days, end_day)
   claim result.tally.stocked == pen.stocked_by(mornings.size - 2)
 
-  // A harvest takes every fish that's left, and none is harvested without one.
-  claim if result.harvest_day is some(day) {
-    day < end_day and result.tally.alive == 0
+  // A harvest by weight takes every fish that's left, and without one only the booked are
+  // harvested.
+  claim if result.harvest_day is some(day) and day < end_day {
+    result.tally.alive == 0
   } else {
-    result.tally.harvested == 0
+    result.tally == mornings[mornings.size - 1]
   }
 
   day = max(growing_days, pen.held_until()) + pen.harvest_fast_days
   if day >= end_day {
-    return Outcome { harvest_day: none, grams, tally: mornings[mornings.size - 1] }
+    harvest_day: Size? = if harvested_on(end_day, mornings) > 0 { end_day } else { none }
+    return Outcome { harvest_day, grams, tally: mornings[mornings.size - 1] }
   }
 
   var tally = mornings[day]

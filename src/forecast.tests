@@ -1,6 +1,6 @@
 import sim
 import ./demand { TooMuchFeed }
-import ./pen { Handling, daily_share_of, share_of }
+import ./pen { Booking, Handling, daily_share_of, share_of }
 import ./rows { years_per_part }
 import ./samples
 import ./sea { Warmth }
@@ -15,9 +15,15 @@ fn live_through(farm: Farm, pen: Pen, temperatures: [Warmth]) -> Diary {
   var may_change = List<Bool>()
   for day, warmth in temperatures {
     if day == pen.arrival { tally = Tally.new(pen.fish) }
+    if tally.alive > 0 and pen.bookings.get(day) is some(booking) {
+      tally.harvest_up_to(if booking is :fish(count) { count } else { tally.alive })
+      if tally.alive == 0 { harvest_day = day }
+    }
+
     weights.push(grams)
     var is_fed = tally.alive > 0
-    if is_fed and grams >= pen.harvest_grams {
+    is_promised = pen.bookings.any((booked, _) => booked > day)
+    if is_fed and not is_promised and grams >= pen.harvest_grams {
       is_fed = false
       if days_fasted == pen.harvest_fast_days {
         tally.harvest()
@@ -27,7 +33,11 @@ fn live_through(farm: Farm, pen: Pen, temperatures: [Warmth]) -> Diary {
       days_fasted += 1
     }
 
-    may_change.push(is_fed)
+    fasts_for = pen.bookings.entry_list()
+      .filter(entry => 1 <= entry.key - day <= pen.harvest_fast_days)
+      .map(entry => entry.value)
+    may_change.push(is_fed and not fasts_for.has(:all_fish))
+    if not fasts_for.is_empty() { is_fed = false }
     for handling in pen.handlings {
       if 0 <= handling.day - day <= handling.fast_days { is_fed = false }
     }
@@ -97,8 +107,25 @@ fn farm_of(pens: List<Pen>) -> Farm {
   Farm { pens, silos: samples.silos(), appetite: samples.appetite() }
 }
 
+fn any_bookings(arrival: Size) -> Map<Size, Booking> {
+  var bookings = Map<Size, Booking>(), day = arrival
+  for _ in 0..sim.one_of([0, 0, 1, 2, 4]) {
+    day += sim.one_of([0, Sim.below(6), Sim.below(40)])
+    if Sim.below(4) == 0 {
+      bookings[day] = :all_fish
+      break
+    }
+
+    bookings[day] = :fish(sim.one_of([1, 7, 60, 100_000]))
+    day += 1
+  }
+
+  bookings
+}
+
 fn any_pen() -> Pen {
   grams = F32(80 + Sim.below(1800))
+  arrival = sim.one_of([0, 0, Sim.below(12), Sim.below(90)])
   Pen {
     name: "any",
     fish: [0, 1, 7, 180_000][Sim.below(4)],
@@ -111,7 +138,8 @@ fn any_pen() -> Pen {
       fast_days: Sim.below(6),
       loss: share_of([0.0, 2.0, 30.0, 100.0][Sim.below(4)]),
     }),
-    arrival: sim.one_of([0, 0, Sim.below(12), Sim.below(90)]),
+    arrival,
+    bookings: any_bookings(arrival),
   }
 }
 
@@ -296,4 +324,28 @@ test "fish that arrive at their harvest weight begin their fast that morning" {
   (forecast, _) =
     samples.whole_forecast(site, samples.outlook(14, 1.0), farm.periods(14, 0, 7), 1, 0)
   expect forecast.outcome(0, 0).harvest_day == if arrival < 12 { some(arrival + 2) } else { none }
+}
+
+// Each year passes the harvest weight on its own day, some before the last booking and some after.
+test "years on both sides of the harvest weight at the last booking agree with a plain run" {
+  pen = Pen { name: "A", fish: 1000, grams: 485.0, harvest_grams: 530.0, harvest_fast_days: 1 }
+  pens = List.filled_by(9, at => Pen {
+    ..pen,
+    bookings: Map.of_pairs([(Size(6 + at), Booking.fish(10))]),
+  })
+
+  expect_plain_runs(farm_of(pens), farm.periods(20, 1, each(5, 20)), width + 3, 1)
+}
+
+test "promised fish grow on past any weight that can be entered" {
+  pen = Pen {
+    name: "A",
+    fish: 10,
+    grams: 99_000.0,
+    harvest_grams: 100_000.0,
+    harvest_fast_days: 1,
+    bookings: Map.of_pairs([(Size(30), Booking.all_fish)]),
+  }
+
+  expect_plain_runs(farm_of([pen]), farm.periods(35, 0, 7), 5, 1)
 }

@@ -10,6 +10,10 @@ pub type FastDays = Int where 0 <= it <= 365
 // A delousing, a grading or the like.
 pub data Handling { day: Int, fast_days: FastDays, loss: Share }
 
+// The fish that the slaughterhouse takes from a pen on one morning.
+pub type Booking = all_fish | fish(BookedFish)
+pub type BookedFish = Int where it > 0
+
 pub data Pen {
   name: Text,
   fish: Count,
@@ -22,27 +26,49 @@ pub data Pen {
   handlings: List<Handling> = [],
   // The morning on which the pen gets its fish.
   arrival: Size = 0,
+  // These are by their day.
+  bookings: Map<Size, Booking> = Map(),
 }
 
-// The first morning on which the pen's harvest weight applies.
-pub fn Pen.held_until(self) -> Size { @arrival }
+// The first morning on which the pen's harvest weight applies. Booked fish are promised, so that's
+// not before the last booking.
+pub fn Pen.held_until(self) -> Size {
+  claim result >= @arrival and every day, _ in @bookings { day <= result }
+  claim result == @arrival or @bookings.has(result)
 
-// The fish go without feed on the day of a handling, and for its days of fasting before that.
+  var last = @arrival
+  for day, _ in @bookings { last = max(last, day) }
+  last
+}
+
+// The fish go without feed on the day of a handling, and for its days of fasting before that. They
+// fast before a booking too, but not on its day.
 pub fn Pen.is_fasting(self, day: Int) -> Bool {
   @handlings.any(handling => handling.day - handling.fast_days <= day <= handling.day)
+    or @bookings.any((booked, _) => booked - @harvest_fast_days <= day < booked)
+}
+
+// Whether the fast for a booking of all the fish has begun by this day.
+pub fn Pen.has_begun_last_fast(self, day: Int) -> Bool {
+  @bookings.any((booked, booking) => booking is :all_fish and booked - @harvest_fast_days <= day)
 }
 
 // Returns the tally at feeding time on each of the days, and then at the end of the last, if the
 // pen doesn't reach its harvest weight.
 pub fn Pen.tallies(self, days: Size) -> List<Tally> {
   claim result.size == days + 1
-  claim every day, morning in result {
-    morning.stocked == @stocked_by(min(day, days - 1)) and morning.harvested == 0
-  }
+  claim every day, morning in result { morning.stocked == @stocked_by(min(day, days - 1)) }
 
   var today = Tally.new(0), mornings = List<Tally>()
   for day in 0..days {
     if day == @arrival { today = Tally.new(@fish) }
+    if @bookings.get(day) is some(booking) {
+      match booking {
+        :all_fish => today.harvest()
+        :fish(count) => today.harvest_up_to(count)
+      }
+    }
+
     mornings.push(today)
 
     today.lose(@daily_loss)
@@ -53,6 +79,13 @@ pub fn Pen.tallies(self, days: Size) -> List<Tally> {
 
   mornings.push(today)
   mornings
+}
+
+// Returns the fish that were harvested on a day, given a pen's tallies.
+pub fn harvested_on(day: Size, mornings: [Tally]) -> Int {
+  require day < mornings.size
+
+  mornings[day].harvested - if day == 0 { 0 } else { mornings[day - 1].harvested }
 }
 
 // The fish that have arrived by a day's feeding.

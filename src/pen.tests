@@ -38,3 +38,23 @@ test "a pen is neither fed nor loses fish until it arrives" {
   expect pen.mouths(4) == [0.0, 0.0, 1000.0, 900.0]
   expect pen.tallies(2)[2].stocked == 0
 }
+
+test "a booking has its fast before its day, and takes its fish before feeding" {
+  bookings = Map.of_pairs([(Size(7), Booking.all_fish), (3, :fish(400))])
+  pen = Pen { ..pen_with([]), harvest_fast_days: 2, bookings }
+  expect pen.mouths(8) == [1000.0, 0.0, 0.0, 600.0, 600.0, 0.0, 0.0, 0.0]
+  expect pen.mouths(6) == pen.mouths(8)[..6]
+  expect (pen.held_until(), pen.end_day(9), pen.tallies(7)[7].harvested) == (7, 7, 400)
+}
+
+test "a booking follows the day's arrival, and comes before its losses" {
+  half = Handling { day: 1, fast_days: 0, loss: share_of(50.0) }
+  pen = Pen {
+    ..pen_with([half]),
+    arrival: 1,
+    bookings: Map.of_pairs([(Size(1), Booking.fish(400))]),
+  }
+
+  end = pen.tallies(2)[2]
+  expect (end.alive, end.lost, end.harvested) == (300, 300, 400)
+}

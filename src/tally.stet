@@ -39,6 +39,15 @@ pub fn Tally.lose(edit self, share: Share) {
 pub fn Tally.harvest(edit self) {
   claim @stocked == old @stocked and @lost == old @lost and @alive == 0
 
-  @harvested += @alive
-  @alive = 0
+  @harvest_up_to(@alive)
+}
+
+pub fn Tally.harvest_up_to(edit self, fish: Int) {
+  require fish >= 0
+  claim @stocked == old @stocked and @lost == old @lost
+  claim @harvested == old @harvested + min(fish, old @alive)
+
+  taken = min(fish, @alive)
+  @harvested += taken
+  @alive -= taken
 }
