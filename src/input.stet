@@ -4,7 +4,7 @@ import time { Date }
 import ./appetite { Appetite, Conversion, Percent, Row }
 import ./climate { Climate, Reading }
 import ./farm { Farm, Kg, Millimetres, Period, Silo }
-import ./pen { FastDays, Grams, Handling, Pen, daily_share_of, share_of }
+import ./pen { BookedFish, Booking, FastDays, Grams, Handling, Pen, daily_share_of, share_of }
 import ./sea { Celsius }
 
 // The text of each file in the farm's folder.
@@ -15,6 +15,7 @@ pub data Files {
   temperatures: Text,
   handling: Text?,
   ordered: Text? = none,
+  booked: Text? = none,
 }
 
 pub data Invalid { message: Text }
@@ -39,17 +40,23 @@ const optional_columns: List<Str> = ["arrives"]
 data SiloRow { pellet_mm: Millimetres, smallest_fish_g: Grams, capacity_kg: Kg, stock_kg: Kg }
 data HandlingRow { pen: Name, date: Date, fast_days: FastDays, loss_pct: Loss }
 data OrderRow { date: Date, pellet_mm: Millimetres, kg: Kg }
+data BookingRow { pen: Name, date: Date, fish: Text }
 data TemperatureRow { date: Date, celsius: Celsius }
 
 // The one cell in a row of appetite.csv that's large enough to have its thousands marked.
 data RowWeight { weight_g: Grams }
 
+// The fish in a row of booked.csv, where it isn't `all`.
+data RowFish { fish: BookedFish }
+
 PenRow is csv.Csv
 SiloRow is csv.Csv
 HandlingRow is csv.Csv
 OrderRow is csv.Csv
+BookingRow is csv.Csv
 TemperatureRow is csv.Csv
 RowWeight is csv.Csv
+RowFish is csv.Csv
 
 fn OrderRow.key(self) -> OrderRow { self }
 
@@ -62,6 +69,7 @@ pub fn read_farm(files: Files, start: Date) -> Farm {
   silos = read_silos(files.silos)
   var pens = read_pens(files.pens, silos, start)
   if files.handling is some(text) { add_handlings(edit pens, text, start) }
+  if files.booked is some(text) { add_bookings(edit pens, text, start) }
   Farm { pens, silos, appetite: read_appetite(files.appetite) }
 }
 
@@ -205,6 +213,51 @@ fn add_handlings(edit pens: [Pen], text: Str, start: Date) {
   }
 }
 
+// Rows before the start are checked, and then left out.
+fn add_bookings(edit pens: [Pen], text: Str, start: Date) {
+  file = "booked.csv"
+  var lines = Map<(Size, Int), Int>(), last_days = List.filled(pens.size, Int.max_value())
+  for (line, (row, fish)) in rows_by<BookingRow, (BookingRow, Booking?)>(file, text, booking_in) {
+    booking =
+      fish else fail invalid_line(file, line, "fish has to be a whole number above 0, or all")
+    day = time.days_between(start, row.date)
+    at = pen_for(pens, row.pen, day, file, line)
+    if lines.get((at, day)) is some(earlier) {
+      fail invalid_line(
+        file,
+        line,
+        "pen {row.pen} is booked on that date already, on line {earlier}",
+      )
+    }
+
+    lines[(at, day)] = line
+    if day < 0 { continue }
+
+    pens[at].bookings[day] = booking
+    if booking is :all_fish { last_days[at] = min(last_days[at], day) }
+  }
+
+  for (at, day), line in lines {
+    if day > last_days[at] {
+      emptied = lines[(at, last_days[at])]
+      fail invalid_line(
+        file,
+        line,
+        "all of pen {pens[at].name} is booked earlier, on line {emptied}",
+      )
+    }
+  }
+}
+
+// Returns the reader's row, and its booking if the fish are valid.
+fn booking_in(reader: csv.Reader, options: csv.RecordOptions) -> (BookingRow, Booking?) {
+  row = reader.decode<BookingRow>(options)
+  if row.fish == "all" { return (row, Booking.all_fish) }
+
+  count = reader.decode<RowFish>(options) catch _ { return (row, none) }
+  (row, Booking.fish(count.fish))
+}
+
 // The table's header has weight_g and fcr, and then a temperature for each further column.
 fn read_appetite(text: Str) -> Appetite {
   file = "appetite.csv"
@@ -278,13 +331,22 @@ fn without_blank_rows(text: Str, separator: csv.Separator) -> Text {
 
 // Returns each row with its line number.
 fn rows_of<T: csv.Csv + Owned>(file: Str, text: Str) -> List<(Int, T)> {
+  rows_by<T, T>(file, text, (reader, options) => reader.decode<T>(options))
+}
+
+// The same, for a file that has the columns of `T` and whose rows are read by `decode`.
+fn rows_by<T: csv.Csv, R: Owned>(
+  file: Str,
+  text: Str,
+  decode: fn(csv.Reader, csv.RecordOptions) -> R fails csv.RecordError,
+) -> List<(Int, R)> {
   (separator, options) = format_of(text)
   body = without_blank_rows(text, separator)
-  var rows = List<(Int, T)>()
+  var rows = List<(Int, R)>()
   var reader = csv.named_reader(body, separator) catch e { fail invalid(file, "{e}") }
   check_header<T>(file, reader.names)
   {
-    while reader.next() { rows.push((reader.line, reader.decode<T>(options))) }
+    while reader.next() { rows.push((reader.line, decode(reader, options))) }
   } catch e {
     fail invalid(file, "{e}")
   }

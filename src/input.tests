@@ -143,6 +143,58 @@ test "a handling of an unknown pen, and too short a record of the sea" {
     == "temperatures.csv: needs two years of readings before the start, and lacks them around 2 January"
 }
 
+// M1 is there from the start, and M2 arrives on 10 January.
+fn with_bookings(rows: Str) -> Files {
+  files = with_arrival("")
+  pens = files.pens + "M2,1000,600,7,5000,6,0,2027-01-10\n"
+  Files { ..files, pens, booked: "pen,date,fish\n{rows}" }
+}
+
+test "bookings are read in any order, and those before the start are left out" {
+  rows = """
+    M1,2030-01-01,all
+    M2,2027-01-10, 5000000000
+    M1,2026-12-30,all
+    M1,2026-12-31,7
+    M2,2026-12-31,7
+    M1,2027-01-01,30.0
+    """
+  var files = with_bookings(rows)
+  if each(true, false) {
+    files.booked = files.booked.map(text => text.replace(",", ";").replace(".", ","))
+  }
+
+  expect read_farm(files, start).pens.map(pen => pen.bookings) == [
+    Map.of_pairs([(Size(0), Booking.fish(30)), (1096, :all_fish)]),
+    Map.of_pairs([(Size(9), Booking.fish(5_000_000_000))]),
+  ]
+}
+
+test "mistakes in booked.csv that are refused whatever the date" {
+  date = each("2026-01-01", "2027-01-20", "2040-01-01")
+  bad_fish = "line 2: fish has to be a whole number above 0, or all"
+  (rows, message) = each(
+    ("M1,{date},{each("0", "-5", "2.5", "", "most", "ALL", `"1,000"`)}", bad_fish),
+    ("M3,{date},5", "line 2: pens.csv has no pen M3"),
+    (
+      "M1,{date},5\nM2,{date},5\nM1,{date},{each("5", "6", "all")}",
+      "line 4: pen M1 is booked on that date already, on line 2",
+    ),
+  )
+  expect refusal(with_bookings(rows)) == "booked.csv: {message}"
+}
+
+test "a booking is refused before its pen arrives, and after its all" {
+  (rows, message) = each(
+    ("M2,2027-01-01,5", "line 2: pen M2 hasn't arrived by that date"),
+    ("M2,2027-01-09,all", "line 2: pen M2 hasn't arrived by that date"),
+    ("M1,2027-01-01,all\nM1,2027-01-02,5", "line 3: all of pen M1 is booked earlier, on line 2"),
+    ("M1,2040-01-02,5\nM1,2040-01-01,all", "line 2: all of pen M1 is booked earlier, on line 3"),
+    ("M2,2027-03-01,all\nM2,2027-02-01,all", "line 2: all of pen M2 is booked earlier, on line 3"),
+  )
+  expect refusal(with_bookings(rows)) == "booked.csv: {message}"
+}
+
 fn calls_after(rows: Str) -> List<farm.Call> {
   var periods = farm.periods(15, 1, 7)
   add_orders(edit periods, "date,pellet_mm,kg\n{rows}", samples.silos(), start, 100)
@@ -248,25 +300,29 @@ fn expect_no_lost_rows<T: csv.Csv + Owned>(header: Str, row: Str) {
 }
 
 test "in any file, each row is read or else the file is refused" {
-  match each(0..5) {
+  match each(0..6) {
     0 => expect_no_lost_rows<PenRow>(pens_header.trim(), "M1,1000,612,7,5000,6,0")
     1 => expect_no_lost_rows<SiloRow>(silos_header.trim(), "7,500,900,10")
     2 => expect_no_lost_rows<HandlingRow>(handling_header.trim(), "M1,2027-01-11,3,1")
     3 => expect_no_lost_rows<OrderRow>("date,pellet_mm,kg", "2027-01-02,9,60")
+    4 => expect_no_lost_rows<BookingRow>("pen,date,fish", "M1,2027-01-11,all")
     else => expect_no_lost_rows<TemperatureRow>("date,celsius", "2026-01-01,8")
   }
 }
 
-// The text of each of the six files.
+// The text of each of the seven files.
 fn good_texts() -> List<Text> {
   Files { pens, silos, appetite, temperatures, handling, .. } = good()
-  [pens, silos, appetite, temperatures, handling else "", "date,pellet_mm,kg\n2027-01-02,4.5,60\n"]
+  ordered = "date,pellet_mm,kg\n2027-01-02,4.5,60\n"
+  booked = "pen,date,fish\nM1,2027-01-20,300\nM1,2027-02-01,all\n"
+  [pens, silos, appetite, temperatures, handling else "", ordered, booked]
 }
 
-// Returns all that's read from the six files, or else why they're refused.
+// Returns all that's read from the seven files, or else why they're refused.
 fn reading_of(texts: [Text]) -> Text {
-  [pens, silos, appetite, temperatures, handling, ordered] = texts else panic("there are six files")
-  files = Files { pens, silos, appetite, temperatures, handling }
+  [pens, silos, appetite, temperatures, handling, ordered, booked] =
+    texts else panic("there are seven files")
+  files = Files { pens, silos, appetite, temperatures, handling, booked }
   var periods = farm.periods(15, 1, 7)
   {
     site = read_farm(files, start)
@@ -279,7 +335,7 @@ fn reading_of(texts: [Text]) -> Text {
 
 test "in any file, a blank row is the same as an empty line" (_seed: Int) {
   var with_rows = good_texts(), with_lines = good_texts()
-  which = Sim.below(6)
+  which = Sim.below(7)
   (separator, mark, ending) = sim.one_of([(",", ".", "\n"), (";", ",", "\r\n")])
   rows = good_texts()[which].lines().map(line => line.replace(",", separator).replace(".", mark))
 
@@ -304,7 +360,7 @@ test "in any file, a blank row is the same as an empty line" (_seed: Int) {
 
 test "in any file, a partly blank row is refused" {
   var texts = good_texts()
-  which = each(0..6)
+  which = each(0..7)
   cells = texts[which].lines()[1].split(',').list().map(cell => "{cell}")
   at = each(0..cells.size)
   is_only_cell = each(true, false)

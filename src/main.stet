@@ -53,6 +53,7 @@ fn read_files(folder: Path) -> Files {
     temperatures: io.read_text("{folder}/temperatures.csv"),
     handling: read_if_there("{folder}/handling.csv"),
     ordered: read_if_there("{folder}/ordered.csv"),
+    booked: read_if_there("{folder}/booked.csv"),
   }
 }
 

@@ -647,3 +647,72 @@ test "a pen that arrives before the next call counts against its silo's stock" w
     expect changes_in(report).size == changes and report.contains(no_risk)
   })
 }
+
+const booked_header = "pen,date,fish\n"
+
+fn write_grower_and_smolt() {
+  pens = "A,100050,1000,7,1020,5,0,\nB,150000,120,4.5,5000,7,0,2027-01-09"
+  write_file("farm/pens.csv", arrivals_header + pens)
+  write_file("farm/silos.csv", small_and_7)
+}
+
+test "a booking after the end has its fast, and holds off the harvest weight" with scenarios {
+  expected = """
+    PELLET CHANGES
+    None.
+
+    DELIVERIES in kg, and each silo's risk of running empty before the next call
+    Date        Week      Boat      4.5 mm   empty   7 mm  empty  Total  No room
+    2027-01-04  2027-W01  on order       -  100.0%  5,000      -  5,000        -
+    2027-01-11  2027-W02  new        1,325       -  3,074      -  4,399        -
+
+    SILOS over the whole forecast, in kg for the average year
+    Silo    Shipped  Ever empty  Short  Sent back  Left over
+    4.5 mm    1,325      100.0%    362          -          -
+    7 mm      8,074           -      -          -          -
+    If no order is ever revised, some silo runs empty in 100.0% of the years.
+
+    HARVEST WEEKS
+    Pen  Early (10%)  Likely  Late (90%)
+    A    later        later   later
+    B    later        later   later
+
+    FISH at the end of each pen's likely year
+    Pen  Stocked    Alive  Lost  Harvested  Weight g
+    A    100,050  100,050     0          0     1,115
+    B    150,000  150,000     0          0       131
+
+    """
+  with_farm(() => {
+    write_grower_and_smolt()
+    write_file("farm/booked.csv", "{booked_header}A,2027-01-20,all")
+    write_file("farm/ordered.csv", "{orders_header}2027-01-04,7,5000")
+    expect sections_for(2) == expected
+  })
+}
+
+test "bookings and handlings that don't fit together are refused" with scenarios {
+  (file, text, problem) = each(
+    (
+      "booked.csv",
+      "{booked_header}A,2027-01-12,20000\nB,2027-01-12,20000\nA,2027-01-12,30000",
+      "line 4: pen A is booked on that date already, on line 2",
+    ),
+    (
+      "booked.csv",
+      "{booked_header}A,2027-06-01,20000\nA,2027-01-12,all",
+      "line 2: all of pen A is booked earlier, on line 3",
+    ),
+    (
+      "handling.csv",
+      "pen,date,fast_days,loss_pct\nB,2026-12-01,2,1\nB,2027-01-08,2,1",
+      "line 3: pen B hasn't arrived by that date",
+    ),
+  )
+  with_farm(() => {
+    write_grower_and_smolt()
+    write_file("farm/{file}", text)
+    expect run_command("{three_weeks} --boat 100000")
+      == CommandResult { exit_code: 1, stderr: "feedcast: {file}: {problem}\n" }
+  })
+}
