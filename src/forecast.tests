@@ -1,4 +1,5 @@
 import sim
+import ./booked
 import ./demand { TooMuchFeed }
 import ./pen { Booking, Handling, daily_share_of, share_of }
 import ./rows { years_per_part }
@@ -6,23 +7,31 @@ import ./samples
 import ./sea { Warmth }
 
 // A pen's whole year, lived a day at a time as README.md tells it, with the weight on each morning,
-// whether it might change its pellet then, and the grams eaten on each day.
-data Diary { outcome: Outcome, grams: List<F32>, may_change: List<Bool>, eaten: List<F32> }
+// whether it might change its pellet then, and the fish booked out and grams eaten on each day.
+data Diary {
+  outcome: Outcome,
+  grams: List<F32>,
+  may_change: List<Bool>,
+  taken: List<Int>,
+  eaten: List<F32>,
+}
 
 fn live_through(farm: Farm, pen: Pen, temperatures: [Warmth]) -> Diary {
   var tally = Tally.new(0), grams = F32(pen.grams), days_fasted = 0
   var harvest_day: Size? = none, weights = List<F32>(), eaten = List<F32>()
-  var may_change = List<Bool>()
+  var may_change = List<Bool>(), taken = List<Int>()
   for day, warmth in temperatures {
     if day == pen.arrival { tally = Tally.new(pen.fish) }
+    before = tally.alive
     if tally.alive > 0 and pen.bookings.get(day) is some(booking) {
       tally.harvest_up_to(if booking is :fish(count) { count } else { tally.alive })
       if tally.alive == 0 { harvest_day = day }
     }
 
+    taken.push(before - tally.alive)
     weights.push(grams)
     var is_fed = tally.alive > 0
-    is_promised = pen.bookings.any((booked, _) => booked > day)
+    is_promised = pen.bookings.any((booked_day, _) => booked_day > day)
     if is_fed and not is_promised and grams >= pen.harvest_grams {
       is_fed = false
       if days_fasted == pen.harvest_fast_days {
@@ -51,7 +60,7 @@ fn live_through(farm: Farm, pen: Pen, temperatures: [Warmth]) -> Diary {
     }
   }
 
-  Diary { outcome: Outcome { harvest_day, grams, tally }, grams: weights, may_change, eaten }
+  Diary { outcome: Outcome { harvest_day, grams, tally }, grams: weights, may_change, taken, eaten }
 }
 
 fn pellet_on(forecast: Forecast, pen: Pen, at: Size, day: Size) -> Size {
@@ -348,4 +357,35 @@ test "promised fish grow on past any weight that can be entered" {
   }
 
   expect_plain_runs(farm_of([pen]), farm.periods(35, 0, 7), 5, 1)
+}
+
+test "each booking takes the same fish in every year, at the weights that a sort would find" (
+  seed: Int,
+) {
+  site = farm_of(List.filled_by(1 + Sim.below(4), _ => any_pen()))
+  (days, years) = (1 + Sim.below(50), sim.one_of([1, 10, width + 9]))
+  outlook = samples.outlook(days, 4.0, seed)
+  diaries = site.pens.map(pen => {
+    List.filled_by(years, year => live_through(site, pen, outlook.temperatures(year)))
+  })
+
+  setting = Setting.new(site, outlook, years, days)
+  harvests = booked.harvests(setting)
+  ranks: List<Size> = [0, Sim.below(years), years - 1]
+  weights = booked.weights(setting, harvests, ranks)
+  var row = 0
+  for day in 0..days {
+    for at, pen in site.pens {
+      booking = pen.bookings.get(day) else continue
+      for diary in diaries[at] {
+        expect harvests[row] == booked.Harvest { day, pen: at, booking, fish: diary.taken[day] }
+      }
+
+      heaviest_first = diaries[at].map(diary => diary.grams[day]).sorted_by(grams => -grams)
+      expect weights[row] == ranks.map(rank => heaviest_first[rank])
+      row += 1
+    }
+  }
+
+  expect harvests.size == row
 }

@@ -223,6 +223,17 @@ pub inline fn Growth.grow_until<T: Any>(
   prove every pen in 0..@lightest.size { @has_pen(pen, end_day) }
 }
 
+// Grows every pen until the morning of `end_day`, without counting its feed.
+pub fn Growth.skip_to(edit self, end_day: Size) {
+  require @day <= end_day <= @setting.days
+  proved require @is_plain()
+  claim @is_plain() and @day == end_day and identical(@setting, old @setting)
+
+  if end_day == @day { return }
+  var unused = List.filled(@parts.size, false)
+  @grow_until(end_day, Ahead.new(), edit unused, (edit _own, _number, _eaten) => {})
+}
+
 // The days ahead, and the pens to grow through them. Unless it `moves_sea`, the sea stays on the
 // first morning, for other pens.
 data Stretch { first_day: Size, end_day: Size, order: List<Size>, moves_sea: Bool }
@@ -613,6 +624,13 @@ pub fn Growth.fish_at_ranks(self, pen: Size, most_days: Size, ranks: [Size]) -> 
   for rank in ranks { places.push(ranking.find(counts, rank, proof_only(days))) }
   weights = @weights_by_days(pen, most_days, places)
   places.map(((count, rank)) => (F32.from_bits(quantile.enough_for(weights[count], rank)), count))
+}
+
+// Returns a pen's weights at these ranks among the years, where the heaviest has rank 0.
+pub fn Growth.weights_at_ranks(self, pen: Size, ranks: [Size]) -> List<F32> {
+  proved require @is_plain()
+
+  @fish_at_ranks(pen, 0, ranks).map(((grams, _)) => grams)
 }
 
 // Returns the number of years that have each number of days of growth.

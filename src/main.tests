@@ -716,3 +716,155 @@ test "bookings and handlings that don't fit together are refused" with scenarios
       == CommandResult { exit_code: 1, stderr: "feedcast: {file}: {problem}\n" }
   })
 }
+
+test "a booked pen eats on past its harvest weight, and keeps its pellet once it fasts"
+    with scenarios {
+  expected = """
+    PELLET CHANGES
+    Date        Week      Pen  Change        Lightest g
+    2027-01-11  2027-W02  A    7 mm to 9 mm       1,500
+
+    DELIVERIES in kg, and each silo's risk of running empty before the next call
+    Date        Week      Boat    7 mm  empty    9 mm  empty   Total  No room
+    2027-01-04  2027-W01  new   11,034      -       -      -  11,034        -
+    2027-01-11  2027-W02  new        -      -  10,833      -  10,833        -
+    2027-01-18  2027-W03  new        -      -   3,237      -   3,237        -
+
+    SILOS over the whole forecast, in kg for the average year
+    Silo  Shipped  Ever empty  Short  Sent back  Left over
+    7 mm   11,034           -      -          -          -
+    9 mm   14,070           -      -          -          -
+    No silo runs empty in any of the years.
+
+    HARVEST WEEKS
+    Pen  Early (10%)  Likely    Late (90%)
+    A    2027-W03     2027-W03  2027-W03
+    B    2027-W02     2027-W02  2027-W02
+
+    BOOKED HARVESTS
+    Date        Week      Pen  Booked  Harvested  Light g  Likely g  Heavy g
+    2027-01-13  2027-W02  B       all     50,000    1,528     1,528    1,528
+    2027-01-23  2027-W03  A       all    100,050    1,641     1,641    1,641
+
+    FISH at the end of each pen's likely year
+    Pen  Stocked  Alive  Lost  Harvested  Weight g
+    A    100,050      0     0    100,050     1,641
+    B     50,000      0     0     50,000     1,528
+
+    """
+  with_farm(() => {
+    write_file("farm/pens.csv", "{pens_header}A,100050,1400,7,1450,3,0\nB,50000,1440,7,5000,3,0")
+    write_file("farm/silos.csv", "{silos_header}7,500,60000,3500\n9,1500,60000,0")
+    write_file("farm/booked.csv", "{booked_header}A,2027-01-23,all\nB,2027-01-13,all")
+    expect sections_for(3) == expected
+  })
+}
+
+test "fish that remain after the last booking go by their harvest weight" with scenarios {
+  expected = """
+    PELLET CHANGES
+    None.
+
+    DELIVERIES in kg, and each silo's risk of running empty before the next call
+    Date        Week      Boat         7 mm  empty  Total  No room
+    2027-01-04  2027-W01  new         5,518      -  5,518        -
+    2027-01-11  2027-W02  new         5,609      -  5,609        -
+    2027-01-18  2027-W03  new         4,065      -  4,065        -
+    2027-01-25  2027-W04  not needed      -      -      -        -
+
+    SILOS over the whole forecast, in kg for the average year
+    Silo  Shipped  Ever empty  Short  Sent back  Left over
+    7 mm   15,192           -      -          -          -
+    No silo runs empty in any of the years.
+
+    HARVEST WEEKS
+    Pen  Early (10%)  Likely    Late (90%)
+    A    2027-W03     2027-W03  2027-W03
+    B    2027-W04     2027-W04  2027-W04
+
+    BOOKED HARVESTS
+    Date        Week      Pen  Booked  Harvested  Light g  Likely g  Heavy g
+    2027-01-09  2027-W01  A    20,000     20,000    1,030     1,030    1,030
+    2027-01-16  2027-W02  A    30,000     30,000    1,082     1,082    1,082
+    2027-01-16  2027-W02  B    10,000     10,000    1,104     1,104    1,104
+
+    FISH at the end of each pen's likely year
+    Pen  Stocked  Alive  Lost  Harvested  Weight g
+    A    100,050      0     0    100,050     1,082
+    B     60,000      0     0     60,000     1,208
+
+    """
+  with_farm(() => {
+    write_file("farm/pens.csv", "{pens_header}A,100050,1000,7,1030,2,0\nB,60000,1000,7,1200,2,0")
+    write_file("farm/silos.csv", "{silos_header}7,500,60000,3500")
+    write_file(
+      "farm/booked.csv",
+      "{booked_header}B,2027-01-16,10000\nA,2027-01-16,30000\nA,2027-01-09,20000",
+    )
+    expect sections_for(4) == expected
+  })
+}
+
+test "a booking takes all that are left if they're fewer, and the next finds none" with scenarios {
+  expected = """
+    PELLET CHANGES
+    None.
+
+    DELIVERIES in kg, and each silo's risk of running empty before the next call
+    Date        Week      Boat         7 mm  empty  Total  No room
+    2027-01-04  2027-W01  new         2,238      -  2,238        -
+    2027-01-11  2027-W02  new         1,921      -  1,921        -
+    2027-01-18  2027-W03  not needed      -      -      -        -
+
+    SILOS over the whole forecast, in kg for the average year
+    Silo  Shipped  Ever empty  Short  Sent back  Left over
+    7 mm    4,159           -      -          -          -
+    No silo runs empty in any of the years.
+
+    HARVEST WEEKS
+    Pen  Early (10%)  Likely    Late (90%)
+    A    2027-W02     2027-W02  2027-W02
+
+    BOOKED HARVESTS
+    Date        Week      Pen  Booked  Harvested  Light g  Likely g  Heavy g
+    2027-01-04  2027-W01  A        50         50    1,000     1,000    1,000
+    2027-01-14  2027-W02  A    95,000     90,000    1,082     1,082    1,082
+    2027-01-20  2027-W03  A     1,000          0        -         -        -
+
+    FISH at the end of each pen's likely year
+    Pen  Stocked  Alive    Lost  Harvested  Weight g
+    A    100,050      0  10,000     90,050     1,082
+
+    """
+  with_farm(() => {
+    write_file("farm/pens.csv", "{pens_header}A,100050,1000,7,5000,1,0")
+    write_file("farm/silos.csv", "{silos_header}7,500,60000,3500")
+    write_file("farm/handling.csv", "pen,date,fast_days,loss_pct\nA,2027-01-06,0,10")
+    write_file(
+      "farm/booked.csv",
+      "{booked_header}A,2026-12-20,all\nA,2027-01-04,50\nA,2027-01-14,95000\nA,2027-01-20,1000",
+    )
+    expect sections_for(3) == expected
+  })
+}
+
+// The program from before bookings gives these weights too, if a handling stands in for the fast.
+test "the example's M1 booked for 12 July has a light, a likely and a heavy weight" with scenarios {
+  with_farm(() => {
+    for (name, bytes) in example { write_file("farm/{name}", bytes) }
+    write_file("farm/booked.csv", "{booked_header}M1,2027-07-12,all")
+    report = run_command("farm --start 2027-01-08 --first-call 2027-01-11 --boat 150000").stdout
+    expect line_of(report, "2027-07-12") == "2027-07-12 2027-W28 M1 all 139,603 5,631 5,847 6,064"
+  })
+}
+
+test "a pen that loses what a booking left shows as lost, and its harvest still counts"
+    with scenarios {
+  with_farm(() => {
+    write_file("farm/booked.csv", "{booked_header}A,2027-01-04,4000")
+    write_file("farm/handling.csv", "pen,date,fast_days,loss_pct\nA,2027-01-04,0,100\n")
+    report = sections_for(1)
+    expect line_of(report, "A all") == "A all lost all lost all lost"
+    expect line_of(report, "A 10,000") == "A 10,000 0 6,000 4,000 1,000"
+  })
+}

@@ -2,10 +2,12 @@
 import parallel
 import time { Date }
 import unicode { Align }
+import ./booked
 import ./deliveries { Plan }
 import ./farm { Farm, Kg, Period, Silo }
 import ./forecast { Forecast, Outcome }
 import ./pen { Pen }
+import ./setting as settings { Setting }
 
 // With fewer than these, risks have come out several times too low on records of a known sea.
 const enough_years_of_readings = 10
@@ -128,11 +130,41 @@ pub fn harvests(pens: [Pen], forecast: Forecast, dates: [Date]) -> Text {
   header: List<Text> = ["Pen", "Stocked", "Alive", "Lost", "Harvested", "Weight g"]
   section("HARVEST WEEKS", ["Pen", "Early (10%)", "Likely", "Late (90%)"], 4, weeks)
     + "\n"
+    + booked_harvests(forecast.growth.setting, dates)
     + section("FISH at the end of each pen's likely year", header, 1, counts)
 }
 
+// Returns the section and the blank line after it, or nothing if no booking is within the forecast.
+fn booked_harvests(setting: Setting, dates: [Date]) -> Text {
+  taken = booked.harvests(setting)
+  if taken.is_empty() { return "" }
+
+  var rows = List<List<Text>>()
+  for at, weights in booked.weights(setting, taken, ranks_for([90, 50, 10], setting.years)) {
+    booked.Harvest { day, pen, booking, fish } = taken[at]
+    name = setting.farm.pens[pen].name
+    asked = match booking {
+      :all_fish => "all"
+      :fish(count) => count.with_commas()
+    }
+
+    row: List<Text> = ["{dates[day]}", week_of(dates[day]), name, asked, fish.with_commas()]
+    rows.push(row + weights.map(grams => if fish == 0 { "-" } else { grams_text(grams) }))
+  }
+
+  header: List<Text> = [
+    "Date", "Week", "Pen", "Booked", "Harvested", "Light g", "Likely g", "Heavy g",
+  ]
+  section("BOOKED HARVESTS", header, 3, rows) + "\n"
+}
+
+// For each percentage, returns the last rank of the fewest years that make it up.
+fn ranks_for(percents: [Int], years: Size) -> List<Size> {
+  percents.map(share => Size((years * share).ceil_div(100) - 1))
+}
+
 fn prospects_of(at: Size, forecast: Forecast) -> Prospects {
-  ranks = [10, 50, 90].map(share => Size((forecast.growth.setting.years * share).ceil_div(100) - 1))
+  ranks = ranks_for([10, 50, 90], forecast.growth.setting.years)
   [early, likely, late] = forecast.ranked_outcomes(at, ranks) else panic("there are three shares")
   Prospects { early, likely, late }
 }
