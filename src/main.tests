@@ -5,6 +5,8 @@ import server/scenarios { CommandResult, run_command, write_file }
 const pens_header = "pen,fish,weight_g,pellet_mm,harvest_g,harvest_fast_days,monthly_loss_pct\n"
 const silos_header = "pellet_mm,smallest_fish_g,capacity_kg,stock_kg\n"
 const orders_header = "date,pellet_mm,kg\n"
+const arrivals_header = "{pens_header.trim()},arrives\n"
+const booked_header = "pen,date,fish\n"
 
 // A farm that can be worked out by hand: the sea is always 8 °C, and the fish eat 1% of their
 // weight a day and gain all of it.
@@ -339,15 +341,29 @@ test "warnings go by the readings up to the start, and change no figure" with sc
   })
 }
 
-// Pens that are near or past a larger size, and silos that hold from none to plenty of it.
+// Returns rows of booked.csv for a pen, from a day in January on.
+fn any_bookings(pen: Str, first: Int) -> Text {
+  day = first + Sim.below(10)
+  some_fish = "{pen},2027-01-{day},{1 + Sim.below(100_000)}\n"
+  all_fish = "{pen},2027-01-{day + 1 + Sim.below(2)},all\n"
+  sim.one_of([some_fish, all_fish, some_fish + all_fish])
+}
+
+// Pens that are near or past a larger size, and silos that hold from none to plenty of it. Some
+// pens arrive late, and some are booked.
 fn write_any_farm() {
-  var pens = "{pens_header}", silos = "{silos_header}", handling = "pen,date,fast_days,loss_pct\n"
+  var pens = "{arrivals_header}", silos = "{silos_header}", booked = "{booked_header}"
+  var handling = "pen,date,fast_days,loss_pct\n"
   for pen in 0..1 + Sim.below(4) {
     grams = sim.one_of([470, 1420]) + Sim.below(100)
     pellet = sim.one_of(["4.5", "7", "9"][..1 + Int(grams >= 500) + Int(grams >= 1500)])
-    pens.add("P{pen},{1 + Sim.below(200_000)},{grams},{pellet},{sim.one_of([1560, 5000])},3,1\n")
+    pens.add("P{pen},{1 + Sim.below(200_000)},{grams},{pellet},{sim.one_of([1560, 5000])},3,1,")
+    is_late = Sim.below(4) == 0
+    first = if is_late { 10 + Sim.below(10) } else { 10 }
+    pens.add(if is_late { "2027-01-{first}\n" } else { "\n" })
+    if Sim.below(4) == 0 { booked.add(any_bookings("P{pen}", first)) }
     if Sim.below(3) == 0 {
-      handling.add("P{pen},2027-01-{10 + Sim.below(20)},{Sim.below(15)},2\n")
+      handling.add("P{pen},2027-01-{first + Sim.below(30 - first)},{Sim.below(15)},2\n")
     }
   }
 
@@ -360,6 +376,7 @@ fn write_any_farm() {
   write_file("farm/pens.csv", pens)
   write_file("farm/silos.csv", silos)
   write_file("farm/handling.csv", handling)
+  write_file("farm/booked.csv", booked)
 }
 
 // The boat is so large that no feed comes early, which would depend on how far the forecast goes.
@@ -576,7 +593,6 @@ test "a load before a later order counts as stock only once it's on order too" w
   })
 }
 
-const arrivals_header = "{pens_header.trim()},arrives\n"
 const small_and_7 = "{silos_header}4.5,100,60000,0\n7,500,60000,3500\n"
 
 // Returns a forecast from 4 January, without its heading.
@@ -647,8 +663,6 @@ test "a pen that arrives before the next call counts against its silo's stock" w
     expect changes_in(report).size == changes and report.contains(no_risk)
   })
 }
-
-const booked_header = "pen,date,fish\n"
 
 fn write_grower_and_smolt() {
   pens = "A,100050,1000,7,1020,5,0,\nB,150000,120,4.5,5000,7,0,2027-01-09"
