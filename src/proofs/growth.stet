@@ -341,7 +341,7 @@ proof fn grown_row_stays(
 // A pen that has its harvest weight in every year needn't be grown any further.
 proof fn grown_pen_stays(growth: Growth, pen: Int, day: Int, later: Int) {
   require growth.setting.has(pen, later), 0 <= day <= later, growth.has_pen(pen, day)
-  require not growth.is_growing(pen)
+  require day == growth.day, not growth.is_growing(pen)
   claim growth.has_pen(pen, later)
 
   prove every part in growth.parts {
