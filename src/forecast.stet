@@ -66,6 +66,18 @@ spec fn PelletChange.suits(self, setting: Setting, pen: Int) -> Bool {
   @pellet < setting.farm.silos.size
     and setting.farm.silos[@pellet].smallest_fish <= @lightest
     and setting.weighs_at_least(pen, @day, @lightest)
+    and may_change_on(@day, setting, pen)
+}
+
+// Whether a pen has arrived by a day, and hasn't begun to fast for a booking of all its fish.
+spec fn may_change_on(day: Int, setting: Setting, pen: Int) -> Bool {
+  opaque
+
+  setting.has(pen, day)
+    and setting.farm.pens[pen].arrival <= day
+    and every booked, booking in setting.farm.pens[pen].bookings {
+      booking is not :all_fish or day < booked - setting.farm.pens[pen].harvest_fast_days
+    }
 }
 
 // No pen is given a pellet that's too large for its fish, on any day of any year.
@@ -174,7 +186,9 @@ fn Forecast.eats_before(self, pen: Size, end_day: Size) -> Bool {
 fn Forecast.changing_weight(self, pen: Size) -> F32? {
   require pen < @pellets.size
   claim if result is some(lightest) {
-    @growth.is_growing(pen) and @growth.setting.weighs_at_least(pen, @growth.day, lightest)
+    @growth.is_growing(pen)
+      and @growth.setting.weighs_at_least(pen, @growth.day, lightest)
+      and may_change_on(@growth.day, @growth.setting, pen)
   }
 
   proof growth.lightest_is_least(@growth, pen)
@@ -227,7 +241,10 @@ fn note_changes(
   proved require every pen, own in changes {
     lead_to(had[pen], own, setting, pen, period.first_day)
       and may_move(setting.farm.silos, had[pen], pellets[pen], weights[pen])
-      and if weights[pen] is some(grams) { setting.weighs_at_least(pen, period.first_day, grams) }
+      and if weights[pen] is some(grams) {
+        setting.weighs_at_least(pen, period.first_day, grams)
+          and may_change_on(period.first_day, setting, pen)
+      }
   }
 
   claim every pen, own in changes { lead_to(pellets[pen], own, setting, pen, period.end_day) }
@@ -349,18 +366,22 @@ fn outcome_of(
     == min(max(growing_days, pen.held_until()) + pen.harvest_fast_days, end_day)
   claim result.tally.stocked == pen.stocked_by(mornings.size - 2)
 
-  // A harvest by weight takes every fish that's left, and without one only the booked are
+  // The last harvest takes every fish that's left.
+  claim if result.harvest_day is not none { result.tally.alive == 0 }
+
+  // One by weight never takes fish that are promised, and without one only the booked are
   // harvested.
   claim if result.harvest_day is some(day) and day < end_day {
-    result.tally.alive == 0
+    pen.arrival <= day and every booked, _ in pen.bookings { booked <= day }
   } else {
     result.tally == mornings[mornings.size - 1]
   }
 
   day = max(growing_days, pen.held_until()) + pen.harvest_fast_days
   if day >= end_day {
-    harvest_day: Size? = if harvested_on(end_day, mornings) > 0 { end_day } else { none }
-    return Outcome { harvest_day, grams, tally: mornings[mornings.size - 1] }
+    last = mornings[mornings.size - 1]
+    is_booked_out = last.alive == 0 and harvested_on(end_day, mornings) > 0
+    return Outcome { harvest_day: if is_booked_out { end_day } else { none }, grams, tally: last }
   }
 
   var tally = mornings[day]

@@ -58,9 +58,15 @@ pub fn Pen.has_begun_last_fast(self, day: Int) -> Bool {
 pub fn Pen.tallies(self, days: Size) -> List<Tally> {
   claim result.size == days + 1
   claim every day, morning in result { morning.stocked == @stocked_by(min(day, days - 1)) }
+  claim every day in 0..days { @keeps_booking(day, result) }
+  claim result[days].harvested == harvested_before(days, result)
 
   var today = Tally.new(0), mornings = List<Tally>()
   for day in 0..days {
+    invariant mornings.size == day and today.stocked == @stocked_by(day - 1)
+    invariant today.harvested == harvested_before(day, mornings)
+    invariant every done in 0..day { @keeps_booking(done, mornings) }
+
     if day == @arrival { today = Tally.new(@fish) }
     if @bookings.get(day) is some(booking) {
       match booking {
@@ -81,9 +87,28 @@ pub fn Pen.tallies(self, days: Size) -> List<Tally> {
   mornings
 }
 
+// Whether a morning's harvest is exactly the fish booked, or all that are left if they're fewer.
+pub spec fn Pen.keeps_booking(self, day: Size, mornings: [Tally]) -> Bool {
+  require day < mornings.size
+
+  taken = mornings[day].harvested - harvested_before(day, mornings)
+  booking = @bookings.get(day) else return taken == 0
+  match booking {
+    :all_fish => mornings[day].alive == 0
+    :fish(count) => taken == min(count, mornings[day].alive + taken)
+  }
+}
+
+spec fn harvested_before(day: Size, mornings: [Tally]) -> Int {
+  require day <= mornings.size
+
+  if day == 0 { 0 } else { mornings[day - 1].harvested }
+}
+
 // Returns the fish that were harvested on a day, given a pen's tallies.
 pub fn harvested_on(day: Size, mornings: [Tally]) -> Int {
   require day < mornings.size
+  claim result == mornings[day].harvested - harvested_before(day, mornings)
 
   mornings[day].harvested - if day == 0 { 0 } else { mornings[day - 1].harvested }
 }
@@ -103,13 +128,23 @@ pub fn Pen.end_day(self, days: Size) -> Size {
   days
 }
 
+// Whether a day is before the pen's arrival, or in the fast for a handling or a booking.
+pub spec fn Pen.goes_without_feed(self, day: Int) -> Bool {
+  day < @arrival
+    or (any handling in @handlings { 0 <= handling.day - day <= handling.fast_days })
+    or any booked, _ in @bookings { 1 <= booked - day <= @harvest_fast_days }
+}
+
 // Returns the number of fish to feed on each day, if the pen doesn't reach its harvest weight.
 pub fn Pen.mouths(self, days: Size) -> List<F32> {
   claim result.size == days and plain.are_counts(result)
-  claim every handling in @handlings {
-    every day in 0..days {
-      if 0 <= handling.day - day <= handling.fast_days { result[day] == 0.0 }
-    }
+  claim every day in 0..days {
+    if @goes_without_feed(day) { result[day] == 0.0 }
+  }
+
+  // Only the fish that are alive are fed, so none that has been harvested is.
+  claim every day in 0..days {
+    result[day] == 0.0 or result[day] == F32(@tallies(days)[day].alive)
   }
 
   mornings = @tallies(days)

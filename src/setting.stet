@@ -28,10 +28,8 @@ spec fn are_fasts_kept(farm: Farm, mouths: [List<F32>]) -> Bool {
   opaque
 
   mouths.size == farm.pens.size and every at, pen in farm.pens {
-    every handling in pen.handlings {
-      every day, count in mouths[at] {
-        if 0 <= handling.day - day <= handling.fast_days { count == 0.0 }
-      }
+    every day, count in mouths[at] {
+      if pen.goes_without_feed(day) { count == 0.0 }
     }
   }
 }
@@ -44,6 +42,7 @@ pub fn Setting.new(farm: Farm, outlook: Outlook, years: Size, days: Size) -> Set
   require years > 0, days <= u16.max_value()
   claim identical(result.farm, farm) and identical(result.outlook, outlook)
   claim result.years == years and result.days == days
+  claim every at, pen in farm.pens { identical(result.mouths[at], pen.mouths(days)) }
 
   mouths = farm.pens.map(pen => pen.mouths(days))
   held_until = farm.pens.map(pen => pen.held_until())
@@ -130,7 +129,8 @@ pub proof fn fish_never_shrink(setting: Setting, pen: Int, year: Size, day: Int,
   if day < later { fish_never_shrink(setting, pen, year, day, later - 1) }
 }
 
-// Fish eat nothing on a day of a handling's fast, or once they have their harvest weight.
+// Fish eat nothing before they arrive, on a day of a handling's or a booking's fast, or once they
+// have their harvest weight and aren't held.
 pub proof fn fasting_fish_eat_nothing(
   setting: Setting,
   pen: Int,
@@ -143,7 +143,7 @@ pub proof fn fasting_fish_eat_nothing(
   spec own = setting.farm.pens[pen]
 
   require setting.fish(pen, year, day).grams >= setting.harvest_grams(pen, day)
-    or any handling in own.handlings { 0 <= handling.day - day <= handling.fast_days }
+    or own.goes_without_feed(day)
 
   claim identical(
     setting.fish_since(pen, year, first, day + 1).eaten,
