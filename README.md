@@ -1,6 +1,6 @@
 # feedcast
 
-Grows every pen of a salmon farm through thousands of possible sea temperature years, and plans the feed boat's deliveries. It prints when each pen changes pellet size, the load for each call of the boat, the risk that a silo runs empty, and the likely harvest weeks.
+Grows every pen of a salmon farm through thousands of possible sea temperature years, and plans the feed boat's deliveries. It prints when each pen changes pellet size, the load for each call of the boat, the risk that a silo runs empty, the likely harvest weeks, and the weights of booked harvests.
 
     stet build -o tmp/feedcast
     tmp/feedcast example --start 2027-01-08 --first-call 2027-01-11 --boat 150000
@@ -12,18 +12,35 @@ If the weeks end between two calls, the forecast runs on to the day before the n
 It exits with 1 for a mistake in a file or dates that don't fit together, with 2 for a wrong option or a file that can't be read, and with 3 if output was lost.
 
 ## The farm's folder
-The files are CSV in UTF-8, with commas or with semicolons and decimal commas, and each one's first line names its columns. A row under that whose cells are all blank is skipped. Dates are written as 2027-01-08. example/ has one of each, with made-up numbers.
+The files are CSV in UTF-8, with commas or with semicolons and decimal commas, and each one's first line names its columns. A row under that whose cells are all blank is skipped. Dates are written as 2027-01-08. example/ has one of each but booked.csv, with made-up numbers.
 
 | File | Columns | A row is |
 |-|-|-|
-| pens.csv | pen, fish, weight_g, pellet_mm, harvest_g, harvest_fast_days, monthly_loss_pct | a pen, with its mean weight and its pellet at the start |
+| pens.csv | pen, fish, weight_g, pellet_mm, harvest_g, harvest_fast_days, monthly_loss_pct, and arrives if you like | a pen, with its mean weight and its pellet at the start, or when it arrives |
 | silos.csv | pellet_mm, smallest_fish_g, capacity_kg, stock_kg | a pellet size, the least mean weight that it suits, and its silo |
 | appetite.csv | weight_g, fcr, and a column for each temperature | a weight, its feed conversion ratio, and the percent of its weight that a fish eats in a day |
 | temperatures.csv | date, celsius | a reading. It takes two years of them, at least monthly |
 | handling.csv, if any | pen, date, fast_days, loss_pct | a delousing, a grading or the like |
 | ordered.csv, if any | date, pellet_mm, kg | part of a load that's on order, and can't be changed |
+| booked.csv, if any | pen, date, fish | a harvest that's booked, of a whole number of fish above 0, or of `all` |
 
-Rows in ordered.csv and handling.csv add up. But one whose values all equal an earlier row's is refused, whatever its date, so enter two equal parts of a load as one.
+Rows in ordered.csv and handling.csv add up. But one whose values all equal an earlier row's is refused, whatever its date, so enter two equal parts of a load as one. A column of your own doesn't tell such rows apart.
+
+### Arrivals
+`arrives` is a date or a blank. A blank, or a date up to the start, means that the fish are there already. Otherwise the row describes them on that morning, and until then the pen isn't fed, doesn't grow, loses nothing, changes no pellet and isn't harvested. The loads cover its first feed. A pen that arrives after the forecast shows `later`, counts of 0 and its given weight. A pen's next generation needs its own name.
+
+### Bookings
+    pen,date,fish
+    M1,2027-06-14,60000
+    M1,2027-07-12,all
+
+- On that morning, after any arrival and before feeding, that many fish are harvested, or all that are left if they're fewer. The mean weight stays the same.
+- The whole pen fasts for its `harvest_fast_days` before the date. Fish that remain may eat on the date itself.
+- Booked fish are promised, so `harvest_g` doesn't apply before a pen's last booking: it goes on eating, growing and changing pellet. From that morning on, fish that remain go by `harvest_g` as usual. If they have that weight already, their fast begins that morning.
+- A pen changes no pellet once it's fasting for `all`.
+- Bookings before the start are left out. One after the forecast's end still has its fast, and still holds off `harvest_g`.
+
+A bad value, an unknown pen and a second booking for one pen and date are refused, whatever the date. Among rows dated from the start on, so are a booking after its pen's `all`, and a booking or a handling before its pen arrives.
 
 ## How it forecasts
 - **The sea.** Your readings give each day's normal, its spread between years, and how long a warm or cold spell lasts. Each possible year starts from the latest reading and drifts at random.
@@ -44,20 +61,23 @@ If you order the first calls as printed, however many, and their risks were with
 | empty | The share of years in which that silo runs empty before the next call. Risks are rounded up, and `-` is none of the years. |
 | No room | The share of years in which part of the load doesn't fit, for the silo where that's likeliest |
 | Short, Sent back | The feed that has to be found elsewhere, and the feed that didn't fit |
-| Early, Likely, Late | The harvest week that 10%, 50% and 90% of the years meet. `later` is after the forecast's end. |
+| Early, Likely, Late | The week in which a pen's last fish are harvested, by booking or by weight, that 10%, 50% and 90% of the years meet. `later` is after the forecast's end. |
+| Booked, Harvested | The fish that a booking asks for, and those that it gets. BOOKED HARVESTS is printed only if a booking falls within the forecast. In FISH, Harvested includes booked fish, so a pen can have both alive and harvested. |
+| Light g, Likely g, Heavy g | The pen's mean weight on a booking's morning that 90%, 50% and 10% of the years reach, rounded down. They're `-` if the booking finds no fish. |
 
 The risks cover only the sea's temperature, and not errors in your counts or tables, or a late boat. They're counted on the years that the plan was made for, so with few `--years` they come out too low. They also take your readings to show how the sea behaves, and a short record can make them several times too low. So there's a warning under the heading for fewer than 10 years of readings, and one for `--years` below 500. Neither changes a figure or the exit code. The years of readings are the days up to and including the start that have a reading or lie in a gap that's filled, divided by 365 and rounded. A record that copies one year hides risk without a warning, since the copies count as years.
 
 ## What's proved, and what's tested
 Proved, for every run that ends in a report:
-- **The fish.** A pen's fish stocked always equal those alive, lost and harvested, in whole numbers.
+- **The fish.** On every morning, a pen's fish that have arrived equal those alive, lost and harvested, in whole numbers.
+- **Bookings.** In a pen's daily counts, which all the years share, a booking takes exactly the fish booked, or all that are left, on its date. In no year is a pen harvested by weight before its arrival or its last booking. Reading booked.csv, and getting from those counts to the rows of BOOKED HARVESTS and their weights, are only tested.
 - **The boat.** In the plan that's printed, no load is above `--boat`, a load that's on order isn't changed, and nothing comes without a call.
 - **Repeated rows.** The check on ordered.csv and handling.csv never lets through two rows with the same values. That each row goes through it and then counts once, and that it refuses only repeats, are only tested.
 - **The days.** The rows of the deliveries follow each other from the start, and each one, the last included, stands for all the days until the boat's next call. That its load and risks are for the feed of just those days is only tested.
-- **Pellets.** No pen's pellet is too large for its fish, on any day of any of the years, and no pen moves to a smaller one. The weight that's printed with a change is at most the pen's in every year. That it's exactly the lightest, and that a pen moves as soon as it may, are only tested.
-- **The lanes.** In every year, each pen has exactly the weight, the days of growth and the feed between two calls that a plain run (src/plain.stet) gives it, in that year's plain temperatures. A lane and a plain run use the same appetite table, the same formula for the sea and the same numbers of fish to feed, and those are only tested.
-- **Fasts.** A pen eats nothing on the day of a handling, on its days of fasting, or once it has its harvest weight.
-- **Harvest days.** The early, likely and late days are the ones at their ranks among the plain runs, where a harvest follows the first morning at the harvest weight by the days of fasting. Choosing the three ranks, finding the day on which a pen has no fish left, and the weight that's printed are only tested.
+- **Pellets.** No pen's pellet is too large for its fish, on any day of any of the years, and no pen moves to a smaller one. None changes before it arrives, or once it's fasting for `all`. The weight that's printed with a change is at most the pen's in every year. That it's exactly the lightest, and that a pen moves as soon as it may, are only tested.
+- **The lanes.** In every year, each pen has exactly the weight, the days of growth and the feed between two calls that a plain run (src/plain.stet) gives it, in that year's plain temperatures. A lane and a plain run use the same appetite table, the same formula for the sea, the same numbers of fish to feed and the same days for `harvest_g` to apply, and those are only tested.
+- **Fasts.** A pen eats nothing before it arrives, on the day of a handling, on the days of fasting for a handling or a booking, or once it's past its bookings and has its harvest weight. Only the fish that are alive after the morning's booking are fed.
+- **Harvest days.** The early, likely and late days are the ones at their ranks among the plain runs, where a harvest follows the first morning at the harvest weight, or the arrival or last booking if that's later, by the days of fasting. Choosing the three ranks, finding the day on which bookings or losses leave a pen no fish, and the weight that's printed are only tested.
 - **Risks.** Given the kg that each silo gives in each period and year, the years that are counted as empty or as having no room are exactly those in a plain replay of the plan's loads (src/replay.stet). So are the silos' totals, and the years in which any silo runs empty. A share of the years is rounded up. Getting from each pen's feed to the kg of the silo that it's on is only tested.
 - **What a silo needs.** It's the least load that feeds the fish, and keeps what's wanted early for later calls if there's room, in all but the accepted number of years. If a full silo would meet the accepted risk, that load does too. How much is wanted early, and sharing the boat among those needs, are only tested.
 
@@ -65,6 +85,7 @@ The proofs don't rule out a panic. These are checked as the program runs, though
 
 Also only tested:
 - Reading the files, the climate, the warnings, and writing the numbers into the report.
+- That a farm without arrivals or bookings keeps its report, which test/site.sh checks by checksums.
 - Which pens a silo's stock lasts for, and that the guess under Speed never changes a load.
 - That ordering calls as printed changes only the Boat column. Generated farms are run again with their printed loads on order, starting with no orders, with any first orders, and with orders that leave gaps.
 
@@ -81,7 +102,10 @@ The years are grown 128 at a time with AVX2 or AVX-512, on all cores, and the lo
 | The example with 100,000 years | 55 ms | 12 MB |
 | 16 pens for 78 weeks, with a boat every four days and 100,000 years (test/site.sh) | 0.15 s | 24 MB |
 | 24 pens at the options' limits: 156 weeks, a daily boat and 100,000 years | 0.4 s | 80 MB |
+| The same with arrivals and 3,400 bookings (test/booked.sh) | 1.7 s | 80 MB |
 
 Every year's feed is kept only for the calls where feed may have to come early, because the boat can't keep up or a later call is on order. If that's all of them, the options' limits take 200 MB or more. A trial of 128 years guesses which calls those are. If it's wrong, the forecast is made again with every call kept, which takes up to twice as long and gives the same report.
+
+If a booking falls within the forecast, the fish are grown a second time, up to the last such booking, to find their weights.
 
 An appetite table with a row for every 50 g takes about five times as long as the example's. So does a very high `--risk` with every call on order.
