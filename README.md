@@ -70,7 +70,7 @@ The risks cover only the sea's temperature, and not errors in your counts or tab
 ## What's proved, and what's tested
 Proved, for every run that ends in a report:
 - **The fish.** On every morning, a pen's fish that have arrived equal those alive, lost and harvested, in whole numbers.
-- **Bookings.** In a pen's daily counts, which all the years share, a booking takes exactly the fish booked, or all that are left, on its date. In no year is a pen harvested by weight before its arrival or its last booking. Reading booked.csv, and getting from those counts to the rows of BOOKED HARVESTS and their weights, are only tested.
+- **Bookings.** In a pen's daily counts, which all the years share, a booking takes exactly the fish booked, or all that are left, on its date. In no year is a pen harvested by weight before its arrival or its last booking. Reading booked.csv, the losses that decide how many are left, and getting from those counts to the rows of BOOKED HARVESTS and their weights, are only tested.
 - **The boat.** In the plan that's printed, no load is above `--boat`, a load that's on order isn't changed, and nothing comes without a call.
 - **Repeated rows.** The check on ordered.csv and handling.csv never lets through two rows with the same values. That each row goes through it and then counts once, and that it refuses only repeats, are only tested.
 - **The days.** The rows of the deliveries follow each other from the start, and each one, the last included, stands for all the days until the boat's next call. That its load and risks are for the feed of just those days is only tested.

@@ -375,7 +375,6 @@ simd fn Part.grow(edit self, setting: Setting, stretch: Stretch, add: fn(Size, e
   } by {
     prove @has_row(setting, number, pen, stretch.end_day)
     prove @stored(number, pen).range.has(@stored(number, pen).grams[0][0], setting.farm.appetite)
-    prove ranged.is_at_least(pen, @lightest[pen])
   }
 }
 

@@ -65,6 +65,8 @@ pub fn Pen.tallies(self, days: Size) -> List<Tally> {
   for day in 0..days {
     invariant mornings.size == day and today.stocked == @stocked_by(day - 1)
     invariant today.harvested == harvested_before(day, mornings)
+
+    // A morning's booking is settled when its tally is pushed, and later days leave that alone.
     invariant every done in 0..day { @keeps_booking(done, mornings) }
 
     if day == @arrival { today = Tally.new(@fish) }

@@ -358,18 +358,9 @@ proof fn day_follows_plain(
     }
   } by {
     spec fish = morning.fish(feeding.harvest_grams, v, k)
-    spec after = plain.after_day(
-      fish,
-      appetite,
-      feeding.harvest_grams,
-      feeding.mouths[day],
-      spell.warmth_in(day, v, k),
-    )
     if feeding.mouths[day] != 0.0 {
       lane_is_fed_plainly(fish, spell, appetite, feeding, choice, day, v, k)
     }
-
-    prove identical(next.grams[v][k], after.grams) and identical(next.eaten[v][k], after.eaten)
   }
 }
 

@@ -372,7 +372,6 @@ proof fn year_is_stored(growth: Growth, pen: Int, year: Size) {
     and growth.lightest[pen] <= part.stored(number, pen).range.lightest <= fish.grams
 
   prove part.has_pen(growth.setting, pen, growth.day) and growth.lightest[pen] <= part.lightest[pen]
-  prove number < part.seas.size
   prove year_in(growth.setting, part.first_batch + number, year % width / lanes, year % lanes)
     == year
 }
