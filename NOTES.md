@@ -1,7 +1,7 @@
 # Notes
 
 ## Open questions
-- **What should HARVEST WEEKS show for a pen that's partly harvested by a booking, and then loses the rest?** Today it shows `all lost`, since its last fish are never harvested. BOOKED HARVESTS and FISH still have the booked fish. The other way is the week of that booking, which would hide the loss.
+- **What should happen when a load that's rounded up to whole bags is too much for the boat?** The ticket says to round up, but rule 2 comes first. Today bags are left ashore until the load fits, the call shows `new, full`, and any shortage shows as a risk. Feed comes early for what a later call's whole bags can't hold, but not for the room that rounding several sizes may take there. Allowing for that too would avoid some shortages, but would bring feed early that often isn't needed.
 
 ## Rules that must always hold
 1. Every fish is accounted for: on every morning, the fish that have arrived equal those alive, lost and harvested, in whole numbers.
@@ -15,6 +15,8 @@
 9. An order or a handling that's given twice is never counted twice.
 10. In every possible year, a booking takes exactly the fish booked, or all that are left, on its date.
 11. A farm without arrivals or bookings gets the same report as it did before those were added, as fast.
+12. With `--bag`, every load that isn't on order is a whole number of bags of each pellet size.
+13. Without `--bag`, the report is the same as it was before that was added, and as fast.
 
 ## Other rules
 - The pens share one silo for each pellet size. Two silos of one size are entered as one.
@@ -26,6 +28,7 @@
 - A pen never moves to a smaller pellet, and may skip a size. It makes no change before it arrives, once it has no fish or is fasting for `all`, or once it's past its bookings and has its harvest weight in every year. It may change on the morning that it arrives, and during the fast for a number of fish, even if that number will empty it.
 - A pen that arrives between two calls counts against its silo's stock at the first of them, when another pen asks to move up to that silo.
 - A booking comes before that day's handling and losses. One that finds no fish still has its row, and `all` is written in small letters.
+- A pen that's partly harvested by a booking, and then loses the rest, shows `all lost` in HARVEST WEEKS.
 - A column of your own doesn't tell two equal rows apart.
 - A pen whose present pellet is too large for it is refused, and so is an order that's above the boat's capacity or not on a day that the boat calls.
 - Any row in ordered.csv fixes that call's whole load, so a row of 0 kg cancels a call.
@@ -36,5 +39,8 @@
 - Where the years' readings agree almost exactly, so do the possible years, and they start near the normal rather than at the latest reading.
 - How long a spell lasts is measured between readings 30 days apart. If those aren't clearly alike (a correlation of 0.25), it's measured over the most days for which they are.
 - Feed is rounded up to a whole kg for each silo between two calls.
+- With `--bag`, each size's amount, with any feed that comes early, is rounded up to whole bags once. The surplus counts against later loads. Loads on order stay as they were entered.
+- Bags are left ashore one at a time, each from the size that then lacks the fewest kg of its feed until the next call. Ties go to the size that then lacks least of its whole amount, and then to the smallest pellet.
+- A bag that's larger than the boat isn't refused, but no new load brings anything.
 - If even a full silo can't meet the accepted risk, the load lasts or fills the silo in all but the accepted number of years.
 - Feed that doesn't fit in its silo goes back with the boat, and isn't put in another. Feed that's left when the last pen moves up a size stays in its silo.
