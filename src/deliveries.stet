@@ -1,5 +1,6 @@
 // Chooses the boat's loads. They're ordered before anyone knows the year, so one plan has to serve
 // them all.
+import ./boat { Boat }
 import ./demand { Demand, Packed }
 import ./farm { Kg, Period, Silo }
 import ./lists
@@ -18,12 +19,12 @@ pub data Plan {
 
 // Whether every load is within the boat's capacity, those on order are as they were ordered, and
 // nothing comes without a call.
-pub spec fn Plan.fits(self, periods: [Period], boat: Kg) -> Bool {
+pub spec fn Plan.fits(self, periods: [Period], boat: Boat) -> Bool {
   @loads.size == periods.size and every at, load in @loads { is_allowed(load, periods[at], boat) }
 }
 
-spec fn is_allowed(load: [Kg], period: Period, boat: Kg) -> Bool {
-  load.sum() <= boat and match period.call {
+spec fn is_allowed(load: [Kg], period: Period, boat: Boat) -> Bool {
+  load.sum() <= boat.capacity and match period.call {
     :no_call => load.sum() == 0
     :ordered(kg) => load == kg
     :open => true
@@ -76,14 +77,14 @@ pub fn plan<E>(
   silos: [Silo],
   periods: [Period],
   years: Size,
-  boat: Kg,
+  boat: Boat,
   spared: Size,
   is_break: [Bool],
   next_demand: fn(Size, edit Demand) fails E,
 ) -> Plan {
   require is_break.size == periods.size
   require every period in periods {
-    if period.call is :ordered(load) { load.size == silos.size and load.sum() <= boat }
+    if period.call is :ordered(load) { load.size == silos.size and load.sum() <= boat.capacity }
   }
 
   claim if succeeds {
@@ -114,7 +115,7 @@ pub fn plan<E>(
         periods,
         at,
         end,
-        boat,
+        boat.capacity,
         spared,
         has_chosen,
         edit demand,
@@ -233,8 +234,14 @@ fn can_bring(period: Period, eaten: [Kg], reserves: [Kg], boat: Kg) -> Bool {
 }
 
 // The feed for this period comes first, and reserves get the room that's left.
-fn choose_load(stocks: Stocks, demand: Demand, reserves: [Kg], boat: Kg, spared: Size) -> List<Kg> {
-  claim result.sum() <= boat
+fn choose_load(
+  stocks: Stocks,
+  demand: Demand,
+  reserves: [Kg],
+  boat: Boat,
+  spared: Size,
+) -> List<Kg> {
+  claim result.sum() <= boat.capacity
 
   var aims = List<Aim>()
   for silo, reserve in reserves {
@@ -248,9 +255,9 @@ fn choose_load(stocks: Stocks, demand: Demand, reserves: [Kg], boat: Kg, spared:
     if reserve == 0 { needed[silo] = kg } else { extra[silo] = kg - needed[silo] }
   }
 
-  first = share_out(needed, boat)
-  second = share_out(extra, boat - first.sum())
-  List.filled_by(reserves.size, silo => Kg(first[silo] + second[silo]))
+  first = share_out(needed, boat.capacity)
+  second = share_out(extra, boat.capacity - first.sum())
+  boat.load_for(List.filled_by(reserves.size, silo => Kg(first[silo] + second[silo])), first)
 }
 
 // Returns the kg that each silo should still hold at the end of each period, because later calls

@@ -1,5 +1,6 @@
 import random
 import sim
+import ./boat { Bag }
 import ./samples
 
 fn silo(capacity: Kg, stock: Kg = 0) -> Silo {
@@ -14,10 +15,17 @@ fn plan_with_breaks(
   boat: Kg,
   spared: Size,
   is_break: [Bool],
+  bag: Bag = 1,
 ) -> Plan {
-  plan(silos, periods, kg[0][0].size, boat, spared, is_break, (at, edit demand) => {
-    demand = samples.demand(kg[at])
-  })
+  plan(
+    silos,
+    periods,
+    kg[0][0].size,
+    Boat { capacity: boat, bag },
+    spared,
+    is_break,
+    (at, edit demand) => { demand = samples.demand(kg[at]) },
+  )
 }
 
 fn plan_for(
@@ -26,12 +34,19 @@ fn plan_for(
   kg: [List<List<u32>>],
   boat: Kg,
   spared: Size,
+  bag: Bag = 1,
 ) -> Plan {
-  plan_with_breaks(silos, periods, kg, boat, spared, periods.map(_ => false))
+  plan_with_breaks(silos, periods, kg, boat, spared, periods.map(_ => false), bag)
 }
 
-fn loads_for(silos: [Silo], kg: [List<List<u32>>], boat: Kg, spared: Size = 0) -> List<List<Kg>> {
-  plan_for(silos, farm.periods(kg.size, 0, 1), kg, boat, spared).loads
+fn loads_for(
+  silos: [Silo],
+  kg: [List<List<u32>>],
+  boat: Kg,
+  spared: Size = 0,
+  bag: Bag = 1,
+) -> List<List<Kg>> {
+  plan_for(silos, farm.periods(kg.size, 0, 1), kg, boat, spared, bag).loads
 }
 
 test "a load counts what each year has left over" {

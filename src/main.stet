@@ -3,6 +3,7 @@ import cli
 import io
 import system
 import time { Date }
+import ./boat { Bag, Boat }
 import ./demand { TooMuchFeed }
 import ./farm { Kg }
 import ./input { Files, Invalid }
@@ -16,6 +17,7 @@ data Options {
   folder: cli.File,     // has pens.csv, silos.csv, appetite.csv and temperatures.csv
   start: Date,          // the morning that the counts, weights and stocks are from
   boat: Kg,             // the most that the boat carries
+  bag: Bag?,            // rounds new loads up to whole bags of this size
   first_call: Date?,    // the boat's first call, which is otherwise the start
   every: Interval = 7,  // days between calls
   weeks: Weeks = 52,    // how far to look ahead, and then on until the next call
@@ -28,6 +30,7 @@ Options is cli.Cli {
   folder as "FOLDER",
   start as "--start DATE",
   boat as "--boat KG",
+  bag as "--bag KG",
   first_call as "--first-call DATE",
   every as "--every DAYS",
   risk as "--risk PERCENT"
@@ -44,6 +47,8 @@ type Percent = Decimal(1)
 type Risk = Percent where 0 <= it <= 100
 
 fn Options.first_call_day(self) -> Int { time.days_between(@start, @first_call else @start) }
+
+fn Options.feed_boat(self) -> Boat { Boat { capacity: @boat, bag: @bag else 1 } }
 
 fn read_files(folder: Path) -> Files {
   Files {
@@ -63,7 +68,7 @@ fn read_if_there(path: Path) -> Text? {
 
 fn forecast_text(options: Options, files: Files) -> Text {
   // The loads that are printed are within the capacity that was given.
-  claim before report.loads(_, periods, plan, _, _, _) { plan.fits(periods, options.boat) }
+  claim before report.loads(_, periods, plan, _, _, _) { plan.fits(periods, options.feed_boat()) }
 
   // Every load and risk that's printed is for all the days until the boat's next call.
   claim before report.loads(_, periods, _, _, _, _) {
@@ -98,12 +103,13 @@ fn forecast_text(options: Options, files: Files) -> Text {
 
   spared = years * options.risk.units / 1000
   outlook = Outlook.new(climate, dates, options.seed)
-  (grown, plan) = planning.run(site, outlook, periods, years, boat, spared)
+  (grown, plan) = planning.run(site, outlook, periods, years, options.feed_boat(), spared)
 
   handlings = site.pens.sum(pen => pen.handlings.count(handling => 0 <= handling.day < days))
+  bags = if options.bag is some(kg) { "bags of {kg.with_commas()} kg, " } else { "" }
   heading = "Feed forecast from {start} to {last}, over {years.with_noun("possible year", "possible years")}\n"
     + "{site.pens.size.with_noun("pen", "pens")}, {handlings.with_noun("handling", "handlings")}, "
-    + "a boat of {boat.with_commas()} kg, and sea readings up to {climate.latest_date}\n"
+    + "a boat of {boat.with_commas()} kg, {bags}and sea readings up to {climate.latest_date}\n"
     + report.warnings(climate.years_of_readings, years)
   [
     heading,

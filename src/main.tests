@@ -882,3 +882,98 @@ test "a pen that loses what a booking left shows as lost, and its harvest still 
     expect line_of(report, "A 10,000") == "A 10,000 0 6,000 4,000 1,000"
   })
 }
+
+test "loads are rounded up to whole bags, and the surplus counts against the next" with scenarios {
+  expected = """
+    Feed forecast from 2027-01-04 to 2027-01-31, over 2,000 possible years
+    1 pen, 0 handlings, a boat of 100,000 kg, bags of 15,000 kg, and sea readings up to 2027-01-01
+    Warning: only 2 years of sea readings, so the real risks may be several times higher.
+
+    PELLET CHANGES
+    None.
+
+    DELIVERIES in kg, and each silo's risk of running empty before the next call
+    Date        Week      Boat          7 mm  empty   Total  No room
+    2027-01-04  2027-W01  new         15,000      -  15,000        -
+    2027-01-11  2027-W02  not needed       -      -       -        -
+    2027-01-18  2027-W03  new         15,000      -  15,000        -
+    2027-01-25  2027-W04  not needed       -      -       -        -
+
+    SILOS over the whole forecast, in kg for the average year
+    Silo  Shipped  Ever empty  Short  Sent back  Left over
+    7 mm   30,000           -      -          -      1,353
+    No silo runs empty in any of the years.
+
+    HARVEST WEEKS
+    Pen  Early (10%)  Likely  Late (90%)
+    A    later        later   later
+
+    FISH at the end of each pen's likely year
+    Pen  Stocked    Alive  Lost  Harvested  Weight g
+    A    100,050  100,050     0          0     1,321
+
+    """
+  with_farm(() => {
+    expect run_one_pen("--weeks 4 --bag 15000") == CommandResult { stdout: expected }
+  })
+}
+
+// Returns a forecast from 4 January for a pen that eats 7,218 kg, then 7,738 kg and then 8,296 kg.
+fn one_pen_report(capacity: Int, stock: Int, options: Str) -> Text {
+  write_file("farm/pens.csv", "{pens_header}A,100050,1000,7,5000,7,0\n")
+  write_file("farm/silos.csv", "{silos_header}7,500,{capacity},{stock}\n")
+  run_command("farm --start 2027-01-04 {options}").stdout
+}
+
+test "an amount is rounded once, and whole bags and orders stay as they are" with scenarios {
+  (stock, order, options, loads, totals) = each(
+    (3500, "", "--weeks 3 --bag 500", "4000 7500 8500", "20,000 - - - 248"),
+    (3218, "", "--weeks 2 --bag 1000", "4000 8000", "12,000 - - - 262"),
+    (3500, "2027-01-04,7,4321", "--weeks 3 --bag 1000", "4321 8000 8000", "20,321 - - - 569"),
+    (4000, "2027-01-11,7,0", "--weeks 3 --bag 1000", "11000 0 9000", "20,000 - - - 748"),
+  )
+  with_farm(() => {
+    write_file("farm/ordered.csv", orders_header + order)
+    report = one_pen_report(60_000, stock, "--boat 100000 {options}")
+    expect loads_in(report).map(load => "{load[0]}").join(" ") == loads
+    expect line_of(report, "7 mm") == "7 mm {totals}"
+  })
+}
+
+test "each pellet size is rounded by itself" with scenarios {
+  with_farm(() => {
+    write_file("farm/pens.csv", "{pens_header}A,100170,1400,7,5000,7,0\nB,50020,300,4.5,5000,7,0")
+    write_file(
+      "farm/silos.csv",
+      "{silos_header}4.5,150,20000,500\n7,500,60000,3500\n9,1500,60000,0",
+    )
+    report = run_command("farm --start 2027-01-04 --boat 100000 --weeks 3 --bag 750").stdout
+    expect loads_in(report) == [[750, 6750, 0], [1500, 0, 11_250], [750, 0, 11_250]]
+    expect ["4.5 mm", "7 mm", "9 mm"].map(silo => line_of(report, silo))
+      == ["4.5 mm 3,000 - - - 11", "7 mm 6,750 - - - 133", "9 mm 22,500 - - - 25"]
+  })
+}
+
+test "the part of a bag that doesn't fit in the silo goes back" with scenarios {
+  with_farm(() => {
+    report = one_pen_report(8100, 3500, "--boat 100000 --weeks 2 --bag 2000")
+    expect line_of(report, "2027-01-11") == "2027-01-11 2027-W02 new 8,000 - 8,000 100.0%"
+    expect line_of(report, "7 mm") == "7 mm 12,000 - - 182 362"
+  })
+}
+
+test "bags of 1 kg change only the heading" with scenarios {
+  with_farm(() => {
+    expect run_one_pen("--weeks 3 --bag 1").stdout
+      == run_one_pen("--weeks 3").stdout.replace(" and sea", " bags of 1 kg, and sea")
+  })
+}
+
+test "a bag is a whole number of kg from 1 to 100,000" with scenarios {
+  value = each("0", "-1", "100001", "2.5", "x")
+  with_farm(() => {
+    expect loads_in(run_one_pen("--weeks 1 --bag 100000").stdout) == [[100_000]]
+    refused = run_one_pen("--weeks 1 --bag {value}")
+    expect refused.exit_code == 2 and refused.stdout == "" and refused.stderr.contains("--bag")
+  })
+}

@@ -4,6 +4,7 @@
 // where that is. A wrong guess costs time and memory, but `deliveries.plan` never lets it change a
 // load.
 import parallel
+import ./boat { Boat }
 import ./deliveries { NeededEarlier, Plan }
 import ./demand { Demand, TooMuchFeed }
 import ./farm { Farm, Kg, Period }
@@ -23,7 +24,7 @@ pub fn run(
   outlook: Outlook,
   periods: [Period],
   years: Size,
-  boat: Kg,
+  boat: Boat,
   spared: Size,
 ) -> (Forecast, Plan) fails TooMuchFeed {
   claim if succeeds { result.1.fits(periods, boat) }
@@ -54,7 +55,7 @@ fn run_with_guess(
   farm: Farm,
   outlook: Outlook,
   periods: [Period],
-  boat: Kg,
+  boat: Boat,
   spared: Size,
   is_break: [Bool],
 ) -> (Forecast, Plan) {
@@ -88,7 +89,7 @@ fn run_with_breaks(
   take forecast: Forecast,
   farm: Farm,
   periods: [Period],
-  boat: Kg,
+  boat: Boat,
   spared: Size,
   is_break: [Bool],
 ) -> (Forecast, Plan) {
@@ -122,7 +123,7 @@ fn guess_breaks(
   outlook: Outlook,
   periods: [Period],
   years: Size,
-  boat: Kg,
+  boat: Boat,
   spared: Size,
 ) -> List<Bool> {
   // Late years make a long tail near harvest, so a risk too rare for the trial gets more margin.
@@ -140,7 +141,7 @@ fn guess_breaks(
   var is_break = List.filled(periods.size, true), early = 0.0
   for at in reverse first_open + 1..periods.size {
     // An order may be for other silos than those that need it, so it isn't counted on.
-    brought = if periods[at].call is :open { F64(boat) } else { 0.0 }
+    brought = if periods[at].call is :open { F64(boat.capacity) } else { 0.0 }
     early = (early + hungry[at] - brought).clamp(0.0, room + 1.0)
     is_break[at - 1] = early == 0.0
   }

@@ -22,7 +22,7 @@ fn site() -> Farm {
 const periods_of_site = farm.periods(24, 0, 4)
 
 fn guess(periods: [Period], boat: Kg) -> List<Bool> {
-  guess_breaks(site(), samples.outlook(24, 1.0), periods, 100_000, boat, 1000)
+  guess_breaks(site(), samples.outlook(24, 1.0), periods, 100_000, Boat { capacity: boat }, 1000)
 }
 
 test "demand is kept only from where feed may have to come early" {
@@ -43,8 +43,15 @@ test "a wrong guess gives the same plan" {
   [wrong, whole] = [true, false].map(is_break => {
     outlook = samples.outlook(24, 1.0)
     forecast = Forecast.new(site(), outlook, periods_of_site, 5)
-    (_, plan) =
-      run_with_guess(forecast, site(), outlook, periods_of_site, 2600, 0, List.filled(6, is_break))
+    (_, plan) = run_with_guess(
+      forecast,
+      site(),
+      outlook,
+      periods_of_site,
+      Boat { capacity: 2600 },
+      0,
+      List.filled(6, is_break),
+    )
     (plan.loads, plan.troubles)
   }) else panic("there are two plans")
 
@@ -54,7 +61,7 @@ test "a wrong guess gives the same plan" {
 test "with enough years for a trial, the risks are those of feeding the forecast from the loads" {
   (years, boat) = (few_years + 5, each(9000, 2600))
   outlook = samples.outlook(24, 3.0)
-  (_, plan) = run(site(), outlook, periods_of_site, years, boat, 400)
+  (_, plan) = run(site(), outlook, periods_of_site, years, Boat { capacity: boat }, 400)
   (_, demands) = samples.whole_forecast(site(), outlook, periods_of_site, years, 400)
   var left = List.filled(years, 0), empty_years = List<Int>()
   for at, demand in demands {
