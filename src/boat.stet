@@ -7,6 +7,9 @@ pub type Bag = Int where 1 <= it <= 100_000
 // Feed that's sold by the kg counts as bags of 1 kg.
 pub data Boat { capacity: Kg, bag: Bag = 1 }
 
+// The most kg that a load of whole bags can have.
+pub fn Boat.most_in_bags(self) -> Kg { @capacity - @capacity % @bag }
+
 // Rounds each silo's amount up to whole bags, and then leaves bags ashore until the load fits.
 // `urgent` is the part of each amount that's for the days until the next call.
 pub fn Boat.load_for(self, amounts: [Kg], urgent: [Kg]) -> List<Kg> {

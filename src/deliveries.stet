@@ -115,7 +115,7 @@ pub fn plan<E>(
         periods,
         at,
         end,
-        boat.capacity,
+        boat.most_in_bags(),
         spared,
         has_chosen,
         edit demand,

@@ -73,6 +73,10 @@ test "feed comes early for weeks that the boat can't keep up with" {
   expect loads_for([silo(500)], [[[10]], [[10]], [[130]]], 60) == [[30], [60], [60]]
 }
 
+test "feed comes early for what a later call's whole bags can't hold" {
+  expect loads_for([silo(500)], [[[10]], [[65]]], 69, bag: 10) == [[20], [60]]
+}
+
 test "feed that comes early goes to a silo with room" {
   expect loads_for([silo(20), silo(500)], [[[20], [0]], [[20], [70]]], 60) == [[20, 30], [20, 40]]
 }
@@ -160,6 +164,19 @@ fn plain_enough(amounts: [Int], spared: Size) -> Int {
   amounts.sorted().reversed().get(spared) else 0
 }
 
+// Lists every bag that has any of the amounts in it, and keeps those that would be missed most.
+fn plain_bags(first: [Kg], second: [Kg], boat: Kg, bag: Bag) -> List<Kg> {
+  var bags = List<(Int, Int, Size)>(), load = first.map(_ => Kg(0))
+  for size, now in first {
+    for below in 0..now + second[size] by bag {
+      bags.push((max(now - below, 0), now + second[size] - below, size))
+    }
+  }
+
+  for kept in bags.sorted().last_items(boat / bag) { load[kept.2] += bag }
+  load
+}
+
 // The loads as README.md tells it, from the whole forecast at once.
 fn plain_loads(
   silos: [Silo],
@@ -167,6 +184,7 @@ fn plain_loads(
   kg: [List<List<u32>>],
   boat: Kg,
   spared: Size,
+  bag: Bag,
 ) -> List<List<Kg>> {
   sizes = List.filled_by(silos.size, size => size)
   hungry = kg.map(by_silo => {
@@ -185,7 +203,8 @@ fn plain_loads(
     reserves[at - 1] = if periods[at].call is :ordered(load) {
       sizes.map(size => Kg((wanted[size] - load[size]).clamp(0, room[size])))
     } else {
-      share_out(sizes.map(size => Kg(min(wanted[size], room[size]))), max(wanted.sum() - boat, 0))
+      too_much = max(wanted.sum() - boat / bag * bag, 0)
+      share_out(sizes.map(size => Kg(min(wanted[size], room[size]))), too_much)
     }
   }
 
@@ -216,7 +235,11 @@ fn plain_loads(
     load = match period.call {
       :no_call => silos.map(_ => Kg(0))
       :ordered(ordered) => ordered
-      :open => sizes.map(size => Kg(first[size] + second[size]))
+      :open => if bag == 1 {
+        sizes.map(size => Kg(first[size] + second[size]))
+      } else {
+        plain_bags(first, second, boat, bag)
+      }
     }
 
     for size, silo in silos {
@@ -231,7 +254,7 @@ fn plain_loads(
   loads
 }
 
-test "the loads agree with a plain plan, with any breaks that aren't refused" (boat: u8) {
+fn expect_plain_loads(boat: u8, bag: Bag) {
   years = sim.one_of([1, 7, 7, 7, 2100])
   spared = sim.one_of([0, years / 100, Sim.below(years + 1)])
   var periods = farm.periods(1 + Sim.below(6), Sim.below(2), 1)
@@ -248,13 +271,23 @@ test "the loads agree with a plain plan, with any breaks that aren't refused" (b
     List.filled_by(years, _ => u32(rng.below(kinds)))
   }))
 
-  expected = plain_loads(silos, periods, kg, boat, spared)
-  expect plan_for(silos, periods, kg, boat, spared).loads == expected
+  expected = plain_loads(silos, periods, kg, boat, spared, bag)
+  expect plan_for(silos, periods, kg, boat, spared, bag).loads == expected
 
   is_break = periods.map(_ => Sim.below(2) == 0)
-  broken = plan_with_breaks(silos, periods, kg, boat, spared, is_break) catch NeededEarlier(_) {
+  broken = plan_with_breaks(
+    silos, periods, kg, boat, spared, is_break, bag,
+  ) catch NeededEarlier(_) {
     return
   }
 
   expect broken.loads == expected
+}
+
+test "the loads agree with a plain plan, with any breaks that aren't refused" (boat: u8) {
+  expect_plain_loads(boat, 1)
+}
+
+test "loads of whole bags agree with a plain plan too" (boat: u8) {
+  expect_plain_loads(boat, 2 + Sim.below(40))
 }

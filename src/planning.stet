@@ -141,7 +141,7 @@ fn guess_breaks(
   var is_break = List.filled(periods.size, true), early = 0.0
   for at in reverse first_open + 1..periods.size {
     // An order may be for other silos than those that need it, so it isn't counted on.
-    brought = if periods[at].call is :open { F64(boat.capacity) } else { 0.0 }
+    brought = if periods[at].call is :open { F64(boat.most_in_bags()) } else { 0.0 }
     early = (early + hungry[at] - brought).clamp(0.0, room + 1.0)
     is_break[at - 1] = early == 0.0
   }

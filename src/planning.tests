@@ -1,3 +1,4 @@
+import ./boat { Bag }
 import ./pen { Handling, Pen }
 import ./samples
 
@@ -21,13 +22,21 @@ fn site() -> Farm {
 
 const periods_of_site = farm.periods(24, 0, 4)
 
-fn guess(periods: [Period], boat: Kg) -> List<Bool> {
-  guess_breaks(site(), samples.outlook(24, 1.0), periods, 100_000, Boat { capacity: boat }, 1000)
+fn guess(periods: [Period], boat: Kg, bag: Bag = 1) -> List<Bool> {
+  guess_breaks(
+    site(),
+    samples.outlook(24, 1.0),
+    periods,
+    100_000,
+    Boat { capacity: boat, bag },
+    1000,
+  )
 }
 
 test "demand is kept only from where feed may have to come early" {
   expect guess(periods_of_site, 9000) == [true, true, true, true, true, true]
   expect guess(periods_of_site, 2600) == [true, true, false, false, false, true]
+  expect guess(periods_of_site, 5000, bag: 2600) == guess(periods_of_site, 2600)
 }
 
 test "demand is kept for an order only if an open call comes before it" {
