@@ -10,6 +10,10 @@ pub data Boat { capacity: Kg, bag: Bag = 1 }
 // The most kg that a load of whole bags can have.
 pub fn Boat.most_in_bags(self) -> Kg { @capacity - @capacity % @bag }
 
+pub fn Boat.can_round_up(self, amounts: [Kg]) -> Bool {
+  amounts.sum(kg => kg.round_up(@bag)) <= @capacity
+}
+
 // Rounds each silo's amount up to whole bags, and then leaves bags ashore until the load fits.
 // `urgent` is the part of each amount that's for the days until the next call.
 pub fn Boat.load_for(self, amounts: [Kg], urgent: [Kg]) -> List<Kg> {

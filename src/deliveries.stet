@@ -11,6 +11,8 @@ pub data Plan {
   // These have an item for each period and silo.
   loads: List<List<Kg>>,
   troubles: List<List<Trouble>>,
+  // The periods whose call has to leave bags ashore.
+  overfull: List<Size>,
   // The silos at the end.
   stocks: Stocks,
   // Each period's demand, as the plan was given it.
@@ -95,7 +97,7 @@ pub fn plan<E>(
   claim if not is_break.has(true) { never fails NeededEarlier }
 
   var stocks = Stocks.new(silos, years), has_chosen = false
-  var loads = List<List<Kg>>(), troubles = List<List<Trouble>>()
+  var loads = List<List<Kg>>(), troubles = List<List<Trouble>>(), overfull = List<Size>()
   var demand = Demand.new(years), stretch = Stretch { first: 0, reserves: [] }
   var given: ProofOnly<List<Demand>> = proof_only([])
   for at, period in periods {
@@ -129,7 +131,12 @@ pub fn plan<E>(
     load = match period.call {
       :no_call => List.filled(silos.size, Kg(0))
       :ordered(kg) => kg
-      :open => choose_load(stocks, demand, stretch.reserves[at - stretch.first], boat, spared)
+      :open => {
+        (chosen, is_overfull) =
+          choose_load(stocks, demand, stretch.reserves[at - stretch.first], boat, spared)
+        if is_overfull { overfull.push(at) }
+        chosen
+      }
     }
 
     if period.call is :open { has_chosen = true }
@@ -137,7 +144,7 @@ pub fn plan<E>(
     loads.push(load)
   }
 
-  Plan { loads, troubles, stocks, given }
+  Plan { loads, troubles, overfull, stocks, given }
 }
 
 // Some periods in a row, from `first` on. `demands` has those that haven't been planned yet.
@@ -233,15 +240,16 @@ fn can_bring(period: Period, eaten: [Kg], reserves: [Kg], boat: Kg) -> Bool {
   true
 }
 
-// The feed for this period comes first, and reserves get the room that's left.
+// The feed for this period comes first, and reserves get the room that's left. Returns the load,
+// and whether bags had to be left ashore.
 fn choose_load(
   stocks: Stocks,
   demand: Demand,
   reserves: [Kg],
   boat: Boat,
   spared: Size,
-) -> List<Kg> {
-  claim result.sum() <= boat.capacity
+) -> (List<Kg>, Bool) {
+  claim result.0.sum() <= boat.capacity
 
   var aims = List<Aim>()
   for silo, reserve in reserves {
@@ -257,7 +265,8 @@ fn choose_load(
 
   first = share_out(needed, boat.capacity)
   second = share_out(extra, boat.capacity - first.sum())
-  boat.load_for(List.filled_by(reserves.size, silo => Kg(first[silo] + second[silo])), first)
+  amounts = List.filled_by(reserves.size, silo => Kg(first[silo] + second[silo]))
+  (boat.load_for(amounts, first), not boat.can_round_up(amounts))
 }
 
 // Returns the kg that each silo should still hold at the end of each period, because later calls

@@ -977,3 +977,16 @@ test "a bag is a whole number of kg from 1 to 100,000" with scenarios {
     expect refused.exit_code == 2 and refused.stdout == "" and refused.stderr.contains("--bag")
   })
 }
+
+test "a call that has to leave a bag ashore is full, and shows its risk" with scenarios {
+  (options, row) = each(
+    ("--boat 4000 --bag 1000", "new, full 4,000 - 4,000 -"),
+    ("--boat 4001 --bag 1000", "new 4,000 - 4,000 -"),
+    ("--boat 3999 --bag 1000", "new, full 3,000 100.0% 3,000 -"),
+    ("--boat 3999 --bag 4000", "new, full - 100.0% - -"),
+  )
+  with_farm(() => {
+    report = one_pen_report(60_000, 3500, "--weeks 1 {options}")
+    expect line_of(report, "2027-01-04") == "2027-01-04 2027-W01 {row}"
+  })
+}

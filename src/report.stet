@@ -67,6 +67,7 @@ pub fn loads(
     status = match period.call {
       :no_call => "no call"
       :ordered(_) => "on order"
+      :open if plan.overfull.has(at) => "new, full"
       :open => if total == 0 { "not needed" } else if total == boat { "new, full" } else { "new" }
     }
 
