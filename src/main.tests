@@ -427,11 +427,11 @@ fn first_other_change(report: Str, other: Str) -> Text? {
 
 // Starts a drawn farm with drawn orders for the calls that `is_ordered` picks, and then orders the
 // others as printed, one more at a time, for as long as their risks are accepted.
-fn expect_steady_reports(seed: u8, is_ordered: fn(Size) -> Bool) {
+fn expect_steady_reports(seed: u8, is_ordered: fn(Size) -> Bool, options: Str = "") {
   (risk, boat) = (sim.one_of([0, 10, 50]), sim.one_of([20_000, 150_000]))
   command = "farm --start 2027-01-08 --first-call 2027-01-{sim.one_of(["08", "11"])} --weeks 4 "
     + "--every {4 + Sim.below(4)} --boat {boat} --years {sim.one_of([1, 10, 33])} "
-    + "--risk {risk} --seed {seed}"
+    + "--risk {risk} --seed {seed}{options}"
   write_any_farm()
   var orders = "{orders_header}", ordered_dates = List<Text>()
   for at, call in calls_in(run_command(command).stdout) {
@@ -473,6 +473,13 @@ test "filling the gaps between orders changes nothing until a pen moves at one o
     with scenarios {
   set_time_limit(120s)
   with_farm(() => expect_steady_reports(seed, _ => Sim.below(5) < 2))
+}
+
+test "with bags too, ordering the next calls changes only the Boat column" (seed: u8)
+    with scenarios {
+  set_time_limit(120s)
+  (count, bag) = (Sim.below(3), sim.one_of([25, 750, 1000, 7000]))
+  with_farm(() => expect_steady_reports(seed, at => at < count, " --bag {bag}"))
 }
 
 // Returns a forecast from 4 January for these rows of pens.csv, silos.csv and ordered.csv.

@@ -13,6 +13,11 @@ done
 "$PROGRAM" farm --start 2027-01-08 --boat 100000 --years 100000 --weeks 156 --every 1 > report
 awk -v boat=100000 -v periods=1092 -v pens=24 -f "$(dirname "$0")/rules.awk" report
 
+# The same in bags, on a boat that often can't keep up.
+"$PROGRAM" farm --start 2027-01-08 --boat 50000 --years 100000 --weeks 156 --every 1 --bag 750 > bags
+grep -q 'new, full' bags
+awk -v boat=50000 -v bag=750 -v periods=1092 -v pens=24 -f "$(dirname "$0")/rules.awk" bags
+
 # A call on the weeks' last day, with a year until the next, makes the longest forecast.
 "$PROGRAM" farm --start 2027-01-08 --boat 100000 --years 100000 --weeks 156 --every 365 \
   --first-call 2030-01-03 > longest

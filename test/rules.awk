@@ -1,4 +1,5 @@
 # Checks a report of three silos: no load is above `boat`, and each pen's fish add up.
+# With `bag`, each load that isn't on order is whole bags of each size.
 # No booking takes more than was booked, and a pen's harvested fish include those that it took.
 # `periods`, `pens` and any `bookings` are the numbers of rows that it should have.
 { gsub(",", "") }
@@ -8,6 +9,9 @@ section == "DELIVERIES" && /^20/ {
   periods--
   total = $(NF - 7) + $(NF - 5) + $(NF - 3)
   if (total != $(NF - 1) + 0 || total > boat) { print "overloaded: " $0; exit 1 }
+  if (bag && !/on order/ && ($(NF - 7) % bag || $(NF - 5) % bag || $(NF - 3) % bag)) {
+    print "not whole bags: " $0; exit 1
+  }
 }
 
 section == "BOOKED" && /^20/ {
