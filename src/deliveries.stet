@@ -19,8 +19,8 @@ pub data Plan {
   given: ProofOnly<List<Demand>>,
 }
 
-// Whether every load is within the boat's capacity, those on order are as they were ordered, and
-// nothing comes without a call.
+// Whether every load is within the boat's capacity, those on order are as they were ordered, the
+// others are whole bags, and nothing comes without a call.
 pub spec fn Plan.fits(self, periods: [Period], boat: Boat) -> Bool {
   @loads.size == periods.size and every at, load in @loads { is_allowed(load, periods[at], boat) }
 }
@@ -29,7 +29,7 @@ spec fn is_allowed(load: [Kg], period: Period, boat: Boat) -> Bool {
   load.sum() <= boat.capacity and match period.call {
     :no_call => load.sum() == 0
     :ordered(kg) => load == kg
-    :open => true
+    :open => boat.is_whole_bags(load)
   }
 }
 
@@ -249,7 +249,7 @@ fn choose_load(
   boat: Boat,
   spared: Size,
 ) -> (List<Kg>, Bool) {
-  claim result.0.sum() <= boat.capacity
+  claim result.0.sum() <= boat.capacity and boat.is_whole_bags(result.0)
 
   var aims = List<Aim>()
   for silo, reserve in reserves {

@@ -70,6 +70,15 @@ fn forecast_text(options: Options, files: Files) -> Text {
   // The loads that are printed are within the capacity that was given.
   claim before report.loads(_, periods, plan, _, _, _) { plan.fits(periods, options.feed_boat()) }
 
+  // Those that aren't on order are whole bags of the size that was given.
+  claim before report.loads(_, periods, plan, _, _, _) {
+    every at, load in plan.loads {
+      if options.bag is some(bag) and at < periods.size and periods[at].call is :open {
+        every kg in load { kg % bag == 0 }
+      }
+    }
+  }
+
   // Every load and risk that's printed is for all the days until the boat's next call.
   claim before report.loads(_, periods, _, _, _, _) {
     farm.last_until_calls(periods, options.first_call_day(), options.every)
