@@ -39,7 +39,6 @@
 - Where the years' readings agree almost exactly, so do the possible years, and they start near the normal rather than at the latest reading.
 - How long a spell lasts is measured between readings 30 days apart. If those aren't clearly alike (a correlation of 0.25), it's measured over the most days for which they are.
 - Feed is rounded up to a whole kg for each silo between two calls.
-- With `--bag`, each size's amount, with any feed that comes early, is rounded up to whole bags once. The surplus counts against later loads. Loads on order stay as they were entered.
 - Bags are left ashore one at a time, each from the size that then lacks the fewest kg of its feed until the next call. Ties go to the size that then lacks least of its whole amount, and then to the smallest pellet.
 - A bag that's larger than the boat isn't refused, but no new load brings anything.
 - If even a full silo can't meet the accepted risk, the load lasts or fills the silo in all but the accepted number of years.

@@ -5,7 +5,7 @@ Grows every pen of a salmon farm through thousands of possible sea temperature y
     stet build -o tmp/feedcast
     tmp/feedcast example --start 2027-01-08 --first-call 2027-01-11 --boat 150000
 
-`--start` is the morning that your counts, weights and stocks are from, and `--boat` is the boat's capacity in kg. By default the boat calls weekly, the forecast covers 52 weeks and 2,000 possible years, and each load accepts a 1% risk of an empty silo. `--help` has the options that change those. The same input and `--seed` always give the same report.
+`--start` is the morning that your counts, weights and stocks are from, and `--boat` is the boat's capacity in kg. By default the boat calls weekly, the forecast covers 52 weeks and 2,000 possible years, and each load accepts a 1% risk of an empty silo. `--help` has the options that change those. `--bag KG`, a whole number from 1 to 100,000, gives the loads in whole bags of that size. The same input and `--seed` always give the same report.
 
 If the weeks end between two calls, the forecast runs on to the day before the next one, and the heading gives that day. The added days count like any others, but an order for that next call is outside the forecast. A `--first-call` that's more than a day after the weeks' last day is refused.
 
@@ -50,6 +50,10 @@ A bad value, an unknown pen and a second booking for one pen and date are refuse
   - For this decision, the silo is followed from its starting stock with only the loads on order, as if the calls that aren't on order brought nothing.
   - The largest size is settled first, and within a size the pens are taken as pens.csv lists them. Each pen that moves counts against the next. One that can't move may still get a size in between.
 - **Loads.** One plan serves all the years. Each load is the least that lasts until the next call at the accepted risk. If the pens may eat more than later calls carry, feed comes early. That's shared among the silos in proportion, whatever they hold, so more may come early than was needed, and now and then too little. No feed comes early for calls beyond the forecast, so look well past the calls that you order. If a call can't carry what's needed now, the silos share the boat in proportion, and the report shows the higher risk.
+- **Bags.** With `--bag`, each pellet size's amount at a call that isn't on order, with any feed that comes early, is rounded up to whole bags. One bag size serves all the pellets, and the report is still in kg. Loads on order stay as you entered them.
+  - The surplus stays in the silo and counts against later loads, so a call may become `not needed`. What doesn't fit in the silo goes back by the kg.
+  - The boat's capacity comes first. If the rounded load is above it, bags are left ashore until it fits: early feed first, and then the bags that the fish need least of. The call shows `new, full`, and any shortage shows as a risk.
+  - Feed comes early for what a later call's whole bags can't hold. That doesn't allow for rounding several sizes there, so a nearly full boat can leave a silo short by part of a bag.
 
 ## Reading the report
 Order the next few weeks, put them in ordered.csv, and run it again with new weights. The later loads assume that you never do, so they carry a surplus for a hungry year.
@@ -72,6 +76,7 @@ Proved, for every run that ends in a report:
 - **The fish.** On every morning, a pen's fish that have arrived equal those alive, lost and harvested, in whole numbers.
 - **Bookings.** In a pen's daily counts, which all the years share, a booking takes exactly the fish booked, or all that are left, on its date. In no year is a pen harvested by weight before its arrival or its last booking. Reading booked.csv, the losses that decide how many are left, and getting from those counts to the rows of BOOKED HARVESTS and their weights, are only tested.
 - **The boat.** In the plan that's printed, no load is above `--boat`, a load that's on order isn't changed, and nothing comes without a call.
+- **Bags.** With `--bag`, every load in that plan that isn't on order is a whole number of bags of each size. Given a call's amounts, each is rounded up to the next whole bag if the boat can carry them all. Otherwise none gets more than that, and the boat has no room for another bag. The amounts that are rounded, which bags are left ashore, and the Boat column are only tested.
 - **Repeated rows.** The check on ordered.csv and handling.csv never lets through two rows with the same values. That each row goes through it and then counts once, and that it refuses only repeats, are only tested.
 - **The days.** The rows of the deliveries follow each other from the start, and each one, the last included, stands for all the days until the boat's next call. That its load and risks are for the feed of just those days is only tested.
 - **Pellets.** No pen's pellet is too large for its fish, on any day of any of the years, and no pen moves to a smaller one. None changes before it arrives, or once it's fasting for `all`. The weight that's printed with a change is at most the pen's in every year. That it's exactly the lightest, and that a pen moves as soon as it may, are only tested.
@@ -79,15 +84,15 @@ Proved, for every run that ends in a report:
 - **Fasts.** A pen eats nothing before it arrives, on the day of a handling, on the days of fasting for a handling or a booking, or once it's past its bookings and has its harvest weight. Only the fish that are alive after the morning's booking are fed.
 - **Harvest days.** The early, likely and late days are the ones at their ranks among the plain runs, where a harvest follows the first morning at the harvest weight, or the arrival or last booking if that's later, by the days of fasting. Choosing the three ranks, finding the day on which bookings or losses leave a pen no fish, and the weight that's printed are only tested.
 - **Risks.** Given the kg that each silo gives in each period and year, the years that are counted as empty or as having no room are exactly those in a plain replay of the plan's loads (src/replay.stet). So are the silos' totals, and the years in which any silo runs empty. A share of the years is rounded up. Getting from each pen's feed to the kg of the silo that it's on is only tested.
-- **What a silo needs.** It's the least load that feeds the fish, and keeps what's wanted early for later calls if there's room, in all but the accepted number of years. If a full silo would meet the accepted risk, that load does too. How much is wanted early, and sharing the boat among those needs, are only tested.
+- **What a silo needs.** Before any rounding to bags, it's the least load that feeds the fish, and keeps what's wanted early for later calls if there's room, in all but the accepted number of years. If a full silo would meet the accepted risk, that load does too. How much is wanted early, and sharing the boat among those needs, are only tested.
 
 The proofs don't rule out a panic. These are checked as the program runs, though bad input is refused before it gets to them: each pen's first pellet fits it, each order fits the boat, and the periods follow each other.
 
 Also only tested:
 - Reading the files, the climate, the warnings, and writing the numbers into the report.
-- That a farm without arrivals or bookings keeps its report, which test/site.sh checks by checksums.
+- That a farm without arrivals or bookings keeps its report when there's no `--bag`, which test/site.sh checks by checksums.
 - Which pens a silo's stock lasts for, and that the guess under Speed never changes a load.
-- That ordering calls as printed changes only the Boat column. Generated farms are run again with their printed loads on order, starting with no orders, with any first orders, and with orders that leave gaps.
+- That ordering calls as printed changes only the Boat column. Generated farms are run again with their printed loads on order, starting with no orders, with any first orders, and with orders that leave gaps. The first two are also run in bags.
 
 Whole forecasts are compared with a day-by-day model, the loads with a plain plan, and the risks with a replay of the loads. The scripts in test/ run the built program, with the processor's real vector instructions.
 
