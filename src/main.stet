@@ -68,7 +68,10 @@ fn read_if_there(path: Path) -> Text? {
 
 fn forecast_text(options: Options, files: Files) -> Text {
   // The loads that are printed are within the capacity that was given.
-  claim before report.loads(_, periods, plan, _, _, _) { plan.fits(periods, options.feed_boat()) }
+  claim before report.loads(_, periods, plan, _, _, _) {
+    plan.fits(periods, options.feed_boat())
+      and every load in plan.loads { load.sum() <= options.boat }
+  }
 
   // Those that aren't on order are whole bags of the size that was given.
   claim before report.loads(_, periods, plan, _, _, _) {
