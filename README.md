@@ -72,29 +72,36 @@ If you order the first calls as printed, however many, and their risks were with
 The risks cover only the sea's temperature, and not errors in your counts or tables, or a late boat. They're counted on the years that the plan was made for, so with few `--years` they come out too low. They also take your readings to show how the sea behaves, and a short record can make them several times too low. So there's a warning under the heading for fewer than 10 years of readings, and one for `--years` below 500. Neither changes a figure or the exit code. The years of readings are the days up to and including the start that have a reading or lie in a gap that's filled, divided by 365 and rounded. A record that copies one year hides risk without a warning, since the copies count as years.
 
 ## What's proved, and what's tested
+A *plain run* grows one pen through one possible year, a day at a time (src/plain.stet). The program grows many years at once, one in each SIMD *lane*, and several proofs compare the two.
+
 Proved, for every run that ends in a report:
 - **The fish.** On every morning, a pen's fish that have arrived equal those alive, lost and harvested, in whole numbers.
-- **Bookings.** In a pen's daily counts, which all the years share, a booking takes exactly the fish booked, or all that are left, on its date. In no year is a pen harvested by weight before its arrival or its last booking. Reading booked.csv, the losses that decide how many are left, and getting from those counts to the rows of BOOKED HARVESTS and their weights, are only tested.
-- **The boat.** In the plan that's printed, no load is above `--boat`, a load that's on order isn't changed, and nothing comes without a call.
-- **Bags.** With `--bag`, every load in that plan that isn't on order is a whole number of bags of each size. Given a call's amounts, each is rounded up to the next whole bag if the boat can carry them all. Otherwise none gets more than that, and the boat has no room for another bag. The amounts that are rounded, which bags are left ashore, and the Boat column are only tested.
+- **Bookings.** A booking takes exactly the fish booked, or all that are left, on its date. No pen is harvested by weight before its arrival or its last booking. How many fish have been lost by then, and the rows of BOOKED HARVESTS with their weights, are only tested.
+- **The boat.** No load is above `--boat`, a load that's on order isn't changed, and nothing comes without a call.
+- **Bags.** With `--bag`, every load that isn't on order is a whole number of bags of each size. The rounding takes each amount up to the next whole bag, if the boat can carry them all. If it can't, no size gets more than that, and the boat has no room for another bag. Which bags are left ashore is only tested.
 - **Repeated rows.** The check on ordered.csv and handling.csv never lets through two rows with the same values. That each row goes through it and then counts once, and that it refuses only repeats, are only tested.
-- **The days.** The rows of the deliveries follow each other from the start, and each one, the last included, stands for all the days until the boat's next call. That its load and risks are for the feed of just those days is only tested.
-- **Pellets.** No pen's pellet is too large for its fish, on any day of any of the years, and no pen moves to a smaller one. None changes before it arrives, or once it's fasting for `all`. The weight that's printed with a change is at most the pen's in every year. That it's exactly the lightest, and that a pen moves as soon as it may, are only tested.
-- **The lanes.** In every year, each pen has exactly the weight, the days of growth and the feed between two calls that a plain run (src/plain.stet) gives it, in that year's plain temperatures. A lane and a plain run use the same appetite table, the same formula for the sea, the same numbers of fish to feed and the same days for `harvest_g` to apply, and those are only tested.
-- **Fasts.** A pen eats nothing before it arrives, on the day of a handling, on the days of fasting for a handling or a booking, or once it's past its bookings and has its harvest weight. Only the fish that are alive after the morning's booking are fed.
-- **Harvest days.** The early, likely and late days are the ones at their ranks among the plain runs, where a harvest follows the first morning at the harvest weight, or the arrival or last booking if that's later, by the days of fasting. Choosing the three ranks, finding the day on which bookings or losses leave a pen no fish, and the weight that's printed are only tested.
-- **Risks.** Given the kg that each silo gives in each period and year, the years that are counted as empty or as having no room are exactly those in a plain replay of the plan's loads (src/replay.stet). So are the silos' totals, and the years in which any silo runs empty. A share of the years is rounded up. Getting from each pen's feed to the kg of the silo that it's on is only tested.
-- **What a silo needs.** Before any rounding to bags, it's the least load that feeds the fish, and keeps what's wanted early for later calls if there's room, in all but the accepted number of years. If a full silo would meet the accepted risk, that load does too. How much is wanted early, and sharing the boat among those needs, are only tested.
+- **The days.** The rows of DELIVERIES follow each other from the start, and each one, the last included, covers all the days until the boat's next call.
+- **Pellets.** No pen's pellet is too large for the mean weight of its fish, on any day of any of the years, and no pen moves to a smaller one. None changes before it arrives, or once it's fasting for `all`. The weight that's printed with a change is at most the pen's in every year. That it's exactly the lightest, and that a pen moves as soon as it may, are only tested.
+- **The lanes.** In every year, each pen has exactly the weight, the days of growth and the feed between two calls that a plain run gives it.
+- **Fasts.** A pen eats nothing before it arrives, on the day of a handling, while it fasts for a handling or a booking, or once it has its harvest weight on a day when that applies. Only the fish that are alive after the morning's booking are fed.
+- **Harvest days.** The early, likely and late days are those that sorting the plain runs by harvest day would give. A pen is harvested after its days of fasting, which begin on its first morning at the harvest weight, or at its arrival or last booking if that's later. That the three are taken at 10%, 50% and 90%, the day on which bookings or losses leave a pen no fish, and the printed weight are only tested.
+- **Risks.** The years that count as empty or as having no room are exactly those found by replaying the printed loads, one year at a time (src/replay.stet). So are the silos' totals, and the years in which any silo runs empty. A risk is rounded up.
+- **What a silo needs.** The need that's worked out for a silo is the least that feeds its fish, and keeps any early feed that there's room for, in all but the accepted number of years. If a full silo would meet the accepted risk, that amount does too.
+
+Those rules share three gaps, which are only tested:
+- **That a printed load is enough.** No proof covers turning `--risk` into a number of years, choosing how much comes early, or getting from the silos' needs to the amounts that are rounded and printed, which includes sharing the boat. A load that's too small would still show its risk.
+- **What's eaten from each silo.** Risks and needs are proved for a given number of kg from each silo, between two calls, in each year. That this number is the feed of just those days, for just the pens on that pellet, isn't proved.
+- **What a lane and a plain run both rely on.** That's the appetite table, the formula for the sea, the days on which `harvest_g` applies, and that the fish are fed on every day when they aren't fasting. A mistake there would change both alike.
 
 The proofs don't rule out a panic. These are checked as the program runs, though bad input is refused before it gets to them: each pen's first pellet fits it, each order fits the boat, and the periods follow each other.
 
 Also only tested:
-- Reading the files, the climate, the warnings, and writing the numbers into the report.
+- Reading the files, the climate, the warnings, the Boat column, and writing the numbers into the report.
 - That a farm without arrivals or bookings keeps its report when there's no `--bag`, which test/site.sh checks by checksums.
 - Which pens a silo's stock lasts for, and that the guess under Speed never changes a load.
 - That ordering calls as printed changes only the Boat column. Generated farms are run again with their printed loads on order, starting with no orders, with any first orders, and with orders that leave gaps. The first two are also run in bags.
 
-Whole forecasts are compared with a day-by-day model, the loads with a plain plan, and the risks with a replay of the loads. The scripts in test/ run the built program, with the processor's real vector instructions.
+In the tests, whole forecasts are compared with a day-by-day model, the loads with a plain plan, and the risks with a replay of the loads. The scripts in test/ run the built program, with the processor's real vector instructions.
 
 The claims are beside the code, src/setting.stet has the plain runs that they refer to, and src/proofs/ has the lemmas.
 
