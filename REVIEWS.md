@@ -35,3 +35,32 @@ The first three are shortages that could have been avoided, and the report does 
 8. **Some monthly records are refused,** with "needs two years of readings". That happens to 24 readings on the first of each month, and to three years of first Mondays, which can be 35 days apart. README.md asks for two years, "at least monthly".
 9. **A link that leads out of the folder is refused,** with exit 2, so two farms can't share one temperatures.csv that way. The message speaks of package.stet, and README.md doesn't mention the limit.
 10. **A boat that can carry nothing isn't refused.** With `--boat 0`, every call reads `not needed`, even beside a risk of 100%. With a bag that's larger than the boat, every call reads `new, full` and brings nothing. Pens still move up in both.
+
+## 2027-01-08, second review, at b26fdbd
+One bug, in the sea's first weeks after a leap day. The code hasn't changed since the review above, so its bug and its points still stand.
+
+### What was tried
+The review above modelled a constant sea. This one looked at a sea that varies, and at how it's learned from the readings.
+- 1,500 drawn farms with up to 4,500 possible years, orders, arrivals, bookings, handlings and bags. A scratch build printed each year's temperatures, and a model that was written for this review grew the fish through them and replayed the printed loads. Pellet changes, risks, silo totals, harvest weeks and booked weights all agreed. No `new` load was above the accepted risk where a full silo would have met it. A build without AVX-512 gave the same reports.
+- 4,000 drawn farms with 4,097 to 30,000 years, where the program guesses which calls to keep. A build that never guesses gave the same reports. The 2,046 without `--bag` matched bb22b63, from before that option. 2,712 were run again with their first calls ordered as printed, and only the Boat column changed.
+- Records of a known sea, from 2 to 40 years long, read daily, weekly or monthly, and with gaps, a trend, a faulty last reading or a last reading around a leap day.
+- Spaces in column names, blank columns, notes that hold separators and line breaks, mixed decimal marks, other encodings and odd numbers. Each was read rightly or refused, except that a no-break space after `arrives` hides that column, as in point 4 above.
+- 135,000 handlings, an appetite table of 8,000 by 221, and 30 silos. None took over 2 s, and nothing panicked.
+
+### Bug: a last reading on 29 February sends the forecast's sea far past it
+- **Input.** Add the rows `2024-02-28,5.3` and `2024-02-29,3.3` to the example's temperatures.csv. Run with `--start 2024-03-01 --boat 150000 --weeks 4`.
+- **Right answer.** About 30,000 kg on 2024-03-15. A leap day is a day like its neighbours, and the same two readings ask for 32,471 kg if they're dated a day earlier, and 27,036 kg if a day later. Keeping them and adding `2024-03-01,3.3`, which says that the cold has lasted, asks for 27,866 kg.
+- **What it did.** The call on 2024-03-15 reads `not needed`, with a risk of 0.1% for each silo. The possible years average about 1.7 °C colder in mid-March than with either neighbouring date. With the first three calls ordered as printed, adding that reading for 1 March turns the 0.1% into 89.5%, 92.9% and 91.5%. The only warning is the one for a short record, which all these runs have.
+- **How far it reaches.** A drop of one degree, to 4.3, asks for 19,791 kg against 33,320 and 29,326 kg, and a rise asks for too much. It takes a jump on that day that's large beside the spread between years. Drawn seas that change smoothly showed little difference. The next leap day is in 2028.
+
+### For the owner to decide
+"The example" is run as in the review above. The drawn seas in 11 and 12 have a spread of 1 °C, and a correlation of 0.97 from one day to the next. For each of 40, the first six weekly loads of the example's pens were planned from the thinner record, put on order, and run again with the fuller one. The risks are those for 9 mm.
+
+11. **A record with few winters gets no warning.** Twenty years of weekly readings from May to October, with only the last two years whole, count as more than 10 years. But a January forecast rests on two winters. A printed risk of 1% was up to 80% with all the winters, though usually 1 to 3%. Should the warning go by the thinnest season?
+12. **Monthly readings understate the next weeks' risk,** with no warning. With 20 years of readings 30 days apart, a printed 1% in the second and third weeks was usually 3% with the daily readings, and up to 10.5%. Weekly readings gave 1.4%, and up to 2.5%.
+13. **A mistyped year passes without a word,** since rows outside the forecast are allowed. Should the heading count them?
+    - In the example, book `M1,2072-06-14,60000` for 2027-06-14. M1 is never harvested and grows to 14,440 g, and 5,180,581 kg of 9 mm is shipped where 3,259,613 kg would do. No line mentions the booking.
+    - An order that's dated January 2026 for January 2027 is dropped, and its feed is asked for again.
+14. **A pen that was booked out before the start is still fed,** as README.md implies. With `M1,2027-01-07,all` in the example, M1 eats until June. Its `fish` can't be set to 0, and taking it out of pens.csv means deleting its past bookings and handlings too.
+15. **Pens move to a silo that can hold nothing.** Add `12,3000,0,0` to the example's silos.csv, as for a silo that's out of use. All six pens are told to move to 12 mm, and none of it is ever shipped. From 2027-11-15 the calls read `not needed`, beside a risk of 100%.
+16. **A fast for harvest begins again at each run.** Give the example's M1 5,250 g, and leave out ordered.csv and `--first-call`. It's harvested in week 2 with `--start 2027-01-08`, and in week 3 with `--start 2027-01-11`. Only a booking holds the date.
