@@ -583,6 +583,57 @@ test "a pen that can't move gets a size in between, from the load or the stock" 
   })
 }
 
+test "the example's M3 waits for a week, if it's heavier than when its feed was ordered"
+    with scenarios {
+  with_farm(() => {
+    for (name, bytes) in example {
+      var text = bytes.utf8_lossy().replace("M3,162900,1380", "M3,162900,1410")
+      if name == "ordered.csv" {
+        text.add("2027-01-25,4.5,7544\n2027-01-25,7,17081\n2027-01-25,9,26119\n")
+      }
+
+      write_file("farm/{name}", text)
+    }
+
+    command = "farm --start 2027-01-08 --first-call 2027-01-11 --boat 150000 --weeks 4"
+    report = run_command(command).stdout
+    expect changes_in(report) == ["2027-02-01 M3 7 mm to 9 mm"]
+    expect calls_in(report)[2].parts[2].risk == 1.0
+  })
+}
+
+test "a load goes to the pens already on its size, and then to the others as listed"
+    with scenarios {
+  with_farm(() => {
+    pens = ["Z,100050,1600,7", "A,100050,1720,7", "M,100050,2100,9"]
+    orders = ["2027-01-04,7,13000", "2027-01-04,9,28000"]
+    report = report_for(pens, [empty_7, "9,1500,100000,0"], orders, 2)
+    expect changes_in(report) == ["2027-01-04 Z 7 mm to 9 mm", "2027-01-11 A 7 mm to 9 mm"]
+    expect loads_in(report) == [[13_000, 28_000], [0, 40_643]]
+    expect report.contains(no_risk)
+  })
+}
+
+test "a pen moves to a load that won't last, if its own silo is no safer" with scenarios {
+  with_farm(() => {
+    silos = ["7,500,100000,9000", "9,1500,100000,0"]
+    report = report_for(["A,100050,1600,7"], silos, ["2027-01-04,9,1000"], 2)
+    expect changes_in(report) == ["2027-01-04 A 7 mm to 9 mm"]
+    expect loads_in(report) == [[0, 1000], [0, 12_381]]
+    expect line_of(report, "9 mm") == "9 mm 13,381 100.0% 10,548 - -"
+  })
+}
+
+test "a pen that's held back from a load gets a size in between" with scenarios {
+  with_farm(() => {
+    silos = ["4.5,150,40000,20000", "7,500,100000,12000", "9,1500,100000,0"]
+    report = report_for(["A,100050,1600,4.5"], silos, ["2027-01-04,9,1000"], 2)
+    expect changes_in(report) == ["2027-01-04 A 4.5 mm to 7 mm", "2027-01-11 A 7 mm to 9 mm"]
+    expect loads_in(report) == [[0, 0, 1000], [0, 0, 11_381]]
+    expect report.contains(no_risk)
+  })
+}
+
 // These calls aren't ordered in date order. The first call brings three weeks of 9 mm for M.
 test "a load before a later order counts as stock only once it's on order too" with scenarios {
   with_farm(() => {
