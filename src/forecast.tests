@@ -170,6 +170,22 @@ fn kg_eaten(diaries: [Diary], pellets: [Size], silo: Size, period: Period) -> In
   (grams / 1000.0).ceil().to_int() else panic("the feed is finite")
 }
 
+// The years in which the pens on `silo` eat more than it holds.
+fn plain_empty_years(
+  years: [List<Diary>],
+  held: [List<Int>],
+  pellets: [Size],
+  silo: Size,
+  period: Period,
+) -> Int {
+  var count = 0
+  for year, diaries in years {
+    if kg_eaten(diaries, pellets, silo, period) > held[silo][year] { count += 1 }
+  }
+
+  count
+}
+
 // Each period's pellets, as README.md tells it. `years` has each year's diaries.
 fn plain_pellets(
   farm: Farm,
@@ -181,9 +197,12 @@ fn plain_pellets(
   var held = farm.silos.map(silo => List.filled(years.size, Int(silo.stock)))
   for period in periods {
     day = period.first_day
+    load = if period.call is :ordered(kg) { kg } else { farm.silos.map(_ => Kg(0)) }
+    for size, silo in farm.silos {
+      for edit kg in held[size] { kg = min(kg + load[size], silo.capacity) }
+    }
+
     for size, silo in reverse farm.silos {
-      load = if period.call is :ordered(kg) { kg[size] } else { 0 }
-      for edit kg in held[size] { kg = min(kg + load, silo.capacity) }
       for at, pen in farm.pens {
         is_large_enough = years.all(diaries => diaries[at].grams[day] >= silo.smallest_fish)
         may_change = years.any(diaries => diaries[at].may_change[day])
@@ -191,15 +210,12 @@ fn plain_pellets(
 
         moved: List<Size> =
           List.filled_by(pellets.size, other => if other == at { size } else { pellets[other] })
-        var empty_years = 0
-        for year, diaries in years {
-          if kg_eaten(diaries, moved, size, period) > held[size][year] { empty_years += 1 }
-        }
-
+        if_moved = plain_empty_years(years, held, moved, size, period)
+        if_held_back = plain_empty_years(years, held, pellets, pellets[at], period)
         may_move = match period.call {
           :no_call => false
           :open => true
-          :ordered(_) => load > 0 or empty_years <= spared
+          :ordered(_) => not (if_moved > spared and (load[size] == 0 or if_held_back < if_moved))
         }
 
         if may_move { pellets[at] = size }
@@ -261,6 +277,36 @@ test "with any calls on order, the pellets agree with a plain run" (seed: Int) {
 
   years = sim.one_of([1, 5, 33, width + 1])
   expect_plain_pellets(site, periods, years, Sim.below(years), seed)
+}
+
+// Each silo is offered what some of the pens eat in one of the years, so that the counts are close.
+test "where an order lasts in just some years, the pellets agree with a plain run" (seed: Int) {
+  var site = farm_of(List.filled_by(2 + Sim.below(4), _ => {
+    (grams, pellet) = sim.one_of([(300, 0), (700, 0), (700, 1), (1600, 0), (1600, 1), (1600, 2)])
+    Pen {
+      name: "A",
+      fish: 1000,
+      grams: F32(grams),
+      harvest_grams: 5000.0,
+      harvest_fast_days: 1,
+      pellet,
+    }
+  }))
+
+  week = Period { first_day: 0, end_day: 7, call: :open }
+  outlook = samples.outlook(7, 4.0, seed)
+  var load = List<Kg>()
+  for size in 0..site.silos.size {
+    temperatures = outlook.temperatures(Sim.below(20))
+    diaries = site.pens.map(pen => live_through(site, pen, temperatures))
+    pellets = site.pens.map(pen => Size(pen.pellet + Sim.below(2)))
+    kg = kg_eaten(diaries, pellets, size, week)
+    stock = sim.one_of([0, kg / 2, kg])
+    site.silos[size] = Silo { ..site.silos[size], capacity: sim.one_of([kg, 1000]), stock }
+    load.push(kg - stock + sim.one_of([0, 0, 30]))
+  }
+
+  expect_plain_pellets(site, [Period { ..week, call: :ordered(load) }], 20, Sim.below(8), seed)
 }
 
 // The heavier pen eats more than 57 kg in 355 of the years. It eats more than 56 kg in 453, but

@@ -634,6 +634,32 @@ test "a pen that's held back from a load gets a size in between" with scenarios 
   })
 }
 
+// A eats about 6,000 kg in the week and M about 4,000, so each silo often lasts in just some years.
+// The risk of staying is from a forecast in which A is too small for 9 mm.
+test "no pen moves to a silo that won't last, if its present silo is safer" (seed: u8)
+    with scenarios {
+  risk = sim.one_of([0, 10, 50])
+  command = "farm --start 2027-01-08 --boat 100000 --weeks 1 --years 33 --risk {risk} --seed {seed}"
+  (own, larger) = (5000 + Sim.below(2000), 8500 + Sim.below(3000))
+  (own_load, load) = (sim.one_of([0, 3000, own]), sim.one_of([0, 1, larger]))
+  with_farm(() => {
+    write_example_without_orders()
+    write_file("farm/handling.csv", "")
+    write_file("farm/pens.csv", "{pens_header}A,100000,1600,7,5000,7,0\nM,55000,2100,9,5000,7,0")
+    write_file("farm/ordered.csv", "{orders_header}2027-01-08,7,{own_load}\n2027-01-08,9,{load}")
+    [report, staying] = [1500, 2000].map(grams => {
+      silos = "7,500,100000,{own - own_load}\n9,{grams},100000,{larger - load}"
+      write_file("farm/silos.csv", silos_header + silos)
+      run_command(command).stdout
+    }) else panic("there are two reports")
+
+    new_risk = calls_in(report)[0].parts[1].risk
+    if not changes_in(report).is_empty() {
+      expect new_risk <= F64(risk) or new_risk <= calls_in(staying)[0].parts[0].risk
+    }
+  })
+}
+
 // These calls aren't ordered in date order. The first call brings three weeks of 9 mm for M.
 test "a load before a later order counts as stock only once it's on order too" with scenarios {
   with_farm(() => {
