@@ -1,6 +1,7 @@
 # Notes
 
 ## Open questions
+- **Should a pen be moved back if a later pen makes its new silo run empty?** At a call that's on order, one pen may move because the silo lasts with it, and the next because its own silo is no safer. The new silo then doesn't last, though the first pen's old one might have. The ticket takes the pens in turn, so today both move, and the shortage shows as a risk.
 - **What should happen when a load that's rounded up to whole bags is too much for the boat?** The ticket says to round up, but rule 2 comes first. Today bags are left ashore until the load fits, the call shows `new, full`, and any shortage shows as a risk. Feed comes early for what a later call's whole bags can't hold, but not for the room that rounding several sizes may take there. Allowing for that too would avoid some shortages, but would bring feed early that often isn't needed.
 
 ## Rules that must always hold
@@ -17,6 +18,7 @@
 11. A farm without arrivals or bookings gets the same report as it did before those were added, as fast.
 12. With `--bag`, every load that isn't on order is a whole number of bags of each pellet size.
 13. Without `--bag`, the report is the same as it was before that was added, and as fast.
+14. At a call that's on order, no pen moves to a silo that won't last, if its present silo is safer. Each pen is judged at its turn.
 
 ## Other rules
 - The pens share one silo for each pellet size. Two silos of one size are entered as one.

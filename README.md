@@ -45,10 +45,11 @@ A bad value, an unknown pen and a second booking for one pen and date are refuse
 ## How it forecasts
 - **The sea.** Your readings give each day's normal, its spread between years, and how long a warm or cold spell lasts. Each possible year starts from the latest reading and drifts at random.
 - **The fish.** Each day they eat what the table gives for their weight and the sea, and gain that divided by the fcr. They aren't fed on the day of a handling, or for its `fast_days` before it. On reaching `harvest_g` they fast for `harvest_fast_days`, and are harvested the next morning.
-- **Pellets.** A pen moves up at the first call that can bring the new size, once its fish are large enough in every one of the years. No pen moves before the first call. At a call that's on order, even a cancelled one, such a pen also moves up to a size that the load lacks, if that silo would last:
-  - It lasts if it feeds this pen, and those already on that size, until the next call, within the accepted risk. Exactly enough will do. A later shortage shows as a risk.
-  - For this decision, the silo is followed from its starting stock with only the loads on order, as if the calls that aren't on order brought nothing.
-  - The largest size is settled first, and within a size the pens are taken as pens.csv lists them. Each pen that moves counts against the next. One that can't move may still get a size in between.
+- **Pellets.** A pen moves up at the first call at which its fish are large enough in every one of the years. No pen moves before the first call. At a call that's on order, even a cancelled one, it moves only if the new size's silo would last, or if the load brings that size and the pen's present silo is no safer:
+  - A silo lasts if it feeds this pen, and those already on that size, until the next call, within the accepted risk. Exactly enough will do.
+  - The present silo is safer if it would run empty before the next call in fewer of the years, feeding this pen and all that are still on that size. On a tie, the pen moves.
+  - For this decision, both silos are followed from their starting stock with only the loads on order, as if the calls that aren't on order brought nothing. It looks no further than the next call, and a later shortage shows as a risk.
+  - The largest size is settled first, and within a size the pens are taken as pens.csv lists them. Each pen that moves counts against the next, and isn't moved back if a later one then makes the silo run empty. One that's held back may still get a size in between.
 - **Loads.** One plan serves all the years. Each load is the least that lasts until the next call at the accepted risk. If the pens may eat more than later calls carry, feed comes early. That's shared among the silos in proportion, whatever they hold, so more may come early than was needed, and now and then too little. No feed comes early for calls beyond the forecast, so look well past the calls that you order. If a call can't carry what's needed now, the silos share the boat in proportion, and the report shows the higher risk.
 - **Bags.** With `--bag`, each pellet size's amount at a call that isn't on order, with any feed that comes early, is rounded up to whole bags. One bag size serves all the pellets, and the report is still in kg. Loads on order stay as you entered them.
   - The surplus stays in the silo and counts against later loads, so a call may become `not needed`. What doesn't fit in the silo goes back by the kg.
@@ -58,7 +59,7 @@ A bad value, an unknown pen and a second booking for one pen and date are refuse
 ## Reading the report
 Order the next few weeks, put them in ordered.csv, and run it again with new weights. The later loads assume that you never do, so they carry a surplus for a hungry year.
 
-If you order the first calls as printed, however many, and their risks were within the accepted risk, only the Boat column changes. Enter a call that's not needed as 0 kg, and leave no gap: if a later call is on order already, the loads that you add before it start to count as stock, and may let a pen move up there, to feed that was meant for other pens.
+If you order the first calls as printed, however many, and their risks were within the accepted risk, only the Boat column changes. Enter a call that's not needed as 0 kg, and leave no gap: if a later call is on order already, the loads that you add before it start to count as stock, and may change which pens move up there. One may then move to feed that was meant for other pens' later weeks.
 
 | Column | Means |
 |-|-|
@@ -98,7 +99,8 @@ The proofs don't rule out a panic. These are checked as the program runs, though
 Also only tested:
 - Reading the files, the climate, the warnings, the Boat column, and writing the numbers into the report.
 - That a farm without arrivals or bookings keeps its report when there's no `--bag`, which test/site.sh checks by checksums.
-- Which pens a silo's stock lasts for, and that the guess under Speed never changes a load.
+- Which pens move at a call that's on order, and that none moves to a silo that won't last if its present one is safer.
+- That the guess under Speed never changes a load.
 - That ordering calls as printed changes only the Boat column. Generated farms are run again with their printed loads on order, starting with no orders, with any first orders, and with orders that leave gaps. The first two are also run in bags.
 
 In the tests, whole forecasts are compared with a day-by-day model, the loads with a plain plan, and the risks with a replay of the loads. The scripts in test/ run the built program, with the processor's real vector instructions.

@@ -55,41 +55,31 @@ pub fn periods(days: Size, first_call: Size, interval: Size) -> List<Period> {
   periods
 }
 
-// Whether this period's call can bring a pellet, so that a pen may change to it.
-pub fn Period.can_bring(self, pellet: Size) -> Bool {
-  match @call {
-    :no_call => false
-    :open => true
-    :ordered(load) => load.get(pellet) is some(kg) and kg > 0
-  }
-}
-
-// Returns the pellet that the boat can give a pen in a period, given the least that its fish may
-// weigh by then.
-pub fn next_pellet(silos: [Silo], current: Size, lightest: F32, period: Period) -> Size {
+// Returns the largest pellet that suits a pen, given the least that its fish may weigh.
+pub fn largest_pellet(silos: [Silo], current: Size, lightest: F32) -> Size {
   require current < silos.size, silos[current].smallest_fish <= lightest
   claim current <= result < silos.size and silos[result].smallest_fish <= lightest
-
-  // No pen is held back from a larger pellet that the call can bring.
-  claim every larger in result + 1..silos.size {
-    not (period.can_bring(larger) and silos[larger].smallest_fish <= lightest)
-  }
+  claim every larger in result + 1..silos.size { not (silos[larger].smallest_fish <= lightest) }
 
   for larger in reverse current + 1..silos.size {
-    if period.can_bring(larger) and silos[larger].smallest_fish <= lightest { return larger }
+    if silos[larger].smallest_fish <= lightest { return larger }
   }
 
   current
 }
 
-// Moves pens up to pellets that are in stock. `lightest` has the least that each pen's fish may
-// weigh, or none if the pen may not change. `lasts` says whether a silo would last, if the pens
-// had the pellets that it's given.
-pub fn move_up_from_stock(
+// Moves pens up at a call whose load is on order. `lightest` has the least that each pen's fish may
+// weigh, or none if the pen may not change.
+//
+// `empty_years` is given a silo, each pen's pellet and a limit. It counts the years in which that
+// silo would run empty before the next call, and may stop once it's past the limit.
+pub fn move_up_on_order(
   edit pellets: [Size],
   silos: [Silo],
   lightest: [F32?],
-  lasts: fn(Size, [Size]) -> Bool,
+  load: [Kg],
+  spared: Size,
+  empty_years: fn(Size, [Size], Int) -> Int,
 ) {
   require lightest.size == pellets.size
   claim every pen, pellet in pellets {
@@ -99,14 +89,32 @@ pub fn move_up_from_stock(
         and silos[pellet].smallest_fish <= grams)
   }
 
+  // A silo's empty years as the pens are now, which hold until one moves.
+  var present_risks = Map<Size, Int>()
+
   // The largest size comes first, so that a pen which leaves a silo doesn't count against it.
   for larger, silo in reverse silos {
     for pen, weight in lightest {
       current = pellets[pen]
-      if current < larger and weight is some(grams) and silo.smallest_fish <= grams {
-        pellets[pen] = larger
-        if not lasts(larger, pellets) { pellets[pen] = current }
+      if not (current < larger and weight is some(grams) and silo.smallest_fish <= grams) {
+        continue
       }
+
+      var moved = copy pellets
+      moved[pen] = larger
+      if empty_years(larger, moved, spared) > spared {
+        if load[larger] == 0 { continue }
+
+        // A size that the load brings needn't last, if the pen's present silo is no safer.
+        present = present_risks.get_or_insert_by(current, () => {
+          empty_years(current, pellets, Int.max_value())
+        })
+
+        if empty_years(larger, moved, present) > present { continue }
+      }
+
+      pellets[pen] = larger
+      present_risks.clear()
     }
   }
 }

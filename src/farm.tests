@@ -19,16 +19,25 @@ test "the periods cover each day once, and run on to the next call" (
   expect day >= days
 }
 
-test "a pen moves up to the largest pellet that fits, but only when the boat calls" {
+test "a pen moves up to the largest pellet that fits" {
   silos = samples.silos()
-  [before, call] = periods(10, 3, 7) else panic("there's one call")
-  expect next_pellet(silos, 0, 499.9, call) == 0
-  expect next_pellet(silos, 0, 500.0, call) == 1
-  expect next_pellet(silos, 0, 2500.0, call) == 2
-  expect next_pellet(silos, 0, 2500.0, before) == 0
+  expect largest_pellet(silos, 0, 499.9) == 0
+  expect largest_pellet(silos, 0, 500.0) == 1
+  expect largest_pellet(silos, 0, 2500.0) == 2
 }
 
-test "a call that's on order can bring only the pellets in its load" {
-  call = Period { first_day: 0, end_day: 7, call: :ordered([500, 500, 0]) }
-  expect next_pellet(samples.silos(), 0, 2500.0, call) == 1
+// Two empty years are accepted, and the load lacks the largest size.
+test "on order, a size has to last, or else be in the load and as safe as the present one" {
+  (empty_years, expected) =
+    each(([9, 9, 2], 2), ([9, 2, 3], 1), ([0, 2, 3], 1), ([2, 3, 3], 0), ([3, 3, 3], 1))
+  var pellets: List<Size> = [0]
+  move_up_on_order(
+    edit pellets,
+    samples.silos(),
+    [2500.0],
+    [500, 500, 0],
+    2,
+    (silo, _, _) => empty_years[silo],
+  )
+  expect pellets[0] == expected
 }

@@ -3,7 +3,7 @@
 // All the years advance together, a period at a time. So when the boat calls, each pen's lightest
 // weight in any year is already known, and one pass can both choose pellets and add up their feed.
 import ./demand { Demand, whole_kg }
-import ./farm { Farm, Kg, Period, Silo, move_up_from_stock, next_pellet }
+import ./farm { Farm, Kg, Period, Silo, largest_pellet, move_up_on_order }
 import ./growth { Ahead, Growth }
 import ./lists
 import ./pen { Pen, harvested_on }
@@ -124,11 +124,11 @@ pub fn Forecast.run_period(edit self, period: Period, spared: Size, edit demand:
   require period.first_day == @growth.day, period.end_day <= @growth.setting.days
   claim identical(@growth.setting, old @growth.setting) and @growth.day == period.end_day
 
-  // A pen that may change moves at least to the largest pellet that the call can bring it.
+  // At a call that isn't on order, a pen that may change moves to the largest pellet that suits it.
   claim if succeeds {
     every pen, pellet in @pellets {
       every larger in pellet + 1..@growth.setting.farm.silos.size {
-        not (period.can_bring(larger)
+        not (period.call is :open
           and (old self).changing_weight(pen) is some(lightest)
           and @growth.setting.farm.silos[larger].smallest_fish <= lightest)
       }
@@ -138,19 +138,24 @@ pub fn Forecast.run_period(edit self, period: Period, spared: Size, edit demand:
   silos = copy @growth.setting.farm.silos
   weights = List.filled_by(@pellets.size, at => @changing_weight(at))
   eats = List.filled_by(@pellets.size, at => @eats_before(at, period.end_day))
-  var pellets = pellets_from_boat(silos, @pellets, weights, period)
+  var pellets = if period.call is :open {
+    largest_pellets(silos, @pellets, weights)
+  } else {
+    copy @pellets
+  }
 
   // Fish eat the same whatever their pellet, so they can grow before it's settled.
+  load = if period.call is :ordered(kg) { kg } else { List.filled(silos.size, Kg(0)) }
   contested = if period.call is :ordered(_) {
-    contested_pens(silos, pellets, weights, eats)
+    contested_pens(silos, pellets, weights, eats, load)
   } else {
     []
   }
 
   @growth.grow_ahead(edit @ahead, contested, period.end_day)
   if not contested.is_empty() and @ordered_stocks is some(stocks) {
-    move_up_from_stock(edit pellets, silos, weights, (silo, proposed) => {
-      lasts(stocks, silo, @ahead, proposed, spared)
+    move_up_on_order(edit pellets, silos, weights, load, spared, (silo, proposed, limit) => {
+      count_empty_years(stocks, silo, load[silo], @ahead, proposed, limit)
     })
   }
 
@@ -167,10 +172,7 @@ pub fn Forecast.run_period(edit self, period: Period, spared: Size, edit demand:
   note_changes(edit @changes, @pellets, pellets, weights, period, @growth.setting)
   @pellets = pellets
   if period.first_day >= @last_order_day { (@ordered_stocks, @ahead) = (none, Ahead.new()) }
-  if edit @ordered_stocks is some(stocks) {
-    load = if period.call is :ordered(kg) { kg } else { List.filled(silos.size, Kg(0)) }
-    _ = stocks.run_period(load, demand)
-  }
+  if edit @ordered_stocks is some(stocks) { _ = stocks.run_period(load, demand) }
 }
 
 // Whether a pen may eat on some day from this one until the morning of `end_day`.
@@ -201,26 +203,19 @@ spec fn may_move(silos: [Silo], from: Size, to: Size, weight: F32?) -> Bool {
     or (from < to < silos.size and weight is some(grams) and silos[to].smallest_fish <= grams)
 }
 
-// Returns each pen's pellet, from those that the period's call can bring.
-fn pellets_from_boat(
-  silos: [Silo],
-  pellets: [Size],
-  weights: [F32?],
-  period: Period,
-) -> List<Size> {
+// Returns each pen's pellet at a call that can bring any size.
+fn largest_pellets(silos: [Silo], pellets: [Size], weights: [F32?]) -> List<Size> {
   require weights.size == pellets.size
   claim result.size == pellets.size
   claim every at, pellet in result {
     may_move(silos, pellets[at], pellet, weights[at]) and every larger in pellet + 1..silos.size {
-      not (period.can_bring(larger)
-        and weights[at] is some(grams)
-        and silos[larger].smallest_fish <= grams)
+      not (weights[at] is some(grams) and silos[larger].smallest_fish <= grams)
     }
   }
 
   List.filled_by(pellets.size, at => {
     if weights[at] is some(lightest) {
-      next_pellet(silos, pellets[at], lightest, period)
+      largest_pellet(silos, pellets[at], lightest)
     } else {
       pellets[at]
     }
@@ -256,23 +251,30 @@ fn note_changes(
   }
 }
 
-// Returns the pens that are large enough to move up, and those that eat a size that one could move
-// to.
-fn contested_pens(silos: [Silo], pellets: [Size], weights: [F32?], eats: [Bool]) -> List<Size> {
+// Returns the pens that are large enough to move up, and those that eat from a silo whose risk
+// may decide such a move.
+fn contested_pens(
+  silos: [Silo],
+  pellets: [Size],
+  weights: [F32?],
+  eats: [Bool],
+  load: [Kg],
+) -> List<Size> {
   require weights.size == pellets.size, eats.size == pellets.size
   claim growth.are_distinct(result) and every at in result { at < eats.size and eats[at] }
 
-  var is_wanted = List.filled(silos.size, false), can_move = List.filled(pellets.size, false)
+  var is_judged = List.filled(silos.size, false), can_move = List.filled(pellets.size, false)
   for at, weight in weights {
     lightest = weight else continue
     for larger in pellets[at] + 1..silos.size {
       if silos[larger].smallest_fish <= lightest {
-        (is_wanted[larger], can_move[at]) = (true, true)
+        (is_judged[larger], can_move[at]) = (true, true)
+        if load[larger] > 0 { is_judged[pellets[at]] = true }
       }
     }
   }
 
-  lists.positions_where(pellets.size, at => eats[at] and (can_move[at] or is_wanted[pellets[at]]))
+  lists.positions_where(pellets.size, at => eats[at] and (can_move[at] or is_judged[pellets[at]]))
 }
 
 // Returns the pens that eat from a silo.
@@ -280,17 +282,25 @@ fn eaters_of(silo: Size, pellets: [Size], eats: [Bool]) -> List<Size> {
   lists.positions_where(pellets.size, at => pellets[at] == silo and eats[at])
 }
 
-// Whether a silo that gets no load can feed its pens for the period, in all but `spared` years.
-simd fn lasts(stocks: Stocks, silo: Size, ahead: Ahead, pellets: [Size], spared: Size) -> Bool {
+// Counts the years in which a silo that gets this load can't feed its pens for the period. It stops
+// once it's past the limit.
+simd fn count_empty_years(
+  stocks: Stocks,
+  silo: Size,
+  load: Kg,
+  ahead: Ahead,
+  pellets: [Size],
+  limit: Int,
+) -> Int {
   eaters = lists.positions_where(ahead.pens.size, at => pellets[ahead.pens[at]] == silo)
   var empty_years = 0
   for batch in 0..stocks.years.ceil_div(width) {
     kg = whole_kg(ahead.eaten_in(batch), eaters)
-    empty_years += stocks.years_short_of(kg, batch, silo)
-    if empty_years > spared { return false }
+    empty_years += stocks.years_short_of(kg, batch, silo, load)
+    if empty_years > limit { break }
   }
 
-  true
+  empty_years
 }
 
 // The morning on which a plain run of one year harvests a pen. That follows its days of growth, its

@@ -88,16 +88,17 @@ pub fn Stocks.in_year(self, silo: Size, year: Size) -> (Int, Bool) {
   (kg_in(cell), cell >= has_run_empty)
 }
 
-// Returns the number of a batch's years in which a silo holds less than `kg`.
-pub inline fn Stocks.years_short_of(self, kg: Row<u32>, batch: Size, silo: Size) -> Int {
+// Returns the number of a batch's years in which a silo would hold less than `kg` after a load.
+pub inline fn Stocks.years_short_of(self, kg: Row<u32>, batch: Size, silo: Size, load: Kg) -> Int {
   var wanted = [u32(0); width], years: u32 = 0
   for v in 0..vectors {
     for k in 0..lanes { wanted[v * lanes + k] = kg[v][k] }
   }
 
   column = @column(batch / batches_per_part, silo)
+  capacity = u32(@silos[silo].capacity)
   for lane, cell in column.chunk_up_to(batch % batches_per_part, width) {
-    years += u32(wanted[lane] > kg_in(cell))
+    years += u32(wanted[lane] > min(kg_in(cell) + u32(load), capacity))
   }
 
   years
