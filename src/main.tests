@@ -341,6 +341,48 @@ test "warnings go by the readings up to the start, and change no figure" with sc
   })
 }
 
+test "a last reading on a leap day asks for about as much as its neighbours" with scenarios {
+  with_farm(() => {
+    [earlier, leap, later] = [("02-27", "02-28"), ("02-28", "02-29"), ("02-29", "03-01")].map(
+      ((mild, cold)) => {
+        for (name, bytes) in example {
+          rows = if name == "temperatures.csv" { "2024-{mild},5.3\n2024-{cold},3.3\n" } else { "" }
+          write_file("farm/{name}", bytes.utf8_lossy() + rows)
+        }
+
+        loads_in(run_command("farm --start 2024-03-01 --boat 150000 --weeks 4").stdout)[2].sum()
+      }
+    ) else panic("there are three loads")
+
+    expect (earlier, later) == (32_471, 27_036)
+    expect later - 500 <= leap <= earlier
+  })
+}
+
+// The two years agree until 8 March. The fish eat the same at any temperature above 1 °C.
+test "a drop to 9 °C on a leap day doesn't foretell a freezing sea" with scenarios {
+  var readings = "date,celsius\n2028-01-01,12\n2028-02-01,12\n2028-02-28,12\n2028-02-29,9\n"
+  for (year, summer) in [(2026, 12.7), (2027, 11.3)] {
+    for day in "01-01 02-01 03-01 03-08 10-01 11-01 12-01".words() {
+      readings.add("{year}-{day},12\n")
+    }
+
+    for day in "03-15 04-01 05-01 06-01 07-01 08-01 09-01".words() {
+      readings.add("{year}-{day},{summer}\n")
+    }
+  }
+
+  with_farm(() => {
+    write_file("farm/pens.csv", "{pens_header}A,100050,1000,7,5000,7,0\n")
+    write_file("farm/silos.csv", "{silos_header}7,500,60000,3500\n")
+    write_file("farm/appetite.csv", "weight_g,fcr,0,1\n100,1,0,1\n")
+    write_file("farm/temperatures.csv", readings)
+    report = run_command("farm --start 2028-03-01 --boat 100000 --weeks 3").stdout
+    expect loads_in(report) == [[3718], [7738], [8296]]
+    expect line_of(report, "7 mm") == "7 mm 19,752 - - - -"
+  })
+}
+
 // Returns rows of booked.csv for a pen, from a day in January on.
 fn any_bookings(pen: Str, first: Int) -> Text {
   day = first + Sim.below(10)
