@@ -78,6 +78,34 @@ test "a latest reading that's like the other years' foretells no odd year" (seed
   }
 }
 
+// The years differ little around the last reading and more in the weeks after it, which magnifies
+// any mistake in how odd that reading is taken to be.
+test "a last reading that jumps foretells about the same sea as it would a day earlier" (
+  seed: Int,
+) {
+  (month, day) =
+    sim.one_of([(2, 28), (2, 29), (3, 1), (1, 1), (1 + Sim.below(12), 1 + Sim.below(28))])
+  last = Date.of(2028, month, day) else panic("2028 is a leap year")
+  (years, jump, gap) = (2 + Sim.below(4), F64(Sim.below(81) - 40) / 10.0, sim.one_of([1, 1, 2, 7]))
+  near = F64(Sim.below(4)) / 10.0
+  dates = List.filled_by(28, ahead => Date.from_day_number(last.day_number() + ahead))
+  [on_time, early] = [0, 1].map(days_early => {
+    var readings = List<Reading>()
+    for ago in 0..=years * 365 {
+      if 0 < ago < gap { continue }
+      apart = if 10 < ago % 365 < 355 { 0.7 } else { near }
+      change = if ago == 0 { jump } else if ago / 365 % 2 == 0 { apart } else { -apart }
+      date = Date.from_day_number(last.day_number() - days_early - ago)
+      readings.push(Reading { date, celsius: 12.0 + change })
+    }
+
+    outlook = Outlook.new(Climate.of(readings), dates, seed)
+    List.filled_by(200, year => outlook.temperatures(year).sum(celsius)).sum() / (200.0 * 28.0)
+  }) else panic("there are two means")
+
+  expect on_time.is_near(early, 0.2 + 0.1 * jump.abs())
+}
+
 test "a year depends on its number and the seed, and not on how far the forecast goes" {
   year = samples.outlook(60, 1.0).temperatures(3)
   expect samples.outlook(90, 1.0).temperatures(3)[..60] == year
