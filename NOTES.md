@@ -2,6 +2,7 @@
 
 ## Open questions
 - **Should a pen be moved back if a later pen makes its new silo run empty?** At a call that's on order, one pen may move because the silo lasts with it, and the next because its own silo is no safer. The new silo then doesn't last, though the first pen's old one might have. The ticket takes the pens in turn, so today both move, and the shortage shows as a risk.
+- **Should a jump on an earlier leap day count like one on any other day?** It's measured against a spread that leaves it out, so it makes warm and cold spells seem shorter. In the example, a dip of 2 °C on 2024-02-29 turns a risk of 11.2% into 12.3%, where either neighbouring day gives 11.4%. The ticket names only a last reading, and keeps every other answer, so this is unchanged.
 - **What should happen when a load that's rounded up to whole bags is too much for the boat?** The ticket says to round up, but rule 2 comes first. Today bags are left ashore until the load fits, the call shows `new, full`, and any shortage shows as a risk. Feed comes early for what a later call's whole bags can't hold, but not for the room that rounding several sizes may take there. Allowing for that too would avoid some shortages, but would bring feed early that often isn't needed.
 
 ## Rules that must always hold
@@ -38,6 +39,7 @@
 - A blank row may have any number of cells, and spaces in them. It's split by its file's separator, so `;;` is refused in a file with commas.
 - Appetite is interpolated between the table's rows and columns, and beyond them the edge holds. A row's fcr holds up to the next row.
 - Several readings on one date are averaged, and gaps of up to 31 days are filled by a line. The sea stays between -2 and 40 °C, in steps of a tenth.
+- A last reading on 29 February counts toward the normal and the spread as its year's 1 March. An earlier leap day doesn't count toward them.
 - Where the years' readings agree almost exactly, so do the possible years, and they start near the normal rather than at the latest reading.
 - How long a spell lasts is measured between readings 30 days apart. If those aren't clearly alike (a correlation of 0.25), it's measured over the most days for which they are.
 - Feed is rounded up to a whole kg for each silo between two calls.

@@ -47,8 +47,8 @@ pub fn Climate.of(readings: [Reading]) -> Climate {
   means = samples.map(years => years.sum() / F64(years.size))
   seasons = seasons_of(samples, means)
   var anomalies = Map<Int, F64>()
-  for (date, celsius) in days {
-    at = season_of(date)
+  for number, (date, celsius) in days {
+    at = sampled_season(date, number == days.size - 1) else season_of(date)
     anomalies[date.day_number()] = anomaly_of(celsius, seasons[at], means[at])
   }
 
@@ -75,6 +75,15 @@ fn season_of(date: Date) -> Size {
   Date { year: common_year, month: date.month, day }.day_of_year() - 1
 }
 
+// Returns the day of the year whose mean and spread a date counts toward. A leap day has none,
+// since it would pass for a second year's reading. But the forecast starts from the latest reading,
+// which could look extreme beside a spread that left it out. So that one stands in for its year's 1
+// March.
+fn sampled_season(date: Date, is_latest: Bool) -> Size? {
+  if (date.month, date.day) != (2, 29) { return season_of(date) }
+  if is_latest { season_of(date) + 1 } else { none }
+}
+
 // Returns a temperature for each day that has readings or lies in a short gap, in order.
 fn daily_temperatures(readings: [Reading]) -> List<(Date, F64)> {
   in_order = readings.sorted_by(reading => reading.date)
@@ -99,9 +108,8 @@ fn daily_temperatures(readings: [Reading]) -> List<(Date, F64)> {
 // Returns each day of the year's temperatures, with one for each year that has it.
 fn samples_of(days: [(Date, F64)]) -> List<List<F64>> {
   var samples = List.filled(days_in_year, List<F64>())
-  for (date, celsius) in days {
-    // A leap day would pass for a second year's reading of 28 February.
-    if (date.month, date.day) != (2, 29) { samples[season_of(date)].push(celsius) }
+  for number, (date, celsius) in days {
+    if sampled_season(date, number == days.size - 1) is some(at) { samples[at].push(celsius) }
   }
 
   if samples.find_where(years => years.is_empty()) is some(season) { fail too_few(season) }

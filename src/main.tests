@@ -355,7 +355,7 @@ test "a last reading on a leap day asks for about as much as its neighbours" wit
     ) else panic("there are three loads")
 
     expect (earlier, later) == (32_471, 27_036)
-    expect later - 500 <= leap <= earlier
+    expect later <= leap <= earlier
   })
 }
 

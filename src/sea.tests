@@ -91,7 +91,9 @@ test "a last reading that jumps foretells about the same sea as it would a day e
   dates = List.filled_by(28, ahead => Date.from_day_number(last.day_number() + ahead))
   [on_time, early] = [0, 1].map(days_early => {
     var readings = List<Reading>()
-    for ago in 0..=years * 365 {
+
+    // The added days give the last date as many years with a leap day before it as without.
+    for ago in 0..=years * 365 + 20 {
       if 0 < ago < gap { continue }
       apart = if 10 < ago % 365 < 355 { 0.7 } else { near }
       change = if ago == 0 { jump } else if ago / 365 % 2 == 0 { apart } else { -apart }
@@ -103,7 +105,10 @@ test "a last reading that jumps foretells about the same sea as it would a day e
     List.filled_by(200, year => outlook.temperatures(year).sum(celsius)).sum() / (200.0 * 28.0)
   }) else panic("there are two means")
 
-  expect on_time.is_near(early, 0.2 + 0.1 * jump.abs())
+  // A leap day inside the last gap isn't part of the spread, which then shrinks by up to a sixth.
+  may_span_leap_day = gap > 1 and month == 3 and day <= gap
+  slack = if may_span_leap_day { (early - 12.0).abs() / 6.0 } else { 0.0 }
+  expect on_time.is_near(early, 0.2 + 0.1 * jump.abs() + slack)
 }
 
 test "a year depends on its number and the seed, and not on how far the forecast goes" {
