@@ -145,6 +145,16 @@ test "mistakes print one line and no report" with scenarios {
   })
 }
 
+test "a column named Arrives is refused" with scenarios {
+  with_farm(() => {
+    pens = "A,100050,1000,7,5000,7,0,\nB,20000,800,7,5000,7,0,2027-01-14"
+    write_file("farm/pens.csv", "{pens_header.trim()},Arrives\n{pens}")
+    problem = `the column "Arrives" has to be named arrives, or else something unlike it`
+    expect run_command("{three_weeks} --boat 100000")
+      == CommandResult { exit_code: 1, stderr: "feedcast: pens.csv: {problem}\n" }
+  })
+}
+
 // Returns the cells of each of the report's lines, apart from those in the Boat column.
 fn without_boat_column(report: Str) -> List<List<Text>> {
   boat_cells: List<Text> = ["on order", "not needed", "new", "new, full"]

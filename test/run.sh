@@ -18,3 +18,13 @@ options='--start 2027-01-08 --first-call 2027-01-11 --boat 150000'
 "$PROGRAM" "$example" $options | cmp - first
 "$PROGRAM" "$example" $options --seed 2 > second
 if cmp -s first second; then echo "the seed changed nothing"; exit 1; fi
+
+# A link to orders that are gone doesn't pass for no orders.
+mkdir farm
+cp "$example"/*.csv farm
+ln -sf gone.csv farm/ordered.csv
+code=0
+"$PROGRAM" farm $options > report 2> error || code=$?
+if [ $code != 2 ] || [ -s report ] || ! grep -q ordered.csv error; then
+  echo "ordered.csv wasn't refused by name"; exit 1
+fi
