@@ -95,6 +95,38 @@ test "an arrival has to be a date" {
   expect message.starts_with("pens.csv: arrives: ") and message.ends_with("on line 2")
 }
 
+fn any_name_like_arrives() -> Text {
+  var name: Text = sim.one_of(["", "", " ", "\u{a0}"])
+  for letter in ["a", "r", "r", "i", "v"] {
+    if Sim.below(5) == 0 { name.add(letter.upper_ascii()) } else { name.add(letter) }
+  }
+
+  name + sim.one_of(["es", "es", "es ", "es\t", "es\u{a0}", "ES", "", "e", "al", "al date", "ée"])
+}
+
+test "under any name that begins like arrives, a date is used or else refused" (_seed: Int) {
+  name = any_name_like_arrives()
+  var files = with_arrival("2027-01-11")
+  files.pens = files.pens.replace("arrives", name)
+  site = read_farm(files, start) catch e {
+    expect name.trim() != "arrives" and e.message.contains(name.trim())
+    return
+  }
+
+  expect site.pens[0].arrival == 10
+}
+
+test "a column of your own may begin like arrives, beside it or in another file" {
+  (columns, day) = each(("Arrival,arrives", 10), ("arrives,arrived_by", 4), ("arri,note", 0))
+  files = Files {
+    ..good(),
+    pens: "{pens_header.trim()},{columns}\nM1,1000,612.5,7,5000,6,0,2027-01-05,2027-01-11",
+    handling: "{handling_header.trim()},arrival\nM1,2027-01-11,3,0.5,noon",
+  }
+
+  expect read_farm(files, start).pens[0].arrival == day
+}
+
 test "a handling is refused from the start until its pen arrives" {
   early = "handling.csv: line 2: pen M1 hasn't arrived by that date"
   (date, message) = each(

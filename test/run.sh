@@ -19,12 +19,27 @@ options='--start 2027-01-08 --first-call 2027-01-11 --boat 150000'
 "$PROGRAM" "$example" $options --seed 2 > second
 if cmp -s first second; then echo "the seed changed nothing"; exit 1; fi
 
-# A link to orders that are gone doesn't pass for no orders.
-mkdir farm
-cp "$example"/*.csv farm
-ln -sf gone.csv farm/ordered.csv
-code=0
-"$PROGRAM" farm $options > report 2> error || code=$?
-if [ $code != 2 ] || [ -s report ] || ! grep -q ordered.csv error; then
-  echo "ordered.csv wasn't refused by name"; exit 1
-fi
+# A file that's listed but can't be read is refused by name, even if it's optional.
+for name in pens silos appetite temperatures handling ordered booked; do
+  for fault in gone gone_outside loop through_file folder not_text; do
+    rm -rf farm
+    mkdir farm
+    cp "$example"/*.csv farm
+    file=farm/$name.csv
+    rm -f $file
+    case $fault in
+      gone) ln -s gone.csv $file ;;
+      gone_outside) ln -s ../gone.csv $file ;;
+      loop) ln -s $name.csv $file ;;
+      through_file) touch farm/plain; ln -s plain/below.csv $file ;;
+      folder) mkdir $file ;;
+      not_text) printf '\377' > $file ;;
+    esac
+
+    code=0
+    "$PROGRAM" farm $options > report 2> error || code=$?
+    if [ $code != 2 ] || [ -s report ] || ! grep -q $name.csv error; then
+      echo "$name.csv wasn't refused by name: $fault"; exit 1
+    fi
+  done
+done
