@@ -26,6 +26,8 @@ The files are CSV in UTF-8, with commas or with semicolons and decimal commas, a
 
 Rows in ordered.csv and handling.csv add up. But one whose values all equal an earlier row's is refused, whatever its date, so enter two equal parts of a load as one. A column of your own doesn't tell such rows apart.
 
+An optional file that's listed in the folder but can't be read, such as a link to a file that's gone, exits with 2. If pens.csv has no `arrives`, a column whose name begins with `arriv`, in any capitals, exits with 1. Other misspelt columns and files go unnoticed, if they're optional: `arives` passes for a column of your own, and orders.csv isn't read.
+
 ### Arrivals
 `arrives` is a date or a blank. A blank, or a date up to the start, means that the fish are there already. Otherwise the row describes them on that morning, and until then the pen isn't fed, doesn't grow, loses nothing, changes no pellet and isn't harvested. The loads cover its first feed. A pen that arrives after the forecast shows `later`, counts of 0 and its given weight. A pen's next generation needs its own name.
 

@@ -1,6 +1,7 @@
 // Reads the planner's CSV files, and refuses what's out of range or doesn't fit together.
 import csv
 import time { Date }
+import unicode
 import ./appetite { Appetite, Conversion, Percent, Row }
 import ./climate { Climate, Reading }
 import ./farm { Farm, Kg, Millimetres, Period, Silo }
@@ -383,6 +384,19 @@ fn check_header<T: csv.Csv>(file: Str, names: [Text]) {
   for column in csv.column_names<T>() {
     if not (optional_columns.has(column) or names.any(name => name.trim() == column)) {
       fail invalid(file, "the first line has to name the columns, and lacks {column}")
+    }
+  }
+
+  if csv.column_names<T>().has("arrives") { check_spelling_of_arrives(file, names) }
+}
+
+// That column is optional, so a misspelt one would pass for one of the planner's own.
+fn check_spelling_of_arrives(file: Str, names: [Text]) {
+  if names.any(name => name.trim() == "arrives") { return }
+  for name in names {
+    if unicode.trim(name).lower_ascii().starts_with("arriv") {
+      problem = "has to be named arrives, or else something unlike it"
+      fail invalid(file, "the column \"{name.trim()}\" {problem}")
     }
   }
 }

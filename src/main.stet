@@ -62,8 +62,9 @@ fn read_files(folder: Path) -> Files {
   }
 }
 
+// A link is there even if its file is gone, so it fails and doesn't pass for no file.
 fn read_if_there(path: Path) -> Text? {
-  some(io.read_text(path)) catch io.Error { reason: :missing, .. } { none }
+  if io.exists(path) { io.read_text(path) } else { none }
 }
 
 fn forecast_text(options: Options, files: Files) -> Text {
