@@ -1090,6 +1090,16 @@ test "each pellet size is rounded by itself" with scenarios {
   })
 }
 
+test "feed comes early for the room that rounding two sizes takes" with scenarios {
+  with_farm(() => {
+    write_file("farm/pens.csv", "{pens_header}A,100050,1000,7,5000,7,0\nB,50020,300,4.5,5000,7,0")
+    write_file("farm/silos.csv", "{silos_header}4.5,150,20000,1100\n7,500,60000,7300")
+    report = run_command("farm --start 2027-01-04 --boat 9000 --weeks 2 --bag 1000").stdout
+    expect loads_in(report) == [[1000, 1000], [1000, 7000]]
+    expect report.contains(no_risk) and not report.contains("full")
+  })
+}
+
 test "the part of a bag that doesn't fit in the silo goes back" with scenarios {
   with_farm(() => {
     report = one_pen_report(8100, 3500, "--boat 100000 --weeks 2 --bag 2000")
