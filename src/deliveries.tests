@@ -77,6 +77,33 @@ test "feed comes early for what a later call's whole bags can't hold" {
   expect loads_for([silo(500)], [[[10]], [[65]]], 69, bag: 10) == [[20], [60]]
 }
 
+test "with room in the silos, none runs empty after a call that wasn't full" (_seed: Int) {
+  (years, bag) = (sim.one_of([1, 5]), 1 + Sim.below(40))
+  boat = bag + Sim.below(250)
+  periods = farm.periods(2 + Sim.below(5), 0, 1)
+  silos = List.filled_by(1 + Sim.below(4), _ => silo(10_000, Sim.below(100)))
+  kg = periods.map(_ => silos.map(_ => {
+    kinds = sim.one_of([1, 30, 90])
+    List.filled_by(years, _ => u32(Sim.below(kinds)))
+  }))
+
+  planned = plan_for(silos, periods, kg, boat, 0, bag)
+  var has_had_room = false
+  for at, load in planned.loads {
+    if load.sum() < boat and not planned.overfull.has(at) { has_had_room = true }
+    if has_had_room {
+      expect planned.troubles[at].all(trouble => trouble.empty_years == 0)
+    }
+  }
+}
+
+// Two sizes that add up to 91 kg always fit in ten bags, but 41 and 51 kg don't.
+test "room for rounding is kept only for the sizes that are eaten" {
+  (second, early) = each((46, 0), (47, 10))
+  kg: List<List<List<u32>>> = [[[0], [0], [0]], [[45], [u32(second)], [0]]]
+  expect loads_for(List.filled(3, silo(500)), kg, 100, bag: 10)[0].sum() == early
+}
+
 test "feed that comes early goes to a silo with room" {
   expect loads_for([silo(20), silo(500)], [[[20], [0]], [[20], [70]]], 60) == [[20, 30], [20, 40]]
 }
@@ -203,7 +230,9 @@ fn plain_loads(
     reserves[at - 1] = if periods[at].call is :ordered(load) {
       sizes.map(size => Kg((wanted[size] - load[size]).clamp(0, room[size])))
     } else {
-      too_much = max(wanted.sum() - boat / bag * bag, 0)
+      // At worst, every size but one has just 1 kg in its last bag.
+      unused = max(wanted.count(amount => amount > 0) - 1, 0) * (bag - 1)
+      too_much = max(wanted.sum() + unused - boat / bag * bag, 0)
       share_out(sizes.map(size => Kg(min(wanted[size], room[size]))), too_much)
     }
   }
