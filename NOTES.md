@@ -3,7 +3,6 @@
 ## Open questions
 - **Should a pen be moved back if a later pen makes its new silo run empty?** At a call that's on order, one pen may move because the silo lasts with it, and the next because its own silo is no safer. The new silo then doesn't last, though the first pen's old one might have. The ticket takes the pens in turn, so today both move, and the shortage shows as a risk.
 - **Should a jump on an earlier leap day count like one on any other day?** It's measured against a spread that leaves it out, so it makes warm and cold spells seem shorter. In the example, a dip of 2 °C on 2024-02-29 turns a risk of 11.2% into 12.3%, where either neighbouring day gives 11.4%. The ticket names only a last reading, and keeps every other answer, so this is unchanged.
-- **What should happen when a load that's rounded up to whole bags is too much for the boat?** The ticket says to round up, but rule 2 comes first. Today bags are left ashore until the load fits, the call shows `new, full`, and any shortage shows as a risk. Feed comes early for what a later call's whole bags can't hold, but not for the room that rounding several sizes may take there. Allowing for that too would avoid some shortages, but would bring feed early that often isn't needed.
 
 ## Rules that must always hold
 1. Every fish is accounted for: on every morning, the fish that have arrived equal those alive, lost and harvested, in whole numbers.
@@ -44,6 +43,7 @@
 - How long a spell lasts is measured between readings 30 days apart. If those aren't clearly alike (a correlation of 0.25), it's measured over the most days for which they are.
 - Feed is rounded up to a whole kg for each silo between two calls.
 - Bags are left ashore one at a time, each from the size that then lacks the fewest kg of its feed until the next call. Ties go to the size that then lacks least of its whole amount, and then to the smallest pellet.
+- The room that's kept for rounding at a later call is a bag less 1 kg, for each size but one that's eaten then or has to come early. It's kept at every such call, whatever earlier bags left over.
 - A bag that's larger than the boat isn't refused, but no new load brings anything.
 - If even a full silo can't meet the accepted risk, the load lasts or fills the silo in all but the accepted number of years.
 - Feed that doesn't fit in its silo goes back with the boat, and isn't put in another. Feed that's left when the last pen moves up a size stays in its silo.

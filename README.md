@@ -56,7 +56,7 @@ A bad value, an unknown pen and a second booking for one pen and date are refuse
 - **Bags.** With `--bag`, each pellet size's amount at a call that isn't on order, with any feed that comes early, is rounded up to whole bags. One bag size serves all the pellets, and the report is still in kg. Loads on order stay as you entered them.
   - The surplus stays in the silo and counts against later loads, so a call may become `not needed`. What doesn't fit in the silo goes back by the kg.
   - The boat's capacity comes first. If the rounded load is above it, bags are left ashore until it fits: early feed first, and then the bags that the fish need least of. The call shows `new, full`, and any shortage shows as a risk.
-  - Feed comes early for what a later call's whole bags can't hold. That doesn't allow for rounding several sizes there, so a nearly full boat can leave a silo short by part of a bag.
+  - Feed comes early for what a later call's whole bags can't hold, and for the room that rounding several sizes may take there. It's shared among the silos like other early feed, and some may prove unneeded.
 
 ## Reading the report
 Order the next few weeks, put them in ordered.csv, and run it again with new weights. The later loads assume that you never do, so they carry a surplus for a hungry year.

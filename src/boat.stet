@@ -11,8 +11,16 @@ pub spec fn Boat.is_whole_bags(self, load: [Kg]) -> Bool {
   every kg in load { kg % @bag == 0 }
 }
 
-// The most kg that a load of whole bags can have.
-pub fn Boat.most_in_bags(self) -> Kg { @capacity - @capacity % @bag }
+// The most kg that are sure to fit once they're rounded up, however so many sizes share them. At
+// worst, every size but one has just 1 kg in its last bag.
+pub fn Boat.sure_kg(self, sizes: Int) -> Kg {
+  max(@capacity - @capacity % @bag - max(sizes - 1, 0) * (@bag - 1), 0)
+}
+
+// The kg of these amounts that have to come earlier, for the rest to be sure to fit.
+pub fn Boat.excess(self, amounts: [Int]) -> Size {
+  max(amounts.sum() - @sure_kg(amounts.count(kg => kg > 0)), 0)
+}
 
 fn Boat.rounded_up(self, amounts: [Kg]) -> List<Int> {
   claim result.size == amounts.size

@@ -28,6 +28,20 @@ test "the largest boat's load can be rounded" {
   expect Boat { capacity: 1_000_000_000, bag: 99_999 }.load_for(amounts, amounts) == [999_990_000]
 }
 
+test "what's sure to fit does, however three sizes share it, and a kg more may not" {
+  boat = Boat { capacity: each(8..=20), bag: each(1..=4) }
+  extra = each(0, 1)
+  total = boat.sure_kg(3) + extra
+  var always_fits = true
+  for first in 0..=total {
+    for second in 0..=total - first {
+      if not boat.can_round_up([first, second, total - first - second]) { always_fits = false }
+    }
+  }
+
+  expect always_fits == (extra == 0)
+}
+
 test "no other load of whole bags leaves the fish less short" {
   amounts = List.filled_by(3, _ => Kg(Sim.below(40)))
   urgent = amounts.map(kg => Kg(sim.one_of([0, Sim.below(kg + 1), kg])))

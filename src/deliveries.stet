@@ -117,7 +117,7 @@ pub fn plan<E>(
         periods,
         at,
         end,
-        boat.most_in_bags(),
+        boat,
         spared,
         has_chosen,
         edit demand,
@@ -177,7 +177,7 @@ fn start_stretch<E>(
   periods: [Period],
   first: Size,
   end: Size,
-  boat: Kg,
+  boat: Boat,
   spared: Size,
   has_chosen: Bool,
   edit demand: Demand,
@@ -231,10 +231,11 @@ fn start_stretch<E>(
 }
 
 // Whether a period's call can bring all that's wanted for the period and for its own reserves.
-fn can_bring(period: Period, eaten: [Kg], reserves: [Kg], boat: Kg) -> Bool {
-  :ordered(load) = period.call else return eaten.sum() + reserves.sum() <= boat
+fn can_bring(period: Period, eaten: [Kg], reserves: [Kg], boat: Boat) -> Bool {
+  wanted = List.filled_by(reserves.size, silo => eaten[silo] + reserves[silo])
+  :ordered(load) = period.call else return boat.excess(wanted) == 0
   for silo, kg in load {
-    if eaten[silo] + reserves[silo] > kg { return false }
+    if wanted[silo] > kg { return false }
   }
 
   true
@@ -271,7 +272,12 @@ fn choose_load(
 
 // Returns the kg that each silo should still hold at the end of each period, because later calls
 // won't bring all that a hungry year eats. It works back from the last period.
-fn reserves_for(silos: [Silo], periods: [Period], hungry: [List<Kg>], boat: Kg) -> List<List<Kg>> {
+fn reserves_for(
+  silos: [Silo],
+  periods: [Period],
+  hungry: [List<Kg>],
+  boat: Boat,
+) -> List<List<Kg>> {
   var reserves = List.filled(periods.size, List.filled(silos.size, Kg(0)))
   for period in reverse 1..periods.size {
     wanted = List.filled_by(silos.size, silo => hungry[period][silo] + reserves[period][silo])
@@ -280,7 +286,7 @@ fn reserves_for(silos: [Silo], periods: [Period], hungry: [List<Kg>], boat: Kg) 
       List.filled_by(silos.size, silo => Kg((wanted[silo] - load[silo]).clamp(0, room[silo])))
     } else {
       storable = List.filled_by(silos.size, silo => Kg(min(wanted[silo], room[silo])))
-      share_out(storable, max(wanted.sum() - boat, 0))
+      share_out(storable, boat.excess(wanted))
     }
   }
 

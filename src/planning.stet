@@ -9,6 +9,7 @@ import ./deliveries { NeededEarlier, Plan }
 import ./demand { Demand, TooMuchFeed }
 import ./farm { Farm, Kg, Period }
 import ./forecast { Forecast }
+import ./lists
 import ./rows
 import ./sea { Outlook }
 
@@ -130,18 +131,23 @@ fn guess_breaks(
   normal = deviations_for(F64(min(spared + 1, years)) / F64(years))
   deviations = normal + (normal - trial_deviations).max_ignoring_nan(0.0)
   var trial = Forecast.new(farm, outlook, periods, trial_years), hungry = List<F64>()
-  var demand = Demand.new(trial_years)
+  var demand = Demand.new(trial_years), in_use = List<List<Size>>()
   for period in periods {
     trial.run_period(period, spared * trial_years / years, edit demand)
     hungry.push(high_estimate(demand, deviations))
+    in_use.push(lists.positions_where(farm.silos.size, silo => demand.most[silo] > 0))
   }
 
   room = F64(farm.silos.sum(silo => Int(silo.capacity)))
   first_open = periods.find_where(period => period.call is :open) else periods.size
-  var is_break = List.filled(periods.size, true), early = 0.0
+  var is_break = List.filled(periods.size, true), early = 0.0, sizes = Set<Size>()
   for at in reverse first_open + 1..periods.size {
+    // A call brings the sizes that are eaten until the next, and any that come early.
+    if early == 0.0 { sizes.clear() }
+    sizes.extend(in_use[at])
+
     // An order may be for other silos than those that need it, so it isn't counted on.
-    brought = if periods[at].call is :open { F64(boat.most_in_bags()) } else { 0.0 }
+    brought = if periods[at].call is :open { F64(boat.sure_kg(sizes.size)) } else { 0.0 }
     early = (early + hungry[at] - brought).clamp(0.0, room + 1.0)
     is_break[at - 1] = early == 0.0
   }

@@ -39,6 +39,15 @@ test "demand is kept only from where feed may have to come early" {
   expect guess(periods_of_site, 5000, bag: 2600) == guess(periods_of_site, 2600)
 }
 
+test "demand is kept for the room that rounding a second size may take" {
+  var both = site()
+  both.pens.push(Pen { ..both.pens[0], fish: 1, grams: 100.0, pellet: 0 })
+  boat = Boat { capacity: 6000, bag: 3000 }
+  expect not guess(periods_of_site, boat.capacity, boat.bag).has(false)
+  expect guess_breaks(both, samples.outlook(24, 1.0), periods_of_site, 100_000, boat, 1000)
+    .has(false)
+}
+
 test "demand is kept for an order only if an open call comes before it" {
   var periods = periods_of_site
   periods[4].call = :ordered([0, 0, 0])
