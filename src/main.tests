@@ -1124,6 +1124,26 @@ test "a bag is a whole number of kg from 1 to 100,000" with scenarios {
   })
 }
 
+test "a boat that can carry nothing is refused" with scenarios {
+  (options, name) = each(
+    ("--boat 0", "--boat"),
+    ("--boat 0 --bag 1000", "--boat"),
+    ("--boat 999 --bag 1000", "--bag"),
+  )
+  with_farm(() => {
+    refused = run_command("{three_weeks} {options}")
+    expect refused.exit_code == 2 and refused.stdout == ""
+    expect refused.stderr.lines()[0].contains(name)
+  })
+}
+
+test "a boat that can carry just one bag brings it" with scenarios {
+  (options, kg) = each(("--boat 1", 1), ("--boat 1000 --bag 1000", 1000))
+  with_farm(() => {
+    expect loads_in(one_pen_report(60_000, 3500, "--weeks 1 {options}")) == [[kg]]
+  })
+}
+
 test "a call that has to leave a bag ashore is full, and shows its risk" with scenarios {
   (options, row) = each(
     ("--boat 4000 --bag 1000", "new, full 4,000 - 4,000 -"),
