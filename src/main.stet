@@ -68,6 +68,9 @@ fn read_if_there(path: Path) -> Text? {
 }
 
 fn forecast_text(options: Options, files: Files) -> Text {
+  // No plan is made for a boat that can't bring any feed.
+  claim before planning.run(_, _, _, _, feed_boat, _) { feed_boat.bag <= feed_boat.capacity }
+
   // The loads that are printed are within the capacity that was given.
   claim before report.loads(_, periods, plan, _, _, _) {
     plan.fits(periods, options.feed_boat())
