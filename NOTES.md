@@ -44,6 +44,5 @@
 - Feed is rounded up to a whole kg for each silo between two calls.
 - Bags are left ashore one at a time, each from the size that then lacks the fewest kg of its feed until the next call. Ties go to the size that then lacks least of its whole amount, and then to the smallest pellet.
 - The room that's kept for rounding at a later call is a bag less 1 kg, for each size but one that's eaten then or has to come early. It's kept at every such call, whatever earlier bags left over.
-- A bag that's larger than the boat isn't refused, but no new load brings anything.
 - If even a full silo can't meet the accepted risk, the load lasts or fills the silo in all but the accepted number of years.
 - Feed that doesn't fit in its silo goes back with the boat, and isn't put in another. Feed that's left when the last pen moves up a size stays in its silo.

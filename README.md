@@ -5,7 +5,7 @@ Grows every pen of a salmon farm through thousands of possible sea temperature y
     stet build -o tmp/feedcast
     tmp/feedcast example --start 2027-01-08 --first-call 2027-01-11 --boat 150000
 
-`--start` is the morning that your counts, weights and stocks are from, and `--boat` is the boat's capacity in kg. By default the boat calls weekly, the forecast covers 52 weeks and 2,000 possible years, and each load accepts a 1% risk of an empty silo. `--help` has the options that change those. `--bag KG`, a whole number from 1 to 100,000, gives the loads in whole bags of that size. The same input and `--seed` always give the same report.
+`--start` is the morning that your counts, weights and stocks are from, and `--boat` is the boat's capacity in kg. By default the boat calls weekly, the forecast covers 52 weeks and 2,000 possible years, and each load accepts a 1% risk of an empty silo. `--help` has the options that change those. `--bag KG`, a whole number from 1 to 100,000, gives the loads in whole bags of that size. A boat of 0 kg is refused, and so is a bag that's heavier than the boat's capacity. The same input and `--seed` always give the same report.
 
 If the weeks end between two calls, the forecast runs on to the day before the next one, and the heading gives that day. The added days count like any others, but an order for that next call is outside the forecast. A `--first-call` that's more than a day after the weeks' last day is refused.
 
@@ -80,7 +80,7 @@ A *plain run* grows one pen through one possible year, a day at a time (src/plai
 Proved, for every run that ends in a report:
 - **The fish.** On every morning, a pen's fish that have arrived equal those alive, lost and harvested, in whole numbers.
 - **Bookings.** A booking takes exactly the fish booked, or all that are left, on its date. No pen is harvested by weight before its arrival or its last booking. How many fish have been lost by then, and the rows of BOOKED HARVESTS with their weights, are only tested.
-- **The boat.** No load is above `--boat`, a load that's on order isn't changed, and nothing comes without a call.
+- **The boat.** No load is above `--boat`, a load that's on order isn't changed, and nothing comes without a call. The boat can carry at least one bag, or 1 kg without `--bag`.
 - **Bags.** With `--bag`, every load that isn't on order is a whole number of bags of each size. The rounding takes each amount up to the next whole bag, if the boat can carry them all. If it can't, no size gets more than that, and the boat has no room for another bag. Which bags are left ashore is only tested.
 - **Repeated rows.** The check on ordered.csv and handling.csv never lets through two rows with the same values. That each row goes through it and then counts once, and that it refuses only repeats, are only tested.
 - **The days.** The rows of DELIVERIES follow each other from the start, and each one, the last included, covers all the days until the boat's next call.
@@ -102,6 +102,7 @@ Also only tested:
 - Reading the files, the climate, the warnings, the Boat column, and writing the numbers into the report.
 - That a farm without arrivals or bookings keeps its report when there's no `--bag`, which test/site.sh checks by checksums.
 - Which pens move at a call that's on order, and that none moves to a silo that won't last if its present one is safer.
+- That with room in the silos, and no calls on order, rounding to bags leaves none empty after a call that wasn't full.
 - That the guess under Speed never changes a load.
 - That ordering calls as printed changes only the Boat column. Generated farms are run again with their printed loads on order, starting with no orders, with any first orders, and with orders that leave gaps. The first two are also run in bags.
 

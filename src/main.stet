@@ -16,7 +16,7 @@ import ./sea { Outlook }
 data Options {
   folder: cli.File,     // has pens.csv, silos.csv, appetite.csv and temperatures.csv
   start: Date,          // the morning that the counts, weights and stocks are from
-  boat: Kg,             // the most that the boat carries
+  boat: Capacity,       // the most that the boat carries
   bag: Bag?,            // rounds new loads up to whole bags of this size
   first_call: Date?,    // the boat's first call, which is otherwise the start
   every: Interval = 7,  // days between calls
@@ -24,7 +24,7 @@ data Options {
   years: Years = 2000,  // how many possible years to try
   risk: Risk = 1,       // the accepted risk that a silo runs empty before the next call
   seed: Int = 1,        // picks the possible years
-}
+} where (bag else 1) <= boat, "--bag is heavier than the boat can carry"
 
 Options is cli.Cli {
   folder as "FOLDER",
@@ -36,6 +36,7 @@ Options is cli.Cli {
   risk as "--risk PERCENT"
 }
 
+type Capacity = Int where 1 <= it <= 1_000_000_000
 type Interval = Int where 1 <= it <= 365
 
 // Memory grows with both of these. Three years is longer than salmon stay at sea, and risks are

@@ -1129,6 +1129,7 @@ test "a boat that can carry nothing is refused" with scenarios {
     ("--boat 0", "--boat"),
     ("--boat 0 --bag 1000", "--boat"),
     ("--boat 999 --bag 1000", "--bag"),
+    ("--boat 3999 --bag 4000", "--bag"),
   )
   with_farm(() => {
     refused = run_command("{three_weeks} {options}")
@@ -1149,7 +1150,6 @@ test "a call that has to leave a bag ashore is full, and shows its risk" with sc
     ("--boat 4000 --bag 1000", "new, full 4,000 - 4,000 -"),
     ("--boat 4001 --bag 1000", "new 4,000 - 4,000 -"),
     ("--boat 3999 --bag 1000", "new, full 3,000 100.0% 3,000 -"),
-    ("--boat 3999 --bag 4000", "new, full - 100.0% - -"),
   )
   with_farm(() => {
     report = one_pen_report(60_000, 3500, "--weeks 1 {options}")

@@ -6,7 +6,7 @@ example=$(dirname "$0")/../example
 for boat in 150000 90000 20000; do
   "$PROGRAM" "$example" --start 2027-01-08 --first-call 2027-01-11 --boat $boat > report
   awk -v boat=$boat -v periods=53 -v pens=6 -f "$(dirname "$0")/rules.awk" report
-  for bag in 750 1000 100000; do
+  for bag in 750 1000 $((boat < 100000 ? boat : 100000)); do
     "$PROGRAM" "$example" --start 2027-01-08 --first-call 2027-01-11 --boat $boat --bag $bag > report
     awk -v boat=$boat -v bag=$bag -v periods=53 -v pens=6 -f "$(dirname "$0")/rules.awk" report
   done
