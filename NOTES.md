@@ -15,9 +15,9 @@
 8. Every printed load and risk, the last included, covers all the days until the boat's next call.
 9. An order or a handling that's given twice is never counted twice.
 10. In every possible year, a booking takes exactly the fish booked, or all that are left, on its date.
-11. A farm without arrivals or bookings gets the same report as it did before those were added, as fast.
+11. The rules for arrivals and bookings change neither the report nor the speed for a farm that has none.
 12. With `--bag`, every load that isn't on order is a whole number of bags of each pellet size.
-13. Without `--bag`, the report is the same as it was before that was added, and as fast.
+13. Without `--bag`, the rules for bags change neither the report nor the speed.
 14. At a call that's on order, no pen moves to a silo that won't last, if its present silo is safer. Each pen is judged at its turn.
 
 ## Other rules

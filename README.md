@@ -125,4 +125,6 @@ Every year's feed is kept only for the calls where feed may have to come early, 
 
 If a booking falls within the forecast, the fish are grown a second time, up to the last such booking, to find their weights.
 
+A move at a call that's on order is judged over all the years. With every call on order, a run takes about a quarter longer for that, or twice as long if pens are held back at nearly all of them.
+
 An appetite table with a row for every 50 g takes about five times as long as the example's. So does a very high `--risk` with every call on order.
