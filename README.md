@@ -17,14 +17,14 @@ The files are CSV in UTF-8, with commas or with semicolons and decimal commas, a
 | File | Columns | A row is |
 |-|-|-|
 | pens.csv | pen, fish, weight_g, pellet_mm, harvest_g, harvest_fast_days, monthly_loss_pct, and arrives if you like | a pen, with its mean weight and its pellet at the start, or when it arrives |
-| silos.csv | pellet_mm, smallest_fish_g, capacity_kg, stock_kg | a pellet size, the least mean weight that it suits, and its silo |
+| silos.csv | pellet_mm, smallest_fish_g, capacity_kg, stock_kg | a pellet size, the least mean weight that it suits, with any margin for runts, and its silo, which all the pens share |
 | appetite.csv | weight_g, fcr, and a column for each temperature | a weight, its feed conversion ratio, and the percent of its weight that a fish eats in a day |
 | temperatures.csv | date, celsius | a reading. It takes two years of them, at least monthly |
 | handling.csv, if any | pen, date, fast_days, loss_pct | a delousing, a grading or the like |
 | ordered.csv, if any | date, pellet_mm, kg | part of a load that's on order, and can't be changed |
 | booked.csv, if any | pen, date, fish | a harvest that's booked, of a whole number of fish above 0, or of `all` |
 
-Rows in ordered.csv and handling.csv add up. But one whose values all equal an earlier row's is refused, whatever its date, so enter two equal parts of a load as one. A column of your own doesn't tell such rows apart.
+Any row in ordered.csv fixes that call's whole load, so a row of 0 kg cancels a call. Rows in ordered.csv and handling.csv add up. But one whose values all equal an earlier row's is refused, whatever its date, so enter two equal parts of a load as one. A column of your own doesn't tell such rows apart.
 
 An optional file that's listed in the folder but can't be read, such as a link to a file that's gone, exits with 2. If pens.csv has no `arrives`, a column whose name begins with `arriv`, in any capitals, exits with 1. Other misspelt columns and files go unnoticed, if they're optional: `arives` passes for a column of your own, and orders.csv isn't read.
 
@@ -73,6 +73,13 @@ If you order the first calls as printed, however many, and their risks were with
 | Light g, Likely g, Heavy g | The pen's mean weight on a booking's morning that 90%, 50% and 10% of the years reach, rounded down. They're `-` if the booking finds no fish. |
 
 The risks cover only the sea's temperature, and not errors in your counts or tables, or a late boat. They're counted on the years that the plan was made for, so with few `--years` they come out too low. They also take your readings to show how the sea behaves, and a short record can make them several times too low. So there's a warning under the heading for fewer than 10 years of readings, and one for `--years` below 500. Neither changes a figure or the exit code. The years of readings are the days up to and including the start that have a reading or lie in a gap that's filled, divided by 365 and rounded. A record that copies one year hides risk without a warning, since the copies count as years.
+
+## Limits
+- A pen may move to a size whose bag stays ashore, or whose silo can hold nothing.
+- A `harvest_g` of `5.200` is 5.2 g, and a mistyped year goes unnoticed.
+- Just 24 monthly readings are refused, and gaps above 31 days aren't filled, though shorter ones are filled by a line. A link that leads out of the folder is refused.
+- Monthly readings, or few years of one season, can understate the risk with no warning.
+- A pen that was booked out before the start is still fed, and a fast for `harvest_g` begins again at each run.
 
 ## What's proved, and what's tested
 A *plain run* grows one pen through one possible year, a day at a time (src/plain.stet). The program grows many years at once, one in each SIMD *lane*, and several proofs compare the two.
