@@ -54,67 +54,3 @@ pub fn periods(days: Size, first_call: Size, interval: Size) -> List<Period> {
 
   periods
 }
-
-// Returns the largest pellet that suits a pen, given the least that its fish may weigh.
-pub fn largest_pellet(silos: [Silo], current: Size, lightest: F32) -> Size {
-  require current < silos.size, silos[current].smallest_fish <= lightest
-  claim current <= result < silos.size and silos[result].smallest_fish <= lightest
-  claim every larger in result + 1..silos.size { not (silos[larger].smallest_fish <= lightest) }
-
-  for larger in reverse current + 1..silos.size {
-    if silos[larger].smallest_fish <= lightest { return larger }
-  }
-
-  current
-}
-
-// Moves pens up at a call whose load is on order. `lightest` has the least that each pen's fish may
-// weigh, or none if the pen may not change.
-//
-// `empty_years` is given a silo, each pen's pellet and a limit. It counts the years in which that
-// silo would run empty before the next call, and may stop once it's past the limit.
-pub fn move_up_on_order(
-  edit pellets: [Size],
-  silos: [Silo],
-  lightest: [F32?],
-  load: [Kg],
-  spared: Size,
-  empty_years: fn(Size, [Size], Int) -> Int,
-) {
-  require lightest.size == pellets.size
-  claim every pen, pellet in pellets {
-    pellet == (old pellets)[pen]
-      or ((old pellets)[pen] < pellet < silos.size
-        and lightest[pen] is some(grams)
-        and silos[pellet].smallest_fish <= grams)
-  }
-
-  // A silo's empty years as the pens are now, which hold until one moves.
-  var present_risks = Map<Size, Int>()
-
-  // The largest size comes first, so that a pen which leaves a silo doesn't count against it.
-  for larger, silo in reverse silos {
-    for pen, weight in lightest {
-      current = pellets[pen]
-      if not (current < larger and weight is some(grams) and silo.smallest_fish <= grams) {
-        continue
-      }
-
-      var moved = copy pellets
-      moved[pen] = larger
-      if empty_years(larger, moved, spared) > spared {
-        if load[larger] == 0 { continue }
-
-        // A size that the load brings needn't last, if the pen's present silo is no safer.
-        present = present_risks.get_or_insert_by(current, () => {
-          empty_years(current, pellets, Int.max_value())
-        })
-
-        if empty_years(larger, moved, present) > present { continue }
-      }
-
-      pellets[pen] = larger
-      present_risks.clear()
-    }
-  }
-}

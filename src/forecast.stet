@@ -2,19 +2,19 @@
 //
 // All the years advance together, a period at a time. So when the boat calls, each pen's lightest
 // weight in any year is already known, and one pass can both choose pellets and add up their feed.
-import ./demand { Demand, whole_kg }
-import ./farm { Farm, Kg, Period, Silo, largest_pellet, move_up_on_order }
+import ./demand { Demand }
+import ./farm { Farm, Kg, Period }
 import ./growth { Ahead, Growth }
-import ./lists
+import ./pellets as pellet_rule {
+  PelletChange, contested_pens, count_empty_years, eaters_of, largest_pellets, lead_to,
+  may_change_on, move_up_on_order, note_changes,
+}
 import ./pen { Pen, harvested_on }
 import ./ranks as ranking
-import ./rows { width }
 import ./sea { Outlook }
 import ./setting as settings { Setting }
 import ./stock { Stocks }
 import ./tally { Tally }
-
-pub data PelletChange { day: Size, pellet: Size, lightest: F32 }
 
 // How one pen ends one possible year. The day and the weight are those of the harvest that took its
 // last fish, if there was one.
@@ -38,47 +38,6 @@ pub type Forecast {
   claim every pen, changes in @changes {
     lead_to(@pellets[pen], changes, @growth.setting, pen, @growth.day)
   }
-
-// Whether a pen's changes before `day` all suit its fish, go up in size, and end with `pellet`.
-spec fn lead_to(
-  pellet: Size,
-  changes: [PelletChange],
-  setting: Setting,
-  pen: Int,
-  day: Int,
-) -> Bool {
-  setting.has(pen, day)
-    and pellet == pellet_after(changes, setting.farm.pens[pen])
-    and every at, change in changes {
-      change.day < day
-        and (at == 0 or changes[at - 1].day < change.day)
-        and (if at == 0 { setting.farm.pens[pen].pellet } else { changes[at - 1].pellet })
-          < change.pellet
-        and change.suits(setting, pen)
-    }
-}
-
-spec fn pellet_after(changes: [PelletChange], pen: Pen) -> Size {
-  if changes.is_empty() { pen.pellet } else { changes[changes.size - 1].pellet }
-}
-
-spec fn PelletChange.suits(self, setting: Setting, pen: Int) -> Bool {
-  @pellet < setting.farm.silos.size
-    and setting.farm.silos[@pellet].smallest_fish <= @lightest
-    and setting.weighs_at_least(pen, @day, @lightest)
-    and may_change_on(@day, setting, pen)
-}
-
-// Whether a pen has arrived by a day, and hasn't begun to fast for a booking of all its fish.
-spec fn may_change_on(day: Int, setting: Setting, pen: Int) -> Bool {
-  opaque
-
-  setting.has(pen, day)
-    and setting.farm.pens[pen].arrival <= day
-    and every booked, booking in setting.farm.pens[pen].bookings {
-      booking is not :all_fish or day < booked - setting.farm.pens[pen].harvest_fast_days
-    }
-}
 
 // No pen is given a pellet that's too large for its fish, on any day of any year.
 pub proof fn no_pellet_is_too_large(forecast: Forecast, pen: Size, year: Size, day: Size) {
@@ -196,111 +155,6 @@ fn Forecast.changing_weight(self, pen: Size) -> F32? {
   proof growth.lightest_is_least(@growth, pen)
   is_leaving = @growth.setting.farm.pens[pen].has_begun_last_fast(@growth.day)
   if @eats_before(pen, @growth.day + 1) and not is_leaving { @growth.lightest[pen] } else { none }
-}
-
-spec fn may_move(silos: [Silo], from: Size, to: Size, weight: F32?) -> Bool {
-  to == from
-    or (from < to < silos.size and weight is some(grams) and silos[to].smallest_fish <= grams)
-}
-
-// Returns each pen's pellet at a call that can bring any size.
-fn largest_pellets(silos: [Silo], pellets: [Size], weights: [F32?]) -> List<Size> {
-  require weights.size == pellets.size
-  claim result.size == pellets.size
-  claim every at, pellet in result {
-    may_move(silos, pellets[at], pellet, weights[at]) and every larger in pellet + 1..silos.size {
-      not (weights[at] is some(grams) and silos[larger].smallest_fish <= grams)
-    }
-  }
-
-  List.filled_by(pellets.size, at => {
-    if weights[at] is some(lightest) {
-      largest_pellet(silos, pellets[at], lightest)
-    } else {
-      pellets[at]
-    }
-  })
-}
-
-// Adds a change for each pen whose pellet in this period isn't the one that it had.
-fn note_changes(
-  edit changes: [List<PelletChange>],
-  had: [Size],
-  pellets: [Size],
-  weights: [F32?],
-  period: Period,
-  setting: Setting,
-) {
-  require had.size == changes.size, pellets.size == changes.size, weights.size == changes.size
-  proved require period.end_day <= setting.days
-  proved require every pen, own in changes {
-    lead_to(had[pen], own, setting, pen, period.first_day)
-      and may_move(setting.farm.silos, had[pen], pellets[pen], weights[pen])
-      and if weights[pen] is some(grams) {
-        setting.weighs_at_least(pen, period.first_day, grams)
-          and may_change_on(period.first_day, setting, pen)
-      }
-  }
-
-  claim every pen, own in changes { lead_to(pellets[pen], own, setting, pen, period.end_day) }
-
-  for pen, pellet in pellets {
-    if pellet != had[pen] and weights[pen] is some(lightest) {
-      changes[pen].push(PelletChange { day: period.first_day, pellet, lightest })
-    }
-  }
-}
-
-// Returns the pens that are large enough to move up, and those that eat from a silo whose risk
-// may decide such a move.
-fn contested_pens(
-  silos: [Silo],
-  pellets: [Size],
-  weights: [F32?],
-  eats: [Bool],
-  load: [Kg],
-) -> List<Size> {
-  require weights.size == pellets.size, eats.size == pellets.size
-  claim growth.are_distinct(result) and every at in result { at < eats.size and eats[at] }
-
-  var is_judged = List.filled(silos.size, false), can_move = List.filled(pellets.size, false)
-  for at, weight in weights {
-    lightest = weight else continue
-    for larger in pellets[at] + 1..silos.size {
-      if silos[larger].smallest_fish <= lightest {
-        (is_judged[larger], can_move[at]) = (true, true)
-        if load[larger] > 0 { is_judged[pellets[at]] = true }
-      }
-    }
-  }
-
-  lists.positions_where(pellets.size, at => eats[at] and (can_move[at] or is_judged[pellets[at]]))
-}
-
-// Returns the pens that eat from a silo.
-fn eaters_of(silo: Size, pellets: [Size], eats: [Bool]) -> List<Size> {
-  lists.positions_where(pellets.size, at => pellets[at] == silo and eats[at])
-}
-
-// Counts the years in which a silo that gets this load can't feed its pens for the period. It stops
-// once it's past the limit.
-simd fn count_empty_years(
-  stocks: Stocks,
-  silo: Size,
-  load: Kg,
-  ahead: Ahead,
-  pellets: [Size],
-  limit: Int,
-) -> Int {
-  eaters = lists.positions_where(ahead.pens.size, at => pellets[ahead.pens[at]] == silo)
-  var empty_years = 0
-  for batch in 0..stocks.years.ceil_div(width) {
-    kg = whole_kg(ahead.eaten_in(batch), eaters)
-    empty_years += stocks.years_short_of(kg, batch, silo, load)
-    if empty_years > limit { break }
-  }
-
-  empty_years
 }
 
 // The morning on which a plain run of one year harvests a pen. That follows its days of growth, its

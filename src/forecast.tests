@@ -1,8 +1,9 @@
 import sim
 import ./booked
 import ./demand { TooMuchFeed }
+import ./farm { Silo }
 import ./pen { Booking, Handling, daily_share_of, share_of }
-import ./rows { years_per_part }
+import ./rows { width, years_per_part }
 import ./samples
 import ./sea { Warmth }
 

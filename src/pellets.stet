@@ -1,0 +1,221 @@
+// Decides when each pen moves up to a larger pellet.
+import ./demand { whole_kg }
+import ./farm { Kg, Period, Silo }
+import ./growth { Ahead }
+import ./lists
+import ./pen { Pen }
+import ./rows { width }
+import ./setting { Setting }
+import ./stock { Stocks }
+
+pub data PelletChange { day: Size, pellet: Size, lightest: F32 }
+
+// Whether a pen's changes before `day` all suit its fish, go up in size, and end with `pellet`.
+pub spec fn lead_to(
+  pellet: Size,
+  changes: [PelletChange],
+  setting: Setting,
+  pen: Int,
+  day: Int,
+) -> Bool {
+  setting.has(pen, day)
+    and pellet == pellet_after(changes, setting.farm.pens[pen])
+    and every at, change in changes {
+      change.day < day
+        and (at == 0 or changes[at - 1].day < change.day)
+        and (if at == 0 { setting.farm.pens[pen].pellet } else { changes[at - 1].pellet })
+          < change.pellet
+        and change.suits(setting, pen)
+    }
+}
+
+spec fn pellet_after(changes: [PelletChange], pen: Pen) -> Size {
+  if changes.is_empty() { pen.pellet } else { changes[changes.size - 1].pellet }
+}
+
+spec fn PelletChange.suits(self, setting: Setting, pen: Int) -> Bool {
+  @pellet < setting.farm.silos.size
+    and setting.farm.silos[@pellet].smallest_fish <= @lightest
+    and setting.weighs_at_least(pen, @day, @lightest)
+    and may_change_on(@day, setting, pen)
+}
+
+// Whether a pen has arrived by a day, and hasn't begun to fast for a booking of all its fish.
+pub spec fn may_change_on(day: Int, setting: Setting, pen: Int) -> Bool {
+  opaque
+
+  setting.has(pen, day)
+    and setting.farm.pens[pen].arrival <= day
+    and every booked, booking in setting.farm.pens[pen].bookings {
+      booking is not :all_fish or day < booked - setting.farm.pens[pen].harvest_fast_days
+    }
+}
+
+// Adds a change for each pen whose pellet in this period isn't the one that it had.
+pub fn note_changes(
+  edit changes: [List<PelletChange>],
+  had: [Size],
+  pellets: [Size],
+  weights: [F32?],
+  period: Period,
+  setting: Setting,
+) {
+  require had.size == changes.size, pellets.size == changes.size, weights.size == changes.size
+  proved require period.end_day <= setting.days
+  proved require every pen, own in changes {
+    lead_to(had[pen], own, setting, pen, period.first_day)
+      and may_move(setting.farm.silos, had[pen], pellets[pen], weights[pen])
+      and if weights[pen] is some(grams) {
+        setting.weighs_at_least(pen, period.first_day, grams)
+          and may_change_on(period.first_day, setting, pen)
+      }
+  }
+
+  claim every pen, own in changes { lead_to(pellets[pen], own, setting, pen, period.end_day) }
+
+  for pen, pellet in pellets {
+    if pellet != had[pen] and weights[pen] is some(lightest) {
+      changes[pen].push(PelletChange { day: period.first_day, pellet, lightest })
+    }
+  }
+}
+
+spec fn may_move(silos: [Silo], from: Size, to: Size, weight: F32?) -> Bool {
+  to == from
+    or (from < to < silos.size and weight is some(grams) and silos[to].smallest_fish <= grams)
+}
+
+// Returns each pen's pellet at a call that can bring any size.
+pub fn largest_pellets(silos: [Silo], pellets: [Size], weights: [F32?]) -> List<Size> {
+  require weights.size == pellets.size
+  claim result.size == pellets.size
+  claim every at, pellet in result {
+    may_move(silos, pellets[at], pellet, weights[at]) and every larger in pellet + 1..silos.size {
+      not (weights[at] is some(grams) and silos[larger].smallest_fish <= grams)
+    }
+  }
+
+  List.filled_by(pellets.size, at => {
+    if weights[at] is some(lightest) {
+      largest_pellet(silos, pellets[at], lightest)
+    } else {
+      pellets[at]
+    }
+  })
+}
+
+// Returns the largest pellet that suits a pen, given the least that its fish may weigh.
+fn largest_pellet(silos: [Silo], current: Size, lightest: F32) -> Size {
+  require current < silos.size, silos[current].smallest_fish <= lightest
+  claim current <= result < silos.size and silos[result].smallest_fish <= lightest
+  claim every larger in result + 1..silos.size { not (silos[larger].smallest_fish <= lightest) }
+
+  for larger in reverse current + 1..silos.size {
+    if silos[larger].smallest_fish <= lightest { return larger }
+  }
+
+  current
+}
+
+// Moves pens up at a call whose load is on order. `lightest` has the least that each pen's fish may
+// weigh, or none if the pen may not change.
+//
+// `empty_years` is given a silo, each pen's pellet and a limit. It counts the years in which that
+// silo would run empty before the next call, and may stop once it's past the limit.
+pub fn move_up_on_order(
+  edit pellets: [Size],
+  silos: [Silo],
+  lightest: [F32?],
+  load: [Kg],
+  spared: Size,
+  empty_years: fn(Size, [Size], Int) -> Int,
+) {
+  require lightest.size == pellets.size
+  claim every pen, pellet in pellets {
+    pellet == (old pellets)[pen]
+      or ((old pellets)[pen] < pellet < silos.size
+        and lightest[pen] is some(grams)
+        and silos[pellet].smallest_fish <= grams)
+  }
+
+  // A silo's empty years as the pens are now, which hold until one moves.
+  var present_risks = Map<Size, Int>()
+
+  // The largest size comes first, so that a pen which leaves a silo doesn't count against it.
+  for larger, silo in reverse silos {
+    for pen, weight in lightest {
+      current = pellets[pen]
+      if not (current < larger and weight is some(grams) and silo.smallest_fish <= grams) {
+        continue
+      }
+
+      var moved = copy pellets
+      moved[pen] = larger
+      if empty_years(larger, moved, spared) > spared {
+        if load[larger] == 0 { continue }
+
+        // A size that the load brings needn't last, if the pen's present silo is no safer.
+        present = present_risks.get_or_insert_by(current, () => {
+          empty_years(current, pellets, Int.max_value())
+        })
+
+        if empty_years(larger, moved, present) > present { continue }
+      }
+
+      pellets[pen] = larger
+      present_risks.clear()
+    }
+  }
+}
+
+// Returns the pens that are large enough to move up, and those that eat from a silo whose risk
+// may decide such a move.
+pub fn contested_pens(
+  silos: [Silo],
+  pellets: [Size],
+  weights: [F32?],
+  eats: [Bool],
+  load: [Kg],
+) -> List<Size> {
+  require weights.size == pellets.size, eats.size == pellets.size
+  claim growth.are_distinct(result) and every at in result { at < eats.size and eats[at] }
+
+  var is_judged = List.filled(silos.size, false), can_move = List.filled(pellets.size, false)
+  for at, weight in weights {
+    lightest = weight else continue
+    for larger in pellets[at] + 1..silos.size {
+      if silos[larger].smallest_fish <= lightest {
+        (is_judged[larger], can_move[at]) = (true, true)
+        if load[larger] > 0 { is_judged[pellets[at]] = true }
+      }
+    }
+  }
+
+  lists.positions_where(pellets.size, at => eats[at] and (can_move[at] or is_judged[pellets[at]]))
+}
+
+// Returns the pens that eat from a silo.
+pub fn eaters_of(silo: Size, pellets: [Size], eats: [Bool]) -> List<Size> {
+  lists.positions_where(pellets.size, at => pellets[at] == silo and eats[at])
+}
+
+// Counts the years in which a silo that gets this load can't feed its pens for the period. It stops
+// once it's past the limit.
+pub simd fn count_empty_years(
+  stocks: Stocks,
+  silo: Size,
+  load: Kg,
+  ahead: Ahead,
+  pellets: [Size],
+  limit: Int,
+) -> Int {
+  eaters = lists.positions_where(ahead.pens.size, at => pellets[ahead.pens[at]] == silo)
+  var empty_years = 0
+  for batch in 0..stocks.years.ceil_div(width) {
+    kg = whole_kg(ahead.eaten_in(batch), eaters)
+    empty_years += stocks.years_short_of(kg, batch, silo, load)
+    if empty_years > limit { break }
+  }
+
+  empty_years
+}
