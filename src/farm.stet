@@ -17,6 +17,11 @@ pub data Farm { pens: List<Pen>, silos: List<Silo>, appetite: Appetite }
 // The load of an open call is still to be chosen. An ordered one has its kg for each silo.
 pub type Call = no_call | open | ordered(List<Kg>)
 
+// Returns the kg that's on order for each of so many silos, which is 0 unless the call is ordered.
+pub fn Call.ordered_kg(self, silos: Size) -> List<Kg> {
+  if self is :ordered(load) { load } else { List.filled(silos, Kg(0)) }
+}
+
 // The days from one call of the boat until the next. The boat comes before the first day's feeding.
 pub data Period { first_day: Size, end_day: Size, call: Call } where first_day < end_day
 

@@ -1,7 +1,7 @@
 import sim
 import ./booked
 import ./demand { TooMuchFeed }
-import ./farm { Silo }
+import ./farm { Kg, Silo }
 import ./pen { Booking, Handling, daily_share_of, share_of }
 import ./rows { width, years_per_part }
 import ./samples
@@ -65,7 +65,7 @@ fn live_through(farm: Farm, pen: Pen, temperatures: [Warmth]) -> Diary {
 }
 
 fn pellet_on(forecast: Forecast, pen: Pen, at: Size, day: Size) -> Size {
-  forecast.changes[at].last_where(change => change.day <= day)?.pellet else pen.pellet
+  forecast.pellets.changes[at].last_where(change => change.day <= day)?.pellet else pen.pellet
 }
 
 fn expect_plain_runs(farm: Farm, periods: [Period], years: Size, seed: Int) {
@@ -103,7 +103,7 @@ fn expect_plain_runs(farm: Farm, periods: [Period], years: Size, seed: Int) {
   for at, pen in farm.pens {
     for number, period in periods {
       if not (period.call is :open and may_change[at][number]) {
-        expect not forecast.changes[at].any(change => change.day == period.first_day)
+        expect not forecast.pellets.changes[at].any(change => change.day == period.first_day)
         continue
       }
 

@@ -160,6 +160,9 @@ pub type Ahead { pub readonly pens: List<Size> = [], parts: List<List<Row<F32>>>
 
 pub fn Ahead.new() -> Ahead { Ahead {} }
 
+// Leaves no pen ahead, and keeps the memory.
+pub fn Ahead.clear(edit self) { @pens.clear() }
+
 pub inline fn Ahead.eaten_in(self, batch: Size) -> [Row<F32>] {
   @parts[batch / batches_per_part].chunk(batch % batches_per_part, @pens.size)
 }

@@ -110,7 +110,7 @@ pub fn add_orders(edit periods: [Period], text: Str, silos: [Silo], start: Date,
       fail invalid_line(file, line, "the boat doesn't call on {row.date}")
     }
 
-    var load = if period.call is :ordered(kg) { kg } else { List.filled(silos.size, Kg(0)) }
+    var load = period.call.ordered_kg(silos.size)
     if load.sum() + row.kg > boat {
       fail invalid_line(file, line, "the load on {row.date} is more than the boat's {boat} kg")
     }

@@ -676,6 +676,17 @@ test "a pen moves to a load that won't last, if its own silo is no safer" with s
   })
 }
 
+// Z's week fits in the load. A's doesn't as well, but its own silo is empty.
+test "a pen that has moved isn't moved back when a later one empties its new silo" with scenarios {
+  with_farm(() => {
+    silos = ["4.5,150,20000,0", "7,500,60000,12000", "9,1500,60000,0"]
+    report = report_for(["Z,100050,1600,7", "A,50020,1700,4.5"], silos, ["2027-01-04,9,12000"], 1)
+    expect changes_in(report) == ["2027-01-04 Z 7 mm to 9 mm", "2027-01-04 A 4.5 mm to 9 mm"]
+    expect line_of(report, "7 mm") == "7 mm - - - - 12,000"
+    expect line_of(report, "9 mm") == "9 mm 12,000 100.0% 5,682 - -"
+  })
+}
+
 test "a pen that's held back from a load gets a size in between" with scenarios {
   with_farm(() => {
     silos = ["4.5,150,40000,20000", "7,500,100000,12000", "9,1500,100000,0"]

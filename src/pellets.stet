@@ -1,7 +1,7 @@
 // Decides when each pen moves up to a larger pellet.
-import ./demand { whole_kg }
-import ./farm { Kg, Period, Silo }
-import ./growth { Ahead }
+import ./demand { Demand, whole_kg }
+import ./farm { Farm, Kg, Period, Silo }
+import ./growth as growing { Ahead, Growth }
 import ./lists
 import ./pen { Pen }
 import ./rows { width }
@@ -10,8 +10,26 @@ import ./stock { Stocks }
 
 pub data PelletChange { day: Size, pellet: Size, lightest: F32 }
 
+pub type Pellets {
+  // These have an item for each pen.
+  current: List<Size>,
+  pub readonly changes: List<List<PelletChange>>,
+  // The pens that had to be grown through the latest period to settle its pellets.
+  pub readonly ahead: Ahead = Ahead.new(),
+  // The silos as they'd be with only the loads on order. They're needed up to the last of those.
+  ordered_stocks: Stocks?,
+  last_order_day: Size,
+}
+
+// Whether every pen has come to its present pellet by changes that were allowed, before `day`.
+pub spec fn Pellets.suit(self, setting: Setting, day: Int) -> Bool {
+  @current.size == setting.farm.pens.size
+    and @changes.size == @current.size
+    and every pen, changes in @changes { lead_to(@current[pen], changes, setting, pen, day) }
+}
+
 // Whether a pen's changes before `day` all suit its fish, go up in size, and end with `pellet`.
-pub spec fn lead_to(
+spec fn lead_to(
   pellet: Size,
   changes: [PelletChange],
   setting: Setting,
@@ -41,7 +59,7 @@ spec fn PelletChange.suits(self, setting: Setting, pen: Int) -> Bool {
 }
 
 // Whether a pen has arrived by a day, and hasn't begun to fast for a booking of all its fish.
-pub spec fn may_change_on(day: Int, setting: Setting, pen: Int) -> Bool {
+spec fn may_change_on(day: Int, setting: Setting, pen: Int) -> Bool {
   opaque
 
   setting.has(pen, day)
@@ -51,8 +69,106 @@ pub spec fn may_change_on(day: Int, setting: Setting, pen: Int) -> Bool {
     }
 }
 
+// Whether no pen that may change on this morning is large enough for a larger pellet than it has.
+pub spec fn Pellets.are_largest(self, growth: Growth) -> Bool {
+  growth.is_plain() and @current.size == growth.lightest.size and every pen, pellet in @current {
+    every larger in pellet + 1..growth.setting.farm.silos.size {
+      not (changing_weight(growth, pen) is some(lightest)
+        and growth.setting.farm.silos[larger].smallest_fish <= lightest)
+    }
+  }
+}
+
+pub fn Pellets.new(farm: Farm, periods: [Period], years: Size) -> Pellets {
+  last_order = periods.last_where(period => period.call is :ordered(_))
+  Pellets {
+    current: farm.pens.map(pen => pen.pellet),
+    changes: List.filled(farm.pens.size, List<PelletChange>()),
+    ordered_stocks: last_order.map(_ => Stocks.new(farm.silos, years)),
+    last_order_day: last_order?.first_day else 0,
+  }
+}
+
+// Settles the pellets for the period that begins this morning, and returns the pens that eat from
+// each silo. That may take growing some pens through the period, which are then in `ahead`.
+// `spared` is the number of years in which a silo may run empty at the accepted risk.
+pub fn Pellets.settle(
+  edit self,
+  edit growth: Growth,
+  period: Period,
+  spared: Size,
+) -> List<List<Size>> {
+  proved require period.first_day == growth.day and period.end_day <= growth.setting.days
+  proved require growth.is_plain() and @suit(growth.setting, growth.day)
+  claim growth.day == old growth.day and identical(growth.setting, old growth.setting)
+  claim growth.is_plain_with(@ahead.pens, period.end_day) and @suit(growth.setting, period.end_day)
+  claim if period.call is :open { @are_largest(old growth) }
+
+  silos = copy growth.setting.farm.silos
+  weights = List.filled_by(@current.size, pen => changing_weight(growth, pen))
+  eats = List.filled_by(@current.size, pen => eats_before(growth, pen, period.end_day))
+  var pellets = copy @current
+  @ahead.clear()
+  match period.call {
+    :no_call => {}
+    :open => pellets = largest_pellets(silos, @current, weights)
+    :ordered(load) => {
+      // Fish eat the same whatever their pellet, so they can grow before it's settled.
+      contested = contested_pens(silos, pellets, weights, eats, load)
+      growth.grow_ahead(edit @ahead, contested, period.end_day)
+      stocks = @ordered_stocks else panic("the stocks are followed up to the last order")
+      move_up_on_order(edit pellets, silos, weights, load, spared, (silo, proposed, limit) => {
+        count_empty_years(stocks, silo, load[silo], @ahead, proposed, limit)
+      })
+    }
+  }
+
+  note_changes(edit @changes, @current, pellets, weights, period, growth.setting)
+  @current = pellets
+  List.filled_by(silos.size, silo => eaters_of(silo, @current, eats))
+}
+
+// Takes the stocks on order through a period that's been grown. After the last order, it frees
+// them.
+pub fn Pellets.follow_orders(edit self, period: Period, demand: Demand) {
+  claim @current == old @current and identical(@changes, old @changes)
+
+  if period.first_day >= @last_order_day { (@ordered_stocks, @ahead) = (none, Ahead.new()) }
+  if edit @ordered_stocks is some(stocks) {
+    _ = stocks.run_period(period.call.ordered_kg(stocks.silos.size), demand)
+  }
+}
+
+// Whether a pen may eat on some day from this one until the morning of `end_day`.
+fn eats_before(growth: Growth, pen: Size, end_day: Size) -> Bool {
+  require pen < growth.lightest.size
+
+  growth.is_growing(pen)
+    and growth.setting.farm.pens[pen].arrival < end_day
+    and growth.day < growth.setting.end_days[pen]
+}
+
+// The least that a pen's fish may weigh, if it may change its pellet this morning.
+fn changing_weight(growth: Growth, pen: Size) -> F32? {
+  require pen < growth.lightest.size
+  proved require growth.is_plain()
+  claim if result is some(lightest) {
+    growth.is_growing(pen)
+      and growth.setting.weighs_at_least(pen, growth.day, lightest)
+      and may_change_on(growth.day, growth.setting, pen)
+  }
+
+  proof growing.lightest_is_least(growth, pen)
+  is_leaving = growth.setting.farm.pens[pen].has_begun_last_fast(growth.day)
+  if eats_before(growth, pen, growth.day + 1) and not is_leaving {
+    growth.lightest[pen]
+  } else {
+    none
+  }
+}
+
 // Adds a change for each pen whose pellet in this period isn't the one that it had.
-pub fn note_changes(
+fn note_changes(
   edit changes: [List<PelletChange>],
   had: [Size],
   pellets: [Size],
@@ -86,7 +202,7 @@ spec fn may_move(silos: [Silo], from: Size, to: Size, weight: F32?) -> Bool {
 }
 
 // Returns each pen's pellet at a call that can bring any size.
-pub fn largest_pellets(silos: [Silo], pellets: [Size], weights: [F32?]) -> List<Size> {
+fn largest_pellets(silos: [Silo], pellets: [Size], weights: [F32?]) -> List<Size> {
   require weights.size == pellets.size
   claim result.size == pellets.size
   claim every at, pellet in result {
@@ -122,7 +238,7 @@ fn largest_pellet(silos: [Silo], current: Size, lightest: F32) -> Size {
 //
 // `empty_years` is given a silo, each pen's pellet and a limit. It counts the years in which that
 // silo would run empty before the next call, and may stop once it's past the limit.
-pub fn move_up_on_order(
+fn move_up_on_order(
   edit pellets: [Size],
   silos: [Silo],
   lightest: [F32?],
@@ -170,7 +286,7 @@ pub fn move_up_on_order(
 
 // Returns the pens that are large enough to move up, and those that eat from a silo whose risk
 // may decide such a move.
-pub fn contested_pens(
+fn contested_pens(
   silos: [Silo],
   pellets: [Size],
   weights: [F32?],
@@ -178,7 +294,7 @@ pub fn contested_pens(
   load: [Kg],
 ) -> List<Size> {
   require weights.size == pellets.size, eats.size == pellets.size
-  claim growth.are_distinct(result) and every at in result { at < eats.size and eats[at] }
+  claim growing.are_distinct(result) and every at in result { at < eats.size and eats[at] }
 
   var is_judged = List.filled(silos.size, false), can_move = List.filled(pellets.size, false)
   for at, weight in weights {
@@ -195,13 +311,13 @@ pub fn contested_pens(
 }
 
 // Returns the pens that eat from a silo.
-pub fn eaters_of(silo: Size, pellets: [Size], eats: [Bool]) -> List<Size> {
+fn eaters_of(silo: Size, pellets: [Size], eats: [Bool]) -> List<Size> {
   lists.positions_where(pellets.size, at => pellets[at] == silo and eats[at])
 }
 
 // Counts the years in which a silo that gets this load can't feed its pens for the period. It stops
 // once it's past the limit.
-pub simd fn count_empty_years(
+simd fn count_empty_years(
   stocks: Stocks,
   silo: Size,
   load: Kg,

@@ -35,7 +35,7 @@ pub fn pellet_changes(farm: Farm, forecast: Forecast, dates: [Date]) -> Text {
   var rows = List<List<Text>>()
   for at, pen in farm.pens {
     var from = pen.pellet
-    for change in forecast.changes[at] {
+    for change in forecast.pellets.changes[at] {
       date = dates[change.day]
       sizes = "{size_of(farm.silos[from])} to {size_of(farm.silos[change.pellet])}"
       rows.push(["{date}", week_of(date), pen.name, sizes, grams_text(change.lightest)])

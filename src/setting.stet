@@ -16,7 +16,10 @@ pub type Setting {
   // For each day, the next morning on which some pen's hold ends, or else the one after the
   // forecast.
   pub readonly next_release: List<Size>,
+  // The first morning on which each pen has no fish left, or else the one after the forecast.
+  pub readonly end_days: List<Size>,
 }
+  claim @end_days.size == @farm.pens.size
   claim @held_until.size == @farm.pens.size and @next_release.size == @days
   claim every at, pen in @farm.pens { @held_until[at] == pen.held_until() }
   claim every day, next in @next_release { day < next and spans_no_release(@held_until, day, next) }
@@ -47,7 +50,8 @@ pub fn Setting.new(farm: Farm, outlook: Outlook, years: Size, days: Size) -> Set
   mouths = farm.pens.map(pen => pen.mouths(days))
   held_until = farm.pens.map(pen => pen.held_until())
   next_release = List.filled_by(days, day => release_after(day, held_until, days))
-  Setting { farm, outlook, years, days, mouths, held_until, next_release }
+  end_days = farm.pens.map(pen => pen.end_day(days))
+  Setting { farm, outlook, years, days, mouths, held_until, next_release, end_days }
 }
 
 fn release_after(day: Size, held_until: [Size], days: Size) -> Size {
