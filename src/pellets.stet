@@ -113,11 +113,13 @@ pub fn Pellets.settle(
     :no_call => {}
     :open => pellets = largest_pellets(silos, @current, weights)
     :ordered(load) => {
+      moves = possible_moves(silos, @current, weights, load)
+
       // Fish eat the same whatever their pellet, so they can grow before it's settled.
-      contested = contested_pens(silos, pellets, weights, eats, load)
+      contested = contested_pens(moves, silos.size, @current, eats)
       growth.grow_ahead(edit @ahead, contested, period.end_day)
       stocks = @ordered_stocks else panic("the stocks are followed up to the last order")
-      move_up_on_order(edit pellets, silos, weights, load, spared, (silo, proposed, limit) => {
+      move_up_on_order(edit pellets, moves, spared, (silo, proposed, limit) => {
         count_empty_years(stocks, silo, load[silo], @ahead, proposed, limit)
       })
     }
@@ -233,81 +235,82 @@ fn largest_pellet(silos: [Silo], current: Size, lightest: F32) -> Size {
   current
 }
 
-// Moves pens up at a call whose load is on order. `lightest` has the least that each pen's fish may
-// weigh, or none if the pen may not change.
+// A move that a pen is large enough for, at a call that's on order. It names every silo whose risk
+// may decide it: the new one, and the pen's present one if the load brings the new size.
+data Move { pen: Size, to: Size, compared_with: Size? }
+
+// Returns the moves in the order that they're judged. The largest size comes first, so that a pen
+// which leaves a silo doesn't count against it.
+fn possible_moves(silos: [Silo], pellets: [Size], weights: [F32?], load: [Kg]) -> List<Move> {
+  require weights.size == pellets.size
+  claim every move in result {
+    move.pen < pellets.size and may_move(silos, pellets[move.pen], move.to, weights[move.pen])
+  }
+
+  var moves = List<Move>()
+  for to, silo in reverse silos {
+    for pen, from in pellets {
+      if from < to and weights[pen] is some(grams) and silo.smallest_fish <= grams {
+        moves.push(Move { pen, to, compared_with: if load[to] > 0 { from } else { none } })
+      }
+    }
+  }
+
+  moves
+}
+
+// Returns the pens whose feed may decide a move: those that could move, and those that eat from a
+// silo that a move names.
+fn contested_pens(moves: [Move], silos: Size, pellets: [Size], eats: [Bool]) -> List<Size> {
+  require eats.size == pellets.size
+  claim growing.are_distinct(result) and every pen in result { pen < eats.size and eats[pen] }
+
+  var is_named = List.filled(silos, false), can_move = List.filled(pellets.size, false)
+  for move in moves {
+    (is_named[move.to], can_move[move.pen]) = (true, true)
+    if move.compared_with is some(present) { is_named[present] = true }
+  }
+
+  lists.positions_where(
+    pellets.size,
+    pen => eats[pen] and (can_move[pen] or is_named[pellets[pen]]),
+  )
+}
+
+// Makes each move whose silo would last, or would be as safe as the one that it's compared with.
 //
 // `empty_years` is given a silo, each pen's pellet and a limit. It counts the years in which that
 // silo would run empty before the next call, and may stop once it's past the limit.
 fn move_up_on_order(
   edit pellets: [Size],
-  silos: [Silo],
-  lightest: [F32?],
-  load: [Kg],
+  moves: [Move],
   spared: Size,
   empty_years: fn(Size, [Size], Int) -> Int,
 ) {
-  require lightest.size == pellets.size
   claim every pen, pellet in pellets {
-    pellet == (old pellets)[pen]
-      or ((old pellets)[pen] < pellet < silos.size
-        and lightest[pen] is some(grams)
-        and silos[pellet].smallest_fish <= grams)
+    pellet == (old pellets)[pen] or moves.any(move => move.pen == pen and move.to == pellet)
   }
 
-  // A silo's empty years as the pens are now, which hold until one moves.
-  var present_risks = Map<Size, Int>()
+  // Each silo's count with the pens as they are, which is good until one moves.
+  var present_empty_years = Map<Size, Int>()
+  for Move { pen, to, compared_with } in moves {
+    // The pen may have moved to a larger size already.
+    if pellets[pen] >= to { continue }
 
-  // The largest size comes first, so that a pen which leaves a silo doesn't count against it.
-  for larger, silo in reverse silos {
-    for pen, weight in lightest {
-      current = pellets[pen]
-      if not (current < larger and weight is some(grams) and silo.smallest_fish <= grams) {
-        continue
-      }
+    var moved = copy pellets
+    moved[pen] = to
+    if empty_years(to, moved, spared) > spared {
+      present = compared_with else continue
+      if_held_back = present_empty_years.get_or_insert_by(present, () => {
+        empty_years(present, pellets, Int.max_value())
+      })
 
-      var moved = copy pellets
-      moved[pen] = larger
-      if empty_years(larger, moved, spared) > spared {
-        if load[larger] == 0 { continue }
-
-        // A size that the load brings needn't last, if the pen's present silo is no safer.
-        present = present_risks.get_or_insert_by(current, () => {
-          empty_years(current, pellets, Int.max_value())
-        })
-
-        if empty_years(larger, moved, present) > present { continue }
-      }
-
-      pellets[pen] = larger
-      present_risks.clear()
+      if empty_years(to, moved, if_held_back) > if_held_back { continue }
     }
+
+    pellets[pen] = to
+    present_empty_years.clear()
   }
-}
-
-// Returns the pens that are large enough to move up, and those that eat from a silo whose risk
-// may decide such a move.
-fn contested_pens(
-  silos: [Silo],
-  pellets: [Size],
-  weights: [F32?],
-  eats: [Bool],
-  load: [Kg],
-) -> List<Size> {
-  require weights.size == pellets.size, eats.size == pellets.size
-  claim growing.are_distinct(result) and every at in result { at < eats.size and eats[at] }
-
-  var is_judged = List.filled(silos.size, false), can_move = List.filled(pellets.size, false)
-  for at, weight in weights {
-    lightest = weight else continue
-    for larger in pellets[at] + 1..silos.size {
-      if silos[larger].smallest_fish <= lightest {
-        (is_judged[larger], can_move[at]) = (true, true)
-        if load[larger] > 0 { is_judged[pellets[at]] = true }
-      }
-    }
-  }
-
-  lists.positions_where(pellets.size, at => eats[at] and (can_move[at] or is_judged[pellets[at]]))
 }
 
 // Returns the pens that eat from a silo.
