@@ -1,21 +1,15 @@
 import sim
-import ./samples { start }
-
-const pens_header = "pen,fish,weight_g,pellet_mm,harvest_g,harvest_fast_days,monthly_loss_pct\n"
-const silos_header = "pellet_mm,smallest_fish_g,capacity_kg,stock_kg\n"
-const handling_header = "pen,date,fast_days,loss_pct\n"
+import ./samples {
+  arrivals_header, booked_header, handling_header, monthly_readings, orders_header, pens_header,
+  silos_header, start, temperatures_header,
+}
 
 fn good() -> Files {
-  var temperatures = "date,celsius\n"
-  for month in 0..=24 {
-    temperatures.add("{2025 + month / 12}-{(month % 12 + 1).zero_pad(2)}-01,{8 + month / 12}\n")
-  }
-
   Files {
     pens: pens_header + "M1,1000,612.5,7,5000,6,0\n",
     silos: silos_header + "7,500,900,10\n4.5,80,800,0\n",
     appetite: "weight_g,fcr,4,12.5\n100,0.9,0.5,2\n",
-    temperatures,
+    temperatures: monthly_readings([2025, 2026], year => 8 + year - 2025),
     handling: handling_header + "M1,2027-01-11,3,0.5\n",
   }
 }
@@ -81,7 +75,7 @@ test "mistakes in pens.csv" {
 }
 
 fn with_arrival(date: Str) -> Files {
-  Files { ..good(), pens: "{pens_header.trim()},arrives\nM1,1000,612.5,7,5000,6,0,{date}\n" }
+  Files { ..good(), pens: "{arrivals_header}M1,1000,612.5,7,5000,6,0,{date}\n" }
 }
 
 test "fish are there already unless they arrive after the start" {
@@ -171,7 +165,7 @@ test "an appetite row's weight with its thousands marked isn't read as a few gra
 test "a handling of an unknown pen, and too short a record of the sea" {
   expect refusal(Files { ..good(), handling: handling_header + "M2,2027-01-11,3,0" })
     == "handling.csv: line 2: pens.csv has no pen M2"
-  expect refusal(Files { ..good(), temperatures: "date,celsius\n2026-01-01,8" })
+  expect refusal(Files { ..good(), temperatures: "{temperatures_header}2026-01-01,8" })
     == "temperatures.csv: needs two years of readings before the start, and lacks them around 2 January"
 }
 
@@ -179,7 +173,7 @@ test "a handling of an unknown pen, and too short a record of the sea" {
 fn with_bookings(rows: Str) -> Files {
   files = with_arrival("")
   pens = files.pens + "M2,1000,600,7,5000,6,0,2027-01-10\n"
-  Files { ..files, pens, booked: "pen,date,fish\n{rows}" }
+  Files { ..files, pens, booked: "{booked_header}{rows}" }
 }
 
 test "bookings are read in any order, and those before the start are left out" {
@@ -229,7 +223,7 @@ test "a booking is refused before its pen arrives, and after its all" {
 
 fn calls_after(rows: Str) -> List<farm.Call> {
   var periods = farm.periods(15, 1, 7)
-  add_orders(edit periods, "date,pellet_mm,kg\n{rows}", samples.silos(), start, 100)
+  add_orders(edit periods, "{orders_header}{rows}", samples.silos(), start, 100)
   periods.map(period => period.call)
 }
 
@@ -336,17 +330,17 @@ test "in any file, each row is read or else the file is refused" {
     0 => expect_no_lost_rows<PenRow>(pens_header.trim(), "M1,1000,612,7,5000,6,0")
     1 => expect_no_lost_rows<SiloRow>(silos_header.trim(), "7,500,900,10")
     2 => expect_no_lost_rows<HandlingRow>(handling_header.trim(), "M1,2027-01-11,3,1")
-    3 => expect_no_lost_rows<OrderRow>("date,pellet_mm,kg", "2027-01-02,9,60")
-    4 => expect_no_lost_rows<BookingRow>("pen,date,fish", "M1,2027-01-11,all")
-    else => expect_no_lost_rows<TemperatureRow>("date,celsius", "2026-01-01,8")
+    3 => expect_no_lost_rows<OrderRow>(orders_header.trim(), "2027-01-02,9,60")
+    4 => expect_no_lost_rows<BookingRow>(booked_header.trim(), "M1,2027-01-11,all")
+    else => expect_no_lost_rows<TemperatureRow>(temperatures_header.trim(), "2026-01-01,8")
   }
 }
 
 // The text of each of the seven files.
 fn good_texts() -> List<Text> {
   Files { pens, silos, appetite, temperatures, handling, .. } = good()
-  ordered = "date,pellet_mm,kg\n2027-01-02,4.5,60\n"
-  booked = "pen,date,fish\nM1,2027-01-20,300\nM1,2027-02-01,all\n"
+  ordered = "{orders_header}2027-01-02,4.5,60\n"
+  booked = "{booked_header}M1,2027-01-20,300\nM1,2027-02-01,all\n"
   [pens, silos, appetite, temperatures, handling else "", ordered, booked]
 }
 

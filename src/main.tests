@@ -1,21 +1,17 @@
 // These tests run the real main on a simulated machine.
 import sim
 import server/scenarios { CommandResult, run_command, write_file }
-
-const pens_header = "pen,fish,weight_g,pellet_mm,harvest_g,harvest_fast_days,monthly_loss_pct\n"
-const silos_header = "pellet_mm,smallest_fish_g,capacity_kg,stock_kg\n"
-const orders_header = "date,pellet_mm,kg\n"
-const arrivals_header = "{pens_header.trim()},arrives\n"
-const booked_header = "pen,date,fish\n"
+import ./end_to_end/printed {
+  calls_in, changes_in, delivery_rows, line_of, loads_in, no_risk, without_boat_column,
+}
+import ./samples {
+  arrivals_header, booked_header, handling_header, monthly_readings, orders_header, pens_header,
+  silos_header, temperatures_header,
+}
 
 // A farm that can be worked out by hand: the sea is always 8 °C, and the fish eat 1% of their
 // weight a day and gain all of it.
 fn with_farm(scene: fn()) {
-  var temperatures = "date,celsius\n"
-  for month in 0..=24 {
-    temperatures.add("{2025 + month / 12}-{(month % 12 + 1).zero_pad(2)}-01,8\n")
-  }
-
   pens = "{pens_header}A,10000,1000,7,1150,3,0\n"
   silos = "{silos_header}7,500,2000,100\n9,1050,2000,0\n"
   scenarios.run(
@@ -25,21 +21,13 @@ fn with_farm(scene: fn()) {
       ("farm/pens.csv", pens),
       ("farm/silos.csv", silos),
       ("farm/appetite.csv", "weight_g,fcr,8\n1000,1,1\n"),
-      ("farm/temperatures.csv", temperatures),
+      ("farm/temperatures.csv", monthly_readings([2025, 2026], _ => 8)),
     ],
     scene,
   )
 }
 
 const three_weeks = "farm --start 2027-01-04 --weeks 3 --years 3"
-
-// Returns the report's line that starts with `start`, with single spaces.
-fn line_of(report: Str, start: Str) -> Text {
-  report.lines()
-      .map(line => line.words().list().join(" "))
-      .last_where(line => line.starts_with(start))
-    else "no such line"
-}
 
 // The first week's feed is 10 t × (1.01^7 - 1), or 722 kg, and the second's is 774 kg. The fish
 // pass 1,150 g on the 15th day, when they eat 115 kg, and are harvested after three days of
@@ -100,7 +88,7 @@ test "a silo can run empty before the boat's first call" with scenarios {
 
 test "a load that's on order stays, and the pen waits for its new pellet" with scenarios {
   with_farm(() => {
-    write_file("farm/ordered.csv", "date,pellet_mm,kg\n2027-01-11,7,700\n")
+    write_file("farm/ordered.csv", "{orders_header}2027-01-11,7,700\n")
     report = run_command("{three_weeks} --boat 1000").stdout
     expect line_of(report, "2027-01-04") == "2027-01-04 2027-W01 new 696 - - - 696 -"
     expect line_of(report, "2027-01-11") == "2027-01-11 2027-W02 on order 700 - - - 700 -"
@@ -110,7 +98,7 @@ test "a load that's on order stays, and the pen waits for its new pellet" with s
 
 test "a handling's fast puts off the harvest, and its loss is counted" with scenarios {
   with_farm(() => {
-    write_file("farm/handling.csv", "pen,date,fast_days,loss_pct\nA,2027-01-10,6,2.5\n")
+    write_file("farm/handling.csv", "{handling_header}A,2027-01-10,6,2.5\n")
     report = run_command("{three_weeks} --boat 1000").stdout
     expect line_of(report, "2027-01-04") == "2027-01-04 2027-W01 not needed - - - - - -"
     expect line_of(report, "A later") == "A later later later"
@@ -120,7 +108,7 @@ test "a handling's fast puts off the harvest, and its loss is counted" with scen
 
 test "a pen that loses all its fish has no harvest and no new pellets" with scenarios {
   with_farm(() => {
-    write_file("farm/handling.csv", "pen,date,fast_days,loss_pct\nA,2027-01-10,0,100\n")
+    write_file("farm/handling.csv", "{handling_header}A,2027-01-10,0,100\n")
     report = run_command("{three_weeks} --boat 1000").stdout
     expect report.contains("PELLET CHANGES\nNone.\n")
     expect line_of(report, "A all") == "A all lost all lost all lost"
@@ -154,45 +142,6 @@ test "a column named Arrives is refused" with scenarios {
       == CommandResult { exit_code: 1, stderr: "feedcast: pens.csv: {problem}\n" }
   })
 }
-
-// Returns the cells of each of the report's lines, apart from those in the Boat column.
-fn without_boat_column(report: Str) -> List<List<Text>> {
-  boat_cells: List<Text> = ["on order", "not needed", "new", "new, full"]
-  report.lines().map(line => cells_of(line).filter(cell => not boat_cells.has(cell)))
-}
-
-fn cells_of(line: Str) -> List<Text> {
-  line.split_text("  ").map(cell => "{cell.trim()}").filter(cell => not cell.is_empty())
-}
-
-// A call in the report's DELIVERIES, with what it says of each silo.
-data PrintedCall { date: Text, parts: List<PrintedPart> }
-data PrintedPart { pellet_mm: Text, kg: Int, risk: F64 }
-
-// Returns the cells of the report's DELIVERIES, with their header.
-fn delivery_rows(report: Str) -> List<List<Text>> {
-  section = report.split_text("\n\n").first_where(text => text.starts_with("DELIVERIES"))
-    else panic("the report has no deliveries")
-  section.lines()[1..].map(line => cells_of(line))
-}
-
-fn calls_in(report: Str) -> List<PrintedCall> {
-  rows = delivery_rows(report)
-  header = rows[0]
-  rows[1..].filter(row => row[2] != "no call").map(row => {
-    var parts = List<PrintedPart>()
-    for at, title in header {
-      pellet_mm = title.strip_suffix(" mm") else continue
-      kg = number_text(row[at]).to_int() else panic("a load is a number")
-      risk = number_text(row[at + 1]).to_float() else panic("a risk is a number")
-      parts.push(PrintedPart { pellet_mm, kg, risk })
-    }
-
-    PrintedCall { date: row[0], parts }
-  })
-}
-
-fn number_text(cell: Str) -> Text { cell.trim_suffix("%").replace(",", "").replace("-", "0") }
 
 // Returns an ordered.csv that has the report's first `count` calls, just as they're printed.
 fn orders_for(report: Str, count: Size) -> Text {
@@ -288,7 +237,7 @@ test "the added days count for the load, the totals and the fish" with scenarios
 
 test "a handling in the added days counts, and an order for the next call doesn't" with scenarios {
   with_farm(() => {
-    write_file("farm/handling.csv", "pen,date,fast_days,loss_pct\nA,2027-01-20,2,0\n")
+    write_file("farm/handling.csv", "{handling_header}A,2027-01-20,2,0\n")
     write_file("farm/ordered.csv", "{orders_header}2027-01-25,7,9000\n")
     report = run_one_pen("--weeks 2 --first-call 2027-01-05 --every 10").stdout
     expect report.contains("to 2027-01-24, over 2,000 possible years\n1 pen, 1 handling,")
@@ -323,24 +272,14 @@ test "a spreadsheet's blank rows are skipped, and count as lines" with scenarios
   })
 }
 
-// Writes a reading for the first of each month in these years.
-fn write_monthly_readings(years: [Int]) {
-  var text = "date,celsius\n"
-  for year in years {
-    for month in 1..=12 { text.add("{year}-{month.zero_pad(2)}-01,10\n") }
-  }
-
-  write_file("farm/temperatures.csv", text)
-}
-
 test "warnings go by the readings up to the start, and change no figure" with scenarios {
   recent = List.filled_by(12, n => 2019 + n)
   with_farm(() => {
-    write_monthly_readings([2017, 2018] + recent)
+    write_file("farm/temperatures.csv", monthly_readings([2017, 2018] + recent, _ => 10))
     quiet = run_one_pen("--weeks 1 --years 500").stdout
     expect loads_in(quiet) == [[3718]] and not quiet.contains("Warning")
 
-    write_monthly_readings([2010] + recent)
+    write_file("farm/temperatures.csv", monthly_readings([2010] + recent, _ => 10))
     warnings = """
       Warning: only 9 years of sea readings, so the real risks may be several times higher.
       Warning: only 499 possible years, so the real risks may be several times higher.
@@ -371,7 +310,7 @@ test "a last reading on a leap day asks for about as much as its neighbours" wit
 
 // The two years agree until 8 March. The fish eat the same at any temperature above 1 °C.
 test "a drop to 9 °C on a leap day doesn't foretell a freezing sea" with scenarios {
-  var readings = "date,celsius\n2028-01-01,12\n2028-02-01,12\n2028-02-28,12\n2028-02-29,9\n"
+  var readings = "{temperatures_header}2028-01-01,12\n2028-02-01,12\n2028-02-28,12\n2028-02-29,9\n"
   for (year, summer) in [(2026, 12.7), (2027, 11.3)] {
     for day in "01-01 02-01 03-01 03-08 10-01 11-01 12-01".words() {
       readings.add("{year}-{day},12\n")
@@ -405,7 +344,7 @@ fn any_bookings(pen: Str, first: Int) -> Text {
 // pens arrive late, and some are booked.
 fn write_any_farm() {
   var pens = "{arrivals_header}", silos = "{silos_header}", booked = "{booked_header}"
-  var handling = "pen,date,fast_days,loss_pct\n"
+  var handling = "{handling_header}"
   for pen in 0..1 + Sim.below(4) {
     grams = sim.one_of([470, 1420]) + Sim.below(100)
     pellet = sim.one_of(["4.5", "7", "9"][..1 + Int(grams >= 500) + Int(grams >= 1500)])
@@ -542,19 +481,7 @@ fn report_for(pens: [Str], silos: [Str], orders: [Str], weeks: Int) -> Text {
   run_command("farm --start 2027-01-04 --boat 100000 --years 3 --weeks {weeks}").stdout
 }
 
-fn changes_in(report: Str) -> List<Text> {
-  report.lines().filter(line => line.contains(" mm to ")).map(line => {
-    cells = cells_of(line)
-    "{cells[0]} {cells[2]} {cells[3]}"
-  })
-}
-
-fn loads_in(report: Str) -> List<List<Int>> {
-  calls_in(report).map(call => call.parts.map(part => part.kg))
-}
-
 const empty_7 = "7,500,100000,0"
-const no_risk = "No silo runs empty in any of the years."
 
 test "a pen moves up to feed in stock, whether or not the call is cancelled" with scenarios {
   orders = each("", "2027-01-04,7,10460\n2027-01-11,7,0")
@@ -866,7 +793,7 @@ test "bookings and handlings that don't fit together are refused" with scenarios
     ),
     (
       "handling.csv",
-      "pen,date,fast_days,loss_pct\nB,2026-12-01,2,1\nB,2027-01-08,2,1",
+      "{handling_header}B,2026-12-01,2,1\nB,2027-01-08,2,1",
       "line 3: pen B hasn't arrived by that date",
     ),
   )
@@ -1000,7 +927,7 @@ test "a booking takes all that are left if they're fewer, and the next finds non
   with_farm(() => {
     write_file("farm/pens.csv", "{pens_header}A,100050,1000,7,5000,1,0")
     write_file("farm/silos.csv", "{silos_header}7,500,60000,3500")
-    write_file("farm/handling.csv", "pen,date,fast_days,loss_pct\nA,2027-01-06,0,10")
+    write_file("farm/handling.csv", "{handling_header}A,2027-01-06,0,10")
     write_file(
       "farm/booked.csv",
       "{booked_header}A,2026-12-20,all\nA,2027-01-04,50\nA,2027-01-14,95000\nA,2027-01-20,1000",
@@ -1023,7 +950,7 @@ test "a pen that loses what a booking left shows as lost, and its harvest still 
     with scenarios {
   with_farm(() => {
     write_file("farm/booked.csv", "{booked_header}A,2027-01-04,4000")
-    write_file("farm/handling.csv", "pen,date,fast_days,loss_pct\nA,2027-01-04,0,100\n")
+    write_file("farm/handling.csv", "{handling_header}A,2027-01-04,0,100\n")
     report = sections_for(1)
     expect line_of(report, "A all") == "A all lost all lost all lost"
     expect line_of(report, "A 10,000") == "A 10,000 0 6,000 4,000 1,000"

@@ -11,6 +11,28 @@ import ./sea { Outlook }
 
 pub const start = Date { year: 2027, month: 1, day: 1 }
 
+pub const pens_header = "pen,fish,weight_g,pellet_mm,harvest_g,harvest_fast_days,monthly_loss_pct\n"
+pub const arrivals_header = "{pens_header.trim()},arrives\n"
+pub const silos_header = "pellet_mm,smallest_fish_g,capacity_kg,stock_kg\n"
+pub const temperatures_header = "date,celsius\n"
+pub const handling_header = "pen,date,fast_days,loss_pct\n"
+pub const orders_header = "date,pellet_mm,kg\n"
+pub const booked_header = "pen,date,fish\n"
+
+// Returns a temperatures.csv with a reading on the first of each month in these years, and on the
+// next New Year's Day. `celsius_in` is given each reading's year.
+pub fn monthly_readings(years: [Int], celsius_in: fn(Int) -> Int) -> Text {
+  var text = "{temperatures_header}"
+  for year in years {
+    for month in 1..=12 {
+      text.add("{year}-{month.zero_pad(2)}-01,{celsius_in(year)}\n")
+    }
+  }
+
+  next_year = years[years.size - 1] + 1
+  text + "{next_year}-01-01,{celsius_in(next_year)}\n"
+}
+
 pub fn dates(days: Size) -> List<Date> {
   List.filled_by(days, day => Date.from_day_number(start.day_number() + day))
 }
