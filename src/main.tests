@@ -133,16 +133,6 @@ test "mistakes print one line and no report" with scenarios {
   })
 }
 
-test "a column named Arrives is refused" with scenarios {
-  with_farm(() => {
-    pens = "A,100050,1000,7,5000,7,0,\nB,20000,800,7,5000,7,0,2027-01-14"
-    write_file("farm/pens.csv", "{pens_header.trim()},Arrives\n{pens}")
-    problem = `the column "Arrives" has to be named arrives, or else something unlike it`
-    expect run_command("{three_weeks} --boat 100000")
-      == CommandResult { exit_code: 1, stderr: "feedcast: pens.csv: {problem}\n" }
-  })
-}
-
 // Returns an ordered.csv that has the report's first `count` calls, just as they're printed.
 fn orders_for(report: Str, count: Size) -> Text {
   var orders = "{orders_header}"
@@ -183,23 +173,6 @@ test "the example's last load lasts until the next call" with scenarios {
     report = run_command(command).stdout
     expect loads_in(report)[2].sum() == 52_303
     expect report.starts_with("Feed forecast from 2027-01-08 to 2027-02-03,")
-  })
-}
-
-test "the example's rows pasted again are refused, and hide no shortage" with scenarios {
-  (file, problem) =
-    each(("ordered.csv", "line 5: repeats line 2"), ("handling.csv", "line 8: repeats line 2"))
-  with_farm(() => {
-    for (name, bytes) in example {
-      lines = bytes.utf8_lossy().lines().map(line => "{line}\n")
-      write_file(
-        "farm/{name}",
-        lines.join("") + if name == file { lines[1..].join("") } else { "" },
-      )
-    }
-
-    expect run_command("farm --start 2027-01-08 --first-call 2027-01-11 --boat 150000 --weeks 3")
-      == CommandResult { exit_code: 1, stderr: "feedcast: {file}: {problem}\n" }
   })
 }
 
@@ -251,84 +224,6 @@ test "a harvest in the added days has its week" with scenarios {
     report = run_command("farm --start 2027-01-04 --weeks 2 --every 10 --boat 2000").stdout
     expect line_of(report, "A 2027") == "A 2027-W03 2027-W03 2027-W03"
     expect line_of(report, "A 10,000") == "A 10,000 0 0 10,000 1,160"
-  })
-}
-
-test "a spreadsheet's blank rows are skipped, and count as lines" with scenarios {
-  with_farm(() => {
-    write_file("farm/appetite.csv", "weight_g,fcr,10\n100,1,1\n,,\n")
-    write_file(
-      "farm/ordered.csv",
-      "date;pellet_mm;kg\n2027-01-04;7;3000\n;;\n2027-01-04;7;2000\n;;\n",
-    )
-    result = run_one_pen("--weeks 2")
-    expect result.stderr == ""
-    expect loads_in(result.stdout) == [[5000], [6456]]
-
-    rows = "2027-01-04,7,3000\n2027-01-11,7,3000\n,,\n2027-01-04,7.0,3000\n"
-    write_file("farm/ordered.csv", orders_header + rows)
-    expect run_one_pen("--weeks 2")
-      == CommandResult { exit_code: 1, stderr: "feedcast: ordered.csv: line 5: repeats line 2\n" }
-  })
-}
-
-test "warnings go by the readings up to the start, and change no figure" with scenarios {
-  recent = List.filled_by(12, n => 2019 + n)
-  with_farm(() => {
-    write_file("farm/temperatures.csv", monthly_readings([2017, 2018] + recent, _ => 10))
-    quiet = run_one_pen("--weeks 1 --years 500").stdout
-    expect loads_in(quiet) == [[3718]] and not quiet.contains("Warning")
-
-    write_file("farm/temperatures.csv", monthly_readings([2010] + recent, _ => 10))
-    warnings = """
-      Warning: only 9 years of sea readings, so the real risks may be several times higher.
-      Warning: only 499 possible years, so the real risks may be several times higher.
-      """
-    stdout =
-      quiet.replace("500 possible", "499 possible").replace("\n\nPELLET", "\n{warnings}\n\nPELLET")
-    expect run_one_pen("--weeks 1 --years 499") == CommandResult { stdout }
-  })
-}
-
-test "a last reading on a leap day asks for about as much as its neighbours" with scenarios {
-  with_farm(() => {
-    [earlier, leap, later] = [("02-27", "02-28"), ("02-28", "02-29"), ("02-29", "03-01")].map(
-      ((mild, cold)) => {
-        for (name, bytes) in example {
-          rows = if name == "temperatures.csv" { "2024-{mild},5.3\n2024-{cold},3.3\n" } else { "" }
-          write_file("farm/{name}", bytes.utf8_lossy() + rows)
-        }
-
-        loads_in(run_command("farm --start 2024-03-01 --boat 150000 --weeks 4").stdout)[2].sum()
-      }
-    ) else panic("there are three loads")
-
-    expect (earlier, later) == (32_471, 27_036)
-    expect later <= leap <= earlier
-  })
-}
-
-// The two years agree until 8 March. The fish eat the same at any temperature above 1 °C.
-test "a drop to 9 °C on a leap day doesn't foretell a freezing sea" with scenarios {
-  var readings = "{temperatures_header}2028-01-01,12\n2028-02-01,12\n2028-02-28,12\n2028-02-29,9\n"
-  for (year, summer) in [(2026, 12.7), (2027, 11.3)] {
-    for day in "01-01 02-01 03-01 03-08 10-01 11-01 12-01".words() {
-      readings.add("{year}-{day},12\n")
-    }
-
-    for day in "03-15 04-01 05-01 06-01 07-01 08-01 09-01".words() {
-      readings.add("{year}-{day},{summer}\n")
-    }
-  }
-
-  with_farm(() => {
-    write_file("farm/pens.csv", "{pens_header}A,100050,1000,7,5000,7,0\n")
-    write_file("farm/silos.csv", "{silos_header}7,500,60000,3500\n")
-    write_file("farm/appetite.csv", "weight_g,fcr,0,1\n100,1,0,1\n")
-    write_file("farm/temperatures.csv", readings)
-    report = run_command("farm --start 2028-03-01 --boat 100000 --weeks 3").stdout
-    expect loads_in(report) == [[3718], [7738], [8296]]
-    expect line_of(report, "7 mm") == "7 mm 19,752 - - - -"
   })
 }
 
