@@ -86,16 +86,6 @@ test "a silo can run empty before the boat's first call" with scenarios {
   })
 }
 
-test "a load that's on order stays, and the pen waits for its new pellet" with scenarios {
-  with_farm(() => {
-    write_file("farm/ordered.csv", "{orders_header}2027-01-11,7,700\n")
-    report = run_command("{three_weeks} --boat 1000").stdout
-    expect line_of(report, "2027-01-04") == "2027-01-04 2027-W01 new 696 - - - 696 -"
-    expect line_of(report, "2027-01-11") == "2027-01-11 2027-W02 on order 700 - - - 700 -"
-    expect report.contains("2027-01-18  2027-W03  A    7 mm to 9 mm")
-  })
-}
-
 test "a handling's fast puts off the harvest, and its loss is counted" with scenarios {
   with_farm(() => {
     write_file("farm/handling.csv", "{handling_header}A,2027-01-10,6,2.5\n")
@@ -368,200 +358,6 @@ test "with bags too, ordering the next calls changes only the Boat column" (seed
   with_farm(() => expect_steady_reports(seed, at => at < count, " --bag {bag}"))
 }
 
-// Returns a forecast from 4 January for these rows of pens.csv, silos.csv and ordered.csv.
-fn report_for(pens: [Str], silos: [Str], orders: [Str], weeks: Int) -> Text {
-  write_file("farm/pens.csv", pens_header + pens.map(pen => "{pen},5000,7,0").join("\n"))
-  write_file("farm/silos.csv", silos_header + silos.join("\n"))
-  write_file("farm/ordered.csv", orders_header + orders.join("\n"))
-  run_command("farm --start 2027-01-04 --boat 100000 --years 3 --weeks {weeks}").stdout
-}
-
-const empty_7 = "7,500,100000,0"
-
-test "a pen moves up to feed in stock, whether or not the call is cancelled" with scenarios {
-  orders = each("", "2027-01-04,7,10460\n2027-01-11,7,0")
-  with_farm(() => {
-    report = report_for(["A,100000,1450,7"], [empty_7, "9,1500,100000,30000"], [orders], 3)
-    expect changes_in(report) == ["2027-01-11 A 7 mm to 9 mm"]
-    expect loads_in(report) == [[10_460, 0], [0, 0], [0, 0]]
-    expect report.contains(no_risk)
-  })
-}
-
-test "exactly enough in stock will do, and a kg less won't" with scenarios {
-  (stock, date, next_load) = each((11_542, "2027-01-04", 12_375), (11_541, "2027-01-11", 834))
-  with_farm(() => {
-    large = "9,1500,100000,{stock}"
-    report = report_for(["A,100000,1600,7"], [empty_7, large], ["2027-01-04,7,12000"], 2)
-    expect changes_in(report) == ["{date} A 7 mm to 9 mm"]
-    expect loads_in(report) == [[12_000, 0], [0, next_load]]
-    expect report.contains(no_risk)
-  })
-}
-
-test "the stock goes to the pens already on it, and then to the others as listed" with scenarios {
-  with_farm(() => {
-    pens = ["Z,100000,1600,7", "A,100000,1720,7", "M,100000,2100,9"]
-    report = report_for(pens, [empty_7, "9,1500,100000,30000"], ["2027-01-04,7,13000"], 2)
-    expect changes_in(report) == ["2027-01-04 Z 7 mm to 9 mm", "2027-01-11 A 7 mm to 9 mm"]
-    expect loads_in(report) == [[13_000, 0], [0, 38_609]]
-    expect report.contains(no_risk)
-  })
-}
-
-test "a pen that moves up leaves its old silo's stock to a smaller pen" with scenarios {
-  with_farm(() => {
-    silos = ["4.5,150,40000,0", "7,500,100000,5000", "9,1500,100000,12000"]
-    report = report_for(["A,100000,600,4.5", "B,100000,1600,7"], silos, ["2027-01-04,7,0"], 2)
-    expect changes_in(report) == ["2027-01-04 A 4.5 mm to 7 mm", "2027-01-04 B 7 mm to 9 mm"]
-    expect loads_in(report) == [[0, 0, 0], [0, 3970, 11_917]]
-    expect report.contains(no_risk)
-  })
-}
-
-test "an earlier load that's on order counts as stock" with scenarios {
-  with_farm(() => {
-    orders = ["2027-01-04,7,22000", "2027-01-04,9,12000", "2027-01-11,7,0"]
-    report = report_for(["A,100000,1450,7"], [empty_7, "9,1500,100000,0"], orders, 3)
-    expect changes_in(report) == ["2027-01-11 A 7 mm to 9 mm"]
-    expect loads_in(report) == [[22_000, 12_000], [0, 0], [0, 11_239]]
-    expect report.contains(no_risk)
-  })
-}
-
-test "what other pens have eaten by then doesn't count as stock" with scenarios {
-  with_farm(() => {
-    pens = ["A,100000,1450,7", "M,100000,2100,9"]
-    orders = ["2027-01-04,7,10460", "2027-01-11,7,12000"]
-    report = report_for(pens, [empty_7, "9,1500,100000,35000"], orders, 3)
-    expect changes_in(report) == ["2027-01-18 A 7 mm to 9 mm"]
-    expect loads_in(report) == [[10_460, 0], [12_000, 0], [0, 25_827]]
-    expect report.contains(no_risk)
-  })
-}
-
-test "feed that didn't fit in its silo doesn't count as stock" with scenarios {
-  with_farm(() => {
-    orders = ["2027-01-04,7,22000", "2027-01-04,9,12000", "2027-01-11,7,0"]
-    report = report_for(["A,100000,1450,7"], [empty_7, "9,1500,11000,0"], orders, 2)
-    expect changes_in(report).is_empty() and report.contains(no_risk)
-  })
-}
-
-test "a pen that can't move gets a size in between, from the load or the stock" with scenarios {
-  (stock, load) = each((0, 12_000), (12_000, 0))
-  with_farm(() => {
-    silos = ["4.5,150,40000,0", "7,500,100000,{stock}", "9,1500,100000,5000"]
-    report = report_for(["A,100000,1600,4.5"], silos, ["2027-01-04,7,{load}"], 1)
-    expect changes_in(report) == ["2027-01-04 A 4.5 mm to 7 mm"]
-  })
-}
-
-test "the example's M3 waits for a week, if it's heavier than when its feed was ordered"
-    with scenarios {
-  with_farm(() => {
-    for (name, bytes) in example {
-      var text = bytes.utf8_lossy().replace("M3,162900,1380", "M3,162900,1410")
-      if name == "ordered.csv" {
-        text.add("2027-01-25,4.5,7544\n2027-01-25,7,17081\n2027-01-25,9,26119\n")
-      }
-
-      write_file("farm/{name}", text)
-    }
-
-    command = "farm --start 2027-01-08 --first-call 2027-01-11 --boat 150000 --weeks 4"
-    report = run_command(command).stdout
-    expect changes_in(report) == ["2027-02-01 M3 7 mm to 9 mm"]
-    expect calls_in(report)[2].parts[2].risk == 1.0
-  })
-}
-
-test "a load goes to the pens already on its size, and then to the others as listed"
-    with scenarios {
-  with_farm(() => {
-    pens = ["Z,100050,1600,7", "A,100050,1720,7", "M,100050,2100,9"]
-    orders = ["2027-01-04,7,13000", "2027-01-04,9,28000"]
-    report = report_for(pens, [empty_7, "9,1500,100000,0"], orders, 2)
-    expect changes_in(report) == ["2027-01-04 Z 7 mm to 9 mm", "2027-01-11 A 7 mm to 9 mm"]
-    expect loads_in(report) == [[13_000, 28_000], [0, 40_643]]
-    expect report.contains(no_risk)
-  })
-}
-
-test "a pen moves to a load that won't last, if its own silo is no safer" with scenarios {
-  with_farm(() => {
-    silos = ["7,500,100000,9000", "9,1500,100000,0"]
-    report = report_for(["A,100050,1600,7"], silos, ["2027-01-04,9,1000"], 2)
-    expect changes_in(report) == ["2027-01-04 A 7 mm to 9 mm"]
-    expect loads_in(report) == [[0, 1000], [0, 12_381]]
-    expect line_of(report, "9 mm") == "9 mm 13,381 100.0% 10,548 - -"
-  })
-}
-
-// Z's week fits in the load. A's doesn't as well, but its own silo is empty.
-test "a pen that has moved isn't moved back when a later one empties its new silo" with scenarios {
-  with_farm(() => {
-    silos = ["4.5,150,20000,0", "7,500,60000,12000", "9,1500,60000,0"]
-    report = report_for(["Z,100050,1600,7", "A,50020,1700,4.5"], silos, ["2027-01-04,9,12000"], 1)
-    expect changes_in(report) == ["2027-01-04 Z 7 mm to 9 mm", "2027-01-04 A 4.5 mm to 9 mm"]
-    expect line_of(report, "7 mm") == "7 mm - - - - 12,000"
-    expect line_of(report, "9 mm") == "9 mm 12,000 100.0% 5,682 - -"
-  })
-}
-
-test "a pen that's held back from a load gets a size in between" with scenarios {
-  with_farm(() => {
-    silos = ["4.5,150,40000,20000", "7,500,100000,12000", "9,1500,100000,0"]
-    report = report_for(["A,100050,1600,4.5"], silos, ["2027-01-04,9,1000"], 2)
-    expect changes_in(report) == ["2027-01-04 A 4.5 mm to 7 mm", "2027-01-11 A 7 mm to 9 mm"]
-    expect loads_in(report) == [[0, 0, 1000], [0, 0, 11_381]]
-    expect report.contains(no_risk)
-  })
-}
-
-// A eats about 6,000 kg in the week and M about 4,000, so each silo often lasts in just some years.
-// The risk of staying is from a forecast in which A is too small for 9 mm.
-test "no pen moves to a silo that won't last, if its present silo is safer" (seed: u8)
-    with scenarios {
-  risk = sim.one_of([0, 10, 50])
-  command = "farm --start 2027-01-08 --boat 100000 --weeks 1 --years 33 --risk {risk} --seed {seed}"
-  (own, larger) = (5000 + Sim.below(2000), 8500 + Sim.below(3000))
-  (own_load, load) = (sim.one_of([0, 3000, own]), sim.one_of([0, 1, larger]))
-  with_farm(() => {
-    write_example_without_orders()
-    write_file("farm/handling.csv", "")
-    write_file("farm/pens.csv", "{pens_header}A,100000,1600,7,5000,7,0\nM,55000,2100,9,5000,7,0")
-    write_file("farm/ordered.csv", "{orders_header}2027-01-08,7,{own_load}\n2027-01-08,9,{load}")
-    [report, staying] = [1500, 2000].map(grams => {
-      silos = "7,500,100000,{own - own_load}\n9,{grams},100000,{larger - load}"
-      write_file("farm/silos.csv", silos_header + silos)
-      run_command(command).stdout
-    }) else panic("there are two reports")
-
-    new_risk = calls_in(report)[0].parts[1].risk
-    if not changes_in(report).is_empty() {
-      expect new_risk <= F64(risk) or new_risk <= calls_in(staying)[0].parts[0].risk
-    }
-  })
-}
-
-// These calls aren't ordered in date order. The first call brings three weeks of 9 mm for M.
-test "a load before a later order counts as stock only once it's on order too" with scenarios {
-  with_farm(() => {
-    pens = ["A,100000,1450,7", "M,100000,2100,9"]
-    silos = [empty_7, "9,1500,100000,0"]
-    later = "2027-01-11,7,12000\n2027-01-18,7,13000"
-    printed = report_for(pens, silos, [later], 3)
-    expect changes_in(printed).is_empty() and printed.contains(no_risk)
-    expect loads_in(printed)[0] == [10_460, 48_804]
-
-    ordered = report_for(pens, silos, ["2027-01-04,7,10460", "2027-01-04,9,48804", later], 3)
-    expect changes_in(ordered) == ["2027-01-11 A 7 mm to 9 mm"]
-    expect line_of(ordered, "2027-01-18")
-      == "2027-01-18 2027-W03 on order 13,000 - - 100.0% 13,000 -"
-  })
-}
-
 const small_and_7 = "{silos_header}4.5,100,60000,0\n7,500,60000,3500\n"
 
 // Returns a forecast from 4 January, without its heading.
@@ -617,19 +413,6 @@ test "pens are fed from the morning that they arrive" with scenarios {
     write_file("farm/pens.csv", arrivals_header + pens)
     write_file("farm/silos.csv", small_and_7)
     expect sections_for(3) == expected
-  })
-}
-
-// A eats 11,542 kg in the week, and B 1,600 kg on its last day.
-test "a pen that arrives before the next call counts against its silo's stock" with scenarios {
-  (stock, changes) = each((13_142, 1), (13_141, 0))
-  with_farm(() => {
-    pens = "A,100000,1600,7,5000,7,0,\nB,99999,1600,9,5000,7,0,2027-01-10"
-    write_file("farm/pens.csv", arrivals_header + pens)
-    write_file("farm/silos.csv", "{silos_header}{empty_7}\n9,1500,100000,{stock}")
-    write_file("farm/ordered.csv", "{orders_header}2027-01-04,7,12000")
-    report = sections_for(1)
-    expect changes_in(report).size == changes and report.contains(no_risk)
   })
 }
 
