@@ -1,5 +1,4 @@
 // These tests run the real main on a simulated machine.
-import sim
 import server/scenarios { CommandResult, run_command, write_file }
 import ./end_to_end/printed {
   calls_in, changes_in, delivery_rows, line_of, loads_in, no_risk, without_boat_column,
@@ -123,239 +122,13 @@ test "mistakes print one line and no report" with scenarios {
   })
 }
 
-// Returns an ordered.csv that has the report's first `count` calls, just as they're printed.
-fn orders_for(report: Str, count: Size) -> Text {
-  var orders = "{orders_header}"
-  for call in calls_in(report)[..count] {
-    for part in call.parts { orders.add("{call.date},{part.pellet_mm},{part.kg}\n") }
-  }
-
-  orders
-}
-
 const example = embed "../example/"
-
-fn write_example_without_orders() {
-  for (name, bytes) in example { write_file("farm/{name}", bytes) }
-  write_file("farm/ordered.csv", orders_header)
-}
-
-test "ordering the example's first five loads doesn't hold M3 back" with scenarios {
-  command = "farm --start 2027-01-08 --first-call 2027-01-11 --boat 150000 --weeks 7"
-  with_farm(() => {
-    write_example_without_orders()
-    write_file(
-      "farm/silos.csv",
-      "{silos_header}4.5,150,40000,14000\n7,500,100000,31000\n9,1500,300000,200000\n",
-    )
-    printed = run_command(command).stdout
-    expect printed.contains("2027-02-01  2027-W05  M3   7 mm to 9 mm")
-
-    write_file("farm/ordered.csv", orders_for(printed, 5))
-    expect without_boat_column(run_command(command).stdout) == without_boat_column(printed)
-  })
-}
-
-test "the example's last load lasts until the next call" with scenarios {
-  command = "farm --start 2027-01-08 --first-call 2027-01-14 --boat 150000 --weeks 3"
-  with_farm(() => {
-    write_example_without_orders()
-    report = run_command(command).stdout
-    expect loads_in(report)[2].sum() == 52_303
-    expect report.starts_with("Feed forecast from 2027-01-08 to 2027-02-03,")
-  })
-}
 
 // Returns a forecast from 4 January for one pen that has three days' feed in stock.
 fn run_one_pen(options: Str) -> CommandResult {
   write_file("farm/pens.csv", "{pens_header}A,100050,1000,7,5000,7,0\n")
   write_file("farm/silos.csv", "{silos_header}7,500,60000,3500\n")
   run_command("farm --start 2027-01-04 --boat 100000 {options}")
-}
-
-test "the forecast ends the day before a call, and is lengthened only to get there" with scenarios {
-  (options, last, last_row) = each(
-    ("--weeks 1", "2027-01-10", "2027-01-04"),
-    ("--weeks 1 --first-call 2027-01-07", "2027-01-13", "2027-01-07"),
-    ("--weeks 1 --first-call 2027-01-10", "2027-01-16", "2027-01-10"),
-    ("--weeks 1 --first-call 2027-01-11", "2027-01-10", "2027-01-04"),
-    ("--weeks 2 --first-call 2027-01-08 --every 5", "2027-01-17", "2027-01-13"),
-    ("--weeks 156 --first-call 2029-12-30 --every 365", "2030-12-29", "2029-12-30"),
-  )
-  with_farm(() => {
-    report = run_one_pen("--years 3 {options}").stdout
-    expect report.starts_with("Feed forecast from 2027-01-04 to {last},")
-    expect delivery_rows(report).last() is some(row) and row[0] == last_row
-  })
-}
-
-test "the added days count for the load, the totals and the fish" with scenarios {
-  with_farm(() => {
-    report = run_one_pen("--weeks 1 --first-call 2027-01-07").stdout
-    expect line_of(report, "2027-01-07") == "2027-01-07 2027-W01 new 6,968 - 6,968 -"
-    expect line_of(report, "7 mm") == "7 mm 6,968 - - - -"
-    expect line_of(report, "A 100,050") == "A 100,050 100,050 0 0 1,104"
-  })
-}
-
-test "a handling in the added days counts, and an order for the next call doesn't" with scenarios {
-  with_farm(() => {
-    write_file("farm/handling.csv", "{handling_header}A,2027-01-20,2,0\n")
-    write_file("farm/ordered.csv", "{orders_header}2027-01-25,7,9000\n")
-    report = run_one_pen("--weeks 2 --first-call 2027-01-05 --every 10").stdout
-    expect report.contains("to 2027-01-24, over 2,000 possible years\n1 pen, 1 handling,")
-    expect loads_in(report) == [[8074], [8052]]
-    expect line_of(report, "A 100,050") == "A 100,050 100,050 0 0 1,196"
-  })
-}
-
-test "a harvest in the added days has its week" with scenarios {
-  with_farm(() => {
-    report = run_command("farm --start 2027-01-04 --weeks 2 --every 10 --boat 2000").stdout
-    expect line_of(report, "A 2027") == "A 2027-W03 2027-W03 2027-W03"
-    expect line_of(report, "A 10,000") == "A 10,000 0 0 10,000 1,160"
-  })
-}
-
-// Returns rows of booked.csv for a pen, from a day in January on.
-fn any_bookings(pen: Str, first: Int) -> Text {
-  day = first + Sim.below(10)
-  some_fish = "{pen},2027-01-{day},{1 + Sim.below(100_000)}\n"
-  all_fish = "{pen},2027-01-{day + 1 + Sim.below(2)},all\n"
-  sim.one_of([some_fish, all_fish, some_fish + all_fish])
-}
-
-// Pens that are near or past a larger size, and silos that hold from none to plenty of it. Some
-// pens arrive late, and some are booked.
-fn write_any_farm() {
-  var pens = "{arrivals_header}", silos = "{silos_header}", booked = "{booked_header}"
-  var handling = "{handling_header}"
-  for pen in 0..1 + Sim.below(4) {
-    grams = sim.one_of([470, 1420]) + Sim.below(100)
-    pellet = sim.one_of(["4.5", "7", "9"][..1 + Int(grams >= 500) + Int(grams >= 1500)])
-    pens.add("P{pen},{1 + Sim.below(200_000)},{grams},{pellet},{sim.one_of([1560, 5000])},3,1,")
-    is_late = Sim.below(4) == 0
-    first = if is_late { 10 + Sim.below(10) } else { 10 }
-    pens.add(if is_late { "2027-01-{first}\n" } else { "\n" })
-    if Sim.below(4) == 0 { booked.add(any_bookings("P{pen}", first)) }
-    if Sim.below(3) == 0 {
-      handling.add("P{pen},2027-01-{first + Sim.below(30 - first)},{Sim.below(15)},2\n")
-    }
-  }
-
-  for size in ["4.5,150", "7,500", "9,1500"] {
-    capacity = sim.one_of([30_000, 200_000])
-    silos.add("{size},{capacity},{sim.one_of([0, Sim.below(30_000), capacity])}\n")
-  }
-
-  write_example_without_orders()
-  write_file("farm/pens.csv", pens)
-  write_file("farm/silos.csv", silos)
-  write_file("farm/handling.csv", handling)
-  write_file("farm/booked.csv", booked)
-}
-
-// The boat is so large that no feed comes early, which would depend on how far the forecast goes.
-test "no load or risk changes when the forecast looks past the next call" (seed: u8)
-    with scenarios {
-  (weeks, every_days) = (1 + Sim.below(3), 1 + Sim.below(14))
-  command =
-    "farm --start 2027-01-01 --first-call 2027-01-{(1 + Sim.below(weeks * 7 + 1)).zero_pad(2)} "
-      + "--every {every_days} --boat 10000000 --years 10 --risk 10 --seed {seed}"
-  with_farm(() => {
-    write_any_farm()
-    rows = delivery_rows(run_command("{command} --weeks {weeks}").stdout)
-    further = delivery_rows(run_command("{command} --weeks {weeks + 4}").stdout)
-    expect rows == further[..rows.size]
-  })
-}
-
-test "ordering the first calls as printed changes only the Boat column" (seed: u8) with scenarios {
-  risk = sim.one_of([0, 10, 50])
-  command = "farm --start 2027-01-08 --first-call 2027-01-{sim.one_of(["08", "11"])} --weeks 4 "
-    + "--every {5 + Sim.below(6)} --boat {sim.one_of([20_000, 150_000])} "
-    + "--years {sim.one_of([1, 10, 33])} --risk {risk} --seed {seed}"
-  with_farm(() => {
-    write_any_farm()
-    printed = run_command(command).stdout
-    for at, call in calls_in(printed) {
-      if call.parts.any(part => part.risk > F64(risk)) { break }
-      write_file("farm/ordered.csv", orders_for(printed, at + 1))
-      expect without_boat_column(run_command(command).stdout) == without_boat_column(printed)
-    }
-  })
-}
-
-// Returns rows of ordered.csv for one call, which may be cancelled, too small or the wrong sizes.
-fn any_order(date: Str, boat: Int) -> Text {
-  ["4.5", "7", "9"]
-    .map(size => "{date},{size},{sim.one_of([0, 0, Sim.below(boat / 3), boat / 3])}\n")
-    .join("")
-}
-
-// Returns the date of the first pellet change that only one of the reports has.
-fn first_other_change(report: Str, other: Str) -> Text? {
-  (changes, others) = (changes_in(report), changes_in(other))
-  unmatched = changes.filter(change => not others.has(change))
-    + others.filter(change => not changes.has(change))
-  unmatched.map(change => "{change.first_bytes(10)}").min()
-}
-
-// Starts a drawn farm with drawn orders for the calls that `is_ordered` picks, and then orders the
-// others as printed, one more at a time, for as long as their risks are accepted.
-fn expect_steady_reports(seed: u8, is_ordered: fn(Size) -> Bool, options: Str = "") {
-  (risk, boat) = (sim.one_of([0, 10, 50]), sim.one_of([20_000, 150_000]))
-  command = "farm --start 2027-01-08 --first-call 2027-01-{sim.one_of(["08", "11"])} --weeks 4 "
-    + "--every {4 + Sim.below(4)} --boat {boat} --years {sim.one_of([1, 10, 33])} "
-    + "--risk {risk} --seed {seed}{options}"
-  write_any_farm()
-  var orders = "{orders_header}", ordered_dates = List<Text>()
-  for at, call in calls_in(run_command(command).stdout) {
-    if is_ordered(at) {
-      orders.add(any_order(call.date, boat))
-      ordered_dates.push(call.date)
-    }
-  }
-
-  write_file("farm/ordered.csv", orders)
-  printed = run_command(command).stdout
-  for call in calls_in(printed) {
-    if ordered_dates.has(call.date) { continue }
-    if call.parts.any(part => part.risk > F64(risk)) { return }
-
-    for part in call.parts { orders.add("{call.date},{part.pellet_mm},{part.kg}\n") }
-    write_file("farm/ordered.csv", orders)
-    report = run_command(command).stdout
-
-    // README.md's limit for orders out of date order: a pen may move at a later call that was on
-    // order already.
-    if first_other_change(report, printed) is some(date) {
-      expect date > call.date and ordered_dates.has(date)
-      return
-    }
-
-    expect without_boat_column(report) == without_boat_column(printed)
-  }
-}
-
-test "after any first orders, ordering the next calls changes only the Boat column" (seed: u8)
-    with scenarios {
-  set_time_limit(120s)
-  count = 1 + Sim.below(3)
-  with_farm(() => expect_steady_reports(seed, at => at < count))
-}
-
-test "filling the gaps between orders changes nothing until a pen moves at one of those" (seed: u8)
-    with scenarios {
-  set_time_limit(120s)
-  with_farm(() => expect_steady_reports(seed, _ => Sim.below(5) < 2))
-}
-
-test "with bags too, ordering the next calls changes only the Boat column" (seed: u8)
-    with scenarios {
-  set_time_limit(120s)
-  (count, bag) = (Sim.below(3), sim.one_of([25, 750, 1000, 7000]))
-  with_farm(() => expect_steady_reports(seed, at => at < count, " --bag {bag}"))
 }
 
 const small_and_7 = "{silos_header}4.5,100,60000,0\n7,500,60000,3500\n"

@@ -1,8 +1,11 @@
 // The farms that the tests in this folder start from, and how they run the command on one.
+import sim
 import server/scenarios { CommandResult, run_command }
 import ../input { Files }
 import ../main
-import ../samples { monthly_readings, pens_header, silos_header }
+import ../samples {
+  arrivals_header, booked_header, handling_header, monthly_readings, pens_header, silos_header,
+}
 
 // Runs the real main on a new simulated machine, which has these files in a folder named farm.
 pub fn run(files: Files, arguments: Str) -> CommandResult {
@@ -96,3 +99,37 @@ pub fn example_text(file: Str) -> Text {
 
 // README.md runs the example with these arguments.
 pub const example_run = "farm --start 2027-01-08 --first-call 2027-01-11 --boat 150000"
+
+// Pens that are near or past a larger size, and silos that hold from none to plenty of it. Some
+// pens arrive late, and some are booked.
+pub fn any_farm() -> Files {
+  var pens = "{arrivals_header}", silos = "{silos_header}", booked = "{booked_header}"
+  var handling = "{handling_header}"
+  for pen in 0..1 + Sim.below(4) {
+    grams = sim.one_of([470, 1420]) + Sim.below(100)
+    pellet = sim.one_of(["4.5", "7", "9"][..1 + Int(grams >= 500) + Int(grams >= 1500)])
+    pens.add("P{pen},{1 + Sim.below(200_000)},{grams},{pellet},{sim.one_of([1560, 5000])},3,1,")
+    is_late = Sim.below(4) == 0
+    first = if is_late { 10 + Sim.below(10) } else { 10 }
+    pens.add(if is_late { "2027-01-{first}\n" } else { "\n" })
+    if Sim.below(4) == 0 { booked.add(any_bookings("P{pen}", first)) }
+    if Sim.below(3) == 0 {
+      handling.add("P{pen},2027-01-{first + Sim.below(30 - first)},{Sim.below(15)},2\n")
+    }
+  }
+
+  for size in ["4.5,150", "7,500", "9,1500"] {
+    capacity = sim.one_of([30_000, 200_000])
+    silos.add("{size},{capacity},{sim.one_of([0, Sim.below(30_000), capacity])}\n")
+  }
+
+  Files { ..example(), pens, silos, handling, ordered: none, booked }
+}
+
+// Returns rows of booked.csv for a pen, from a day in January on.
+fn any_bookings(pen: Str, first: Int) -> Text {
+  day = first + Sim.below(10)
+  some_fish = "{pen},2027-01-{day},{1 + Sim.below(100_000)}\n"
+  all_fish = "{pen},2027-01-{day + 1 + Sim.below(2)},all\n"
+  sim.one_of([some_fish, all_fish, some_fish + all_fish])
+}
