@@ -10,6 +10,10 @@ pub fn line_of(report: Str, start: Str) -> Text {
     else "no such line"
 }
 
+pub fn without_heading(report: Str) -> Text {
+  report.cut_text("\n\n").1 else panic("a blank line follows the heading")
+}
+
 // Returns the cells of each of the report's lines, apart from those in the Boat column.
 pub fn without_boat_column(report: Str) -> List<List<Text>> {
   boat_cells: List<Text> = ["on order", "not needed", "new", "new, full"]
