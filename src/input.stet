@@ -1,12 +1,14 @@
-// Reads the planner's CSV files, and refuses what's out of range or doesn't fit together.
+// Makes a farm of the planner's files, and refuses what's out of range or doesn't fit together.
 import csv
 import time { Date }
-import unicode
 import ./appetite { Appetite, Conversion, Percent, Row }
 import ./climate { Climate, Reading }
 import ./farm { Farm, Kg, Millimetres, Period, Silo }
 import ./pen { BookedFish, Booking, FastDays, Grams, Handling, Pen, daily_share_of, share_of }
 import ./sea { Celsius }
+import ./sheet as sheets {
+  Invalid, Line, OptionalColumn, Sheet, distinct_rows_of, invalid, invalid_line, rows_of,
+}
 
 // The text of each file in the farm's folder.
 pub data Files {
@@ -18,8 +20,6 @@ pub data Files {
   ordered: Text? = none,
   booked: Text? = none,
 }
-
-pub data Invalid { message: Text }
 
 type Loss = F64 where 0.0 <= it <= 100.0
 type Name = Text where not it.is_empty(), "can't be blank"
@@ -36,7 +36,7 @@ data PenRow {
   arrives: Date?,
 }
 
-const optional_columns: List<Str> = ["arrives"]
+const arrives_column = OptionalColumn { name: "arrives", stem: "arriv" }
 
 data SiloRow { pellet_mm: Millimetres, smallest_fish_g: Grams, capacity_kg: Kg, stock_kg: Kg }
 data HandlingRow { pen: Name, date: Date, fast_days: FastDays, loss_pct: Loss }
@@ -44,7 +44,7 @@ data OrderRow { date: Date, pellet_mm: Millimetres, kg: Kg }
 data BookingRow { pen: Name, date: Date, fish: Text }
 data TemperatureRow { date: Date, celsius: Celsius }
 
-// The one cell in a row of appetite.csv that's large enough to have its thousands marked.
+// The weight in a row of appetite.csv.
 data RowWeight { weight_g: Grams }
 
 // The fish in a row of booked.csv, where it isn't `all`.
@@ -157,7 +157,7 @@ fn read_silos(text: Str) -> List<Silo> {
 fn read_pens(text: Str, silos: [Silo], start: Date) -> List<Pen> {
   file = "pens.csv"
   var pens = List<Pen>(), names = Set<Text>()
-  for (line, row) in rows_of<PenRow>(file, text) {
+  for (line, row) in rows_of<PenRow>(file, text, optional: [arrives_column]) {
     if names.has(row.pen) {
       fail invalid_line(file, line, "pen {row.pen} is listed twice")
     }
@@ -217,8 +217,11 @@ fn add_handlings(edit pens: [Pen], text: Str, start: Date) {
 // Rows before the start are checked, and then left out.
 fn add_bookings(edit pens: [Pen], text: Str, start: Date) {
   file = "booked.csv"
+  sheet = Sheet.open(file, text)
+  sheet.check_header<BookingRow>()
+
   var lines = Map<(Size, Int), Int>(), last_days = List.filled(pens.size, Int.max_value())
-  for (line, (row, fish)) in rows_by<BookingRow, (BookingRow, Booking?)>(file, text, booking_in) {
+  for (line, (row, fish)) in sheet.map_lines(booking_in) {
     booking =
       fish else fail invalid_line(file, line, "fish has to be a whole number above 0, or all")
     day = time.days_between(start, row.date)
@@ -250,159 +253,34 @@ fn add_bookings(edit pens: [Pen], text: Str, start: Date) {
   }
 }
 
-// Returns the reader's row, and its booking if the fish are valid.
-fn booking_in(reader: csv.Reader, options: csv.RecordOptions) -> (BookingRow, Booking?) {
-  row = reader.decode<BookingRow>(options)
+// Returns the line's row, and its booking if the fish are valid.
+fn booking_in(line: Line) -> (BookingRow, Booking?) {
+  row = line.decode<BookingRow>()
   if row.fish == "all" { return (row, Booking.all_fish) }
 
-  count = reader.decode<RowFish>(options) catch _ { return (row, none) }
+  count = line.decode<RowFish>() catch _ { return (row, none) }
   (row, Booking.fish(count.fish))
 }
 
 // The table's header has weight_g and fcr, and then a temperature for each further column.
 fn read_appetite(text: Str) -> Appetite {
   file = "appetite.csv"
-  (separator, options) = format_of(text)
-  body = without_blank_rows(text, separator)
-  var temperatures = List<Celsius>(), rows = List<Row>()
-  {
-    var reader = csv.named_reader(body, separator)
-    if reader.names.first_items(2).map(name => name.trim()) != ["weight_g", "fcr"] {
-      fail invalid(file, "the first two columns have to be weight_g and fcr")
-    }
-
-    for name in reader.names[2..] {
-      temperatures.push(Celsius(number_in(name, -2.0, 40.0, file, reader.line)))
-    }
-
-    while reader.next() {
-      cells = reader.row
-      line = reader.line
-      weight = reader.decode<RowWeight>(options) catch e { fail invalid(file, "{e}") }
-      rows.push(Row {
-        grams: weight.weight_g,
-        conversion: number_in(cells[1], 0.1, 100.0, file, line),
-        percents: cells[2..].map(cell => Percent(number_in(cell, 0.0, 25.0, file, line))),
-      })
-    }
-  } catch csv.ParseError(e) {
-    fail invalid(file, "{e}")
+  sheet = Sheet.open(file, text)
+  if sheet.names.first_items(2).map(name => name.trim()) != ["weight_g", "fcr"] {
+    fail invalid(file, "the first two columns have to be weight_g and fcr")
   }
 
+  temperatures = sheet.names[2..].map(name => Celsius(sheet.number_in_name(name, -2.0, 40.0)))
+  rows = sheet.map_lines(appetite_row_in).map(((_, row)) => row)
   Appetite.new(temperatures, rows) catch e { fail invalid(file, e.message) }
 }
 
-fn number_in(cell: Str, low: F64, high: F64, file: Str, line: Int) -> F64 {
-  if cell.trim().replace(",", ".").to_float() is some(number) and low <= number <= high {
-    return number
+// Only the weight can be large enough to have its thousands marked, so it's decoded as in the other
+// files, which refuses 1.000 between semicolons. As an fcr or a percentage, that can only be 1.
+fn appetite_row_in(line: Line) -> Row {
+  Row {
+    grams: line.decode<RowWeight>().weight_g,
+    conversion: line.number_in(line.cells()[1], 0.1, 100.0),
+    percents: line.cells()[2..].map(cell => Percent(line.number_in(cell, 0.0, 25.0))),
   }
-
-  fail invalid_line(file, line, "expected a number from {low} to {high}, but found \"{cell}\"")
-}
-
-const blank_row_bytes = ascii_set(",; \t")
-
-// A Norwegian spreadsheet saves its files with semicolons and decimal commas, so those are read
-// too.
-fn format_of(text: Str) -> (csv.Separator, csv.RecordOptions) {
-  // A tab in a blank row mustn't pass for the separator.
-  filled_lines = text.lines().filter(line => not line.trim_chars(blank_row_bytes).is_empty())
-  separator = csv.guess_separator(filled_lines.join("\n"))
-  decimal_mark: csv.DecimalMark? = if separator != ',' and text.has(',') { :comma } else { none }
-  (separator, csv.RecordOptions { allow_missing: optional_columns, trim_cells: true, decimal_mark })
-}
-
-// Turns each blank row under the header into empty lines, which a reader skips but counts. Left as
-// it is, one with too few or too many cells would be refused before we saw it.
-fn without_blank_rows(text: Str, separator: csv.Separator) -> Text {
-  var lines = text.split('\n').list(), reader = csv.reader(text, separator)
-  {
-    _ = reader.next()
-    while reader.next() {
-      if not reader.row.all(cell => cell.is_blank()) { continue }
-      line_breaks = reader.row.sum(cell => cell.count("\n"))
-      for line in reader.line..=reader.line + line_breaks { lines[line - 1] = "" }
-    }
-  } catch csv.ParseError(_) {
-    // The file's own reader reports this, after any mistake in an earlier row.
-  }
-
-  lines.join("\n")
-}
-
-// Returns each row with its line number.
-fn rows_of<T: csv.Csv + Owned>(file: Str, text: Str) -> List<(Int, T)> {
-  rows_by<T, T>(file, text, (reader, options) => reader.decode<T>(options))
-}
-
-// The same, for a file that has the columns of `T` and whose rows are read by `decode`.
-fn rows_by<T: csv.Csv, R: Owned>(
-  file: Str,
-  text: Str,
-  decode: fn(csv.Reader, csv.RecordOptions) -> R fails csv.RecordError,
-) -> List<(Int, R)> {
-  (separator, options) = format_of(text)
-  body = without_blank_rows(text, separator)
-  var rows = List<(Int, R)>()
-  var reader = csv.named_reader(body, separator) catch e { fail invalid(file, "{e}") }
-  check_header<T>(file, reader.names)
-  {
-    while reader.next() { rows.push((reader.line, decode(reader, options))) }
-  } catch e {
-    fail invalid(file, "{e}")
-  }
-
-  rows
-}
-
-// Reads a file whose rows add up, where one that's pasted twice mustn't count twice.
-fn distinct_rows_of<T: csv.Csv + Owned + Equal, K: Key + Copy + Owned>(
-  file: Str,
-  text: Str,
-  key_of: fn(T) -> K,
-) -> List<(Int, T)> {
-  claim if succeeds {
-    every later in 0..result.size {
-      every earlier in 0..later { result[earlier].1 != result[later].1 }
-    }
-  }
-
-  rows = rows_of<T>(file, text)
-  var lines = Map<K, Int>()
-  for (line, row) in rows {
-    key = key_of(row)
-    if lines.get(key) is some(earlier) { fail invalid_line(file, line, "repeats line {earlier}") }
-    lines[key] = line
-  }
-
-  rows
-}
-
-// A file's only row would otherwise pass for its header. An empty file needs none.
-fn check_header<T: csv.Csv>(file: Str, names: [Text]) {
-  if names.all(name => name.is_blank()) { return }
-  for column in csv.column_names<T>() {
-    if not (optional_columns.has(column) or names.any(name => name.trim() == column)) {
-      fail invalid(file, "the first line has to name the columns, and lacks {column}")
-    }
-  }
-
-  if csv.column_names<T>().has("arrives") { check_spelling_of_arrives(file, names) }
-}
-
-// That column is optional, so a misspelt one would pass for one of the planner's own.
-fn check_spelling_of_arrives(file: Str, names: [Text]) {
-  if names.any(name => name.trim() == "arrives") { return }
-  for name in names {
-    if unicode.trim(name).lower_ascii().starts_with("arriv") {
-      problem = "has to be named arrives, or else something unlike it"
-      fail invalid(file, "the column \"{name.trim()}\" {problem}")
-    }
-  }
-}
-
-fn invalid(file: Str, message: Str) -> Invalid { Invalid { message: "{file}: {message}" } }
-
-fn invalid_line(file: Str, line: Int, message: Str) -> Invalid {
-  invalid(file, "line {line}: {message}")
 }

@@ -162,6 +162,13 @@ test "an appetite row's weight with its thousands marked isn't read as a few gra
   expect refusal(Files { ..good(), appetite }).starts_with("appetite.csv: weight_g: ")
 }
 
+test "an appetite row's other numbers may have either decimal mark" {
+  appetite =
+    each("weight_g;fcr;4;12.5\n100;0,9;0.500;2", `weight_g,fcr,4,"12,5"` + "\n100,0.9,\"0,5\",2")
+  expect read_farm(Files { ..good(), appetite }, start).appetite.cells
+    == read_farm(good(), start).appetite.cells
+}
+
 test "a handling of an unknown pen, and too short a record of the sea" {
   expect refusal(Files { ..good(), handling: handling_header + "M2,2027-01-11,3,0" })
     == "handling.csv: line 2: pens.csv has no pen M2"
@@ -313,11 +320,11 @@ test "an order with no header above it isn't dropped" {
 }
 
 // Tries the row up to twice, with and without its header.
-fn expect_no_lost_rows<T: csv.Csv + Owned>(header: Str, row: Str) {
+fn expect_no_lost_rows<T: csv.Csv + Owned>(header: Str, row: Str, optional: [OptionalColumn] = []) {
   has_header = each(true, false)
   count = each(0..3)
   text = "{header}\n".repeat(Int(has_header)) + "{row}\n".repeat(count)
-  rows = rows_of<T>("any.csv", text.replace(",", each(",", ";", ", "))) catch Invalid(_) {
+  rows = rows_of<T>("any.csv", text.replace(",", each(",", ";", ", ")), optional) catch Invalid(_) {
     expect not has_header and count > 0
     return
   }
@@ -327,7 +334,7 @@ fn expect_no_lost_rows<T: csv.Csv + Owned>(header: Str, row: Str) {
 
 test "in any file, each row is read or else the file is refused" {
   match each(0..6) {
-    0 => expect_no_lost_rows<PenRow>(pens_header.trim(), "M1,1000,612,7,5000,6,0")
+    0 => expect_no_lost_rows<PenRow>(pens_header.trim(), "M1,1000,612,7,5000,6,0", [arrives_column])
     1 => expect_no_lost_rows<SiloRow>(silos_header.trim(), "7,500,900,10")
     2 => expect_no_lost_rows<HandlingRow>(handling_header.trim(), "M1,2027-01-11,3,1")
     3 => expect_no_lost_rows<OrderRow>(orders_header.trim(), "2027-01-02,9,60")

@@ -6,10 +6,11 @@ import time { Date }
 import ./boat { Bag, Boat }
 import ./demand { TooMuchFeed }
 import ./farm { Kg }
-import ./input { Files, Invalid }
+import ./input { Files }
 import ./planning
 import ./report
 import ./sea { Outlook }
+import ./sheet { Invalid }
 
 // Forecasts a salmon farm's feed over many possible sea temperature years, and plans the boat's
 // loads.
