@@ -1,5 +1,5 @@
 // The feed boat, which carries whole bags.
-import ./farm { Kg }
+import ./farm { Kg, Period }
 import ./lists
 
 pub type Bag = Int where 1 <= it <= 100_000
@@ -9,6 +9,12 @@ pub data Boat { capacity: Kg, bag: Bag = 1 }
 
 pub spec fn Boat.is_whole_bags(self, load: [Kg]) -> Bool {
   every kg in load { kg % @bag == 0 }
+}
+
+pub spec fn Boat.carries_orders(self, periods: [Period], silos: Int) -> Bool {
+  every period in periods {
+    if period.call is :ordered(load) { load.size == silos and load.sum() <= @capacity }
+  }
 }
 
 // The most kg that are sure to fit once they're rounded up, however so many sizes share them. At
@@ -32,6 +38,9 @@ fn Boat.rounded_up(self, amounts: [Kg]) -> List<Int> {
 }
 
 pub fn Boat.can_round_up(self, amounts: [Kg]) -> Bool { @rounded_up(amounts).sum() <= @capacity }
+
+// Whether a call that's asked for these amounts carries its whole capacity, or leaves bags ashore.
+pub fn Boat.is_filled_by(self, amounts: [Kg]) -> Bool { @rounded_up(amounts).sum() >= @capacity }
 
 // Rounds each silo's amount up to whole bags, and then leaves bags ashore until the load fits.
 // `urgent` is the part of each amount that's for the days until the next call.

@@ -19,6 +19,14 @@ test "early feed is left ashore before feed that's needed now" {
   expect load_of(100, [11, 11, 39, 39], [11, 11, 0, 0]) == [20, 20, 30, 30]
 }
 
+test "a boat is filled if its load is its whole capacity, or lacks some of the amounts" {
+  boat = Boat { capacity: each(8..=12), bag: each(1..=4) }
+  amounts: List<Kg> = [each(0..8), each(0..8)]
+  load = boat.load_for(amounts, amounts)
+  expect boat.is_filled_by(amounts)
+    == (load.sum() == boat.capacity or load[0] < amounts[0] or load[1] < amounts[1])
+}
+
 test "a boat that's smaller than a bag carries nothing" {
   expect load_of(9, [4, 5], [4, 5]) == [0, 0]
 }

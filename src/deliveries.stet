@@ -11,8 +11,8 @@ pub data Plan {
   // These have an item for each period and silo.
   loads: List<List<Kg>>,
   troubles: List<List<Trouble>>,
-  // The periods whose call has to leave bags ashore.
-  overfull: List<Size>,
+  // The periods whose call is open, and fills the boat.
+  full_calls: List<Size>,
   // The silos at the end.
   stocks: Stocks,
   // Each period's demand, as the plan was given it.
@@ -97,7 +97,7 @@ pub fn plan<E>(
   claim if not is_break.has(true) { never fails NeededEarlier }
 
   var stocks = Stocks.new(silos, years), has_chosen = false
-  var loads = List<List<Kg>>(), troubles = List<List<Trouble>>(), overfull = List<Size>()
+  var loads = List<List<Kg>>(), troubles = List<List<Trouble>>(), full_calls = List<Size>()
   var demand = Demand.new(years), stretch = Stretch { first: 0, reserves: [] }
   var given: ProofOnly<List<Demand>> = proof_only([])
   for at, period in periods {
@@ -132,9 +132,9 @@ pub fn plan<E>(
       :no_call => List.filled(silos.size, Kg(0))
       :ordered(kg) => kg
       :open => {
-        (chosen, is_overfull) =
+        (chosen, is_full) =
           choose_load(stocks, demand, stretch.reserves[at - stretch.first], boat, spared)
-        if is_overfull { overfull.push(at) }
+        if is_full { full_calls.push(at) }
         chosen
       }
     }
@@ -144,7 +144,7 @@ pub fn plan<E>(
     loads.push(load)
   }
 
-  Plan { loads, troubles, overfull, stocks, given }
+  Plan { loads, troubles, full_calls, stocks, given }
 }
 
 // Some periods in a row, from `first` on. `demands` has those that haven't been planned yet.
@@ -242,7 +242,7 @@ fn can_bring(period: Period, eaten: [Kg], reserves: [Kg], boat: Boat) -> Bool {
 }
 
 // The feed for this period comes first, and reserves get the room that's left. Returns the load,
-// and whether bags had to be left ashore.
+// and whether it fills the boat.
 fn choose_load(
   stocks: Stocks,
   demand: Demand,
@@ -267,7 +267,7 @@ fn choose_load(
   first = share_out(needed, boat.capacity)
   second = share_out(extra, boat.capacity - first.sum())
   amounts = List.filled_by(reserves.size, silo => Kg(first[silo] + second[silo]))
-  (boat.load_for(amounts, first), not boat.can_round_up(amounts))
+  (boat.load_for(amounts, first), boat.is_filled_by(amounts))
 }
 
 // Returns the kg that each silo should still hold at the end of each period, because later calls

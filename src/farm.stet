@@ -25,12 +25,6 @@ pub fn Call.ordered_kg(self, silos: Size) -> List<Kg> {
 // The days from one call of the boat until the next. The boat comes before the first day's feeding.
 pub data Period { first_day: Size, end_day: Size, call: Call } where first_day < end_day
 
-pub spec fn orders_fit(periods: [Period], silos: Int, boat: Kg) -> Bool {
-  every period in periods {
-    if period.call is :ordered(load) { load.size == silos and load.sum() <= boat }
-  }
-}
-
 // Whether the periods follow each other from day 0, and each has all the days until the next call.
 pub spec fn last_until_calls(periods: [Period], first_call: Int, interval: Int) -> Bool {
   every at, period in periods {

@@ -2,6 +2,7 @@
 import csv
 import time { Date }
 import ./appetite { Appetite, Conversion, Percent, Row }
+import ./boat { Boat }
 import ./climate { Climate, Reading }
 import ./farm { Farm, Kg, Millimetres, Period, Silo }
 import ./pen { BookedFish, Booking, FastDays, Grams, Handling, Pen, daily_share_of, share_of }
@@ -91,11 +92,9 @@ pub fn read_climate(files: Files, start: Date) -> Climate {
 }
 
 // Fixes the loads of the calls that ordered.csv names. Rows outside the forecast are left out.
-pub fn add_orders(edit periods: [Period], text: Str, silos: [Silo], start: Date, boat: Kg) {
+pub fn add_orders(edit periods: [Period], text: Str, silos: [Silo], start: Date, boat: Boat) {
   // An order that the boat can't carry never reaches the plan.
-  claim if farm.orders_fit(old periods, silos.size, boat) {
-    farm.orders_fit(periods, silos.size, boat)
-  }
+  claim if boat.carries_orders(old periods, silos.size) { boat.carries_orders(periods, silos.size) }
 
   // An order doesn't move a call.
   claim every at, period in periods {
@@ -111,8 +110,9 @@ pub fn add_orders(edit periods: [Period], text: Str, silos: [Silo], start: Date,
     }
 
     var load = period.call.ordered_kg(silos.size)
-    if load.sum() + row.kg > boat {
-      fail invalid_line(file, line, "the load on {row.date} is more than the boat's {boat} kg")
+    if load.sum() + row.kg > boat.capacity {
+      message = "the load on {row.date} is more than the boat's {boat.capacity} kg"
+      fail invalid_line(file, line, message)
     }
 
     load[silo_for(silos, row.pellet_mm, file, line)] += row.kg

@@ -4,6 +4,8 @@ import ./samples {
   silos_header, start, temperatures_header,
 }
 
+const small_boat = Boat { capacity: 100 }
+
 fn good() -> Files {
   Files {
     pens: pens_header + "M1,1000,612.5,7,5000,6,0\n",
@@ -230,7 +232,7 @@ test "a booking is refused before its pen arrives, and after its all" {
 
 fn calls_after(rows: Str) -> List<farm.Call> {
   var periods = farm.periods(15, 1, 7)
-  add_orders(edit periods, "{orders_header}{rows}", samples.silos(), start, 100)
+  add_orders(edit periods, "{orders_header}{rows}", samples.silos(), start, small_boat)
   periods.map(period => period.call)
 }
 
@@ -314,9 +316,13 @@ test "each handling counts once, or else the first repeat is named" (_seed: Int)
 
 test "an order with no header above it isn't dropped" {
   var periods = farm.periods(15, 1, 7)
-  expect add_orders(edit periods, "2027-01-02,9,60\n", samples.silos(), start, 100) fails Invalid {
-    message: "ordered.csv: the first line has to name the columns, and lacks date",
-  }
+  expect add_orders(
+    edit periods,
+    "2027-01-02,9,60\n",
+    samples.silos(),
+    start,
+    small_boat,
+  ) fails Invalid { message: "ordered.csv: the first line has to name the columns, and lacks date" }
 }
 
 // Tries the row up to twice, with and without its header.
@@ -359,7 +365,7 @@ fn reading_of(texts: [Text]) -> Text {
   var periods = farm.periods(15, 1, 7)
   {
     site = read_farm(files, start)
-    add_orders(edit periods, ordered, site.silos, start, 100)
+    add_orders(edit periods, ordered, site.silos, start, small_boat)
     "read {(site.pens, site.silos, site.appetite.cells, read_climate(files, start), periods)}"
   } catch e {
     e.message

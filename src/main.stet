@@ -17,7 +17,7 @@ import ./sheet { Invalid }
 data Options {
   folder: cli.File,     // has pens.csv, silos.csv, appetite.csv and temperatures.csv
   start: Date,          // the morning that the counts, weights and stocks are from
-  boat: Capacity,       // the most that the boat carries
+  capacity: Capacity,   // the most that the boat carries
   bag: Bag?,            // rounds new loads up to whole bags of this size
   first_call: Date?,    // the boat's first call, which is otherwise the start
   every: Interval = 7,  // days between calls
@@ -25,12 +25,12 @@ data Options {
   years: Years = 2000,  // how many possible years to try
   risk: Risk = 1,       // the accepted risk that a silo runs empty before the next call
   seed: Int = 1,        // picks the possible years
-} where (bag else 1) <= boat, "--bag is heavier than the boat can carry"
+} where (bag else 1) <= capacity, "--bag is heavier than the boat can carry"
 
 Options is cli.Cli {
   folder as "FOLDER",
   start as "--start DATE",
-  boat as "--boat KG",
+  capacity as "--boat KG",
   bag as "--bag KG",
   first_call as "--first-call DATE",
   every as "--every DAYS",
@@ -50,7 +50,7 @@ type Risk = Percent where 0 <= it <= 100
 
 fn Options.first_call_day(self) -> Int { time.days_between(@start, @first_call else @start) }
 
-fn Options.feed_boat(self) -> Boat { Boat { capacity: @boat, bag: @bag else 1 } }
+fn Options.boat(self) -> Boat { Boat { capacity: @capacity, bag: @bag else 1 } }
 
 fn read_files(folder: Path) -> Files {
   Files {
@@ -71,16 +71,16 @@ fn read_if_there(path: Path) -> Text? {
 
 fn forecast_text(options: Options, files: Files) -> Text {
   // No plan is made for a boat that can't bring any feed.
-  claim before planning.run(_, _, _, _, feed_boat, _) { feed_boat.bag <= feed_boat.capacity }
+  claim before planning.run(_, _, _, _, planned_for, _) { planned_for.bag <= planned_for.capacity }
 
   // The loads that are printed are within the capacity that was given.
-  claim before report.loads(_, periods, plan, _, _, _) {
-    plan.fits(periods, options.feed_boat())
-      and every load in plan.loads { load.sum() <= options.boat }
+  claim before report.loads(_, periods, plan, _, _) {
+    plan.fits(periods, options.boat())
+      and every load in plan.loads { load.sum() <= options.capacity }
   }
 
   // Those that aren't on order are whole bags of the size that was given.
-  claim before report.loads(_, periods, plan, _, _, _) {
+  claim before report.loads(_, periods, plan, _, _) {
     every at, load in plan.loads {
       if options.bag is some(bag) and at < periods.size and periods[at].call is :open {
         every kg in load { kg % bag == 0 }
@@ -89,18 +89,19 @@ fn forecast_text(options: Options, files: Files) -> Text {
   }
 
   // Every load and risk that's printed is for all the days until the boat's next call.
-  claim before report.loads(_, periods, _, _, _, _) {
+  claim before report.loads(_, periods, _, _, _) {
     farm.last_until_calls(periods, options.first_call_day(), options.every)
   }
 
   // The risks that are printed are those of replaying the loads, out of all the years.
-  claim before report.loads(silos, _, plan, _, years, _) { plan.is_replayed(silos, years) }
+  claim before report.loads(silos, _, plan, years, _) { plan.is_replayed(silos, years) }
   claim before report.silo_risks(silos, plan, years) { plan.is_replayed(silos, years) }
 
   // The pellet changes that are printed were made for the farm whose sizes they're printed with.
   claim before report.pellet_changes(site, grown, _) { identical(grown.growth.setting.farm, site) }
 
-  Options { start, boat, years, .. } = options
+  Options { start, years, .. } = options
+  boat = options.boat()
   least_days = options.weeks * 7
   first_call = Size.of(options.first_call_day())
     else fail Invalid { message: "--first-call is before --start" }
@@ -121,18 +122,18 @@ fn forecast_text(options: Options, files: Files) -> Text {
 
   spared = years * options.risk.units / 1000
   outlook = Outlook.new(climate, dates, options.seed)
-  (grown, plan) = planning.run(site, outlook, periods, years, options.feed_boat(), spared)
+  (grown, plan) = planning.run(site, outlook, periods, years, boat, spared)
 
   handlings = site.pens.sum(pen => pen.handlings.count(handling => 0 <= handling.day < days))
   bags = if options.bag is some(kg) { "bags of {kg.with_commas()} kg, " } else { "" }
   heading = "Feed forecast from {start} to {last}, over {years.with_noun("possible year", "possible years")}\n"
     + "{site.pens.size.with_noun("pen", "pens")}, {handlings.with_noun("handling", "handlings")}, "
-    + "a boat of {boat.with_commas()} kg, {bags}and sea readings up to {climate.latest_date}\n"
+    + "a boat of {boat.capacity.with_commas()} kg, {bags}and sea readings up to {climate.latest_date}\n"
     + report.warnings(climate.years_of_readings, years)
   [
     heading,
     report.pellet_changes(site, grown, dates),
-    report.loads(site.silos, periods, plan, boat, years, dates),
+    report.loads(site.silos, periods, plan, years, dates),
     report.silo_risks(site.silos, plan, years),
     report.harvests(site.pens, grown, dates),
   ].join("\n")

@@ -1,4 +1,3 @@
-import ./boat { Bag }
 import ./pen { Handling, Pen }
 import ./samples
 
@@ -22,28 +21,22 @@ fn site() -> Farm {
 
 const periods_of_site = farm.periods(24, 0, 4)
 
-fn guess(periods: [Period], boat: Kg, bag: Bag = 1) -> List<Bool> {
-  guess_breaks(
-    site(),
-    samples.outlook(24, 1.0),
-    periods,
-    100_000,
-    Boat { capacity: boat, bag },
-    1000,
-  )
+fn guess(periods: [Period], boat: Boat) -> List<Bool> {
+  guess_breaks(site(), samples.outlook(24, 1.0), periods, 100_000, boat, 1000)
 }
 
 test "demand is kept only from where feed may have to come early" {
-  expect guess(periods_of_site, 9000) == [true, true, true, true, true, true]
-  expect guess(periods_of_site, 2600) == [true, true, false, false, false, true]
-  expect guess(periods_of_site, 5000, bag: 2600) == guess(periods_of_site, 2600)
+  expect guess(periods_of_site, Boat { capacity: 9000 }) == [true, true, true, true, true, true]
+  expect guess(periods_of_site, Boat { capacity: 2600 }) == [true, true, false, false, false, true]
+  expect guess(periods_of_site, Boat { capacity: 5000, bag: 2600 })
+    == guess(periods_of_site, Boat { capacity: 2600 })
 }
 
 test "demand is kept for the room that rounding a second size may take" {
   var both = site()
   both.pens.push(Pen { ..both.pens[0], fish: 1, grams: 100.0, pellet: 0 })
   boat = Boat { capacity: 6000, bag: 3000 }
-  expect not guess(periods_of_site, boat.capacity, boat.bag).has(false)
+  expect not guess(periods_of_site, boat).has(false)
   expect guess_breaks(both, samples.outlook(24, 1.0), periods_of_site, 100_000, boat, 1000)
     .has(false)
 }
@@ -51,10 +44,10 @@ test "demand is kept for the room that rounding a second size may take" {
 test "demand is kept for an order only if an open call comes before it" {
   var periods = periods_of_site
   periods[4].call = :ordered([0, 0, 0])
-  expect guess(periods, 9000) == [true, true, true, false, true, true]
+  expect guess(periods, Boat { capacity: 9000 }) == [true, true, true, false, true, true]
 
   for at in 0..4 { periods[at].call = :ordered([0, 0, 0]) }
-  expect guess(periods, 9000) == [true, true, true, true, true, true]
+  expect guess(periods, Boat { capacity: 9000 }) == [true, true, true, true, true, true]
 }
 
 test "a wrong guess gives the same plan" {
@@ -77,9 +70,9 @@ test "a wrong guess gives the same plan" {
 }
 
 test "with enough years for a trial, the risks are those of feeding the forecast from the loads" {
-  (years, boat) = (few_years + 5, each(9000, 2600))
+  (years, boat) = (few_years + 5, Boat { capacity: each(9000, 2600) })
   outlook = samples.outlook(24, 3.0)
-  (_, plan) = run(site(), outlook, periods_of_site, years, Boat { capacity: boat }, 400)
+  (_, plan) = run(site(), outlook, periods_of_site, years, boat, 400)
   (_, demands) = samples.whole_forecast(site(), outlook, periods_of_site, years, 400)
   var left = List.filled(years, 0), empty_years = List<Int>()
   for at, demand in demands {

@@ -4,7 +4,7 @@ import time { Date }
 import unicode { Align }
 import ./booked
 import ./deliveries { Plan }
-import ./farm { Farm, Kg, Period, Silo }
+import ./farm { Farm, Period, Silo }
 import ./forecast { Forecast, Outcome }
 import ./pen { Pen }
 import ./setting as settings { Setting }
@@ -48,14 +48,7 @@ pub fn pellet_changes(farm: Farm, forecast: Forecast, dates: [Date]) -> Text {
   section("PELLET CHANGES", ["Date", "Week", "Pen", "Change", "Lightest g"], 4, rows)
 }
 
-pub fn loads(
-  silos: [Silo],
-  periods: [Period],
-  plan: Plan,
-  boat: Kg,
-  years: Size,
-  dates: [Date],
-) -> Text {
+pub fn loads(silos: [Silo], periods: [Period], plan: Plan, years: Size, dates: [Date]) -> Text {
   var header: List<Text> = ["Date", "Week", "Boat"]
   for silo in silos { header.append([size_of(silo), "empty"]) }
   header.append(["Total", "No room"])
@@ -67,8 +60,8 @@ pub fn loads(
     status = match period.call {
       :no_call => "no call"
       :ordered(_) => "on order"
-      :open if plan.overfull.has(at) => "new, full"
-      :open => if total == 0 { "not needed" } else if total == boat { "new, full" } else { "new" }
+      :open if plan.full_calls.has(at) => "new, full"
+      :open => if total == 0 { "not needed" } else { "new" }
     }
 
     var row: List<Text> = ["{date}", week_of(date), status], full_years = 0
