@@ -67,7 +67,17 @@ fn HandlingRow.key(self) -> (Text, Date, Int, u64) {
   (@pen, @date, @fast_days, @loss_pct.abs().bits())
 }
 
-pub fn read_farm(files: Files, start: Date) -> Farm {
+// All that the files say. The periods have the loads that are on order.
+pub data Inputs { site: Farm, climate: Climate, periods: List<Period> }
+
+pub fn read_all(files: Files, start: Date, take periods: List<Period>, boat: Boat) -> Inputs {
+  site = read_farm(files, start)
+  climate = read_climate(files, start)
+  if files.ordered is some(text) { add_orders(edit periods, text, site.silos, start, boat) }
+  Inputs { site, climate, periods }
+}
+
+fn read_farm(files: Files, start: Date) -> Farm {
   silos = read_silos(files.silos)
   var pens = read_pens(files.pens, silos, start)
   if files.handling is some(text) { add_handlings(edit pens, text, start) }
@@ -76,7 +86,7 @@ pub fn read_farm(files: Files, start: Date) -> Farm {
 }
 
 // Readings after the start are left out, so that an old forecast can be made again.
-pub fn read_climate(files: Files, start: Date) -> Climate {
+fn read_climate(files: Files, start: Date) -> Climate {
   file = "temperatures.csv"
   var readings = List<Reading>()
   for (_, row) in rows_of<TemperatureRow>(file, files.temperatures) {
@@ -92,7 +102,7 @@ pub fn read_climate(files: Files, start: Date) -> Climate {
 }
 
 // Fixes the loads of the calls that ordered.csv names. Rows outside the forecast are left out.
-pub fn add_orders(edit periods: [Period], text: Str, silos: [Silo], start: Date, boat: Boat) {
+fn add_orders(edit periods: [Period], text: Str, silos: [Silo], start: Date, boat: Boat) {
   // An order that the boat can't carry never reaches the plan.
   claim if boat.carries_orders(old periods, silos.size) { boat.carries_orders(periods, silos.size) }
 

@@ -5,8 +5,8 @@ import system
 import time { Date }
 import ./boat { Bag, Boat }
 import ./demand { TooMuchFeed }
-import ./farm { Kg }
-import ./input { Files }
+import ./farm { Period }
+import ./input { Files, Inputs }
 import ./planning
 import ./report
 import ./sea { Outlook }
@@ -51,6 +51,35 @@ type Risk = Percent where 0 <= it <= 100
 fn Options.first_call_day(self) -> Int { time.days_between(@start, @first_call else @start) }
 
 fn Options.boat(self) -> Boat { Boat { capacity: @capacity, bag: @bag else 1 } }
+
+// Returns the forecast's periods and the date of each of its days, or refuses dates that don't fit
+// together.
+fn Options.calendar(self) -> (List<Period>, List<Date>) {
+  claim if succeeds {
+    farm.last_until_calls(result.0, @first_call_day(), @every)
+      and every period in result.0 { period.call is not :ordered(_) }
+  }
+
+  least_days = @weeks * 7
+  first_call = Size.of(@first_call_day())
+    else fail Invalid { message: "--first-call is before --start" }
+  if first_call > least_days {
+    fail Invalid { message: "--first-call is more than a day after the last of the --weeks" }
+  }
+
+  periods = farm.periods(least_days, first_call, @every)
+  days = periods[periods.size - 1].end_day
+  last = @start.plus_days(days - 1) else fail Invalid { message: "--start is too late" }
+  (periods, @start.through(last))
+}
+
+// Returns the most years in which a silo may run empty. A risk's units are tenths of a percent, or
+// thousandths of the years. It rounds down, since one more year would be above the accepted risk.
+fn spared_years(years: Years, risk: Risk) -> Size {
+  claim result * 1000 <= years * risk.units < (result + 1) * 1000
+
+  years * risk.units / 1000
+}
 
 fn read_files(folder: Path) -> Files {
   Files {
@@ -100,38 +129,14 @@ fn forecast_text(options: Options, files: Files) -> Text {
   // The pellet changes that are printed were made for the farm whose sizes they're printed with.
   claim before report.pellet_changes(site, grown, _) { identical(grown.growth.setting.farm, site) }
 
-  Options { start, years, .. } = options
+  Options { start, years, risk, seed, .. } = options
   boat = options.boat()
-  least_days = options.weeks * 7
-  first_call = Size.of(options.first_call_day())
-    else fail Invalid { message: "--first-call is before --start" }
-  if first_call > least_days {
-    fail Invalid { message: "--first-call is more than a day after the last of the --weeks" }
-  }
-
-  var periods = farm.periods(least_days, first_call, options.every)
-  days = periods[periods.size - 1].end_day
-  last = start.plus_days(days - 1) else fail Invalid { message: "--start is too late" }
-  dates = start.through(last)
-
-  site = input.read_farm(files, start)
-  climate = input.read_climate(files, start)
-  if files.ordered is some(text) {
-    input.add_orders(edit periods, text, site.silos, start, boat)
-  }
-
-  spared = years * options.risk.units / 1000
-  outlook = Outlook.new(climate, dates, options.seed)
-  (grown, plan) = planning.run(site, outlook, periods, years, boat, spared)
-
-  handlings = site.pens.sum(pen => pen.handlings.count(handling => 0 <= handling.day < days))
-  bags = if options.bag is some(kg) { "bags of {kg.with_commas()} kg, " } else { "" }
-  heading = "Feed forecast from {start} to {last}, over {years.with_noun("possible year", "possible years")}\n"
-    + "{site.pens.size.with_noun("pen", "pens")}, {handlings.with_noun("handling", "handlings")}, "
-    + "a boat of {boat.capacity.with_commas()} kg, {bags}and sea readings up to {climate.latest_date}\n"
-    + report.warnings(climate.years_of_readings, years)
+  (calls, dates) = options.calendar()
+  Inputs { site, climate, periods } = input.read_all(files, start, calls, boat)
+  outlook = Outlook.new(climate, dates, seed)
+  (grown, plan) = planning.run(site, outlook, periods, years, boat, spared_years(years, risk))
   [
-    heading,
+    report.heading(site.pens, climate, boat, options.bag is not none, years, dates),
     report.pellet_changes(site, grown, dates),
     report.loads(site.silos, periods, plan, years, dates),
     report.silo_risks(site.silos, plan, years),

@@ -1,5 +1,4 @@
-// A whole report, and the options that are refused. end_to_end/ has the command's other tests, by
-// subject.
+// A whole report, and the options. end_to_end/ has the command's other tests, by subject.
 import server/scenarios { CommandResult }
 import ./end_to_end/farms { large_boat, one_pen, report_for, run, small_farm, three_weeks }
 import ./end_to_end/printed { loads_in }
@@ -37,6 +36,14 @@ test "a forecast that's worked out by hand" with scenarios {
 
     """
   expect run(small_farm(), "{three_weeks} --boat 1000") == CommandResult { stdout: expected }
+}
+
+test spared_years {
+  2000, 1.0 => 20
+  1999, 1.0 => 19
+  1000, 0.1 => 1
+  33, 0.0   => 0
+  33, 100.0 => 33
 }
 
 test "mistakes print one line and no report" with scenarios {

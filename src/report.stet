@@ -2,7 +2,9 @@
 import parallel
 import time { Date }
 import unicode { Align }
+import ./boat { Boat }
 import ./booked
+import ./climate { Climate }
 import ./deliveries { Plan }
 import ./farm { Farm, Period, Silo }
 import ./forecast { Forecast, Outcome }
@@ -13,8 +15,27 @@ import ./setting as settings { Setting }
 const enough_years_of_readings = 10
 const enough_possible_years = 500
 
+// `names_bags` says whether to give the bag's size, which is left out unless the planner chose it.
+pub fn heading(
+  pens: [Pen],
+  climate: Climate,
+  boat: Boat,
+  names_bags: Bool,
+  years: Size,
+  dates: [Date],
+) -> Text {
+  (first, last) = (dates[0], dates[dates.size - 1])
+  handlings = pens.sum(pen => pen.handlings.count(handling => 0 <= handling.day < dates.size))
+  bags = if names_bags { "bags of {boat.bag.with_commas()} kg, " } else { "" }
+  "Feed forecast from {first} to {last}, over {years.with_noun("possible year")}\n"
+    + "{pens.size.with_noun("pen")}, {handlings.with_noun("handling")}, "
+    + "a boat of {boat.capacity.with_commas()} kg, {bags}"
+    + "and sea readings up to {climate.latest_date}\n"
+    + warnings(climate.years_of_readings, years)
+}
+
 // Returns a line for each thing that the risks have too little of to rest on.
-pub fn warnings(years_of_readings: Size, possible_years: Size) -> Text {
+fn warnings(years_of_readings: Size, possible_years: Size) -> Text {
   var text = ""
   if years_of_readings < enough_years_of_readings {
     text.add(warning("{years_of_readings.with_noun("year")} of sea readings"))
