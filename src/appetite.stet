@@ -6,13 +6,13 @@ import ./sea { Celsius, Warmth }
 part proofs/appetite
 
 // A day's feed, as a percentage of the fish's weight.
-pub type Percent = F64 where 0.0 <= it <= 25.0
+pub type FeedPercent = F64 where 0.0 <= it <= 25.0
 
 // The feed conversion ratio: grams of feed for each gram gained.
 pub type Conversion = F64 where 0.1 <= it <= 100.0
 
 // One line of the feed supplier's table, with a percentage for each temperature.
-pub data Row { grams: Grams, conversion: Conversion, percents: List<Percent> }
+pub data AppetiteRow { grams: Grams, conversion: Conversion, percents: List<FeedPercent> }
 
 // The weights from one row of the table up to the next.
 pub data Band {
@@ -120,7 +120,7 @@ pub table TableError      | message: Str {
 }
 
 // Between a table's rows and columns the rate is interpolated. Beyond them, the edge holds.
-pub fn Appetite.new(temperatures: [Celsius], rows: [Row]) -> Appetite {
+pub fn Appetite.new(temperatures: [Celsius], rows: [AppetiteRow]) -> Appetite {
   require rows.all(row => row.percents.size == temperatures.size)
 
   if rows.is_empty() or temperatures.is_empty() { fail TableError.empty }
@@ -214,7 +214,7 @@ fn top_rate(cells: [u32]) -> u32 {
 
 fn top_of(cell: u32) -> u32 { max(cell & 0xffff, cell >> 16) }
 
-fn percent_at(temperatures: [Celsius], percents: [Percent], celsius: F64) -> F64 {
+fn percent_at(temperatures: [Celsius], percents: [FeedPercent], celsius: F64) -> F64 {
   warmer =
     temperatures.find_where(column => column > celsius) else return percents[percents.size - 1]
   if warmer == 0 { return percents[0] }

@@ -2,8 +2,8 @@ fn small_table() -> Appetite {
   Appetite.new(
     [4.0, 14.0],
     [
-      Row { grams: 100.0, conversion: 0.8, percents: [1.0, 3.0] },
-      Row { grams: 1100.0, conversion: 1.25, percents: [0.5, 1.0] },
+      AppetiteRow { grams: 100.0, conversion: 0.8, percents: [1.0, 3.0] },
+      AppetiteRow { grams: 1100.0, conversion: 1.25, percents: [0.5, 1.0] },
     ],
   )
 }
@@ -35,19 +35,23 @@ test "a row's conversion holds up to the next row" {
 }
 
 test "a table of one cell gives that rate everywhere" (grams: Grams, warmth: Warmth) {
-  appetite = Appetite.new([8.0], [Row { grams: 500.0, conversion: 1.0, percents: [25.0] }])
+  appetite = Appetite.new([8.0], [AppetiteRow { grams: 500.0, conversion: 1.0, percents: [25.0] }])
   expect percent_eaten(appetite, grams, Int(warmth) - 20).is_near(25.0, 0.0005)
 }
 
 test "a table that's empty or out of order is refused" {
-  row = Row { grams: 100.0, conversion: 1.0, percents: [1.0, 2.0] }
+  row = AppetiteRow { grams: 100.0, conversion: 1.0, percents: [1.0, 2.0] }
   expect Appetite.new([4.0, 8.0], []) fails :empty
   expect Appetite.new([8.0, 8.0], [row]) fails :temperatures_not_rising
   expect Appetite.new([4.0, 8.0], [row, row]) fails :weights_not_rising
 }
 
 test "rows may be as close together as floats can be" {
-  rows =
-    [F32(1), F32(1).nextafter(2.0)].map(grams => Row { grams, conversion: 1.0, percents: [2.0] })
+  rows = [F32(1), F32(1).nextafter(2.0)].map(grams => AppetiteRow {
+    grams,
+    conversion: 1.0,
+    percents: [2.0],
+  })
+
   expect percent_eaten(Appetite.new([8.0], rows), 1.0, 80).is_near(2.0, 0.0005)
 }

@@ -509,7 +509,7 @@ simd fn grow_in_any_bands(
     sea = sea_of(spell, first)
     spec before = both
     both.grow(appetite, feeding.harvest_grams, feeding.mouths, sea[..spell.days])
-    prove every lane in 0..any_bands.width {
+    prove every lane in 0..any_bands.years_at_once {
       identical(
         both.fish(lane),
         plain_run(start, spell, appetite, feeding, first + lane / lanes, lane % lanes, spell.days),
@@ -546,7 +546,7 @@ inline fn lanes_of(
 ) -> Lanes {
   require first + 1 < vectors
   spec stored = Batch { grams, growing_days, eaten, day: feeding.first_day }
-  claim every lane in 0..any_bands.width {
+  claim every lane in 0..any_bands.years_at_once {
     identical(
       result.fish(lane),
       stored.fish(feeding.harvest_grams, first + lane / lanes, lane % lanes),
@@ -559,22 +559,22 @@ inline fn lanes_of(
   }
 
   counts = joined(growing_days[first], growing_days[first + 1])
-  for k in 0..any_bands.width {
+  for k in 0..any_bands.years_at_once {
     both.growing_days[k] = pick(both.grams[k] < feeding.harvest_grams, feeding.first_day, counts[k])
   }
 
   both
 }
 
-inline fn sea_of(spell: Spell, first: Size) -> [[Warmth; any_bands.width]; rates.max_days] {
+inline fn sea_of(spell: Spell, first: Size) -> [[Warmth; any_bands.years_at_once]; rates.max_days] {
   require first + 1 < vectors
   claim every day in 0..spell.days {
-    every lane in 0..any_bands.width {
+    every lane in 0..any_bands.years_at_once {
       result[day][lane] == spell.warmth_in(day, first + lane / lanes, lane % lanes)
     }
   }
 
-  var sea = [[Warmth(0); any_bands.width]; rates.max_days]
+  var sea = [[Warmth(0); any_bands.years_at_once]; rates.max_days]
   for day in 0..spell.days {
     sea[day] = joined(spell.warmth(day, first), spell.warmth(day, first + 1))
   }
@@ -603,12 +603,12 @@ inline fn store(
   for k in 0..lanes { growing_days[k] = u16(both.growing_days[at + k]) }
 }
 
-inline fn joined<T: Plain>(first: [T; lanes], second: [T; lanes]) -> [T; any_bands.width] {
-  claim every k in 0..any_bands.width {
+inline fn joined<T: Plain>(first: [T; lanes], second: [T; lanes]) -> [T; any_bands.years_at_once] {
+  claim every k in 0..any_bands.years_at_once {
     identical(result[k], if k < lanes { first[k] } else { second[k - lanes] })
   }
 
-  var both = [first[0]; any_bands.width]
+  var both = [first[0]; any_bands.years_at_once]
   for k in 0..lanes { both[k] = first[k] }
   for k in 0..lanes { both[lanes + k] = second[k] }
   both

@@ -61,10 +61,10 @@ fn any_seas(days: Size) -> List<Row<Warmth>> {
 fn any_appetite() -> Appetite {
   gap = sim.one_of([3, 40, 700])
   (least, most) = sim.one_of([(0, 2), (1, 200), (1, 200), (1, 2500)])
-  rows_of_table = List.filled_by(1 + Sim.below(5), at => tables.Row {
+  rows_of_table = List.filled_by(1 + Sim.below(5), at => tables.AppetiteRow {
     grams: F32(100 + gap * at),
     conversion: sim.one_of([0.1, 0.9, 1.3, 1.3]),
-    percents: List.filled_by(3, _ => tables.Percent(F64(least + Sim.below(most)) / 100.0)),
+    percents: List.filled_by(3, _ => tables.FeedPercent(F64(least + Sim.below(most)) / 100.0)),
   })
 
   Appetite.new([2.0, 12.0, 38.0], rows_of_table)
@@ -85,7 +85,7 @@ test "each lane agrees with a plain run, whatever the table, weights and seas" (
 }
 
 test "the fastest fish can't pass a band or their harvest weight unnoticed" (step: u8) {
-  appetite = Appetite.new([8.0], [100.0, 1000.0, 1100.0].map(grams => tables.Row {
+  appetite = Appetite.new([8.0], [100.0, 1000.0, 1100.0].map(grams => tables.AppetiteRow {
     grams: F32(grams),
     conversion: 1.0,
     percents: [if grams < 1050.0 { 2.0 } else { 1.0 }],

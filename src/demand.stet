@@ -3,7 +3,7 @@ import parallel
 import cpu/simd512
 import ./farm { Kg }
 import ./lists
-import ./rows { Row, lanes, vectors, width, years_per_part }
+import ./rows { Row, lanes, vectors, years_per_batch, years_per_part }
 
 // The pens would eat more from one silo between two calls than a `Kg` holds.
 pub data TooMuchFeed {}
@@ -68,7 +68,7 @@ fn Part.make_columns(edit self, count: Size) {
 
   @columns.truncate(count)
   while @columns.size < count {
-    @columns.push(Column { kg: List.filled(@years.round_up(width), u32(0)) })
+    @columns.push(Column { kg: List.filled(@years.round_up(years_per_batch), u32(0)) })
   }
 }
 
@@ -82,7 +82,7 @@ pub simd fn Part.add_batch(edit self, number: Size, eaten: [Row<F32>], eaters: [
 
     kg = whole_kg(eaten, pens)
     edit column = @columns[at]
-    edit batch = column.kg.chunk(number, width)
+    edit batch = column.kg.chunk(number, years_per_batch)
     for v in 0..vectors {
       for k in 0..lanes { batch[v * lanes + k] = kg[v][k] }
     }

@@ -3,7 +3,7 @@ import ./booked
 import ./demand { TooMuchFeed }
 import ./farm { Kg, Silo }
 import ./pen { Booking, Handling, daily_share_of, share_of }
-import ./rows { width, years_per_part }
+import ./rows { years_per_batch, years_per_part }
 import ./samples
 import ./sea { Warmth }
 
@@ -156,7 +156,7 @@ fn any_pen() -> Pen {
 test "every year of a generated farm agrees with a plain run" (seed: Int) {
   pens = List.filled_by(1 + Sim.below(3), _ => any_pen())
   periods = farm.periods(1 + Sim.below(80), Sim.below(10), 1 + Sim.below(14))
-  expect_plain_runs(farm_of(pens), periods, sim.one_of([1, 5, 32, 33, width + 1]), seed)
+  expect_plain_runs(farm_of(pens), periods, sim.one_of([1, 5, 32, 33, years_per_batch + 1]), seed)
 }
 
 // The kg that the pens on `silo` eat in a period, given each pen's diary for one year.
@@ -276,7 +276,7 @@ test "with any calls on order, the pellets agree with a plain run" (seed: Int) {
     }
   }
 
-  years = sim.one_of([1, 5, 33, width + 1])
+  years = sim.one_of([1, 5, 33, years_per_batch + 1])
   expect_plain_pellets(site, periods, years, Sim.below(years), seed)
 }
 
@@ -364,7 +364,7 @@ test "ranked outcomes are those that a sort would find" (seed: Int) {
   pen.harvest_grams = pen.grams * (0.99 + F32(Sim.below(20)) / 100.0)
   periods = farm.periods(1 + Sim.below(30), 0, 7)
   outlook = samples.outlook(35, sim.one_of([0.0, 4.0, 4.0]), seed)
-  years = sim.one_of([1, 40, width + 9])
+  years = sim.one_of([1, 40, years_per_batch + 9])
   (forecast, _) = samples.whole_forecast(farm_of([pen]), outlook, periods, years, 0)
   in_order = List
     .filled_by(years, year => forecast.outcome(0, year))
@@ -390,7 +390,7 @@ test "years on both sides of the harvest weight at the last booking agree with a
     bookings: Map.of_pairs([(Size(6 + at), Booking.fish(10))]),
   })
 
-  expect_plain_runs(farm_of(pens), farm.periods(20, 1, each(5, 20)), width + 3, 1)
+  expect_plain_runs(farm_of(pens), farm.periods(20, 1, each(5, 20)), years_per_batch + 3, 1)
 }
 
 test "promised fish grow on past any weight that can be entered" {
@@ -410,7 +410,7 @@ test "each booking takes the same fish in every year, at the weights that a sort
   seed: Int,
 ) {
   site = farm_of(List.filled_by(1 + Sim.below(4), _ => any_pen()))
-  (days, years) = (1 + Sim.below(50), sim.one_of([1, 10, width + 9]))
+  (days, years) = (1 + Sim.below(50), sim.one_of([1, 10, years_per_batch + 9]))
   outlook = samples.outlook(days, 4.0, seed)
   diaries = site.pens.map(pen => {
     List.filled_by(years, year => live_through(site, pen, outlook.temperatures(year)))

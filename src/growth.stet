@@ -7,7 +7,7 @@ import ./plain { Fish }
 import ./quantile
 import ./ranks as ranking
 import ./rates { Spell }
-import ./rows { Row, batches_per_part, lanes, vectors, width, years_per_part }
+import ./rows { Row, batches_per_part, lanes, vectors, years_per_batch, years_per_part }
 import ./sea { Years }
 import ./setting as settings { Setting }
 
@@ -26,7 +26,8 @@ pub type Growth {
   claim every at, part in @parts {
     part.first_batch == at * batches_per_part
       and part.pens == @lightest.size
-      and part.seas.size * width >= min(@setting.years - at * years_per_part, years_per_part)
+      and part.seas.size * years_per_batch
+        >= min(@setting.years - at * years_per_part, years_per_part)
   }
 
 // Each part has lists of its own, so that the core which uses them is the one to set them up.
@@ -90,7 +91,8 @@ pub fn Growth.new(take setting: Setting) -> Growth {
 fn Part.new(setting: Setting, part: Size) -> Part {
   require part * years_per_part < setting.years
   claim result.first_batch == part * batches_per_part and result.pens == setting.farm.pens.size
-  claim result.seas.size * width >= min(setting.years - part * years_per_part, years_per_part)
+  claim result.seas.size * years_per_batch
+    >= min(setting.years - part * years_per_part, years_per_part)
   claim result.has_sea(setting, 0)
   claim every pen in 0..result.pens {
     result.has_pen(setting, pen, 0) and result.lightest[pen] == setting.farm.pens[pen].grams
@@ -98,7 +100,7 @@ fn Part.new(setting: Setting, part: Size) -> Part {
 
   pens = setting.farm.pens
   first_batch = u32(part * batches_per_part)
-  count = rows.years_in_part(part, setting.years).ceil_div(width)
+  count = rows.years_in_part(part, setting.years).ceil_div(years_per_batch)
   made = Part {
     first_batch,
     pens: pens.size,
@@ -146,11 +148,16 @@ fn first_sea(setting: Setting, batch: Size) -> Years {
 }
 
 // Spare lanes repeat the last year, so that they can't change a pen's lightest weight.
-fn year_numbers(batch: Size, years: Size) -> [Size; width] {
-  claim every lane in 0..width { result[lane] == min(batch * width + lane, years - 1) }
+fn year_numbers(batch: Size, years: Size) -> [Size; years_per_batch] {
+  claim every lane in 0..years_per_batch {
+    result[lane] == min(batch * years_per_batch + lane, years - 1)
+  }
 
-  var numbers = [Size(0); width]
-  for lane in 0..width { numbers[lane] = min(batch * width + lane, years - 1) }
+  var numbers = [Size(0); years_per_batch]
+  for lane in 0..years_per_batch {
+    numbers[lane] = min(batch * years_per_batch + lane, years - 1)
+  }
+
   numbers
 }
 
@@ -588,7 +595,8 @@ pub fn Growth.fish(self, pen: Size, year: Size) -> (F32, Size) {
 
   proof year_is_stored(self, pen, year)
   part = @parts[year / years_per_part]
-  (number, v, k) = (year % years_per_part / width, year % width / lanes, year % lanes)
+  (number, v, k) =
+    (year % years_per_part / years_per_batch, year % years_per_batch / lanes, year % lanes)
   grams = part.grams[number * @lightest.size + pen][v][k]
   if grams < @setting.harvest_grams(pen, @day) {
     (grams, @day)
@@ -643,10 +651,10 @@ simd fn Growth.count_days(self, pen: Size, most_days: Size) -> List<Size> {
   claim ranking.are_counts_of(result, all)
 
   var counts = List.filled(most_days + 1, Size(0))
-  for batch in 0..@setting.years.ceil_div(width) {
+  for batch in 0..@setting.years.ceil_div(years_per_batch) {
     days = @days_in(batch, pen, most_days)
-    for lane in 0..min(@setting.years - batch * width, width) {
-      invariant ranking.are_counts_of(counts, all[..batch * width + lane])
+    for lane in 0..min(@setting.years - batch * years_per_batch, years_per_batch) {
+      invariant ranking.are_counts_of(counts, all[..batch * years_per_batch + lane])
 
       counts[days[lane]] += 1
     }
@@ -666,18 +674,18 @@ simd fn Growth.weights_by_days(
   var weights = List.filled(most_days + 1, List<u32>())
   var wanted = List<u16>()
   for (days, _) in places { wanted.push_unique(u16(days)) }
-  for batch in 0..@setting.years.ceil_div(width) {
+  for batch in 0..@setting.years.ceil_div(years_per_batch) {
     days = @days_in(batch, pen, most_days)
     part = @parts[batch / batches_per_part]
     at = batch % batches_per_part * @lightest.size + pen
     part.grams.prefetch(at + @lightest.size)
     grams = part.grams[at]
     for count in wanted {
-      for first in 0..width by 64 {
+      for first in 0..years_per_batch by 64 {
         var found = masks.bitmask_x64(k => days[first + k] == count)
         while found != 0 {
           lane = first + masks.first_set_bit(found)
-          if batch * width + lane < @setting.years {
+          if batch * years_per_batch + lane < @setting.years {
             weights[count].push(grams[lane / lanes][lane % lanes].bits())
           }
 
@@ -690,17 +698,19 @@ simd fn Growth.weights_by_days(
   weights
 }
 
-inline fn Growth.days_in(self, batch: Size, pen: Size, most_days: Size) -> [u16; width] {
+inline fn Growth.days_in(self, batch: Size, pen: Size, most_days: Size) -> [u16; years_per_batch] {
   require pen < @lightest.size, most_days <= @day
-  claim every lane in 0..min(@setting.years - batch * width, width) {
+  claim every lane in 0..min(@setting.years - batch * years_per_batch, years_per_batch) {
     if @is_plain() {
-      result[lane] == @plain_days(pen, most_days)[batch * width + lane]
+      result[lane] == @plain_days(pen, most_days)[batch * years_per_batch + lane]
     }
   } by {
-    year_is_stored(self, pen, batch * width + lane)
-    prove (batch * width + lane) / years_per_part == batch / batches_per_part
-    prove (batch * width + lane) % years_per_part / width == batch % batches_per_part
-    prove (batch * width + lane) % width == lane and (batch * width + lane) % lanes == lane % lanes
+    year_is_stored(self, pen, batch * years_per_batch + lane)
+    prove (batch * years_per_batch + lane) / years_per_part == batch / batches_per_part
+    prove (batch * years_per_batch + lane) % years_per_part / years_per_batch
+      == batch % batches_per_part
+    prove (batch * years_per_batch + lane) % years_per_batch == lane
+      and (batch * years_per_batch + lane) % lanes == lane % lanes
   }
 
   harvest_grams = @setting.harvest_grams(pen, @day)
@@ -708,7 +718,7 @@ inline fn Growth.days_in(self, batch: Size, pen: Size, most_days: Size) -> [u16;
   at = batch % batches_per_part * @lightest.size + pen
   growing_days = part.growing_days[pen].of(batch % batches_per_part)
   most = u16(most_days)
-  var days = [u16(0); width]
+  var days = [u16(0); years_per_batch]
   for v in 0..vectors {
     invariant every lane in 0..v * lanes {
       days[lane] == min(growing_days[lane / lanes][lane % lanes], most)
@@ -722,7 +732,7 @@ inline fn Growth.days_in(self, batch: Size, pen: Size, most_days: Size) -> [u16;
   grams = part.grams[at]
   spec counted = days
   for v in 0..vectors {
-    invariant every lane in 0..width {
+    invariant every lane in 0..years_per_batch {
       days[lane]
         == if lane < v * lanes and grams[lane / lanes][lane % lanes] < harvest_grams {
           most

@@ -1,7 +1,7 @@
 // Makes a farm of the planner's files, and refuses what's out of range or doesn't fit together.
 import csv
 import time { Date }
-import ./appetite { Appetite, Conversion, Percent, Row }
+import ./appetite { Appetite, Conversion, FeedPercent, AppetiteRow }
 import ./boat { Boat }
 import ./climate { Climate, Reading }
 import ./farm { Farm, Kg, Millimetres, Period, Silo }
@@ -287,10 +287,10 @@ fn read_appetite(text: Str) -> Appetite {
 
 // Only the weight can be large enough to have its thousands marked, so it's decoded as in the other
 // files, which refuses 1.000 between semicolons. As an fcr or a percentage, that can only be 1.
-fn appetite_row_in(line: Line) -> Row {
-  Row {
+fn appetite_row_in(line: Line) -> AppetiteRow {
+  AppetiteRow {
     grams: line.decode<RowWeight>().weight_g,
     conversion: line.number_in(line.cells()[1], 0.1, 100.0),
-    percents: line.cells()[2..].map(cell => Percent(line.number_in(cell, 0.0, 25.0))),
+    percents: line.cells()[2..].map(cell => FeedPercent(line.number_in(cell, 0.0, 25.0))),
   }
 }

@@ -7,19 +7,19 @@ import ./sea { Warmth }
 
 // Each day waits on the last one's weight, so it takes several vectors to keep a core busy.
 // This was faster than 16 or 64.
-pub const width = 32
+pub const years_at_once = 32
 
 // The fields of `plain.Fish`, with an item for each lane.
 pub data Lanes {
-  grams: [F32; width],
-  growing_days: [u32; width] = [0; width],
-  eaten: [F32; width] = [0.0; width],
+  grams: [F32; years_at_once],
+  growing_days: [u32; years_at_once] = [0; years_at_once],
+  eaten: [F32; years_at_once] = [0.0; years_at_once],
 }
 
-pub fn Lanes.new(grams: F32) -> Lanes { Lanes { grams: [grams; width] } }
+pub fn Lanes.new(grams: F32) -> Lanes { Lanes { grams: [grams; years_at_once] } }
 
 pub fn Lanes.fish(self, lane: Size) -> plain.Fish {
-  require lane < width
+  require lane < years_at_once
 
   plain.Fish { grams: @grams[lane], growing_days: @growing_days[lane], eaten: @eaten[lane] }
 }
@@ -30,13 +30,13 @@ pub simd fn Lanes.grow(
   appetite: Appetite,
   harvest_grams: F32,
   mouths: [F32],
-  sea: [[Warmth; width]],
+  sea: [[Warmth; years_at_once]],
 ) {
   require sea.size == mouths.size
-  require every k in 0..width { Int(@growing_days[k]) + sea.size <= plain.max_days }
+  require every k in 0..years_at_once { Int(@growing_days[k]) + sea.size <= plain.max_days }
 
   // Each lane ends where a plain run of its year does, to the last bit.
-  claim every lane in 0..width {
+  claim every lane in 0..years_at_once {
     identical(
       @fish(lane),
       plain.after_days(
@@ -56,7 +56,7 @@ pub simd fn Lanes.grow(
   first = lowest_band(appetite, @grams)
   var lanes = self
   for day, warmth in sea {
-    invariant every lane in 0..width {
+    invariant every lane in 0..years_at_once {
       identical(
         lanes.fish(lane),
         plain.after_days(@fish(lane), appetite, harvest_grams, mouths, year(sea, lane), day),
@@ -69,27 +69,27 @@ pub simd fn Lanes.grow(
   self = lanes
 }
 
-pub spec fn year(sea: [[Warmth; width]], lane: Int) -> [Warmth] {
-  require 0 <= lane < width
+pub spec fn year(sea: [[Warmth; years_at_once]], lane: Int) -> [Warmth] {
+  require 0 <= lane < years_at_once
 
   sea.map(day => day[lane])
 }
 
-spec fn has_reached(appetite: Appetite, grams: [F32; width], band: Int) -> Bool {
+spec fn has_reached(appetite: Appetite, grams: [F32; years_at_once], band: Int) -> Bool {
   band == 0
     or (0 < band < appetite.bands.size
-      and every k in 0..width { grams[k] >= appetite.bands[band].from })
+      and every k in 0..years_at_once { grams[k] >= appetite.bands[band].from })
 }
 
 // Returns a band that every lane has reached. It's usually the first lane's, or the one below.
-inline fn lowest_band(appetite: Appetite, grams: [F32; width]) -> Size {
+inline fn lowest_band(appetite: Appetite, grams: [F32; years_at_once]) -> Size {
   claim has_reached(appetite, grams, result)
 
   var at = appetite.band_of(grams[0])
   while at > 0 {
     from = appetite.bands[at].from
     var any_below: u32 = 0
-    for k in 0..width {
+    for k in 0..years_at_once {
       any_below |= if grams[k] >= from { 0 } else { 1 }
     }
 
@@ -106,12 +106,12 @@ inline fn after_day(
   first: Size,
   harvest_grams: F32,
   mouths: F32,
-  warmth: [Warmth; width],
+  warmth: [Warmth; years_at_once],
 ) -> Lanes {
   proved require has_reached(appetite, lanes.grams, first)
-  proved require every k in 0..width { lanes.growing_days[k] < plain.max_days }
+  proved require every k in 0..years_at_once { lanes.growing_days[k] < plain.max_days }
   claim has_reached(appetite, result.grams, first)
-  claim every lane in 0..width {
+  claim every lane in 0..years_at_once {
     identical(
       result.fish(lane),
       plain.after_day(lanes.fish(lane), appetite, harvest_grams, mouths, warmth[lane]),
@@ -119,7 +119,7 @@ inline fn after_day(
   }
 
   var next = lanes
-  for k in 0..width {
+  for k in 0..years_at_once {
     next.growing_days[k] +%= if lanes.grams[k] < harvest_grams { 1 } else { 0 }
   }
 
@@ -127,7 +127,7 @@ inline fn after_day(
 
   bands = bands_of(appetite, first, lanes.grams)
   meals = meals_of(appetite, bands, lanes.grams, warmth)
-  for k in 0..width {
+  for k in 0..years_at_once {
     grams = lanes.grams[k]
     is_growing = grams < harvest_grams
     next.eaten[k] = if is_growing { lanes.eaten[k] + meals[k] * mouths } else { lanes.eaten[k] }
@@ -140,16 +140,19 @@ inline fn after_day(
 inline fn meals_of(
   appetite: Appetite,
   bands: Bands,
-  grams: [F32; width],
-  warmth: [Warmth; width],
-) -> [F32; width] {
-  proved require every k in 0..width { is_band(bands, k, appetite, appetite.band_of(grams[k])) }
-  claim every k in 0..width { identical(result[k], appetite.meal(grams[k], warmth[k])) }
+  grams: [F32; years_at_once],
+  warmth: [Warmth; years_at_once],
+) -> [F32; years_at_once] {
+  proved require every k in 0..years_at_once {
+    is_band(bands, k, appetite, appetite.band_of(grams[k]))
+  }
 
-  var cells = [u32(0); width], meals = [F32(0); width]
-  for k in 0..width { cells[k] = appetite.cells[Int(bands.row[k]) + warmth[k]] }
+  claim every k in 0..years_at_once { identical(result[k], appetite.meal(grams[k], warmth[k])) }
 
-  for k in 0..width {
+  var cells = [u32(0); years_at_once], meals = [F32(0); years_at_once]
+  for k in 0..years_at_once { cells[k] = appetite.cells[Int(bands.row[k]) + warmth[k]] }
+
+  for k in 0..years_at_once {
     low = F32(i32(cells[k] & 0xffff))
     high = F32(i32(cells[k] >> 16))
     share = (grams[k] - bands.from[k]) * bands.per_gram[k]
@@ -161,10 +164,15 @@ inline fn meals_of(
 }
 
 // The fields of each lane's `Band`, and where its cells start.
-data Bands { from: [F32; width], per_gram: [F32; width], gain: [F32; width], row: [u32; width] }
+data Bands {
+  from: [F32; years_at_once],
+  per_gram: [F32; years_at_once],
+  gain: [F32; years_at_once],
+  row: [u32; years_at_once],
+}
 
 spec fn is_band(bands: Bands, lane: Int, appetite: Appetite, at: Int) -> Bool {
-  require 0 <= lane < width, 0 <= at < appetite.bands.size
+  require 0 <= lane < years_at_once, 0 <= at < appetite.bands.size
 
   identical(bands.from[lane], appetite.bands[at].from)
     and identical(bands.per_gram[lane], appetite.bands[at].per_gram)
@@ -173,33 +181,33 @@ spec fn is_band(bands: Bands, lane: Int, appetite: Appetite, at: Int) -> Bool {
 }
 
 // One pen's weights are close together, so trying the bands from `first` up beats gathering them.
-inline fn bands_of(appetite: Appetite, first: Size, grams: [F32; width]) -> Bands {
+inline fn bands_of(appetite: Appetite, first: Size, grams: [F32; years_at_once]) -> Bands {
   proved require has_reached(appetite, grams, first)
-  claim every k in 0..width { is_band(result, k, appetite, appetite.band_of(grams[k])) }
+  claim every k in 0..years_at_once { is_band(result, k, appetite, appetite.band_of(grams[k])) }
 
   lowest = appetite.bands[first]
   var bands = Bands {
-    from: [lowest.from; width],
-    per_gram: [lowest.per_gram; width],
-    gain: [F32(lowest.gain); width],
-    row: [u32(first * cells_per_band); width],
+    from: [lowest.from; years_at_once],
+    per_gram: [lowest.per_gram; years_at_once],
+    gain: [F32(lowest.gain); years_at_once],
+    row: [u32(first * cells_per_band); years_at_once],
   }
 
   for at in first + 1..appetite.bands.size {
-    invariant every k in 0..width {
+    invariant every k in 0..years_at_once {
       is_band(bands, k, appetite, min(appetite.band_of(grams[k]), at - 1))
     }
 
     band = appetite.bands[at]
     var any_reached: u32 = 0
-    for k in 0..width {
+    for k in 0..years_at_once {
       any_reached |= if grams[k] >= band.from { 1 } else { 0 }
     }
 
     if any_reached == 0 { break }
 
     row = u32(at * cells_per_band)
-    for k in 0..width {
+    for k in 0..years_at_once {
       is_in = grams[k] >= band.from
       bands.from[k] = if is_in { band.from } else { bands.from[k] }
       bands.per_gram[k] = if is_in { band.per_gram } else { bands.per_gram[k] }

@@ -4,7 +4,7 @@ import ./farm { Farm, Kg, Period, Silo }
 import ./growth as growing { Ahead, Growth }
 import ./lists
 import ./pen { Pen }
-import ./rows { width }
+import ./rows { years_per_batch }
 import ./setting { Setting }
 import ./stock { Stocks }
 
@@ -330,7 +330,7 @@ simd fn count_empty_years(
 ) -> Int {
   eaters = lists.positions_where(ahead.pens.size, at => pellets[ahead.pens[at]] == silo)
   var empty_years = 0
-  for batch in 0..stocks.years.ceil_div(width) {
+  for batch in 0..stocks.years.ceil_div(years_per_batch) {
     kg = whole_kg(ahead.eaten_in(batch), eaters)
     empty_years += stocks.years_short_of(kg, batch, silo, load)
     if empty_years > limit { break }

@@ -1,8 +1,8 @@
-import ./appetite { Row }
+import ./appetite { AppetiteRow }
 
 // These fish eat 10% of their weight a day, and gain half of what they eat.
 fn grown(harvest_grams: F32, mouths: [F32]) -> Fish {
-  appetite = Appetite.new([8.0], [Row { grams: 100.0, conversion: 2.0, percents: [10.0] }])
+  appetite = Appetite.new([8.0], [AppetiteRow { grams: 100.0, conversion: 2.0, percents: [10.0] }])
   grow(
     Fish { grams: 1000.0 },
     appetite,

@@ -13,7 +13,7 @@ import ./lists
 import ./rows
 import ./sea { Outlook }
 
-const trial_years = rows.width
+const trial_years = rows.years_per_batch
 const trial_deviations = deviations_for(1.0 / F64(trial_years))
 
 // With up to this many years, all the demand is small enough to keep.

@@ -6,11 +6,10 @@ pub const lanes = 16
 // Each day waits on the last one's weight, so it takes several vectors to keep a core busy.
 pub const vectors = 8
 
-// The years in a batch.
-pub const width = vectors * lanes
+pub const years_per_batch = vectors * lanes
 
 pub const batches_per_part = 8
-pub const years_per_part = batches_per_part * width
+pub const years_per_part = batches_per_part * years_per_batch
 
 pub type Row<T> = [[T; lanes]; vectors]
 

@@ -1,7 +1,7 @@
 // Inputs that several modules' tests share.
 import math { tau }
 import time { Date }
-import ./appetite { Appetite, Row }
+import ./appetite { Appetite, AppetiteRow }
 import ./climate { Climate, Season }
 import ./demand { Demand }
 import ./farm { Farm, Period, Silo }
@@ -61,11 +61,11 @@ pub fn appetite() -> Appetite {
   Appetite.new(
     [2.0, 8.0, 14.0, 20.0],
     [
-      Row { grams: 100.0, conversion: 0.85, percents: [0.4, 1.5, 2.4, 1.2] },
-      Row { grams: 500.0, conversion: 0.95, percents: [0.3, 1.0, 1.6, 0.8] },
-      Row { grams: 1000.0, conversion: 1.05, percents: [0.2, 0.8, 1.2, 0.6] },
-      Row { grams: 3000.0, conversion: 1.2, percents: [0.1, 0.5, 0.8, 0.4] },
-      Row { grams: 6000.0, conversion: 1.3, percents: [0.0, 0.3, 0.5, 0.0] },
+      AppetiteRow { grams: 100.0, conversion: 0.85, percents: [0.4, 1.5, 2.4, 1.2] },
+      AppetiteRow { grams: 500.0, conversion: 0.95, percents: [0.3, 1.0, 1.6, 0.8] },
+      AppetiteRow { grams: 1000.0, conversion: 1.05, percents: [0.2, 0.8, 1.2, 0.6] },
+      AppetiteRow { grams: 3000.0, conversion: 1.2, percents: [0.1, 0.5, 0.8, 0.4] },
+      AppetiteRow { grams: 6000.0, conversion: 1.3, percents: [0.0, 0.3, 0.5, 0.0] },
     ],
   )
 }
@@ -84,10 +84,10 @@ pub fn demand(kg: [List<u32>]) -> Demand {
   eaters = List.filled_by(kg.size, silo => List.filled(1, Size(silo)))
   var made = Demand.new(years)
   made.refill(eaters, (edit parts) => {
-    for batch in 0..years.ceil_div(rows.width) {
+    for batch in 0..years.ceil_div(rows.years_per_batch) {
       eaten = kg.map(by_year => {
         var grams = rows.filled(F32(0))
-        for lane, amount in by_year.chunk_up_to(batch, rows.width) {
+        for lane, amount in by_year.chunk_up_to(batch, rows.years_per_batch) {
           grams[lane / rows.lanes][lane % rows.lanes] = F32(amount) * 1000.0
         }
 

@@ -5,7 +5,7 @@
 import random
 import time { Date }
 import ./climate { Climate }
-import ./rows { Row, lanes, vectors, width }
+import ./rows { Row, lanes, vectors, years_per_batch }
 
 // Sea water freezes at about -2 °C, and a reading above 40 is a sensor's fault or the wrong unit.
 pub type Celsius = F64 where -2.0 <= it <= 40.0
@@ -108,7 +108,7 @@ pub spec fn Years.lane(self, v: Int, k: Int) -> Year {
   Year { key: @keys[v][k], anomaly: @anomalies[v][k] }
 }
 
-pub fn Outlook.years(self, numbers: [Size; width]) -> Years {
+pub fn Outlook.years(self, numbers: [Size; years_per_batch]) -> Years {
   claim every at, number in numbers {
     identical(result.lane(at / lanes, at % lanes), @year(number))
   }

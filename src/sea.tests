@@ -124,7 +124,7 @@ test "the sea never goes below freezing" {
 
 test "each lane has its own year's temperatures" (seed: Int) {
   outlook = samples.outlook(300, 2.0, seed)
-  var numbers = [Size(0); width]
+  var numbers = [Size(0); years_per_batch]
   for edit number in numbers { number = Sim.below(100_000) }
   var years = outlook.years(numbers), days = List<Row<Warmth>>()
   for day in 0..300 { days.push(years.next(outlook, day)) }

@@ -5,7 +5,7 @@ import ./demand { Demand }
 import ./farm { Kg, Silo }
 import ./quantile { Questions, enough_for_each }
 import ./replay { Replay, Step, Turn }
-import ./rows { Row, batches_per_part, lanes, vectors, width, years_per_part }
+import ./rows { Row, batches_per_part, lanes, vectors, years_per_batch, years_per_part }
 
 part proofs/stock
 
@@ -90,14 +90,14 @@ pub fn Stocks.in_year(self, silo: Size, year: Size) -> (Int, Bool) {
 
 // Returns the number of a batch's years in which a silo would hold less than `kg` after a load.
 pub inline fn Stocks.years_short_of(self, kg: Row<u32>, batch: Size, silo: Size, load: Kg) -> Int {
-  var wanted = [u32(0); width], years: u32 = 0
+  var wanted = [u32(0); years_per_batch], years: u32 = 0
   for v in 0..vectors {
     for k in 0..lanes { wanted[v * lanes + k] = kg[v][k] }
   }
 
   column = @column(batch / batches_per_part, silo)
   capacity = u32(@silos[silo].capacity)
-  for lane, cell in column.chunk_up_to(batch % batches_per_part, width) {
+  for lane, cell in column.chunk_up_to(batch % batches_per_part, years_per_batch) {
     years += u32(wanted[lane] > min(kg_in(cell) + u32(load), capacity))
   }
 
@@ -241,7 +241,7 @@ pub fn Stocks.run_period(edit self, load: [Kg], demand: Demand) -> List<Trouble>
   claim are_troubles(result, @silos, @steps, @years)
 
   spec steps = @steps + [Step { load, demand }]
-  outcomes = run_parts(edit @columns, @silos, @years, load, demand, @steps)
+  by_column = run_parts(edit @columns, @silos, @years, load, demand, @steps)
   var troubles = List<Trouble>()
   for silo in 0..@silos.size {
     invariant troubles.size == silo
@@ -254,7 +254,7 @@ pub fn Stocks.run_period(edit self, load: [Kg], demand: Demand) -> List<Trouble>
     }
 
     total =
-      sum_of_parts(outcomes, silo, @silos.size, @years, proof_only(replay_of(@silos, silo, steps)))
+      sum_of_parts(by_column, silo, @silos.size, @years, proof_only(replay_of(@silos, silo, steps)))
     prove identical(replay_of(@silos, silo, steps).earlier(), replay_of(@silos, silo, @steps))
     troubles.push(Trouble { empty_years: total.empty_years, full_years: total.full_years })
     @short_kg[silo] += total.short_kg
@@ -265,7 +265,7 @@ pub fn Stocks.run_period(edit self, load: [Kg], demand: Demand) -> List<Trouble>
   troubles
 }
 
-// Returns an outcome for each column. `earlier` has the periods before this one.
+// Returns the period's totals for each column. `earlier` has the periods before this one.
 fn run_parts(
   edit columns: [List<u32>],
   silos: [Silo],
@@ -273,7 +273,7 @@ fn run_parts(
   load: [Kg],
   demand: Demand,
   earlier: ProofOnly<List<Step>>,
-) -> List<Outcome> {
+) -> List<PeriodTotals> {
   require load.size == silos.size
   proved require are_columns(columns, silos, earlier, years)
   spec steps = earlier + [Step { load, demand }]
@@ -286,20 +286,20 @@ fn run_parts(
   }
 
   count = silos.size
-  var outcomes = List.filled(columns.size, Outcome {})
+  var by_column = List.filled(columns.size, PeriodTotals {})
   parallel.each_index(rows.parts_in(years), part => {
     invariant every at in part * count..columns.size { columns[at] == (old columns)[at] }
     invariant every done in 0..part {
       every silo in 0..count {
         done * count + silo < part * count
           and is_column(columns[done * count + silo], replay_of(silos, silo, steps), done, years)
-          and outcomes[done * count + silo].is_of_part(replay_of(silos, silo, steps), done, years)
+          and by_column[done * count + silo].is_of_part(replay_of(silos, silo, steps), done, years)
       }
     }
 
     run_part(
       edit columns.chunk(part, count),
-      edit outcomes.chunk(part, count),
+      edit by_column.chunk(part, count),
       part,
       silos,
       years,
@@ -309,12 +309,12 @@ fn run_parts(
     )
   })
 
-  outcomes
+  by_column
 }
 
 fn run_part(
   edit columns: [List<u32>],
-  edit outcomes: [Outcome],
+  edit by_column: [PeriodTotals],
   part: Size,
   silos: [Silo],
   years: Size,
@@ -322,7 +322,7 @@ fn run_part(
   demand: Demand,
   earlier: ProofOnly<List<Step>>,
 ) {
-  require columns.size == silos.size, outcomes.size == silos.size, load.size == silos.size
+  require columns.size == silos.size, by_column.size == silos.size, load.size == silos.size
   proved require part < parts_of(years)
   proved require every silo, column in columns {
     is_column(column, replay_of(silos, silo, earlier), part, years)
@@ -331,7 +331,7 @@ fn run_part(
   spec steps = earlier + [Step { load, demand }]
   claim every silo, column in columns {
     is_column(column, replay_of(silos, silo, steps), part, years)
-      and outcomes[silo].is_of_part(replay_of(silos, silo, steps), part, years)
+      and by_column[silo].is_of_part(replay_of(silos, silo, steps), part, years)
   }
 
   for silo in 0..silos.size {
@@ -340,17 +340,17 @@ fn run_part(
     spec replay = replay_of(silos, silo, steps)
     spec before = columns[silo]
     if load[silo] == 0 and not demand.uses(silo) {
-      outcomes[silo] = Outcome {}
+      by_column[silo] = PeriodTotals {}
       proof idle_column_stays(before, replay, part, years)
     } else {
       eaten = demand.part(part, silo)
-      outcomes[silo] = run_column(edit columns[silo], eaten, silos[silo].capacity, load[silo])
+      by_column[silo] = run_column(edit columns[silo], eaten, silos[silo].capacity, load[silo])
       proof column_takes_step(
         before,
         columns[silo],
         eaten,
         load[silo],
-        outcomes[silo],
+        by_column[silo],
         replay,
         part,
         years,
@@ -359,41 +359,46 @@ fn run_part(
   }
 }
 
-// Adds up one silo's outcomes, which are `silos` apart.
+// Adds up one silo's totals, which are `silos` apart.
 fn sum_of_parts(
-  outcomes: [Outcome],
+  by_column: [PeriodTotals],
   silo: Size,
   silos: Size,
   years: Size,
   replay: ProofOnly<Replay>,
-) -> Outcome {
+) -> PeriodTotals {
   proved require not replay.steps.is_empty()
   proved require every part in 0..parts_of(years) {
-    part * silos + silo < outcomes.size
-      and outcomes[part * silos + silo].is_of_part(replay, part, years)
+    part * silos + silo < by_column.size
+      and by_column[part * silos + silo].is_of_part(replay, part, years)
   }
 
   claim result.is_of(replay.turns(years))
 
-  var total = Outcome {}
+  var total = PeriodTotals {}
   for part in 0..rows.parts_in(years) {
     invariant total.is_of(replay.turns(years)[..years_before(part, years)])
 
-    outcome = outcomes[part * silos + silo]
-    prove outcome.is_of_part(replay, part, years)
-    total.empty_years += outcome.empty_years
-    total.full_years += outcome.full_years
-    total.short_kg += outcome.short_kg
-    total.sent_back_kg += outcome.sent_back_kg
+    part_totals = by_column[part * silos + silo]
+    prove part_totals.is_of_part(replay, part, years)
+    total.empty_years += part_totals.empty_years
+    total.full_years += part_totals.full_years
+    total.short_kg += part_totals.short_kg
+    total.sent_back_kg += part_totals.sent_back_kg
   }
 
   total
 }
 
 // One period in one silo, for some of the years.
-data Outcome { empty_years: u32 = 0, full_years: u32 = 0, short_kg: Int = 0, sent_back_kg: Int = 0 }
+data PeriodTotals {
+  empty_years: u32 = 0,
+  full_years: u32 = 0,
+  short_kg: Int = 0,
+  sent_back_kg: Int = 0,
+}
 
-simd fn run_column(edit cells: [u32], eaten: [u32], capacity: Kg, load: Kg) -> Outcome {
+simd fn run_column(edit cells: [u32], eaten: [u32], capacity: Kg, load: Kg) -> PeriodTotals {
   require eaten.size == cells.size, eaten.size <= years_per_part
   spec turns = turns_of(old cells, eaten, capacity, load)
   claim every year, cell in cells { follows(cell, (old cells)[year], turns[year]) }
@@ -427,7 +432,7 @@ simd fn run_column(edit cells: [u32], eaten: [u32], capacity: Kg, load: Kg) -> O
     back_high += back >> 16
   }
 
-  Outcome {
+  PeriodTotals {
     empty_years,
     full_years,
     short_kg: (Int(short_high) << 16) + short_low,

@@ -23,7 +23,7 @@ spec fn Part.is_like(self, other: Part) -> Bool {
 spec fn year_in(setting: Setting, batch: Size, v: Int, k: Int) -> Size {
   require 0 <= v < vectors, 0 <= k < lanes
 
-  min(batch * width + v * lanes + k, setting.years - 1)
+  min(batch * years_per_batch + v * lanes + k, setting.years - 1)
 }
 
 spec fn Stored.has_fish(self, fish: Fish, harvest_grams: F32, day: Int, v: Int, k: Int) -> Bool {
@@ -363,15 +363,19 @@ proof fn year_is_stored(growth: Growth, pen: Int, year: Size) {
   require growth.is_plain(), 0 <= pen < growth.lightest.size, year < growth.setting.years
 
   spec part = growth.parts[year / years_per_part]
-  spec number = year % years_per_part / width
+  spec number = year % years_per_part / years_per_batch
   spec fish = growth.setting.fish(pen, year, growth.day)
   spec harvest_grams = growth.setting.harvest_grams(pen, growth.day)
   claim number < part.seas.size
     and part.stored(number, pen)
-      .has_fish(fish, harvest_grams, growth.day, year % width / lanes, year % lanes)
+      .has_fish(fish, harvest_grams, growth.day, year % years_per_batch / lanes, year % lanes)
     and growth.lightest[pen] <= part.stored(number, pen).range.lightest <= fish.grams
 
   prove part.has_pen(growth.setting, pen, growth.day) and growth.lightest[pen] <= part.lightest[pen]
-  prove year_in(growth.setting, part.first_batch + number, year % width / lanes, year % lanes)
-    == year
+  prove year_in(
+    growth.setting,
+    part.first_batch + number,
+    year % years_per_batch / lanes,
+    year % lanes,
+  ) == year
 }

@@ -50,15 +50,15 @@ spec fn follows(cell: u32, earlier: u32, turn: Turn) -> Bool {
     and (cell >= has_run_empty) == (earlier >= has_run_empty or turn.short() > 0)
 }
 
-spec fn Outcome.is_of(self, turns: [Turn]) -> Bool {
+spec fn PeriodTotals.is_of(self, turns: [Turn]) -> Bool {
   @empty_years == turns.count(turn => turn.short() > 0)
     and @full_years == turns.count(turn => turn.sent_back() > 0)
     and @short_kg == turns.sum(turn => turn.short())
     and @sent_back_kg == turns.sum(turn => turn.sent_back())
 }
 
-// Whether the outcome is that of the replay's last period, in one part's years.
-spec fn Outcome.is_of_part(self, replay: Replay, part: Size, years: Size) -> Bool {
+// Whether the totals are those of the replay's last period, in one part's years.
+spec fn PeriodTotals.is_of_part(self, replay: Replay, part: Size, years: Size) -> Bool {
   opaque
 
   not replay.steps.is_empty()
@@ -73,7 +73,7 @@ proof fn column_takes_step(
   after: [u32],
   eaten: [u32],
   load: Kg,
-  outcome: Outcome,
+  part_totals: PeriodTotals,
   replay: Replay,
   part: Size,
   years: Size,
@@ -91,9 +91,9 @@ proof fn column_takes_step(
 
   spec turns = turns_of(before, eaten, replay.silo.capacity, load)
 
-  require outcome.is_of(turns), every at, cell in after { follows(cell, before[at], turns[at]) }
+  require part_totals.is_of(turns), every at, cell in after { follows(cell, before[at], turns[at]) }
 
-  claim is_column(after, replay, part, years) and outcome.is_of_part(replay, part, years)
+  claim is_column(after, replay, part, years) and part_totals.is_of_part(replay, part, years)
 
   prove every at in 0..turns.size { turns[at] == replay.turn(first + at) }
 }
@@ -107,7 +107,7 @@ proof fn idle_column_stays(cells: [u32], replay: Replay, part: Size, years: Size
 
   require step.load.get(replay.at) == 0, every year: Size { step.demand.kg(replay.at, year) == 0 }
 
-  claim is_column(cells, replay, part, years) and Outcome {}.is_of_part(replay, part, years)
+  claim is_column(cells, replay, part, years) and PeriodTotals {}.is_of_part(replay, part, years)
 
   prove every turn in replay.turns(years)[part * years_per_part..years_before(part + 1, years)] {
     turn.short() == 0 and turn.sent_back() == 0
