@@ -6,7 +6,7 @@
 import ./appetite as tables { Appetite, Band, cells_per_band, rate_unit }
 import ./lanes as any_bands { Lanes }
 import ./plain { Fish, HarvestWeight }
-import ./rates { Rates, Spell }
+import ./rates { Rates, Span }
 import ./rows { Row, lanes, vectors }
 import ./sea { Warmth }
 
@@ -65,7 +65,7 @@ pub simd fn GrowingDays.catch_up(
   count_day(edit @batches[number], grams, harvest_grams, day)
 }
 
-// A pen's part in a spell. `mouths` has the number of fish to feed on each day.
+// A pen's part in a span. `mouths` has the number of fish to feed on each day.
 pub data Feeding { first_day: u16, mouths: [F32], harvest_grams: HarvestWeight }
 
 // What's stored of a pen's fish in a batch of years, on the morning of `day`.
@@ -82,41 +82,38 @@ pub spec fn Batch.fish(self, harvest_grams: F32, v: Int, k: Int) -> Fish {
   }
 }
 
-// A plain run of one lane's year, through the first `days` of a spell.
+// A plain run of one lane's year, through the first `days` of a span.
 pub spec fn plain_run(
   start: Batch,
-  spell: Spell,
+  span: Span,
   appetite: Appetite,
   feeding: Feeding,
   v: Int,
   k: Int,
   days: Int,
 ) -> Fish {
-  require 0 <= v < vectors,
-    0 <= k < lanes,
-    0 <= days <= spell.days,
-    feeding.mouths.size == spell.days
+  require 0 <= v < vectors, 0 <= k < lanes, 0 <= days <= span.days, feeding.mouths.size == span.days
 
   fish = start.fish(feeding.harvest_grams, v, k)
-  plain.after_days(fish, appetite, feeding.harvest_grams, feeding.mouths, spell.year(v, k), days)
+  plain.after_days(fish, appetite, feeding.harvest_grams, feeding.mouths, span.year(v, k), days)
 }
 
-// Whether every lane is where a plain run is after the first `days` of a spell, to the last bit.
+// Whether every lane is where a plain run is after the first `days` of a span, to the last bit.
 pub spec fn follows_plain(
   now: Batch,
   start: Batch,
-  spell: Spell,
+  span: Span,
   appetite: Appetite,
   feeding: Feeding,
   days: Int,
 ) -> Bool {
-  require 0 <= days <= spell.days, feeding.mouths.size == spell.days
+  require 0 <= days <= span.days, feeding.mouths.size == span.days
 
   every v in 0..vectors {
     every k in 0..lanes {
       identical(
         now.fish(feeding.harvest_grams, v, k),
-        plain_run(start, spell, appetite, feeding, v, k, days),
+        plain_run(start, span, appetite, feeding, v, k, days),
       )
     }
   }
@@ -128,7 +125,7 @@ pub spec fn are_amounts(eaten: Row<F32>) -> Bool {
   }
 }
 
-// Grows the fish through a spell, and adds the pen's feed to `eaten`. `number` is the batch's in
+// Grows the fish through a span, and adds the pen's feed to `eaten`. `number` is the batch's in
 // its part.
 pub inline fn grow(
   edit grams: Row<F32>,
@@ -136,14 +133,14 @@ pub inline fn grow(
   edit growing_days: GrowingDays,
   number: Size,
   edit eaten: Row<F32>,
-  edit spell: Spell,
+  edit span: Span,
   appetite: Appetite,
   feeding: Feeding,
 ) {
-  require feeding.mouths.size == spell.days
-  proved require feeding.first_day + spell.days <= u16.max_value()
+  require feeding.mouths.size == span.days
+  proved require feeding.first_day + span.days <= u16.max_value()
   proved require range.has_all(grams, appetite) and are_amounts(eaten)
-  proved require spell.is_for(appetite) and plain.are_counts(feeding.mouths)
+  proved require span.is_for(appetite) and plain.are_counts(feeding.mouths)
   spec start = Batch {
     grams: old grams,
     growing_days: (old growing_days).of(number),
@@ -157,26 +154,26 @@ pub inline fn grow(
   claim follows_plain(
     Batch { grams, growing_days: growing_days.of(number), eaten, day: end_day },
     start,
-    old spell,
+    old span,
     appetite,
     feeding,
     feeding.mouths.size,
   )
 
   claim range.has_all(grams, appetite)
-  claim spell.is_for(appetite) and rates.have_same_sea(spell, old spell)
+  claim span.is_for(appetite) and rates.have_same_sea(span, old span)
   claim every other: Size {
     other == number or growing_days.of(other) == (old growing_days).of(other)
   }
 
   if range.lightest >= feeding.harvest_grams {
-    proof grown_batch_stays(start, range, spell, appetite, feeding, end_day)
+    proof grown_batch_stays(start, range, span, appetite, feeding, end_day)
     return
   }
 
   band = Int(range.band)
 
-  // No fish can weigh more than `last_morning` when it has its last meal of the spell.
+  // No fish can weigh more than `last_morning` when it has its last meal of the span.
   leap = appetite.leaps[band]
   var last_morning = range.heaviest
   for days in 0..rates.max_days - 1 {
@@ -188,11 +185,11 @@ pub inline fn grow(
   has_one_band = is_out_of_reach(appetite, band + 1, last_morning, feeding.harvest_grams)
   may_stop = last_morning * leap >= feeding.harvest_grams or appetite.may_round_below_zero
   if has_one_band or is_out_of_reach(appetite, band + 2, last_morning, feeding.harvest_grams) {
-    spell.look_up(appetite, band)
-    if not has_one_band { spell.look_up(appetite, band + 1) }
+    span.look_up(appetite, band)
+    if not has_one_band { span.look_up(appetite, band + 1) }
 
     if may_stop { growing_days.make_ready(number) }
-    proof choice_suits(start, range, spell, appetite, feeding, Loop {
+    proof choice_suits(start, range, span, appetite, feeding, Loop {
       band,
       has_two_bands: not has_one_band,
       may_stop,
@@ -200,7 +197,7 @@ pub inline fn grow(
 
     as_constant(may_stop, stops => as_constant(not has_one_band, has_two_bands => {
       choice = Loop { band, has_two_bands, may_stop: stops }
-      grow_in(edit grams, edit growing_days, number, edit eaten, spell, appetite, feeding, choice)
+      grow_in(edit grams, edit growing_days, number, edit eaten, span, appetite, feeding, choice)
     }))
   } else {
     growing_days.make_ready(number)
@@ -208,14 +205,14 @@ pub inline fn grow(
       edit grams,
       edit growing_days.batches[number],
       edit eaten,
-      spell,
+      span,
       appetite,
       feeding,
     )
   }
 
   spec end = Batch { grams, growing_days: growing_days.of(number), eaten, day: end_day }
-  proof no_lane_falls_back(end, start, range, spell, appetite, feeding)
+  proof no_lane_falls_back(end, start, range, span, appetite, feeding)
   range = range_of(grams, band, appetite)
 }
 
@@ -266,16 +263,16 @@ inline fn grow_in(
   edit growing_days: GrowingDays,
   number: Size,
   edit eaten: Row<F32>,
-  spell: Spell,
+  span: Span,
   appetite: Appetite,
   feeding: Feeding,
   choice: Loop,
 ) {
-  proved require feeding.mouths.size == spell.days
-    and feeding.first_day + spell.days <= u16.max_value()
-  proved require spell.is_for(appetite) and plain.are_counts(feeding.mouths)
-  proved require spell.has_looked_up(choice.band)
-    and spell.has_looked_up(choice.band + Int(choice.has_two_bands))
+  proved require feeding.mouths.size == span.days
+    and feeding.first_day + span.days <= u16.max_value()
+  proved require span.is_for(appetite) and plain.are_counts(feeding.mouths)
+  proved require span.has_looked_up(choice.band)
+    and span.has_looked_up(choice.band + Int(choice.has_two_bands))
   spec start = Batch {
     grams: old grams,
     growing_days: (old growing_days).of(number),
@@ -283,19 +280,19 @@ inline fn grow_in(
     day: feeding.first_day,
   }
 
-  proved require suits_batch(start, spell, appetite, feeding, choice)
+  proved require suits_batch(start, span, appetite, feeding, choice)
   claim follows_plain(
     Batch {
       grams,
       growing_days: growing_days.of(number),
       eaten,
-      day: u16(feeding.first_day + spell.days),
+      day: u16(feeding.first_day + span.days),
     },
     start,
-    spell,
+    span,
     appetite,
     feeding,
-    spell.days,
+    span.days,
   )
 
   claim every other: Size {
@@ -314,7 +311,7 @@ inline fn grow_in(
         day: u16(feeding.first_day + day),
       },
       start,
-      spell,
+      span,
       appetite,
       feeding,
       day,
@@ -342,8 +339,8 @@ inline fn grow_in(
         edit grams,
         edit eaten,
         meal,
-        spell.rates_of(choice.band, day),
-        spell.rates_of(next_band, day),
+        span.rates_of(choice.band, day),
+        span.rates_of(next_band, day),
       )
     }
 
@@ -354,7 +351,7 @@ inline fn grow_in(
       day: u16(feeding.first_day + day + 1),
     }
 
-    proof day_follows_plain(next, morning, start, spell, appetite, feeding, choice, day)
+    proof day_follows_plain(next, morning, start, span, appetite, feeding, choice, day)
   }
 }
 
@@ -474,12 +471,12 @@ simd fn grow_in_any_bands(
   edit grams: Row<F32>,
   edit growing_days: Row<u16>,
   edit eaten: Row<F32>,
-  spell: Spell,
+  span: Span,
   appetite: Appetite,
   feeding: Feeding,
 ) {
-  proved require feeding.mouths.size == spell.days
-    and feeding.first_day + spell.days <= u16.max_value()
+  proved require feeding.mouths.size == span.days
+    and feeding.first_day + span.days <= u16.max_value()
   spec start = Batch {
     grams: old grams,
     growing_days: old growing_days,
@@ -487,14 +484,14 @@ simd fn grow_in_any_bands(
     day: feeding.first_day,
   }
 
-  spec end_day = u16(feeding.first_day + spell.days)
+  spec end_day = u16(feeding.first_day + span.days)
   claim follows_plain(
     Batch { grams, growing_days, eaten, day: end_day },
     start,
-    spell,
+    span,
     appetite,
     feeding,
-    spell.days,
+    span.days,
   )
 
   for pair in 0..vectors / 2 {
@@ -506,17 +503,17 @@ simd fn grow_in_any_bands(
 
     first = 2 * pair
     var both = lanes_of(grams, growing_days, eaten, feeding, first)
-    sea = sea_of(spell, first)
+    sea = sea_of(span, first)
     spec before = both
-    both.grow(appetite, feeding.harvest_grams, feeding.mouths, sea[..spell.days])
+    both.grow(appetite, feeding.harvest_grams, feeding.mouths, sea[..span.days])
     prove every lane in 0..any_bands.years_at_once {
       identical(
         both.fish(lane),
-        plain_run(start, spell, appetite, feeding, first + lane / lanes, lane % lanes, spell.days),
+        plain_run(start, span, appetite, feeding, first + lane / lanes, lane % lanes, span.days),
       ) and (not (both.grams[lane] < feeding.harvest_grams) or both.growing_days[lane] == end_day)
     } by {
-      spec year = spell.year(first + lane / lanes, lane % lanes)
-      prove any_bands.year(sea[..spell.days], lane) == year
+      spec year = span.year(first + lane / lanes, lane % lanes)
+      prove any_bands.year(sea[..span.days], lane) == year
       prove identical(
         before.fish(lane),
         start.fish(feeding.harvest_grams, first + lane / lanes, lane % lanes),
@@ -527,7 +524,7 @@ simd fn grow_in_any_bands(
         feeding.harvest_grams,
         feeding.mouths,
         year,
-        spell.days,
+        span.days,
       )
     }
 
@@ -566,17 +563,17 @@ inline fn lanes_of(
   both
 }
 
-inline fn sea_of(spell: Spell, first: Size) -> [[Warmth; any_bands.years_at_once]; rates.max_days] {
+inline fn sea_of(span: Span, first: Size) -> [[Warmth; any_bands.years_at_once]; rates.max_days] {
   require first + 1 < vectors
-  claim every day in 0..spell.days {
+  claim every day in 0..span.days {
     every lane in 0..any_bands.years_at_once {
-      result[day][lane] == spell.warmth_in(day, first + lane / lanes, lane % lanes)
+      result[day][lane] == span.warmth_in(day, first + lane / lanes, lane % lanes)
     }
   }
 
   var sea = [[Warmth(0); any_bands.years_at_once]; rates.max_days]
-  for day in 0..spell.days {
-    sea[day] = joined(spell.warmth(day, first), spell.warmth(day, first + 1))
+  for day in 0..span.days {
+    sea[day] = joined(span.warmth(day, first), span.warmth(day, first + 1))
   }
 
   sea

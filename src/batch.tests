@@ -3,7 +3,7 @@ import ./appetite as tables
 import ./plain
 import ./samples
 
-// Grows a batch through the seas, in spells of any length, and compares each lane with a plain run.
+// Grows a batch through the seas, in spans of any length, and compares each lane with a plain run.
 fn expect_plain_results(
   start: Row<F32>,
   appetite: Appetite,
@@ -11,14 +11,14 @@ fn expect_plain_results(
   seas: [Row<Warmth>],
 ) {
   mouths = seas.map(_ => F32(if Sim.below(5) == 0 { 0 } else { Sim.below(200_000) }))
-  var grams = start, range = range_of(start, 0, appetite), spell = Spell.new(), day = 0
+  var grams = start, range = range_of(start, 0, appetite), span = Span.new(), day = 0
   var growing_days = GrowingDays.new(), eaten = rows.filled(F32(0))
   while day < seas.size {
     end = min(day + 1 + Sim.below(rates.max_days), seas.size)
-    spell.clear()
-    for warmth in seas[day..end] { spell.add_day(warmth) }
+    span.clear()
+    for warmth in seas[day..end] { span.add_day(warmth) }
     feeding = Feeding { first_day: u16(day), mouths: mouths[day..end], harvest_grams }
-    grow(edit grams, edit range, edit growing_days, 2, edit eaten, edit spell, appetite, feeding)
+    grow(edit grams, edit range, edit growing_days, 2, edit eaten, edit span, appetite, feeding)
     day = end
   }
 

@@ -6,7 +6,7 @@ import ./lists
 import ./plain { Fish }
 import ./quantile
 import ./ranks as ranking
-import ./rates { Spell }
+import ./rates { Span }
 import ./rows { Row, batches_per_part, lanes, vectors, years_per_batch, years_per_part }
 import ./sea { Years }
 import ./setting as settings { Setting }
@@ -186,8 +186,8 @@ pub fn Growth.grow_ahead(edit self, edit ahead: Ahead, pens: [Size], end_day: Si
   if pens.is_empty() { return }
 
   ahead.parts.grow_to(@parts.size, [])
-  stretch = Stretch { first_day: @day, end_day, order: @in_order(pens), moves_sea: false }
-  @grow(stretch, edit ahead.parts, (edit kept, batch, edit eaten) => {
+  sweep = Sweep { first_day: @day, end_day, order: @in_order(pens), moves_sea: false }
+  @grow(sweep, edit ahead.parts, (edit kept, batch, edit eaten) => {
     if batch % batches_per_part == 0 {
       kept.clear()
       kept.reserve(batches_per_part * pens.size)
@@ -210,20 +210,20 @@ pub inline fn Growth.grow_until<T: Any>(
   claim @is_plain() and @day == end_day and identical(@setting, old @setting)
 
   others = lists.positions_where(@lightest.size, pen => not ahead.pens.has(pen))
-  stretch = Stretch { first_day: @day, end_day, order: @in_order(others), moves_sea: true }
+  sweep = Sweep { first_day: @day, end_day, order: @in_order(others), moves_sea: true }
   prove every pen in 0..@lightest.size {
-    if stretch.order.has(pen) { @has_pen(pen, @day) } else { @has_pen(pen, end_day) }
+    if sweep.order.has(pen) { @has_pen(pen, @day) } else { @has_pen(pen, end_day) }
   } by {
     if not ahead.pens.has(pen) and not @is_growing(pen) {
       grown_pen_stays(self, pen, @day, end_day)
     }
   }
 
-  prove stretch.order.is_empty() or @is_growing(stretch.order[0])
+  prove sweep.order.is_empty() or @is_growing(sweep.order[0])
 
   // Once every fish has its harvest weight, nothing is eaten, and the sea no longer matters.
-  if not (stretch.order.is_empty() and ahead.pens.is_empty()) {
-    @grow(stretch, edit outputs, (edit own, batch, edit eaten) => {
+  if not (sweep.order.is_empty() and ahead.pens.is_empty()) {
+    @grow(sweep, edit outputs, (edit own, batch, edit eaten) => {
       for at, pen in ahead.pens { eaten[pen] = ahead.eaten_in(batch)[at] }
       add(edit own, batch % batches_per_part, eaten)
     })
@@ -244,9 +244,9 @@ pub fn Growth.skip_to(edit self, end_day: Size) {
   @grow_until(end_day, Ahead.new(), edit unused, (edit _own, _number, _eaten) => {})
 }
 
-// The days ahead, and the pens to grow through them. Unless it `moves_sea`, the sea stays on the
-// first morning, for other pens.
-data Stretch { first_day: Size, end_day: Size, order: List<Size>, moves_sea: Bool }
+// One sweep over all the years, which grows the pens in `order` through some days. Unless it
+// `moves_sea`, the sea stays on the first morning, for other pens.
+data Sweep { first_day: Size, end_day: Size, order: List<Size>, moves_sea: Bool }
 
 // Returns those of the pens that are still growing in some year, from the lightest up.
 fn Growth.in_order(self, pens: [Size]) -> List<Size> {
@@ -259,39 +259,39 @@ fn Growth.in_order(self, pens: [Size]) -> List<Size> {
 
 inline fn Growth.grow<T: Any>(
   edit self,
-  stretch: Stretch,
+  sweep: Sweep,
   edit outputs: [T],
   add: pure fn(edit T, Size, edit [Row<F32>]),
 ) {
-  proved require stretch.fits(@setting) and @has_sea(stretch.first_day)
-  proved require every pen in stretch.order { @has_pen(pen, stretch.first_day) }
-  claim @day == old @day and identical(@setting, old @setting) and @has_sea(stretch.sea_day())
-  claim every pen in stretch.order { @has_pen(pen, stretch.end_day) }
+  proved require sweep.fits(@setting) and @has_sea(sweep.first_day)
+  proved require every pen in sweep.order { @has_pen(pen, sweep.first_day) }
+  claim @day == old @day and identical(@setting, old @setting) and @has_sea(sweep.sea_day())
+  claim every pen in sweep.order { @has_pen(pen, sweep.end_day) }
   claim every pen in 0..@lightest.size {
     every day in 0..=@setting.days {
-      if not stretch.order.has(pen) and (old self).has_pen(pen, day) { @has_pen(pen, day) }
+      if not sweep.order.has(pen) and (old self).has_pen(pen, day) { @has_pen(pen, day) }
     }
   }
 
-  grow_parts(edit @parts, @setting, stretch, edit outputs, add)
-  for place, pen in stretch.order {
+  grow_parts(edit @parts, @setting, sweep, edit outputs, add)
+  for place, pen in sweep.order {
     invariant every done in 0..place {
-      is_at_most_all(@lightest[stretch.order[done]], @parts, stretch.order[done])
+      is_at_most_all(@lightest[sweep.order[done]], @parts, sweep.order[done])
     }
 
     invariant every other in 0..@lightest.size {
-      stretch.order.has(other) or identical(@lightest[other], (old @lightest)[other])
+      sweep.order.has(other) or identical(@lightest[other], (old @lightest)[other])
     }
 
     @lightest[pen] = lightest_in(@parts, pen)
   }
 
-  prove every pen in stretch.order {
+  prove every pen in sweep.order {
     every part in @parts {
-      part.has_pen(@setting, pen, stretch.end_day) and @lightest[pen] <= part.lightest[pen]
+      part.has_pen(@setting, pen, sweep.end_day) and @lightest[pen] <= part.lightest[pen]
     }
   } by {
-    prove part.has_pen(@setting, pen, stretch.end_day)
+    prove part.has_pen(@setting, pen, sweep.end_day)
     prove is_at_most_all(@lightest[pen], @parts, pen)
   }
 }
@@ -299,24 +299,23 @@ inline fn Growth.grow<T: Any>(
 inline fn grow_parts<T: Any>(
   edit parts: [Part],
   setting: Setting,
-  stretch: Stretch,
+  sweep: Sweep,
   edit outputs: [T],
   add: pure fn(edit T, Size, edit [Row<F32>]),
 ) {
-  proved require stretch.fits(setting)
-    and every part in parts { part.is_ready_for(stretch, setting) }
+  proved require sweep.fits(setting) and every part in parts { part.is_ready_for(sweep, setting) }
   claim every at, part in parts {
-    part.is_like((old parts)[at]) and part.has_grown((old parts)[at], stretch, setting)
+    part.is_like((old parts)[at]) and part.has_grown((old parts)[at], sweep, setting)
   }
 
   parallel.each_index(parts.size, at => {
     invariant every done in 0..at {
       parts[done].is_like((old parts)[done])
-        and parts[done].has_grown((old parts)[done], stretch, setting)
+        and parts[done].has_grown((old parts)[done], sweep, setting)
     }
 
     edit own = outputs[at]
-    parts[at].grow(setting, stretch, (batch, edit eaten) => add(edit own, batch, edit eaten))
+    parts[at].grow(setting, sweep, (batch, edit eaten) => add(edit own, batch, edit eaten))
   })
 }
 
@@ -331,42 +330,42 @@ fn lightest_in(parts: [Part], pen: Size) -> F32 {
   least
 }
 
-simd fn Part.grow(edit self, setting: Setting, stretch: Stretch, add: fn(Size, edit [Row<F32>])) {
-  proved require stretch.fits(setting) and @is_ready_for(stretch, setting)
-  claim @is_like(old self) and @has_grown(old self, stretch, setting)
+simd fn Part.grow(edit self, setting: Setting, sweep: Sweep, add: fn(Size, edit [Row<F32>])) {
+  proved require sweep.fits(setting) and @is_ready_for(sweep, setting)
+  claim @is_like(old self) and @has_grown(old self, sweep, setting)
 
-  first_seas = if stretch.moves_sea { none } else { some(copy @seas) }
-  var spell = Spell.new(), eaten = List.filled(@pens, rows.filled(F32(0)))
+  first_seas = if sweep.moves_sea { none } else { some(copy @seas) }
+  var span = Span.new(), eaten = List.filled(@pens, rows.filled(F32(0)))
   for number in 0..@seas.size {
     invariant every other in 0..@seas.size {
       is_sea_on(
         @seas[other],
         setting,
         @first_batch + other,
-        if other < number { stretch.end_day } else { stretch.first_day },
+        if other < number { sweep.end_day } else { sweep.first_day },
       )
     }
 
     invariant every other in 0..@seas.size {
       every pen in 0..@pens {
-        if other < number and stretch.order.has(pen) {
-          @has_row(setting, other, pen, stretch.end_day)
+        if other < number and sweep.order.has(pen) {
+          @has_row(setting, other, pen, sweep.end_day)
         } else {
           identical(@stored(other, pen), (old self).stored(other, pen))
         }
       }
     }
 
-    @grow_batch(number, edit eaten, edit spell, setting, stretch)
+    @grow_batch(number, edit eaten, edit span, setting, sweep)
     add(@first_batch + number, edit eaten)
   }
 
   spec grown = self
   if first_seas is some(seas) { @seas = seas }
   spec ranged = self
-  for place, pen in stretch.order {
+  for place, pen in sweep.order {
     invariant every other in 0..@pens {
-      if stretch.order[..place].has(other) {
+      if sweep.order[..place].has(other) {
         ranged.is_at_least(other, @lightest[other])
       } else {
         identical(@lightest[other], (old @lightest)[other])
@@ -380,57 +379,57 @@ simd fn Part.grow(edit self, setting: Setting, stretch: Stretch, add: fn(Size, e
     every pen in 0..@pens { identical(@stored(number, pen), grown.stored(number, pen)) }
   }
 
-  prove every pen in stretch.order {
+  prove every pen in sweep.order {
     every number in 0..@seas.size { @lightest[pen] <= @stored(number, pen).range.lightest }
   } by {
-    prove @has_row(setting, number, pen, stretch.end_day)
+    prove @has_row(setting, number, pen, sweep.end_day)
     prove @stored(number, pen).range.has(@stored(number, pen).grams[0][0], setting.farm.appetite)
   }
 }
 
-// Grows a batch through the stretch. `eaten` gets the feed of each pen that's grown.
+// Grows a batch through the sweep. `eaten` gets the feed of each pen that's grown.
 inline fn Part.grow_batch(
   edit self,
   number: Size,
   edit eaten: [Row<F32>],
-  edit spell: Spell,
+  edit span: Span,
   setting: Setting,
-  stretch: Stretch,
+  sweep: Sweep,
 ) {
   spec batch = old @first_batch + number
-  proved require number < @seas.size and eaten.size == @pens and stretch.fits(setting)
-  proved require is_sea_on(@seas[number], setting, batch, stretch.first_day)
-  proved require every pen in stretch.order { @has_row(setting, number, pen, stretch.first_day) }
-  claim @changes_only(old self, number, stretch.order)
-  claim is_sea_on(@seas[number], setting, batch, stretch.end_day)
+  proved require number < @seas.size and eaten.size == @pens and sweep.fits(setting)
+  proved require is_sea_on(@seas[number], setting, batch, sweep.first_day)
+  proved require every pen in sweep.order { @has_row(setting, number, pen, sweep.first_day) }
+  claim @changes_only(old self, number, sweep.order)
+  claim is_sea_on(@seas[number], setting, batch, sweep.end_day)
   claim every other in 0..@seas.size {
     other == number or identical(@seas[other], (old @seas)[other])
   }
 
   // Each lane has grown and eaten just as a plain run of its year does.
-  claim every pen in stretch.order {
-    @has_row(setting, number, pen, stretch.end_day)
-      and is_plain_feed(eaten[pen], setting, batch, pen, stretch.first_day, stretch.end_day)
+  claim every pen in sweep.order {
+    @has_row(setting, number, pen, sweep.end_day)
+      and is_plain_feed(eaten[pen], setting, batch, pen, sweep.first_day, sweep.end_day)
   }
 
-  var day = stretch.first_day
-  while day < stretch.end_day {
-    // Each spell takes up where the plain runs are on its first morning.
-    invariant every pen in stretch.order {
-      @has_fed(eaten[pen], setting, number, pen, stretch.first_day, day)
+  var day = sweep.first_day
+  while day < sweep.end_day {
+    // Each span takes up where the plain runs are on its first morning.
+    invariant every pen in sweep.order {
+      @has_fed(eaten[pen], setting, number, pen, sweep.first_day, day)
     }
 
-    // A pen's harvest weight is the same all through a spell.
-    end_day = min(min(day + rates.max_days, stretch.end_day), setting.next_release[day])
-    start_spell(edit spell, edit @seas[number], setting, @first_batch + number, day, end_day)
-    @grow_spell(number, edit eaten, edit spell, setting, stretch, day)
+    // A pen's harvest weight is the same all through a span.
+    end_day = min(min(day + rates.max_days, sweep.end_day), setting.next_release[day])
+    start_span(edit span, edit @seas[number], setting, @first_batch + number, day, end_day)
+    @grow_span(number, edit eaten, edit span, setting, sweep, day)
     day = end_day
   }
 }
 
-// Replaces the spell with these days of a batch's sea, and moves the sea on past them.
-inline fn start_spell(
-  edit spell: Spell,
+// Replaces the span with these days of a batch's sea, and moves the sea on past them.
+inline fn start_span(
+  edit span: Span,
   edit sea: Years,
   setting: Setting,
   batch: Size,
@@ -438,45 +437,44 @@ inline fn start_spell(
   end_day: Size,
 ) {
   proved require first_day <= end_day and is_sea_on(sea, setting, batch, first_day)
-  claim spell.has_no_rates() and spell.days == end_day - first_day
-  claim is_spell_from(spell, setting, batch, first_day) and is_sea_on(sea, setting, batch, end_day)
+  claim span.has_no_rates() and span.days == end_day - first_day
+  claim is_span_from(span, setting, batch, first_day) and is_sea_on(sea, setting, batch, end_day)
 
-  spell.clear()
+  span.clear()
   for day in first_day..end_day {
-    invariant spell.has_no_rates() and spell.days == day - first_day
-    invariant is_spell_from(spell, setting, batch, first_day)
-      and is_sea_on(sea, setting, batch, day)
+    invariant span.has_no_rates() and span.days == day - first_day
+    invariant is_span_from(span, setting, batch, first_day) and is_sea_on(sea, setting, batch, day)
 
     warmth = sea.next(setting.outlook, day)
-    spell.add_day(warmth)
+    span.add_day(warmth)
   }
 }
 
-// Grows the stretch's pens through the spell that starts on `day`.
-inline fn Part.grow_spell(
+// Grows the sweep's pens through the span that starts on `day`.
+inline fn Part.grow_span(
   edit self,
   number: Size,
   edit eaten: [Row<F32>],
-  edit spell: Spell,
+  edit span: Span,
   setting: Setting,
-  stretch: Stretch,
+  sweep: Sweep,
   day: Size,
 ) {
-  spec end_day = day + old spell.days
-  proved require number < @seas.size and eaten.size == @pens and stretch.fits(setting)
-  proved require stretch.first_day <= day < end_day <= setting.days
+  spec end_day = day + old span.days
+  proved require number < @seas.size and eaten.size == @pens and sweep.fits(setting)
+  proved require sweep.first_day <= day < end_day <= setting.days
   proved require settings.spans_no_release(setting.held_until, day, end_day)
-  proved require spell.has_no_rates() and is_spell_from(spell, setting, @first_batch + number, day)
-  proved require every pen in stretch.order {
-    @has_fed(eaten[pen], setting, number, pen, stretch.first_day, day)
+  proved require span.has_no_rates() and is_span_from(span, setting, @first_batch + number, day)
+  proved require every pen in sweep.order {
+    @has_fed(eaten[pen], setting, number, pen, sweep.first_day, day)
   }
 
-  claim @changes_only(old self, number, stretch.order) and identical(@seas, old @seas)
-  claim every pen in stretch.order {
-    @has_fed(eaten[pen], setting, number, pen, stretch.first_day, end_day)
+  claim @changes_only(old self, number, sweep.order) and identical(@seas, old @seas)
+  claim every pen in sweep.order {
+    @has_fed(eaten[pen], setting, number, pen, sweep.first_day, end_day)
   }
 
-  order = stretch.order
+  order = sweep.order
   for place, pen in order {
     invariant every at, other in order {
       @has_fed(
@@ -484,37 +482,37 @@ inline fn Part.grow_spell(
         setting,
         number,
         other,
-        stretch.first_day,
+        sweep.first_day,
         if at < place { end_day } else { day },
       )
     }
 
     // The years don't all fit in the core's cache, so each row is fetched while the last grows.
     @grams.prefetch(number * @pens + (order.get(place + 1) else @pens + order[0]))
-    @grow_row(number, pen, edit eaten[pen], edit spell, setting, stretch.first_day, day)
+    @grow_row(number, pen, edit eaten[pen], edit span, setting, sweep.first_day, day)
   }
 }
 
-// Grows one pen through the spell that starts on `day`. `eaten` counts from `first_day`.
+// Grows one pen through the span that starts on `day`. `eaten` counts from `first_day`.
 inline fn Part.grow_row(
   edit self,
   number: Size,
   pen: Size,
   edit eaten: Row<F32>,
-  edit spell: Spell,
+  edit span: Span,
   setting: Setting,
   first_day: Size,
   day: Size,
 ) {
   spec batch = old @first_batch + number
-  spec end_day = day + old spell.days
+  spec end_day = day + old span.days
   proved require first_day <= day < end_day and setting.has(pen, end_day)
   proved require not (day < setting.held_until[pen] < end_day)
-  proved require spell.is_for(setting.farm.appetite) and is_spell_from(spell, setting, batch, day)
+  proved require span.is_for(setting.farm.appetite) and is_span_from(span, setting, batch, day)
   proved require @has_fed(eaten, setting, number, pen, first_day, day)
   claim @has_fed(eaten, setting, number, pen, first_day, end_day)
-  claim spell.is_for(setting.farm.appetite) and spell.days == old spell.days
-  claim is_spell_from(spell, setting, batch, day)
+  claim span.is_for(setting.farm.appetite) and span.days == old span.days
+  claim is_span_from(span, setting, batch, day)
   claim @is_like(old self) and identical(@seas, old @seas) and identical(@lightest, old @lightest)
   claim every other_number in 0..@seas.size {
     every other in 0..@pens {
@@ -531,7 +529,7 @@ inline fn Part.grow_row(
 
   feeding = Feeding {
     first_day: u16(day),
-    mouths: setting.mouths[pen][day..day + spell.days],
+    mouths: setting.mouths[pen][day..day + span.days],
     harvest_grams: setting.harvest_grams(pen, day),
   }
 
@@ -545,23 +543,23 @@ inline fn Part.grow_row(
     edit @growing_days[pen],
     number,
     edit eaten,
-    edit spell,
+    edit span,
     setting.farm.appetite,
     feeding,
   )
 
   spec grown = @stored(number, pen)
-  if day + spell.days == setting.held_until[pen] {
-    @growing_days[pen].catch_up(number, @grams[at], feeding.harvest_grams, u16(day + spell.days))
+  if day + span.days == setting.held_until[pen] {
+    @growing_days[pen].catch_up(number, @grams[at], feeding.harvest_grams, u16(day + span.days))
   }
 
-  proof spell_keeps_row_plain(
+  proof span_keeps_row_plain(
     before,
     grown.growing_days,
     @stored(number, pen),
     eaten_before,
     eaten,
-    old spell,
+    old span,
     feeding,
     setting,
     batch,

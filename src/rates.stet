@@ -5,7 +5,7 @@ import ./appetite { Appetite, cells_per_band, low_of, rise_of }
 import ./rows { Row, lanes, vectors }
 import ./sea { Warmth }
 
-// Longer spells would fit in one or two bands less often, and crowd the first-level cache.
+// Longer spans would fit in one or two bands less often, and crowd the first-level cache.
 pub const max_days = 4
 
 // The pens come in order of weight, so only two neighboring bands are in use at a time.
@@ -15,7 +15,7 @@ const slots = 2
 pub data Rates { low: Row<F32>, rise: Row<F32> }
 
 // A few days of a batch's sea, with the rates that have been looked up for them.
-pub type Spell {
+pub type Span {
   pub readonly days: Int where 0 <= it <= max_days = 0,
   // Each lane's Warmth is its step above the first of the day's window.
   steps: [Row<u32>; max_days] = [[[0; lanes]; vectors]; max_days],
@@ -45,27 +45,27 @@ spec fn are_below(steps: Row<u32>, end: Int) -> Bool {
 }
 
 // One lane's temperature on one of the days.
-pub spec fn Spell.warmth_in(self, day: Int, v: Int, k: Int) -> Warmth {
+pub spec fn Span.warmth_in(self, day: Int, v: Int, k: Int) -> Warmth {
   require 0 <= day < @days, 0 <= v < vectors, 0 <= k < lanes
 
   Warmth(@steps[day][v][k] + @windows[day].first)
 }
 
-pub spec fn Spell.year(self, v: Int, k: Int) -> [Warmth] {
+pub spec fn Span.year(self, v: Int, k: Int) -> [Warmth] {
   require 0 <= v < vectors, 0 <= k < lanes
   claim result.size == @days and every day in 0..@days { result[day] == @warmth_in(day, v, k) }
 
   range_list(0, @days).map(day => @warmth_in(day, v, k))
 }
 
-pub spec fn Spell.has_looked_up(self, band: Int) -> Bool {
+pub spec fn Span.has_looked_up(self, band: Int) -> Bool {
   band >= 0 and @bands[band % slots] == band
 }
 
-pub spec fn Spell.has_no_rates(self) -> Bool { @bands[0] is none and @bands[1] is none }
+pub spec fn Span.has_no_rates(self) -> Bool { @bands[0] is none and @bands[1] is none }
 
 // Whether the rates that have been looked up are those of this table.
-pub spec fn Spell.is_for(self, appetite: Appetite) -> Bool {
+pub spec fn Span.is_for(self, appetite: Appetite) -> Bool {
   every slot in 0..slots {
     if @bands[slot] is some(band) {
       every day in 0..@days {
@@ -95,20 +95,20 @@ pub spec fn Rates.has_cell(self, v: Int, k: Int, cells: [u32], at: Int) -> Bool 
     and identical(@rise[v][k], rise_of(cells[at]))
 }
 
-pub spec fn have_same_sea(a: Spell, b: Spell) -> Bool {
+pub spec fn have_same_sea(a: Span, b: Span) -> Bool {
   a.days == b.days and identical(a.steps, b.steps) and identical(a.windows, b.windows)
 }
 
-pub fn Spell.new() -> Spell { Spell {} }
+pub fn Span.new() -> Span { Span {} }
 
-pub inline fn Spell.clear(edit self) {
+pub inline fn Span.clear(edit self) {
   claim @days == 0 and @has_no_rates()
 
   @days = 0
   @bands = [none; slots]
 }
 
-pub inline fn Spell.add_day(edit self, warmth: Row<Warmth>) {
+pub inline fn Span.add_day(edit self, warmth: Row<Warmth>) {
   require @days < max_days
 
   // Rates that were looked up earlier would lack this day.
@@ -142,7 +142,7 @@ inline fn set_steps(edit steps: Row<u32>, warmth: Row<Warmth>, first: u32) {
 }
 
 // Returns the temperatures of one of the row's vectors.
-pub inline fn Spell.warmth(self, day: Size, v: Size) -> [Warmth; lanes] {
+pub inline fn Span.warmth(self, day: Size, v: Size) -> [Warmth; lanes] {
   proved require day < @days and v < vectors
   claim every k in 0..lanes { result[k] == @warmth_in(day, v, k) }
 
@@ -152,7 +152,7 @@ pub inline fn Spell.warmth(self, day: Size, v: Size) -> [Warmth; lanes] {
 }
 
 // It keeps the rates of the band on either side.
-pub inline fn Spell.look_up(edit self, appetite: Appetite, band: Size) {
+pub inline fn Span.look_up(edit self, appetite: Appetite, band: Size) {
   proved require @is_for(appetite)
   claim @is_for(appetite) and @has_looked_up(band) and have_same_sea(self, old self)
   claim if (old self).has_looked_up(band - 1) { @has_looked_up(band - 1) }
@@ -163,26 +163,26 @@ pub inline fn Spell.look_up(edit self, appetite: Appetite, band: Size) {
   }
 }
 
-pub inline fn Spell.rates_of(self, band: Size, day: Size) -> read Rates {
+pub inline fn Span.rates_of(self, band: Size, day: Size) -> read Rates {
   proved require @has_looked_up(band)
   claim identical(result, @rates_in(band, day))
 
   @rates[band % slots][day]
 }
 
-pub spec fn Spell.rates_in(self, band: Size, day: Size) -> Rates {
+pub spec fn Span.rates_in(self, band: Size, day: Size) -> Rates {
   require day < max_days
 
   @rates[band % slots][day]
 }
 
 // A slot holds the band that's asked for.
-pub proof fn rates_are_the_bands(spell: Spell, appetite: Appetite, band: Size, day: Size) {
-  require spell.is_for(appetite), spell.has_looked_up(band), day < spell.days
+pub proof fn rates_are_the_bands(span: Span, appetite: Appetite, band: Size, day: Size) {
+  require span.is_for(appetite), span.has_looked_up(band), day < span.days
   claim every v in 0..vectors {
     every k in 0..lanes {
-      spell.rates_in(band, day)
-        .has_cell(v, k, appetite.cells, band * cells_per_band + spell.warmth_in(day, v, k))
+      span.rates_in(band, day)
+        .has_cell(v, k, appetite.cells, band * cells_per_band + span.warmth_in(day, v, k))
     }
   }
 }

@@ -73,7 +73,7 @@ proof fn run_stays_in_reach(
   }
 }
 
-// Whether the loop that's chosen for a spell is right for a fish on one of its mornings.
+// Whether the loop that's chosen for a span is right for a fish on one of its mornings.
 spec fn suits(fish: Fish, appetite: Appetite, harvest_grams: F32, choice: Loop) -> Bool {
   fish.is_sound()
     and choice.band <= appetite.band_of(fish.grams)
@@ -82,41 +82,41 @@ spec fn suits(fish: Fish, appetite: Appetite, harvest_grams: F32, choice: Loop) 
     and (choice.may_stop or (fish.grams < harvest_grams and not appetite.may_round_below_zero))
 }
 
-// Whether it's right for one lane all through the spell.
+// Whether it's right for one lane all through the span.
 spec fn suits_lane(
   start: Batch,
-  spell: Spell,
+  span: Span,
   appetite: Appetite,
   feeding: Feeding,
   choice: Loop,
   v: Int,
   k: Int,
 ) -> Bool {
-  require 0 <= v < vectors, 0 <= k < lanes, feeding.mouths.size == spell.days
+  require 0 <= v < vectors, 0 <= k < lanes, feeding.mouths.size == span.days
 
-  every day in 0..spell.days {
+  every day in 0..span.days {
     suits(
-      plain_run(start, spell, appetite, feeding, v, k, day),
+      plain_run(start, span, appetite, feeding, v, k, day),
       appetite,
       feeding.harvest_grams,
       choice,
     )
       and (choice.may_stop
-        or plain_run(start, spell, appetite, feeding, v, k, day + 1).grams < feeding.harvest_grams)
+        or plain_run(start, span, appetite, feeding, v, k, day + 1).grams < feeding.harvest_grams)
   }
 }
 
 proof fn choice_suits_lane(
   start: Batch,
   range: Range,
-  spell: Spell,
+  span: Span,
   appetite: Appetite,
   feeding: Feeding,
   choice: Loop,
   v: Int,
   k: Int,
 ) {
-  require 0 <= v < vectors, 0 <= k < lanes, feeding.mouths.size == spell.days
+  require 0 <= v < vectors, 0 <= k < lanes, feeding.mouths.size == span.days
   require plain.are_counts(feeding.mouths), plain.is_amount(start.eaten[v][k])
   require range.has(start.grams[v][k], appetite), choice.band == range.band
   require range.band < appetite.leaps.size, 1.0 <= appetite.leaps[range.band] <= 4.0
@@ -133,20 +133,20 @@ proof fn choice_suits_lane(
   require choice.may_stop
     or not (last_morning * leap >= feeding.harvest_grams or appetite.may_round_below_zero)
 
-  claim suits_lane(start, spell, appetite, feeding, choice, v, k)
+  claim suits_lane(start, span, appetite, feeding, choice, v, k)
 
   spec fish = start.fish(feeding.harvest_grams, v, k)
-  spec sea = spell.year(v, k)
+  spec sea = span.year(v, k)
   reach_rises(range.heaviest, leap, rates.max_days - 1, rates.max_days)
-  prove every day in 0..spell.days {
+  prove every day in 0..span.days {
     suits(
-      plain_run(start, spell, appetite, feeding, v, k, day),
+      plain_run(start, span, appetite, feeding, v, k, day),
       appetite,
       feeding.harvest_grams,
       choice,
     )
       and (choice.may_stop
-        or plain_run(start, spell, appetite, feeding, v, k, day + 1).grams < feeding.harvest_grams)
+        or plain_run(start, span, appetite, feeding, v, k, day + 1).grams < feeding.harvest_grams)
   } by {
     run_stays_in_reach(fish, appetite, feeding.harvest_grams, feeding.mouths, sea, day, range)
     run_stays_in_reach(fish, appetite, feeding.harvest_grams, feeding.mouths, sea, day + 1, range)
@@ -156,7 +156,7 @@ proof fn choice_suits_lane(
     tables.bands_rise(
       appetite,
       fish.grams,
-      plain_run(start, spell, appetite, feeding, v, k, day).grams,
+      plain_run(start, span, appetite, feeding, v, k, day).grams,
     )
   }
 }
@@ -197,29 +197,29 @@ proof fn equal_meals_add_alike(eaten: F32, meal: F32, other: F32, mouths: F32) {
 
 spec fn suits_batch(
   start: Batch,
-  spell: Spell,
+  span: Span,
   appetite: Appetite,
   feeding: Feeding,
   choice: Loop,
 ) -> Bool {
   opaque
 
-  require feeding.mouths.size == spell.days
+  require feeding.mouths.size == span.days
 
   every v in 0..vectors {
-    every k in 0..lanes { suits_lane(start, spell, appetite, feeding, choice, v, k) }
+    every k in 0..lanes { suits_lane(start, span, appetite, feeding, choice, v, k) }
   }
 }
 
 proof fn choice_suits(
   start: Batch,
   range: Range,
-  spell: Spell,
+  span: Span,
   appetite: Appetite,
   feeding: Feeding,
   choice: Loop,
 ) {
-  require feeding.mouths.size == spell.days,
+  require feeding.mouths.size == span.days,
     plain.are_counts(feeding.mouths),
     are_amounts(start.eaten)
   require range.has_all(start.grams, appetite),
@@ -238,12 +238,12 @@ proof fn choice_suits(
   require choice.may_stop
     or not (last_morning * leap >= feeding.harvest_grams or appetite.may_round_below_zero)
 
-  claim suits_batch(start, spell, appetite, feeding, choice)
+  claim suits_batch(start, span, appetite, feeding, choice)
 
   prove every v in 0..vectors {
-    every k in 0..lanes { suits_lane(start, spell, appetite, feeding, choice, v, k) }
+    every k in 0..lanes { suits_lane(start, span, appetite, feeding, choice, v, k) }
   } by {
-    choice_suits_lane(start, range, spell, appetite, feeding, choice, v, k)
+    choice_suits_lane(start, range, span, appetite, feeding, choice, v, k)
   }
 }
 
@@ -262,7 +262,7 @@ spec fn meal_of(appetite: Appetite, feeding: Feeding, choice: Loop, day: Int) ->
 
 proof fn lane_is_fed_plainly(
   fish: Fish,
-  spell: Spell,
+  span: Span,
   appetite: Appetite,
   feeding: Feeding,
   choice: Loop,
@@ -272,19 +272,19 @@ proof fn lane_is_fed_plainly(
 ) {
   spec next_band = choice.band + Int(choice.has_two_bands)
 
-  require v < vectors, k < lanes, day < spell.days, feeding.mouths.size == spell.days
+  require v < vectors, k < lanes, day < span.days, feeding.mouths.size == span.days
   require next_band < appetite.bands.size, 0.0 < feeding.mouths[day] <= plain.most_mouths
-  require spell.is_for(appetite), spell.has_looked_up(choice.band), spell.has_looked_up(next_band)
+  require span.is_for(appetite), span.has_looked_up(choice.band), span.has_looked_up(next_band)
   require fish.growing_days < plain.max_days, suits(fish, appetite, feeding.harvest_grams, choice)
 
-  spec warmth = spell.warmth_in(day, v, k)
+  spec warmth = span.warmth_in(day, v, k)
   spec next = plain.after_day(fish, appetite, feeding.harvest_grams, feeding.mouths[day], warmth)
   claim identical(
     meal_of(appetite, feeding, choice, day).feed_lane(
       fish.grams,
       fish.eaten,
-      spell.rates_in(choice.band, day),
-      spell.rates_in(next_band, day),
+      span.rates_in(choice.band, day),
+      span.rates_in(next_band, day),
       v,
       k,
     ),
@@ -299,7 +299,7 @@ proof fn lane_is_fed_plainly(
 
   spec gain = appetite.bands[own].gain
   if fish.grams < feeding.harvest_grams {
-    rates.rates_are_the_bands(spell, appetite, own, day)
+    rates.rates_are_the_bands(span, appetite, own, day)
     tables.meal_is_bounded(appetite, own, fish.grams, warmth)
     spec rate = appetite.rate(fish.grams, warmth)
     spec meal: F32 = if not choice.may_stop or rate > 0.0 {
@@ -316,7 +316,7 @@ proof fn day_follows_plain(
   next: Batch,
   morning: Batch,
   start: Batch,
-  spell: Spell,
+  span: Span,
   appetite: Appetite,
   feeding: Feeding,
   choice: Loop,
@@ -324,11 +324,11 @@ proof fn day_follows_plain(
 ) {
   spec next_band = choice.band + Int(choice.has_two_bands)
 
-  require day < spell.days, feeding.mouths.size == spell.days, plain.are_counts(feeding.mouths)
+  require day < span.days, feeding.mouths.size == span.days, plain.are_counts(feeding.mouths)
   require next_band < appetite.bands.size, next.day == morning.day + 1
-  require spell.is_for(appetite), spell.has_looked_up(choice.band), spell.has_looked_up(next_band)
-  require suits_batch(start, spell, appetite, feeding, choice)
-  require follows_plain(morning, start, spell, appetite, feeding, day)
+  require span.is_for(appetite), span.has_looked_up(choice.band), span.has_looked_up(next_band)
+  require suits_batch(start, span, appetite, feeding, choice)
+  require follows_plain(morning, start, span, appetite, feeding, day)
   require not choice.may_stop
     or is_counted(
       next.growing_days, morning.growing_days, morning.grams, feeding.harvest_grams, next.day,
@@ -342,24 +342,24 @@ proof fn day_follows_plain(
       morning.grams,
       morning.eaten,
       meal_of(appetite, feeding, choice, day),
-      spell.rates_in(choice.band, day),
-      spell.rates_in(next_band, day),
+      span.rates_in(choice.band, day),
+      span.rates_in(next_band, day),
     )
   }
 
-  claim follows_plain(next, start, spell, appetite, feeding, day + 1)
+  claim follows_plain(next, start, span, appetite, feeding, day + 1)
 
   prove every v in 0..vectors {
     every k in 0..lanes {
       identical(
         next.fish(feeding.harvest_grams, v, k),
-        plain_run(start, spell, appetite, feeding, v, k, day + 1),
+        plain_run(start, span, appetite, feeding, v, k, day + 1),
       )
     }
   } by {
     spec fish = morning.fish(feeding.harvest_grams, v, k)
     if feeding.mouths[day] != 0.0 {
-      lane_is_fed_plainly(fish, spell, appetite, feeding, choice, day, v, k)
+      lane_is_fed_plainly(fish, span, appetite, feeding, choice, day, v, k)
     }
   }
 }
@@ -367,20 +367,20 @@ proof fn day_follows_plain(
 proof fn grown_batch_stays(
   start: Batch,
   range: Range,
-  spell: Spell,
+  span: Span,
   appetite: Appetite,
   feeding: Feeding,
   end_day: u16,
 ) {
-  require feeding.mouths.size == spell.days,
+  require feeding.mouths.size == span.days,
     range.has_all(start.grams, appetite),
     range.lightest >= feeding.harvest_grams
-  claim follows_plain(Batch { ..start, day: end_day }, start, spell, appetite, feeding, spell.days)
+  claim follows_plain(Batch { ..start, day: end_day }, start, span, appetite, feeding, span.days)
 
   prove every v in 0..vectors {
     every k in 0..lanes {
       identical(
-        plain_run(start, spell, appetite, feeding, v, k, spell.days),
+        plain_run(start, span, appetite, feeding, v, k, span.days),
         start.fish(feeding.harvest_grams, v, k),
       )
     }
@@ -390,8 +390,8 @@ proof fn grown_batch_stays(
       appetite,
       feeding.harvest_grams,
       feeding.mouths,
-      spell.year(v, k),
-      spell.days,
+      span.year(v, k),
+      span.days,
     )
   }
 }
@@ -400,12 +400,12 @@ proof fn no_lane_falls_back(
   end: Batch,
   start: Batch,
   range: Range,
-  spell: Spell,
+  span: Span,
   appetite: Appetite,
   feeding: Feeding,
 ) {
-  require feeding.mouths.size == spell.days, range.has_all(start.grams, appetite)
-  require follows_plain(end, start, spell, appetite, feeding, spell.days)
+  require feeding.mouths.size == span.days, range.has_all(start.grams, appetite)
+  require follows_plain(end, start, span, appetite, feeding, span.days)
   claim have_reached(end.grams, range.band, appetite)
 
   prove every v in 0..vectors {

@@ -1,4 +1,4 @@
-// What it means for the stored fish to follow their plain runs, and why a spell keeps that so.
+// What it means for the stored fish to follow their plain runs, and why a span keeps that so.
 part of growth
 
 // What's stored of one pen in one batch.
@@ -85,13 +85,13 @@ spec fn is_sea_on(sea: Years, setting: Setting, batch: Size, day: Int) -> Bool {
   }
 }
 
-spec fn is_spell_from(spell: Spell, setting: Setting, batch: Size, first_day: Int) -> Bool {
+spec fn is_span_from(span: Span, setting: Setting, batch: Size, first_day: Int) -> Bool {
   opaque
 
-  every day in 0..spell.days {
+  every day in 0..span.days {
     every v in 0..vectors {
       every k in 0..lanes {
-        spell.warmth_in(day, v, k) == setting.outlook.warmth_on(
+        span.warmth_in(day, v, k) == setting.outlook.warmth_on(
           setting.outlook.year(year_in(setting, batch, v, k)),
           first_day + day,
         )
@@ -106,7 +106,7 @@ spec fn Part.has_row(self, setting: Setting, number: Int, pen: Int, day: Int) ->
     and @stored(number, pen).is_plain(setting, @first_batch + number, pen, day)
 }
 
-// On the stretch's first day, the feed hasn't been cleared yet.
+// On the sweep's first day, the feed hasn't been cleared yet.
 spec fn Part.has_fed(
   self,
   eaten: Row<F32>,
@@ -169,33 +169,33 @@ pub spec fn are_distinct(pens: [Size]) -> Bool {
   }
 }
 
-spec fn Stretch.fits(self, setting: Setting) -> Bool {
+spec fn Sweep.fits(self, setting: Setting) -> Bool {
   @first_day < @end_day <= setting.days
     and are_distinct(@order)
     and every pen in @order { pen < setting.farm.pens.size }
 }
 
-spec fn Part.is_ready_for(self, stretch: Stretch, setting: Setting) -> Bool {
+spec fn Part.is_ready_for(self, sweep: Sweep, setting: Setting) -> Bool {
   opaque
 
   @pens == setting.farm.pens.size
-    and @has_sea(setting, stretch.first_day)
-    and every pen in stretch.order { @has_pen(setting, pen, stretch.first_day) }
+    and @has_sea(setting, sweep.first_day)
+    and every pen in sweep.order { @has_pen(setting, pen, sweep.first_day) }
 }
 
-spec fn Part.has_grown(self, earlier: Part, stretch: Stretch, setting: Setting) -> Bool {
+spec fn Part.has_grown(self, earlier: Part, sweep: Sweep, setting: Setting) -> Bool {
   opaque
 
-  @has_sea(setting, stretch.sea_day()) and every pen in 0..@pens {
-    if stretch.order.has(pen) {
-      @has_pen(setting, pen, stretch.end_day)
+  @has_sea(setting, sweep.sea_day()) and every pen in 0..@pens {
+    if sweep.order.has(pen) {
+      @has_pen(setting, pen, sweep.end_day)
     } else {
       @keeps_pen(earlier, pen)
     }
   }
 }
 
-spec fn Stretch.sea_day(self) -> Size {
+spec fn Sweep.sea_day(self) -> Size {
   if @moves_sea { @end_day } else { @first_day }
 }
 
@@ -236,14 +236,14 @@ proof fn plain_feed_is_amounts(
   }
 }
 
-// `counted` has the days of growth as the spell left them, before any catching up.
-proof fn spell_keeps_row_plain(
+// `counted` has the days of growth as the span left them, before any catching up.
+proof fn span_keeps_row_plain(
   before: Stored,
   counted: Row<u16>,
   after: Stored,
   eaten_before: Row<F32>,
   eaten: Row<F32>,
-  spell: Spell,
+  span: Span,
   feeding: Feeding,
   setting: Setting,
   batch: Size,
@@ -251,9 +251,9 @@ proof fn spell_keeps_row_plain(
   first: Int,
 ) {
   spec day = feeding.first_day
-  spec end_day = day + spell.days
+  spec end_day = day + span.days
 
-  require setting.has(pen, end_day), 0 <= first <= day, is_spell_from(spell, setting, batch, day)
+  require setting.has(pen, end_day), 0 <= first <= day, is_span_from(span, setting, batch, day)
   require identical(feeding.harvest_grams, setting.harvest_grams(pen, day))
   require not (day < setting.held_until[pen] < end_day)
   require if end_day == setting.held_until[pen] {
@@ -281,7 +281,7 @@ proof fn spell_keeps_row_plain(
 
   spec end = Batch { grams: after.grams, growing_days: counted, eaten, day: u16(end_day) }
 
-  require batches.follows_plain(end, start, spell, setting.farm.appetite, feeding, spell.days)
+  require batches.follows_plain(end, start, span, setting.farm.appetite, feeding, span.days)
   require after.range.has_all(after.grams, setting.farm.appetite)
 
   claim after.is_plain(setting, batch, pen, end_day)
@@ -296,16 +296,7 @@ proof fn spell_keeps_row_plain(
     }
   } by {
     spec year = year_in(setting, batch, v, k)
-    settings.run_goes_on(
-      setting,
-      pen,
-      year,
-      first,
-      day,
-      feeding.mouths,
-      spell.year(v, k),
-      spell.days,
-    )
+    settings.run_goes_on(setting, pen, year, first, day, feeding.mouths, span.year(v, k), span.days)
   }
 }
 
