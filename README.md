@@ -40,7 +40,7 @@ An optional file that's listed in the folder but can't be read, such as a link t
 - The whole pen fasts for its `harvest_fast_days` before the date. Fish that remain may eat on the date itself.
 - Booked fish are promised, so `harvest_g` doesn't apply before a pen's last booking: it goes on eating, growing and changing pellet. From that morning on, fish that remain go by `harvest_g` as usual. If they have that weight already, their fast begins that morning.
 - A pen changes no pellet once it's fasting for `all`.
-- Bookings before the start are left out. One after the forecast's end still has its fast, and still holds off `harvest_g`.
+- Bookings before the start are left out. One after the forecast's end still has its fast, and still defers `harvest_g`.
 
 A bad value, an unknown pen and a second booking for one pen and date are refused, whatever the date. Among rows dated from the start on, so are a booking after its pen's `all`, and a booking or a handling before its pen arrives.
 

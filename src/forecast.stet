@@ -82,14 +82,14 @@ fn Forecast.end_day(self, at: Size) -> Size {
 }
 
 // The morning on which a plain run of one year harvests a pen. That follows its days of growth, its
-// hold and its fast. If bookings or losses empty the pen first, this is its end day.
+// release day and its fast. If bookings or losses empty the pen first, this is its end day.
 pub spec fn Forecast.plain_harvest_day(self, at: Size, year: Size) -> Int {
   require at < @growth.lightest.size
 
   setting = @growth.setting
   growing_days = setting.fish(at, year, @growth.day).growing_days
   pen = setting.farm.pens[at]
-  min(max(growing_days, pen.held_until()) + pen.harvest_fast_days, @end_day(at))
+  min(max(growing_days, pen.release_day()) + pen.harvest_fast_days, @end_day(at))
 }
 
 // Returns how the pen at a position ends one year. The forecast has to have run to its end.
@@ -119,7 +119,7 @@ pub fn Forecast.ranked_outcomes(self, at: Size, ranks: [Size]) -> List<Outcome> 
   found = @growth.fish_at_ranks(at, too_many_days, ranks)
   prove every place, fish in found {
     ranking.is_at_rank(
-      min(max(fish.1, pen.held_until()) + pen.harvest_fast_days, @end_day(at)),
+      min(max(fish.1, pen.release_day()) + pen.harvest_fast_days, @end_day(at)),
       days,
       ranks[place],
     )
@@ -128,7 +128,7 @@ pub fn Forecast.ranked_outcomes(self, at: Size, ranks: [Size]) -> List<Outcome> 
       fish.1,
       @growth.plain_days(at, too_many_days),
       days,
-      pen.held_until(),
+      pen.release_day(),
       pen.harvest_fast_days,
       @end_day(at),
     )
@@ -149,7 +149,7 @@ fn outcome_of(
   }
 
   claim (result.harvest_day else end_day)
-    == min(max(growing_days, pen.held_until()) + pen.harvest_fast_days, end_day)
+    == min(max(growing_days, pen.release_day()) + pen.harvest_fast_days, end_day)
   claim result.tally.stocked == pen.stocked_by(mornings.size - 2)
 
   // The last harvest takes every fish that's left.
@@ -163,7 +163,7 @@ fn outcome_of(
     result.tally == mornings[mornings.size - 1]
   }
 
-  day = max(growing_days, pen.held_until()) + pen.harvest_fast_days
+  day = max(growing_days, pen.release_day()) + pen.harvest_fast_days
   if day >= end_day {
     last = mornings[mornings.size - 1]
     is_booked_out = last.alive == 0 and harvested_on(end_day, mornings) > 0

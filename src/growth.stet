@@ -62,7 +62,7 @@ pub spec fn Growth.is_plain_with(self, ahead: [Size], end_day: Int) -> Bool {
   }
 }
 
-// Whether a pen is still held, or below its harvest weight in some year.
+// Whether a pen is before its release day, or below its harvest weight in some year.
 pub fn Growth.is_growing(self, pen: Size) -> Bool {
   require pen < @lightest.size
 
@@ -463,7 +463,7 @@ inline fn Part.grow_span(
   spec end_day = day + old span.days
   proved require number < @seas.size and eaten.size == @pens and sweep.fits(setting)
   proved require sweep.first_day <= day < end_day <= setting.days
-  proved require settings.spans_no_release(setting.held_until, day, end_day)
+  proved require settings.spans_no_release(setting.release_days, day, end_day)
   proved require span.has_no_rates() and is_span_from(span, setting, @first_batch + number, day)
   proved require every pen in sweep.order {
     @has_fed(eaten[pen], setting, number, pen, sweep.first_day, day)
@@ -507,7 +507,7 @@ inline fn Part.grow_row(
   spec batch = old @first_batch + number
   spec end_day = day + old span.days
   proved require first_day <= day < end_day and setting.has(pen, end_day)
-  proved require not (day < setting.held_until[pen] < end_day)
+  proved require not (day < setting.release_days[pen] < end_day)
   proved require span.is_for(setting.farm.appetite) and is_span_from(span, setting, batch, day)
   proved require @has_fed(eaten, setting, number, pen, first_day, day)
   claim @has_fed(eaten, setting, number, pen, first_day, end_day)
@@ -549,7 +549,7 @@ inline fn Part.grow_row(
   )
 
   spec grown = @stored(number, pen)
-  if day + span.days == setting.held_until[pen] {
+  if day + span.days == setting.release_days[pen] {
     @growing_days[pen].catch_up(number, @grams[at], feeding.harvest_grams, u16(day + span.days))
   }
 

@@ -30,9 +30,9 @@ pub data Pen {
   bookings: Map<Size, Booking> = Map(),
 }
 
-// The first morning on which the pen's harvest weight applies. Booked fish are promised, so that's
-// not before the last booking.
-pub fn Pen.held_until(self) -> Size {
+// The morning on which the pen is released for harvest by weight, so that its harvest weight
+// applies. Booked fish are promised, so that's not before the last booking.
+pub fn Pen.release_day(self) -> Size {
   claim result >= @arrival and every day, _ in @bookings { day <= result }
   claim result == @arrival or @bookings.has(result)
 

@@ -44,7 +44,7 @@ test "a booking has its fast before its day, and takes its fish before feeding" 
   pen = Pen { ..pen_with([]), harvest_fast_days: 2, bookings }
   expect pen.mouths(8) == [1000.0, 0.0, 0.0, 600.0, 600.0, 0.0, 0.0, 0.0]
   expect pen.mouths(6) == pen.mouths(8)[..6]
-  expect (pen.held_until(), pen.end_day(9), pen.tallies(7)[7].harvested) == (7, 7, 400)
+  expect (pen.release_day(), pen.end_day(9), pen.tallies(7)[7].harvested) == (7, 7, 400)
 }
 
 test "a booking follows the day's arrival, and comes before its losses" {

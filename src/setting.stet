@@ -12,17 +12,19 @@ pub type Setting {
   // The number of fish to feed, for each pen and day.
   pub readonly mouths: List<List<F32>>,
   // The first morning on which each pen's harvest weight applies.
-  pub readonly held_until: List<Size>,
-  // For each day, the next morning on which some pen's hold ends, or else the one after the
+  pub readonly release_days: List<Size>,
+  // For each day, the next morning on which some pen is released, or else the one after the
   // forecast.
   pub readonly next_release: List<Size>,
   // The first morning on which each pen has no fish left, or else the one after the forecast.
   pub readonly end_days: List<Size>,
 }
   claim @end_days.size == @farm.pens.size
-  claim @held_until.size == @farm.pens.size and @next_release.size == @days
-  claim every at, pen in @farm.pens { @held_until[at] == pen.held_until() }
-  claim every day, next in @next_release { day < next and spans_no_release(@held_until, day, next) }
+  claim @release_days.size == @farm.pens.size and @next_release.size == @days
+  claim every at, pen in @farm.pens { @release_days[at] == pen.release_day() }
+  claim every day, next in @next_release {
+    day < next and spans_no_release(@release_days, day, next)
+  }
   claim @mouths.size == @farm.pens.size
   claim every by_day in @mouths { by_day.size == @days and plain.are_counts(by_day) }
   claim are_fasts_kept(@farm, @mouths)
@@ -37,8 +39,8 @@ spec fn are_fasts_kept(farm: Farm, mouths: [List<F32>]) -> Bool {
   }
 }
 
-pub spec fn spans_no_release(held_until: [Size], first_day: Int, end_day: Int) -> Bool {
-  every release in held_until { not (first_day < release < end_day) }
+pub spec fn spans_no_release(release_days: [Size], first_day: Int, end_day: Int) -> Bool {
+  every release in release_days { not (first_day < release < end_day) }
 }
 
 pub fn Setting.new(farm: Farm, outlook: Outlook, years: Size, days: Size) -> Setting {
@@ -48,18 +50,18 @@ pub fn Setting.new(farm: Farm, outlook: Outlook, years: Size, days: Size) -> Set
   claim every at, pen in farm.pens { identical(result.mouths[at], pen.mouths(days)) }
 
   mouths = farm.pens.map(pen => pen.mouths(days))
-  held_until = farm.pens.map(pen => pen.held_until())
-  next_release = List.filled_by(days, day => release_after(day, held_until, days))
+  release_days = farm.pens.map(pen => pen.release_day())
+  next_release = List.filled_by(days, day => release_after(day, release_days, days))
   end_days = farm.pens.map(pen => pen.end_day(days))
-  Setting { farm, outlook, years, days, mouths, held_until, next_release, end_days }
+  Setting { farm, outlook, years, days, mouths, release_days, next_release, end_days }
 }
 
-fn release_after(day: Size, held_until: [Size], days: Size) -> Size {
+fn release_after(day: Size, release_days: [Size], days: Size) -> Size {
   require day < days
-  claim day < result and spans_no_release(held_until, day, result)
+  claim day < result and spans_no_release(release_days, day, result)
 
   var next = days
-  for release in held_until {
+  for release in release_days {
     if day < release < next { next = release }
   }
 
@@ -70,7 +72,7 @@ fn release_after(day: Size, held_until: [Size], days: Size) -> Size {
 pub inline fn Setting.harvest_grams(self, pen: Size, day: Size) -> HarvestWeight {
   require pen < @farm.pens.size
 
-  if day < @held_until[pen] { plain.no_harvest_weight } else { @farm.pens[pen].harvest_grams }
+  if day < @release_days[pen] { plain.no_harvest_weight } else { @farm.pens[pen].harvest_grams }
 }
 
 pub spec fn Setting.has(self, pen: Int, day: Int) -> Bool {
@@ -134,7 +136,7 @@ pub proof fn fish_never_shrink(setting: Setting, pen: Int, year: Size, day: Int,
 }
 
 // Fish eat nothing before they arrive, on a day of a handling's or a booking's fast, or once they
-// have their harvest weight and aren't held.
+// have their harvest weight on a day when that applies.
 pub proof fn fasting_fish_eat_nothing(
   setting: Setting,
   pen: Int,
@@ -218,7 +220,7 @@ pub proof fn run_goes_on(
     0 <= first <= day,
     0 <= days <= sea.size,
     mouths.size == sea.size,
-    not (day < setting.held_until[pen] < day + sea.size)
+    not (day < setting.release_days[pen] < day + sea.size)
   require every at in 0..sea.size {
     identical(mouths[at], setting.mouths[pen][day + at]) and sea[at] == setting.sea(year)[day + at]
   }

@@ -76,7 +76,7 @@ test "pens are fed from the morning that they arrive" with scenarios {
   expect without_heading(report_for(files, "{large_boat} --weeks 3")) == expected
 }
 
-test "a booking after the end has its fast, and holds off the harvest weight" with scenarios {
+test "a booking after the end has its fast, and defers the harvest weight" with scenarios {
   expected = """
     PELLET CHANGES
     None.

@@ -255,8 +255,8 @@ proof fn span_keeps_row_plain(
 
   require setting.has(pen, end_day), 0 <= first <= day, is_span_from(span, setting, batch, day)
   require identical(feeding.harvest_grams, setting.harvest_grams(pen, day))
-  require not (day < setting.held_until[pen] < end_day)
-  require if end_day == setting.held_until[pen] {
+  require not (day < setting.release_days[pen] < end_day)
+  require if end_day == setting.release_days[pen] {
     batches.is_counted(
       after.growing_days,
       counted,
