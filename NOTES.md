@@ -19,6 +19,7 @@
 - Orders outside the forecast, handlings before it and readings after its start are left out. A handling after its end still has its fast.
 - A blank row may have any number of cells, and spaces in them. It's split by its file's separator, so `;;` is refused in a file with commas.
 - In booked.csv, `all` is written in small letters.
+- In appetite.csv, a weight has to use its file's decimal mark, and `1.000` between semicolons is refused. The other numbers may use either mark.
 
 ### The sea
 - Several readings on one date are averaged. The sea stays between -2 and 40 °C, in steps of a tenth.
