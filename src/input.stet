@@ -1,7 +1,7 @@
 // Makes a farm of the planner's files, and refuses what's out of range or doesn't fit together.
 import csv
 import time { Date }
-import ./appetite { Appetite, Conversion, FeedPercent, AppetiteRow }
+import ./appetite { Appetite, AppetiteRow, Conversion, FeedPercent }
 import ./boat { Boat }
 import ./climate { Climate, Reading }
 import ./farm { Farm, Kg, Millimetres, Period, Silo }
