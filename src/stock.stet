@@ -412,15 +412,21 @@ simd fn run_column(edit cells: [u32], eaten: [u32], capacity: Kg, load: Kg) -> P
   for year, wanted in eaten {
     invariant every done in 0..year { follows(cells[done], (old cells)[done], turns[done]) }
 
-    // The halves add up to the whole amounts.
+    // The halves add up to the kg that were short,
     invariant short_high * 0x1_0000 + short_low == turns[..year].sum(turn => turn.short())
+
+    // and to the kg that were sent back.
     invariant back_high * 0x1_0000 + back_low == turns[..year].sum(turn => turn.sent_back())
+
+    // Each year that was short counts once.
     invariant empty_years == turns[..year].count(turn => turn.short() > 0)
 
     offered = kg_in(cells[year]) + u32(load)
     filled = min(offered, u32(capacity))
     fed = min(wanted, filled)
     (short, back) = (wanted - fed, offered - filled)
+
+    // The lane's amounts are those of the replay's turn.
     prove short == turns[year].short() and back == turns[year].sent_back()
     mark = if short > 0 { has_run_empty } else { cells[year] & has_run_empty }
     cells[year] = (filled - fed) | mark
